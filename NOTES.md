@@ -1,0 +1,40 @@
+# Notes
+
+## Open questions
+The brief doesn't settle these. Each says what the app does until the owner decides otherwise.
+
+- **Who is a teacher?** Whoever an admin makes one. If anyone could start a class, a student could pose as a teacher and collect their classmates' choices.
+- **Is a student who named nobody stranded?** No, since no swap could help them. The teacher sees them counted apart. Nor is a student who hasn't been placed yet.
+- **Does a swap have to move the stranded student?** No. Bringing a friend to their team counts too. A swap is always between two students who are both placed.
+- **May the teacher publish while someone is stranded?** Yes, after a warning that names them, since some classes have no arrangement that suits everyone.
+- **Does "only who their teammates are" hide a student's own choices?** Yes. While the teams are published, a student is sent their teammates' names, and not their choices, their team's number or any other team.
+
+## Rules that always hold
+
+### Who sees and does what
+- A **student** names friends for the projects of a class that they've joined. They see their classmates' names, their own choices and, once the teams are published, their teammates.
+- A **teacher** starts classes. In their own classes, and no others, they keep the class list, start projects, see the choices, and make and publish the teams.
+- An **admin** is a teacher who also gives out roles. That shows them nothing of another teacher's class.
+- Anyone else can't even tell that a class exists.
+
+### Choices
+- The friends that I name are seen only by me and my teacher.
+- I name at most three. They're all different, all in my class, and none of them is me.
+- Once I've joined, nobody else can name friends for me.
+- Nobody names friends once choosing has closed.
+
+### Teams
+- Nobody is in two teams, and no team has more students than its size.
+- Only students of the class are in its teams.
+- Every suggested swap leaves each team with as many students as it had, gives the stranded student a friend that they named, and takes nobody's last friend away.
+- Every swap that would do all that is suggested.
+- A suggestion that has stopped being safe is refused.
+- Teams are published only when everyone has one.
+- Students learn nothing of the teams until they're published, and then only who their own teammates are.
+- Published teams don't change, except that a student who leaves the class leaves their team.
+
+### Joining
+- A student's code works once, and one account is at most one student in a class.
+
+## Other rules that a user would notice
+- A class has up to 100 students, and no two of them have the same name.
