@@ -1,0 +1,16 @@
+// A teacher's classes.
+import server/backend { Staff, Tx }
+import ./access
+import ./state { Class, State, Title }
+
+pub data ClassSummary { key id: Text, name: Text }
+
+export query list(teacher: Staff, db: State) -> List<ClassSummary> {
+  access.taught_classes(db, teacher).map(((id, class)) => ClassSummary { id, name: class.name })
+}
+
+export mutation create(teacher: Staff, edit db: State, edit tx: Tx, name: Title) -> Text {
+  id = tx.new_id()
+  db.classes.insert(id, Class { teacher_id: teacher.id, name })
+  id
+}
