@@ -1,0 +1,44 @@
+// The teams of one project: how large each may be, and who has been placed where.
+
+pub const max_students = 100
+
+pub type TeamSize = Int where 1 <= it <= max_students, "A team has from 1 to 100 students."
+
+// A team is known by its position in `sizes`. `placed` gives a student's team by their id, so
+// nobody can be in two.
+pub data Plan { sizes: List<TeamSize> = [], placed: Map<Text, Int> = Map() }
+
+pub fn Plan.team_of(self, student: Str) -> Int? { @placed.get(student) }
+
+pub fn Plan.head_count(self, team: Int) -> Int { @placed.values().count(other => other == team) }
+
+pub fn Plan.has_room(self, team: Int) -> Bool {
+  0 <= team < @sizes.size and @head_count(team) < @sizes[team]
+}
+
+// Whether everyone is in a team that exists, and no team is over its size.
+pub fn Plan.fits(self) -> Bool {
+  @sizes.size <= max_students
+    and @placed.all((_, team) => 0 <= team < @sizes.size and @head_count(team) <= @sizes[team])
+}
+
+// Gives the teams new sizes. Anyone who no longer fits in their team is left unplaced.
+pub fn Plan.resized(self, sizes: [TeamSize]) -> Plan {
+  claim if sizes.size <= max_students { result.fits() }
+  claim every student, team in result.placed { @team_of(student) == team }
+
+  var next = Plan { sizes }
+  for student, team in @placed {
+    if next.has_room(team) { next.placed[student] = team }
+  }
+
+  next
+}
+
+// Splits a class into as few teams as it can with none over `largest`, as evenly as it can.
+pub fn even_sizes(students: Int, largest: TeamSize) -> List<TeamSize> {
+  require 0 <= students <= max_students
+
+  teams = students.ceil_div(largest)
+  List.filled_by(teams, team => TeamSize((students - team).ceil_div(teams)))
+}
