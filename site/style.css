@@ -20,3 +20,13 @@
 .sign-in-again > .row { order: -1 }
 .sign-in-again::backdrop { background: var(--background) }
 fieldset[name=code] { display: contents }
+
+.back { display: inline-flex; align-items: center; gap: 0.15rem; color: var(--muted-foreground); text-decoration: none }
+.back:hover { color: var(--primary-text) }
+.person { display: inline-flex; align-items: center; gap: 0.5rem; min-width: 0 }
+.join-code { font-family: ui-monospace, monospace; letter-spacing: 0.06em; white-space: nowrap }
+h1, h2, h3, .name { overflow-wrap: anywhere }
+
+@media print {
+  .screen-only, .back, .shell > header { display: none }
+}

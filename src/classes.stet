@@ -9,6 +9,10 @@ export query list(teacher: Staff, db: State) -> List<ClassSummary> {
   access.taught_classes(db, teacher).map(((id, class)) => ClassSummary { id, name: class.name })
 }
 
+export query name(teacher: Staff, db: State, id: Text) -> Title {
+  access.taught_class(db, teacher, id).name
+}
+
 export mutation create(teacher: Staff, edit db: State, edit tx: Tx, name: Title) -> Text {
   id = tx.new_id()
   db.classes.insert(id, Class { teacher_id: teacher.id, name })

@@ -1,5 +1,6 @@
 // What the server saves, and the rules that it follows. Rows are held in memory, and each change is
 // synced to a log on disk before the reply is sent.
+import unicode
 import server/members
 import server/saved_state
 import server/store
@@ -20,13 +21,53 @@ pub ClassIndexes is store.Indexes<Text, Class> {
   fn add_keys(edit self, _id: Text, class: Class) { @teacher.add(class.teacher_id) }
 }
 
+// A student has a code until they use it, which ties their account to their name on the class list.
+pub type Link = code(Text) | account(Text)
+
+pub data Student { name: UserName, link: Link }
+
+pub fn Student.code(self) -> Text? {
+  if @link is :code(code) { code } else { none }
+}
+
+pub data StudentIndexes {
+  code: store.Index<Text>,
+  account: store.Index<Text>,
+  class_and_account: store.Index<(Text, Text)>,
+}
+
+pub StudentIndexes is store.Indexes<(Text, Text), Student> {
+  fn add_keys(edit self, key: (Text, Text), student: Student) {
+    match student.link {
+      :code(code) => @code.add_unique(code)
+      :account(user_id) => {
+        @account.add(user_id)
+        @class_and_account.add_unique((key.0, user_id))
+      }
+    }
+  }
+}
+
 pub type State {
   // By user id. Show these to others, and not email addresses.
   pub names: store.Table<Text, UserName> = store.Table(),
   pub classes: store.Table<Text, Class, store.InMemory, ClassIndexes> = store.Table(),
+
+  // By class and id.
+  pub students: store.Table<(Text, Text), Student, store.InMemory, StudentIndexes> = store.Table(),
 }
 
 pub State is store.Tables
+
+// A class's students by id, in the order of their names.
+pub fn State.roster(self, class_id: Str) -> Map<Text, Student> {
+  rows = @students.all().under(class_id).to_list()
+  Map.of(rows.sorted_by(row => unicode.name_key(row.1.name)), ((key, student)) => (key.1, student))
+}
+
+pub fn State.is_taught_by(self, class_id: Str, user_id: Str) -> Bool {
+  @classes.get(class_id) is some(class) and class.teacher_id == user_id
+}
 
 pub const database = saved_state.Database<State>.new()
 
@@ -50,7 +91,7 @@ pub State is saved_state.Stored {
   // nothing is saved. To add a rule, copy one of these, and test it in state.tests.
   fn rules(before: State, after: State, edit tx: saved_state.Tx) {
     // A new table won't compile until it's listed here. Give it a rule, or write `name: _`.
-    State { names, classes } = after
+    State { names, classes, students } = after
 
     only_own_name = names.all_changes(before.names, (member_id, _, _) => member_id == tx.user_id)
     tx.guard_rule(
@@ -65,5 +106,9 @@ pub State is saved_state.Stored {
         id => id == tx.user_id and tx.role >= Role.teacher.rank(),
       )
     tx.guard_rule("only a teacher has a class, and only they can change it", only_own_classes)
+
+    only_own_lists =
+      students.all_changes(before.students, (key, _, _) => before.is_taught_by(key.0, tx.user_id))
+    tx.guard_rule("only its teacher changes a class list", only_own_lists)
   }
 }

@@ -1,10 +1,13 @@
 // These tests break each rule on purpose. The mutations never do, so nothing else would notice if
 // a rule were weakened or removed.
 
-// Tess teaches the class "8b".
+// Tess teaches the class "8b". Ann and Bo have joined it, as "s-ann" and "s-bo", and Cy hasn't.
 fn sample_state() -> State {
   var sample = State {}
   sample.classes.insert("8b", Class { teacher_id: "tess", name: "8B" })
+  sample.students.insert(("8b", "s-ann"), Student { name: "Ann", link: :account("ann") })
+  sample.students.insert(("8b", "s-bo"), Student { name: "Bo", link: :account("bo") })
+  sample.students.insert(("8b", "s-cy"), Student { name: "Cy", link: :code("CY") })
   sample
 }
 
@@ -29,4 +32,11 @@ test "only a teacher has a class, and only they can change it" {
 
   taken = Class { teacher_id: each("omar", "tess"), name: "Mine" }
   expect not is_allowed("omar", db => db.classes.put("8b", taken))
+}
+
+test "only its teacher changes a class list" {
+  (di, other) = (Student { name: "Di", link: :code("DI") }, each("omar", "ann"))
+  expect is_allowed("tess", db => db.students.put(("8b", "s-di"), di))
+  expect not is_allowed(other, db => db.students.put(("8b", "s-di"), di))
+  expect not is_allowed(other, db => db.students.remove(("8b", "s-cy")))
 }

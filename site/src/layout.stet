@@ -68,3 +68,15 @@ pub view DialogButtons(accept: Str, on.cancel) {
     <button class="primary">{accept}</button>
   </footer>
 }
+
+// A screen's heading, under a link to the screen that it belongs to.
+pub view Heading(title: Str, parent: Str, parent_address: Href) {
+  <title>{title}</title>
+  <hgroup>
+    <a class="back" href={parent_address}><Icon name={icons.chevron_left}/>{parent}</a>
+    <h1>{title}</h1>
+  </hgroup>
+}
+
+// Someone's initials in their color. It goes beside their name, so a screen reader skips it.
+pub view Face(name: Str) { <Avatar name={name} aria-hidden="true"/> }

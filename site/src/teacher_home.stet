@@ -1,5 +1,6 @@
 // A teacher's classes, and the form that starts one.
 import icons { Icon }
+import router
 import widgets/dialog
 import ../../src/classes { ClassSummary }
 import ./layout { DialogButtons, Field }
@@ -29,15 +30,17 @@ pub view TeacherHome() {
 }
 
 view ClassCard(summary: ClassSummary) {
-  <article class="card stack class-card"><h2>{summary.name}</h2></article>
+  <article class="card stack class-card">
+    <h2><a href="/classes/{summary.id}">{summary.name}</a></h2>
+  </article>
 }
 
 view NewClassDialog(on.close) {
   <dialog.Dialog aria-label="Start a class" on.close={on.close()}>
     <form
       on.submit={
-        _ = await Server.classes.create(form)
-        on.close()
+        id = await Server.classes.create(form)
+        router.push("/classes/{id}")
       }
     >
       <h2>"Start a class"</h2>

@@ -1,0 +1,1 @@
+.tall { min-height: 12rem; max-height: 50dvh }
