@@ -11,6 +11,8 @@
 
 .heart { flex: none; color: var(--heart); fill: currentColor }
 .cards { display: grid; grid-template-columns: repeat(auto-fill, minmax(min(100%, 20rem), 1fr)); gap: 1rem }
+.student-page { --gap: 1.5rem; width: 100%; max-width: 46rem; margin-inline: auto }
+.student-page section { display: grid; gap: 0.75rem }
 .short-form { max-width: 28rem }
 
 .sign-in { width: 100%; max-width: 24rem; margin-inline: auto }

@@ -107,8 +107,13 @@ pub State is saved_state.Stored {
       )
     tx.guard_rule("only a teacher has a class, and only they can change it", only_own_classes)
 
-    only_own_lists =
-      students.all_changes(before.students, (key, _, _) => before.is_taught_by(key.0, tx.user_id))
-    tx.guard_rule("only its teacher changes a class list", only_own_lists)
+    only_own_lists = students.all_changes(before.students, (key, was, now) => {
+      is_joining = was is some(student)
+        and student.link is :code(_)
+        and now == Student { ..student, link: :account(tx.user_id) }
+      is_joining or before.is_taught_by(key.0, tx.user_id)
+    })
+
+    tx.guard_rule("only its teacher changes a class list, apart from joining it", only_own_lists)
   }
 }

@@ -40,3 +40,14 @@ test "only its teacher changes a class list" {
   expect not is_allowed(other, db => db.students.put(("8b", "s-di"), di))
   expect not is_allowed(other, db => db.students.remove(("8b", "s-cy")))
 }
+
+test "joining takes a free place for oneself, and changes nothing else" {
+  expect is_allowed("cy", db => put_student(edit db, "s-cy", "Cy", :account("cy")))
+  expect not is_allowed("cy", db => put_student(edit db, "s-cy", "Cy", :account("di")))
+  expect not is_allowed("cy", db => put_student(edit db, "s-cy", "King Cy", :account("cy")))
+  expect not is_allowed("cy", db => put_student(edit db, "s-ann", "Ann", :account("cy")))
+}
+
+fn put_student(edit db: State, id: Str, name: UserName, link: Link) {
+  db.students.put(("8b", id), Student { name, link })
+}

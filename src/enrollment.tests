@@ -1,0 +1,43 @@
+import tasks
+import test_tabs
+import server/scenarios
+import ./account { joined }
+import ./classroom { Classroom }
+import ./main { play }
+
+with scenarios
+
+test "a student joins by their code, however they type it, and the teacher sees that"
+    with test_tabs {
+  play(() => {
+    (room, tab) = (Classroom(), joined("ann").open_tab("/"))
+    tab.type("Your code", "AAAAA-AAAAA")
+    tab.click("Join class")
+    expect tab.is_visible("That code is wrong, or has been used. Check it with your teacher.")
+    tab.type("Your code", room.code("Ann").lower_ascii().replace("-", " "))
+    tab.click("Join class")
+    expect tab.is_visible("8B") and tab.is_visible("Taught by tess. You're on the list as Ann.")
+    expect room.teacher.open_tab("/classes/{room.class_id}").is_visible("1 of 6 joined")
+  })
+}
+
+test "when three people try one code at once, just one of them joins" {
+  play(() => {
+    (code, rivals) = (Classroom().code("Ann"), ["ann", "bo", "cy"].map(name => joined(name)))
+    simulate(only: [], () => {
+      _ = tasks.map_index(rivals.size, i => rivals[i].post_call(Server.enrollment.join(code)))
+    })
+
+    expect rivals.sum(rival => rival.send(Server.enrollment.my_classes()).size) == 1
+  })
+}
+
+test "a student can't take a classmate's place too, and their teacher can't take any" {
+  play(() => {
+    room = Classroom()
+    (ann, joining) = (room.student("Ann"), Server.enrollment.join(room.code("Bo")))
+    expect ann.send(joining) fails e and e.message.contains("You're already in that class")
+    expect room.teacher.send(joining) fails e and e.message.contains("You teach that class")
+    expect room.entry("Bo").code is not none
+  })
+}
