@@ -1,12 +1,23 @@
 // A teacher's classes.
 import server/backend { Staff, Tx }
 import ./access
+import ./projects { ProjectSummary }
 import ./state { Class, State, Title }
 
-pub data ClassSummary { key id: Text, name: Text }
+pub data ClassSummary {
+  key id: Text,
+  name: Text,
+  student_count: Int,
+  projects: List<ProjectSummary>,
+}
 
 export query list(teacher: Staff, db: State) -> List<ClassSummary> {
-  access.taught_classes(db, teacher).map(((id, class)) => ClassSummary { id, name: class.name })
+  access.taught_classes(db, teacher).map(((id, class)) => ClassSummary {
+    id,
+    name: class.name,
+    student_count: db.students.count_under(id),
+    projects: projects.list(teacher, db, id),
+  })
 }
 
 export query name(teacher: Staff, db: State, id: Text) -> Title {

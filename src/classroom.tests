@@ -4,16 +4,18 @@ import ./account { joined }
 import ./classes
 import ./enrollment
 import ./people { invited }
+import ./projects
 import ./roster { Entry }
 
-pub data Classroom { teacher: TestClient, class_id: Text }
+pub data Classroom { teacher: TestClient, class_id: Text, project_id: Text }
 
-// Tess teaches it, and nobody has joined yet.
+// Tess teaches it, and nobody has joined yet. Its one project has teams of three.
 pub fn Classroom.new(names: Str = "Ann\nBo\nCy\nDi\nEd\nFlo") -> Classroom {
   (teacher, _) = invited("tess", :teacher)
   class_id = teacher.send(Server.classes.create("8B"))
   teacher.send(Server.roster.add(class_id, names))
-  Classroom { teacher, class_id }
+  project_id = teacher.send(Server.projects.create(class_id, "Bridges", 3))
+  Classroom { teacher, class_id, project_id }
 }
 
 pub fn Classroom.entry(self, name: Str) -> Entry {

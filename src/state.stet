@@ -4,7 +4,9 @@ import unicode
 import server/members
 import server/saved_state
 import server/store
+import ../share/plan { Plan }
 import ./roles { Role }
+import ./rules
 
 // A form shows the message that follows each `where`.
 pub type UserName = Text
@@ -48,6 +50,17 @@ pub StudentIndexes is store.Indexes<(Text, Text), Student> {
   }
 }
 
+// The teacher can work on the teams in either of the first two stages.
+pub type Stage = choosing | closed | published
+
+pub data Project { class_id: Text, title: Title, stage: Stage, plan: Plan }
+
+pub data ProjectIndexes { class: store.Index<Text> }
+
+pub ProjectIndexes is store.Indexes<Text, Project> {
+  fn add_keys(edit self, _id: Text, project: Project) { @class.add(project.class_id) }
+}
+
 pub type State {
   // By user id. Show these to others, and not email addresses.
   pub names: store.Table<Text, UserName> = store.Table(),
@@ -55,6 +68,7 @@ pub type State {
 
   // By class and id.
   pub students: store.Table<(Text, Text), Student, store.InMemory, StudentIndexes> = store.Table(),
+  pub projects: store.Table<Text, Project, store.InMemory, ProjectIndexes> = store.Table(),
 }
 
 pub State is store.Tables
@@ -63,6 +77,11 @@ pub State is store.Tables
 pub fn State.roster(self, class_id: Str) -> Map<Text, Student> {
   rows = @students.all().under(class_id).to_list()
   Map.of(rows.sorted_by(row => unicode.name_key(row.1.name)), ((key, student)) => (key.1, student))
+}
+
+// A class's projects with their ids, newest first.
+pub fn State.projects_of(self, class_id: Str) -> List<(Text, Project)> {
+  @projects.all_with_key(it => it.class, class_id).to_list().reversed()
 }
 
 pub fn State.is_taught_by(self, class_id: Str, user_id: Str) -> Bool {
@@ -91,7 +110,7 @@ pub State is saved_state.Stored {
   // nothing is saved. To add a rule, copy one of these, and test it in state.tests.
   fn rules(before: State, after: State, edit tx: saved_state.Tx) {
     // A new table won't compile until it's listed here. Give it a rule, or write `name: _`.
-    State { names, classes, students } = after
+    State { names, classes, students, projects } = after
 
     only_own_name = names.all_changes(before.names, (member_id, _, _) => member_id == tx.user_id)
     tx.guard_rule(
@@ -108,12 +127,15 @@ pub State is saved_state.Stored {
     tx.guard_rule("only a teacher has a class, and only they can change it", only_own_classes)
 
     only_own_lists = students.all_changes(before.students, (key, was, now) => {
-      is_joining = was is some(student)
-        and student.link is :code(_)
-        and now == Student { ..student, link: :account(tx.user_id) }
-      is_joining or before.is_taught_by(key.0, tx.user_id)
+      rules.is_joining(tx.user_id, was, now) or before.is_taught_by(key.0, tx.user_id)
     })
 
     tx.guard_rule("only its teacher changes a class list, apart from joining it", only_own_lists)
+
+    only_own_projects = projects.all_changes(before.projects, (_, was, now) => {
+      rules.is_own_project(before, tx.user_id, was, now)
+    })
+
+    tx.guard_rule("only its teacher changes a project", only_own_projects)
   }
 }

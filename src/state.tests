@@ -8,7 +8,13 @@ fn sample_state() -> State {
   sample.students.insert(("8b", "s-ann"), Student { name: "Ann", link: :account("ann") })
   sample.students.insert(("8b", "s-bo"), Student { name: "Bo", link: :account("bo") })
   sample.students.insert(("8b", "s-cy"), Student { name: "Cy", link: :code("CY") })
+  sample.projects.insert("choosing", project_at(:choosing))
   sample
+}
+
+fn project_at(stage: Stage) -> Project {
+  placed: Map<Text, Int> = Map.of_pairs([("s-ann", 0), ("s-bo", 0), ("s-cy", 1)])
+  Project { class_id: "8b", title: "Bridges", stage, plan: Plan { sizes: [2, 2], placed } }
 }
 
 // Returns whether the rules let `user_id` make this edit. Tess and Omar are teachers.
@@ -50,4 +56,14 @@ test "joining takes a free place for oneself, and changes nothing else" {
 
 fn put_student(edit db: State, id: Str, name: UserName, link: Link) {
   db.students.put(("8b", id), Student { name, link })
+}
+
+test "only its teacher changes a project, and it stays in its class" {
+  other = each("omar", "ann")
+  expect is_allowed("tess", db => db.projects.put("choosing", project_at(:closed)))
+  expect not is_allowed(other, db => db.projects.put(each("choosing", "new"), project_at(:closed)))
+  expect not is_allowed(other, db => db.projects.remove("choosing"))
+
+  moved = Project { ..project_at(:choosing), class_id: "9a", plan: Plan {} }
+  expect not is_allowed("tess", db => db.projects.put("choosing", moved))
 }

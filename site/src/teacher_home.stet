@@ -4,6 +4,7 @@ import router
 import widgets/dialog
 import ../../src/classes { ClassSummary }
 import ./layout { DialogButtons, Field }
+import ./project_list { ProjectList }
 
 pub view TeacherHome() {
   live taught = Server.classes.list()
@@ -31,7 +32,15 @@ pub view TeacherHome() {
 
 view ClassCard(summary: ClassSummary) {
   <article class="card stack class-card">
-    <h2><a href="/classes/{summary.id}">{summary.name}</a></h2>
+    <hgroup>
+      <h2><a href="/classes/{summary.id}">{summary.name}</a></h2>
+      <p>{summary.student_count.with_noun("student", "students")}</p>
+    </hgroup>
+    if summary.projects.is_empty() {
+      <p class="muted">"No projects yet."</p>
+    } else {
+      <ProjectList listed={summary.projects}/>
+    }
   </article>
 }
 
