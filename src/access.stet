@@ -2,7 +2,9 @@
 // test the user themselves.
 import calls
 import server/backend { Staff, User }
-import ./state { Class, State, Student }
+import server/private_rows
+import ../share/friends { Friends }
+import ./state { Choice, Class, Project, State, Student }
 
 // ## Teachers
 
@@ -18,11 +20,40 @@ pub fn taught_class(db: State, teacher: Staff, id: Str) -> Class {
   fail calls.not_found("That class doesn't exist, or isn't yours.")
 }
 
+pub fn taught_student(db: State, teacher: Staff, class_id: Str, id: Str) -> Student {
+  _ = taught_class(db, teacher, class_id)
+  db.students.get((class_id, id)) else fail calls.not_found("That student isn't in the class.")
+}
+
+pub fn taught_project(db: State, teacher: Staff, id: Str) -> Project {
+  project = db.projects.get(id) else fail no_such_project()
+  if not db.is_taught_by(project.class_id, teacher.id) { fail no_such_project() }
+  project
+}
+
+fn no_such_project() -> calls.CallError {
+  calls.not_found("That project doesn't exist, or isn't in one of your classes.")
+}
+
 // ## Students
 
 // The user's own row on each class list that they've joined, with its key.
 pub fn enrollments(db: State, user: User) -> List<((Text, Text), Student)> {
   db.students.all_with_key(it => it.account, user.id).to_list()
+}
+
+// A project of a class that the user has joined, and their id on its class list.
+pub fn joined_project(db: State, user: User, id: Str) -> (Project, Text) {
+  project = db.projects.get(id) else fail no_such_project()
+  me = own_student_id(db, user, project.class_id) else fail no_such_project()
+  (project, me)
+}
+
+fn own_student_id(db: State, user: User, class_id: Str) -> Text? {
+  claim if result is some(id) { db.students.get((class_id, id))?.link == :account(user.id) }
+
+  (key, _) = try db.students.find(it => it.class_and_account, (class_id, user.id))
+  key.1
 }
 
 // The row that this code lets the user take as their own, with its key.
@@ -33,7 +64,7 @@ pub fn student_to_claim(db: State, user: User, code: Str) -> ((Text, Text), Stud
     fail bad_code("You teach that class, so you can't join it.")
   }
 
-  if db.students.find(it => it.class_and_account, (key.0, user.id)) is not none {
+  if own_student_id(db, user, key.0) is not none {
     fail bad_code("You're already in that class. This code is a classmate's.")
   }
 
@@ -41,3 +72,36 @@ pub fn student_to_claim(db: State, user: User, code: Str) -> ((Text, Text), Stud
 }
 
 fn bad_code(message: Str) -> calls.CallError { calls.invalid(message, field: "code") }
+
+// ## Choices
+// Only these two functions can show what a student has named (see main.stet). Each returns none if
+// the student hasn't answered, or if the caller may not know.
+
+pub fn own_friends(db: State, user: User, project_id: Str) -> Friends? {
+  claim before private_rows.read_as(owner) {
+    db.projects.get(project_id) is some(asked)
+      and db.students.get((asked.class_id, owner))?.link == :account(user.id)
+  }
+
+  project = try db.projects.get(project_id)
+  me = try own_student_id(db, user, project.class_id)
+  stored = try db.choices.get((project_id, me))
+  still_in_class(db, project.class_id, try stored.read(private_rows.read_as(me)))
+}
+
+pub fn students_friends(db: State, teacher: Staff, project_id: Str, student_id: Str) -> Friends? {
+  claim if result is not none {
+    db.projects.get(project_id) is some(asked)
+      and db.classes.get(asked.class_id)?.teacher_id == teacher.id
+  }
+
+  project = try db.projects.get(project_id)
+  if not db.is_taught_by(project.class_id, teacher.id) { return none }
+  stored = try db.choices.get((project_id, student_id))
+  still_in_class(db, project.class_id, try stored.read(private_rows.read_as(student_id)))
+}
+
+// A friend who leaves is dropped here, so that nobody has to edit another student's answer.
+fn still_in_class(db: State, class_id: Str, choice: Choice) -> Friends {
+  Friends(choice.friends.filter(friend => db.students.has((class_id, friend))))
+}

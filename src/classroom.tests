@@ -1,8 +1,12 @@
 // The class that most scenes are set in.
+import calls { Edit, ExportCall }
 import server/scenarios { TestClient }
+import ../share/friends { Friends }
 import ./account { joined }
+import ./choices
 import ./classes
 import ./enrollment
+import ./my_projects
 import ./people { invited }
 import ./projects
 import ./roster { Entry }
@@ -32,4 +36,29 @@ pub fn Classroom.student(self, name: Str) -> TestClient {
   student = joined(name.lower_ascii())
   student.send(Server.enrollment.join(@code(name)))
   student
+}
+
+// Takes names with spaces between them.
+pub fn Classroom.ids(self, names: Str) -> Friends {
+  Friends(names.words().list().map(name => @id(name)))
+}
+
+// A student's first answer.
+pub fn Classroom.naming(self, names: Str) -> ExportCall<Friends> {
+  Server.choices.save_mine(@project_id, Edit.of(@ids(""), @ids(names)))
+}
+
+// Has the teacher enter first answers, which are written as "Ann: Bo Cy, Bo: Ann".
+pub fn Classroom.write_down(self, answers: Str) {
+  for answer in answers.split(',') {
+    (name, named) = answer.cut(':')
+    change = Edit.of(@ids(""), @ids(named else ""))
+    _ = @teacher.send(Server.choices.save_for(@project_id, @id(name.trim()), change))
+  }
+}
+
+pub fn Classroom.friends_seen_by(self, student: TestClient) -> Friends? {
+  :choosing(ballot) =
+    student.send(Server.my_projects.one(@project_id)).standing else panic("choosing has closed")
+  ballot.friends
 }

@@ -3,8 +3,10 @@ import server/backend
 import server/http
 import ./account
 import ./account_mail
+import ./choices
 import ./classes
 import ./enrollment
+import ./my_projects
 import ./people
 import ./projects
 import ./reset
@@ -21,8 +23,10 @@ pub fn config() -> http.Config {
 // A file's add_routes serves its queries and mutations.
 pub fn add(edit router: backend.Router) {
   account.add_routes(edit router)
+  choices.add_routes(edit router)
   classes.add_routes(edit router)
   enrollment.add_routes(edit router)
+  my_projects.add_routes(edit router)
   people.add_routes(edit router)
   projects.add_routes(edit router)
   reset.add_routes(edit router)

@@ -1,6 +1,6 @@
 // How each kind of row may change. `State.rules` applies these to every row that a change touches.
 // `was` is none for a row that's being added, and `now` for one that's being removed.
-import ./state { Project, State, Student }
+import ./state { Choice, Project, State, Student }
 
 pub fn is_joining(user_id: Str, was: Student?, now: Student?) -> Bool {
   was is some(student)
@@ -14,4 +14,25 @@ pub fn is_own_project(db: State, user_id: Str, was: Project?, now: Project?) -> 
     (some(project), none) | (none, some(project)) => db.is_taught_by(project.class_id, user_id)
     (none, none) => true
   }
+}
+
+// The teacher can answer for a student who hasn't joined, and can erase any answer.
+pub fn may_change_choice(db: State, user_id: Str, key: (Text, Text), is_erasing: Bool) -> Bool {
+  (project_id, student_id) = key
+  project = db.projects.get(project_id) else return false
+  is_teacher = db.is_taught_by(project.class_id, user_id)
+  if is_erasing { return is_teacher }
+  if project.stage is not :choosing { return false }
+
+  student = db.students.get((project.class_id, student_id)) else return false
+  match student.link {
+    :account(id) => id == user_id
+    :code(_) => is_teacher
+  }
+}
+
+pub fn names_classmates(db: State, key: (Text, Text), choice: Choice) -> Bool {
+  (project_id, student_id) = key
+  project = db.projects.get(project_id) else return false
+  choice.friends.all(friend => friend != student_id and db.students.has((project.class_id, friend)))
 }

@@ -2,8 +2,10 @@
 // synced to a log on disk before the reply is sent.
 import unicode
 import server/members
+import server/private_rows { Private }
 import server/saved_state
 import server/store
+import ../share/friends { Friends }
 import ../share/plan { Plan }
 import ./roles { Role }
 import ./rules
@@ -61,6 +63,8 @@ pub ProjectIndexes is store.Indexes<Text, Project> {
   fn add_keys(edit self, _id: Text, project: Project) { @class.add(project.class_id) }
 }
 
+pub data Choice { friends: Friends }
+
 pub type State {
   // By user id. Show these to others, and not email addresses.
   pub names: store.Table<Text, UserName> = store.Table(),
@@ -69,6 +73,9 @@ pub type State {
   // By class and id.
   pub students: store.Table<(Text, Text), Student, store.InMemory, StudentIndexes> = store.Table(),
   pub projects: store.Table<Text, Project, store.InMemory, ProjectIndexes> = store.Table(),
+
+  // By project and student. The student owns the row.
+  pub choices: store.Table<(Text, Text), Private<Choice>> = store.Table(),
 }
 
 pub State is store.Tables
@@ -110,7 +117,7 @@ pub State is saved_state.Stored {
   // nothing is saved. To add a rule, copy one of these, and test it in state.tests.
   fn rules(before: State, after: State, edit tx: saved_state.Tx) {
     // A new table won't compile until it's listed here. Give it a rule, or write `name: _`.
-    State { names, classes, students, projects } = after
+    State { names, classes, students, projects, choices } = after
 
     only_own_name = names.all_changes(before.names, (member_id, _, _) => member_id == tx.user_id)
     tx.guard_rule(
@@ -137,5 +144,19 @@ pub State is saved_state.Stored {
     })
 
     tx.guard_rule("only its teacher changes a project", only_own_projects)
+
+    only_own_choices = choices.all_changes(before.choices, (key, _, now) => {
+      rules.may_change_choice(before, tx.user_id, key, is_erasing: now is none)
+    })
+
+    tx.guard_rule("a student names their own friends, while choosing is open", only_own_choices)
+
+    only_classmates = choices.all_changes(before.choices, (key, _, now) => {
+      stored = now else return true
+      stored.read(private_rows.read_as(key.1)) is some(choice)
+        and rules.names_classmates(after, key, choice)
+    })
+
+    tx.guard_rule("a student names only their classmates", only_classmates)
   }
 }

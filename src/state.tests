@@ -9,12 +9,18 @@ fn sample_state() -> State {
   sample.students.insert(("8b", "s-bo"), Student { name: "Bo", link: :account("bo") })
   sample.students.insert(("8b", "s-cy"), Student { name: "Cy", link: :code("CY") })
   sample.projects.insert("choosing", project_at(:choosing))
+  sample.projects.insert("closed", project_at(:closed))
+  answer(edit sample, "s-ann", "s-bo")
   sample
 }
 
 fn project_at(stage: Stage) -> Project {
   placed: Map<Text, Int> = Map.of_pairs([("s-ann", 0), ("s-bo", 0), ("s-cy", 1)])
   Project { class_id: "8b", title: "Bridges", stage, plan: Plan { sizes: [2, 2], placed } }
+}
+
+fn answer(edit db: State, student: Str, friend: Str, project: Str = "choosing") {
+  db.choices.put((project, student), Private(student, Choice { friends: Friends([Text(friend)]) }))
 }
 
 // Returns whether the rules let `user_id` make this edit. Tess and Omar are teachers.
@@ -66,4 +72,21 @@ test "only its teacher changes a project, and it stays in its class" {
 
   moved = Project { ..project_at(:choosing), class_id: "9a", plan: Plan {} }
   expect not is_allowed("tess", db => db.projects.put("choosing", moved))
+}
+
+test "a student names their own friends, while choosing is open" {
+  expect is_allowed("ann", db => answer(edit db, "s-ann", "s-cy"))
+  expect not is_allowed(each("bo", "tess"), db => answer(edit db, "s-ann", "s-cy"))
+  expect not is_allowed("ann", db => answer(edit db, "s-ann", "s-cy", project: "closed"))
+  expect not is_allowed("bo", db => db.choices.remove(("choosing", "s-ann")))
+}
+
+test "only their teacher answers for a student who hasn't joined" {
+  expect is_allowed("tess", db => answer(edit db, "s-cy", "s-bo"))
+  expect not is_allowed(each("omar", "bo"), db => answer(edit db, "s-cy", "s-bo"))
+}
+
+test "a student names only their classmates" {
+  friend = each("s-ann", "s-stranger")
+  expect not is_allowed("ann", db => answer(edit db, "s-ann", friend))
 }

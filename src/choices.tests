@@ -1,0 +1,74 @@
+import tasks
+import server/scenarios
+import ./account { joined }
+import ./classroom { Classroom }
+import ./main { play }
+import ./my_projects
+import ./classes
+import ./roster
+
+with scenarios
+
+test "the server refuses too many friends, a repeat, oneself and someone from another class" {
+  play(() => {
+    room = Classroom()
+    (ann, other_class) = (room.student("Ann"), room.teacher.send(Server.classes.create("9A")))
+    room.teacher.send(Server.roster.add(other_class, "Zed"))
+    zed = copy room.teacher.send(Server.roster.list(other_class))[0].id
+
+    expect ann.send(room.naming("Bo Ann")) fails e and e.message == "Nobody can name themselves."
+    expect ann.send(
+      Server.choices.save_mine(room.project_id, Edit.of(Friends([]), Friends([zed])))
+    ) fails e and e.message.contains("isn't in the class")
+
+    // A Friends can't hold these, so they're written into a valid call's JSON.
+    valid = room.naming("Bo Cy Di")
+    for forged in [room.id("Bo"), "{room.id("Di")}\",\"{room.id("Ed")}"] {
+      call = calls.ExportCall { ..valid, body: valid.body.replace(room.id("Di"), forged) }
+      expect ann.send(call) fails e and e.kind is :invalid
+    }
+
+    expect room.friends_seen_by(ann) is none
+  })
+}
+
+test "someone outside the class can't see a project or answer it" {
+  play(() => {
+    (room, stranger) = (Classroom(), joined("mal"))
+    expect stranger.send(Server.my_projects.one(room.project_id)) fails e and e.kind is :not_found
+    expect stranger.send(room.naming("Bo")) fails e and e.kind is :not_found
+  })
+}
+
+test "the teacher can answer for a student, but only until they join" {
+  play(() => {
+    room = Classroom()
+    room.write_down("Ann: Bo Cy")
+    expect room.friends_seen_by(room.student("Ann")) == room.ids("Bo Cy")
+    expect room.write_down("Ann: Di") fails e
+      and e.message == "Ann has joined, so only they can change their choices."
+  })
+}
+
+test "an answer from a screen that's out of date doesn't replace a newer one" {
+  play(() => {
+    room = Classroom()
+    ann = room.student("Ann")
+    _ = ann.send(room.naming("Bo"))
+    expect ann.send(room.naming("Cy")) fails e and e.code == "changed_elsewhere"
+    expect room.friends_seen_by(ann) == room.ids("Bo")
+  })
+}
+
+test "answers that are sent together are all kept, through a restart" {
+  play(() => {
+    room = Classroom()
+    students = ["Ann", "Bo", "Cy"].map(name => room.student(name))
+    answers = ["Bo", "Cy Di", ""]
+    sending = answers.map(names => room.naming(names))
+    _ = simulate(only: [], () => tasks.map_index(3, i => students[i].post_call(sending[i])))
+    scenarios.kill()
+    scenarios.start([])
+    for i, student in students { expect room.friends_seen_by(student) == room.ids(answers[i]) }
+  })
+}

@@ -1,0 +1,31 @@
+// All that a student is told about a project.
+import server/backend { User }
+import ../share/friends { Friends }
+import ./access
+import ./state { State }
+
+pub data Classmate { key id: Text, name: Text }
+
+// `friends` is none until the student has answered.
+pub data Ballot { classmates: List<Classmate>, friends: Friends? }
+
+pub type Standing = choosing(Ballot) | waiting(friends: List<Classmate>)
+
+pub data MyProject { key id: Text, title: Text, standing: Standing }
+
+export query one(user: User, db: State, id: Text) -> MyProject {
+  (project, me) = access.joined_project(db, user, id)
+  classmates = classmates_of(db, project.class_id, me)
+  friends = access.own_friends(db, user, id)
+  standing: Standing = match project.stage {
+    :choosing => :choosing(Ballot { classmates, friends })
+    :closed | :published => :waiting(classmates.filter(other => friends?.has(other.id) == true))
+  }
+
+  MyProject { id, title: project.title, standing }
+}
+
+fn classmates_of(db: State, class_id: Str, me: Str) -> List<Classmate> {
+  db.roster(class_id)
+    .filter_map((id, student) => if id != me { Classmate { id, name: student.name } } else { none })
+}
