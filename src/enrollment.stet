@@ -2,15 +2,23 @@
 import server/backend { User }
 import ./access
 import ./join_codes
+import ./my_projects { MyProject }
 import ./state { State, Student }
 
-pub data JoinedClass { key id: Text, name: Text, teacher: Text, my_name: Text }
+pub data JoinedClass {
+  key id: Text,
+  name: Text,
+  teacher: Text,
+  my_name: Text,
+  projects: List<MyProject>,
+}
 
 export query my_classes(user: User, db: State) -> List<JoinedClass> {
   access.enrollments(db, user).filter_map((((id, _), student)) => {
     class = try db.classes.get(id)
     teacher = db.names.get(class.teacher_id) else ""
-    JoinedClass { id, name: class.name, teacher, my_name: student.name }
+    projects = db.projects_of(id).map(((project_id, _)) => my_projects.one(user, db, project_id))
+    JoinedClass { id, name: class.name, teacher, my_name: student.name, projects }
   })
 }
 

@@ -7,6 +7,7 @@ import ./account_screen
 import ./class_screen
 import ./codes_screen
 import ./home_screen
+import ./my_project_screen
 import ./people_screen
 import ./reset_screens
 import ./welcome { Welcome }

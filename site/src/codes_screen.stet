@@ -8,7 +8,9 @@ import ./layout { Heading, Shell }
 view CodesScreen(id: Text) at "/classes/{id}/codes" in Shell {
   live class_name = await Server.classes.name(id)
   live students = await Server.roster.list(id)
-  var site = window.location.host
+  var site = ""
+
+  task read_address { @site = window.location.host }
 
   <header class="screen-only">
     <Heading title="Codes to hand out" parent={@class_name} parent_address="/classes/{id}"/>

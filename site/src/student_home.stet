@@ -1,5 +1,6 @@
 // The classes that a student has joined, and the form that joins one.
 import ../../src/enrollment { JoinedClass }
+import ../../src/my_projects { MyProject }
 
 pub view StudentHome(joined: List<JoinedClass>) {
   <div class="student-page stack">
@@ -23,7 +24,44 @@ pub view JoinedClassSection(joined: JoinedClass) {
       <h2>{joined.name}</h2>
       <p>"Taught by {joined.teacher}. You're on the list as {joined.my_name}."</p>
     </hgroup>
+    if joined.projects.is_empty() {
+      <p class="empty">"You're in. When your teacher starts a project, it will be here."</p>
+    }
+    for project in joined.projects { <ProjectCard project={project}/> }
   </section>
+}
+
+// This doesn't show who was named, since a neighbor may be looking at the screen.
+view ProjectCard(project: MyProject) {
+  match project.standing {
+    :choosing(ballot) if ballot.friends is none => <Card
+      project={project}
+      link="Name your friends"
+      is_urgent={true}
+    >
+      "Who would you like to work with?"
+    </Card>
+    :choosing(_) => <Card project={project} link="Change your answer">
+      "You've answered. The teams aren't ready yet."
+    </Card>
+    :waiting(_) => <Card project={project} link="See your answer">
+      "Your teacher is making the teams."
+    </Card>
+  }
+}
+
+view Card(project: MyProject, link: Str, is_urgent: Bool = false, children: view()) {
+  <article class="card row project-card">
+    <hgroup><h3>{project.title}</h3><p>children()</p></hgroup>
+    <a
+      class="button end"
+      class.primary={is_urgent}
+      href="/my/{project.id}"
+      aria-label="{link} for {project.title}"
+    >
+      {link}
+    </a>
+  </article>
 }
 
 view JoinClassForm() {

@@ -1,0 +1,38 @@
+// One project, as a student sees it.
+import icons { Icon }
+import ../../src/my_projects { Classmate }
+import ./friend_picker { FriendPicker }
+import ./layout { Face, Heading, Shell }
+
+view MyProjectScreen(id: Text) at "/my/{id}" in Shell {
+  live project = await Server.my_projects.one(id)
+
+  <div class="student-page stack">
+    <Heading title={@project.title} parent="Your projects" parent_address="/"/>
+    match @project.standing {
+      :choosing(ballot) => <FriendPicker project_id={id} ballot={ballot}/>
+      :waiting(friends) => <Waiting friends={friends}/>
+    }
+  </div>
+}
+
+view Waiting(friends: List<Classmate>) {
+  <div class="card stack outcome">
+    <Icon name={icons.hourglass} class="emblem"/>
+    <h2>"Your teacher is making the teams"</h2>
+    if friends.is_empty() {
+      <p class="muted">"Choosing has closed. You didn't name anyone."</p>
+    } else {
+      <p class="muted">"Choosing has closed. You named:"</p>
+      <Portraits people={friends}/>
+    }
+  </div>
+}
+
+view Portraits(people: List<Classmate>) {
+  <ul class="portraits">
+    for person in people {
+      <li><Face name={person.name}/><span class="name">{person.name}</span></li>
+    }
+  </ul>
+}
