@@ -22,6 +22,18 @@ pub fn Plan.fits(self) -> Bool {
     and @placed.all((_, team) => 0 <= team < @sizes.size and @head_count(team) <= @sizes[team])
 }
 
+// Puts a student in a team, or in none. The result may not fit.
+pub fn Plan.moved(self, student: Str, to: Int?) -> Plan {
+  var next = copy self
+  if to is some(team) {
+    next.placed[student] = team
+  } else {
+    next.placed.retain((id, _) => id != student)
+  }
+
+  next
+}
+
 // Gives the teams new sizes. Anyone who no longer fits in their team is left unplaced.
 pub fn Plan.resized(self, sizes: [TeamSize]) -> Plan {
   claim if sizes.size <= max_students { result.fits() }

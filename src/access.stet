@@ -4,6 +4,7 @@ import calls
 import server/backend { Staff, User }
 import server/private_rows
 import ../share/friends { Friends }
+import ../share/swaps { Choices }
 import ./state { Choice, Class, Project, State, Student }
 
 // ## Teachers
@@ -74,8 +75,8 @@ pub fn student_to_claim(db: State, user: User, code: Str) -> ((Text, Text), Stud
 fn bad_code(message: Str) -> calls.CallError { calls.invalid(message, field: "code") }
 
 // ## Choices
-// Only these two functions can show what a student has named (see main.stet). Each returns none if
-// the student hasn't answered, or if the caller may not know.
+// Only the first two functions can show what a student has named (see main.stet). Each returns none
+// if the student hasn't answered, or if the caller may not know.
 
 pub fn own_friends(db: State, user: User, project_id: Str) -> Friends? {
   claim before private_rows.read_as(owner) {
@@ -99,6 +100,15 @@ pub fn students_friends(db: State, teacher: Staff, project_id: Str, student_id: 
   if not db.is_taught_by(project.class_id, teacher.id) { return none }
   stored = try db.choices.get((project_id, student_id))
   still_in_class(db, project.class_id, try stored.read(private_rows.read_as(student_id)))
+}
+
+pub fn project_choices(db: State, teacher: Staff, project_id: Str) -> Choices {
+  var choices = Choices()
+  for student_id, _ in db.roster(taught_project(db, teacher, project_id).class_id) {
+    choices[student_id] = students_friends(db, teacher, project_id, student_id) else continue
+  }
+
+  choices
 }
 
 // A friend who leaves is dropped here, so that nobody has to edit another student's answer.

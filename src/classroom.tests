@@ -1,5 +1,5 @@
 // The class that most scenes are set in.
-import calls { Edit, ExportCall }
+import calls { Edit, ExportCall, Seen }
 import server/scenarios { TestClient }
 import ../share/friends { Friends }
 import ./account { joined }
@@ -10,6 +10,7 @@ import ./my_projects
 import ./people { invited }
 import ./projects
 import ./roster { Entry }
+import ./teams { Board, Outcome }
 
 pub data Classroom { teacher: TestClient, class_id: Text, project_id: Text }
 
@@ -61,4 +62,30 @@ pub fn Classroom.friends_seen_by(self, student: TestClient) -> Friends? {
   :choosing(ballot) =
     student.send(Server.my_projects.one(@project_id)).standing else panic("choosing has closed")
   ballot.friends
+}
+
+pub fn Classroom.board(self) -> Board { @teacher.send(Server.teams.board(@project_id)) }
+
+// Places students in teams, which are written as "Ann Bo | Cy".
+pub fn Classroom.arrange(self, lineup: Str) {
+  for team, names in lineup.split('|').list() {
+    for name in names.words() {
+      @teacher.send(Server.teams.place(@project_id, @id(name), team))
+    }
+  }
+}
+
+// The saved teams, written in the same way.
+pub fn Classroom.teams(self) -> Text {
+  Board { plan, students, .. } = @board()
+  names = List.filled_by(plan.sizes.size, team => {
+    students.filter(it => plan.team_of(it.id) == team).map(it => copy it.name).join(" ")
+  })
+
+  names.join(" | ")
+}
+
+pub fn Classroom.publish(self, stranded: Str = "") {
+  outcome = Outcome { plan: @board().plan, stranded: @ids(stranded) }
+  @teacher.send(Server.teams.publish(@project_id, Seen.of(outcome)))
 }

@@ -36,3 +36,14 @@ pub fn names_classmates(db: State, key: (Text, Text), choice: Choice) -> Bool {
   project = db.projects.get(project_id) else return false
   choice.friends.all(friend => friend != student_id and db.students.has((project.class_id, friend)))
 }
+
+// While teams are published, all that can happen to them is that someone leaves the class.
+pub fn keeps_published_teams(db: State, was: Project?, now: Project?) -> Bool {
+  (some(before), some(after)) = (was, now) else return true
+  if before.stage != :published or after.stage != :published { return true }
+
+  after.plan.placed.all((student, team) => before.plan.team_of(student) == team)
+    and before.plan.placed.all((student, _) => {
+      after.plan.placed.has(student) or not db.students.has((after.class_id, student))
+    })
+}

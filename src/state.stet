@@ -95,6 +95,14 @@ pub fn State.is_taught_by(self, class_id: Str, user_id: Str) -> Bool {
   @classes.get(class_id) is some(class) and class.teacher_id == user_id
 }
 
+pub fn State.is_everyone_placed(self, project: Project) -> Bool {
+  @students.all().under(project.class_id).keys().all(key => project.plan.placed.has(key.1))
+}
+
+pub fn State.places_only_its_class(self, project: Project) -> Bool {
+  project.plan.placed.all((student_id, _) => @students.has((project.class_id, student_id)))
+}
+
 pub const database = saved_state.Database<State>.new()
 
 // Users sign in with an email address that they've shown is theirs. Their session is in a cookie.
@@ -158,5 +166,32 @@ pub State is saved_state.Stored {
     })
 
     tx.guard_rule("a student names only their classmates", only_classmates)
+
+    published_whole = projects.all_changes(before.projects, (_, was, now) => {
+      project = now else return true
+      project.stage != :published or was?.stage == :published or before.is_everyone_placed(project)
+    })
+
+    tx.guard_rule("teams are published only when everyone has one", published_whole)
+
+    published_stay = projects.all_changes(before.projects, (_, was, now) => {
+      rules.keeps_published_teams(after, was, now)
+    })
+
+    tx.guard_rule("published teams don't change", published_stay)
+  }
+
+  // A new release also tests these on the rows that it starts with.
+  fn invariants(before: State, after: State, edit checks: saved_state.Checks) {
+    State { projects, .. } = after
+    teams_fit =
+      projects.all_new_values(before.projects, project => project.plan, plan => plan.fits())
+    checks.guard_rule("no team has more students than its size", teams_fit)
+
+    only_its_class = projects.all_changes(before.projects, (_, _, now) => {
+      after.places_only_its_class(now else return true)
+    })
+
+    checks.guard_rule("only students of the class are in its teams", only_its_class)
   }
 }

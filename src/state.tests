@@ -10,6 +10,7 @@ fn sample_state() -> State {
   sample.students.insert(("8b", "s-cy"), Student { name: "Cy", link: :code("CY") })
   sample.projects.insert("choosing", project_at(:choosing))
   sample.projects.insert("closed", project_at(:closed))
+  sample.projects.insert("published", project_at(:published))
   answer(edit sample, "s-ann", "s-bo")
   sample
 }
@@ -89,4 +90,25 @@ test "only their teacher answers for a student who hasn't joined" {
 test "a student names only their classmates" {
   friend = each("s-ann", "s-stranger")
   expect not is_allowed("ann", db => answer(edit db, "s-ann", friend))
+}
+
+fn move(edit db: State, id: Str, student: Str, team: Int?, stage: Stage) {
+  project = project_at(stage)
+  db.projects.put(id, Project { ..project, plan: project.plan.moved(student, team) })
+}
+
+test "no team has more students than its size, or someone from outside the class" {
+  expect is_allowed("tess", db => move(edit db, "closed", "s-bo", 1, :closed))
+  expect not is_allowed("tess", db => move(edit db, "closed", "s-cy", each(0, 2), :closed))
+  expect not is_allowed("tess", db => move(edit db, "closed", "s-stranger", 1, :closed))
+}
+
+test "teams are published only when everyone has one" {
+  expect is_allowed("tess", db => move(edit db, "closed", "s-cy", 1, :published))
+  expect not is_allowed("tess", db => move(edit db, "closed", "s-cy", none, :published))
+}
+
+test "published teams don't change" {
+  expect not is_allowed("tess", db => move(edit db, "published", "s-bo", 1, :published))
+  expect not is_allowed("tess", db => move(edit db, "published", "s-bo", none, :published))
 }

@@ -1,0 +1,118 @@
+// Making a project's teams, and publishing them.
+import calls { Seen }
+import server/backend { Staff }
+import ../share/plan { Plan }
+import ../share/swaps { Choices, Swap }
+import ./access
+import ./state { Project, Stage, State, Title }
+
+pub data Member { key id: Text, name: Text, has_joined: Bool }
+
+// Everything that the teacher works from. `choices` has only the students who have answered.
+pub data Board {
+  id: Text,
+  title: Title,
+  class_id: Text,
+  class_name: Text,
+  stage: Stage,
+  students: List<Member>,
+  choices: Choices,
+  plan: Plan,
+}
+
+export query board(teacher: Staff, db: State, id: Text) -> Board {
+  Project { class_id, title, stage, plan } = access.taught_project(db, teacher, id)
+  students = db.roster(class_id).map((student_id, student) => Member {
+    id: student_id,
+    name: student.name,
+    has_joined: student.link is :account(_),
+  })
+
+  class_name = access.taught_class(db, teacher, class_id).name
+  choices = access.project_choices(db, teacher, id)
+  Board { id, title, class_id, class_name, stage, students, choices, plan }
+}
+
+// With no `team`, the student goes back among those who are still to be placed.
+export mutation place(teacher: Staff, edit db: State, id: Text, student_id: Text, team: Int?) {
+  var project = unpublished(db, teacher, id)
+  _ = access.taught_student(db, teacher, project.class_id, student_id)
+  project.plan = project.plan.moved(student_id, team)
+  if not project.plan.fits() { fail calls.invalid("That team has no free place.") }
+  db.projects.put(id, project)
+}
+
+// Makes a swap that was suggested for `stranded`. The teams or the choices may have changed since,
+// so it's judged again.
+export mutation make_swap(teacher: Staff, edit db: State, id: Text, stranded: Text, swap: Swap) {
+  project = unpublished(db, teacher, id)
+  if not swaps.is_fix(project.plan, access.project_choices(db, teacher, id), stranded, swap) {
+    fail calls.invalid(
+      "That swap no longer works, since the teams or someone's choices have changed."
+    )
+  }
+
+  save_plan(edit db, id, project, swaps.swapped(project.plan, swap))
+}
+
+// Replaces the whole plan, as when the teacher changes the sizes or undoes a step.
+export mutation rearrange(teacher: Staff, edit db: State, id: Text, seen: Seen<Plan>, plan: Plan) {
+  project = unpublished(db, teacher, id)
+  seen.check_unchanged(
+    project.plan,
+    message: "The teams have changed since then, so nothing was done.",
+  )
+  save_plan(edit db, id, project, plan)
+}
+
+// What the teacher is agreeing to when they publish. `stranded` is in the order of the class list.
+pub data Outcome { plan: Plan, stranded: List<Text> }
+
+export mutation publish(teacher: Staff, edit db: State, id: Text, seen: Seen<Outcome>) {
+  project = access.taught_project(db, teacher, id)
+  (everyone, choices) =
+    (db.roster(project.class_id).keys(), access.project_choices(db, teacher, id))
+  if not db.is_everyone_placed(project) {
+    fail calls.invalid("Place every student before you publish.")
+  }
+
+  stranded = everyone.filter(student => swaps.is_stranded(project.plan, choices, student))
+  seen.check_unchanged(
+    Outcome { plan: project.plan, stranded },
+    message: "The teams or someone's choices have just changed. Look them over, and publish again.",
+  )
+  db.projects.put(id, Project { ..project, stage: :published })
+}
+
+// Hides the teams from the students again, so that they can be changed.
+export mutation unpublish(teacher: Staff, edit db: State, id: Text) {
+  project = access.taught_project(db, teacher, id)
+  if project.stage is :published { db.projects.put(id, Project { ..project, stage: :closed }) }
+}
+
+export mutation set_choosing(teacher: Staff, edit db: State, id: Text, is_open: Bool) {
+  project = unpublished(db, teacher, id)
+  db.projects.put(id, Project { ..project, stage: if is_open { :choosing } else { :closed } })
+}
+
+fn unpublished(db: State, teacher: Staff, id: Str) -> Project {
+  project = access.taught_project(db, teacher, id)
+  if project.stage is :published {
+    fail calls.invalid("These teams are published. Unpublish them to make a change.")
+  }
+
+  project
+}
+
+fn save_plan(edit db: State, id: Str, project: Project, plan: Plan) {
+  changed = Project { ..project, plan }
+  if not db.places_only_its_class(changed) {
+    fail calls.invalid("One of those students isn't in the class.")
+  }
+
+  if not plan.fits() {
+    fail calls.invalid("Those students don't fit in those teams.")
+  }
+
+  db.projects.put(id, changed)
+}

@@ -1,0 +1,135 @@
+import tasks
+import server/scenarios
+import ./classroom { Classroom }
+import ./main { play }
+import ./people { invited }
+
+with scenarios
+
+test "when three students are sent to a team's last place at once, just one gets it" {
+  play(() => {
+    room = Classroom()
+    room.arrange("Ann Bo |")
+    placings = ["Cy", "Di", "Ed"].map(name => Server.teams.place(room.project_id, room.id(name), 0))
+    _ = simulate(only: [], () => tasks.map_index(3, i => room.teacher.post_call(placings[i])))
+    expect room.board().plan.head_count(0) == 3
+  })
+}
+
+test "nobody is placed in a team that's full or missing" {
+  play(() => {
+    room = Classroom()
+    room.arrange("Ann Bo Cy | Di")
+    for team in [0, 2, -1] {
+      expect room.teacher.send(Server.teams.place(room.project_id, room.id("Di"), team)) fails e
+        and e.message == "That team has no free place."
+    }
+
+    expect room.teams() == "Ann Bo Cy | Di"
+  })
+}
+
+fn swap_for_ann(room: Classroom, partner: Str) -> calls.ExportCall<()> {
+  swap = Swap { mover: room.id("Ann"), partner: room.id(partner) }
+  Server.teams.make_swap(room.project_id, room.id("Ann"), swap)
+}
+
+test "a suggestion is refused once a late answer has made it unsafe" {
+  play(() => {
+    room = Classroom()
+    room.write_down("Ann: Di")
+    room.arrange("Ann Bo Cy | Di Ed Flo")
+    _ = room.student("Bo").send(room.naming("Ann"))
+    expect room.teacher.send(swap_for_ann(room, "Ed")) fails e
+      and e.message.contains("no longer works")
+    expect room.teams() == "Ann Bo Cy | Di Ed Flo"
+  })
+}
+
+test "a swap that's sent twice doesn't swap back, even if the server crashes or its disk fails" {
+  play(() => {
+    room = Classroom()
+    room.write_down("Ann: Di")
+    room.arrange("Ann Bo Cy | Di Ed Flo")
+    (same_call, swapping) =
+      (room.teacher.with_header("idempotency-key", "k"), swap_for_ann(room, "Ed"))
+    _ = simulate(() => same_call.post_call(swapping))
+    same_call.send(swapping)
+    expect room.teacher.send(swapping) fails e and e.message.contains("no longer works")
+    expect room.teams() == "Bo Cy Ed | Ann Di Flo"
+  })
+}
+
+test "a whole plan is refused if it's out of date, too full or has an outsider" {
+  play(() => {
+    room = Classroom()
+    empty = room.board().plan
+    room.arrange("Ann Bo | Cy")
+    current = room.board().plan
+    mistakes = [
+      (empty, empty, "The teams have changed since then, so nothing was done."),
+      (current, Plan { ..current, sizes: [1, 1] }, "Those students don't fit in those teams."),
+      (current, current.moved("outsider", 1), "One of those students isn't in the class."),
+    ]
+
+    for (seen, next, message) in mistakes {
+      expect room.teacher.send(Server.teams.rearrange(room.project_id, Seen.of(seen), next)) fails e
+        and e.message == message
+    }
+  })
+}
+
+test "publishing is refused if someone is unplaced, or is stranded without the teacher's knowing" {
+  play(() => {
+    room = Classroom()
+    room.arrange("Ann Bo Cy | Di Ed")
+    expect room.publish() fails e and e.message == "Place every student before you publish."
+    room.arrange("Ann Bo Cy | Di Ed Flo")
+    room.write_down("Ann: Di")
+    expect room.publish() fails e and e.message.contains("have just changed")
+    room.publish(stranded: "Ann")
+  })
+}
+
+test "published teams, and the choices behind them, stay as they are until they're unpublished" {
+  play(() => {
+    room = Classroom()
+    (ann, id) = (room.student("Ann"), room.project_id)
+    room.arrange("Ann Bo Cy | Di Ed Flo")
+    room.publish()
+    changes = [
+      Server.teams.place(id, room.id("Ann"), none),
+      Server.teams.rearrange(id, Seen.of(room.board().plan), Plan {}),
+      Server.teams.set_choosing(id, true),
+      swap_for_ann(room, "Ed"),
+    ]
+
+    for change in changes {
+      expect room.teacher.send(change) fails e and e.message.contains("Unpublish them")
+    }
+
+    expect ann.send(room.naming("Bo")) fails e
+      and e.message == "Choosing has closed for this project."
+
+    room.teacher.send(Server.teams.unpublish(id))
+    room.teacher.send(changes[0])
+    expect room.teams() == "Bo Cy | Di Ed Flo"
+  })
+}
+
+test "a student, another teacher and an admin can neither see the board nor move anyone" {
+  play(() => {
+    room = Classroom()
+    outsiders: List<(scenarios.TestClient, calls.CallErrorKind)> = [
+      (room.student("Ann"), :forbidden),
+      (invited("omar", :teacher).0, :not_found),
+      (invited("head", :admin).0, :not_found),
+    ]
+
+    for (outsider, kind) in outsiders {
+      expect outsider.send(Server.teams.board(room.project_id)) fails e and e.kind == kind
+      expect outsider.send(Server.teams.place(room.project_id, room.id("Ann"), 0)) fails e
+        and e.kind == kind
+    }
+  })
+}
