@@ -2,22 +2,41 @@ import server/access_test { Customer }
 import server/scenarios { anonymous }
 import server/two_worlds
 import ./account { joined, signed_in }
+import ../share/swaps { Swap }
+import ./classroom { Classroom }
 import ./main { play }
 import ./people { invited }
+import ./state { Title }
+import ./classes
+import ./roster
+import ./projects
+import ./teams
 
 // This fails if a user can see or change what's another's, or use what's only for staff. It finds
 // each export by itself.
-test "each route keeps users apart" with scenarios {
+test "each route for accounts keeps users apart" with scenarios {
   set_time_limit(5m)
   access_test.run(play, set_up_users, [
     :shared("/_calls/account/join"),
     :shared("/_calls/reset/*"),
+
+    // The next test has these.
+    :untested("/_calls/choices/* /_calls/classes/* /_calls/enrollment/* /_calls/my_projects/*"),
+    :untested("/_calls/projects/* /_calls/roster/* /_calls/teams/*"),
   ])
 }
 
-// The test above lets a `:shared` route send anything. This one plays a scene twice, changing only
-// a secret, and fails if any route then sends an outsider something different. Copy it for each
-// thing that your app hides, such as a private title or a bid.
+test "each other route keeps classes apart, and keeps students from a teacher's work"
+    with scenarios {
+  set_time_limit(5m)
+  access_test.run(play, set_up_class, [
+    :untested("/_calls/account/* /_calls/people/* /_calls/reset/*"),
+    :shared_input("/_calls/enrollment/join", "code"),
+  ])
+}
+
+// This plays a scene twice, changing only a secret, and fails if any route then sends an outsider
+// something different. secrets.tests does the same for choices and teams.
 test "only staff can tell what a member's email address is" with scenarios {
   set_time_limit(5m)
   two_worlds.run(play, worlds => {
@@ -47,11 +66,34 @@ fn set_up_users(name: Str) -> Customer {
   Customer {
     people: [user],
     staff: [copy admin, copy clerk],  // They may see every user's data.
-    staff_only: [
-      "/_calls/people/*", "/_calls/classes/*", "/_calls/roster/*", "/_calls/projects/*",
-      "/_calls/teams/*", "/_calls/choices/save_for",
-    ],
+    staff_only: ["/_calls/people/*"],
     refused: [(signed_out, "/_calls/account/my_name"), (clerk, only_for_admins)],
     leavers: [(leaver, admin.new_call(Server.people.set_disabled(leaver_id, true)))],
   }
+}
+
+const only_for_teachers = """
+  /_calls/* except /_calls/account/* /_calls/reset/* /_calls/enrollment/* /_calls/my_projects/*
+  /_calls/choices/save_mine /_calls/session /_calls/sign_out
+  """
+
+// A teacher and a student, who between them make each call that takes some care to get right.
+fn set_up_class(name: Str) -> Customer {
+  (teacher, _) = invited("teacher-{name}", :teacher)
+  (ann, bo, cy) = ("{name}-ann", "{name}-bo", "{name}-cy")
+  class_id = teacher.send(Server.classes.create(Title("Class {name}")))
+  teacher.send(Server.roster.add(class_id, "{ann}\n{bo}\n{cy}"))
+  creating = Server.projects.create(class_id, Title("Project {name}"), 2)
+
+  finished = Classroom { teacher, class_id, project_id: teacher.send(creating) }
+  finished.write_down("{bo}: {cy}")
+  finished.arrange("{ann} {bo} | {cy}")
+  swap = Swap { mover: finished.id(cy), partner: finished.id(ann) }
+  teacher.send(Server.teams.make_swap(finished.project_id, finished.id(bo), swap))
+  finished.publish()
+
+  room = Classroom { teacher, class_id, project_id: teacher.send(creating) }
+  student = room.student(ann)
+  _ = student.send(room.naming(bo))
+  Customer { people: [teacher, copy student], refused: [(student, only_for_teachers)] }
 }

@@ -9,7 +9,11 @@ pub data Classmate { key id: Text, name: Text }
 // `friends` is none until the student has answered.
 pub data Ballot { classmates: List<Classmate>, friends: Friends? }
 
-pub type Standing = choosing(Ballot) | waiting(friends: List<Classmate>)
+pub type Standing =
+  | choosing(Ballot)
+  | waiting(friends: List<Classmate>)
+  | teamed(teammates: List<Classmate>)
+  | added_late  // They came after the teams were published.
 
 pub data MyProject { key id: Text, title: Text, standing: Standing }
 
@@ -19,12 +23,17 @@ export query one(user: User, db: State, id: Text) -> MyProject {
   friends = access.own_friends(db, user, id)
   standing: Standing = match project.stage {
     :choosing => :choosing(Ballot { classmates, friends })
-    :closed | :published => :waiting(classmates.filter(other => friends?.has(other.id) == true))
+    :closed => :waiting(classmates.filter(other => friends?.has(other.id) == true))
+    :published => match project.plan.team_of(me) {
+      some(team) => :teamed(classmates.filter(other => project.plan.team_of(other.id) == team))
+      none => :added_late
+    }
   }
 
   MyProject { id, title: project.title, standing }
 }
 
+// These are in the order of their names. The order of placing could hint at who named whom.
 fn classmates_of(db: State, class_id: Str, me: Str) -> List<Classmate> {
   db.roster(class_id)
     .filter_map((id, student) => if id != me { Classmate { id, name: student.name } } else { none })

@@ -1,7 +1,10 @@
 import test_tabs { css }
-import server/scenarios { wait }
+import server/scenarios { becomes_true, wait }
 import ./classroom { Classroom }
 import ./main { play }
+import ./teams
+import ./enrollment
+import ./roster
 
 with scenarios
 
@@ -47,5 +50,52 @@ test "an answer is saved, and the student is told so, whatever the network does"
     wait(45s)
     expect room.friends_seen_by(ann) == room.ids("Bo")
     expect tab.is_visible("Change your answer for Bridges")
+  })
+}
+
+test "a student's screen follows the project, and ends with just their teammates" with test_tabs {
+  play(() => {
+    room = Classroom()
+    ann = room.student("Ann")
+    _ = ann.send(room.naming("Bo Flo"))
+    tab = ann.open_tab("/my/{room.project_id}")
+    room.arrange("Bo Di Ed | Flo Ann Cy")
+    room.teacher.send(Server.teams.set_choosing(room.project_id, false))
+    expect becomes_true(5s, () => tab.is_visible("Choosing has closed. You named:"))
+    expect tab.texts(css(".portraits .name")) == ["Bo", "Flo"]
+
+    room.publish()
+    expect becomes_true(5s, () => tab.is_visible("You're working with"))
+    expect tab.texts(css(".portraits .name")) == ["Cy", "Flo"]
+
+    reply = ann.post_call(Server.enrollment.my_classes())
+    expect not room.ids("Bo Di Ed").any(id => reply.contains(id))
+
+    room.teacher.send(Server.teams.unpublish(room.project_id))
+    expect becomes_true(5s, () => tab.is_visible("Your teacher is making the teams"))
+  })
+}
+
+test "a student whose answer arrives after choosing has closed is told so" with test_tabs {
+  play(() => {
+    room = Classroom()
+    tab = room.student("Ann").open_tab("/my/{room.project_id}")
+    tab.click("Bo")
+    tab.set_network(:late_request(2s))
+    tab.click("Save my choices")
+    room.teacher.send(Server.teams.set_choosing(room.project_id, false))
+    expect becomes_true(10s, () => tab.screen().contains("Choosing has closed for this project."))
+    expect room.board().choices.is_empty()
+  })
+}
+
+test "a student who comes after the teams are published is told to ask for one" with test_tabs {
+  play(() => {
+    room = Classroom()
+    room.arrange("Ann Bo Cy | Di Ed Flo")
+    room.publish()
+    room.teacher.send(Server.roster.add(room.class_id, "Gus\nHal"))
+    tab = room.student("Gus").open_tab("/my/{room.project_id}")
+    expect tab.has_text(css("main"), "Ask your teacher") and not tab.has_text(css("main"), "Hal")
   })
 }

@@ -12,6 +12,10 @@ view MyProjectScreen(id: Text) at "/my/{id}" in Shell {
     match @project.standing {
       :choosing(ballot) => <FriendPicker project_id={id} ballot={ballot}/>
       :waiting(friends) => <Waiting friends={friends}/>
+      :teamed(teammates) => <MyTeam teammates={teammates}/>
+      :added_late => <p class="empty">
+        "These teams were made before you came. Ask your teacher to add you to one."
+      </p>
     }
   </div>
 }
@@ -25,6 +29,18 @@ view Waiting(friends: List<Classmate>) {
     } else {
       <p class="muted">"Choosing has closed. You named:"</p>
       <Portraits people={friends}/>
+    }
+  </div>
+}
+
+view MyTeam(teammates: List<Classmate>) {
+  <div class="card stack outcome">
+    <Icon name={icons.party_popper} class="emblem"/>
+    if teammates.is_empty() {
+      <h2>"You're working on your own this time"</h2>
+    } else {
+      <h2>"You're working with"</h2>
+      <Portraits people={teammates}/>
     }
   </div>
 }

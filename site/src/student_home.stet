@@ -47,6 +47,10 @@ view ProjectCard(project: MyProject) {
     :waiting(_) => <Card project={project} link="See your answer">
       "Your teacher is making the teams."
     </Card>
+    :teamed(_) => <Card project={project} link="See your team" is_urgent={true}>
+      "The teams are ready!"
+    </Card>
+    :added_late => <Card project={project} link="See why">"You don't have a team yet."</Card>
   }
 }
 

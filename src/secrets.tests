@@ -1,0 +1,69 @@
+// Each of these plays a scene twice, changing only a secret. The outsiders then make every call,
+// including any that's added later, and the test fails if one of their replies differs.
+import calls
+import server/scenarios { anonymous }
+import server/two_worlds
+import ../share/swaps
+import ./account { signed_in }
+import ./classroom { Classroom }
+import ./main { play }
+import ./teams
+
+with scenarios
+
+test "nobody but Ann and her teacher can tell whom she named, before or after publishing" {
+  set_time_limit(5m)
+  is_published = each(false, true)
+  two_worlds.run(play, worlds => {
+    room = Classroom("Ann\nBo\nCy")
+    (ann, bo) = (room.student("Ann"), room.student("Bo"))
+    (naming_bo, naming_cy) = (room.naming("Bo"), room.naming("Cy"))
+    _ = worlds.secretly_either(
+      owner: room.teacher,
+      outsiders: [bo, signed_in("admin"), anonymous()],
+      () => ann.post_call(naming_bo),
+      () => ann.post_call(naming_cy),
+    )
+
+    _ = bo.send(room.naming("Ann"))
+    room.arrange("Ann Bo Cy")
+    if is_published { room.publish() }
+  })
+}
+
+test "a student can't tell where they've been placed until the teams are published" {
+  set_time_limit(5m)
+  two_worlds.run(play, worlds => {
+    room = Classroom()
+    ann = room.student("Ann")
+    room.arrange("Bo |")
+    placing = Server.teams.place(room.project_id, room.id("Ann"), 0)
+    _ = worlds.secretly(
+      owner: room.teacher,
+      outsiders: [ann],
+      () => room.teacher.post_call(placing),
+    )
+  })
+}
+
+test "once the teams are published, a student can't tell who is in the others" {
+  set_time_limit(5m)
+  two_worlds.run(play, worlds => {
+    room = Classroom("Ann\nBo\nCy\nDi\nEd\nFlo\nGus")
+    ann = room.student("Ann")
+    room.arrange("Ann Bo Cy | Di Ed | Flo Gus")
+    (plan, ed) = (room.board().plan, room.id("Ed"))
+    changes = room.ids("Flo Gus").map(partner => {
+      swapped = swaps.swapped(plan, swaps.Swap { mover: ed, partner })
+      Server.teams.rearrange(room.project_id, calls.Seen.of(plan), swapped)
+    })
+
+    _ = worlds.secretly_either(
+      owner: room.teacher,
+      outsiders: [ann],
+      () => room.teacher.post_call(changes[0]),
+      () => room.teacher.post_call(changes[1]),
+    )
+    room.publish()
+  })
+}
