@@ -85,6 +85,10 @@ fn set_up_class(name: Str) -> Customer {
   teacher.send(Server.roster.add(class_id, "{ann}\n{bo}\n{cy}"))
   creating = Server.projects.create(class_id, Title("Project {name}"), 2)
 
+  room = Classroom { teacher, class_id, project_id: teacher.send(creating) }
+  student = room.student(ann)
+  _ = student.send(room.naming(bo))
+
   finished = Classroom { teacher, class_id, project_id: teacher.send(creating) }
   finished.write_down("{bo}: {cy}")
   finished.arrange("{ann} {bo} | {cy}")
@@ -92,8 +96,5 @@ fn set_up_class(name: Str) -> Customer {
   teacher.send(Server.teams.make_swap(finished.project_id, finished.id(bo), swap))
   finished.publish()
 
-  room = Classroom { teacher, class_id, project_id: teacher.send(creating) }
-  student = room.student(ann)
-  _ = student.send(room.naming(bo))
   Customer { people: [teacher, copy student], refused: [(student, only_for_teachers)] }
 }

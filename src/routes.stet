@@ -11,6 +11,7 @@ import ./people
 import ./projects
 import ./reset
 import ./roster
+import ./sample
 import ./state { database }
 import ./teams
 
@@ -32,6 +33,7 @@ pub fn add(edit router: backend.Router) {
   projects.add_routes(edit router)
   reset.add_routes(edit router)
   roster.add_routes(edit router)
+  sample.add_routes(edit router)
   teams.add_routes(edit router)
   backend.add_sign_out(edit router, database)
   router.background(() => account_mail.send_codes(database))

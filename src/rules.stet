@@ -8,27 +8,37 @@ pub fn is_joining(user_id: Str, was: Student?, now: Student?) -> Bool {
     and now == Student { ..student, link: :account(user_id) }
 }
 
-pub fn is_own_project(db: State, user_id: Str, was: Project?, now: Project?) -> Bool {
+// A project may come or go in the same change as its class.
+pub fn is_own_project(
+  before: State,
+  after: State,
+  user_id: Str,
+  was: Project?,
+  now: Project?,
+) -> Bool {
   match (was, now) {
-    (some(a), some(b)) => a.class_id == b.class_id and db.is_taught_by(a.class_id, user_id)
-    (some(project), none) | (none, some(project)) => db.is_taught_by(project.class_id, user_id)
+    (some(a), some(b)) => a.class_id == b.class_id and before.is_taught_by(a.class_id, user_id)
+    (some(removed), none) => before.is_taught_by(removed.class_id, user_id)
+    (none, some(added)) => after.is_taught_by(added.class_id, user_id)
     (none, none) => true
   }
 }
 
-// The teacher can answer for a student who hasn't joined, and can erase any answer.
-pub fn may_change_choice(db: State, user_id: Str, key: (Text, Text), is_erasing: Bool) -> Bool {
+// The teacher can answer for a student who hasn't joined.
+pub fn may_answer(db: State, user_id: Str, key: (Text, Text)) -> Bool {
   (project_id, student_id) = key
   project = db.projects.get(project_id) else return false
-  is_teacher = db.is_taught_by(project.class_id, user_id)
-  if is_erasing { return is_teacher }
   if project.stage is not :choosing { return false }
 
   student = db.students.get((project.class_id, student_id)) else return false
   match student.link {
     :account(id) => id == user_id
-    :code(_) => is_teacher
+    :code(_) => db.is_taught_by(project.class_id, user_id)
   }
+}
+
+pub fn may_erase_choice(db: State, user_id: Str, key: (Text, Text)) -> Bool {
+  db.projects.get(key.0) is some(project) and db.is_taught_by(project.class_id, user_id)
 }
 
 pub fn names_classmates(db: State, key: (Text, Text), choice: Choice) -> Bool {

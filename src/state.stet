@@ -142,19 +142,25 @@ pub State is saved_state.Stored {
     tx.guard_rule("only a teacher has a class, and only they can change it", only_own_classes)
 
     only_own_lists = students.all_changes(before.students, (key, was, now) => {
-      rules.is_joining(tx.user_id, was, now) or before.is_taught_by(key.0, tx.user_id)
+      rules.is_joining(tx.user_id, was, now)
+        or before.is_taught_by(key.0, tx.user_id)
+        or after.is_taught_by(key.0, tx.user_id)
     })
 
     tx.guard_rule("only its teacher changes a class list, apart from joining it", only_own_lists)
 
     only_own_projects = projects.all_changes(before.projects, (_, was, now) => {
-      rules.is_own_project(before, tx.user_id, was, now)
+      rules.is_own_project(before, after, tx.user_id, was, now)
     })
 
     tx.guard_rule("only its teacher changes a project", only_own_projects)
 
     only_own_choices = choices.all_changes(before.choices, (key, _, now) => {
-      rules.may_change_choice(before, tx.user_id, key, is_erasing: now is none)
+      if now is none {
+        rules.may_erase_choice(before, tx.user_id, key)
+      } else {
+        rules.may_answer(after, tx.user_id, key)
+      }
     })
 
     tx.guard_rule("a student names their own friends, while choosing is open", only_own_choices)
