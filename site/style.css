@@ -6,11 +6,13 @@
   --radius: 0.75rem;
   --font-size: 15px;
   --tint: color-mix(in oklab, var(--primary) 10%, var(--card));
+  --stranded: light-dark(#fff1d0, #3d3014);
   --heart: light-dark(#d6336c, #ff8fb3);
 }
 
 .heart { flex: none; color: var(--heart); fill: currentColor }
 .cards { display: grid; grid-template-columns: repeat(auto-fill, minmax(min(100%, 20rem), 1fr)); gap: 1rem }
+main.flow:has(.workspace) { max-width: 96rem; padding-top: 1.25rem }
 .student-page { --gap: 1.5rem; width: 100%; max-width: 46rem; margin-inline: auto }
 .student-page section { display: grid; gap: 0.75rem }
 .short-form { max-width: 28rem }

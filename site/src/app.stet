@@ -9,6 +9,7 @@ import ./codes_screen
 import ./home_screen
 import ./my_project_screen
 import ./people_screen
+import ./project_screen
 import ./reset_screens
 import ./welcome { Welcome }
 

@@ -9,7 +9,7 @@ import ../../src/my_projects { Ballot }
 import ./layout { Face }
 
 pub view FriendPicker(project_id: Text, ballot: Ballot) {
-  var draft = Draft.of(ballot.friends else Friends([]))
+  var draft = Draft.of(copy (ballot.friends else Friends([])))
   live picked = @draft.map(part => part.text())
 
   // School computers are shared, so an unfinished answer isn't kept on the device.

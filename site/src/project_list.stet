@@ -1,5 +1,6 @@
 // A class's projects as its teacher sees them, and the form that starts one.
 import icons { Icon }
+import router
 import widgets/dialog
 import ../../src/projects { ProjectSummary }
 import ../../src/state { Stage }
@@ -51,8 +52,8 @@ view NewProjectDialog(class_id: Text, on.close) {
   <dialog.Dialog aria-label="Start a project" on.close={on.close()}>
     <form
       on.submit={
-        _ = await Server.projects.create(class_id, form)
-        on.close()
+        id = await Server.projects.create(class_id, form)
+        router.push("/projects/{id}")
       }
     >
       <h2>"Start a project"</h2>

@@ -3,6 +3,7 @@ import icons { Icon }
 import router
 import widgets/dialog
 import ../../src/classes { ClassSummary }
+import ../../src/sample
 import ./layout { DialogButtons, Field }
 import ./project_list { ProjectList }
 
@@ -12,6 +13,15 @@ pub view TeacherHome() {
 
   <header>
     <h1>"Your classes"</h1>
+    <button
+      class="ghost"
+      on.click={
+        id = await Server.sample.add_class()
+        router.push("/projects/{id}")
+      }
+    >
+      "Try a sample class"
+    </button>
     <button class="primary" on.click={@is_creating = true}>
       <Icon name={icons.plus}/>"New class"
     </button>

@@ -1,0 +1,40 @@
+// What the teacher's screens work out from a Board.
+import ../../share/swaps
+import ../../src/teams { Board, Member }
+
+pub type Standing = unplaced | with_friend | stranded | named_nobody
+
+pub fn standing(board: Board, student: Str) -> Standing {
+  if board.plan.team_of(student) is none { return :unplaced }
+  if swaps.has_friend(board.plan, board.choices, student) { return :with_friend }
+  if swaps.is_stranded(board.plan, board.choices, student) { :stranded } else { :named_nobody }
+}
+
+pub fn who_is(board: Board, wanted: Standing) -> List<Member> {
+  board.students.filter(student => standing(board, student.id) == wanted)
+}
+
+pub fn members(board: Board, team: Int) -> List<Member> {
+  board.students.filter(student => board.plan.team_of(student.id) == team)
+}
+
+pub fn has_named(board: Board, student: Str, friend: Str) -> Bool {
+  board.choices.get(student)?.has(friend) == true
+}
+
+pub fn friends_of(board: Board, student: Str) -> List<Member> {
+  board.students.filter(other => has_named(board, student, other.id))
+}
+
+pub fn find(board: Board, id: Str) -> Member? {
+  board.students.first_where(student => student.id == id)
+}
+
+pub fn team_name(team: Int) -> Text { "Team {team + 1}" }
+
+// Gives "Ann", "Ann and Bo" or "Ann, Bo and Cy".
+pub fn names(students: [Member]) -> Text {
+  last = students.last() else return ""
+  others = students[..students.size - 1].map(student => copy student.name)
+  if others.is_empty() { last.name } else { "{others.join(", ")} and {last.name}" }
+}

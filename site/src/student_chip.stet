@@ -1,0 +1,31 @@
+// A student on the board.
+import icons { Icon }
+import ../../src/teams { Board, Member }
+import ./board_facts { has_named, standing }
+
+// The friends that `current` has named stand out.
+pub view StudentChip(board: Board, student: Member, current: Member?, on.pick) {
+  live state = standing(board, student.id)
+
+  <button
+    class="plain student"
+    class.stranded={@state is :stranded}
+    class.wanted={has_named(board, current?.id else "", student.id)}
+    aria-pressed={current?.id == student.id}
+    on.click={on.pick()}
+  >
+    <span class="name">{student.name}</span>
+    match @state {
+      :with_friend => <span role="img" aria-label="has a friend">
+        <Icon name={icons.heart} class="heart"/>
+      </span>
+      :stranded => <span role="img" aria-label="needs a friend" class="warning">
+        <Icon name={icons.heart_crack}/>
+      </span>
+      :named_nobody => <span role="img" aria-label="named nobody" class="muted">
+        <Icon name={icons.minus}/>
+      </span>
+      :unplaced => {}
+    }
+  </button>
+}

@@ -1,0 +1,125 @@
+// Where the teacher places students one at a time, by a button or by dragging.
+import icons { Icon }
+import extra/sortable
+import widgets/toasts
+import ../../src/teams { Board, Member }
+import ./board_facts { find, friends_of, has_named, members, names, standing, team_name, who_is }
+import ./spotlight { Spotlight }
+import ./student_chip { StudentChip }
+
+pub view TeamBoard(board: Board) {
+  var selected: Text? = none
+  live unplaced = who_is(board, :unplaced)
+  live team_count = board.plan.sizes.size
+
+  // The student whom the teams' buttons would place.
+  live current = find(board, @selected else "") else @unplaced.first()
+
+  // There's a list for each team, and then one of those who are still to be placed.
+  live lists = List.filled_by(@team_count, team => members(board, team)) + [@unplaced]
+  live dragging = sortable.board(
+    @lists,
+    student => student.id,
+    student => student.name,
+    on.move: place(value.id, if value.to.list < @team_count { value.to.list } else { none }),
+  )
+
+  fn place(student: Text, team: Int?) {
+    if board.plan.team_of(student) == team { return }
+    if team is some(target) and not board.plan.has_room(target) {
+      return toasts.show("{team_name(target)} is full. Take someone out of it first.")
+    }
+
+    Server.teams.place(board.id, student, team)
+    @selected = none
+  }
+
+  <Progress board={board}/>
+  <div class="workspace">
+    <div class="stack placing">
+      <Spotlight
+        board={board}
+        student={@current}
+        on.take_out={place(value, none)}
+        on.done={@selected = none}
+      />
+      <div class="lists" class.all-placed={@unplaced.is_empty()}>
+        <div class="tray">
+          <h2>"To place"</h2>
+          <sortable.Column board={@dragging} index={@team_count} label="To place">
+            view row(student) {
+              <StudentChip
+                board={board}
+                student={student}
+                current={@current}
+                on.pick={@selected = student.id}
+              />
+            }
+          </sortable.Column>
+        </div>
+        <div class="teams">
+          for team, size in board.plan.sizes key team {
+            <article class="team">
+              <div class="row">
+                <h2>{team_name(team)}</h2>
+                <small class="end">"{board.plan.head_count(team)} of {size}"</small>
+              </div>
+              <sortable.Column board={@dragging} index={team} label={team_name(team)}>
+                view row(student) {
+                  <StudentChip
+                    board={board}
+                    student={student}
+                    current={@current}
+                    on.pick={@selected = student.id}
+                  />
+                }
+              </sortable.Column>
+              if @current is some(student)
+                  and board.plan.has_room(team)
+                  and board.plan.team_of(student.id) != team {
+                <PlaceButton
+                  board={board}
+                  student={student}
+                  team={team}
+                  on.click={place(student.id, team)}
+                />
+              }
+            </article>
+          }
+        </div>
+      </div>
+    </div>
+  </div>
+}
+
+view Progress(board: Board) {
+  live stranded = who_is(board, :stranded).size
+
+  <dl class="progress">
+    <div><dt>"placed"</dt><dd>"{board.plan.placed.size} of {board.students.size}"</dd></div>
+    <div><dt>"with a friend"</dt><dd>"{who_is(board, :with_friend).size}"</dd></div>
+    <div><dt>"without one"</dt><dd class.warning={@stranded > 0}>"{@stranded}"</dd></div>
+    <div><dt>"named nobody"</dt><dd>"{who_is(board, :named_nobody).size}"</dd></div>
+  </dl>
+}
+
+// Says what placing the student here would do for them, and for those who are here already.
+view PlaceButton(board: Board, student: Member, team: Int, ...button) {
+  live friends = friends_of(board, student.id).filter(it => board.plan.team_of(it.id) == team)
+  live helped = members(board, team)
+    .filter(it => standing(board, it.id) is :stranded and has_named(board, it.id, student.id))
+
+  <button
+    class="plain place"
+    class.good={not @friends.is_empty() or not @helped.is_empty()}
+    aria-label="Place {student.name} in {team_name(team)}"
+    aria-describedby="hints-{team}"
+    ...
+  >
+    <span class="person"><Icon name={icons.plus}/>"Place here"</span>
+    <span class="hints" id="hints-{team}">
+      if not @friends.is_empty() { <small>"With {names(@friends)}"</small> }
+      if not @helped.is_empty() { <small>"Helps {names(@helped)}"</small> }
+    </span>
+  </button>
+}

@@ -1,0 +1,76 @@
+// The teacher's board, through the page.
+import test_tabs { BrowserTab, css }
+import server/scenarios { becomes_true, wait }
+import ./classroom { Classroom }
+import ./main { play }
+
+with scenarios
+
+pub fn open_board(room: Classroom) -> BrowserTab {
+  room.teacher.open_tab("/projects/{room.project_id}")
+}
+
+// The first two teams on the screen, written as "Ann Bo | Cy".
+pub fn shown_teams(tab: BrowserTab) -> Text {
+  [1, 2].map(number => tab.texts(css(".team:nth-child({number}) .name")).join(" ")).join(" | ")
+}
+
+pub fn chip(name: Str) -> Text { css(".student", text: name) }
+
+test "the teacher places students one at a time, and sees who has a friend" with test_tabs {
+  play(() => {
+    room = Classroom()
+    room.write_down("Ann: Cy, Bo: Flo, Cy: Bo, Ed: Ann")
+    tab = open_board(room)
+    tab.click("Place Ann in Team 1")
+    tab.click("Place Bo in Team 2")
+    expect tab.texts(css(".spotlight .badge")) == ["Bo · Team 2"]
+    expect tab.texts(css(".hints small")) == ["Helps Ann", "With Bo"]
+
+    for step in ["Cy in Team 1", "Di in Team 1"] { tab.click("Place {step}") }
+    expect not tab.is_visible("Place Ed in Team 1")
+    tab.click("Place Ed in Team 2")
+
+    expect shown_teams(tab) == "Ann Cy Di | Bo Ed" and room.teams() == "Ann Cy Di | Bo Ed"
+    expect tab.texts(css(".tray .name")) == ["Flo"]
+    expect tab.texts(css(".team .end")) == ["3 of 3", "2 of 3"]
+    expect tab.texts(css(".student.stranded .name")) == ["Cy", "Bo", "Ed"]
+    expect tab.texts(css(".progress dd")) == ["5 of 6", "1", "3", "1"]
+  })
+}
+
+test "a student can be moved by a button or by dragging, and taken out" with test_tabs {
+  play(() => {
+    room = Classroom()
+    room.arrange("Ann Bo | Cy")
+    tab = open_board(room)
+    tab.click(chip("Ann"))
+    tab.click("Place Ann in Team 2")
+    tab.drag(chip("Flo"), chip("Bo"))
+    wait(1s)
+    tab.click(chip("Cy"))
+    tab.click("Take out")
+    expect room.teams() == "Bo Flo | Ann"
+  })
+}
+
+test "a move shows at once, and goes back if it can't be saved" with test_tabs {
+  play(() => {
+    tab = open_board(Classroom())
+    tab.set_network(:offline)
+    tab.click("Place Ann in Team 1")
+    expect shown_teams(tab) == "Ann | "
+    wait(1m)
+    expect shown_teams(tab) == " | " and tab.screen().contains("The server can't be reached")
+  })
+}
+
+test "the board follows an answer that comes while it's open" with test_tabs {
+  play(() => {
+    room = Classroom()
+    room.arrange("Ann Bo | Cy")
+    tab = open_board(room)
+    _ = room.student("Ann").send(room.naming("Cy"))
+    expect becomes_true(5s, () => tab.texts(css(".progress dd")) == ["3 of 6", "0", "1", "2"])
+  })
+}
