@@ -39,4 +39,5 @@ The brief doesn't settle these. Each says what the app does until the owner deci
 ## Other rules that a user would notice
 - A class has up to 100 students, and no two of them have the same name.
 - A student can name anyone on the class list, whether or not they have joined.
+- Only suggested swaps are promised to be safe. The teacher can still move or swap anyone by hand.
 - Until a student joins, the teacher can write down their choices for them.

@@ -1,8 +1,11 @@
 // The student who is being placed, and where each of their friends is.
 import icons { Icon }
+import widgets/menus
+import ../../share/swaps { Swap }
 import ../../src/teams { Board, Member }
-import ./board_facts { friends_of, team_name }
+import ./board_facts { friends_of, members, team_name }
 import ./layout { Face }
+import ./undoable
 
 pub view Spotlight(board: Board, student: Member?, on.take_out: Text, on.done) {
   <div class="row spotlight">
@@ -13,6 +16,7 @@ pub view Spotlight(board: Board, student: Member?, on.take_out: Text, on.done) {
         <Wishes board={board} student={current}/>
       </div>
       if board.plan.placed.has(current.id) {
+        <SwapMenu board={board} student={current}/>
         <button class="small" on.click={on.take_out(current.id)}>"Take out"</button>
         <button class="small ghost" on.click={on.done()}>"Done"</button>
       }
@@ -21,6 +25,27 @@ pub view Spotlight(board: Board, student: Member?, on.take_out: Text, on.done) {
       <p class="about">"Everyone has a team. Pick a student to see their choices or move them."</p>
     }
   </div>
+}
+
+// The teacher may have reasons that the app doesn't know, so this offers any swap, safe or not.
+view SwapMenu(board: Board, student: Member) {
+  action swap_with(partner: Member) {
+    skip if running
+
+    plan = swaps.swapped(board.plan, Swap { mover: student.id, partner: partner.id })
+    await undoable.rearrange(board, plan, "Swapped {student.name} and {partner.name}.")
+  }
+
+  <menus.Menu class="small">
+    view label() { "Swap with" <Icon name={icons.chevron_down}/> }
+    for team, _ in board.plan.sizes if board.plan.team_of(student.id) != team key team {
+      for partner in members(board, team) {
+        <menus.MenuItem on.click={swap_with(partner)}>
+          "{partner.name}, {team_name(team)}"
+        </menus.MenuItem>
+      }
+    }
+  </menus.Menu>
 }
 
 pub view Wishes(board: Board, student: Member) {

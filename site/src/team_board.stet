@@ -6,6 +6,7 @@ import ../../src/teams { Board, Member }
 import ./board_facts { find, friends_of, has_named, members, names, standing, team_name, who_is }
 import ./spotlight { Spotlight }
 import ./student_chip { StudentChip }
+import ./suggestions { StrandedList }
 
 pub view TeamBoard(board: Board) {
   var selected: Text? = none
@@ -89,6 +90,7 @@ pub view TeamBoard(board: Board) {
         </div>
       </div>
     </div>
+    <StrandedList board={board}/>
   </div>
 }
 

@@ -1,0 +1,77 @@
+// The suggested swaps, through the page.
+import test_tabs { css }
+import server/scenarios { wait }
+import ./board_page { chip, open_board, shown_teams }
+import ./classroom { Classroom }
+import ./main { play }
+
+with scenarios
+
+// Ann and Flo are stranded. Bo has only Cy, so neither of those two can be swapped.
+fn two_stranded() -> Classroom {
+  room = Classroom()
+  room.write_down("Ann: Di, Bo: Cy, Flo: Bo")
+  room.arrange("Ann Bo Cy | Di Ed Flo")
+  room
+}
+
+test "each stranded student has just the safe swaps, with the most helpful first" with test_tabs {
+  play(() => {
+    tab = open_board(two_stranded())
+    expect tab.texts(css(".case h3")) == ["Ann", "Flo"]
+    expect tab.texts(css(".swap b")) == ["Swap Ann and Flo", "Swap Ann and Ed", "Swap Flo and Ann"]
+    expect tab.texts(css(".swap small")) == [
+      "With Di in Team 2", "Also helps Flo", "With Di in Team 2", "With Bo in Team 1",
+      "Also helps Ann",
+    ]
+  })
+}
+
+test "a swap is made once even if its reply is lost, and can be undone" with test_tabs {
+  play(() => {
+    room = two_stranded()
+    tab = open_board(room)
+    tab.set_network(each(:ok, :lost_reply(1)))
+    tab.click(css(".swap b", text: "Swap Ann and Flo"))
+    wait(3s)
+    expect shown_teams(tab) == "Bo Cy Flo | Ann Di Ed"
+    expect tab.is_visible("Everyone who's placed and named someone has a friend.")
+    tab.click("Undo")
+    expect room.teams() == "Ann Bo Cy | Di Ed Flo"
+  })
+}
+
+test "a long list of swaps opens in full" with test_tabs {
+  play(() => {
+    room = Classroom()
+    room.write_down("Ann: Di")
+    room.arrange("Ann Bo Cy | Di Ed Flo")
+    tab = open_board(room)
+    tab.click("Show all 4 swaps")
+    expect tab.texts(css(".swap b"))
+      == ["Swap Ann and Ed", "Swap Ann and Flo", "Swap Di and Bo", "Swap Di and Cy"]
+  })
+}
+
+test "the teacher is told why a student has no swap" with test_tabs {
+  play(() => {
+    room = Classroom()
+    room.write_down("Ann: Cy, Cy: Di, Bo: Flo")
+    room.arrange("Ann Bo | Cy Di")
+    expect open_board(room).texts(css(".no-swap")) == [
+      "No single swap would help without stranding someone else.",
+      "None of them has been placed yet.",
+    ]
+  })
+}
+
+test "the teacher can make a swap of their own, and sees whom it strands" with test_tabs {
+  play(() => {
+    tab = open_board(two_stranded())
+    tab.click(chip("Cy"))
+    tab.click("Swap with")
+    tab.click(test_tabs.role(:menuitem, "Ed, Team 2"))
+    expect shown_teams(tab) == "Ann Bo Ed | Cy Di Flo"
+    expect tab.texts(css(".case h3")) == ["Ann", "Bo", "Flo"]
+  })
+}
