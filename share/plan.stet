@@ -12,6 +12,8 @@ pub fn Plan.team_of(self, student: Str) -> Int? { @placed.get(student) }
 
 pub fn Plan.head_count(self, team: Int) -> Int { @placed.values().count(other => other == team) }
 
+pub fn Plan.places(self) -> Int { @sizes.sum(size => Int(size)) }
+
 pub fn Plan.has_room(self, team: Int) -> Bool {
   0 <= team < @sizes.size and @head_count(team) < @sizes[team]
 }

@@ -74,3 +74,37 @@ test "the board follows an answer that comes while it's open" with test_tabs {
     expect becomes_true(5s, () => tab.texts(css(".progress dd")) == ["3 of 6", "0", "1", "2"])
   })
 }
+
+test "the teacher changes the sizes, and is warned of who'd be left out" with test_tabs {
+  play(() => {
+    room = Classroom()
+    room.arrange("Ann Bo Cy | Di")
+    tab = open_board(room)
+    tab.click("Team sizes")
+    tab.click("Teams of 2")
+    tab.click("Make Team 2 larger")
+    expect tab.texts(css("output")) == ["2", "3", "2"]
+    tab.click("Remove the last")
+    expect tab.is_visible("5 places for 6 students. You'll have to place 1 of them again.")
+    tab.click("Save sizes")
+    expect room.teams() == "Ann Bo | Di" and tab.texts(css(".team .end")) == ["2 of 2", "1 of 3"]
+    expect tab.screen().contains("The teams are 1 place short.")
+  })
+}
+
+test "starting over can be undone, but not at the cost of later work" with test_tabs {
+  play(() => {
+    room = Classroom()
+    room.arrange("Ann Bo | Cy")
+    tab = open_board(room)
+    tab.click("Start over")
+    expect room.teams() == " | "
+    tab.click("Undo")
+    expect room.teams() == "Ann Bo | Cy"
+
+    tab.click("Start over")
+    room.arrange("| Flo")
+    tab.click("Undo")
+    expect room.teams() == " | Flo" and tab.screen().contains("The teams have changed since then")
+  })
+}

@@ -1,8 +1,3 @@
-.progress { display: flex; flex-wrap: wrap; gap: 0.25rem 1.5rem; margin: 0 }
-.progress div { display: flex; align-items: baseline; gap: 0.4rem }
-.progress dt { color: var(--muted-foreground); font-weight: 400 }
-.progress dd { order: -1; margin: 0; font-size: 1.35rem; font-weight: 700 }
-
 .workspace { display: flex; flex-wrap: wrap; align-items: start; gap: 1.25rem }
 .placing { flex: 999 1 34rem; min-width: 0 }
 .lists { display: grid; grid-template-columns: 12.5rem 1fr; align-items: start; gap: 0.75rem }

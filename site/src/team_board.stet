@@ -4,6 +4,7 @@ import extra/sortable
 import widgets/toasts
 import ../../src/teams { Board, Member }
 import ./board_facts { find, friends_of, has_named, members, names, standing, team_name, who_is }
+import ./board_toolbar { BoardToolbar }
 import ./spotlight { Spotlight }
 import ./student_chip { StudentChip }
 import ./suggestions { StrandedList }
@@ -35,7 +36,7 @@ pub view TeamBoard(board: Board) {
     @selected = none
   }
 
-  <Progress board={board}/>
+  <BoardToolbar board={board}/>
   <div class="workspace">
     <div class="stack placing">
       <Spotlight
@@ -92,17 +93,6 @@ pub view TeamBoard(board: Board) {
     </div>
     <StrandedList board={board}/>
   </div>
-}
-
-view Progress(board: Board) {
-  live stranded = who_is(board, :stranded).size
-
-  <dl class="progress">
-    <div><dt>"placed"</dt><dd>"{board.plan.placed.size} of {board.students.size}"</dd></div>
-    <div><dt>"with a friend"</dt><dd>"{who_is(board, :with_friend).size}"</dd></div>
-    <div><dt>"without one"</dt><dd class.warning={@stranded > 0}>"{@stranded}"</dd></div>
-    <div><dt>"named nobody"</dt><dd>"{who_is(board, :named_nobody).size}"</dd></div>
-  </dl>
 }
 
 // Says what placing the student here would do for them, and for those who are here already.

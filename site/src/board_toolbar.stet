@@ -1,0 +1,53 @@
+// How the teams are coming along, and the buttons that change all of them at once.
+import icons { Icon }
+import ../../share/plan { Plan }
+import ../../src/teams { Board }
+import ./board_facts { who_is }
+import ./sizes_dialog { SizesDialog }
+import ./undoable
+
+pub view BoardToolbar(board: Board) {
+  var is_sizing = false
+  live missing = board.students.size - board.plan.places()
+
+  <div class="row toolbar">
+    <Progress board={board}/>
+    <div class="row">
+      <button class="ghost" on.click={@is_sizing = true}>
+        <Icon name={icons.sliders_horizontal}/>"Team sizes"
+      </button>
+      <button
+        class="ghost"
+        disabled={board.plan.placed.is_empty()}
+        on.click={
+          await undoable.rearrange(
+            board,
+            Plan { sizes: board.plan.sizes },
+            "The teams are empty again.",
+          )
+        }
+      >
+        <Icon name={icons.rotate_ccw}/>"Start over"
+      </button>
+    </div>
+  </div>
+  if @missing > 0 {
+    <p class="alert warning">
+      "The teams are {@missing.with_noun("place", "places")} short. Change the team sizes to fit everyone in."
+    </p>
+  }
+  if @is_sizing {
+    <SizesDialog board={board} on.close={@is_sizing = false}/>
+  }
+}
+
+view Progress(board: Board) {
+  live stranded = who_is(board, :stranded).size
+
+  <dl class="progress">
+    <div><dt>"placed"</dt><dd>"{board.plan.placed.size} of {board.students.size}"</dd></div>
+    <div><dt>"with a friend"</dt><dd>"{who_is(board, :with_friend).size}"</dd></div>
+    <div><dt>"without one"</dt><dd class.warning={@stranded > 0}>"{@stranded}"</dd></div>
+    <div><dt>"named nobody"</dt><dd>"{who_is(board, :named_nobody).size}"</dd></div>
+  </dl>
+}

@@ -1,0 +1,95 @@
+// Where the teacher sets how many teams there are, and how large each is.
+import icons { Icon }
+import widgets/dialog
+import ../../share/plan { even_sizes, max_students, TeamSize }
+import ../../src/teams { Board }
+import ./board_facts { team_name }
+import ./layout { DialogButtons }
+import ./undoable
+
+const usual_sizes: List<TeamSize> = [2, 3, 4, 5, 6]
+
+pub view SizesDialog(board: Board, on.close) {
+  var sizes = board.plan.sizes
+  live resized = board.plan.resized(@sizes)
+  live displaced = board.plan.placed.size - @resized.placed.size
+  live class_size = board.students.size
+
+  <dialog.Dialog aria-label="Set the team sizes" on.close={on.close()}>
+    <form
+      on.submit={
+        await undoable.rearrange(board, @resized, "The sizes are saved.")
+        on.close()
+      }
+    >
+      <h2>"Set the team sizes"</h2>
+      <div class="row">
+        "Split evenly into teams of"
+        <div class="segmented end">
+          for size in usual_sizes {
+            even = even_sizes(@class_size, size)
+            <button
+              type="button"
+              aria-label="Teams of {size}"
+              aria-pressed={@sizes == even and even.first() == size}
+              on.click={@sizes = even}
+            >
+              "{size}"
+            </button>
+          }
+        </div>
+      </div>
+      <div class="steppers">
+        for team, _ in @sizes key team {
+          <Stepper label={team_name(team)} size={edit @sizes[team]}/>
+        }
+      </div>
+      <div class="row">
+        <button
+          type="button"
+          class="small"
+          disabled={@sizes.size >= max_students}
+          on.click={@sizes.push(@sizes.last() else 4)}
+        >
+          "Add a team"
+        </button>
+        <button type="button" class="small" disabled={@sizes.size <= 1} on.click={_ = @sizes.pop()}>
+          "Remove the last"
+        </button>
+      </div>
+      <p
+        role="status"
+        class="alert"
+        class.warning={@resized.places() < @class_size or @displaced > 0}
+      >
+        "{@resized.places().with_noun("place", "places")} for {@class_size.with_noun("student", "students")}."
+        if @displaced > 0 { " You'll have to place {@displaced} of them again." }
+      </p>
+      <DialogButtons accept="Save sizes" on.cancel={on.close()}/>
+    </form>
+  </dialog.Dialog>
+}
+
+view Stepper(label: Str, edit size: TeamSize) {
+  <div class="row stepper">
+    <span>{label}</span>
+    <button
+      type="button"
+      class="icon small ghost end"
+      aria-label="Make {label} smaller"
+      disabled={@size == 1}
+      on.click={@size = TeamSize.of(@size - 1) else @size}
+    >
+      <Icon name={icons.minus}/>
+    </button>
+    <output aria-label="Size of {label}">"{@size}"</output>
+    <button
+      type="button"
+      class="icon small ghost"
+      aria-label="Make {label} larger"
+      on.click={@size = TeamSize.of(@size + 1) else @size}
+    >
+      <Icon name={icons.plus}/>
+    </button>
+  </div>
+}
