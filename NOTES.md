@@ -41,3 +41,6 @@ The brief doesn't settle these. Each says what the app does until the owner deci
 - A student can name anyone on the class list, whether or not they have joined.
 - Only suggested swaps are promised to be safe. The teacher can still move or swap anyone by hand.
 - Until a student joins, the teacher can write down their choices for them.
+- Making a team smaller, or removing it, sends those who no longer fit back to be placed.
+- "Place the rest" moves nobody who is already placed. It may leave someone stranded even where a better arrangement exists.
+- An undo is refused if the teams have changed since.

@@ -108,3 +108,14 @@ test "starting over can be undone, but not at the cost of later work" with test_
     expect room.teams() == " | Flo" and tab.screen().contains("The teams have changed since then")
   })
 }
+
+test "the rest are placed around the teacher's own work" with test_tabs {
+  play(() => {
+    room = Classroom()
+    room.write_down("Ann: Flo, Cy: Bo, Di: Ann, Ed: Bo")
+    room.arrange("Ann | Bo")
+    tab = open_board(room)
+    tab.click("Place the rest")
+    expect room.teams() == "Ann Di Flo | Bo Cy Ed" and tab.is_visible("Placed 4 students.")
+  })
+}

@@ -1,5 +1,6 @@
 // How the teams are coming along, and the buttons that change all of them at once.
 import icons { Icon }
+import ../../share/mixing
 import ../../share/plan { Plan }
 import ../../src/teams { Board }
 import ./board_facts { who_is }
@@ -9,6 +10,13 @@ import ./undoable
 pub view BoardToolbar(board: Board) {
   var is_sizing = false
   live missing = board.students.size - board.plan.places()
+
+  fn place_the_rest() {
+    everyone = board.students.map(student => copy student.id)
+    mixed = mixing.place_the_rest(board.plan, board.choices, everyone, u32(Random.below(1 << 32)))
+    count = mixed.placed.size - board.plan.placed.size
+    await undoable.rearrange(board, mixed, "Placed {count.with_noun("student", "students")}.")
+  }
 
   <div class="row toolbar">
     <Progress board={board}/>
@@ -28,6 +36,12 @@ pub view BoardToolbar(board: Board) {
         }
       >
         <Icon name={icons.rotate_ccw}/>"Start over"
+      </button>
+      <button
+        disabled={board.plan.placed.size == board.students.size or @missing > 0}
+        on.click={await place_the_rest()}
+      >
+        <Icon name={icons.shuffle}/>"Place the rest"
       </button>
     </div>
   </div>

@@ -1,0 +1,59 @@
+// Places the rest of a class for the teacher. It deals the students out at random, which breaks up
+// cliques, and then makes safe swaps for as long as any will help.
+import random
+import ./plan { Plan }
+import ./swaps { Choices }
+
+// A small class gets more tries than a large one, since each is quicker.
+const students_to_deal = 600
+
+// Nobody who is placed already is moved. Some may still be stranded, or be left over if the teams
+// are too small.
+pub fn place_the_rest(plan: Plan, choices: Choices, everyone: [Text], seed: u32) -> Plan {
+  var rest = everyone.filter(student => not plan.placed.has(student)), rng = random.new(seed)
+  if rest.is_empty() { return plan }
+
+  var tries = List<Plan>()
+  for _ in 0..students_to_deal.ceil_div(everyone.size) {
+    rng.shuffle(edit rest)
+    mixed = mended(dealt(plan, rest), choices, rest)
+    if stranded_count(mixed, choices) == 0 { return mixed }
+    tries.push(mixed)
+  }
+
+  tries.min_by(mixed => stranded_count(mixed, choices)) else panic("there's at least one try")
+}
+
+fn stranded_count(plan: Plan, choices: Choices) -> Int {
+  choices.count((student, _) => swaps.is_stranded(plan, choices, student))
+}
+
+// Puts each student in the smallest team that has room.
+fn dealt(plan: Plan, students: [Text]) -> Plan {
+  var next = copy plan
+  teams = List.filled_by(plan.sizes.size, team => Int(team))
+  for student in students {
+    open = teams.filter(team => next.has_room(team))
+    next.placed[student] = open.min_by(team => next.head_count(team)) else break
+  }
+
+  next
+}
+
+// This ends, since each swap gives one more student a friend.
+fn mended(plan: Plan, choices: Choices, movable: [Text]) -> Plan {
+  var next = copy plan, has_improved = true
+  while has_improved {
+    has_improved = false
+    for student, _ in choices {
+      if not swaps.is_stranded(next, choices, student) { continue }
+      fixes = swaps.fixes(next, choices, student)
+      swap =
+        fixes.first_where(it => movable.has(it.mover) and movable.has(it.partner)) else continue
+      next = swaps.swapped(next, swap)
+      has_improved = true
+    }
+  }
+
+  next
+}
