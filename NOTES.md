@@ -44,3 +44,5 @@ The brief doesn't settle these. Each says what the app does until the owner deci
 - Making a team smaller, or removing it, sends those who no longer fit back to be placed.
 - "Place the rest" moves nobody who is already placed. It may leave someone stranded even where a better arrangement exists.
 - An undo is refused if the teams have changed since.
+- Publishing closes the choosing. Unpublishing hides the teams again, and leaves it closed.
+- A student who is added after publishing has no team until the teacher unpublishes and places them.

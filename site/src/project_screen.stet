@@ -1,6 +1,7 @@
 // One project, as its teacher sees it.
 import ../../src/teams { Board }
 import ./layout { Heading, Shell }
+import ./publishing { PublishedTeams, StageButtons }
 import ./team_board { TeamBoard }
 
 view ProjectScreen(id: Text) at "/projects/{id}" in Shell {
@@ -24,6 +25,13 @@ view ProjectScreen(id: Text) at "/projects/{id}" in Shell {
       parent={@board.class_name}
       parent_address="/classes/{@board.class_id}"
     />
+    <div class="row screen-only"><StageButtons board={@board}/></div>
   </header>
-  <TeamBoard board={@board}/>
+  if @board.stage is :published {
+    <PublishedTeams board={@board}/>
+  } else if @board.students.is_empty() {
+    <p class="empty"><a href="/classes/{@board.class_id}">"Add students to the class first."</a></p>
+  } else {
+    <TeamBoard board={@board}/>
+  }
 }

@@ -1,0 +1,48 @@
+// Closing and publishing, through the page.
+import test_tabs { css }
+import server/scenarios { wait }
+import ./board_page { open_board, shown_teams }
+import ./classroom { Classroom }
+import ./main { play }
+
+with scenarios
+
+test "the teacher is told who is stranded, publishes, and gets a screen with no choices on it"
+    with test_tabs {
+  play(() => {
+    room = Classroom()
+    room.write_down("Ann: Di, Bo: Cy, Ed: Ann, Flo: Bo")
+    room.arrange("Ann Bo Cy | Di Ed")
+    tab = open_board(room)
+    expect tab.is_disabled("Publish teams")
+    tab.click("Place Flo in Team 2")
+    tab.click("Publish teams")
+    expect tab.has_text(
+      css("dialog"),
+      "Ann, Ed and Flo will have none of their choices. 2 students haven't answered.",
+    )
+    tab.click("Publish")
+    expect room.board().stage is :published and shown_teams(tab) == "Ann Bo Cy | Di Ed Flo"
+    expect tab.count(css(".heart, .stranded, .wishes")) == 0
+
+    tab.click("Unpublish")
+    tab.click("Unpublish teams")
+    expect not tab.is_checked("Students can choose")
+    tab.click("Students can choose")
+    expect room.board().stage is :choosing
+  })
+}
+
+test "an answer that strands someone while the teacher is confirming stops the publishing"
+    with test_tabs {
+  play(() => {
+    room = Classroom()
+    room.arrange("Ann Bo Cy | Di Ed Flo")
+    (ann, tab) = (room.student("Ann"), open_board(room))
+    tab.click("Publish teams")
+    _ = ann.send(room.naming("Di"))
+    wait(2s)
+    tab.click("Publish")
+    expect tab.screen().contains("Look them over") and room.board().stage is :choosing
+  })
+}
