@@ -12,7 +12,7 @@
 
 .heart { flex: none; color: var(--heart); fill: currentColor }
 .cards { display: grid; grid-template-columns: repeat(auto-fill, minmax(min(100%, 20rem), 1fr)); gap: 1rem }
-main.flow:has(.workspace) { max-width: 96rem; padding-top: 1.25rem }
+main.flow:has(.project-header) { --gap: 1rem; max-width: 96rem; padding-top: 1.25rem }
 .student-page { --gap: 1.5rem; width: 100%; max-width: 46rem; margin-inline: auto }
 .student-page section { display: grid; gap: 0.75rem }
 .short-form { max-width: 28rem }

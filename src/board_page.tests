@@ -119,3 +119,21 @@ test "the rest are placed around the teacher's own work" with test_tabs {
     expect room.teams() == "Ann Di Flo | Bo Cy Ed" and tab.is_visible("Placed 4 students.")
   })
 }
+
+test "the teacher reads the answers, and writes one down for a student who hasn't joined"
+    with test_tabs {
+  play(() => {
+    room = Classroom("Ann\nBo\nCy\nDi")
+    _ = room.student("Ann").send(room.naming("Di Bo"))
+    room.write_down("Bo:")
+    tab = open_board(room)
+    tab.click("Choices (2 of 4 answered)")
+    expect not tab.is_visible("Answer for Ann")
+    tab.click("Answer for Cy")
+    tab.type("Up to three classmates", "d")
+    tab.click(test_tabs.role(:option, "Di"))
+    tab.click("Save choices")
+    expect tab.texts(css(".answer")) == ["Bo and Di", "Happy with anyone", "Di", "No answer yet"]
+    expect tab.texts(css(".times-named")) == ["0", "1", "0", "2"]
+  })
+}

@@ -4,7 +4,7 @@ import icons { Icon }
 import extra/data_table
 import widgets/dialog
 import ../../src/roster { Entry }
-import ./layout { DialogButtons, Face }
+import ./layout { DialogButtons, Person }
 
 data Row { entry: Entry, status: Text }
 
@@ -58,9 +58,7 @@ view StudentTable(students: List<Entry>) {
   <data_table.Table table={@table} label="Students">
     view cell(row, field) {
       match field {
-        "entry.name" => <span class="person">
-          <Face name={row.entry.name}/><span class="name">{row.entry.name}</span>
-        </span>
+        "entry.name" => <Person name={row.entry.name}/>
         "status" => <span class="status" class.success={row.entry.code is none}>{row.status}</span>
         else => <span class="join-code">{row.entry.code else "–"}</span>
       }

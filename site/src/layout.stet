@@ -80,3 +80,7 @@ pub view Heading(title: Str, parent: Str, parent_address: Href) {
 
 // Someone's initials in their color. It goes beside their name, so a screen reader skips it.
 pub view Face(name: Str) { <Avatar name={name} aria-hidden="true"/> }
+
+pub view Person(name: Str) {
+  <span class="person"><Face name={name}/><span class="name">{name}</span></span>
+}

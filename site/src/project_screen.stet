@@ -1,10 +1,14 @@
 // One project, as its teacher sees it.
+import widgets/tabs
 import ../../src/teams { Board }
+import ./choices_table { ChoicesTable }
 import ./layout { Heading, Shell }
 import ./publishing { PublishedTeams, StageButtons }
 import ./team_board { TeamBoard }
 
-view ProjectScreen(id: Text) at "/projects/{id}" in Shell {
+type Part = teams | choices
+
+view ProjectScreen(id: Text, edit show: Part = :teams) at "/projects/{id}" in Shell {
   live saved = await Server.teams.board(id)
 
   // A move shows at once, and goes back by itself if the server refuses it.
@@ -19,7 +23,7 @@ view ProjectScreen(id: Text) at "/projects/{id}" in Shell {
     shown
   }
 
-  <header>
+  <header class="project-header">
     <Heading
       title={@board.title}
       parent={@board.class_name}
@@ -32,6 +36,25 @@ view ProjectScreen(id: Text) at "/projects/{id}" in Shell {
   } else if @board.students.is_empty() {
     <p class="empty"><a href="/classes/{@board.class_id}">"Add students to the class first."</a></p>
   } else {
-    <TeamBoard board={@board}/>
+    <tabs.Tabs
+      id="project"
+      aria-label="Project"
+      items={Part.all}
+      selected={@show}
+      on.select={@show = value}
+    >
+      view label(item) {
+        match item {
+          :teams => "Teams"
+          :choices => "Choices ({@board.choices.size} of {@board.students.size} answered)"
+        }
+      }
+    </tabs.Tabs>
+    <tabs.Panel id="project" class="stack">
+      match @show {
+        :teams => <TeamBoard board={@board}/>
+        :choices => <ChoicesTable board={@board}/>
+      }
+    </tabs.Panel>
   }
 }

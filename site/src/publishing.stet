@@ -4,7 +4,7 @@ import icons { Icon }
 import widgets/dialog
 import ../../src/teams { Board, Outcome }
 import ./board_facts { members, names, team_name, who_is }
-import ./layout { Face }
+import ./layout { Person }
 
 pub view StageButtons(board: Board) {
   live is_open =
@@ -79,9 +79,7 @@ pub view PublishedTeams(board: Board) {
         <h2><span class="badge hue-{team % 6 + 1}">{team_name(team)}</span></h2>
         <ul>
           for student in members(board, team) {
-            <li class="person">
-              <Face name={student.name}/><span class="name">{student.name}</span>
-            </li>
+            <li><Person name={student.name}/></li>
           }
         </ul>
       </article>

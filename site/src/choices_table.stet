@@ -1,0 +1,105 @@
+// Everyone's answers, for the teacher.
+import calls { Edit }
+import fields
+import icons { Icon }
+import text_search
+import extra/data_table
+import widgets/combobox { Option }
+import widgets/dialog
+import ../../share/friends { Friends, max_friends }
+import ../../src/choices
+import ../../src/teams { Board, Member }
+import ./board_facts { friends_of, names }
+import ./layout { DialogButtons, Person }
+
+data Row { student: Member, answer: Text, times_named: Int }
+
+Row is fields.Fields
+
+fn row_for(board: Board, student: Member) -> Row {
+  answer = match board.choices.get(student.id) {
+    none => Text("No answer yet")
+    some([]) => Text("Happy with anyone")
+    some(_) => names(friends_of(board, student.id))
+  }
+
+  Row { student, answer, times_named: board.choices.count((_, named) => named.has(student.id)) }
+}
+
+pub view ChoicesTable(board: Board) {
+  var answering_for: Member? = none
+  live rows = board.students.map(student => row_for(board, student))
+  live columns = [
+    data_table.column("student.name", "Student"),
+    data_table.column("answer", "Would like to work with", cell_class: "wrap"),
+    data_table.column("times_named", "Times named"),
+    data_table.actions_column("Actions"),
+  ]
+  live table = data_table.table(@rows, row => row.student.id, @columns, is_paged: false)
+
+  <p class="muted">
+    "Only you can see this. If a student hasn't joined, you can write down their choices for them."
+  </p>
+  <data_table.Table table={@table} label="Answers">
+    view cell(row, field) {
+      match field {
+        "student.name" => <Person name={row.student.name}/>
+        "answer" => <span class="answer" class.muted={not board.choices.has(row.student.id)}>
+          {row.answer}
+        </span>
+        "times_named" => <span class="times-named">"{row.times_named}"</span>
+        else => if board.stage is :choosing and not row.student.has_joined {
+          <button
+            class="icon small ghost"
+            aria-label="Answer for {row.student.name}"
+            on.click={@answering_for = row.student}
+          >
+            <Icon name={icons.pencil}/>
+          </button>
+        }
+      }
+    }
+  </data_table.Table>
+  if @answering_for is some(student) {
+    <AnswerDialog
+      key={student.id}
+      board={board}
+      student={student}
+      on.close={@answering_for = none}
+    />
+  }
+}
+
+fn option_for(student: Member) -> Option { Option { value: student.id, label: student.name } }
+
+view AnswerDialog(board: Board, student: Member, on.close) {
+  var saved: List<Text> = board.choices.get(student.id) else []
+  var chosen = friends_of(board, student.id).map(option_for)
+  var search = ""
+  live is_full = @chosen.size >= max_friends
+  live matches = board.students.filter(other => {
+    not @is_full and other.id != student.id and text_search.contains(other.name, @search)
+  })
+
+  fn save() {
+    change = Edit.of(Friends(@saved), Friends(@chosen.map(option => copy option.value)))
+    _ = await Server.choices.save_for(board.id, student.id, change)
+    await on.close()
+  }
+
+  <dialog.Dialog aria-label="{student.name}'s choices" on.close={on.close()}>
+    <form data-never-store="" on.submit={await save()}>
+      <h2>"{student.name}'s choices"</h2>
+      <label for="friends">"Up to three classmates"</label>
+      <combobox.MultiSelect
+        id="friends"
+        chosen={@chosen}
+        options={@matches.map(option_for)}
+        no_options={if @is_full { "That's three. Remove one to pick another." } else { none }}
+        on.search={@search = value}
+        on.change={@chosen = value}
+      />
+      <DialogButtons accept="Save choices" on.cancel={on.close()}/>
+    </form>
+  </dialog.Dialog>
+}
