@@ -46,3 +46,5 @@ The brief doesn't settle these. Each says what the app does until the owner deci
 - An undo is refused if the teams have changed since.
 - Publishing closes the choosing. Unpublishing hides the teams again, and leaves it closed.
 - A student who is added after publishing has no team until the teacher unpublishes and places them.
+- Giving a new code to a student who has joined takes their account out of the class, and erases their choices.
+- Removing a student erases their choices, and drops them from everyone else's.

@@ -6,7 +6,7 @@ import ../share/swaps { Swap }
 import ./classroom { Classroom }
 import ./main { play }
 import ./people { invited }
-import ./state { Title }
+import ./state { Name }
 import ./classes
 import ./roster
 import ./projects
@@ -81,9 +81,9 @@ const only_for_teachers = """
 fn set_up_class(name: Str) -> Customer {
   (teacher, _) = invited("teacher-{name}", :teacher)
   (ann, bo, cy) = ("{name}-ann", "{name}-bo", "{name}-cy")
-  class_id = teacher.send(Server.classes.create(Title("Class {name}")))
+  class_id = teacher.send(Server.classes.create(Name("Class {name}")))
   teacher.send(Server.roster.add(class_id, "{ann}\n{bo}\n{cy}"))
-  creating = Server.projects.create(class_id, Title("Project {name}"), 2)
+  creating = Server.projects.create(class_id, Name("Project {name}"), 2)
 
   room = Classroom { teacher, class_id, project_id: teacher.send(creating) }
   student = room.student(ann)

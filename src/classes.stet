@@ -2,7 +2,7 @@
 import server/backend { Staff, Tx }
 import ./access
 import ./projects { ProjectSummary }
-import ./state { Class, State, Title }
+import ./state { Class, State, Name }
 
 pub data ClassSummary {
   key id: Text,
@@ -20,11 +20,11 @@ export query list(teacher: Staff, db: State) -> List<ClassSummary> {
   })
 }
 
-export query name(teacher: Staff, db: State, id: Text) -> Title {
+export query name(teacher: Staff, db: State, id: Text) -> Name {
   access.taught_class(db, teacher, id).name
 }
 
-export mutation create(teacher: Staff, edit db: State, edit tx: Tx, name: Title) -> Text {
+export mutation create(teacher: Staff, edit db: State, edit tx: Tx, name: Name) -> Text {
   id = tx.new_id()
   db.classes.insert(id, Class { teacher_id: teacher.id, name })
   id

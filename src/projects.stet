@@ -2,9 +2,9 @@
 import server/backend { Staff, Tx }
 import ../share/plan { even_sizes, Plan, TeamSize }
 import ./access
-import ./state { Project, Stage, State, Title }
+import ./state { Project, Stage, State, Name }
 
-pub data ProjectSummary { key id: Text, title: Title, stage: Stage }
+pub data ProjectSummary { key id: Text, title: Name, stage: Stage }
 
 export query list(teacher: Staff, db: State, class_id: Text) -> List<ProjectSummary> {
   _ = access.taught_class(db, teacher, class_id)
@@ -17,7 +17,7 @@ export mutation create(
   edit db: State,
   edit tx: Tx,
   class_id: Text,
-  title: Title,
+  title: Name,
   team_size: TeamSize,
 ) -> Text {
   _ = access.taught_class(db, teacher, class_id)

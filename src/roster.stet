@@ -1,19 +1,23 @@
 // A class list. The teacher writes it, so a student can name anyone in the class, whether or not
 // they've signed up yet.
-import calls
+import calls { Edit, Seen }
 import unicode
 import server/backend { After, Staff, Tx }
 import ../share/plan { max_students }
 import ./access
 import ./join_codes
-import ./state { State, Student, UserName }
+import ./state { Project, State, Student, Name }
 
 // `code` is none once the student has joined.
-pub data Entry { key id: Text, name: UserName, code: Text? }
+pub data Entry { key id: Text, name: Name, code: Text? }
+
+fn Entry.new(id: Str, student: Student) -> Entry {
+  Entry { id, name: student.name, code: student.code() }
+}
 
 export query list(teacher: Staff, db: State, class_id: Text) -> List<Entry> {
   _ = access.taught_class(db, teacher, class_id)
-  db.roster(class_id).map((id, student) => Entry { id, name: student.name, code: student.code() })
+  db.roster(class_id).map((id, student) => Entry(id, student))
 }
 
 // `names` has one on each line. Either all of them are added, or none.
@@ -35,7 +39,53 @@ Newcomers is backend.Change {
   }
 }
 
-fn read_names(text: Str) -> List<UserName> {
+export mutation rename(
+  teacher: Staff,
+  edit db: State,
+  class_id: Text,
+  id: Text,
+  change: Edit<Name>,
+) -> Name {
+  student = access.taught_student(db, teacher, class_id, id)
+  name = change.over(student.name)
+  check_name_is_free(db.roster(class_id).filter((other, _) => other != id), name)
+  db.students.put((class_id, id), Student { ..student, name })
+  name
+}
+
+// For a code that's been lost, or used by the wrong person.
+export mutation give_new_code(_: Staff, class_id: Text, seen: Seen<Entry>) -> After<NewCode, ()> {
+  After(NewCode { class_id, seen, code: join_codes.new_code() })
+}
+
+data NewCode { class_id: Text, seen: Seen<Entry>, code: Text }
+
+NewCode is backend.Change {
+  fn save(self, teacher: Staff, edit db: State, edit _tx: Tx) {
+    id = @seen.value.id
+    student = access.taught_student(db, teacher, @class_id, id)
+    @seen.check_unchanged(Entry(id, student))
+
+    // Whoever uses the new code mustn't see what the last account named.
+    if student.link is :account(_) {
+      for project_id in db.project_ids(@class_id) { db.choices.remove((project_id, id)) }
+    }
+
+    db.students.put((@class_id, id), Student { ..student, link: :code(@code) })
+  }
+}
+
+export mutation remove(teacher: Staff, edit db: State, class_id: Text, seen: Seen<Entry>) {
+  id = seen.value.id
+  seen.check_unchanged(Entry(id, access.taught_student(db, teacher, class_id, id)))
+  db.students.remove((class_id, id))
+  for project_id in db.project_ids(class_id) {
+    db.choices.remove((project_id, id))
+    _ = db.projects.update(project_id, project => { project.plan = project.plan.moved(id, none) })
+  }
+}
+
+fn read_names(text: Str) -> List<Name> {
   // A row that's pasted from a spreadsheet has tabs between its parts.
   lines = text.lines().map(line => unicode.trim(line).words().list().join(" "))
   names = lines.filter(line => not line.is_empty())
@@ -45,7 +95,7 @@ fn read_names(text: Str) -> List<UserName> {
 
   if names.size > max_students { fail too_many() }
   names.map(
-    name => UserName.of(name)
+    name => Name.of(name)
       else fail calls.invalid("Put one name on each line, of up to 100 characters.", field: "names")
   )
 }
@@ -55,7 +105,7 @@ fn too_many() -> calls.CallError {
 }
 
 // Classmates choose each other by name, so they have to be able to tell two students apart.
-fn check_name_is_free(others: Map<Text, Student>, name: Str, field: Str = "name") {
+fn check_name_is_free(others: Map<Text, Student>, name: Str, field: Str? = none) {
   key = unicode.name_key(name)
   if others.any((_, other) => unicode.name_key(other.name) == key) {
     fail calls.invalid("Two students would be called {name}. Add an initial to one.", field: field)

@@ -1,8 +1,11 @@
 import test_tabs { css }
 import server/scenarios
+import ./account { joined }
+import ./classroom { Classroom }
 import ./main { play }
 import ./people { invited }
 import ./classes
+import ./enrollment
 
 with scenarios
 
@@ -50,4 +53,65 @@ test "a list with a mistake in it adds nobody, and says why" {
 
 pub fn numbered_names(count: Int) -> Text {
   List.filled_by(count, number => Text("Student {number.zero_pad(2)}")).join("\n")
+}
+
+test "a student is renamed, but not to a classmate's name" with test_tabs {
+  play(() => {
+    room = Classroom("Ann\nBo")
+    tab = room.teacher.open_tab("/classes/{room.class_id}")
+    tab.click("Change Ann")
+    tab.click("Rename")
+    tab.type("New name", "bo")
+    tab.click("Save")
+    expect tab.is_visible("Two students would be called bo. Add an initial to one.")
+    tab.type("New name", "ANN")
+    tab.click("Save")
+    expect tab.texts(css("td .name")) == ["ANN", "Bo"]
+  })
+}
+
+test "a new code shuts out the account that used the old one, and hides what it named"
+    with test_tabs {
+  play(() => {
+    room = Classroom()
+    first = room.student("Ann")
+    _ = first.send(room.naming("Bo"))
+    tab = room.teacher.open_tab("/classes/{room.class_id}")
+    for step in ["Change Ann", "Give a new code", "Replace code"] { tab.click(step) }
+    expect room.friends_seen_by(first) fails e and e.kind is :not_found
+
+    second = joined("real-ann")
+    second.send(Server.enrollment.join(room.code("Ann")))
+    expect room.friends_seen_by(second) is none
+  })
+}
+
+test "an unused code can be replaced, unless the student has just joined with it" {
+  play(() => {
+    room = Classroom()
+    room.write_down("Ann: Bo")
+    lost = room.code("Ann")
+    room.teacher.send(Server.roster.give_new_code(room.class_id, Seen.of(room.entry("Ann"))))
+    expect joined("mal").send(Server.enrollment.join(lost)) fails e and e.kind is :invalid
+
+    late_call = Server.roster.give_new_code(room.class_id, Seen.of(room.entry("Ann")))
+    ann = room.student("Ann")
+    expect room.teacher.send(late_call) fails e and e.code == "changed_elsewhere"
+    expect room.friends_seen_by(ann) == room.ids("Bo")
+  })
+}
+
+test "a student who is removed leaves their published team, and everyone's choices" with test_tabs {
+  play(() => {
+    room = Classroom()
+    room.write_down("Ann: Bo Cy, Bo: Ann")
+    bo = room.student("Bo")
+    room.arrange("Ann Bo Cy | Di Ed Flo")
+    room.publish()
+    tab = room.teacher.open_tab("/classes/{room.class_id}")
+    for step in ["Change Bo", "Remove from class", "Remove"] { tab.click(step) }
+    expect room.teams() == "Ann Cy | Di Ed Flo" and room.board().plan.placed.size == 5
+    expect room.board().choices.size == 1 and room.board().choices[room.id("Ann")] == room.ids("Cy")
+    expect bo.send(Server.enrollment.my_classes()).is_empty()
+  })
 }

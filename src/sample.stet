@@ -4,10 +4,10 @@ import server/private_rows { Private }
 import ../share/friends { Friends }
 import ../share/plan { even_sizes, Plan }
 import ./join_codes
-import ./state { Choice, Class, Project, State, Student, UserName }
+import ./state { Choice, Class, Project, State, Student, Name }
 
 // Each student, with the first names of the friends that they named. No two share a first name.
-const answers: List<(UserName, Text)> = [
+const answers: List<(Name, Text)> = [
   ("Aisha Rahman", "Maya Priya Zoe"), ("Ben Carter", "Diego Liam"),
   ("Chloe Martin", "Grace Isla Zoe"), ("Diego Alvarez", "Ben Liam Omar"),
   ("Elena Petrova", "Sofia"), ("Finn Doyle", "Jonah Theo Ben"),

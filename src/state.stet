@@ -11,13 +11,10 @@ import ./roles { Role }
 import ./rules
 
 // A form shows the message that follows each `where`.
-pub type UserName = Text
+pub type Name = Text
   where not it.is_blank() and it.char_count() <= 100, "Enter a name of up to 100 characters."
 
-pub type Title = Text
-  where not it.is_blank() and it.char_count() <= 80, "Enter a name of up to 80 characters."
-
-pub data Class { teacher_id: Text, name: Title }
+pub data Class { teacher_id: Text, name: Name }
 
 pub data ClassIndexes { teacher: store.Index<Text> }
 
@@ -28,7 +25,7 @@ pub ClassIndexes is store.Indexes<Text, Class> {
 // A student has a code until they use it, which ties their account to their name on the class list.
 pub type Link = code(Text) | account(Text)
 
-pub data Student { name: UserName, link: Link }
+pub data Student { name: Name, link: Link }
 
 pub fn Student.code(self) -> Text? {
   if @link is :code(code) { code } else { none }
@@ -55,7 +52,7 @@ pub StudentIndexes is store.Indexes<(Text, Text), Student> {
 // The teacher can work on the teams in either of the first two stages.
 pub type Stage = choosing | closed | published
 
-pub data Project { class_id: Text, title: Title, stage: Stage, plan: Plan }
+pub data Project { class_id: Text, title: Name, stage: Stage, plan: Plan }
 
 pub data ProjectIndexes { class: store.Index<Text> }
 
@@ -67,7 +64,7 @@ pub data Choice { friends: Friends }
 
 pub type State {
   // By user id. Show these to others, and not email addresses.
-  pub names: store.Table<Text, UserName> = store.Table(),
+  pub names: store.Table<Text, Name> = store.Table(),
   pub classes: store.Table<Text, Class, store.InMemory, ClassIndexes> = store.Table(),
 
   // By class and id.
@@ -89,6 +86,10 @@ pub fn State.roster(self, class_id: Str) -> Map<Text, Student> {
 // A class's projects with their ids, newest first.
 pub fn State.projects_of(self, class_id: Str) -> List<(Text, Project)> {
   @projects.all_with_key(it => it.class, class_id).to_list().reversed()
+}
+
+pub fn State.project_ids(self, class_id: Str) -> List<Text> {
+  @projects.all_with_key(it => it.class, class_id).keys()
 }
 
 pub fn State.is_taught_by(self, class_id: Str, user_id: Str) -> Bool {

@@ -61,7 +61,7 @@ test "joining takes a free place for oneself, and changes nothing else" {
   expect not is_allowed("cy", db => put_student(edit db, "s-ann", "Ann", :account("cy")))
 }
 
-fn put_student(edit db: State, id: Str, name: UserName, link: Link) {
+fn put_student(edit db: State, id: Str, name: Name, link: Link) {
   db.students.put(("8b", id), Student { name, link })
 }
 

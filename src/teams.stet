@@ -4,14 +4,14 @@ import server/backend { Staff }
 import ../share/plan { Plan }
 import ../share/swaps { Choices, Swap }
 import ./access
-import ./state { Project, Stage, State, Title }
+import ./state { Project, Stage, State, Name }
 
 pub data Member { key id: Text, name: Text, has_joined: Bool }
 
 // Everything that the teacher works from. `choices` has only the students who have answered.
 pub data Board {
   id: Text,
-  title: Title,
+  title: Name,
   class_id: Text,
   class_name: Text,
   stage: Stage,

@@ -5,6 +5,7 @@ import extra/data_table
 import widgets/dialog
 import ../../src/roster { Entry }
 import ./layout { DialogButtons, Person }
+import ./student_menu { StudentMenu }
 
 data Row { entry: Entry, status: Text }
 
@@ -34,7 +35,7 @@ pub view ClassList(class_id: Text, students: List<Entry>) {
         "Add your class list. Each student gets a code of their own to join with."
       </p>
     } else {
-      <StudentTable students={students}/>
+      <StudentTable class_id={class_id} students={students}/>
     }
   </section>
   if @is_adding {
@@ -42,7 +43,7 @@ pub view ClassList(class_id: Text, students: List<Entry>) {
   }
 }
 
-view StudentTable(students: List<Entry>) {
+view StudentTable(class_id: Text, students: List<Entry>) {
   live rows = students.map(entry => Row {
     entry,
     status: if entry.code is none { "Joined" } else { "Not yet" },
@@ -52,6 +53,7 @@ view StudentTable(students: List<Entry>) {
     data_table.column("entry.name", "Name"),
     data_table.column("status", "Status"),
     data_table.column("entry.code", "Code", sortable: false),
+    data_table.actions_column("Actions"),
   ]
   live table = data_table.table(@rows, row => row.entry.id, @columns, is_paged: false)
 
@@ -60,7 +62,8 @@ view StudentTable(students: List<Entry>) {
       match field {
         "entry.name" => <Person name={row.entry.name}/>
         "status" => <span class="status" class.success={row.entry.code is none}>{row.status}</span>
-        else => <span class="join-code">{row.entry.code else "–"}</span>
+        "entry.code" => <span class="join-code">{row.entry.code else "–"}</span>
+        else => <StudentMenu class_id={class_id} student={row.entry}/>
       }
     }
   </data_table.Table>
