@@ -33,8 +33,9 @@ The brief doesn't settle these. Each says what the app does until the owner deci
 - Students learn nothing of the teams until they're published, and then only who their own teammates are.
 - Published teams don't change, except that a student who leaves the class leaves their team.
 
-### Joining
+### Joining and leaving
 - A student's code works once, and one account is at most one student in a class.
+- Deleting a class, a project or a student leaves none of their choices or teams in the app.
 
 ## Other rules that a user would notice
 - A class has up to 100 students, and no two of them have the same name.

@@ -9,9 +9,9 @@ import ./state { Choice, Class, Project, State, Student }
 
 // ## Teachers
 
-// The classes that someone teaches, with their ids, oldest first.
-pub fn taught_classes(db: State, teacher: Staff) -> List<(Text, Class)> {
-  db.classes.all_with_key(it => it.teacher, teacher.id).to_list()
+// The oldest comes first.
+pub fn taught_class_ids(db: State, teacher: Staff) -> List<Text> {
+  db.classes.all_with_key(it => it.teacher, teacher.id).keys()
 }
 
 pub fn taught_class(db: State, teacher: Staff, id: Str) -> Class {

@@ -1,31 +1,49 @@
 // A teacher's classes.
+import calls { Edit, Seen }
 import server/backend { Staff, Tx }
 import ./access
 import ./projects { ProjectSummary }
-import ./state { Class, State, Name }
+import ./state { Class, Name, State }
 
+// The newest project comes first.
 pub data ClassSummary {
   key id: Text,
-  name: Text,
+  name: Name,
   student_count: Int,
   projects: List<ProjectSummary>,
 }
 
 export query list(teacher: Staff, db: State) -> List<ClassSummary> {
-  access.taught_classes(db, teacher).map(((id, class)) => ClassSummary {
-    id,
-    name: class.name,
-    student_count: db.students.count_under(id),
-    projects: projects.list(teacher, db, id),
-  })
+  access.taught_class_ids(db, teacher).map(id => one(teacher, db, id))
 }
 
-export query name(teacher: Staff, db: State, id: Text) -> Name {
-  access.taught_class(db, teacher, id).name
+export query one(teacher: Staff, db: State, id: Text) -> ClassSummary {
+  ClassSummary {
+    id,
+    name: access.taught_class(db, teacher, id).name,
+    student_count: db.students.count_under(id),
+    projects: db.projects_of(id)
+      .map(((project_id, project)) => ProjectSummary(project_id, project)),
+  }
 }
 
 export mutation create(teacher: Staff, edit db: State, edit tx: Tx, name: Name) -> Text {
   id = tx.new_id()
   db.classes.insert(id, Class { teacher_id: teacher.id, name })
   id
+}
+
+export mutation rename(teacher: Staff, edit db: State, id: Text, change: Edit<Name>) -> Name {
+  class = access.taught_class(db, teacher, id)
+  name = change.over(class.name)
+  db.classes.put(id, Class { ..class, name })
+  name
+}
+
+export mutation delete(teacher: Staff, edit db: State, seen: Seen<ClassSummary>) {
+  id = seen.value.id
+  seen.check_unchanged(one(teacher, db, id))
+  for project_id in db.project_ids(id) { projects.erase(edit db, project_id) }
+  for key in db.students.all().under(id).keys() { db.students.remove(key) }
+  db.classes.remove(id)
 }

@@ -1,8 +1,10 @@
 import test_tabs { css }
 import server/scenarios
 import ./account { joined }
+import ./classroom { Classroom }
 import ./main { play }
 import ./people { invited }
+import ./enrollment
 
 test "a teacher starts a class, which no other teacher has" with scenarios, test_tabs {
   play(() => {
@@ -21,5 +23,19 @@ test "a student can't start a class" with scenarios, test_tabs {
     ann = joined("ann")
     expect not ann.open_tab("/").is_visible("New class")
     expect ann.send(Server.classes.create("Mine")) fails e and e.kind is :forbidden
+  })
+}
+
+test "a class is renamed, and then deleted with all that's in it" with scenarios, test_tabs {
+  play(() => {
+    room = Classroom()
+    ann = room.student("Ann")
+    _ = ann.send(room.naming("Bo"))
+    tab = room.teacher.open_tab("/classes/{room.class_id}")
+    for step in ["Change 8B", "Rename"] { tab.click(step) }
+    tab.type("New name", "9B")
+    for step in ["Save", "Change 9B", "Delete", "Delete class"] { tab.click(step) }
+    expect tab.address() == "/" and tab.count(css(".class-card")) == 0
+    expect ann.send(Server.enrollment.my_classes()).is_empty()
   })
 }

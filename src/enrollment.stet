@@ -17,7 +17,8 @@ export query my_classes(user: User, db: State) -> List<JoinedClass> {
   access.enrollments(db, user).filter_map((((id, _), student)) => {
     class = try db.classes.get(id)
     teacher = db.names.get(class.teacher_id) else ""
-    projects = db.projects_of(id).map(((project_id, _)) => my_projects.one(user, db, project_id))
+    projects =
+      db.project_ids(id).reversed().map(project_id => my_projects.one(user, db, project_id))
     JoinedClass { id, name: class.name, teacher, my_name: student.name, projects }
   })
 }

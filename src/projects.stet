@@ -1,4 +1,5 @@
 // A class's projects. Each has choices and teams of its own.
+import calls { Edit, Seen }
 import server/backend { Staff, Tx }
 import ../share/plan { even_sizes, Plan, TeamSize }
 import ./access
@@ -6,10 +7,8 @@ import ./state { Project, Stage, State, Name }
 
 pub data ProjectSummary { key id: Text, title: Name, stage: Stage }
 
-export query list(teacher: Staff, db: State, class_id: Text) -> List<ProjectSummary> {
-  _ = access.taught_class(db, teacher, class_id)
-  db.projects_of(class_id)
-    .map(((id, project)) => ProjectSummary { id, title: project.title, stage: project.stage })
+pub fn ProjectSummary.new(id: Str, project: Project) -> ProjectSummary {
+  ProjectSummary { id, title: project.title, stage: project.stage }
 }
 
 export mutation create(
@@ -25,4 +24,22 @@ export mutation create(
   id = tx.new_id()
   db.projects.insert(id, Project { class_id, title, stage: :choosing, plan: Plan { sizes } })
   id
+}
+
+export mutation rename(teacher: Staff, edit db: State, id: Text, change: Edit<Name>) -> Name {
+  project = access.taught_project(db, teacher, id)
+  title = change.over(project.title)
+  db.projects.put(id, Project { ..project, title })
+  title
+}
+
+export mutation delete(teacher: Staff, edit db: State, seen: Seen<ProjectSummary>) {
+  id = seen.value.id
+  seen.check_unchanged(ProjectSummary(id, access.taught_project(db, teacher, id)))
+  erase(edit db, id)
+}
+
+pub fn erase(edit db: State, id: Str) {
+  for key in db.choices.all().under(id).keys() { db.choices.remove(key) }
+  db.projects.remove(id)
 }

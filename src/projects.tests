@@ -30,3 +30,21 @@ test "a teacher can't start a project in someone else's class" {
       and e.kind is :not_found
   })
 }
+
+test "a project is renamed and deleted, and the class's other project keeps its choices"
+    with test_tabs {
+  play(() => {
+    room = Classroom()
+    project_id = room.teacher.send(Server.projects.create(room.class_id, "Maps", 2))
+    other = Classroom { ..room, project_id }
+    room.write_down("Ann: Bo")
+    other.write_down("Ann: Cy")
+
+    tab = room.teacher.open_tab("/projects/{room.project_id}")
+    for step in ["Change Bridges", "Rename"] { tab.click(step) }
+    tab.type("New name", "Towers")
+    for step in ["Save", "Change Towers", "Delete", "Delete project"] { tab.click(step) }
+    expect tab.texts(css(".projects a")) == ["Maps"]
+    expect other.board().choices[room.id("Ann")] == room.ids("Cy")
+  })
+}

@@ -57,3 +57,10 @@ pub fn keeps_published_teams(db: State, was: Project?, now: Project?) -> Bool {
       after.plan.placed.has(student) or not db.students.has((after.class_id, student))
     })
 }
+
+pub fn has_left_no_trace(db: State, key: (Text, Text)) -> Bool {
+  (class_id, student_id) = key
+  db.projects_of(class_id).all(((project_id, project)) => {
+    not project.plan.placed.has(student_id) and not db.choices.has((project_id, student_id))
+  })
+}

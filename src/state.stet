@@ -190,7 +190,7 @@ pub State is saved_state.Stored {
 
   // A new release also tests these on the rows that it starts with.
   fn invariants(before: State, after: State, edit checks: saved_state.Checks) {
-    State { projects, .. } = after
+    State { classes, students, projects, choices, .. } = after
     teams_fit =
       projects.all_new_values(before.projects, project => project.plan, plan => plan.fits())
     checks.guard_rule("no team has more students than its size", teams_fit)
@@ -200,5 +200,24 @@ pub State is saved_state.Stored {
     })
 
     checks.guard_rule("only students of the class are in its teams", only_its_class)
+
+    // A reference can also be broken from its other end, by removing the row that it refers to.
+    classes_go_whole = classes.all_changes(before.classes, (id, _, now) => {
+      now is not none or (students.count_under(id) == 0 and after.project_ids(id).is_empty())
+    })
+
+    checks.guard_rule("a deleted class leaves no students or projects", classes_go_whole)
+
+    projects_go_whole = projects.all_changes(before.projects, (id, _, now) => {
+      now is not none or choices.count_under(id) == 0
+    })
+
+    checks.guard_rule("a deleted project leaves no choices", projects_go_whole)
+
+    students_go_whole = students.all_changes(before.students, (key, _, now) => {
+      now is not none or rules.has_left_no_trace(after, key)
+    })
+
+    checks.guard_rule("a removed student leaves their teams, and no choices", students_go_whole)
   }
 }

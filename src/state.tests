@@ -51,6 +51,7 @@ test "only its teacher changes a class list" {
   (di, other) = (Student { name: "Di", link: :code("DI") }, each("omar", "ann"))
   expect is_allowed("tess", db => db.students.put(("8b", "s-di"), di))
   expect not is_allowed(other, db => db.students.put(("8b", "s-di"), di))
+  expect not is_allowed(other, db => db.students.put(("8b", "s-cy"), di))
   expect not is_allowed(other, db => db.students.remove(("8b", "s-cy")))
 }
 
@@ -69,7 +70,7 @@ test "only its teacher changes a project, and it stays in its class" {
   other = each("omar", "ann")
   expect is_allowed("tess", db => db.projects.put("choosing", project_at(:closed)))
   expect not is_allowed(other, db => db.projects.put(each("choosing", "new"), project_at(:closed)))
-  expect not is_allowed(other, db => db.projects.remove("choosing"))
+  expect not is_allowed(other, db => db.projects.remove("closed"))
 
   moved = Project { ..project_at(:choosing), class_id: "9a", plan: Plan {} }
   expect not is_allowed("tess", db => db.projects.put("choosing", moved))
@@ -111,4 +112,11 @@ test "teams are published only when everyone has one" {
 test "published teams don't change" {
   expect not is_allowed("tess", db => move(edit db, "published", "s-bo", 1, :published))
   expect not is_allowed("tess", db => move(edit db, "published", "s-bo", none, :published))
+}
+
+test "nothing is removed without what belongs to it" {
+  expect is_allowed("tess", db => db.projects.remove("closed"))
+  expect not is_allowed("tess", db => db.projects.remove("choosing"))
+  expect not is_allowed("tess", db => db.classes.remove("8b"))
+  expect not is_allowed("tess", db => db.students.remove(("8b", "s-cy")))
 }

@@ -1,17 +1,42 @@
 // One class, as its teacher sees it.
-import ../../src/classes
-import ../../src/projects
+import calls { Seen }
+import router
+import widgets/dialog
+import ../../src/classes { ClassSummary }
 import ../../src/roster
 import ./class_list { ClassList }
 import ./layout { Heading, Shell }
+import ./manage_menu { ManageMenu }
 import ./project_list { ProjectSection }
 
 view ClassScreen(id: Text) at "/classes/{id}" in Shell {
-  live name = await Server.classes.name(id)
+  live class = await Server.classes.one(id)
   live students = await Server.roster.list(id)
-  live listed = await Server.projects.list(id)
 
-  <header><Heading title={@name} parent="Your classes" parent_address="/"/></header>
-  <ProjectSection class_id={id} listed={@listed} has_students={not @students.is_empty()}/>
+  <header>
+    <Heading title={@class.name} parent="Your classes" parent_address="/"/>
+    <ManageMenu
+      id={id}
+      name={@class.name}
+      on.rename={await Server.classes.rename(id, value)}
+      on.delete={delete(@class)}
+    />
+  </header>
+  <ProjectSection class_id={id} listed={@class.projects} has_students={not @students.is_empty()}/>
   <ClassList class_id={id} students={@students}/>
+}
+
+action delete(class: ClassSummary) {
+  skip if running
+
+  detail = "Its class list, projects, choices and teams will be erased for good."
+  if await dialog.confirm(
+    "Delete {class.name}?",
+    detail: detail,
+    accept: "Delete class",
+    is_destructive: true,
+  ) {
+    await Server.classes.delete(Seen.of(class))
+    router.replace("/")
+  }
 }

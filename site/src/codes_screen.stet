@@ -6,14 +6,14 @@ import ../../src/roster
 import ./layout { Heading, Shell }
 
 view CodesScreen(id: Text) at "/classes/{id}/codes" in Shell {
-  live class_name = await Server.classes.name(id)
+  live class = await Server.classes.one(id)
   live students = await Server.roster.list(id)
   var site = ""
 
   task read_address { @site = window.location.host }
 
   <header class="screen-only">
-    <Heading title="Codes to hand out" parent={@class_name} parent_address="/classes/{id}"/>
+    <Heading title="Codes to hand out" parent={@class.name} parent_address="/classes/{id}"/>
     <button class="primary" on.click={Window.print()}><Icon name={icons.printer}/>"Print"</button>
   </header>
   if @students.all(student => student.code is none) {
@@ -27,7 +27,7 @@ view CodesScreen(id: Text) at "/classes/{id}/codes" in Shell {
     for student in @students {
       code = student.code else continue
       <li>
-        <small>{@class_name}</small>
+        <small>{@class.name}</small>
         <b class="name">{student.name}</b>
         <span class="join-code">{code}</span>
         <small>"Sign in at {@site} and enter this code. Keep it to yourself."</small>

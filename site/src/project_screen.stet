@@ -1,8 +1,13 @@
 // One project, as its teacher sees it.
+import calls { Seen }
+import router
+import widgets/dialog
 import widgets/tabs
+import ../../src/projects { ProjectSummary }
 import ../../src/teams { Board }
 import ./choices_table { ChoicesTable }
 import ./layout { Heading, Shell }
+import ./manage_menu { ManageMenu }
 import ./publishing { PublishedTeams, StageButtons }
 import ./team_board { TeamBoard }
 
@@ -29,7 +34,15 @@ view ProjectScreen(id: Text, edit show: Part = :teams) at "/projects/{id}" in Sh
       parent={@board.class_name}
       parent_address="/classes/{@board.class_id}"
     />
-    <div class="row screen-only"><StageButtons board={@board}/></div>
+    <div class="row screen-only">
+      <StageButtons board={@board}/>
+      <ManageMenu
+        id={id}
+        name={@board.title}
+        on.rename={await Server.projects.rename(id, value)}
+        on.delete={delete(@board)}
+      />
+    </div>
   </header>
   if @board.stage is :published {
     <PublishedTeams board={@board}/>
@@ -56,5 +69,21 @@ view ProjectScreen(id: Text, edit show: Part = :teams) at "/projects/{id}" in Sh
         :choices => <ChoicesTable board={@board}/>
       }
     </tabs.Panel>
+  }
+}
+
+action delete(board: Board) {
+  skip if running
+
+  Board { id, title, stage, class_id, .. } = board
+  detail = "Its choices and teams will be erased for good."
+  if await dialog.confirm(
+    "Delete {title}?",
+    detail: detail,
+    accept: "Delete project",
+    is_destructive: true,
+  ) {
+    await Server.projects.delete(Seen.of(ProjectSummary { id, title, stage }))
+    router.replace("/classes/{class_id}")
   }
 }
