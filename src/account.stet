@@ -12,6 +12,9 @@ pub fn name_of(db: State, user_id: Str) -> Text { db.names.get(user_id) else "" 
 
 export query my_name(user: User, db: State) -> Text { name_of(db, user.id) }
 
+// Students see their teacher by this name. Their own names come from the class list.
+export mutation set_name(user: User, edit db: State, name: Name) { db.names.put(user.id, name) }
+
 export query is_teacher(user: User) -> Bool { user.role >= Role.teacher.rank() }
 export query is_admin(user: User) -> Bool { user.role >= Role.admin.rank() }
 

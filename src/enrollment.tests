@@ -41,3 +41,13 @@ test "a student can't take a classmate's place too, and their teacher can't take
     expect room.entry("Bo").code is not none
   })
 }
+
+test "students see their teacher by the name that the teacher chooses" with test_tabs {
+  play(() => {
+    room = Classroom()
+    tab = room.teacher.open_tab("/account")
+    tab.type("Your name", "Ms. Rivera")
+    tab.click("Save name")
+    expect room.student("Ann").send(Server.enrollment.my_classes())[0].teacher == "Ms. Rivera"
+  })
+}

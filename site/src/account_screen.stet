@@ -1,12 +1,24 @@
 // A user's own account.
+import widgets/toasts
 import ../../src/account
 import ./layout { Field, Shell }
 
 view AccountScreen() at "/account" in Shell {
+  live name = await Server.account.my_name()
   var is_changed = false
 
   <title>"Your account"</title>
   <h1>"Your account"</h1>
+  <form
+    class="card short-form"
+    on.submit={
+      await Server.account.set_name(form)
+      toasts.show("Your name is saved.", kind: :success)
+    }
+  >
+    <Field label="Your name" name="name" value={@name} required autocomplete="name"/>
+    <button>"Save name"</button>
+  </form>
   <form
     class="card short-form"
     on.submit={

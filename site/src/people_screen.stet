@@ -1,76 +1,104 @@
-// The staff's list of accounts. For anyone else the query is refused, and they get the error page.
+// The teachers' list of accounts. A student's query is refused, and they get the error page.
+import fields
+import icons { Icon }
+import extra/data_table { DataTable }
+import widgets/dialog
+import widgets/menus
 import ../../src/account
-import ../../src/people { Person }
+import ../../src/people
 import ../../src/roles { Role }
-import ./layout { Field, Shell }
+import ./layout { DialogButtons, Field, Person, Shell }
+
+data Row { person: people.Person, status: Text }
+
+Row is fields.Fields
+
+fn status_of(person: people.Person) -> Text {
+  if person.is_disabled { "Disabled" } else if person.is_invited { "Invited" } else { "Active" }
+}
 
 view PeopleScreen() at "/people" in Shell {
   live everyone = await Server.people.list()
   live is_admin = await Server.account.is_admin()
+  var is_inviting = false
+  live rows = @everyone.map(person => Row { person, status: status_of(person) })
+  live columns = [
+    data_table.column("person.name", "Name"),
+    data_table.column("person.email", "Email"),
+    data_table.column("person.role", "Role", filter: true),
+    data_table.column("status", "Status"),
+    data_table.actions_column("Actions"),
+  ]
+  live table = data_table.table(@rows, row => row.person.id, @columns, default_sort: "person.name")
 
   <title>"People"</title>
-  <h1>"People"</h1>
-  <ul class="list">
-    for person in @everyone { <PersonRow person={person} is_admin={@is_admin}/> }
-  </ul>
-  <h2>"Invite someone"</h2>
-  <form
-    class="card short-form"
-    on.submit={
-      await Server.people.invite(form)
-      form.reset()
-    }
-  >
-    <Field label="Their name" name="name" required autocomplete="off"/>
-    <Field label="Their email" name="email" type="email" required autocomplete="off"/>
-    <label>
-      "Their role"
-      <select name="role">
-        for role in Role.all.filter(it => @is_admin or it is :student) key role {
-          <option value={role}>{role.name}</option>
+  <header>
+    <hgroup>
+      <h1>"People"</h1>
+      <p>"Everyone who signs up is a student, until an admin makes them a teacher."</p>
+    </hgroup>
+    <button class="primary" on.click={@is_inviting = true}>
+      <Icon name={icons.mail}/>"Invite someone"
+    </button>
+  </header>
+  <DataTable table={@table} label="Accounts">
+    view cell(row, field) {
+      match field {
+        "person.name" => <Person name={row.person.name}/>
+        "actions" => if row.person.may_change {
+          <AccountMenu person={row.person} is_admin={@is_admin}/>
         }
-      </select>
-    </label>
-    if @is_admin {
-      <p class="muted">"An admin can demote or disable any other admin, including you."</p>
+        else => "{@table.cell_text(row, field)}"
+      }
     }
-    <button class="primary">"Invite"</button>
-  </form>
+  </DataTable>
+  if @is_inviting {
+    <InviteDialog is_admin={@is_admin} on.close={@is_inviting = false}/>
+  }
 }
 
-view PersonRow(person: Person, is_admin: Bool) {
-  <li tabindex="-1">
-    <div>
-      "{person.name} ({person.email})"
-      <small>
-        {person.role.name}
-        if person.is_invited { ", invited" }
-      </small>
-    </div>
-    if person.may_change {
-      for role in Role.all.filter(it => is_admin and it != person.role) key role {
-        <button
-          aria-label="Make {person.email} {role.name}"
-          on.click={await Server.people.set_role(person.id, role)}
-        >
-          "Make {role.name}"
-        </button>
-      }
-      verb = if person.is_disabled { "Enable" } else { "Disable" }
-      <button
-        aria-label="{verb} {person.email}"
-        on.click={await Server.people.set_disabled(person.id, not person.is_disabled)}
-      >
-        {verb}
-      </button>
-      if person.is_invited {
-        <button
-          aria-label="Delete {person.email}"
-          on.click={await Server.people.withdraw(person.id)}
-        >
-          "Delete"
-        </button>
-      }
+view AccountMenu(person: people.Person, is_admin: Bool) {
+  <menus.Menu class="icon small ghost" aria-label="Change {person.email}">
+    view label() { <Icon name={icons.ellipsis}/> }
+    for role in Role.all if is_admin and role != person.role {
+      <menus.MenuItem on.click={Server.people.set_role(person.id, role)}>
+        "Make {role.name}"
+      </menus.MenuItem>
     }
-  </li>
+    <menus.MenuItem on.click={Server.people.set_disabled(person.id, not person.is_disabled)}>
+      if person.is_disabled { "Enable" } else { "Disable" }
+    </menus.MenuItem>
+    if person.is_invited {
+      <menus.MenuItem on.click={Server.people.withdraw(person.id)}>
+        "Withdraw the invitation"
+      </menus.MenuItem>
+    }
+  </menus.Menu>
+}
+
+view InviteDialog(is_admin: Bool, on.close) {
+  <dialog.Dialog aria-label="Send an invitation" on.close={on.close()}>
+    <form
+      on.submit={
+        await Server.people.invite(form)
+        on.close()
+      }
+    >
+      <h2>"Send an invitation"</h2>
+      <Field label="Their name" name="name" required autocomplete="off"/>
+      <Field label="Their email" name="email" type="email" required autocomplete="off"/>
+      <label>
+        "Their role"
+        <select name="role">
+          for role in Role.all if is_admin or role is :student {
+            <option value={role}>{role.name}</option>
+          }
+        </select>
+      </label>
+      if is_admin {
+        <p class="muted">"An admin can demote or disable any other admin, including you."</p>
+      }
+      <DialogButtons accept="Invite" on.cancel={on.close()}/>
+    </form>
+  </dialog.Dialog>
 }
