@@ -49,10 +49,11 @@ pub fn Plan.resized(self, sizes: [TeamSize]) -> Plan {
   next
 }
 
-// Splits a class into as few teams as it can with none over `largest`, as evenly as it can.
-pub fn even_sizes(students: Int, largest: TeamSize) -> List<TeamSize> {
+// Splits a class evenly into teams of up to `wanted`. If pairs would leave someone on their own,
+// one team has three.
+pub fn even_sizes(students: Int, wanted: TeamSize) -> List<TeamSize> {
   require 0 <= students <= max_students
 
-  teams = students.ceil_div(largest)
+  teams = if wanted == 2 and students > 1 { students / 2 } else { students.ceil_div(wanted) }
   List.filled_by(teams, team => TeamSize((students - team).ceil_div(teams)))
 }

@@ -1,11 +1,14 @@
 expect even_sizes(22, 4) == [4, 4, 4, 4, 3, 3]
+expect even_sizes(7, 2) == [3, 2, 2]
 expect even_sizes(3, 5) == [3]
 expect even_sizes(0, 4).is_empty()
 
 test "even sizes seat the whole class, and differ by at most one" {
   for students in 1..=max_students {
-    for largest in 1..=12 {
-      sizes = even_sizes(students, largest)
+    for wanted in 1..=12 {
+      sizes = even_sizes(students, wanted)
+      largest = if wanted == 2 { 2 + students % 2 } else { wanted }
+      expect wanted == 1 or students == 1 or not sizes.has(1)
       expect sizes.sum(size => Int(size)) == students
       expect sizes.all(size => sizes[0] - 1 <= size <= min(sizes[0], largest))
     }

@@ -7,14 +7,17 @@
   --font-size: 15px;
   --tint: color-mix(in oklab, var(--primary) 10%, var(--card));
   --stranded: light-dark(#fff1d0, #3d3014);
-  --heart: light-dark(#d6336c, #ff8fb3);
 }
 
-.heart { flex: none; color: var(--heart); fill: currentColor }
-.cards { display: grid; grid-template-columns: repeat(auto-fill, minmax(min(100%, 20rem), 1fr)); gap: 1rem }
+main section { border-top: 1px solid var(--border) }
+.alert { max-width: none }
+
 main.flow:has(.project-header) { --gap: 1rem; max-width: 96rem; padding-top: 1.25rem }
+.shell:has(.project-header) > header { padding-inline: max(min(3vw, 2.5rem), 50vw - 45.5rem) }
+.project-header { margin-bottom: 0.5rem }
 .student-page { --gap: 1.5rem; width: 100%; max-width: 46rem; margin-inline: auto }
 .student-page section { display: grid; gap: 0.75rem }
+.student-page section > * { margin-block: 0 }
 .short-form { max-width: 28rem }
 
 .sign-in { width: 100%; max-width: 24rem; margin-inline: auto }

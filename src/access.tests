@@ -80,9 +80,9 @@ const only_for_teachers = """
 // A teacher and a student, who between them make each call that takes some care to get right.
 fn set_up_class(name: Str) -> Customer {
   (teacher, _) = invited("teacher-{name}", :teacher)
-  (ann, bo, cy) = ("{name}-ann", "{name}-bo", "{name}-cy")
+  (ann, bo, cy, di) = ("{name}-ann", "{name}-bo", "{name}-cy", "{name}-di")
   class_id = teacher.send(Server.classes.create(Name("Class {name}")))
-  teacher.send(Server.roster.add(class_id, "{ann}\n{bo}\n{cy}"))
+  teacher.send(Server.roster.add(class_id, "{ann}\n{bo}\n{cy}\n{di}"))
   creating = Server.projects.create(class_id, Name("Project {name}"), 2)
 
   room = Classroom { teacher, class_id, project_id: teacher.send(creating) }
@@ -91,7 +91,7 @@ fn set_up_class(name: Str) -> Customer {
 
   finished = Classroom { teacher, class_id, project_id: teacher.send(creating) }
   finished.write_down("{bo}: {cy}")
-  finished.arrange("{ann} {bo} | {cy}")
+  finished.arrange("{ann} {bo} | {cy} {di}")
   swap = Swap { mover: finished.id(cy), partner: finished.id(ann) }
   teacher.send(Server.teams.make_swap(finished.project_id, finished.id(bo), swap))
   finished.publish()

@@ -1,3 +1,4 @@
+import calls
 import test_tabs { css }
 import server/scenarios { becomes_true, wait }
 import ./classroom { Classroom }
@@ -97,5 +98,19 @@ test "a student who comes after the teams are published is told to ask for one" 
     room.teacher.send(Server.roster.add(room.class_id, "Gus\nHal"))
     tab = room.student("Gus").open_tab("/my/{room.project_id}")
     expect tab.has_text(css("main"), "Ask your teacher") and not tab.has_text(css("main"), "Hal")
+  })
+}
+
+test "a classmate who leaves while they're picked doesn't use up a choice" with test_tabs {
+  play(() => {
+    room = Classroom()
+    ann = room.student("Ann")
+    tab = ann.open_tab("/my/{room.project_id}")
+    for name in ["Bo", "Cy", "Di"] { tab.click(name) }
+    room.teacher.send(Server.roster.remove(room.class_id, calls.Seen.of(room.entry("Bo"))))
+    expect becomes_true(5s, () => tab.is_visible("2 of 3 picked"))
+    wait(1s)
+    tab.click("Save my choices")
+    expect room.friends_seen_by(ann) == room.ids("Cy Di")
   })
 }

@@ -5,10 +5,16 @@ import ../share/plan { even_sizes, Plan, TeamSize }
 import ./access
 import ./state { Project, Stage, State, Name }
 
-pub data ProjectSummary { key id: Text, title: Name, stage: Stage }
+pub data ProjectSummary { key id: Text, title: Name, stage: Stage, answered: Int, placed: Int }
 
-pub fn ProjectSummary.new(id: Str, project: Project) -> ProjectSummary {
-  ProjectSummary { id, title: project.title, stage: project.stage }
+pub fn ProjectSummary.new(db: State, id: Str, project: Project) -> ProjectSummary {
+  ProjectSummary {
+    id,
+    title: project.title,
+    stage: project.stage,
+    answered: db.choices.count_under(id),
+    placed: project.plan.placed.size,
+  }
 }
 
 export mutation create(
@@ -35,7 +41,7 @@ export mutation rename(teacher: Staff, edit db: State, id: Text, change: Edit<Na
 
 export mutation delete(teacher: Staff, edit db: State, seen: Seen<ProjectSummary>) {
   id = seen.value.id
-  seen.check_unchanged(ProjectSummary(id, access.taught_project(db, teacher, id)))
+  seen.check_unchanged(ProjectSummary(db, id, access.taught_project(db, teacher, id)))
   erase(edit db, id)
 }
 

@@ -9,6 +9,8 @@ with scenarios
 test "a teacher starts a project, and their home page lists the newest first" with test_tabs {
   play(() => {
     room = Classroom()
+    room.write_down("Ann: Bo Cy, Bo:")
+    room.arrange("Ann Bo | Cy")
     tab = room.teacher.open_tab("/classes/{room.class_id}")
     tab.click("New project")
     tab.type("Project name", "Volcanoes")
@@ -19,6 +21,7 @@ test "a teacher starts a project, and their home page lists the newest first" wi
     tab.click("Create project")
     tab.visit("/")
     expect tab.texts(css(".projects a")) == ["Volcanoes", "Bridges"]
+    expect tab.texts(css(".projects small")) == ["0 answered · 0 placed", "2 answered · 3 placed"]
     expect tab.is_visible("6 students")
   })
 }

@@ -23,7 +23,7 @@ test "the teacher is told who is stranded, publishes, and gets a screen with no 
     )
     tab.click("Publish")
     expect room.board().stage is :published and shown_teams(tab) == "Ann Bo Cy | Di Ed Flo"
-    expect tab.count(css(".heart, .stranded, .wishes")) == 0
+    expect tab.count(css(".student, .case, .wishes")) == 0
 
     tab.click("Unpublish")
     tab.click("Unpublish teams")

@@ -21,7 +21,10 @@ test "each stranded student has just the safe swaps, with the most helpful first
     expect tab.texts(css(".case h3")) == ["Ann", "Flo"]
     expect tab.texts(css(".swap b")) == ["Swap Ann and Flo", "Swap Ann and Ed", "Swap Flo and Ann"]
     expect tab.texts(css(".swap small")) == [
-      "With Di in Team 2", "Also helps Flo", "With Di in Team 2", "With Bo in Team 1",
+      "Ann joins Di",
+      "Also helps Flo",
+      "Ann joins Di",
+      "Flo joins Bo",
       "Also helps Ann",
     ]
   })
@@ -48,6 +51,7 @@ test "a long list of swaps opens in full" with test_tabs {
     room.arrange("Ann Bo Cy | Di Ed Flo")
     tab = open_board(room)
     tab.click("Show all 4 swaps")
+    expect tab.texts(css(".swap small"))[3] == "Di joins Ann"
     expect tab.texts(css(".swap b"))
       == ["Swap Ann and Ed", "Swap Ann and Flo", "Swap Di and Bo", "Swap Di and Cy"]
   })

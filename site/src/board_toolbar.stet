@@ -22,7 +22,7 @@ pub view BoardToolbar(board: Board) {
     <Progress board={board}/>
     <div class="row">
       <button class="ghost" on.click={@is_sizing = true}>
-        <Icon name={icons.sliders_horizontal}/>"Team sizes"
+        <Icon name={icons.sliders_horizontal} class="wide-only"/>"Team sizes"
       </button>
       <button
         class="ghost"
@@ -35,13 +35,13 @@ pub view BoardToolbar(board: Board) {
           )
         }
       >
-        <Icon name={icons.rotate_ccw}/>"Start over"
+        <Icon name={icons.rotate_ccw} class="wide-only"/>"Start over"
       </button>
       <button
         disabled={board.plan.placed.size == board.students.size or @missing > 0}
         on.click={await place_the_rest()}
       >
-        <Icon name={icons.shuffle}/>"Place the rest"
+        <Icon name={icons.shuffle} class="wide-only"/>"Place the rest"
       </button>
     </div>
   </div>

@@ -12,6 +12,13 @@ pub view FriendPicker(project_id: Text, ballot: Ballot) {
   var draft = Draft.of(copy (ballot.friends else Friends([])))
   live picked = @draft.map(part => part.text())
 
+  // A classmate who leaves has no box left to untick.
+  task drop_leavers {
+    restart on ballot.classmates
+
+    @draft.retain(part => ballot.classmates.any(classmate => classmate.id == part.text()))
+  }
+
   // School computers are shared, so an unfinished answer isn't kept on the device.
   <form
     edits={edit @draft}
@@ -46,6 +53,9 @@ pub view FriendPicker(project_id: Text, ballot: Ballot) {
     </div>
     <div class="row save-bar">
       <p role="status">"{@picked.size} of {max_friends} picked"</p>
+      if @picked.size == max_friends {
+        <small class="wide-only">"Untick someone to pick another."</small>
+      }
       <button class="primary end">
         if @picked.is_empty() { "I'm happy with anyone" } else { "Save my choices" }
       </button>

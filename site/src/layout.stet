@@ -32,7 +32,7 @@ pub view Shell(children: view()) in Layout {
 
   <div class="shell">
     <header>
-      <a class="brand" href="/"><Icon name={icons.heart_handshake}/>"One Friend"</a>
+      <a class="brand" href="/"><Icon name={icons.handshake}/>"One Friend"</a>
       if @is_teacher {
         <nav>
           <a href="/" aria-current={if @section is "" | "classes" | "projects" { "page" }}>

@@ -33,7 +33,10 @@ pub view ProjectList(listed: List<ProjectSummary>) {
   <ul class="list projects">
     for project in listed {
       <li>
-        <div><a class="name" href="/projects/{project.id}">{project.title}</a></div>
+        <div>
+          <a class="name" href="/projects/{project.id}">{project.title}</a>
+          <small>"{project.answered} answered · {project.placed} placed"</small>
+        </div>
         <StageBadge stage={project.stage}/>
       </li>
     }
@@ -60,7 +63,7 @@ view NewProjectDialog(class_id: Text, on.close) {
       <Field label="Project name" name="title" placeholder="Bridge building" required autofocus/>
       <Field label="Students in a team" name="team_size" type="number" min="1" value="4" required/>
       <p class="muted">
-        "If the class doesn't divide evenly, some teams are smaller. You can change the sizes later."
+        "If the class doesn't divide evenly, the teams are made as even as they can be. You can change the sizes later."
       </p>
       <DialogButtons accept="Create project" on.cancel={on.close()}/>
     </form>

@@ -83,7 +83,8 @@ action delete(board: Board) {
     accept: "Delete project",
     is_destructive: true,
   ) {
-    await Server.projects.delete(Seen.of(ProjectSummary { id, title, stage }))
+    (answered, placed) = (board.choices.size, board.plan.placed.size)
+    await Server.projects.delete(Seen.of(ProjectSummary { id, title, stage, answered, placed }))
     router.replace("/classes/{class_id}")
   }
 }

@@ -28,7 +28,7 @@ pub view StageButtons(board: Board) {
       disabled={board.students.is_empty() or board.plan.placed.size < board.students.size}
       on.click={await publish(board)}
     >
-      <Icon name={icons.send}/>"Publish teams"
+      <Icon name={icons.send} class="wide-only"/>"Publish teams"
     </button>
   }
 }

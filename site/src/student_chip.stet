@@ -17,10 +17,10 @@ pub view StudentChip(board: Board, student: Member, current: Member?, on.pick) {
     <span class="name">{student.name}</span>
     match @state {
       :with_friend => <span role="img" aria-label="has a friend">
-        <Icon name={icons.heart} class="heart"/>
+        <Icon name={icons.smile} class="success"/>
       </span>
       :stranded => <span role="img" aria-label="needs a friend" class="warning">
-        <Icon name={icons.heart_crack}/>
+        <Icon name={icons.frown}/>
       </span>
       :named_nobody => <span role="img" aria-label="named nobody" class="muted">
         <Icon name={icons.minus}/>

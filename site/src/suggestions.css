@@ -11,7 +11,10 @@
   background: linear-gradient(var(--stranded), var(--card) 4rem);
 }
 
+.case > :global(*) { margin-block: 0 }
+
 .swap {
+  justify-content: start;
   display: flex;
   align-items: center;
   gap: 0.6rem;
@@ -26,10 +29,11 @@
 .swap:hover { border-color: var(--primary); background: var(--tint) }
 .swap :global(svg) { flex: none; color: var(--primary-text) }
 .swap span { display: grid; overflow-wrap: anywhere }
+.swap small:not(.success) { color: var(--muted-foreground) }
 .swap b { font-size: 0.9rem; font-weight: 600 }
 
 .all-well { display: grid; justify-items: center; gap: 0.75rem; padding: 2rem 1.5rem; border-radius: var(--radius); background: var(--tint); text-align: center }
-.all-well .heart { width: 2.25rem; height: 2.25rem }
+.all-well .success { width: 2.25rem; height: 2.25rem }
 
 /* Beside the teams, the list scrolls by itself so that they stay in view. */
 @media (min-width: 64rem) {

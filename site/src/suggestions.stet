@@ -17,12 +17,12 @@ pub view StrandedList(board: Board) {
   <aside class="stack suggestions" aria-label="Needs a friend">
     <h2>"Needs a friend"</h2>
     if not @stranded.is_empty() {
-      <p class="muted promise">"These swaps keep the team sizes, and strand nobody else."</p>
+      <p class="muted promise">"Each swap keeps the sizes, and strands nobody."</p>
     } else if who_is(board, :with_friend).is_empty() {
       <p class="muted">"Anyone who's placed without one of their choices will be listed here."</p>
     } else {
       <div class="all-well">
-        <Icon name={icons.heart} class="heart"/>
+        <Icon name={icons.smile} class="success"/>
         <p>"Everyone who's placed and named someone has a friend."</p>
       </div>
     }
@@ -88,10 +88,16 @@ fn describe(board: Board, student: Member, swap: Swap) -> Suggestion {
   team = after.team_of(student.id) else panic("a stranded student has a team")
   friends = friends_of(board, student.id).filter(friend => after.team_of(friend.id) == team)
   helped = swaps.helped_by(board.plan, board.choices, swap)
+  effect = if swap.mover == student.id {
+    "{student.name} joins {names(friends)}"
+  } else {
+    "{names(friends)} joins {student.name}"
+  }
+
   Suggestion {
     swap,
     title: "Swap {names([swap.mover, swap.partner].filter_map(id => find(board, id)))}",
-    effect: "With {names(friends)} in {team_name(team)}",
+    effect,
     also_helped: board.students.filter(other => other.id != student.id and helped.has(other.id)),
   }
 }

@@ -8,13 +8,14 @@
 .tray, .team { display: flex; flex-direction: column; gap: 0.4rem; padding: 0.6rem; border-radius: var(--radius) }
 .tray { max-height: 32rem; overflow-y: auto; background: var(--muted) }
 .team { min-height: 10rem; border: 1px solid var(--border); background: var(--card) }
+.team > .row { margin: 0 }
 .team :global(ul) { flex: 1 }
 h2 { padding-inline: 0.25rem; font-size: 0.95rem }
 
 /* These are extra/sortable's rows and their handles, made dense enough for a whole class. */
-.lists :global(ul) { gap: 0.15rem }
+.lists :global(ul) { gap: 0.15rem; margin: 0 }
 .lists :global(li) { gap: 0; min-height: 0; padding: 0; border: 0; background: none; box-shadow: none }
-.lists :global(li > button:not(.student)) { width: 1.5rem; min-width: 0; padding: 0; opacity: 0.55 }
+.lists :global(li > button:not(.student)) { margin: -0.2rem -0.15rem -0.2rem -0.4rem; opacity: 0.45 }
 
 .place {
   width: 100%;

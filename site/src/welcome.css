@@ -15,6 +15,5 @@ ul { display: grid; gap: 0.75rem; margin: 0; padding: 0; list-style: none }
 li { display: flex; gap: 0.75rem }
 li :global(svg) { flex: none; margin-top: 0.2em; color: var(--primary-text) }
 
-.pair { display: flex; align-items: center; gap: 0.6rem }
-.face { width: 3.5rem; height: 3.5rem; font-size: 1.2rem }
-.pair .heart { width: 1.75rem; height: 1.75rem }
+.faces { display: flex }
+.face { width: 3.75rem; height: 3.75rem; margin-inline-end: -0.5rem; border: 3px solid var(--card); font-size: 1.15rem }
