@@ -104,7 +104,8 @@ pub fn students_friends(db: State, teacher: Staff, project_id: Str, student_id: 
 
 pub fn project_choices(db: State, teacher: Staff, project_id: Str) -> Choices {
   var choices = Choices()
-  for student_id, _ in db.roster(taught_project(db, teacher, project_id).class_id) {
+  project = db.projects.get(project_id) else return choices
+  for student_id, _ in db.roster(project.class_id) {
     choices[student_id] = students_friends(db, teacher, project_id, student_id) else continue
   }
 

@@ -1,4 +1,5 @@
 import server/access_test { Customer }
+import server/request_search
 import server/scenarios { anonymous }
 import server/two_worlds
 import ./account { joined, signed_in }
@@ -33,6 +34,12 @@ test "each other route keeps classes apart, and keeps students from a teacher's 
     :untested("/_calls/account/* /_calls/people/* /_calls/reset/*"),
     :shared_input("/_calls/enrollment/join", "code"),
   ])
+}
+
+// A mutation that forgot a refusal would be stopped by a rule, and its user would get no reason.
+test "no request breaks a rule or panics" (seed: request_search.Seed) with scenarios {
+  set_time_limit(5m)
+  request_search.run(play, seed, set_up_class)
 }
 
 // This plays a scene twice, changing only a secret, and fails if any route then sends an outsider

@@ -2,7 +2,7 @@
 import server/backend { User }
 import ../share/friends { Friends }
 import ./access
-import ./state { State }
+import ./state { Project, State }
 
 pub data Classmate { key id: Text, name: Text }
 
@@ -21,7 +21,18 @@ export query one(user: User, db: State, id: Text) -> MyProject {
   (project, me) = access.joined_project(db, user, id)
   classmates = classmates_of(db, project.class_id, me)
   friends = access.own_friends(db, user, id)
-  standing: Standing = match project.stage {
+  MyProject { id, title: project.title, standing: standing_in(project, me, classmates, friends) }
+}
+
+fn standing_in(project: Project, me: Str, classmates: [Classmate], friends: Friends?) -> Standing {
+  claim (result is :teamed(_) | :added_late) == (project.stage is :published)
+  claim if project.stage is :published and project.plan.placed.get(me) is some(mine) {
+    result is :teamed(teammates) and every other: Classmate {
+      teammates.has(other) == (classmates.has(other) and project.plan.placed.get(other.id) == mine)
+    }
+  }
+
+  match project.stage {
     :choosing => :choosing(Ballot { classmates, friends })
     :closed => :waiting(classmates.filter(other => friends?.has(other.id) == true))
     :published => match project.plan.team_of(me) {
@@ -29,8 +40,6 @@ export query one(user: User, db: State, id: Text) -> MyProject {
       none => :added_late
     }
   }
-
-  MyProject { id, title: project.title, standing }
 }
 
 // These are in the order of their names. The order of placing could hint at who named whom.

@@ -45,6 +45,13 @@ export mutation place(teacher: Staff, edit db: State, id: Text, student_id: Text
 // Makes a swap that was suggested for `stranded`. The teams or the choices may have changed since,
 // so it's judged again.
 export mutation make_swap(teacher: Staff, edit db: State, id: Text, stranded: Text, swap: Swap) {
+  claim if succeeds {
+    (old db).projects.get(id) is some(before)
+      and db.projects.get(id) is some(after)
+      and after.plan == swaps.swapped(before.plan, swap)
+      and swaps.is_fix(before.plan, access.project_choices(old db, teacher, id), stranded, swap)
+  }
+
   project = unpublished(db, teacher, id)
   if not swaps.is_fix(project.plan, access.project_choices(db, teacher, id), stranded, swap) {
     fail calls.invalid(
