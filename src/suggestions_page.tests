@@ -1,9 +1,15 @@
 // The suggested swaps, through the page.
+import calls { Edit, Seen }
 import test_tabs { css }
 import server/scenarios { wait }
+import ../share/friends { Friends }
+import ../share/plan { Plan }
 import ./board_page { chip, open_board, shown_teams }
 import ./classroom { Classroom }
 import ./main { play }
+import ./roster { numbered_names }
+import ./choices
+import ./teams
 
 with scenarios
 
@@ -77,5 +83,30 @@ test "the teacher can make a swap of their own, and sees whom it strands" with t
     tab.click(test_tabs.role(:menuitem, "Ed, Team 2"))
     expect shown_teams(tab) == "Ann Bo Ed | Cy Di Flo"
     expect tab.texts(css(".case h3")) == ["Ann", "Bo", "Flo"]
+  })
+}
+
+test "the largest class is drawn with everyone stranded, and can be mixed afresh" with test_tabs {
+  set_time_limit(120s)
+  play(() => {
+    room = Classroom(numbered_names(100))
+    (board, id) = (room.board(), room.project_id)
+
+    // Each student names three from the other of two teams, which gives a great many swaps.
+    var plan = Plan { sizes: [50, 50] }
+    for i, student in board.students {
+      plan.placed[student.id] = i % 2
+      friends = Friends([1, 3, 5].map(step => copy board.students[(i + step) % 100].id))
+      _ = room.teacher.send(Server.choices.save_for(id, student.id, Edit.of(Friends([]), friends)))
+    }
+
+    room.teacher.send(Server.teams.rearrange(id, Seen.of(board.plan), plan))
+    tab = open_board(room)
+
+    // A student can trade with any of 50, or have any of three friends trade with any of 49.
+    expect tab.count(css("button", text: "Show all 197 swaps")) == 100
+    tab.click("Start over")
+    tab.click("Place the rest")
+    expect tab.texts(css(".progress dd")) == ["100 of 100", "100", "0", "0"]
   })
 }

@@ -1,4 +1,5 @@
 // A user's own account.
+import editing { Draft }
 import widgets/toasts
 import ../../src/account
 import ./layout { Field, Shell }
@@ -9,16 +10,7 @@ view AccountScreen() at "/account" in Shell {
 
   <title>"Your account"</title>
   <h1>"Your account"</h1>
-  <form
-    class="card short-form"
-    on.submit={
-      await Server.account.set_name(form)
-      toasts.show("Your name is saved.", kind: :success)
-    }
-  >
-    <Field label="Your name" name="name" value={@name} required autocomplete="name"/>
-    <button>"Save name"</button>
-  </form>
+  <NameForm name={@name}/>
   <form
     class="card short-form"
     on.submit={
@@ -46,5 +38,22 @@ view AccountScreen() at "/account" in Shell {
     <p role="status">
       if @is_changed { "Your password has been changed." }
     </p>
+  </form>
+}
+
+view NameForm(name: account.Name) {
+  var draft = Draft.of(name)
+
+  <form
+    class="card short-form"
+    edits={edit @draft}
+    key={1}
+    on.submit={
+      await Server.account.set_name(form)
+      toasts.show("Your name is saved.", kind: :success)
+    }
+  >
+    <Field label="Your name" value={edit @draft} required autocomplete="name"/>
+    <button>"Save name"</button>
   </form>
 }

@@ -36,6 +36,7 @@ action delete(class: ClassSummary) {
     accept: "Delete class",
     is_destructive: true,
   ) {
+    // allow(unchecked-edit): It's the value that the teacher was asked about.
     await Server.classes.delete(Seen.of(class))
     router.replace("/")
   }

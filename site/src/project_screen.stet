@@ -84,6 +84,8 @@ action delete(board: Board) {
     is_destructive: true,
   ) {
     (answered, placed) = (board.choices.size, board.plan.placed.size)
+
+    // allow(unchecked-edit): It's the value that the teacher was asked about.
     await Server.projects.delete(Seen.of(ProjectSummary { id, title, stage, answered, placed }))
     router.replace("/classes/{class_id}")
   }

@@ -50,6 +50,7 @@ fn publish(board: Board) {
   detail.add("Each student will see only who their own teammates are.")
 
   if await dialog.confirm("Publish these teams?", detail: detail, accept: "Publish") {
+    // allow(unchecked-edit): It's the outcome that the teacher was asked about.
     await Server.teams.publish(board.id, Seen.of(outcome))
   }
 }

@@ -39,6 +39,7 @@ action give_new_code(class_id: Text, student: Entry) {
     detail: detail,
     accept: "Replace code",
   ) {
+    // allow(unchecked-edit): It's the value that the teacher was asked about.
     await Server.roster.give_new_code(class_id, Seen.of(student))
   }
 }
@@ -53,6 +54,7 @@ action remove(class_id: Text, student: Entry) {
     accept: "Remove",
     is_destructive: true,
   ) {
+    // allow(unchecked-edit): It's the value that the teacher was asked about.
     await Server.roster.remove(class_id, Seen.of(student))
   }
 }

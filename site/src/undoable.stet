@@ -6,6 +6,7 @@ import ../../share/swaps { Swap }
 import ../../src/teams { Board }
 
 pub fn rearrange(board: Board, plan: Plan, news: Str) {
+  // allow(unchecked-edit): The teacher watches the board change, and can undo this.
   await Server.teams.rearrange(board.id, Seen.of(board.plan), plan)
   offer_undo(board, plan, news)
 }
@@ -20,6 +21,7 @@ action offer_undo(before: Board, after: Plan, news: Text) {
   restart if running
 
   if await toasts.show_with_button(news, "Undo") {
+    // allow(unchecked-edit): It's the plan that the change made, and no refresh alters it.
     await Server.teams.rearrange(before.id, Seen.of(after), before.plan)
   }
 }
