@@ -1,3 +1,4 @@
+import calls { Seen }
 import server/access_test { Customer }
 import server/request_search
 import server/scenarios { anonymous }
@@ -23,7 +24,7 @@ test "each route for accounts keeps users apart" with scenarios {
 
     // The next test has these.
     :untested("/_calls/choices/* /_calls/classes/* /_calls/enrollment/* /_calls/my_projects/*"),
-    :untested("/_calls/projects/* /_calls/roster/* /_calls/teams/*"),
+    :untested("/_calls/projects/* /_calls/roster/* /_calls/sample/* /_calls/teams/*"),
   ])
 }
 
@@ -102,6 +103,9 @@ fn set_up_class(name: Str) -> Customer {
   swap = Swap { mover: finished.id(cy), partner: finished.id(ann) }
   teacher.send(Server.teams.make_swap(finished.project_id, finished.id(bo), swap))
   finished.publish()
+
+  spare_id = teacher.send(Server.classes.create(Name("Spare {name}")))
+  teacher.send(Server.classes.delete(Seen.of(teacher.send(Server.classes.one(spare_id)))))
 
   Customer { people: [teacher, copy student], refused: [(student, only_for_teachers)] }
 }

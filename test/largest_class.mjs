@@ -1,0 +1,67 @@
+#!/usr/bin/env node
+// Takes a class of 100, with the longest names, from its class list to published teams on the built
+// server. The teams then have to outlast a kill.
+import assert from "node:assert/strict";
+import { spawn } from "node:child_process";
+import { once } from "node:events";
+import { setTimeout as sleep } from "node:timers/promises";
+
+const { PROGRAM, URL: site } = process.env;
+const admin = { email: "admin@example.com", password: "a-long-password" };
+let server;
+let cookie = "";
+
+async function start() {
+  const env = { ...process.env, ADMIN_EMAIL: admin.email, ADMIN_PASSWORD: admin.password };
+  server = spawn(PROGRAM, { env, stdio: "ignore", timeout: 120_000 });
+  for (let tries = 0; tries < 300; tries++) {
+    if (await fetch(`${site}/healthz`).then((reply) => reply.ok, () => false)) return;
+    await sleep(100);
+  }
+  assert.fail("The server didn't start.");
+}
+
+async function kill() {
+  if (server.kill("SIGKILL")) await once(server, "exit");
+}
+
+async function call(name, args) {
+  const reply = await fetch(`${site}/_calls/${name}`, {
+    method: "POST",
+    headers: { "content-type": "application/json", "idempotency-key": crypto.randomUUID(), origin: site, cookie },
+    body: JSON.stringify(args),
+  });
+  const text = await reply.text();
+  assert.ok(reply.ok, `${name}: ${text}`);
+  cookie ||= reply.headers.getSetCookie().map((line) => line.split(";")[0]).join("; ");
+  return text && JSON.parse(text);
+}
+
+try {
+  await start();
+  await call("account/sign_in", admin);
+  const class_id = await call("classes/create", { name: "Year 8" });
+  const names = Array.from({ length: 100 }, (_, i) => `${i}`.padStart(100, "é"));
+  await call("roster/add", { class_id, names: names.join("\n") });
+  const id = await call("projects/create", { class_id, title: "Bridges", team_size: 4 });
+
+  const students = (await call("roster/list", { class_id })).map((student) => student.id);
+  for (const [i, student_id] of students.entries()) {
+    const now = [1, 2, 3].map((step) => students[(i + step) % 100]);
+    await call("choices/save_for", { project_id: id, student_id, change: { was: [], now } });
+    await call("teams/place", { id, student_id, team: Math.floor(i / 4) });
+  }
+
+  // Each student named the next three, so the last in each team is stranded.
+  const { plan } = await call("teams/board", { id });
+  const stranded = students.filter((_, i) => i % 4 === 3);
+  await call("teams/publish", { id, seen: { plan, stranded } });
+
+  await kill();
+  await start();
+  const board = await call("teams/board", { id });
+  assert.equal(board.stage, "published");
+  assert.deepEqual(board.plan, plan);
+} finally {
+  await kill();
+}
