@@ -1,5 +1,5 @@
 import tasks
-import test_tabs
+import test_tabs { css }
 import server/scenarios
 import ./account { joined }
 import ./classroom { Classroom }
@@ -17,7 +17,12 @@ test "a student joins by their code, however they type it, and the teacher sees 
     tab.type("Your code", room.code("Ann").lower_ascii().replace("-", " "))
     tab.click("Join class")
     expect tab.is_visible("8B") and tab.is_visible("Taught by tess. You're on the list as Ann.")
-    expect room.teacher.open_tab("/classes/{room.class_id}").is_visible("1 of 6 joined")
+
+    desk = room.teacher.open_tab("/classes/{room.class_id}")
+    expect desk.is_visible("1 of 6 joined")
+    expect desk.texts(css("td .status"))[..2] == ["ann@example.com", "Not yet"]
+    desk.click("Print codes")
+    expect desk.texts(css(".slips .name")) == ["Bo", "Cy", "Di", "Ed", "Flo"]
   })
 }
 

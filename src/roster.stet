@@ -6,7 +6,7 @@ import server/backend { After, Staff, Tx }
 import ../share/plan { max_students }
 import ./access
 import ./join_codes
-import ./state { Project, State, Student, Name }
+import ./state { database, Project, State, Student, Name }
 
 // `code` is none once the student has joined.
 pub data Entry { key id: Text, name: Name, code: Text? }
@@ -18,6 +18,21 @@ fn Entry.new(id: Str, student: Student) -> Entry {
 export query list(teacher: Staff, db: State, class_id: Text) -> List<Entry> {
   _ = access.taught_class(db, teacher, class_id)
   db.roster(class_id).map((id, student) => Entry(id, student))
+}
+
+// The address of each account that has joined, by student id. It lets the teacher notice a code
+// that the wrong person has used.
+export query emails(teacher: Staff, class_id: Text) -> Map<Text, Text> {
+  (db, accounts) = (database.state(), database.members())
+  _ = access.taught_class(db, teacher, class_id)
+  var found = Map<Text, Text>()
+  for id, student in db.roster(class_id) {
+    if student.link is :account(user_id) and accounts.get(user_id) is some(account) {
+      found[id] = account.name
+    }
+  }
+
+  found
 }
 
 // `names` has one on each line. Either all of them are added, or none.

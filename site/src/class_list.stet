@@ -44,14 +44,15 @@ pub view ClassList(class_id: Text, students: List<Entry>) {
 }
 
 view StudentTable(class_id: Text, students: List<Entry>) {
+  live emails = Server.roster.emails(class_id)
   live rows = students.map(entry => Row {
     entry,
-    status: if entry.code is none { "Joined" } else { "Not yet" },
+    status: if entry.code is none { @emails?.get(entry.id) else "Joined" } else { "Not yet" },
   })
 
   live columns = [
     data_table.column("entry.name", "Name"),
-    data_table.column("status", "Status"),
+    data_table.column("status", "Joined as"),
     data_table.column("entry.code", "Code", sortable: false),
     data_table.actions_column("Actions"),
   ]
