@@ -50,3 +50,4 @@ The brief doesn't settle these. Each says what the app does until the owner deci
 - Giving a new code to a student who has joined takes their account out of the class, and erases their choices.
 - Removing a student erases their choices, and drops them from everyone else's.
 - If a class doesn't divide evenly, some teams are made smaller. An odd class in pairs gets one team of three instead, so nobody is alone.
+- A class has one teacher, and can't be handed over. If they're made a student, nobody can manage it until they're a teacher again.

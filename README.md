@@ -17,7 +17,7 @@ NOTES.md has the rules. `stet prove --thorough` and `stet test --thorough --scri
 - Every swap that's found keeps each team's size and head count, gives the stranded student a friend that they named, and takes nobody's last one. Every such swap is found. That the page lists and describes them correctly is only tested.
 - When the server accepts a suggested swap, it saves just that swap, and the swap is safe for the teams and choices as they are then. Gathering those choices is only tested, and so is accepting a safe swap.
 - Changing someone else's choices makes no difference to what a student is sent about a project. Apart from the store's rules, only two functions can read a saved choice: one only for its student, and one only for the class's teacher. That the other calls give nothing away is only tested.
-- A student's view of a project has teammates only once it's published. It then has exactly those classmates who are in their team, and no choices. Listing their classmates is only tested.
+- A student's view of a project has teammates only once it's published. It then has exactly those classmates who are in their team, and no choices. Finding the student and their classmates on the class list is only tested.
 
 **Checked on every write, and tested:** who may change a class, a project or a choice; that choices are up to three different classmates, made while choosing is open; that no team is over its size; that published teams start out complete and don't change; and that deleting leaves no rows behind.
 

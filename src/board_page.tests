@@ -137,3 +137,23 @@ test "the teacher reads the answers, and writes one down for a student who hasn'
     expect tab.texts(css(".times-named")) == ["0", "1", "0", "2"]
   })
 }
+
+test "a student is only said to help those who have no friend yet" with test_tabs {
+  play(() => {
+    room = Classroom()
+    room.write_down("Ann: Bo Cy, Bo: Cy")
+    room.arrange("Ann Bo |")
+    expect open_board(room).texts(css(".hints small")) == ["Helps Bo"]
+  })
+}
+
+test "a drag to a full team moves nobody, and says what to do" with test_tabs {
+  play(() => {
+    room = Classroom()
+    room.arrange("Ann Bo Cy |")
+    tab = open_board(room)
+    tab.drag(chip("Flo"), chip("Bo"))
+    wait(1s)
+    expect tab.screen().contains("Team 1 is full.") and shown_teams(tab) == "Ann Bo Cy | "
+  })
+}

@@ -98,6 +98,9 @@ test "a student who comes after the teams are published is told to ask for one" 
     room.teacher.send(Server.roster.add(room.class_id, "Gus\nHal"))
     tab = room.student("Gus").open_tab("/my/{room.project_id}")
     expect tab.has_text(css("main"), "Ask your teacher") and not tab.has_text(css("main"), "Hal")
+
+    desk = room.teacher.open_tab("/projects/{room.project_id}")
+    expect desk.is_visible("Not in a team: Gus and Hal. Unpublish to place them.")
   })
 }
 

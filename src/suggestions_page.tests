@@ -110,3 +110,16 @@ test "the largest class is drawn with everyone stranded, and can be mixed afresh
     expect tab.texts(css(".progress dd")) == ["100 of 100", "100", "0", "0"]
   })
 }
+
+test "a swap names only the friends that the student would end up with" with test_tabs {
+  play(() => {
+    room = Classroom()
+    room.write_down("Ann: Bo Cy Flo")
+    room.arrange("Bo Cy | Ann")
+    tab = open_board(room)
+    expect tab.texts(css(".case .end")) == ["Team 2"]
+    expect tab.texts(css(".case .badge")) == ["Bo · Team 1", "Cy · Team 1", "Flo · not placed"]
+    expect tab.texts(css(".swap b, .swap small"))
+      == ["Swap Ann and Bo", "Ann joins Cy", "Swap Ann and Cy", "Ann joins Bo"]
+  })
+}
