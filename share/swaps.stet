@@ -20,6 +20,8 @@ pub fn has_friend(plan: Plan, choices: Choices, student: Str) -> Bool {
 
 // Someone who named nobody, or who has no team yet, isn't stranded.
 pub fn is_stranded(plan: Plan, choices: Choices, student: Str) -> Bool {
+  claim result == has_none_of_their_choices(plan, choices, student)
+
   plan.placed.has(student)
     and choices.get(student) is some(friends)
     and not friends.is_empty()
@@ -113,6 +115,12 @@ fn pairings(movers: [Text], partners: [Text]) -> List<Swap> {
 
 // Everyone who would gain their first friend by `swap`.
 pub fn helped_by(plan: Plan, choices: Choices, swap: Swap) -> List<Text> {
+  claim every student: Text {
+    result.has(student)
+      == (has_none_of_their_choices(plan, choices, student)
+        and is_beside_a_choice(swapped(plan, swap), choices, student))
+  }
+
   choices.keys().filter(student => {
     has_friend_after(plan, choices, swap, student) and not has_friend(plan, choices, student)
   })
@@ -120,10 +128,18 @@ pub fn helped_by(plan: Plan, choices: Choices, swap: Swap) -> List<Text> {
 
 // ## What the claims mean
 
-spec fn is_beside_a_choice(plan: Plan, choices: Choices, student: Str) -> Bool {
+pub spec fn is_beside_a_choice(plan: Plan, choices: Choices, student: Str) -> Bool {
   plan.placed.get(student) is some(team)
     and choices.get(student) is some(friends)
     and any friend in friends { plan.placed.get(friend) == team }
+}
+
+// The student is placed, and named someone, and nobody whom they named is in their team.
+pub spec fn has_none_of_their_choices(plan: Plan, choices: Choices, student: Str) -> Bool {
+  plan.placed.get(student) is some(team)
+    and choices.get(student) is some(friends)
+    and friends.size > 0
+    and every friend in friends { plan.placed.get(friend) != team }
 }
 
 // The student gains a friend, and everyone who had one still does.

@@ -5,12 +5,20 @@ import ../../src/teams { Board, Member }
 pub type Standing = unplaced | with_friend | stranded | named_nobody
 
 pub fn standing(board: Board, student: Str) -> Standing {
+  claim (result is :unplaced) == not board.plan.placed.has(student)
+  claim (result is :with_friend) == swaps.is_beside_a_choice(board.plan, board.choices, student)
+  claim (result is :stranded) == swaps.has_none_of_their_choices(board.plan, board.choices, student)
+
   if board.plan.team_of(student) is none { return :unplaced }
   if swaps.has_friend(board.plan, board.choices, student) { return :with_friend }
   if swaps.is_stranded(board.plan, board.choices, student) { :stranded } else { :named_nobody }
 }
 
 pub fn who_is(board: Board, wanted: Standing) -> List<Member> {
+  claim every student: Member {
+    result.has(student) == (board.students.has(student) and standing(board, student.id) == wanted)
+  }
+
   board.students.filter(student => standing(board, student.id) == wanted)
 }
 
