@@ -10,13 +10,28 @@ const students_to_deal = 600
 // Nobody who is placed already is moved. Some may still be stranded, or be left over if the teams
 // are too small.
 pub fn place_the_rest(plan: Plan, choices: Choices, everyone: [Text], seed: u32) -> Plan {
+  claim result.sizes == plan.sizes
+  claim if plan.fits() { result.fits() }
+  claim only_adds(plan, result, everyone)
+  claim wastes_no_place(result, everyone)
+
   var rest = everyone.filter(student => not plan.placed.has(student)), rng = random.new(seed)
   if rest.is_empty() { return plan }
 
   var tries = List<Plan>()
   for _ in 0..students_to_deal.ceil_div(everyone.size) {
+    invariant every student: Text {
+      rest.has(student) == (everyone.has(student) and not plan.placed.has(student))
+    }
+
+    invariant every tried in tries {
+      only_adds(plan, tried, everyone) and wastes_no_place(tried, everyone)
+    }
+
     rng.shuffle(edit rest)
     mixed = mended(dealt(plan, rest), choices, rest)
+    prove only_adds(plan, mixed, everyone)
+    prove wastes_no_place(mixed, everyone)
     if stranded_count(mixed, choices) == 0 { return mixed }
     tries.push(mixed)
   }
@@ -30,6 +45,14 @@ fn stranded_count(plan: Plan, choices: Choices) -> Int {
 
 // Puts each student in the smallest team that has room.
 fn dealt(plan: Plan, students: [Text]) -> Plan {
+  claim result.sizes == plan.sizes
+  claim every other: Text {
+    students.has(other) or result.team_of(other) == plan.team_of(other)
+  }
+
+  claim if plan.fits() { result.fits() }
+  claim wastes_no_place(result, students)
+
   var next = copy plan
   teams = List.filled_by(plan.sizes.size, team => Int(team))
   for student in students {
@@ -42,6 +65,15 @@ fn dealt(plan: Plan, students: [Text]) -> Plan {
 
 // This ends, since each swap gives one more student a friend.
 fn mended(plan: Plan, choices: Choices, movable: [Text]) -> Plan {
+  claim result.sizes == plan.sizes
+  claim every team: Int { result.head_count(team) == plan.head_count(team) }
+  claim every other: Text { result.placed.has(other) == plan.placed.has(other) }
+  claim every other: Text {
+    movable.has(other) or result.team_of(other) == plan.team_of(other)
+  }
+
+  claim if plan.fits() { result.fits() }
+
   var next = copy plan, has_improved = true
   while has_improved {
     has_improved = false
@@ -56,4 +88,18 @@ fn mended(plan: Plan, choices: Choices, movable: [Text]) -> Plan {
   }
 
   next
+}
+
+// ## What the claims mean
+
+// Those who were placed are where they were, and anyone who is new is one of `everyone`.
+spec fn only_adds(before: Plan, after: Plan, everyone: [Text]) -> Bool {
+  (every student, team in before.placed { after.placed.get(student) == team })
+    and every student, _ in after.placed { before.placed.has(student) or everyone.has(student) }
+}
+
+// Nobody is left over while a team has room.
+spec fn wastes_no_place(plan: Plan, students: [Text]) -> Bool {
+  (every student in students { plan.placed.has(student) })
+    or every team: Int { not plan.has_room(team) }
 }

@@ -20,12 +20,21 @@ pub fn Plan.has_room(self, team: Int) -> Bool {
 
 // Whether everyone is in a team that exists, and no team is over its size.
 pub fn Plan.fits(self) -> Bool {
+  // The code and the store's rules both call this, so it has a claim of its own.
+  claim result
+    == (@sizes.size <= max_students
+      and (every _, team in @placed { 0 <= team < @sizes.size })
+      and every team, size in @sizes { @placed.values().count(other => other == team) <= size })
+
   @sizes.size <= max_students
     and @placed.all((_, team) => 0 <= team < @sizes.size and @head_count(team) <= @sizes[team])
 }
 
 // Puts a student in a team, or in none. The result may not fit.
 pub fn Plan.moved(self, student: Str, to: Int?) -> Plan {
+  claim result.sizes == @sizes and result.team_of(student) == to
+  claim every other: Text { other == student or result.team_of(other) == @team_of(other) }
+
   var next = copy self
   if to is some(team) {
     next.placed[student] = team
@@ -38,8 +47,10 @@ pub fn Plan.moved(self, student: Str, to: Int?) -> Plan {
 
 // Gives the teams new sizes. Anyone who no longer fits in their team is left unplaced.
 pub fn Plan.resized(self, sizes: [TeamSize]) -> Plan {
+  claim result.sizes == sizes
   claim if sizes.size <= max_students { result.fits() }
   claim every student, team in result.placed { @team_of(student) == team }
+  claim every student, team in @placed { result.placed.has(student) or not result.has_room(team) }
 
   var next = Plan { sizes }
   for student, team in @placed {
