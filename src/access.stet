@@ -96,6 +96,10 @@ pub fn students_friends(db: State, teacher: Staff, project_id: Str, student_id: 
       and db.classes.get(asked.class_id)?.teacher_id == teacher.id
   }
 
+  claim if teaches(db, teacher.id, project_id) {
+    result == saved_friends(db, project_id, student_id)
+  }
+
   project = try db.projects.get(project_id)
   if not db.is_taught_by(project.class_id, teacher.id) { return none }
   stored = try db.choices.get((project_id, student_id))
@@ -103,6 +107,12 @@ pub fn students_friends(db: State, teacher: Staff, project_id: Str, student_id: 
 }
 
 pub fn project_choices(db: State, teacher: Staff, project_id: Str) -> Choices {
+  claim if teaches(db, teacher.id, project_id) {
+    are_saved_choices(db, project_id, result)
+  } else {
+    result.is_empty()
+  }
+
   var choices = Choices()
   project = db.projects.get(project_id) else return choices
   for student_id, _ in db.roster(project.class_id) {
@@ -115,4 +125,35 @@ pub fn project_choices(db: State, teacher: Staff, project_id: Str) -> Choices {
 // A friend who leaves is dropped here, so that nobody has to edit another student's answer.
 fn still_in_class(db: State, class_id: Str, choice: Choice) -> Friends {
   Friends(choice.friends.filter(friend => db.students.has((class_id, friend))))
+}
+
+// ## What the claims mean
+
+pub spec fn teaches(db: State, user_id: Str, project_id: Str) -> Bool {
+  db.projects.row(project_id) is some(project)
+    and db.classes.row(project.class_id)?.teacher_id == user_id
+}
+
+pub spec fn is_in_class(db: State, project_id: Str, student_id: Str) -> Bool {
+  db.projects.row(project_id) is some(project)
+    and db.students.row((project.class_id, student_id)) is not none
+}
+
+// The friends in a student's saved answer who are still in the class.
+pub spec fn saved_friends(db: State, project_id: Str, student_id: Str) -> [Text]? {
+  class_id = (try db.projects.row(project_id)).class_id
+  stored = try db.choices.row((project_id, student_id))
+  choice = try stored.read(private_rows.read_as(student_id))
+  choice.friends.filter(friend => db.students.row((class_id, friend)) is not none)
+}
+
+// `choices` has the answer of everyone in the class who has given one, and nothing else.
+pub spec fn are_saved_choices(db: State, project_id: Str, choices: Choices) -> Bool {
+  every student_id: Text {
+    if is_in_class(db, project_id, student_id) {
+      choices.get(student_id) == saved_friends(db, project_id, student_id)
+    } else {
+      not choices.has(student_id)
+    }
+  }
 }

@@ -79,8 +79,21 @@ pub State is store.Tables
 
 // A class's students by id, in the order of their names.
 pub fn State.roster(self, class_id: Str) -> Map<Text, Student> {
+  claim every id: Text { result.get(id) == @students.row((class_id, id)) }
+
   rows = @students.all().under(class_id).to_list()
-  Map.of(rows.sorted_by(row => unicode.name_key(row.1.name)), ((key, student)) => (key.1, student))
+  prove every row in rows { row.0.0 == class_id and @students.row(row.0) == row.1 }
+  prove every id: Text {
+    @students.row((class_id, id)) is none or any row in rows { row.0.1 == id }
+  }
+
+  sorted = rows.sorted_by(row => unicode.name_key(row.1.name))
+  prove every row in sorted { row.0.0 == class_id and @students.row(row.0) == row.1 }
+  prove every id: Text {
+    @students.row((class_id, id)) is none or any row in sorted { row.0.1 == id }
+  }
+
+  Map.of(sorted, ((key, student)) => (key.1, student))
 }
 
 // A class's projects with their ids, newest first.

@@ -3,7 +3,7 @@ import calls { Seen }
 import server/backend { Staff }
 import ../share/plan { Plan }
 import ../share/swaps { Choices, Swap }
-import ./access
+import ./access { are_saved_choices, is_in_class, teaches }
 import ./state { Project, Stage, State, Name }
 
 pub data Member { key id: Text, name: Text, has_joined: Bool }
@@ -21,6 +21,15 @@ pub data Board {
 }
 
 export query board(teacher: Staff, db: State, id: Text) -> Board {
+  claim succeeds == teaches(db, teacher.id, id)
+  claim if succeeds { db.projects.row(id)?.plan == result.plan }
+  claim if succeeds { are_saved_choices(db, id, result.choices) }
+  claim if succeeds {
+    every student_id: Text {
+      is_in_class(db, id, student_id) == any member in result.students { member.id == student_id }
+    }
+  }
+
   Project { class_id, title, stage, plan } = access.taught_project(db, teacher, id)
   students = db.roster(class_id).map((student_id, student) => Member {
     id: student_id,
