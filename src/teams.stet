@@ -3,7 +3,7 @@ import calls { Seen }
 import server/backend { Staff }
 import ../share/plan { Plan }
 import ../share/swaps { Choices, Swap }
-import ./access { are_saved_choices, is_in_class, teaches }
+import ./access { are_saved_choices, is_in_class, saved_friends, teaches }
 import ./state { Project, Stage, State, Name }
 
 pub data Member { key id: Text, name: Text, has_joined: Bool }
@@ -55,10 +55,26 @@ export mutation place(teacher: Staff, edit db: State, id: Text, student_id: Text
 // so it's judged again.
 export mutation make_swap(teacher: Staff, edit db: State, id: Text, stranded: Text, swap: Swap) {
   claim if succeeds {
-    (old db).projects.get(id) is some(before)
-      and db.projects.get(id) is some(after)
-      and after.plan == swaps.swapped(before.plan, swap)
+    (old db).projects.row(id) is some(before)
+      and saves_only(old db, db, id, Project { ..before, plan: swaps.swapped(before.plan, swap) })
       and swaps.is_fix(before.plan, access.project_choices(old db, teacher, id), stranded, swap)
+  }
+
+  // The harm is judged from the saved rows, so it can't hide in how the choices were gathered.
+  claim if succeeds {
+    has_saved_friend(db, id, stranded) and every student: Text {
+      if has_saved_friend(old db, id, student) { has_saved_friend(db, id, student) }
+    }
+  }
+
+  // A safe swap is never refused, if the saved plan is one that the store's invariants allow.
+  claim if (old db).projects.row(id) is some(before)
+      and teaches(old db, teacher.id, id)
+      and before.stage != :published
+      and before.plan.fits()
+      and (old db).places_only_its_class(before)
+      and swaps.is_fix(before.plan, access.project_choices(old db, teacher, id), stranded, swap) {
+    succeeds
   }
 
   project = unpublished(db, teacher, id)
@@ -131,4 +147,21 @@ fn save_plan(edit db: State, id: Str, project: Project, plan: Plan) {
   }
 
   db.projects.put(id, changed)
+}
+
+// ## What the claims mean
+
+// That project is saved, and no other row of any table changes.
+spec fn saves_only(before: State, after: State, id: Str, project: Project) -> Bool {
+  after.projects.row(id) == project
+    and after.projects.differs_only_at(before.projects, id)
+    and identical(after, State { ..before, projects: after.projects })
+}
+
+spec fn has_saved_friend(db: State, id: Str, student: Str) -> Bool {
+  is_in_class(db, id, student)
+    and db.projects.row(id) is some(project)
+    and project.plan.placed.get(student) is some(team)
+    and saved_friends(db, id, student) is some(friends)
+    and any friend in friends { project.plan.placed.get(friend) == team }
 }

@@ -46,6 +46,22 @@ test "a suggestion is refused once a late answer has made it unsafe" {
   })
 }
 
+// Bo named both Ann and Cy, so either may leave, but not both.
+test "of two swaps that are each safe alone, just one is made if they're sent at once" {
+  play(() => {
+    room = Classroom()
+    room.write_down("Ann: Di, Bo: Ann Cy, Cy: Di")
+    room.arrange("Ann Bo Cy | Di Ed Flo")
+    for_cy = Swap { mover: room.id("Cy"), partner: room.id("Flo") }
+    swapping = [
+      swap_for_ann(room, "Ed"),
+      Server.teams.make_swap(room.project_id, room.id("Cy"), for_cy),
+    ]
+    _ = simulate(only: [], () => tasks.map_index(2, i => room.teacher.post_call(swapping[i])))
+    expect room.teams() is "Bo Cy Ed | Ann Di Flo" | "Ann Bo Flo | Cy Di Ed"
+  })
+}
+
 test "a swap that's sent twice doesn't swap back, even if the server crashes or its disk fails" {
   play(() => {
     room = Classroom()
