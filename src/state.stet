@@ -105,15 +105,25 @@ pub fn State.project_ids(self, class_id: Str) -> List<Text> {
   @projects.all_with_key(it => it.class, class_id).keys()
 }
 
+// The rules and the mutations both call these three, so only their claims would notice a slip.
 pub fn State.is_taught_by(self, class_id: Str, user_id: Str) -> Bool {
+  claim result == (@classes.row(class_id)?.teacher_id == user_id)
+
   @classes.get(class_id) is some(class) and class.teacher_id == user_id
 }
 
 pub fn State.is_everyone_placed(self, project: Project) -> Bool {
+  claim result == every id: Text {
+    @students.row((project.class_id, id)) is none or project.plan.placed.has(id)
+  }
+
   @students.all().under(project.class_id).keys().all(key => project.plan.placed.has(key.1))
 }
 
 pub fn State.places_only_its_class(self, project: Project) -> Bool {
+  claim result
+    == every id, _ in project.plan.placed { @students.row((project.class_id, id)) is not none }
+
   project.plan.placed.all((student_id, _) => @students.has((project.class_id, student_id)))
 }
 

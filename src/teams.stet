@@ -44,6 +44,13 @@ export query board(teacher: Staff, db: State, id: Text) -> Board {
 
 // With no `team`, the student goes back among those who are still to be placed.
 export mutation place(teacher: Staff, edit db: State, id: Text, student_id: Text, team: Int?) {
+  claim if succeeds {
+    (old db).projects.row(id) is some(before) and saves_only(old db, db, id, Project {
+      ..before,
+      plan: before.plan.moved(student_id, team),
+    })
+  }
+
   var project = unpublished(db, teacher, id)
   _ = access.taught_student(db, teacher, project.class_id, student_id)
   project.plan = project.plan.moved(student_id, team)
@@ -89,6 +96,12 @@ export mutation make_swap(teacher: Staff, edit db: State, id: Text, stranded: Te
 
 // Replaces the whole plan, as when the teacher changes the sizes or undoes a step.
 export mutation rearrange(teacher: Staff, edit db: State, id: Text, seen: Seen<Plan>, plan: Plan) {
+  claim if succeeds {
+    (old db).projects.row(id) is some(before)
+      and seen.value == before.plan
+      and saves_only(old db, db, id, Project { ..before, plan })
+  }
+
   project = unpublished(db, teacher, id)
   seen.check_unchanged(
     project.plan,
@@ -101,6 +114,23 @@ export mutation rearrange(teacher: Staff, edit db: State, id: Text, seen: Seen<P
 pub data Outcome { plan: Plan, stranded: List<Text> }
 
 export mutation publish(teacher: Staff, edit db: State, id: Text, seen: Seen<Outcome>) {
+  claim if succeeds {
+    (old db).projects.row(id) is some(before)
+      and seen.value.plan == before.plan
+      and saves_only(old db, db, id, Project { ..before, stage: :published })
+  }
+
+  // Nobody ends up with none of their choices, unless the teacher was told so.
+  claim if succeeds {
+    every student: Text {
+      if is_in_class(db, id, student)
+          and saved_friends(db, id, student) is some(named)
+          and named.size > 0 {
+        has_saved_friend(db, id, student) != seen.value.stranded.has(student)
+      }
+    }
+  }
+
   project = access.taught_project(db, teacher, id)
   (everyone, choices) =
     (db.roster(project.class_id).keys(), access.project_choices(db, teacher, id))
@@ -118,11 +148,28 @@ export mutation publish(teacher: Staff, edit db: State, id: Text, seen: Seen<Out
 
 // Hides the teams from the students again, so that they can be changed.
 export mutation unpublish(teacher: Staff, edit db: State, id: Text) {
+  claim if succeeds and (old db).projects.row(id) is some(before) {
+    if before.stage is :published {
+      saves_only(old db, db, id, Project { ..before, stage: :closed })
+    } else {
+      identical(db, old db)
+    }
+  }
+
   project = access.taught_project(db, teacher, id)
   if project.stage is :published { db.projects.put(id, Project { ..project, stage: :closed }) }
 }
 
 export mutation set_choosing(teacher: Staff, edit db: State, id: Text, is_open: Bool) {
+  claim if succeeds {
+    (old db).projects.row(id) is some(before)
+      and before.stage != :published
+      and saves_only(old db, db, id, Project {
+        ..before,
+        stage: if is_open { :choosing } else { :closed },
+      })
+  }
+
   project = unpublished(db, teacher, id)
   db.projects.put(id, Project { ..project, stage: if is_open { :choosing } else { :closed } })
 }
