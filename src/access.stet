@@ -32,7 +32,7 @@ pub fn taught_project(db: State, teacher: Staff, id: Str) -> Project {
   project
 }
 
-fn no_such_project() -> calls.CallError {
+pub fn no_such_project() -> calls.CallError {
   calls.not_found("That project doesn't exist, or isn't in one of your classes.")
 }
 
@@ -44,9 +44,9 @@ pub fn enrollments(db: State, user: User) -> List<((Text, Text), Student)> {
 }
 
 // A project of a class that the user has joined, and their id on its class list.
-pub fn joined_project(db: State, user: User, id: Str) -> (Project, Text) {
-  project = db.projects.get(id) else fail no_such_project()
-  me = own_student_id(db, user, project.class_id) else fail no_such_project()
+pub fn joined_project(db: State, user: User, id: Str) -> (Project, Text)? {
+  project = try db.projects.get(id)
+  me = try own_student_id(db, user, project.class_id)
   (project, me)
 }
 

@@ -13,7 +13,7 @@ export mutation save_mine(
   project_id: Text,
   change: Edit<Friends>,
 ) -> Friends {
-  (project, me) = access.joined_project(db, user, project_id)
+  (project, me) = access.joined_project(db, user, project_id) else fail access.no_such_project()
   friends = change.over(access.own_friends(db, user, project_id) else [])
   save(edit db, project_id, project, me, friends)
   friends

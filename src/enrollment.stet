@@ -14,13 +14,15 @@ pub data JoinedClass {
 }
 
 export query my_classes(user: User, db: State) -> List<JoinedClass> {
-  access.enrollments(db, user).filter_map((((id, _), student)) => {
-    class = try db.classes.get(id)
-    teacher = db.names.get(class.teacher_id) else ""
-    projects =
-      db.project_ids(id).reversed().map(project_id => my_projects.one(user, db, project_id))
-    JoinedClass { id, name: class.name, teacher, my_name: student.name, projects }
-  })
+  access.enrollments(db, user).filter_map(((key, me)) => joined_class(db, user, key.0, me.name))
+}
+
+pub fn joined_class(db: State, user: User, id: Str, my_name: Str) -> JoinedClass? {
+  class = try db.classes.get(id)
+  teacher = db.names.get(class.teacher_id) else ""
+  projects =
+    db.project_ids(id).reversed().filter_map(project_id => my_projects.find(db, user, project_id))
+  JoinedClass { id, name: class.name, teacher, my_name, projects }
 }
 
 export mutation join(user: User, edit db: State, code: Text) {

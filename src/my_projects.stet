@@ -18,7 +18,11 @@ pub type Standing =
 pub data MyProject { key id: Text, title: Text, standing: Standing }
 
 export query one(user: User, db: State, id: Text) -> MyProject {
-  (project, me) = access.joined_project(db, user, id)
+  find(db, user, id) else fail access.no_such_project()
+}
+
+pub fn find(db: State, user: User, id: Str) -> MyProject? {
+  (project, me) = try access.joined_project(db, user, id)
   classmates = classmates_of(db, project.class_id, me)
   friends = access.own_friends(db, user, id)
   MyProject { id, title: project.title, standing: standing_in(project, me, classmates, friends) }

@@ -1,0 +1,64 @@
+// The lemmas behind secrets.stet.
+part of secrets
+
+// The two states agree on all that the user may know.
+spec fn look_alike(a: State, b: State, user_id: Str) -> Bool {
+  identical(b, State { ..a, choices: b.choices }) and every key: (Text, Text) {
+    if a.projects.row(key.0) is some(project)
+        and a.students.row((project.class_id, key.1))?.link == :account(user_id) {
+      identical(a.choices.row(key), b.choices.row(key))
+    }
+  }
+}
+
+proof fn same_project(a: State, b: State, user: User, id: Str) {
+  require look_alike(a, b, user.id)
+  claim identical(my_projects.find(a, user, id), my_projects.find(b, user, id))
+}
+
+proof fn same_class(a: State, b: State, user: User, class_id: Str, name: Str) {
+  require look_alike(a, b, user.id)
+  claim identical(joined_class(a, user, class_id, name), joined_class(b, user, class_id, name))
+
+  ids = a.project_ids(class_id).reversed()
+  prove every id in ids {
+    identical(my_projects.find(a, user, id), my_projects.find(b, user, id))
+  } by {
+    same_project(a, b, user, id)
+  }
+
+  filter_maps_agree(ids, id => my_projects.find(a, user, id), id => my_projects.find(b, user, id))
+}
+
+proof fn same_classes(a: State, b: State, user: User) {
+  require look_alike(a, b, user.id)
+  require every (key, me) in access.enrollments(a, user) {
+    joined_class(a, user, key.0, me.name) returns _
+      and joined_class(b, user, key.0, me.name) returns _
+  }
+
+  claim identical(
+    access.enrollments(a, user).filter_map(((key, me)) => joined_class(a, user, key.0, me.name)),
+    access.enrollments(a, user).filter_map(((key, me)) => joined_class(b, user, key.0, me.name)),
+  )
+
+  rows = access.enrollments(a, user)
+  prove every (key, me) in rows {
+    identical(joined_class(a, user, key.0, me.name), joined_class(b, user, key.0, me.name))
+  } by {
+    same_class(a, b, user, key.0, me.name)
+  }
+
+  filter_maps_agree(
+    rows,
+    ((key, me)) => joined_class(a, user, key.0, me.name),
+    ((key, me)) => joined_class(b, user, key.0, me.name),
+  )
+}
+
+proof fn filter_maps_agree<T: Exact, U: Exact>(items: [T], f: fn(T) -> U?, g: fn(T) -> U?) {
+  require every item in items { identical(f(item), g(item)) }
+  claim identical(items.filter_map(f), items.filter_map(g))
+
+  if items.size > 0 { filter_maps_agree(items[..items.size - 1], f, g) }
+}
