@@ -47,7 +47,7 @@ fn standing_in(project: Project, me: Str, classmates: [Classmate], friends: Frie
 }
 
 // These are in the order of their names. The order of placing could hint at who named whom.
-fn classmates_of(db: State, class_id: Str, me: Str) -> List<Classmate> {
+pub fn classmates_of(db: State, class_id: Str, me: Str) -> List<Classmate> {
   db.roster(class_id)
     .filter_map((id, student) => if id != me { Classmate { id, name: student.name } } else { none })
 }

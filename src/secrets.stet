@@ -1,12 +1,14 @@
-// Proofs that a student learns nothing of anyone else's choices. Nothing calls them.
+// Proofs that a student learns nothing of anyone else's choices, and nothing of the teams but who
+// their published teammates are. Nothing calls them.
 part proofs/secrets
 
 import server/backend { User }
 import server/private_rows { Private }
+import ../share/plan { Plan }
 import ./access
 import ./enrollment { joined_class }
 import ./my_projects
-import ./state { Choice, State }
+import ./state { Choice, Project, State }
 
 // Giving, changing or erasing someone else's answer makes no difference to what the user is told.
 pub fn others_choices_make_no_difference(
@@ -31,6 +33,56 @@ pub fn others_choices_make_no_difference(
   }
 
   is_told_the_same(before, db, user, asked_id)
+}
+
+// Until a project is published, it makes no difference where anyone has been placed.
+pub fn unpublished_teams_make_no_difference(
+  edit db: State,
+  user: User,
+  asked_id: Text,
+  project_id: Text,
+  plan: Plan,
+) -> ProofOnly<Bool> fails nothing {
+  claim result
+
+  project = db.projects.get(project_id) else return proof_only(true)
+  if project.stage is :published { return proof_only(true) }
+
+  before = copy db
+  db.projects.put(project_id, Project { ..project, plan })
+  is_told_the_same(before, db, user, asked_id)
+}
+
+// Afterward, any plan will do that leaves the user with the same teammates. So they don't learn
+// their team's number or size, or anything about the other teams.
+pub fn other_teams_make_no_difference(
+  edit db: State,
+  user: User,
+  asked_id: Text,
+  project_id: Text,
+  plan: Plan,
+) -> ProofOnly<Bool> fails nothing {
+  claim result
+
+  project = db.projects.get(project_id) else return proof_only(true)
+  spec has_same_teammates = keeps_teammates(db, user.id, project, plan)
+  before = copy db
+  db.projects.put(project_id, Project { ..project, plan })
+  is_same = is_told_the_same(before, db, user, asked_id)
+  proof_only(if has_same_teammates { is_same })
+}
+
+// If the user is in the project's class, they have a team by both plans or by neither, and it has
+// the same people in it.
+spec fn keeps_teammates(db: State, user_id: Str, project: Project, plan: Plan) -> Bool {
+  (was, now) = (project.plan.placed, plan.placed)
+  every me: Text {
+    if db.students.row((project.class_id, me))?.link == :account(user_id) {
+      was.has(me) == now.has(me) and every other: Text {
+        not was.has(me) or (was.get(other) == was.get(me)) == (now.get(other) == now.get(me))
+      }
+    }
+  }
 }
 
 // Asks both of a student's queries: the one for a project, and the one for their home screen.

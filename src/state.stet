@@ -102,6 +102,9 @@ pub fn State.projects_of(self, class_id: Str) -> List<(Text, Project)> {
 }
 
 pub fn State.project_ids(self, class_id: Str) -> List<Text> {
+  claim every id: Text { result.has(id) == (@projects.row(id)?.class_id == class_id) }
+  claim every i in 1..result.size { result[i - 1] < result[i] }
+
   @projects.all_with_key(it => it.class, class_id).keys()
 }
 

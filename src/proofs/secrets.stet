@@ -3,23 +3,55 @@ part of secrets
 
 // The two states agree on all that the user may know.
 spec fn look_alike(a: State, b: State, user_id: Str) -> Bool {
-  identical(b, State { ..a, choices: b.choices }) and every key: (Text, Text) {
-    if a.projects.row(key.0) is some(project)
-        and a.students.row((project.class_id, key.1))?.link == :account(user_id) {
-      identical(a.choices.row(key), b.choices.row(key))
+  identical(b, State { ..a, projects: b.projects, choices: b.choices })
+    and (every id: Text {
+      projects_look_alike(a, user_id, a.projects.row(id), b.projects.row(id))
+    })
+    and every key: (Text, Text) {
+      if a.projects.row(key.0) is some(project)
+          and a.students.row((project.class_id, key.1))?.link == :account(user_id) {
+        identical(a.choices.row(key), b.choices.row(key))
+      }
     }
-  }
+}
+
+spec fn projects_look_alike(db: State, user_id: Str, a: Project?, b: Project?) -> Bool {
+  (some(one), some(other)) = (a, b) else return a is none and b is none
+  identical(other, Project { ..one, plan: other.plan })
+    and (one.stage != :published or keeps_teammates(db, user_id, one, other.plan))
+}
+
+proof fn same_project_ids(a: State, b: State, user: User, class_id: Str) {
+  require look_alike(a, b, user.id)
+  claim identical(a.project_ids(class_id), b.project_ids(class_id))
+
+  same_members_sorted(a.project_ids(class_id), b.project_ids(class_id), (x, y) => x < y)
 }
 
 proof fn same_project(a: State, b: State, user: User, id: Str) {
   require look_alike(a, b, user.id)
   claim identical(my_projects.find(a, user, id), my_projects.find(b, user, id))
+
+  prove identical(access.own_friends(a, user, id), access.own_friends(b, user, id))
+
+  if access.joined_project(a, user, id) is some((one, me))
+      and b.projects.row(id) is some(other)
+      and one.stage is :published
+      and one.plan.team_of(me) is some(was)
+      and other.plan.team_of(me) is some(now) {
+    filter_same(
+      my_projects.classmates_of(a, one.class_id, me),
+      it => one.plan.team_of(it.id) == was,
+      it => other.plan.team_of(it.id) == now,
+    )
+  }
 }
 
 proof fn same_class(a: State, b: State, user: User, class_id: Str, name: Str) {
   require look_alike(a, b, user.id)
   claim identical(joined_class(a, user, class_id, name), joined_class(b, user, class_id, name))
 
+  same_project_ids(a, b, user, class_id)
   ids = a.project_ids(class_id).reversed()
   prove every id in ids {
     identical(my_projects.find(a, user, id), my_projects.find(b, user, id))
