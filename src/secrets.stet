@@ -2,19 +2,25 @@
 // their published teammates are. Nothing calls them.
 part proofs/secrets
 
+import calls { Edit }
 import server/backend { User }
 import server/private_rows { Private }
+import ../share/friends { Friends }
 import ../share/plan { Plan }
 import ./access
+import ./choices
 import ./enrollment { joined_class }
 import ./my_projects
 import ./state { Choice, Project, State }
+
+// Whatever a student might send with their calls.
+pub data Arguments { project_id: Text, change: Edit<Friends>, code: Text }
 
 // Giving, changing or erasing someone else's answer makes no difference to what the user is told.
 pub fn others_choices_make_no_difference(
   edit db: State,
   user: User,
-  asked_id: Text,
+  asked: Arguments,
   project_id: Text,
   student_id: Text,
   answer: Private<Choice>?,
@@ -32,14 +38,14 @@ pub fn others_choices_make_no_difference(
     none => db.choices.remove((project_id, student_id))
   }
 
-  is_told_the_same(before, db, user, asked_id)
+  is_told_the_same(before, db, user, asked)
 }
 
 // Until a project is published, it makes no difference where anyone has been placed.
 pub fn unpublished_teams_make_no_difference(
   edit db: State,
   user: User,
-  asked_id: Text,
+  asked: Arguments,
   project_id: Text,
   plan: Plan,
 ) -> ProofOnly<Bool> fails nothing {
@@ -50,7 +56,7 @@ pub fn unpublished_teams_make_no_difference(
 
   before = copy db
   db.projects.put(project_id, Project { ..project, plan })
-  is_told_the_same(before, db, user, asked_id)
+  is_told_the_same(before, db, user, asked)
 }
 
 // Afterward, any plan will do that leaves the user with the same teammates. So they don't learn
@@ -58,7 +64,7 @@ pub fn unpublished_teams_make_no_difference(
 pub fn other_teams_make_no_difference(
   edit db: State,
   user: User,
-  asked_id: Text,
+  asked: Arguments,
   project_id: Text,
   plan: Plan,
 ) -> ProofOnly<Bool> fails nothing {
@@ -68,7 +74,7 @@ pub fn other_teams_make_no_difference(
   spec has_same_teammates = keeps_teammates(db, user.id, project, plan)
   before = copy db
   db.projects.put(project_id, Project { ..project, plan })
-  is_same = is_told_the_same(before, db, user, asked_id)
+  is_same = is_told_the_same(before, db, user, asked)
   proof_only(if has_same_teammates { is_same })
 }
 
@@ -85,21 +91,30 @@ spec fn keeps_teammates(db: State, user_id: Str, project: Project, plan: Plan) -
   }
 }
 
-// Asks both of a student's queries: the one for a project, and the one for their home screen.
-fn is_told_the_same(a: State, b: State, user: User, asked_id: Text) -> ProofOnly<Bool>
+// Makes each call that a student has about their classes. Add any new one here.
+fn is_told_the_same(a: State, b: State, user: User, asked: Arguments) -> ProofOnly<Bool>
     fails nothing {
   claim if look_alike(a, b, user.id) { result }
 
-  project_a = reply(() => my_projects.one(user, a, asked_id))
-  project_b = reply(() => my_projects.one(user, b, asked_id))
+  project_a = reply(() => my_projects.one(user, a, asked.project_id))
+  project_b = reply(() => my_projects.one(user, b, asked.project_id))
   home_a = reply(() => enrollment.my_classes(user, a))
   home_b = reply(() => enrollment.my_classes(user, b))
   prove if look_alike(a, b, user.id) { identical(project_a, project_b) } by {
-    same_project(a, b, user, asked_id)
+    same_project(a, b, user, asked.project_id)
   }
 
   prove if look_alike(a, b, user.id) { identical(home_a, home_b) } by { same_classes(a, b, user) }
-  proof_only(identical(project_a, project_b) and identical(home_a, home_b))
+  saved_a = on_copy(copy a, db => choices.save_mine(user, edit db, asked.project_id, asked.change))
+  saved_b = on_copy(copy b, db => choices.save_mine(user, edit db, asked.project_id, asked.change))
+  joined_a = on_copy(copy a, db => enrollment.join(user, edit db, asked.code))
+  joined_b = on_copy(copy b, db => enrollment.join(user, edit db, asked.code))
+  proof_only(
+    identical(project_a, project_b)
+      and identical(home_a, home_b)
+      and identical(saved_a, saved_b)
+      and identical(joined_a, joined_b)
+  )
 }
 
 // A refusal could give a secret away too, so it's compared as well.
@@ -107,4 +122,9 @@ type Reply<T, E> = shown(T) | refused(E)
 
 fn reply<T, E>(ask: fn() -> T fails E) -> Reply<T, E> {
   :shown(ask() catch refusal { return :refused(refusal) })
+}
+
+fn on_copy<T, E>(take db: State, change: fn(edit State) -> T fails E) -> Reply<T, E> {
+  // allow(lost-edit): Only the reply is wanted.
+  reply(() => change(edit db))
 }
