@@ -45,6 +45,14 @@ pub fn enrollments(db: State, user: User) -> List<((Text, Text), Student)> {
 
 // A project of a class that the user has joined, and their id on its class list.
 pub fn joined_project(db: State, user: User, id: Str) -> (Project, Text)? {
+  claim if result is some((project, me)) {
+    identical(db.projects.row(id), some(project)) and has_joined_as(db, user.id, id, me)
+  }
+
+  claim every student_id: Text {
+    if has_joined_as(db, user.id, id, student_id) { result is some((_, me)) and me == student_id }
+  }
+
   project = try db.projects.get(id)
   me = try own_student_id(db, user, project.class_id)
   (project, me)
@@ -52,6 +60,9 @@ pub fn joined_project(db: State, user: User, id: Str) -> (Project, Text)? {
 
 fn own_student_id(db: State, user: User, class_id: Str) -> Text? {
   claim if result is some(id) { db.students.get((class_id, id))?.link == :account(user.id) }
+  claim every id: Text {
+    if db.students.row((class_id, id))?.link == :account(user.id) { result == id }
+  }
 
   (key, _) = try db.students.find(it => it.class_and_account, (class_id, user.id))
   key.1
@@ -82,6 +93,10 @@ pub fn own_friends(db: State, user: User, project_id: Str) -> Friends? {
   claim before private_rows.read_as(owner) {
     db.projects.get(project_id) is some(asked)
       and db.students.get((asked.class_id, owner))?.link == :account(user.id)
+  }
+
+  claim every id: Text {
+    if has_joined_as(db, user.id, project_id, id) { result == saved_friends(db, project_id, id) }
   }
 
   project = try db.projects.get(project_id)
@@ -137,6 +152,12 @@ pub spec fn teaches(db: State, user_id: Str, project_id: Str) -> Bool {
 pub spec fn is_in_class(db: State, project_id: Str, student_id: Str) -> Bool {
   db.projects.row(project_id) is some(project)
     and db.students.row((project.class_id, student_id)) is not none
+}
+
+// The user is that student, on the list of the project's class.
+pub spec fn has_joined_as(db: State, user_id: Str, project_id: Str, student_id: Str) -> Bool {
+  db.projects.row(project_id) is some(project)
+    and db.students.row((project.class_id, student_id))?.link == :account(user_id)
 }
 
 // The friends in a student's saved answer who are still in the class.

@@ -3,7 +3,7 @@ import calls { Edit }
 import server/backend { Staff, User }
 import server/private_rows { Private }
 import ../share/friends { Friends }
-import ./access
+import ./access { has_joined_as, saved_friends }
 import ./state { Choice, Project, State }
 
 // An empty list is an answer too: the student is happy with anyone.
@@ -13,7 +13,19 @@ export mutation save_mine(
   project_id: Text,
   change: Edit<Friends>,
 ) -> Friends {
+  claim if succeeds {
+    any student: Text {
+      has_joined_as(old db, user.id, project_id, student)
+        and saves_only(old db, db, project_id, student, result)
+    }
+  }
+
+  claim if succeeds {
+    result == change.over(access.own_friends(old db, user, project_id) else [])
+  }
+
   (project, me) = access.joined_project(db, user, project_id) else fail access.no_such_project()
+  check_choosing_is_open(project)
   friends = change.over(access.own_friends(db, user, project_id) else [])
   save(edit db, project_id, project, me, friends)
   friends
@@ -27,23 +39,43 @@ export mutation save_for(
   student_id: Text,
   change: Edit<Friends>,
 ) -> Friends {
+  claim if succeeds { saves_only(old db, db, project_id, student_id, result) }
+
   project = access.taught_project(db, teacher, project_id)
   student = access.taught_student(db, teacher, project.class_id, student_id)
   if student.link is :account(_) {
     fail calls.forbidden("{student.name} has joined, so only they can change their choices.")
   }
 
+  check_choosing_is_open(project)
   friends = change.over(access.students_friends(db, teacher, project_id, student_id) else [])
   save(edit db, project_id, project, student_id, friends)
   friends
 }
 
-fn save(edit db: State, project_id: Str, project: Project, student_id: Str, friends: Friends) {
+// Call this before `over`, whose refusal would let someone guess at an answer that's now hidden.
+fn check_choosing_is_open(project: Project) {
   if project.stage is not :choosing { fail calls.invalid("Choosing has closed for this project.") }
+}
+
+fn save(edit db: State, project_id: Str, project: Project, student_id: Str, friends: Friends) {
   if friends.has(student_id) { fail calls.invalid("Nobody can name themselves.") }
   if not friends.all(friend => db.students.has((project.class_id, friend))) {
     fail calls.invalid("One of those students isn't in the class. Please choose again.")
   }
 
   db.choices.put((project_id, student_id), Private(student_id, Choice { friends }))
+}
+
+// That answer is saved, and no other row of any table changes.
+spec fn saves_only(
+  before: State,
+  after: State,
+  project_id: Str,
+  student_id: Str,
+  friends: [Text],
+) -> Bool {
+  saved_friends(after, project_id, student_id) == friends
+    and after.choices.differs_only_at(before.choices, (project_id, student_id))
+    and identical(after, State { ..before, choices: after.choices })
 }

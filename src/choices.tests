@@ -60,6 +60,21 @@ test "an answer from a screen that's out of date doesn't replace a newer one" {
   })
 }
 
+test "once the teams are published, a refusal doesn't tell whether a guess at the answer was right" {
+  play(() => {
+    room = Classroom("Ann\nBo\nCy")
+    ann = room.student("Ann")
+    _ = ann.send(room.naming("Bo"))
+    room.arrange("Ann Bo Cy")
+    room.publish()
+    for guess in ["Bo", "Cy"] {
+      change = Edit.of(room.ids(guess), room.ids(""))
+      expect ann.send(Server.choices.save_mine(room.project_id, change)) fails e
+        and e.message == "Choosing has closed for this project."
+    }
+  })
+}
+
 test "answers that are sent together are all kept, through a restart" {
   play(() => {
     room = Classroom()

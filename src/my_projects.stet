@@ -1,7 +1,7 @@
 // All that a student is told about a project.
 import server/backend { User }
 import ../share/friends { Friends }
-import ./access
+import ./access { has_joined_as }
 import ./state { Project, State }
 
 pub data Classmate { key id: Text, name: Text }
@@ -22,6 +22,25 @@ export query one(user: User, db: State, id: Text) -> MyProject {
 }
 
 pub fn find(db: State, user: User, id: Str) -> MyProject? {
+  claim (result is not none) == any student: Text { has_joined_as(db, user.id, id, student) }
+  claim if result is some(told) {
+    (told.standing is :teamed(_) | :added_late) == (db.projects.row(id)?.stage == :published)
+  }
+
+  claim every student: Text {
+    if has_joined_as(db, user.id, id, student)
+        and db.projects.row(id) is some(saved)
+        and saved.stage is :published
+        and saved.plan.placed.get(student) is some(team) {
+      result?.standing is some(:teamed(teammates)) and every other: Classmate {
+        teammates.has(other)
+          == (other.id != student
+            and saved.plan.placed.get(other.id) == team
+            and db.students.row((saved.class_id, other.id))?.name == other.name)
+      }
+    }
+  }
+
   (project, me) = try access.joined_project(db, user, id)
   classmates = classmates_of(db, project.class_id, me)
   friends = access.own_friends(db, user, id)
@@ -48,6 +67,11 @@ fn standing_in(project: Project, me: Str, classmates: [Classmate], friends: Frie
 
 // These are in the order of their names. The order of placing could hint at who named whom.
 pub fn classmates_of(db: State, class_id: Str, me: Str) -> List<Classmate> {
+  claim every other: Classmate {
+    result.has(other)
+      == (other.id != me and db.students.row((class_id, other.id))?.name == other.name)
+  }
+
   db.roster(class_id)
     .filter_map((id, student) => if id != me { Classmate { id, name: student.name } } else { none })
 }

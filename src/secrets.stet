@@ -17,6 +17,7 @@ import ./state { Choice, Project, State }
 pub data Arguments { project_id: Text, change: Edit<Friends>, code: Text }
 
 // Giving, changing or erasing someone else's answer makes no difference to what the user is told.
+// Nor does their own, while the teams are published.
 pub fn others_choices_make_no_difference(
   edit db: State,
   user: User,
@@ -28,9 +29,8 @@ pub fn others_choices_make_no_difference(
   claim result
 
   project = db.projects.get(project_id) else return proof_only(true)
-  if db.students.get((project.class_id, student_id))?.link == :account(user.id) {
-    return proof_only(true)
-  }
+  is_own = db.students.get((project.class_id, student_id))?.link == :account(user.id)
+  if is_own and project.stage is not :published { return proof_only(true) }
 
   before = copy db
   match answer {
@@ -105,16 +105,28 @@ fn is_told_the_same(a: State, b: State, user: User, asked: Arguments) -> ProofOn
   }
 
   prove if look_alike(a, b, user.id) { identical(home_a, home_b) } by { same_classes(a, b, user) }
-  saved_a = on_copy(copy a, db => choices.save_mine(user, edit db, asked.project_id, asked.change))
-  saved_b = on_copy(copy b, db => choices.save_mine(user, edit db, asked.project_id, asked.change))
+  saves_alike = is_told_the_same_on_saving(a, b, user, asked)
   joined_a = on_copy(copy a, db => enrollment.join(user, edit db, asked.code))
   joined_b = on_copy(copy b, db => enrollment.join(user, edit db, asked.code))
   proof_only(
     identical(project_a, project_b)
       and identical(home_a, home_b)
-      and identical(saved_a, saved_b)
+      and saves_alike
       and identical(joined_a, joined_b)
   )
+}
+
+fn is_told_the_same_on_saving(a: State, b: State, user: User, asked: Arguments) -> ProofOnly<Bool>
+    fails nothing {
+  claim if look_alike(a, b, user.id) { result }
+
+  saved_a = on_copy(copy a, db => choices.save_mine(user, edit db, asked.project_id, asked.change))
+  saved_b = on_copy(copy b, db => choices.save_mine(user, edit db, asked.project_id, asked.change))
+  prove if look_alike(a, b, user.id) { identical(saved_a, saved_b) } by {
+    same_place(a, b, user, asked.project_id)
+  }
+
+  proof_only(identical(saved_a, saved_b))
 }
 
 // A refusal could give a secret away too, so it's compared as well.

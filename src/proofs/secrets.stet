@@ -9,6 +9,7 @@ spec fn look_alike(a: State, b: State, user_id: Str) -> Bool {
     })
     and every key: (Text, Text) {
       if a.projects.row(key.0) is some(project)
+          and project.stage != :published
           and a.students.row((project.class_id, key.1))?.link == :account(user_id) {
         identical(a.choices.row(key), b.choices.row(key))
       }
@@ -28,11 +29,19 @@ proof fn same_project_ids(a: State, b: State, user: User, class_id: Str) {
   same_members_sorted(a.project_ids(class_id), b.project_ids(class_id), (x, y) => x < y)
 }
 
+// The user is the same student in both, and until publishing they have the same answer.
+proof fn same_place(a: State, b: State, user: User, id: Str) {
+  require look_alike(a, b, user.id)
+  claim access.joined_project(a, user, id)?.1 == access.joined_project(b, user, id)?.1
+  claim a.projects.row(id)?.stage == :published
+    or identical(access.own_friends(a, user, id), access.own_friends(b, user, id))
+}
+
 proof fn same_project(a: State, b: State, user: User, id: Str) {
   require look_alike(a, b, user.id)
   claim identical(my_projects.find(a, user, id), my_projects.find(b, user, id))
 
-  prove identical(access.own_friends(a, user, id), access.own_friends(b, user, id))
+  same_place(a, b, user, id)
 
   if access.joined_project(a, user, id) is some((one, me))
       and b.projects.row(id) is some(other)
