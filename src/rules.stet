@@ -8,6 +8,15 @@ pub fn is_joining(user_id: Str, was: Student?, now: Student?) -> Bool {
     and now == Student { ..student, link: :account(user_id) }
 }
 
+pub fn leaves_its_account(was: Student?, now: Student?) -> Bool {
+  was?.link is some(:account(_)) and now?.link != was?.link
+}
+
+pub fn has_no_answers(db: State, key: (Text, Text)) -> Bool {
+  (class_id, student_id) = key
+  db.project_ids(class_id).all(project_id => not db.choices.has((project_id, student_id)))
+}
+
 // A project may come or go in the same change as its class.
 pub fn is_own_project(
   before: State,
@@ -52,7 +61,7 @@ pub fn keeps_published_teams(db: State, was: Project?, now: Project?) -> Bool {
   (some(before), some(after)) = (was, now) else return true
   if before.stage != :published or after.stage != :published { return true }
 
-  after.plan.placed.all((student, team) => before.plan.team_of(student) == team)
+  after.plan.sizes == before.plan.sizes and after.plan.placed.all((student, team) => before.plan.team_of(student) == team)
     and before.plan.placed.all((student, _) => {
       after.plan.placed.has(student) or not db.students.has((after.class_id, student))
     })

@@ -6,7 +6,7 @@ import server/private_rows { Private }
 import server/saved_state
 import server/store
 import ../share/friends { Friends }
-import ../share/plan { Plan }
+import ../share/plan { max_students, Plan }
 import ./roles { Role }
 import ./rules
 
@@ -174,6 +174,12 @@ pub State is saved_state.Stored {
 
     tx.guard_rule("only its teacher changes a class list, apart from joining it", only_own_lists)
 
+    answers_stay_private = students.all_changes(before.students, (key, was, now) => {
+      not rules.leaves_its_account(was, now) or rules.has_no_answers(after, key)
+    })
+
+    tx.guard_rule("an account's answers never pass to another", answers_stay_private)
+
     only_own_projects = projects.all_changes(before.projects, (_, was, now) => {
       rules.is_own_project(before, after, tx.user_id, was, now)
     })
@@ -224,6 +230,12 @@ pub State is saved_state.Stored {
     })
 
     checks.guard_rule("only students of the class are in its teams", only_its_class)
+
+    classes_fit = students.all_changes(before.students, (key, was, _) => {
+      was is not none or students.count_under(key.0) <= max_students
+    })
+
+    checks.guard_rule("a class has up to 100 students", classes_fit)
 
     // A reference can also be broken from its other end, by removing the row that it refers to.
     classes_go_whole = classes.all_changes(before.classes, (id, _, now) => {

@@ -12,6 +12,7 @@ fn sample_state() -> State {
   sample.projects.insert("closed", project_at(:closed))
   sample.projects.insert("published", project_at(:published))
   answer(edit sample, "s-ann", "s-bo")
+  answer(edit sample, "s-cy", "s-ann")
   sample
 }
 
@@ -60,6 +61,27 @@ test "joining takes a free place for oneself, and changes nothing else" {
   expect not is_allowed("cy", db => put_student(edit db, "s-cy", "Cy", :account("di")))
   expect not is_allowed("cy", db => put_student(edit db, "s-cy", "King Cy", :account("cy")))
   expect not is_allowed("cy", db => put_student(edit db, "s-ann", "Ann", :account("cy")))
+}
+
+test "an account's answers never pass to another" {
+  link = each(Link.code("NEW"), Link.account("mal"))
+  expect not is_allowed("tess", db => put_student(edit db, "s-ann", "Ann", link))
+  expect is_allowed("tess", db => put_student(edit db, "s-ann", "Annie", :account("ann")))
+  expect is_allowed("tess", db => {
+    db.choices.remove(("choosing", "s-ann"))
+    put_student(edit db, "s-ann", "Ann", link)
+  })
+}
+
+test "a class has up to 100 students" {
+  added = each(97, 98)
+  is_saved = is_allowed("tess", db => {
+    for number in 0..added {
+      put_student(edit db, "s-{number}", Name("{number}"), :code("{number}"))
+    }
+  })
+
+  expect is_saved == (added == 97)
 }
 
 fn put_student(edit db: State, id: Str, name: Name, link: Link) {
@@ -112,6 +134,10 @@ test "teams are published only when everyone has one" {
 test "published teams don't change" {
   expect not is_allowed("tess", db => move(edit db, "published", "s-bo", 1, :published))
   expect not is_allowed("tess", db => move(edit db, "published", "s-bo", none, :published))
+
+  project = project_at(:published)
+  resized = Project { ..project, plan: project.plan.resized([3, 3]) }
+  expect not is_allowed("tess", db => db.projects.put("published", resized))
 }
 
 test "nothing is removed without what belongs to it" {
@@ -119,4 +145,37 @@ test "nothing is removed without what belongs to it" {
   expect not is_allowed("tess", db => db.projects.remove("choosing"))
   expect not is_allowed("tess", db => db.classes.remove("8b"))
   expect not is_allowed("tess", db => db.students.remove(("8b", "s-cy")))
+}
+
+type Trace = answer | place | nothing
+
+test "a student can't be removed if just their answer is left, or just one of their places" {
+  left = each(Trace.answer, Trace.place, Trace.nothing)
+  is_saved = is_allowed("tess", db => {
+    db.students.remove(("8b", "s-cy"))
+    move(edit db, "choosing", "s-cy", none, :choosing)
+    move(edit db, "published", "s-cy", none, :published)
+    if left is not :place { move(edit db, "closed", "s-cy", none, :closed) }
+    if left is not :answer { db.choices.remove(("choosing", "s-cy")) }
+  })
+
+  expect is_saved == (left is :nothing)
+}
+
+test "a class can't be deleted if just a student is left, or just a project" {
+  left = each("s-cy", "closed", "nothing")
+  is_saved = is_allowed("tess", db => {
+    db.classes.remove("8b")
+    for key in db.choices.all().keys() { db.choices.remove(key) }
+    db.projects.put("closed", Project { ..project_at(:closed), plan: Plan {} })
+    for key in db.students.all().keys() {
+      if key.1 != left { db.students.remove(key) }
+    }
+
+    for id in db.projects.all().keys() {
+      if id != left { db.projects.remove(id) }
+    }
+  })
+
+  expect is_saved == (left == "nothing")
 }
