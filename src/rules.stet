@@ -61,7 +61,8 @@ pub fn keeps_published_teams(db: State, was: Project?, now: Project?) -> Bool {
   (some(before), some(after)) = (was, now) else return true
   if before.stage != :published or after.stage != :published { return true }
 
-  after.plan.sizes == before.plan.sizes and after.plan.placed.all((student, team) => before.plan.team_of(student) == team)
+  after.plan.sizes == before.plan.sizes
+    and after.plan.placed.all((student, team) => before.plan.team_of(student) == team)
     and before.plan.placed.all((student, _) => {
       after.plan.placed.has(student) or not db.students.has((after.class_id, student))
     })
