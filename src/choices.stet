@@ -76,6 +76,9 @@ spec fn saves_only(
   friends: [Text],
 ) -> Bool {
   saved_friends(after, project_id, student_id) == friends
+    and after.choices.row((project_id, student_id)) is some(stored)
+    and stored.read(private_rows.read_as(student_id))?.friends == friends
+    and not friends.has(student_id)
     and after.choices.differs_only_at(before.choices, (project_id, student_id))
     and identical(after, State { ..before, choices: after.choices })
 }

@@ -43,7 +43,40 @@ export mutation rename(teacher: Staff, edit db: State, id: Text, change: Edit<Na
 export mutation delete(teacher: Staff, edit db: State, seen: Seen<ClassSummary>) {
   id = seen.value.id
   seen.check_unchanged(one(teacher, db, id))
-  for project_id in db.project_ids(id) { projects.erase(edit db, project_id) }
-  for key in db.students.all().under(id).keys() { db.students.remove(key) }
+  erase_projects(edit db, id)
+  _ = db.students.remove_range(:under(id))
   db.classes.remove(id)
+}
+
+fn erase_projects(edit db: State, class_id: Str) {
+  claim identical(db, State { ..old db, projects: db.projects, choices: db.choices })
+  claim db.project_ids(class_id).first() is none
+  claim every id: Text {
+    if (old db).projects.row(id)?.class_id == class_id {
+      db.projects.row(id) is none
+    } else {
+      identical(db.projects.row(id), (old db).projects.row(id))
+    }
+  }
+
+  claim every key: (Text, Text) {
+    if (old db).projects.row(key.0)?.class_id == class_id {
+      db.choices.row(key) is none
+    } else {
+      identical(db.choices.row(key), (old db).choices.row(key))
+    }
+  }
+
+  ids = db.project_ids(class_id)
+  for done, id in ids {
+    invariant every key: (Text, Text) {
+      if ids[..done].has(key.0) {
+        db.choices.row(key) is none
+      } else {
+        identical(db.choices.row(key), (old db).choices.row(key))
+      }
+    }
+
+    projects.erase(edit db, id)
+  }
 }

@@ -46,6 +46,6 @@ export mutation delete(teacher: Staff, edit db: State, seen: Seen<ProjectSummary
 }
 
 pub fn erase(edit db: State, id: Str) {
-  for key in db.choices.all().under(id).keys() { db.choices.remove(key) }
+  _ = db.choices.remove_range(:under(id))
   db.projects.remove(id)
 }

@@ -47,7 +47,10 @@ Newcomers is backend.Change {
   fn save(self, teacher: Staff, edit db: State, edit tx: Tx) {
     _ = access.taught_class(db, teacher, @class_id)
     if db.students.count_under(@class_id) + @students.size > max_students { fail too_many() }
-    for student in @students {
+    for done, student in @students {
+      invariant db.students.count_in(:under(@class_id))
+        == (old db).students.count_in(:under(@class_id)) + done
+
       check_name_is_free(db.roster(@class_id), student.name, field: "names")
       db.students.insert((@class_id, tx.new_id()), student)
     }
@@ -82,10 +85,7 @@ NewCode is backend.Change {
     @seen.check_unchanged(Entry(id, student))
 
     // Whoever uses the new code mustn't see what the last account named.
-    if student.link is :account(_) {
-      for project_id in db.project_ids(@class_id) { db.choices.remove((project_id, id)) }
-    }
-
+    if student.link is :account(_) { erase_answers(edit db, @class_id, id) }
     db.students.put((@class_id, id), Student { ..student, link: :code(@code) })
   }
 }
@@ -94,10 +94,56 @@ export mutation remove(teacher: Staff, edit db: State, class_id: Text, seen: See
   id = seen.value.id
   seen.check_unchanged(Entry(id, access.taught_student(db, teacher, class_id, id)))
   db.students.remove((class_id, id))
-  for project_id in db.project_ids(class_id) {
-    db.choices.remove((project_id, id))
+  erase_answers(edit db, class_id, id)
+  leave_teams(edit db, class_id, id)
+}
+
+fn erase_answers(edit db: State, class_id: Str, id: Str) {
+  claim identical(db, State { ..old db, choices: db.choices })
+  claim every key: (Text, Text) {
+    if key.1 == id and db.projects.row(key.0)?.class_id == class_id {
+      db.choices.row(key) is none
+    } else {
+      identical(db.choices.row(key), (old db).choices.row(key))
+    }
+  }
+
+  for project_id in db.project_ids(class_id) { db.choices.remove((project_id, id)) }
+}
+
+fn leave_teams(edit db: State, class_id: Str, id: Str) {
+  claim identical(db, State { ..old db, projects: db.projects })
+  claim every key: Text {
+    if (old db).projects.row(key) is some(was) and was.class_id == class_id {
+      is_without(db.projects.row(key), was, id)
+    } else {
+      identical(db.projects.row(key), (old db).projects.row(key))
+    }
+  }
+
+  project_ids = db.project_ids(class_id)
+  for done, project_id in project_ids {
+    invariant every key: Text {
+      if project_ids[..done].has(key) {
+        (old db).projects.row(key) is some(was) and is_without(db.projects.row(key), was, id)
+      } else {
+        identical(db.projects.row(key), (old db).projects.row(key))
+      }
+    }
+
     _ = db.projects.update(project_id, project => { project.plan = project.plan.moved(id, none) })
   }
+}
+
+// The project is as it was, except that the student has no team.
+spec fn is_without(now: Project?, was: Project, id: Str) -> Bool {
+  now is some(project)
+    and identical(project, Project { ..was, plan: project.plan })
+    and project.plan.sizes == was.plan.sizes
+    and not project.plan.placed.has(id)
+    and every other: Text {
+      other == id or project.plan.placed.get(other) == was.plan.placed.get(other)
+    }
 }
 
 fn read_names(text: Str) -> List<Name> {

@@ -70,7 +70,7 @@ pub fn keeps_published_teams(db: State, was: Project?, now: Project?) -> Bool {
 
 pub fn has_left_no_trace(db: State, key: (Text, Text)) -> Bool {
   (class_id, student_id) = key
-  db.projects_of(class_id).all(((project_id, project)) => {
-    not project.plan.placed.has(student_id) and not db.choices.has((project_id, student_id))
+  has_no_answers(db, key) and db.project_ids(class_id).all(project_id => {
+    db.projects.get(project_id)?.plan.placed.has(student_id) != true
   })
 }

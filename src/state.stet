@@ -104,6 +104,7 @@ pub fn State.projects_of(self, class_id: Str) -> List<(Text, Project)> {
 pub fn State.project_ids(self, class_id: Str) -> List<Text> {
   claim every id: Text { result.has(id) == (@projects.row(id)?.class_id == class_id) }
   claim every i in 1..result.size { result[i - 1] < result[i] }
+  claim result.all_distinct(id => id)
 
   @projects.all_with_key(it => it.class, class_id).keys()
 }
@@ -148,15 +149,17 @@ pub State is saved_state.Stored {
   staff_role = Role.teacher.rank()  // The lowest rank for an export that takes `Staff`.
 
   // This runs after every change, whichever mutation, job or sign-up made it. If a rule is broken,
-  // nothing is saved. state.tests breaks each one on purpose.
+  // nothing is saved. state.tests breaks each one on purpose. A `keeps_rule` is also proved of
+  // every mutation.
   fn rules(before: State, after: State, edit tx: saved_state.Tx) {
     State { names, classes, students, projects, choices } = after
 
     only_own_name = names.all_changes(before.names, (member_id, _, _) => member_id == tx.user_id)
-    tx.guard_rule(
+    kept_only_own_name = tx.keeps_rule(
       "only a teacher can set someone else's name",
       only_own_name or tx.role >= Role.teacher.rank(),
     )
+    proved require kept_only_own_name
 
     only_own_classes = classes.all_old_rows(before.classes, class => class.teacher_id == tx.user_id)
       and classes.all_new_values(
@@ -178,7 +181,9 @@ pub State is saved_state.Stored {
       not rules.leaves_its_account(was, now) or rules.has_no_answers(after, key)
     })
 
-    tx.guard_rule("an account's answers never pass to another", answers_stay_private)
+    kept_answers_stay_private =
+      tx.keeps_rule("an account's answers never pass to another", answers_stay_private)
+    proved require kept_answers_stay_private
 
     only_own_projects = projects.all_changes(before.projects, (_, was, now) => {
       rules.is_own_project(before, after, tx.user_id, was, now)
@@ -202,20 +207,24 @@ pub State is saved_state.Stored {
         and rules.names_classmates(after, key, choice)
     })
 
-    tx.guard_rule("a student names only their classmates", only_classmates)
+    kept_only_classmates = tx.keeps_rule("a student names only their classmates", only_classmates)
+    proved require kept_only_classmates
 
     published_whole = projects.all_changes(before.projects, (_, was, now) => {
       project = now else return true
       project.stage != :published or was?.stage == :published or before.is_everyone_placed(project)
     })
 
-    tx.guard_rule("teams are published only when everyone has one", published_whole)
+    kept_published_whole =
+      tx.keeps_rule("teams are published only when everyone has one", published_whole)
+    proved require kept_published_whole
 
     published_stay = projects.all_changes(before.projects, (_, was, now) => {
       rules.keeps_published_teams(after, was, now)
     })
 
-    tx.guard_rule("published teams don't change", published_stay)
+    kept_published_stay = tx.keeps_rule("published teams don't change", published_stay)
+    proved require kept_published_stay
   }
 
   // A new release also tests these on the rows that it starts with.
@@ -235,25 +244,32 @@ pub State is saved_state.Stored {
       was is not none or students.count_under(key.0) <= max_students
     })
 
-    checks.guard_rule("a class has up to 100 students", classes_fit)
+    kept_classes_fit = checks.keeps_rule("a class has up to 100 students", classes_fit)
+    proved require kept_classes_fit
 
     // A reference can also be broken from its other end, by removing the row that it refers to.
     classes_go_whole = classes.all_changes(before.classes, (id, _, now) => {
       now is not none or (students.count_under(id) == 0 and after.project_ids(id).is_empty())
     })
 
-    checks.guard_rule("a deleted class leaves no students or projects", classes_go_whole)
+    kept_classes_go_whole =
+      checks.keeps_rule("a deleted class leaves no students or projects", classes_go_whole)
+    proved require kept_classes_go_whole
 
     projects_go_whole = projects.all_changes(before.projects, (id, _, now) => {
       now is not none or choices.count_under(id) == 0
     })
 
-    checks.guard_rule("a deleted project leaves no choices", projects_go_whole)
+    kept_projects_go_whole =
+      checks.keeps_rule("a deleted project leaves no choices", projects_go_whole)
+    proved require kept_projects_go_whole
 
     students_go_whole = students.all_changes(before.students, (key, _, now) => {
       now is not none or rules.has_left_no_trace(after, key)
     })
 
-    checks.guard_rule("a removed student leaves their teams, and no choices", students_go_whole)
+    kept_students_go_whole =
+      checks.keeps_rule("a removed student leaves their teams, and no choices", students_go_whole)
+    proved require kept_students_go_whole
   }
 }
