@@ -33,6 +33,7 @@ pub fn Plan.fits(self) -> Bool {
 // Puts a student in a team, or in none. The result may not fit.
 pub fn Plan.moved(self, student: Str, to: Int?) -> Plan {
   claim result.sizes == @sizes and result.team_of(student) == to
+  claim if to is none and @fits() { result.fits() }
   claim every other: Text { other == student or result.team_of(other) == @team_of(other) }
 
   var next = copy self

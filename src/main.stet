@@ -15,6 +15,7 @@ import server/saved_state
 import ./access
 import ./people
 import ./routes
+import ./sample
 import ./secrets
 import ./state { database }
 
@@ -24,6 +25,9 @@ claim never uses private_rows.read_as except [
   access.students_friends,
   state.State.rules,
 ]
+
+// Only the sample class, whose rows are fixed, is let off the proofs of the store's rules.
+claim never uses saved_state.Tx.skip_proof except [sample.SampleClass.save]
 
 fn main() {
   system.private_file_modes()  // so that this machine's other users can't read what it saves

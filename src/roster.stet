@@ -140,6 +140,7 @@ spec fn is_without(now: Project?, was: Project, id: Str) -> Bool {
   now is some(project)
     and identical(project, Project { ..was, plan: project.plan })
     and project.plan.sizes == was.plan.sizes
+    and (project.plan.fits() or not was.plan.fits())
     and not project.plan.placed.has(id)
     and every other: Text {
       other == id or project.plan.placed.get(other) == was.plan.placed.get(other)

@@ -225,6 +225,11 @@ pub State is saved_state.Stored {
 
     kept_published_stay = tx.keeps_rule("published teams don't change", published_stay)
     proved require kept_published_stay
+
+    // The invariants guard this too, but they only look at the rows that changed.
+    if not tx.skips_proof {
+      proved require if before.is_valid() { after.is_valid() }
+    }
   }
 
   // A new release also tests these on the rows that it starts with.
@@ -246,6 +251,23 @@ pub State is saved_state.Stored {
 
     kept_classes_fit = checks.keeps_rule("a class has up to 100 students", classes_fit)
     proved require kept_classes_fit
+
+    // The other rules see to this after a change, so it's here for a start.
+    nothing_is_loose = students.all_changes(
+      before.students,
+      (key, _, now) => now is none or classes.has(key.0),
+    )
+      and projects.all_new_values(
+        before.projects,
+        project => project.class_id,
+        id => classes.has(id),
+      )
+      and choices.all_changes(before.choices, (key, _, now) => {
+        now is none
+          or (projects.get(key.0) is some(project) and students.has((project.class_id, key.1)))
+      })
+
+    checks.guard_rule("every student, project and answer belongs to a class", nothing_is_loose)
 
     // A reference can also be broken from its other end, by removing the row that it refers to.
     classes_go_whole = classes.all_changes(before.classes, (id, _, now) => {
@@ -272,4 +294,46 @@ pub State is saved_state.Stored {
       checks.keeps_rule("a removed student leaves their teams, and no choices", students_go_whole)
     proved require kept_students_go_whole
   }
+}
+
+// ## What's true of all the saved rows
+
+spec fn State.is_valid(self) -> Bool {
+  @has_fitting_plans() and @places_no_outsider() and @has_no_loose_rows()
+}
+
+pub proof fn new_state_is_valid() { claim State {}.is_valid() }
+
+spec fn State.has_fitting_plans(self) -> Bool {
+  every id: Text {
+    if @projects.row(id) is some(project) { project.plan.fits() }
+  }
+}
+
+spec fn State.places_no_outsider(self) -> Bool {
+  every id: Text {
+    if @projects.row(id) is some(project) {
+      every student, _ in project.plan.placed {
+        @students.row((project.class_id, student)) is not none
+      }
+    }
+  }
+}
+
+spec fn State.has_no_loose_rows(self) -> Bool {
+  students_belong = every key: (Text, Text) {
+    @students.row(key) is none or @classes.row(key.0) is not none
+  }
+
+  projects_belong = every id: Text {
+    if @projects.row(id) is some(project) { @classes.row(project.class_id) is not none }
+  }
+
+  answers_belong = every key: (Text, Text) {
+    if @choices.row(key) is not none {
+      @projects.row(key.0) is some(project) and @students.row((project.class_id, key.1)) is not none
+    }
+  }
+
+  students_belong and projects_belong and answers_belong
 }

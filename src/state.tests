@@ -27,12 +27,16 @@ fn answer(edit db: State, student: Str, friend: Str, project: Str = "choosing") 
 
 // Returns whether the rules let `user_id` make this edit. Tess and Omar are teachers.
 fn is_allowed(user_id: Str, make_edit: fn(edit State)) -> Bool {
+  first_broken_rule(user_id, make_edit) is none
+}
+
+fn first_broken_rule(user_id: Str, make_edit: fn(edit State)) -> Text? {
   before = sample_state()
   role = if user_id is "tess" | "omar" { Role.teacher } else { Role.student }
   var after = copy before, tx = saved_state.fake_tx(user_id, Moment.epoch(), role.rank())
   make_edit(edit after)
   saved_state.run_rules(before, after, edit tx)
-  tx.broken_rule is none
+  tx.broken_rule.map(rule => "{rule}")
 }
 
 test "only a teacher can set someone else's name" {
@@ -178,4 +182,13 @@ test "a class can't be deleted if just a student is left, or just a project" {
   })
 
   expect is_saved == (left == "nothing")
+}
+
+test "a student can't be added to a class as it's deleted" {
+  broken = first_broken_rule("tess", db => {
+    db.classes.remove("8b")
+    put_student(edit db, "s-di", "Di", :code("DI"))
+  })
+
+  expect broken?.contains("belongs to a class") == true
 }
