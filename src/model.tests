@@ -1,0 +1,261 @@
+// Takes one class through random steps, on the server and on a plain model that's written from
+// NOTES.md. After each step, the teacher and every student have to see what the model says.
+import calls { Edit, ExportCall, Seen }
+import random
+import server/scenarios { TestClient }
+import ../share/friends { Friends }
+import ../share/swaps { Swap }
+import ./account { joined }
+import ./choices
+import ./classroom { Classroom }
+import ./enrollment
+import ./main { play }
+import ./my_projects { Classmate, Standing }
+import ./projects
+import ./roster
+import ./state { Stage }
+import ./teams { Outcome }
+
+// Students, accounts and projects go by their numbers. Each project has two teams of three.
+const names: List<Text> = ["Ann", "Bo", "Cy", "Di", "Ed"]
+
+type Step =
+  | join
+  | answer
+  | write_down
+  | place
+  | take_out
+  | swap
+  | open
+  | close
+  | publish
+  | unpublish
+  | new_code
+  | leave_or_return
+  | crash
+
+data ModelProject {
+  stage: Stage = :choosing,
+  teams: Map<Int, Int> = Map(),
+  answers: Map<Int, List<Int>> = Map(),
+}
+
+data World {
+  rooms: List<Classroom>,
+  accounts: List<TestClient>,
+  ids: List<Text>,
+  codes: List<Text>,  // The last that each student was given, even if it's been used.
+  class_list: List<Int> = [0, 1, 2, 3, 4],
+  student_of: Map<Int, Int> = Map(),  // by account
+  projects: List<ModelProject> = [ModelProject {}, ModelProject {}],
+}
+
+test "the server agrees with a plain model of a class" (seed: u32) with scenarios {
+  set_time_limit(5m)
+  play(() => {
+    var world = World(), rng = random.new(seed)
+
+    // A class that's well under way is where the steps can collide.
+    for step in [Step.write_down, Step.place, Step.join] {
+      for _ in 0..20 { world.take_step(step, edit rng) }
+    }
+
+    for _ in 0..40 {
+      world.take_step(Step.all[rng.below(Step.all.size)], edit rng)
+      world.compare()
+    }
+  })
+}
+
+fn World.new() -> World {
+  room = Classroom(names.join("\n"))
+  project_id = room.teacher.send(Server.projects.create(room.class_id, "Maps", 3))
+  rooms: List<Classroom> = [copy room, Classroom { ..room, project_id }]
+  for it in rooms {
+    plan = it.board().plan
+    it.teacher.send(Server.teams.rearrange(it.project_id, Seen.of(plan), plan.resized([3, 3])))
+  }
+
+  World {
+    rooms,
+    accounts: ["kim", "lee", "max"].map(name => joined(name)),
+    ids: names.map(name => room.id(name)),
+    codes: names.map(name => room.code(name)),
+  }
+}
+
+// Makes the call, which has to be accepted if it's allowed, and refused with a reason if not.
+fn goes_through<T: Owned>(client: TestClient, call: ExportCall<T>, is_allowed: Bool) -> Bool {
+  expect client.post_call(call).status() / 100 == if is_allowed { 2 } else { 4 }
+  is_allowed
+}
+
+fn World.take_step(edit self, step: Step, edit rng: random.Rng) {
+  (number, account, who, team) = (rng.below(2), rng.below(3), rng.below(5), rng.below(2))
+  (room, user) = (copy @rooms[number], copy @accounts[account])
+  (teacher, id) = (room.teacher, room.project_id)
+  project = copy @projects[number]
+  (is_listed, has_joined) = (@class_list.has(who), @student_of.values().has(who))
+  is_hidden = project.stage != :published
+
+  match step {
+    :join => {
+      may = is_listed and not has_joined and not @student_of.has(account)
+      if goes_through(user, Server.enrollment.join(@codes[who]), may) { @student_of[account] = who }
+    }
+    :answer | :write_down => {
+      student = if step is :answer { @student_of.get(account) else -1 } else { who }
+      var named: List<Int> = [0, 1, 2, 3, 4]
+      rng.shuffle(edit named)
+      named.truncate(rng.below(4))
+      change = Edit.of(@friends(project.answers.get(student) else []), @friends(named))
+      may = project.stage is :choosing
+        and @class_list.has(student)
+        and named.all(friend => friend != student and @class_list.has(friend))
+      is_saved = if step is :answer {
+        goes_through(user, Server.choices.save_mine(id, change), may)
+      } else {
+        goes_through(
+          teacher,
+          Server.choices.save_for(id, @ids[who], change),
+          may and not has_joined,
+        )
+      }
+
+      if is_saved { @projects[number].answers[student] = named }
+    }
+    :place => {
+      has_room = project.teams.count((other, theirs) => other != who and theirs == team) < 3
+      may = is_hidden and is_listed and has_room
+      if goes_through(teacher, Server.teams.place(id, @ids[who], team), may) {
+        @projects[number].teams[who] = team
+      }
+    }
+    :take_out => {
+      if goes_through(teacher, Server.teams.place(id, @ids[who], none), is_hidden and is_listed) {
+        _ = @projects[number].teams.swap_remove(who)
+      }
+    }
+
+    // Few swaps are safe, so this tries them until one is.
+    :swap => for partner in 0..5 {
+      var after = copy project
+      if project.teams.has(who) and project.teams.has(partner) {
+        after.teams[who] = project.teams[partner]
+        after.teams[partner] = project.teams[who]
+      }
+
+      (had, have) = (project.with_a_friend(), after.with_a_friend())
+      may = is_hidden and have.has(who) and not had.has(who) and had.all(other => have.has(other))
+      swap = Swap { mover: @ids[who], partner: @ids[partner] }
+      if goes_through(teacher, Server.teams.make_swap(id, @ids[who], swap), may) {
+        @projects[number] = after
+        break
+      }
+    }
+    :open | :close => {
+      if goes_through(teacher, Server.teams.set_choosing(id, step is :open), is_hidden) {
+        @projects[number].stage = if step is :open { :choosing } else { :closed }
+      }
+    }
+    :publish => {
+      stranded = @class_list.filter(student => {
+        (project.answers.get(student)?.size else 0) > 0 and not project.with_a_friend().has(student)
+      })
+
+      seen =
+        Seen.of(Outcome { plan: room.board().plan, stranded: stranded.map(it => copy @ids[it]) })
+      may = @class_list.all(student => project.teams.has(student))
+      if goes_through(teacher, Server.teams.publish(id, seen), may) {
+        @projects[number].stage = :published
+      }
+    }
+    :unpublish => {
+      teacher.send(Server.teams.unpublish(id))
+      if not is_hidden { @projects[number].stage = :closed }
+    }
+    :new_code => if is_listed { @give_new_code(room, who) }
+    :leave_or_return => if is_listed { @remove(room, who) } else { @add(room, who) }
+    :crash => {
+      scenarios.kill()
+      scenarios.start([])
+    }
+  }
+}
+
+fn World.give_new_code(edit self, room: Classroom, who: Int) {
+  room.teacher.send(Server.roster.give_new_code(room.class_id, Seen.of(room.entry(names[who]))))
+  @codes[who] = room.code(names[who])
+  if not @student_of.values().has(who) { return }
+  @student_of.retain((_, student) => student != who)
+  for edit project in @projects { _ = project.answers.swap_remove(who) }
+}
+
+fn World.remove(edit self, room: Classroom, who: Int) {
+  room.teacher.send(Server.roster.remove(room.class_id, Seen.of(room.entry(names[who]))))
+  @class_list.retain(student => student != who)
+  @student_of.retain((_, student) => student != who)
+  for edit project in @projects {
+    _ = project.teams.swap_remove(who)
+    _ = project.answers.swap_remove(who)
+    for student in project.answers.keys() {
+      project.answers[student].retain(friend => friend != who)
+    }
+  }
+}
+
+fn World.add(edit self, room: Classroom, who: Int) {
+  room.teacher.send(Server.roster.add(room.class_id, names[who]))
+  @ids[who] = room.id(names[who])
+  @codes[who] = room.code(names[who])
+  @class_list.push(who)
+  @class_list.sort()
+}
+
+fn ModelProject.with_a_friend(self) -> List<Int> {
+  @teams.keys().filter(student => {
+    @answers.get(student)?.any(friend => @teams.get(friend) == @teams[student]) == true
+  })
+}
+
+fn World.compare(self) {
+  for number, project in @projects {
+    board = @rooms[number].board()
+    expect board.stage == project.stage and board.plan.sizes == [3, 3]
+    expect board.students.map(it => (copy it.id, it.has_joined))
+      == @class_list.map(it => (copy @ids[it], @student_of.values().has(it)))
+    expect board.plan.placed
+      == Map.of(project.teams.keys(), it => (copy @ids[it], project.teams[it]))
+    expect board.choices.size == project.answers.size
+    expect project.answers.all((it, named) => board.choices.get(@ids[it]) == @friends(named))
+  }
+
+  for account, user in @accounts {
+    shown = user.send(Server.enrollment.my_classes()).flat_map(class => copy class.projects)
+    if @student_of.get(account) is some(me) {
+      expect shown.map(it => copy it.standing) == @projects.reversed().map(it => @standing(it, me))
+    } else {
+      expect shown.is_empty()
+    }
+  }
+}
+
+fn World.standing(self, project: ModelProject, me: Int) -> Standing {
+  named = project.answers.get(me)
+  match project.stage {
+    :choosing => :choosing(my_projects.Ballot {
+      classmates: @classmates(me, _ => true),
+      friends: named.map(it => @friends(it)),
+    })
+    :closed => :waiting(@classmates(me, other => named?.has(other) == true))
+    :published if not project.teams.has(me) => :added_late
+    :published => :teamed(@classmates(me, other => project.teams.get(other) == project.teams[me]))
+  }
+}
+
+fn World.classmates(self, me: Int, is_wanted: fn(Int) -> Bool) -> List<Classmate> {
+  wanted = @class_list.filter(other => other != me and is_wanted(other))
+  wanted.map(other => Classmate { id: @ids[other], name: names[other] })
+}
+
+fn World.friends(self, students: [Int]) -> Friends { Friends(students.map(it => copy @ids[it])) }
