@@ -1,10 +1,12 @@
 import test_tabs { css }
 import server/scenarios
-import ./account { joined }
+import ./account { joined, signed_in }
 import ./classroom { Classroom }
 import ./main { play }
 import ./people { invited }
 import ./enrollment
+import ./teams
+import ./sample
 
 test "a teacher starts a class, which no other teacher has" with scenarios, test_tabs {
   play(() => {
@@ -37,5 +39,18 @@ test "a class is renamed, and then deleted with all that's in it" with scenarios
     for step in ["Save", "Change 9B", "Delete", "Delete class"] { tab.click(step) }
     expect tab.address() == "/" and tab.count(css(".class-card")) == 0
     expect ann.send(Server.enrollment.my_classes()).is_empty()
+  })
+}
+
+test "a teacher who is made a student can't see their class's choices until they teach again"
+    with scenarios {
+  play(() => {
+    ((tess, tess_id), admin) = (invited("tess", :teacher), signed_in("admin"))
+    asking = Server.teams.board(tess.send(Server.sample.add_class()))
+    admin.send(Server.people.set_role(tess_id, :student))
+    expect tess.send(asking) fails e and e.kind is :forbidden
+    expect admin.send(asking) fails e and e.kind is :not_found
+    admin.send(Server.people.set_role(tess_id, :teacher))
+    expect tess.send(asking).choices.size == 25
   })
 }

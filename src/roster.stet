@@ -168,8 +168,11 @@ fn too_many() -> calls.CallError {
 
 // Classmates choose each other by name, so they have to be able to tell two students apart.
 fn check_name_is_free(others: Map<Text, Student>, name: Str, field: Str? = none) {
-  key = unicode.name_key(name)
-  if others.any((_, other) => unicode.name_key(other.name) == key) {
+  key = comparable(name)
+  if others.any((_, other) => comparable(other.name) == key) {
     fail calls.invalid("Two students would be called {name}. Add an initial to one.", field: field)
   }
 }
+
+// On a screen, any run of spaces looks like one, whatever their kind.
+fn comparable(name: Str) -> Text { unicode.words(unicode.name_key(name)).join(" ") }

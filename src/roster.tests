@@ -1,3 +1,4 @@
+import tasks
 import test_tabs { css }
 import server/scenarios
 import ./account { joined }
@@ -113,5 +114,26 @@ test "a student who is removed leaves their published team, and everyone's choic
     expect room.teams() == "Ann Cy | Di Ed Flo" and room.board().plan.placed.size == 5
     expect room.board().choices.size == 1 and room.board().choices[room.id("Ann")] == room.ids("Cy")
     expect bo.send(Server.enrollment.my_classes()).is_empty()
+  })
+}
+
+test "a name that differs only in its spaces is still a classmate's" {
+  play(() => {
+    room = Classroom("Ann\nBo Li")
+    lookalikes: List<Name> = ["Bo Li ", " Bo Li", "Bo  Li", "Bo\tLi", "Bo\u{a0}Li"]
+    for name in lookalikes {
+      renaming = Server.roster.rename(room.class_id, room.id("Ann"), Edit.of(Name("Ann"), name))
+      expect room.teacher.send(renaming) fails e and e.message.starts_with("Two students would be")
+    }
+  })
+}
+
+test "lists that are sent at once can't repeat a name, or take a class past 100" {
+  play(() => {
+    room = Classroom(numbered_names(98))
+    adding = ["Ann", "ann", "Bo", "Cy"].map(name => Server.roster.add(room.class_id, name))
+    _ = simulate(only: [], () => tasks.map_index(4, i => room.teacher.post_call(adding[i])))
+    names = room.teacher.send(Server.roster.list(room.class_id)).map(it => it.name.lower_ascii())
+    expect names.size == 100 and Set.of(names).size == 100
   })
 }
