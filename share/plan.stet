@@ -15,6 +15,9 @@ pub fn Plan.head_count(self, team: Int) -> Int { @placed.values().count(other =>
 pub fn Plan.places(self) -> Int { @sizes.sum(size => Int(size)) }
 
 pub fn Plan.has_room(self, team: Int) -> Bool {
+  claim result
+    == (@sizes.get(team) is some(size) and @placed.values().count(other => other == team) < size)
+
   0 <= team < @sizes.size and @head_count(team) < @sizes[team]
 }
 

@@ -33,6 +33,16 @@ pub fn swapped(plan: Plan, swap: Swap) -> Plan {
   claim result.sizes == plan.sizes
   claim every team: Int { result.head_count(team) == plan.head_count(team) }
   claim every student: Text { result.team_of(student) == team_after(plan, swap, student) }
+  claim every other: Text {
+    other == swap.mover
+      or other == swap.partner
+      or result.placed.get(other) == plan.placed.get(other)
+  }
+
+  claim if plan.placed.has(swap.mover) and plan.placed.has(swap.partner) {
+    result.placed.get(swap.mover) == plan.placed.get(swap.partner)
+      and result.placed.get(swap.partner) == plan.placed.get(swap.mover)
+  }
 
   mover_team = plan.team_of(swap.mover) else return plan
   partner_team = plan.team_of(swap.partner) else return plan
