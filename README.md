@@ -13,21 +13,40 @@ Everyone who signs up is a student. The admin can teach, and makes others teache
 ## What's proved and what's tested
 NOTES.md has the rules. `stet prove --thorough` and `stet test --thorough --scripts` check them.
 
-**Proved**
+Each proof is about calls that return, so it says nothing of a panic or of how long a call takes. They all trust Stet's store, and its sign-in to say who is calling.
+
+**Proved about the teams**
+- A student is stranded exactly if they're placed, named someone who is still in the class, and have none of those in their team. The board sorts students by that, and is sent the whole class, the saved plan and all of the class's saved choices. Drawing them is only tested.
 - Every swap that's found keeps each team's size and head count, gives the stranded student a friend that they named, and takes nobody's last one. Every such swap is found. That the page lists and describes them correctly is only tested.
-- When the server accepts a suggested swap, it saves just that swap, and the swap is safe for the teams and choices as they are then. Gathering those choices is only tested, and so is accepting a safe swap.
-- Changing someone else's choices makes no difference to what a student is sent about a project. Apart from the store's rules, only two functions can read a saved choice: one only for its student, and one only for the class's teacher. That the other calls give nothing away is only tested.
-- A student's view of a project has teammates only once it's published. It then has exactly those classmates who are in their team, and no choices. Finding the student and their classmates on the class list is only tested.
+- When the server accepts a suggested swap, the student gains a friend and nobody loses their last, going by the saved rows. Those two students trade teams, and nothing else changes in any class, project or choice. A safe swap from the class's teacher is accepted, unless the teams are published.
+- "Place the rest" keeps the sizes, overfills no team, moves nobody who is placed, and leaves nobody out while a team has room. How few it strands is only tested. It runs in the page, and the server takes its plan like any that the teacher made by hand.
+- Placing, rearranging, closing, publishing and unpublishing each save just that change, to that project. An undo is refused if the teams differ from those that it was offered for.
+- Publishing saves the plan that the teacher confirmed, and only if they confirmed exactly who in the class is stranded. That the dialog shows those names is only tested.
 
-**Checked on every write, and tested:** who may change a class, a project or a choice; that choices are up to three different classmates, made while choosing is open; that no team is over its size; that published teams start out complete and don't change; and that deleting leaves no rows behind.
+**Proved about what a student learns**
+- These make no difference to what a student is sent: anyone else's choices; where anyone is placed before publishing; and, after publishing, their own choices and everything about the teams but who is in theirs. That covers the replies and refusals of the four calls that a student has about classes: their home screen, a project, saving an answer and joining.
+- Apart from the store's rules, only two functions can read a saved choice: one only for its student, and one only for the class's teacher. That the other calls give nothing away, including another teacher's, is only tested.
+- A project is shown to exactly those who have joined its class. It has teammates only once it's published, and they're then exactly the others in the student's team. That the home screen lists every project is only tested.
 
-**Only tested:** the screens, joining by code, "Place the rest", and what happens with stale screens, races, lost replies and restarts.
+**Proved of every mutation, and checked on every write too**
+- Choices are up to three different classmates, and never oneself.
+- No team is over its size, or has anyone from outside the class. A class has up to 100 students.
+- Published teams start out complete, and change only when someone leaves the class.
+- Deleting a class, a project or a student leaves none of their rows behind. A removed student's id stays in others' saved answers, and is dropped whenever those are read.
+- When an account stops being a student, that student's answers are erased.
+- Only a teacher sets the name of someone else's account.
+
+The sample class skips those proofs, since its rows are fixed. Rows that an older release saved are checked at the start, and not proved. That a valid request is accepted is only tested, apart from a swap.
+
+**Checked on every write, and tested, but not proved:** who may change a class, its list, a project or a choice; that nobody answers once choosing has closed; and that an account is at most one student in a class.
+
+**Only tested:** the screens, accounts and roles, joining by code, that classmates' names differ, how a class is split into even sizes, and what happens with stale screens, races, lost replies and restarts. src/model.tests takes a class through random steps, and compares the server with a plain model of the rules.
 
 Whoever has the server's files can read the choices, and a deleted one can stay in its log or a backup. A student may also guess something from the teams themselves.
 
 ## Reading the code
 - share/ has the logic that both sides use. Start with share/swaps.stet.
-- src/ is the server. src/state.stet has the data and its rules, src/access.stet says who may see what, and src/secrets.stet is the proof about choices.
+- src/ is the server. src/state.stet has the data and its rules, src/access.stet says who may see what, and src/secrets.stet has the proofs about what a student learns.
 - site/ is the page, which starts in site/src/app.stet.
 
 The page uses Stet's look, data tables, sortable board, dialogs, menus, tabs, toasts and MultiSelect. A student picks friends from checkboxes and not a MultiSelect, so that they see the whole class and needn't spell a name. It has no tooltips, since the hints have to show on a tablet too.
