@@ -20,7 +20,7 @@ Each proof is about calls that return, so it says nothing of a panic or of how l
 - Every swap that's found keeps each team's size and head count, gives the stranded student a friend that they named, and takes nobody's last one. Every such swap is found. That the page lists and describes them correctly is only tested.
 - When the server accepts a suggested swap, the student gains a friend and nobody loses their last, going by the saved rows. Those two students trade teams, and nothing else changes in any class, project or choice. A safe swap from the class's teacher is accepted, unless the teams are published.
 - "Place the rest" keeps the sizes, overfills no team, moves nobody who is placed, and leaves nobody out while a team has room. How few it strands is only tested. It runs in the page, and the server takes its plan like any that the teacher made by hand.
-- Placing, rearranging, closing, publishing and unpublishing each save just that change, to that project. An undo is refused if the teams differ from those that it was offered for.
+- Placing, rearranging, closing, publishing and unpublishing each save just that change, to that project. A whole new plan, such as an undo, is refused unless the saved teams are those that the page says it saw.
 - Publishing saves the plan that the teacher confirmed, and only if they confirmed exactly who in the class is stranded. That the dialog shows those names is only tested.
 
 **Proved about what a student learns**

@@ -130,7 +130,18 @@ pub fn project_choices(db: State, teacher: Staff, project_id: Str) -> Choices {
 
   var choices = Choices()
   project = db.projects.get(project_id) else return choices
-  for student_id, _ in db.roster(project.class_id) {
+  roster = db.roster(project.class_id)
+  for student_id, _ in roster {
+    invariant if teaches(db, teacher.id, project_id) {
+      every id: Text {
+        if roster.has(id) and not _rest.has(id) {
+          choices.get(id) == saved_friends(db, project_id, id)
+        } else {
+          not choices.has(id)
+        }
+      }
+    }
+
     choices[student_id] = students_friends(db, teacher, project_id, student_id) else continue
   }
 
