@@ -46,3 +46,17 @@ test "an answer that strands someone while the teacher is confirming stops the p
     expect tab.screen().contains("Look them over") and room.board().stage is :choosing
   })
 }
+
+test "unpublishing from a laptop doesn't put the choices on the classroom's screen" with test_tabs {
+  play(() => {
+    room = Classroom()
+    room.write_down("Ann: Di")
+    room.arrange("Ann Bo Cy | Di Ed Flo")
+    room.publish(stranded: "Ann")
+    (projector, laptop) = (open_board(room), open_board(room))
+    for step in ["Unpublish", "Unpublish teams"] { laptop.click(step) }
+    wait(3s)
+    expect laptop.texts(css(".case .badge")) == ["Di · Team 2"]
+    expect projector.texts(css(".case .badge")).is_empty()
+  })
+}
