@@ -47,6 +47,7 @@ The brief doesn't settle these. Each says what the app does until the owner deci
 - "Place the rest" moves nobody who is already placed. It may leave someone stranded even where a better arrangement exists.
 - An undo is refused if the teams have changed since.
 - Publishing closes the choosing. Unpublishing hides the teams again, and leaves it closed.
+- If the teams are unpublished from another screen, one that was showing them hides the board until the teacher asks for it there, or reloads it.
 - A student who is added after publishing has no team until the teacher unpublishes and places them.
 - Giving a new code to a student who has joined takes their account out of the class, and erases their choices.
 - Removing a student erases their choices, and drops them from everyone else's.

@@ -58,5 +58,7 @@ test "unpublishing from a laptop doesn't put the choices on the classroom's scre
     wait(3s)
     expect laptop.texts(css(".case .badge")) == ["Di · Team 2"]
     expect projector.texts(css(".case .badge")).is_empty()
+    projector.click("Show the board, with everyone's choices")
+    expect projector.texts(css(".case .badge")) == ["Di · Team 2"]
   })
 }

@@ -28,6 +28,17 @@ view ProjectScreen(id: Text, edit show: Part = :teams) at "/projects/{id}" in Sh
     shown
   }
 
+  // The class may be looking at a screen that has shown the published teams. So it doesn't go back
+  // to the board, which has their choices, until the teacher asks for that on this very screen.
+  var may_be_on_show = @saved.stage is :published
+  live is_covered = @may_be_on_show and @saved.stage is not :published
+
+  task notice_publishing {
+    run while @saved.stage is :published and not @may_be_on_show
+
+    @may_be_on_show = true
+  }
+
   <header class="project-header">
     <Heading
       title={@board.title}
@@ -35,7 +46,9 @@ view ProjectScreen(id: Text, edit show: Part = :teams) at "/projects/{id}" in Sh
       parent_address="/classes/{@board.class_id}"
     />
     <div class="row screen-only">
-      <StageButtons board={@board}/>
+      if not @is_covered {
+        <StageButtons board={@board} on.unpublish={@may_be_on_show = false}/>
+      }
       <ManageMenu
         id={id}
         name={@board.title}
@@ -46,6 +59,11 @@ view ProjectScreen(id: Text, edit show: Part = :teams) at "/projects/{id}" in Sh
   </header>
   if @board.stage is :published {
     <PublishedTeams board={@board}/>
+  } else if @is_covered {
+    <div class="empty">
+      <p>"These teams are no longer published."</p>
+      <button on.click={@may_be_on_show = false}>"Show the board, with everyone's choices"</button>
+    </div>
   } else if @board.students.is_empty() {
     <p class="empty"><a href="/classes/{@board.class_id}">"Add students to the class first."</a></p>
   } else {

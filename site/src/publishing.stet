@@ -6,12 +6,20 @@ import ../../src/teams { Board, Outcome }
 import ./board_facts { members, names, team_name, who_is }
 import ./layout { Person }
 
-pub view StageButtons(board: Board) {
+pub view StageButtons(board: Board, on.unpublish) {
   live is_open =
     Server.teams.set_choosing.pending_for(board.id)?.is_open else (board.stage is :choosing)
 
+  fn unpublish() {
+    detail = "Students won't see their teammates until you publish again, and this screen will show their choices."
+    if await dialog.confirm("Unpublish these teams?", detail: detail, accept: "Unpublish teams") {
+      await Server.teams.unpublish(board.id)
+      await on.unpublish()
+    }
+  }
+
   if board.stage is :published {
-    <button on.click={await unpublish(board.id)}>"Unpublish"</button>
+    <button on.click={await unpublish()}>"Unpublish"</button>
     <button on.click={Window.print()}><Icon name={icons.printer}/>"Print"</button>
   } else {
     <label>
@@ -52,13 +60,6 @@ fn publish(board: Board) {
   if await dialog.confirm("Publish these teams?", detail: detail, accept: "Publish") {
     // allow(unchecked-edit): It's the outcome that the teacher was asked about.
     await Server.teams.publish(board.id, Seen.of(outcome))
-  }
-}
-
-fn unpublish(id: Text) {
-  detail = "Students won't see their teammates until you publish again, and this screen will show their choices."
-  if await dialog.confirm("Unpublish these teams?", detail: detail, accept: "Unpublish teams") {
-    await Server.teams.unpublish(id)
   }
 }
 
