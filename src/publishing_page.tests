@@ -62,3 +62,16 @@ test "unpublishing from a laptop doesn't put the choices on the classroom's scre
     expect projector.texts(css(".case .badge")) == ["Di · Team 2"]
   })
 }
+
+test "the news of a last swap doesn't tell the class whom a student named" with test_tabs {
+  play(() => {
+    room = Classroom("Ann\nBo\nCy\nDi")
+    room.write_down("Ann: Di")
+    room.arrange("Ann Bo | Cy Di")
+    tab = open_board(room)
+    tab.click(css(".swap b", text: "Swap Ann and Cy"))
+    for step in ["Publish teams", "Publish"] { tab.click(step) }
+    expect shown_teams(tab) == "Bo Cy | Ann Di"
+    expect not tab.screen().contains("Ann now has a friend")
+  })
+}
