@@ -2,7 +2,8 @@
 import random
 import test_tabs { BrowserTab, css }
 import server/scenarios { wait }
-import ./board_page { shown_teams }
+import ../share/swaps
+import ./board_page { chip, open_board, shown_teams }
 import ./classroom { Classroom }
 import ./main { play }
 import ./teams
@@ -11,6 +12,13 @@ with scenarios
 
 // None of these is part of a word that the page uses.
 const names: List<Text> = ["Aisha", "Diego", "Hugo", "Kenji"]
+
+fn aisha_stranded() -> Classroom {
+  room = Classroom(names.join("\n"))
+  room.write_down("Aisha: Hugo, Diego:")
+  room.arrange("Aisha Diego | Hugo Kenji")
+  room
+}
 
 // The screen names each student once, in their team, or names nobody if the teams aren't published.
 fn expect_only_teams(projector: BrowserTab, room: Classroom) {
@@ -29,12 +37,9 @@ test "a screen that's left on the teams shows no more, whatever happens elsewher
   set_time_limit(2m)
   play(() => {
     var rng = random.new(seed)
-    room = Classroom(names.join("\n"))
-    id = room.project_id
-    room.write_down("Aisha: Hugo, Diego: Aisha")
-    room.arrange("Aisha Diego | Hugo Kenji")
-    projector = room.teacher.open_tab("/projects/{id}")
-    if rng.below(2) == 0 { projector.click(css("[role=tab]:last-child")) }
+    room = aisha_stranded()
+    (id, projector) = (room.project_id, open_board(room))
+    if rng.below(2) == 0 { projector.click("Choices (2 of 4 answered)") }
     room.publish(stranded: "Aisha")
     wait(3s)
     if rng.below(2) == 0 { projector.reload() }
@@ -63,5 +68,34 @@ test "a screen that's left on the teams shows no more, whatever happens elsewher
       wait(3s)
       expect_only_teams(projector, room)
     }
+  })
+}
+
+type Work = suggested_swap | own_swap | sizes | mixing | picking | answering | confirming
+
+fn clicks_for(work: Work) -> List<Text> {
+  match work {
+    :suggested_swap => [css(".swap b", text: "Swap Aisha and Kenji")]
+    :own_swap => [chip("Aisha"), "Swap with", test_tabs.role(:menuitem, "Hugo, Team 2")]
+    :sizes => ["Team sizes", "Add a team", "Save sizes"]
+    :mixing => ["Start over", "Place the rest"]
+    :picking => [chip("Aisha")]
+    :answering => ["Choices (2 of 4 answered)", "Answer for Aisha"]
+    :confirming => ["Publish teams"]
+  }
+}
+
+test "nothing about a student is left over from the teacher's last piece of work" with test_tabs {
+  work = Work.all[each(0..Work.all.size)]
+  play(() => {
+    room = aisha_stranded()
+    tab = open_board(room)
+    for target in clicks_for(work) { tab.click(target) }
+
+    board = room.board()
+    stranded = board.students.filter(it => swaps.is_stranded(board.plan, board.choices, it.id))
+    room.publish(stranded: stranded.map(it => copy it.name).join(" "))
+    wait(3s)
+    expect_only_teams(tab, room)
   })
 }
