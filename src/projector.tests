@@ -77,7 +77,7 @@ fn clicks_for(work: Work) -> List<Text> {
   match work {
     :suggested_swap => [css(".swap b", text: "Swap Aisha and Kenji")]
     :own_swap => [chip("Aisha"), "Swap with", test_tabs.role(:menuitem, "Hugo, Team 2")]
-    :sizes => ["Team sizes", "Add a team", "Save sizes"]
+    :sizes => ["Team sizes", "Make Team 1 larger", "Save sizes"]
     :mixing => ["Start over", "Place the rest"]
     :picking => [chip("Aisha")]
     :answering => ["Choices (2 of 4 answered)", "Answer for Aisha"]

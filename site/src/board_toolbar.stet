@@ -14,8 +14,7 @@ pub view BoardToolbar(board: Board) {
   fn place_the_rest() {
     everyone = board.students.map(student => copy student.id)
     mixed = mixing.place_the_rest(board.plan, board.choices, everyone, u32(Random.below(1 << 32)))
-    count = mixed.placed.size - board.plan.placed.size
-    await undoable.rearrange(board, mixed, "Placed {count.with_noun("student", "students")}.")
+    await undoable.rearrange(board, mixed, :placed(mixed.placed.size - board.plan.placed.size))
   }
 
   <div class="row toolbar">
@@ -27,13 +26,7 @@ pub view BoardToolbar(board: Board) {
       <button
         class="ghost"
         disabled={board.plan.placed.is_empty()}
-        on.click={
-          await undoable.rearrange(
-            board,
-            Plan { sizes: board.plan.sizes },
-            "The teams are empty again.",
-          )
-        }
+        on.click={await undoable.rearrange(board, Plan { sizes: board.plan.sizes }, :emptied)}
       >
         <Icon name={icons.rotate_ccw} class="wide-only"/>"Start over"
       </button>

@@ -18,7 +18,7 @@ pub view SizesDialog(board: Board, on.close) {
   <dialog.Dialog aria-label="Set the team sizes" on.close={on.close()}>
     <form
       on.submit={
-        await undoable.rearrange(board, @resized, "The sizes are saved.")
+        await undoable.rearrange(board, @resized, :resized)
         on.close()
       }
     >

@@ -33,7 +33,7 @@ view SwapMenu(board: Board, student: Member) {
     skip if running
 
     plan = swaps.swapped(board.plan, Swap { mover: student.id, partner: partner.id })
-    await undoable.rearrange(board, plan, "Swapped {student.name} and {partner.name}.")
+    await undoable.rearrange(board, plan, :swapped)
   }
 
   <menus.Menu class="small">
