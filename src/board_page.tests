@@ -157,3 +157,17 @@ test "a drag to a full team moves nobody, and says what to do" with test_tabs {
     expect tab.screen().contains("Team 1 is full.") and shown_teams(tab) == "Ann Bo Cy | "
   })
 }
+
+test "sizes from a dialog that was left open don't undo those saved on another screen"
+    with test_tabs {
+  play(() => {
+    room = Classroom()
+    tab = open_board(room)
+    for step in ["Team sizes", "Make Team 1 larger"] { tab.click(step) }
+    other = open_board(room)
+    for step in ["Team sizes", "Add a team", "Save sizes"] { other.click(step) }
+    wait(3s)
+    tab.click("Save sizes")
+    expect room.board().plan.sizes == [3, 3, 3]
+  })
+}
