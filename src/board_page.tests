@@ -3,6 +3,9 @@ import test_tabs { BrowserTab, css }
 import server/scenarios { becomes_true, wait }
 import ./classroom { Classroom }
 import ./main { play }
+import ./classes
+import ./projects
+import ./roster
 
 with scenarios
 
@@ -169,5 +172,36 @@ test "sizes from a dialog that was left open don't undo those saved on another s
     wait(3s)
     tab.click("Save sizes")
     expect room.board().plan.sizes == [3, 3, 3]
+  })
+}
+
+test "the sizes dialog starts from the saved sizes, and keeps a student who is placed meanwhile"
+    with test_tabs {
+  play(() => {
+    room = Classroom()
+    tab = open_board(room)
+    for step in ["Team sizes", "Add a team", "Save sizes", "Undo"] { tab.click(step) }
+    for step in ["Team sizes", "Make Team 1 smaller", "Cancel", "Team sizes"] { tab.click(step) }
+    expect tab.texts(css("output")) == ["3", "3"]
+
+    tab.click("Make Team 2 larger")
+    room.arrange("Ann |")
+    wait(3s)
+    tab.click("Save sizes")
+    expect room.teams() == "Ann | " and room.board().plan.sizes == [3, 4]
+  })
+}
+
+test "a project that was started before the class list can be given teams" with test_tabs {
+  play(() => {
+    room = Classroom()
+    class_id = room.teacher.send(Server.classes.create("9A"))
+    project_id = room.teacher.send(Server.projects.create(class_id, "Maps", 3))
+    room.teacher.send(Server.roster.add(class_id, "Gus\nHal"))
+    early = Classroom { ..room, class_id, project_id }
+    tab = open_board(early)
+    expect tab.screen().contains("The teams are 2 places short.")
+    for step in ["Team sizes", "Add a team", "Save sizes"] { tab.click(step) }
+    expect early.board().plan.sizes == [4]
   })
 }

@@ -1,4 +1,6 @@
 // Where the teacher sets how many teams there are, and how large each is.
+import calls { Edit }
+import editing { Draft }
 import icons { Icon }
 import widgets/dialog
 import ../../share/plan { even_sizes, max_students, TeamSize }
@@ -10,15 +12,23 @@ import ./undoable
 const usual_sizes: List<TeamSize> = [2, 3, 4, 5, 6]
 
 pub view SizesDialog(board: Board, on.close) {
-  var sizes = board.plan.sizes
+  var draft = Draft.of(board.plan.sizes)
+  live sizes = @draft.value() else panic("the buttons give only valid sizes")
   live resized = board.plan.resized(@sizes)
   live displaced = board.plan.placed.size - @resized.placed.size
   live class_size = board.students.size
 
+  fn save(change: Edit<List<TeamSize>>) {
+    plan = board.plan.resized(change.over(board.plan.sizes))
+    await undoable.rearrange(board, plan, :resized)
+  }
+
   <dialog.Dialog aria-label="Set the team sizes" on.close={on.close()}>
     <form
+      edits={edit @draft}
+      key={board.id}
       on.submit={
-        await undoable.rearrange(board, @resized, :resized)
+        await save(form)
         on.close()
       }
     >
@@ -32,16 +42,16 @@ pub view SizesDialog(board: Board, on.close) {
               type="button"
               aria-label="Teams of {size}"
               aria-pressed={@sizes == even and even.first() == size}
-              on.click={@sizes = even}
+              on.click={@draft.set(even)}
             >
               "{size}"
             </button>
           }
         </div>
       </div>
-      <div class="steppers">
-        for team, _ in @sizes key team {
-          <Stepper label={team_name(team)} size={edit @sizes[team]}/>
+      <div class="steppers" role="group" aria-label="Sizes" form-part={edit @draft}>
+        for team, size in @sizes key team {
+          <Stepper label={team_name(team)} size={size} on.change={@draft[team].set(value)}/>
         }
       </div>
       <div class="row">
@@ -49,11 +59,11 @@ pub view SizesDialog(board: Board, on.close) {
           type="button"
           class="small"
           disabled={@sizes.size >= max_students}
-          on.click={@sizes.push(@sizes.last() else 4)}
+          on.click={@draft.push(Draft.of(@sizes.last() else 4))}
         >
           "Add a team"
         </button>
-        <button type="button" class="small" disabled={@sizes.size <= 1} on.click={_ = @sizes.pop()}>
+        <button type="button" class="small" disabled={@sizes.size <= 1} on.click={_ = @draft.pop()}>
           "Remove the last"
         </button>
       </div>
@@ -70,24 +80,24 @@ pub view SizesDialog(board: Board, on.close) {
   </dialog.Dialog>
 }
 
-view Stepper(label: Str, edit size: TeamSize) {
+view Stepper(label: Str, size: TeamSize, on.change: TeamSize) {
   <div class="row stepper">
     <span>{label}</span>
     <button
       type="button"
       class="icon small ghost end"
       aria-label="Make {label} smaller"
-      disabled={@size == 1}
-      on.click={@size = TeamSize.of(@size - 1) else @size}
+      disabled={size == 1}
+      on.click={on.change(TeamSize.of(size - 1) else size)}
     >
       <Icon name={icons.minus}/>
     </button>
-    <output aria-label="Size of {label}">"{@size}"</output>
+    <output aria-label="Size of {label}">"{size}"</output>
     <button
       type="button"
       class="icon small ghost"
       aria-label="Make {label} larger"
-      on.click={@size = TeamSize.of(@size + 1) else @size}
+      on.click={on.change(TeamSize.of(size + 1) else size)}
     >
       <Icon name={icons.plus}/>
     </button>
