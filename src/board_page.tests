@@ -1,4 +1,5 @@
 // The teacher's board, through the page.
+import calls { Seen }
 import test_tabs { BrowserTab, css }
 import server/scenarios { becomes_true, wait }
 import ./classroom { Classroom }
@@ -203,5 +204,20 @@ test "a project that was started before the class list can be given teams" with 
     expect tab.screen().contains("The teams are 2 places short.")
     for step in ["Team sizes", "Add a team", "Save sizes"] { tab.click(step) }
     expect early.board().plan.sizes == [4]
+  })
+}
+
+test "an answer can still be written down after a friend in it has left the class" with test_tabs {
+  play(() => {
+    room = Classroom()
+    room.write_down("Ann: Bo Di")
+    tab = open_board(room)
+    for step in ["Choices (1 of 6 answered)", "Answer for Ann"] { tab.click(step) }
+    room.teacher.send(Server.roster.remove(room.class_id, Seen.of(room.entry("Di"))))
+    wait(3s)
+    tab.type("Up to three classmates", "f")
+    tab.click(test_tabs.role(:option, "Flo"))
+    tab.click("Save choices")
+    expect room.board().choices[room.id("Ann")] == room.ids("Bo Flo")
   })
 }
