@@ -9,13 +9,14 @@ import ./teams
 
 with scenarios
 
-table Form     | save_button: Str {
-  own_name     | "Save name"
-  class_name   | "Save"
-  project_name | "Save"
-  student_name | "Save"
-  own_answer   | "Save my choices"
-  sizes        | "Save sizes"
+table Form       | save_button: Str {
+  own_name       | "Save name"
+  class_name     | "Save"
+  project_name   | "Save"
+  student_name   | "Save"
+  own_answer     | "Save my choices"
+  written_answer | "Save choices"
+  sizes          | "Save sizes"
 }
 
 // Opens the form and makes an edit, which is different on the two screens.
@@ -24,7 +25,7 @@ fn Form.begin(self, room: Classroom, ann: scenarios.TestClient, is_first: Bool) 
   tab = match self {
     :own_name => room.teacher.open_tab("/account")
     :class_name | :student_name => room.teacher.open_tab("/classes/{room.class_id}")
-    :project_name | :sizes => open_board(room)
+    :project_name | :written_answer | :sizes => open_board(room)
     :own_answer => ann.open_tab("/my/{room.project_id}")
   }
 
@@ -34,6 +35,11 @@ fn Form.begin(self, room: Classroom, ann: scenarios.TestClient, is_first: Bool) 
     :project_name => rename(tab, "Bridges", name)
     :student_name => rename(tab, "Bo", name)
     :own_answer => tab.click(friend)
+    :written_answer => {
+      for step in ["Choices (0 of 6 answered)", "Answer for Bo"] { tab.click(step) }
+      tab.type("Up to three classmates", friend)
+      tab.click(test_tabs.role(:option, friend))
+    }
     :sizes => {
       tab.click("Team sizes")
       tab.click("Make Team {team} larger")
