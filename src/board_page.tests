@@ -221,3 +221,27 @@ test "an answer can still be written down after a friend in it has left the clas
     expect room.board().choices[room.id("Ann")] == room.ids("Bo Flo")
   })
 }
+
+test "a classmate who leaves is dropped from an answer that's being written down" with test_tabs {
+  play(() => {
+    room = Classroom()
+    tab = open_board(room)
+    for step in ["Choices (0 of 6 answered)", "Answer for Ann"] { tab.click(step) }
+    for name in ["Bo", "Cy", "Di"] {
+      tab.type("Up to three classmates", name)
+      tab.click(test_tabs.role(:option, name))
+    }
+
+    tab.type("Up to three classmates", "Ed")
+    expect tab.count(test_tabs.role(:option, "Ed")) == 0
+    room.teacher.send(Server.roster.remove(room.class_id, Seen.of(room.entry("Cy"))))
+    wait(3s)
+    tab.press("escape")
+    tab.click("Save choices")
+    expect room.board().choices[room.id("Ann")] == room.ids("Bo Di")
+
+    // Naming nobody is an answer, though the form hasn't changed.
+    for step in ["Answer for Bo", "Save choices"] { tab.click(step) }
+    expect room.board().choices.get(room.id("Bo")) == room.ids("")
+  })
+}

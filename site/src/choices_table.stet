@@ -1,5 +1,5 @@
 // Everyone's answers, for the teacher.
-import calls { Edit }
+import editing { Draft }
 import fields
 import icons { Icon }
 import text_search
@@ -9,7 +9,7 @@ import widgets/dialog
 import ../../share/friends { Friends, max_friends }
 import ../../src/choices
 import ../../src/teams { Board, Member }
-import ./board_facts { friends_of, names }
+import ./board_facts { find, friends_of, names }
 import ./layout { DialogButtons, Person }
 
 data Row { student: Member, answer: Text, times_named: Int }
@@ -73,32 +73,45 @@ pub view ChoicesTable(board: Board) {
 fn option_for(student: Member) -> Option { Option { value: student.id, label: student.name } }
 
 view AnswerDialog(board: Board, student: Member, on.close) {
-  var saved: List<Text> = board.choices.get(student.id) else []
-  var chosen = friends_of(board, student.id).map(option_for)
+  var draft = Draft.of(Friends(board.choices.get(student.id) else []))
   var search = ""
+  live chosen = @draft.filter_map(part => find(board, part.text())).map(option_for)
   live is_full = @chosen.size >= max_friends
   live matches = board.students.filter(other => {
     not @is_full and other.id != student.id and text_search.contains(other.name, @search)
   })
 
-  fn save() {
-    change = Edit.of(Friends(@saved), Friends(@chosen.map(option => copy option.value)))
-    _ = await Server.choices.save_for(board.id, student.id, change)
-    await on.close()
+  // A classmate who leaves has no chip left to remove.
+  task drop_leavers {
+    restart on board.students
+
+    // The draft has to follow the saved answer first, or this would count as a conflicting edit.
+    await next_draw()
+    @draft.retain(part => find(board, part.text()) is not none)
   }
 
   <dialog.Dialog aria-label="{student.name}'s choices" on.close={on.close()}>
-    <form data-never-store="" on.submit={await save()}>
+    <form
+      edits={edit @draft}
+      key={student.id}
+      data-never-store=""
+      on.submit={
+        await Server.choices.save_for(board.id, student.id, form)
+        await on.close()
+      }
+    >
       <h2>"{student.name}'s choices"</h2>
       <label for="friends">"Up to three classmates"</label>
-      <combobox.MultiSelect
-        id="friends"
-        chosen={@chosen}
-        options={@matches.map(option_for)}
-        no_options={if @is_full { "That's three. Remove one to pick another." } else { none }}
-        on.search={@search = value}
-        on.change={@chosen = value}
-      />
+      <div role="group" aria-label="Choices" form-part={edit @draft}>
+        <combobox.MultiSelect
+          id="friends"
+          chosen={@chosen}
+          options={@matches.map(option_for)}
+          no_options={if @is_full { "That's three. Remove one to pick another." } else { none }}
+          on.search={@search = value}
+          on.change={@draft.set(Friends(value.map(option => copy option.value)))}
+        />
+      </div>
       <DialogButtons accept="Save choices" on.cancel={on.close()}/>
     </form>
   </dialog.Dialog>
