@@ -117,3 +117,17 @@ test "a classmate who leaves while they're picked doesn't use up a choice" with 
     expect room.friends_seen_by(ann) == room.ids("Cy Di")
   })
 }
+
+test "a friend who leaves before the student has touched anything causes no conflict"
+    with test_tabs {
+  play(() => {
+    room = Classroom()
+    ann = room.student("Ann")
+    _ = ann.send(room.naming("Bo Di"))
+    tab = ann.open_tab("/my/{room.project_id}")
+    room.teacher.send(Server.roster.remove(room.class_id, calls.Seen.of(room.entry("Di"))))
+    wait(3s)
+    for step in ["Flo", "Save my choices"] { tab.click(step) }
+    expect room.friends_seen_by(ann) == room.ids("Bo Flo")
+  })
+}
