@@ -16,6 +16,8 @@ pub view FriendPicker(project_id: Text, ballot: Ballot) {
   task drop_leavers {
     restart on ballot.classmates
 
+    // The draft has to follow the saved answer first, or this would count as a conflicting edit.
+    await next_draw()
     @draft.retain(part => ballot.classmates.any(classmate => classmate.id == part.text()))
   }
 
