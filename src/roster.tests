@@ -128,6 +128,17 @@ test "a name that differs only in its spaces is still a classmate's" {
   })
 }
 
+test "an invisible mark that's pasted with the list makes no second Ann, and no nameless student" {
+  play(() => {
+    room = Classroom("Ann")
+    expect room.teacher.send(Server.roster.add(room.class_id, "\u{200e}Ann")) fails e
+      and e.message.starts_with("Two students would be")
+
+    room.teacher.send(Server.roster.add(room.class_id, "Bo\n\u{200e}\nCy"))
+    expect room.board().students.map(it => copy it.name) == ["Ann", "Bo", "Cy"]
+  })
+}
+
 test "lists that are sent at once can't repeat a name, or take a class past 100" {
   play(() => {
     room = Classroom(numbered_names(98))
