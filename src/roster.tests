@@ -139,6 +139,33 @@ test "an invisible mark that's pasted with the list makes no second Ann, and no 
   })
 }
 
+// Every character that Unicode says draws nothing, apart from the spaces.
+fn invisible_characters() -> List<Char> {
+  var found = List<Char>()
+  for property in ["Default_Ignorable_Code_Point", "Cc"] {
+    for range in (unicode.property_ranges(property) else panic("no such property")).chunks(2) {
+      for code in range[0]..=range[1] { found.push(Char(code)) }
+    }
+  }
+
+  found.filter(it => not it.is_space())
+}
+
+test "no invisible character makes a name different, wherever it is, or makes a name by itself" {
+  others: Map<Text, Student> = Map.of_pairs([("1", Student { name: "Zoë Li", link: :code("A") })])
+  for mark in invisible_characters() {
+    for name in ["{mark}Zoë Li", "Zoe{mark}\u{308} Li", "Zoë {mark} Li", "Zoë Li {mark}"] {
+      expect check_name_is_free(others, name) fails _
+    }
+
+    for name in ["{mark}Zoe Li", "Zoë{mark}Li", "Zoë Li {mark}B"] {
+      check_name_is_free(others, name)
+    }
+
+    expect read_names("Ann\n{mark} {mark}\nBo") == ["Ann", "Bo"]
+  }
+}
+
 test "lists that are sent at once can't repeat a name, or take a class past 100" {
   play(() => {
     room = Classroom(numbered_names(98))
