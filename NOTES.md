@@ -39,7 +39,7 @@ The brief doesn't settle these. Each says what the app does until the owner deci
 - Deleting a class, a project or a student leaves none of their choices or teams in the app.
 
 ## Other rules that a user would notice
-- A class has up to 100 students, and no two of them have the same name. Capitals and extra spaces don't make a name different.
+- A class has up to 100 students, and no two of them have the same name. Capitals, extra spaces and invisible characters don't make a name different.
 - A student can name anyone on the class list, whether or not they have joined.
 - Only suggested swaps are promised to be safe. The teacher can still move or swap anyone by hand.
 - Until a student joins, the teacher can write down their choices for them.

@@ -150,7 +150,7 @@ spec fn is_without(now: Project?, was: Project, id: Str) -> Bool {
 fn read_names(text: Str) -> List<Name> {
   // A row that's pasted from a spreadsheet has tabs between its parts.
   lines = text.lines().map(line => unicode.trim(line).words().list().join(" "))
-  names = lines.filter(line => not line.is_empty())
+  names = lines.filter(line => not comparable(line).is_empty())
   if names.is_empty() {
     fail calls.invalid("Enter at least one name.", field: "names")
   }
@@ -174,5 +174,13 @@ fn check_name_is_free(others: Map<Text, Student>, name: Str, field: Str? = none)
   }
 }
 
-// On a screen, any run of spaces looks like one, whatever their kind.
-fn comparable(name: Str) -> Text { unicode.words(unicode.name_key(name)).join(" ") }
+// On a screen, some characters draw nothing, and any run of spaces looks like one.
+fn comparable(name: Str) -> Text {
+  var shown = ""
+  for it in name.chars {
+    is_invisible = unicode.is_default_ignorable(it) or unicode.category(it) is :control
+    if it.is_space() or not is_invisible { shown.push_char(it) }
+  }
+
+  unicode.words(unicode.name_key(shown)).join(" ")
+}
