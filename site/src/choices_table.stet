@@ -73,7 +73,7 @@ pub view ChoicesTable(board: Board) {
 fn option_for(student: Member) -> Option { Option { value: student.id, label: student.name } }
 
 view AnswerDialog(board: Board, student: Member, on.close) {
-  var draft = Draft.of(Friends(board.choices.get(student.id) else []))
+  var draft = Draft.of(Friends(copy board.choices.get(student.id) else []))
   var search = ""
   live chosen = @draft.filter_map(part => find(board, part.text())).map(option_for)
   live is_full = @chosen.size >= max_friends
