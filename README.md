@@ -25,7 +25,7 @@ Each proof is about calls that return, so it says nothing of a panic or of how l
 
 **Proved about what a student learns**
 - These make no difference to what a student is sent: anyone else's choices; where anyone is placed before publishing; and, after publishing, their own choices and everything about the teams but who is in theirs. That covers the replies and refusals of the four calls that a student has about classes: their home screen, a project, saving an answer and joining.
-- Apart from the store's rules, only two functions can read a saved choice: one only for its student, and one only for the class's teacher. That the other calls give nothing away, including another teacher's, is only tested.
+- Apart from the store's rules, only two functions can read a saved choice: one only for its student, and one only for the class's teacher. No code copies one into an index, and only the code that saves one can build a guess to compare it with. Any code can still tell whether a student has answered, or gave the same answer twice. That the other calls give nothing away, including another teacher's, is only tested.
 - A project is shown to exactly those who have joined its class. It has teammates only once it's published, and they're then exactly the others in the student's team. That the home screen lists every project is only tested.
 
 **Proved of every mutation, and checked on every write too**

@@ -13,6 +13,7 @@ import server/http
 import server/private_rows
 import server/saved_state
 import ./access
+import ./choices
 import ./people
 import ./routes
 import ./sample
@@ -25,6 +26,11 @@ claim never uses private_rows.read_as except [
   access.students_friends,
   state.State.rules,
 ]
+
+// Nor can it copy one into an index, which any code could search, or make a guess to compare it
+// with.
+claim never uses private_rows.Private.read_for_index
+claim never uses private_rows.Private.new except [choices.save, sample.SampleClass.save]
 
 // Only the sample class, whose rows are fixed, is let off the proofs of the store's rules.
 claim never uses saved_state.Tx.skip_proof except [sample.SampleClass.save]
