@@ -26,6 +26,7 @@ Each proof is about calls that return, so it says nothing of a panic or of how l
 **Proved about what a student learns**
 - These make no difference to what a student is sent: anyone else's choices; where anyone is placed before publishing; and, after publishing, their own choices and everything about the teams but who is in theirs. That covers the replies and refusals of the four calls that a student has about classes: their home screen, a project, saving an answer and joining.
 - Apart from the store's rules, only two functions can read a saved choice: one only for its student, and one only for the class's teacher. No code copies one into an index, and only the code that saves one can build a guess to compare it with. Any code can still tell whether a student has answered, or gave the same answer twice. That the other calls give nothing away, including another teacher's, is only tested.
+- Joining gives an account just the place whose unused code it typed, and changes nothing else. How a typed code is tidied, and that a right one is accepted, are only tested.
 - A project is shown to exactly those who have joined its class. It has teammates only once it's published, and they're then exactly the others in the student's team. That the home screen lists every project is only tested.
 
 **Proved of every mutation, and checked on every write too**
@@ -40,7 +41,7 @@ The sample class skips those proofs, since its rows are fixed. Rows that an olde
 
 **Checked on every write, and tested, but not proved:** who may change a class, its list, a project or a choice; that nobody answers once choosing has closed; and that an account is at most one student in a class.
 
-**Only tested:** the screens, accounts and roles, joining by code, that classmates' names differ, how a class is split into even sizes, and what happens with stale screens, races, lost replies and restarts. src/model.tests takes a class through random steps, and compares the server with a plain model of the rules.
+**Only tested:** the screens, accounts and roles, making codes, that classmates' names differ, how a class is split into even sizes, and what happens with stale screens, races, lost replies and restarts. src/model.tests takes a class through random steps, and compares the server with a plain model of the rules.
 
 Whoever has the server's files can read the choices, and a deleted one can stay in its log or a backup. A student may also guess something from the teams themselves.
 

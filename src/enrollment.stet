@@ -26,6 +26,19 @@ pub fn joined_class(db: State, user: User, id: Str, my_name: Str) -> JoinedClass
 }
 
 export mutation join(user: User, edit db: State, code: Text) {
+  // The store's rules can't see the code, and every claim about privacy rests on who has joined.
+  claim if succeeds {
+    every place: (Text, Text) {
+      if (old db).students.row(place) is some(was) and was.link == :code(join_codes.tidied(code)) {
+        db.students.row(place) == Student { ..was, link: :account(user.id) }
+      } else {
+        identical(db.students.row(place), (old db).students.row(place))
+      }
+    }
+  }
+
+  claim identical(db, State { ..old db, students: db.students })
+
   (key, student) = access.student_to_claim(db, user, join_codes.tidied(code))
   db.students.put(key, Student { ..student, link: :account(user.id) })
 }
