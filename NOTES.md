@@ -22,6 +22,7 @@ The brief doesn't settle these. Each says what the app does until the owner deci
 - I name at most three. They're all different, all in my class, and none of them is me.
 - Once I've joined, nobody else can name friends for me.
 - Nobody names friends once choosing has closed.
+- My answer is erased only if its project is deleted, I'm removed, or my account is taken out of the class.
 - What I named never passes to another account that takes my place.
 
 ### Teams

@@ -34,7 +34,7 @@ Each proof is about calls that return, so it says nothing of a panic or of how l
 - No team is over its size, or has anyone from outside the class. A class has up to 100 students.
 - Published teams start out complete, and change only when someone leaves the class.
 - Deleting a class, a project or a student leaves none of their rows behind. A removed student's id stays in others' saved answers, and is dropped whenever those are read.
-- When an account stops being a student, that student's answers are erased.
+- When an account stops being a student, that student's answers are erased. No other answer is erased, unless its project or its student is deleted.
 - Only a teacher sets the name of someone else's account.
 
 The sample class skips those proofs, since its rows are fixed. Rows that an older release saved are checked at the start, and not proved. That a valid request is accepted is only tested, apart from a swap.

@@ -50,6 +50,14 @@ pub fn may_erase_choice(db: State, user_id: Str, key: (Text, Text)) -> Bool {
   db.projects.get(key.0) is some(project) and db.is_taught_by(project.class_id, user_id)
 }
 
+// The project is gone, or the student is, or their account has been taken out of the class.
+pub fn has_cause_to_erase(before: State, after: State, key: (Text, Text)) -> Bool {
+  (project_id, student_id) = key
+  project = after.projects.get(project_id) else return true
+  now = after.students.get((project.class_id, student_id))
+  now is none or leaves_its_account(before.students.get((project.class_id, student_id)), now)
+}
+
 pub fn names_classmates(db: State, key: (Text, Text), choice: Choice) -> Bool {
   (project_id, student_id) = key
   project = db.projects.get(project_id) else return false

@@ -201,6 +201,16 @@ pub State is saved_state.Stored {
 
     tx.guard_rule("a student names their own friends, while choosing is open", only_own_choices)
 
+    answers_last = choices.all_changes(before.choices, (key, _, now) => {
+      now is not none or rules.has_cause_to_erase(before, after, key)
+    })
+
+    kept_answers_last = tx.keeps_rule(
+      "an answer is erased only with its project, its student or their account",
+      answers_last,
+    )
+    proved require kept_answers_last
+
     only_classmates = choices.all_changes(before.choices, (key, _, now) => {
       stored = now else return true
       stored.read(private_rows.read_as(key.1)) is some(choice)

@@ -114,6 +114,16 @@ test "only their teacher answers for a student who hasn't joined" {
   expect not is_allowed(each("omar", "bo"), db => answer(edit db, "s-cy", "s-bo"))
 }
 
+test "an answer is erased only with its project, its student or their account" {
+  student = each("s-ann", "s-cy")
+  expect not is_allowed("tess", db => db.choices.remove(("choosing", student)))
+  expect not is_allowed("tess", db => {
+    db.choices.remove(("choosing", student))
+    put_student(edit db, "s-ann", "Annie", :account("ann"))
+    put_student(edit db, "s-cy", "Cy", :code("NEW"))
+  })
+}
+
 test "a student names only their classmates" {
   friend = each("s-ann", "s-stranger")
   expect not is_allowed("ann", db => answer(edit db, "s-ann", friend))
