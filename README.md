@@ -13,13 +13,13 @@ Everyone who signs up is a student. The admin can teach, and makes others teache
 ## What's proved and what's tested
 NOTES.md has the rules. `stet prove --thorough` and `stet test --thorough --scripts` check them.
 
-Each proof is about calls that return, so it says nothing of a panic or of how long a call takes. They all trust Stet's store, and its sign-in to say who is calling.
+No proof rules out a panic, or says how long a call takes. They all trust Stet's store, and its sign-in to say who is calling.
 
 **Proved about the teams**
 - A student is stranded exactly if they're placed, named someone who is still in the class, and have none of those in their team. The board sorts students by that, and is sent the whole class, the saved plan and all of the class's saved choices. Drawing them is only tested.
 - Every swap that's found keeps each team's size and head count, gives the stranded student a friend that they named, and takes nobody's last one. Every such swap is found. That the page lists and describes them correctly is only tested.
 - When the server accepts a suggested swap, the student gains a friend and nobody loses their last, going by the saved rows. Those two students trade teams, and nothing else changes in any class, project or choice. A safe swap from the class's teacher is accepted, unless the teams are published.
-- "Place the rest" keeps the sizes, overfills no team, moves nobody who is placed, and leaves nobody out while a team has room. How few it strands is only tested. It runs in the page, and the server takes its plan like any that the teacher made by hand.
+- "Place the rest" comes to an end, keeps the sizes, overfills no team, moves nobody who is placed, and leaves nobody out while a team has room. How few it strands is only tested. It runs in the page, and the server takes its plan like any that the teacher made by hand.
 - Placing, rearranging, closing, publishing and unpublishing each save just that change, to that project. A whole new plan, such as an undo, is refused unless the saved teams are those that the page says it saw.
 - Publishing saves the plan that the teacher confirmed, and only if they confirmed exactly who in the class is stranded. That the dialog shows those names is only tested.
 

@@ -2,7 +2,7 @@
 // cliques, and then makes safe swaps for as long as any will help.
 import random
 import ./plan { Plan }
-import ./swaps { Choices }
+import ./swaps { Choices, is_beside_a_choice }
 
 // A small class gets more tries than a large one, since each is quicker.
 const students_to_deal = 600
@@ -10,6 +10,7 @@ const students_to_deal = 600
 // Nobody who is placed already is moved. Some may still be stranded, or be left over if the teams
 // are too small.
 pub fn place_the_rest(plan: Plan, choices: Choices, everyone: [Text], seed: u32) -> Plan {
+  claim terminates
   claim result.sizes == plan.sizes
   claim if plan.fits() { result.fits() }
   claim only_adds(plan, result, everyone)
@@ -76,12 +77,18 @@ fn mended(plan: Plan, choices: Choices, movable: [Text]) -> Plan {
 
   var next = copy plan, has_improved = true
   while has_improved {
+    decreases friendless(next, choices, choices.keys()) + Int(has_improved)
+
+    spec at_first = friendless(next, choices, choices.keys())
     has_improved = false
     for student, _ in choices {
+      invariant friendless(next, choices, choices.keys()) + Int(has_improved) <= at_first
+
       if not swaps.is_stranded(next, choices, student) { continue }
       fixes = swaps.fixes(next, choices, student)
       swap =
         fixes.first_where(it => movable.has(it.mover) and movable.has(it.partner)) else continue
+      proof fewer_are_friendless(next, swaps.swapped(next, swap), choices, choices.keys(), student)
       next = swaps.swapped(next, swap)
       has_improved = true
     }
@@ -102,4 +109,24 @@ spec fn only_adds(before: Plan, after: Plan, everyone: [Text]) -> Bool {
 spec fn wastes_no_place(plan: Plan, students: [Text]) -> Bool {
   (every student in students { plan.placed.has(student) })
     or every team: Int { not plan.has_room(team) }
+}
+
+spec fn friendless(plan: Plan, choices: Choices, students: [Text]) -> Int {
+  students.count(student => not is_beside_a_choice(plan, choices, student))
+}
+
+proof fn fewer_are_friendless(
+  before: Plan,
+  after: Plan,
+  choices: Choices,
+  students: [Text],
+  helped: Str,
+) {
+  require swaps.mends(before, after, choices, helped)
+  claim friendless(after, choices, students) + Int(students.has(helped))
+    <= friendless(before, choices, students)
+
+  if students.size > 0 {
+    fewer_are_friendless(before, after, choices, students[1..], helped)
+  }
 }

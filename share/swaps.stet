@@ -153,7 +153,7 @@ pub spec fn has_none_of_their_choices(plan: Plan, choices: Choices, student: Str
 }
 
 // The student gains a friend, and everyone who had one still does.
-spec fn mends(before: Plan, after: Plan, choices: Choices, student: Str) -> Bool {
+pub spec fn mends(before: Plan, after: Plan, choices: Choices, student: Str) -> Bool {
   not is_beside_a_choice(before, choices, student)
     and is_beside_a_choice(after, choices, student)
     and every other: Text {
