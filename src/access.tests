@@ -1,4 +1,4 @@
-import calls { Seen }
+import calls { Edit, Seen }
 import server/access_test { Customer }
 import server/request_search
 import server/scenarios { anonymous }
@@ -105,9 +105,33 @@ fn set_up_class(name: Str) -> Customer {
   swap = Swap { mover: finished.id(cy), partner: finished.id(ann) }
   teacher.send(Server.teams.make_swap(finished.project_id, finished.id(bo), swap))
   finished.publish()
+  teacher.send(Server.teams.unpublish(finished.project_id))
+  finished.publish()
+
+  _ = teacher.send(
+    Server.classes.rename(class_id, Edit.of(Name("Class {name}"), Name("Year {name}")))
+  )
+  retitling = Edit.of(Name("Project {name}"), Name("Task {name}"))
+  _ = teacher.send(Server.projects.rename(room.project_id, retitling))
+  come_and_go(room, Name("{name}-ed"), bo)
+
+  _ = teacher.send(creating)
+  newest = copy teacher.send(Server.classes.one(class_id)).projects[0]
+  teacher.send(Server.projects.delete(Seen.of(newest)))
 
   spare_id = teacher.send(Server.classes.create(Name("Spare {name}")))
   teacher.send(Server.classes.delete(Seen.of(teacher.send(Server.classes.one(spare_id)))))
 
   Customer { people: [teacher, copy student], refused: [(student, only_for_teachers)] }
+}
+
+// A late student gets an answer, a team, a new code and a new name, and then leaves.
+fn come_and_go(room: Classroom, name: Name, friend: Str) {
+  (teacher, class_id, new_name) = (room.teacher, room.class_id, Name("{name}die"))
+  teacher.send(Server.roster.add(class_id, name))
+  room.write_down("{name}: {friend}, {friend}: {name}")
+  room.arrange(name)
+  teacher.send(Server.roster.give_new_code(class_id, Seen.of(room.entry(name))))
+  _ = teacher.send(Server.roster.rename(class_id, room.id(name), Edit.of(name, new_name)))
+  teacher.send(Server.roster.remove(class_id, Seen.of(room.entry(new_name))))
 }
