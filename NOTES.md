@@ -3,6 +3,12 @@
 ## Open questions
 The brief doesn't settle these. Each says what the app does until the owner decides otherwise.
 
+- **May whoever uses a student's code see the choices that the teacher wrote down for them?** They do, since the code is all that says who a student is. So a classmate who gets hold of the slip, and signs up with another address, can read them. Hiding them would hide them from the right student too.
+- **What of a student whose named friends have all left the class?** They count as having named nobody. The teacher reads "Happy with anyone", and the student isn't asked again. They could count as not having answered instead.
+- **Should removing a student from published teams warn that it takes someone's last friend?** It doesn't. The teacher finds out only by unpublishing.
+- **May any teacher disable or enable any student's account?** Yes, even one in another teacher's class, or one that an admin disabled. That could be left to admins.
+- **Is a double click on "Place here" one placing or two?** Two: it places the next student in that team as well. Ignoring it would slow a teacher who means to fill a team quickly.
+- **Should there be a limit on how many calls one account makes?** There's none, and anyone with an email address can sign up, so one account can slow the server for others.
 - **Who is a teacher?** Whoever an admin makes one. If anyone could start a class, a student could pose as a teacher and collect their classmates' choices.
 - **Is a student who named nobody stranded?** No, since no swap could help them. The teacher sees them counted apart. Nor is a student who hasn't been placed yet.
 - **Does a swap have to move the stranded student?** No. Bringing a friend to their team counts too. A swap is always between two students who are both placed.
@@ -19,6 +25,7 @@ The brief doesn't settle these. Each says what the app does until the owner deci
 
 ### Choices
 - The friends that I name are seen only by me and my teacher.
+- The screen of published teams shows nothing of anyone's choices, so the class may see it.
 - I name at most three. They're all different, all in my class, and none of them is me.
 - Once I've joined, nobody else can name friends for me.
 - Nobody names friends once choosing has closed.
@@ -40,10 +47,11 @@ The brief doesn't settle these. Each says what the app does until the owner deci
 - Deleting a class, a project or a student leaves none of their choices or teams in the app.
 
 ## Other rules that a user would notice
-- A class has up to 100 students, and no two of them have the same name. Capitals, extra spaces and invisible characters don't make a name different.
+- A class has up to 100 students, and no two of them have the same name. Capitals, extra spaces and invisible characters don't make a name different, but a look-alike letter from another alphabet does.
 - A student can name anyone on the class list, whether or not they have joined.
 - Only suggested swaps are promised to be safe. The teacher can still move or swap anyone by hand.
 - Until a student joins, the teacher can write down their choices for them.
+- A new project's teams are sized for the class as it is then. If that's empty, there are no teams, and the teacher sets the sizes again later.
 - Making a team smaller, or removing it, sends those who no longer fit back to be placed.
 - "Place the rest" moves nobody who is already placed. It may leave someone stranded even where a better arrangement exists.
 - An undo is refused if the teams have changed since.

@@ -41,9 +41,9 @@ The sample class skips those proofs, since its rows are fixed. Rows that an olde
 
 **Checked on every write, and tested, but not proved:** who may change a class, its list, a project or a choice; that nobody answers once choosing has closed; and that an account is at most one student in a class.
 
-**Only tested:** the screens, accounts and roles, making codes, that classmates' names differ, how a class is split into even sizes, and what happens with stale screens, races, lost replies and restarts. src/model.tests takes a class through random steps, and compares the server with a plain model of the rules.
+**Only tested:** the screens, including that the published one shows no choices; accounts and roles; making codes; that classmates' names differ; how a class is split into even sizes; and what happens with stale screens, races, lost replies and restarts. src/model.tests takes a class through random steps, and compares the server with a plain model of the rules.
 
-Whoever has the server's files can read the choices, and a deleted one can stay in its log or a backup. A student may also guess something from the teams themselves.
+Whoever has the server's files can read the choices, and a deleted one can stay in its log, in a backup, or for a day among the replies that it keeps for retries. A student may also guess something from the teams themselves.
 
 ## Reading the code
 - share/ has the logic that both sides use. Start with share/swaps.stet.
