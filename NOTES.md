@@ -7,13 +7,6 @@ The brief doesn't settle these. Each says what the app does until the owner deci
 - **What of a student whose named friends have all left the class?** They count as having named nobody. The teacher reads "Happy with anyone", and the student isn't asked again. They could count as not having answered instead.
 - **Should removing a student from published teams warn that it takes someone's last friend?** It doesn't. The teacher finds out only by unpublishing.
 - **May any teacher disable or enable any student's account?** Yes, even one in another teacher's class, or one that an admin disabled. That could be left to admins.
-- **Is a double click on "Place here" one placing or two?** Two: it places the next student in that team as well. Ignoring it would slow a teacher who means to fill a team quickly.
-- **Should there be a limit on how many calls one account makes?** There's none, and anyone with an email address can sign up, so one account can slow the server for others.
-- **Who is a teacher?** Whoever an admin makes one. If anyone could start a class, a student could pose as a teacher and collect their classmates' choices.
-- **Is a student who named nobody stranded?** No, since no swap could help them. The teacher sees them counted apart. Nor is a student who hasn't been placed yet.
-- **Does a swap have to move the stranded student?** No. Bringing a friend to their team counts too. A swap is always between two students who are both placed.
-- **May the teacher publish while someone is stranded?** Yes, after a warning that names them, since some classes have no arrangement that suits everyone.
-- **Does "only who their teammates are" hide a student's own choices?** Yes. While the teams are published, a student is sent their teammates' names, and not their choices, their team's number or any other team.
 
 ## Rules that always hold
 
@@ -21,10 +14,12 @@ The brief doesn't settle these. Each says what the app does until the owner deci
 - A **student** names friends for the projects of a class that they've joined. They see their classmates' names, their own choices and, once the teams are published, their teammates.
 - A **teacher** starts classes. In their own classes, and no others, they keep the class list, start projects, see the choices, and make and publish the teams.
 - An **admin** is a teacher who also gives out roles. That shows them nothing of another teacher's class.
+- A teacher is whoever an admin makes one.
 - Anyone else can't even tell that a class exists.
 
 ### Choices
 - The friends that I name are seen only by me and my teacher.
+- While the teams are published, my own choices are hidden from me too.
 - The screen of published teams shows nothing of anyone's choices, so the class may see it.
 - I name at most three. They're all different, all in my class, and none of them is me.
 - Once I've joined, nobody else can name friends for me.
@@ -35,10 +30,11 @@ The brief doesn't settle these. Each says what the app does until the owner deci
 ### Teams
 - Nobody is in two teams, and no team has more students than its size.
 - Only students of the class are in its teams.
+- A student who named nobody, or who isn't placed, isn't stranded.
 - Every suggested swap leaves each team with as many students as it had, gives the stranded student a friend that they named, and takes nobody's last friend away.
-- Every swap that would do all that is suggested.
+- Every swap that would do all that is suggested. It's between two placed students, and needn't move the stranded one.
 - A suggestion that has stopped being safe is refused.
-- Teams are published only when everyone has one.
+- Teams are published only when everyone has one. The teacher may publish while someone is stranded, after a warning that names them.
 - Students learn nothing of the teams until they're published, and then only who their own teammates are.
 - Published teams don't change, except that a student who leaves the class leaves their team.
 
@@ -54,6 +50,7 @@ The brief doesn't settle these. Each says what the app does until the owner deci
 - A new project's teams are sized for the class as it is then. If that's empty, there are no teams, and the teacher sets the sizes again later.
 - Making a team smaller, or removing it, sends those who no longer fit back to be placed.
 - "Place the rest" moves nobody who is already placed. It may leave someone stranded even where a better arrangement exists.
+- A double click on "Place here" is two placings.
 - An undo is refused if the teams have changed since.
 - Publishing closes the choosing. Unpublishing hides the teams again, and leaves it closed.
 - If the teams are unpublished from another screen, one that was showing them hides the board until the teacher asks for it there, or reloads it.
@@ -62,3 +59,4 @@ The brief doesn't settle these. Each says what the app does until the owner deci
 - Removing a student erases their choices, and drops them from everyone else's.
 - If a class doesn't divide evenly, some teams are made smaller. An odd class in pairs gets one team of three instead, so nobody is alone.
 - A class has one teacher, and can't be handed over. If they're made a student, nobody can manage it until they're a teacher again.
+- Calls aren't limited per account.

@@ -53,7 +53,7 @@ Whoever has the server's files can read the choices, and a deleted one can stay 
 The page uses Stet's look, data tables, sortable board, dialogs, menus, tabs, toasts and MultiSelect. A student picks friends from checkboxes and not a MultiSelect, so that they see the whole class and needn't spell a name. It has no tooltips, since the hints have to show on a tablet too.
 
 ## Putting it online
-Stet's pages are experimental.
+Stet's pages are experimental. Calls aren't limited per account, and anyone with an email address can sign up, so one account can slow the server for others.
 
 For a hosting service, run `stet release --verify --target x86_64-linux-gnu` and then `stet deploy docker`, which adds a Dockerfile and out/backup. Ship everything in out/, and give it these settings. `stet doc DEPLOY BACKUPS` has the rest.
 - HOST=0.0.0.0 serves other machines, and PORT is 8080 by default. HOSTS lists the names that people call it by, separated by commas, such as notes.example.com or a router's nas.lan or nas.fritz.box. The server refuses any other, apart from an address or a local name such as localhost.
