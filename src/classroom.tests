@@ -2,6 +2,7 @@
 import calls { Edit, ExportCall, Seen }
 import server/scenarios { TestClient }
 import ../share/friends { Friends }
+import ../share/plan { TeamSize }
 import ./account { joined }
 import ./choices
 import ./classes
@@ -10,18 +11,25 @@ import ./my_projects
 import ./people { invited }
 import ./projects
 import ./roster { Entry }
+import ./state { Name }
 import ./teams { Board, Outcome }
 
 pub data Classroom { teacher: TestClient, class_id: Text, project_id: Text }
 
-// Tess teaches it, and nobody has joined yet. Its one project has teams of three.
-pub fn Classroom.new(names: Str = "Ann\nBo\nCy\nDi\nEd\nFlo") -> Classroom {
+// Tess teaches it, and nobody has joined yet. It has one project.
+pub fn Classroom.new(
+  names: Str = "Ann\nBo\nCy\nDi\nEd\nFlo",
+  title: Name = "Bridges",
+  team_size: TeamSize = 3,
+) -> Classroom {
   (teacher, _) = invited("tess", :teacher)
   class_id = teacher.send(Server.classes.create("8B"))
   teacher.send(Server.roster.add(class_id, names))
-  project_id = teacher.send(Server.projects.create(class_id, "Bridges", 3))
+  project_id = teacher.send(Server.projects.create(class_id, title, team_size))
   Classroom { teacher, class_id, project_id }
 }
+
+pub fn volcanoes() -> Classroom { Classroom("Ann\nBen\nCy\nDee", title: "Volcanoes", team_size: 2) }
 
 pub fn Classroom.entry(self, name: Str) -> Entry {
   everyone = @teacher.send(Server.roster.list(@class_id))
