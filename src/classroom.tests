@@ -29,7 +29,9 @@ pub fn Classroom.new(
   Classroom { teacher, class_id, project_id }
 }
 
-pub fn volcanoes() -> Classroom { Classroom("Ann\nBen\nCy\nDee", title: "Volcanoes", team_size: 2) }
+pub fn volcanoes() -> Classroom {
+  Classroom("Ann\nBen\nCy\nDee", title: "Volcanoes", team_size: 2)
+}
 
 pub fn Classroom.entry(self, name: Str) -> Entry {
   everyone = @teacher.send(Server.roster.list(@class_id))
@@ -45,6 +47,10 @@ pub fn Classroom.student(self, name: Str) -> TestClient {
   student = joined(name.lower_ascii())
   student.send(Server.enrollment.join(@code(name)))
   student
+}
+
+pub fn Classroom.remove(self, name: Str) {
+  @teacher.send(Server.roster.remove(@class_id, Seen.of(@entry(name))))
 }
 
 // Takes names with spaces between them.

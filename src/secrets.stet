@@ -3,7 +3,7 @@
 part proofs/secrets
 
 import calls { Edit }
-import server/backend { User }
+import server/backend { Staff, User }
 import server/private_rows { Private }
 import ../share/friends { Friends }
 import ../share/plan { Plan }
@@ -39,6 +39,30 @@ pub fn others_choices_make_no_difference(
   }
 
   is_told_the_same(before, db, user, asked)
+}
+
+// Whichever answer the teacher writes down, whoever then uses a code is told the same.
+pub fn a_code_reveals_no_answer(
+  edit db: State,
+  teacher: Staff,
+  user: User,
+  asked: Arguments,
+  project_id: Text,
+  student_id: Text,
+  code: Text,
+  one: Edit<Friends>,
+  other: Edit<Friends>,
+) -> ProofOnly<Bool> {
+  claim if succeeds { result }
+
+  var otherwise = copy db
+  _ = choices.save_for(teacher, edit db, project_id, student_id, one)
+  enrollment.join(user, edit db, code)
+
+  // allow(lost-edit): This state is only compared.
+  _ = choices.save_for(teacher, edit otherwise, project_id, student_id, other)
+  enrollment.join(user, edit otherwise, code)
+  is_told_the_same(db, otherwise, user, asked)
 }
 
 // Until a project is published, it makes no difference where anyone has been placed.

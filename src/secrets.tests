@@ -1,12 +1,14 @@
 // Each of these plays a scene twice, changing only a secret. The outsiders then make every call,
 // including any that's added later, and the test fails if one of their replies differs.
-import calls
+import calls { Edit }
 import server/scenarios { anonymous }
 import server/two_worlds
 import ../share/swaps
-import ./account { signed_in }
-import ./classroom { Classroom }
+import ./account { joined, signed_in }
+import ./classroom { Classroom, volcanoes }
 import ./main { play }
+import ./choices
+import ./enrollment
 import ./teams
 
 with scenarios
@@ -28,6 +30,34 @@ test "nobody but Ann and her teacher can tell whom she named, before or after pu
     _ = bo.send(room.naming("Ann"))
     room.arrange("Ann Bo Cy")
     if is_published { room.publish() }
+  })
+}
+
+type Later = nothing | closing | ben_leaves
+
+test "the account that uses Ann's code can't tell whom the teacher wrote down, or how many" {
+  set_time_limit(5m)
+  (instead, later) = each(("Cy Dee", Later.nothing), ("", Later.closing), ("Cy", Later.ben_leaves))
+  two_worlds.run(play, worlds => {
+    room = volcanoes()
+    writing = [room.ids("Ben"), room.ids(instead)].map(friends => {
+      Server.choices.save_for(room.project_id, room.id("Ann"), Edit.of(room.ids(""), friends))
+    })
+
+    (finder, joining) = (joined("mal"), Server.enrollment.join(room.code("Ann")))
+    _ = worlds.secretly_either(
+      owner: room.teacher,
+      outsiders: [copy finder],
+      () => room.teacher.post_call(writing[0]),
+      () => room.teacher.post_call(writing[1]),
+    )
+
+    finder.send(joining)
+    match later {
+      :nothing => {}
+      :closing => room.teacher.send(Server.teams.set_choosing(room.project_id, false))
+      :ben_leaves => room.remove("Ben")
+    }
   })
 }
 
