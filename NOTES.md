@@ -3,7 +3,7 @@
 ## Open questions
 The brief doesn't settle these. Each says what the app does until the owner decides otherwise.
 
-- **May whoever uses a student's code see the choices that the teacher wrote down for them?** They do, since the code is all that says who a student is. So a classmate who gets hold of the slip, and signs up with another address, can read them. Hiding them would hide them from the right student too.
+- **Should a written-down answer outlast a new code?** It doesn't, once an account has joined. So after shutting out someone who used the wrong slip, the teacher has to write the answer down again.
 - **What of a student whose named friends have all left the class?** They count as having named nobody. The teacher reads "Happy with anyone", and the student isn't asked again. They could count as not having answered instead.
 - **Should removing a student from published teams warn that it takes someone's last friend?** It doesn't. The teacher finds out only by unpublishing.
 - **May any teacher disable or enable any student's account?** Yes, even one in another teacher's class, or one that an admin disabled. That could be left to admins.
@@ -11,7 +11,7 @@ The brief doesn't settle these. Each says what the app does until the owner deci
 ## Rules that always hold
 
 ### Who sees and does what
-- A **student** names friends for the projects of a class that they've joined. They see their classmates' names, their own choices and, once the teams are published, their teammates.
+- A **student** names friends for the projects of a class that they've joined. They see their classmates' names, the choices that they made themselves and, once the teams are published, their teammates.
 - A **teacher** starts classes. In their own classes, and no others, they keep the class list, start projects, see the choices, and make and publish the teams.
 - An **admin** is a teacher who also gives out roles. That shows them nothing of another teacher's class.
 - A teacher is whoever an admin makes one.
@@ -19,6 +19,8 @@ The brief doesn't settle these. Each says what the app does until the owner deci
 
 ### Choices
 - The friends that I name are seen only by me and my teacher.
+- Nobody but the class's teacher can learn whom a written-down answer names, or how many, even with that student's code. Until publishing, the account that joined is told only that there is one. It still counts for the teams.
+- The one exception is an account that joined before written-down answers were hidden. All of its student's answers count as its own.
 - While the teams are published, my own choices are hidden from me too.
 - The screen of published teams shows nothing of anyone's choices, so the class may see it.
 - I name at most three. They're all different, all in my class, and none of them is me.
@@ -46,7 +48,7 @@ The brief doesn't settle these. Each says what the app does until the owner deci
 - A class has up to 100 students, and no two of them have the same name. Capitals, extra spaces and invisible characters don't make a name different, but a look-alike letter from another alphabet does.
 - A student can name anyone on the class list, whether or not they have joined.
 - Only suggested swaps are promised to be safe. The teacher can still move or swap anyone by hand.
-- Until a student joins, the teacher can write down their choices for them.
+- Until a student joins, the teacher can write down their choices for them. While choosing is open, the student can replace that answer whole with their own, which starts with nobody ticked.
 - A new project's teams are sized for the class as it is then. If that's empty, there are no teams, and the teacher sets the sizes again later.
 - Making a team smaller, or removing it, sends those who no longer fit back to be placed.
 - "Place the rest" moves nobody who is already placed. It may leave someone stranded even where a better arrangement exists.

@@ -24,13 +24,14 @@ No proof rules out a panic, or says how long a call takes. They all trust Stet's
 - Publishing saves the plan that the teacher confirmed, and only if they confirmed exactly who in the class is stranded. That the dialog shows those names is only tested.
 
 **Proved about what a student learns**
-- These make no difference to what a student is sent: anyone else's choices; where anyone is placed before publishing; and, after publishing, their own choices and everything about the teams but who is in theirs. That covers the replies and refusals of the four calls that a student has about classes: their home screen, a project, saving an answer and joining.
+- These make no difference to what a student is sent: anyone else's choices; whom the teacher wrote down for them, or how many, unless they joined before that was hidden; where anyone is placed before publishing; and, after publishing, their own choices and everything about the teams but who is in theirs. That covers the replies and refusals of the four calls that a student has about classes: their home screen, a project, saving an answer and joining.
 - Apart from the store's rules, only two functions can read a saved choice: one only for its student, and one only for the class's teacher. No code copies one into an index, and only the code that saves one can build a guess to compare it with. Any code can still tell whether a student has answered, or gave the same answer twice. That the other calls give nothing away, including another teacher's, is only tested.
 - Joining gives an account just the place whose unused code it typed, and changes nothing else. How a typed code is tidied, and that a right one is accepted, are only tested.
 - A project is shown to exactly those who have joined its class. It has teammates only once it's published, and they're then exactly the others in the student's team. That the home screen lists every project is only tested.
 
 **Proved of every mutation, and checked on every write too**
 - Choices are up to three different classmates, and never oneself.
+- An answer is saved as a student's own exactly if they've joined, and every account that joins is marked to see only its own.
 - No team is over its size, or has anyone from outside the class. A class has up to 100 students.
 - Published teams start out complete, and change only when someone leaves the class.
 - Deleting a class, a project or a student leaves none of their rows behind. A removed student's id stays in others' saved answers, and is dropped whenever those are read.

@@ -3,7 +3,7 @@
 import calls
 import server/backend { Staff, User }
 import server/private_rows
-import ../share/friends { Friends }
+import ../share/friends { Answer, Friends }
 import ../share/swaps { Choices }
 import ./state { Choice, Class, Project, State, Student }
 
@@ -86,25 +86,37 @@ pub fn student_to_claim(db: State, user: User, code: Str) -> ((Text, Text), Stud
 fn bad_code(message: Str) -> calls.CallError { calls.invalid(message, field: "code") }
 
 // ## Choices
-// Only the first two functions can show what a student has named (see main.stet). Each returns none
-// if the student hasn't answered, or if the caller may not know.
+// Only `own_answer` and `students_friends` can show what a student has named (see main.stet).
 
-pub fn own_friends(db: State, user: User, project_id: Str) -> Friends? {
+pub fn own_answer(db: State, user: User, project_id: Str) -> Answer {
   claim before private_rows.read_as(owner) {
     db.projects.get(project_id) is some(asked)
       and db.students.get((asked.class_id, owner))?.link == :account(user.id)
   }
 
   claim every id: Text {
-    if has_joined_as(db, user.id, project_id, id) { result == saved_friends(db, project_id, id) }
+    if has_joined_as(db, user.id, project_id, id) {
+      if is_written_down(db, project_id, id) {
+        result is :written_down
+      } else if saved_friends(db, project_id, id) is some(saved) {
+        result is :named(friends) and friends == saved
+      } else {
+        result is :missing
+      }
+    }
   }
 
-  project = try db.projects.get(project_id)
-  me = try own_student_id(db, user, project.class_id)
-  stored = try db.choices.get((project_id, me))
-  still_in_class(db, project.class_id, try stored.read(private_rows.read_as(me)))
+  project = db.projects.get(project_id) else return :missing
+  me = own_student_id(db, user, project.class_id) else return :missing
+  stored = db.choices.get((project_id, me)) else return :missing
+  choice = stored.read(private_rows.read_as(me)) else return :missing
+  may_see = choice.is_own or db.students.get((project.class_id, me))?.sees_only_own == false
+  if not may_see { return :written_down }
+
+  :named(still_in_class(db, project.class_id, choice))
 }
 
+// Returns none if the student hasn't answered, or if the teacher may not know.
 pub fn students_friends(db: State, teacher: Staff, project_id: Str, student_id: Str) -> Friends? {
   claim if result is not none {
     db.projects.get(project_id) is some(asked)
@@ -169,6 +181,14 @@ pub spec fn is_in_class(db: State, project_id: Str, student_id: Str) -> Bool {
 pub spec fn has_joined_as(db: State, user_id: Str, project_id: Str, student_id: Str) -> Bool {
   db.projects.row(project_id) is some(project)
     and db.students.row((project.class_id, student_id))?.link == :account(user_id)
+}
+
+// The student has an answer that they didn't give, and didn't join before those were hidden.
+pub spec fn is_written_down(db: State, project_id: Str, student_id: Str) -> Bool {
+  db.projects.row(project_id) is some(project)
+    and db.students.row((project.class_id, student_id))?.sees_only_own == true
+    and db.choices.row((project_id, student_id)) is some(stored)
+    and stored.read(private_rows.read_as(student_id))?.is_own == false
 }
 
 // The friends in a student's saved answer who are still in the class.

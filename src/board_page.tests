@@ -19,6 +19,11 @@ pub fn shown_teams(tab: BrowserTab) -> Text {
   [1, 2].map(number => tab.texts(css(".team:nth-child({number}) .name")).join(" ")).join(" | ")
 }
 
+// Each student's answer, as the teacher's table has it.
+pub fn answers_read(room: Classroom) -> List<Text> {
+  room.teacher.open_tab("/projects/{room.project_id}?show=choices").texts(css(".answer"))
+}
+
 pub fn chip(name: Str) -> Text { css(".student", text: name) }
 
 test "the teacher places students one at a time, and sees who has a friend" with test_tabs {

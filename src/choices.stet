@@ -16,18 +16,18 @@ export mutation save_mine(
   claim if succeeds {
     any student: Text {
       has_joined_as(old db, user.id, project_id, student)
-        and saves_only(old db, db, project_id, student, result)
+        and saves_only(old db, db, project_id, student, Choice { friends: result, is_own: true })
     }
   }
 
   claim if succeeds {
-    result == change.over(access.own_friends(old db, user, project_id) else [])
+    result == change.over(access.own_answer(old db, user, project_id).ticked())
   }
 
   (project, me) = access.joined_project(db, user, project_id) else fail access.no_such_project()
   check_choosing_is_open(project)
-  friends = change.over(access.own_friends(db, user, project_id) else [])
-  save(edit db, project_id, project, me, friends)
+  friends = change.over(access.own_answer(db, user, project_id).ticked())
+  save(edit db, project_id, project, me, Choice { friends, is_own: true })
   friends
 }
 
@@ -39,7 +39,9 @@ export mutation save_for(
   student_id: Text,
   change: Edit<Friends>,
 ) -> Friends {
-  claim if succeeds { saves_only(old db, db, project_id, student_id, result) }
+  claim if succeeds {
+    saves_only(old db, db, project_id, student_id, Choice { friends: result, is_own: false })
+  }
 
   project = access.taught_project(db, teacher, project_id)
   student = access.taught_student(db, teacher, project.class_id, student_id)
@@ -49,7 +51,7 @@ export mutation save_for(
 
   check_choosing_is_open(project)
   friends = change.over(access.students_friends(db, teacher, project_id, student_id) else [])
-  save(edit db, project_id, project, student_id, friends)
+  save(edit db, project_id, project, student_id, Choice { friends, is_own: false })
   friends
 }
 
@@ -58,13 +60,13 @@ fn check_choosing_is_open(project: Project) {
   if project.stage is not :choosing { fail calls.invalid("Choosing has closed for this project.") }
 }
 
-fn save(edit db: State, project_id: Str, project: Project, student_id: Str, friends: Friends) {
-  if friends.has(student_id) { fail calls.invalid("Nobody can name themselves.") }
-  if not friends.all(friend => db.students.has((project.class_id, friend))) {
+fn save(edit db: State, project_id: Str, project: Project, student_id: Str, choice: Choice) {
+  if choice.friends.has(student_id) { fail calls.invalid("Nobody can name themselves.") }
+  if not choice.friends.all(friend => db.students.has((project.class_id, friend))) {
     fail calls.invalid("One of those students isn't in the class. Please choose again.")
   }
 
-  db.choices.put((project_id, student_id), Private(student_id, Choice { friends }))
+  db.choices.put((project_id, student_id), Private(student_id, choice))
 }
 
 // That answer is saved, and no other row of any table changes.
@@ -73,12 +75,12 @@ spec fn saves_only(
   after: State,
   project_id: Str,
   student_id: Str,
-  friends: [Text],
+  choice: Choice,
 ) -> Bool {
-  saved_friends(after, project_id, student_id) == friends
+  saved_friends(after, project_id, student_id) == choice.friends
     and after.choices.row((project_id, student_id)) is some(stored)
-    and stored.read(private_rows.read_as(student_id))?.friends == friends
-    and not friends.has(student_id)
+    and stored.read(private_rows.read_as(student_id)) == choice
+    and not choice.friends.has(student_id)
     and after.choices.differs_only_at(before.choices, (project_id, student_id))
     and identical(after, State { ..before, choices: after.choices })
 }

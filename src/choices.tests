@@ -28,7 +28,7 @@ test "the server refuses too many friends, a repeat, oneself and someone from an
       expect ann.send(call) fails e and e.kind is :invalid
     }
 
-    expect room.friends_seen_by(ann) is none
+    expect room.answer_seen_by(ann) is :missing
   })
 }
 
@@ -44,7 +44,8 @@ test "the teacher can answer for a student, but only until they join" {
   play(() => {
     room = Classroom()
     room.write_down("Ann: Bo Cy")
-    expect room.friends_seen_by(room.student("Ann")) == room.ids("Bo Cy")
+    expect room.answer_seen_by(room.student("Ann")) is :written_down
+    expect room.board().choices[room.id("Ann")] == room.ids("Bo Cy")
     expect room.write_down("Ann: Di") fails e
       and e.message == "Ann has joined, so only they can change their choices."
   })

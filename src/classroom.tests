@@ -1,7 +1,7 @@
 // The class that most scenes are set in.
 import calls { Edit, ExportCall, Seen }
 import server/scenarios { TestClient }
-import ../share/friends { Friends }
+import ../share/friends { Answer, Friends }
 import ../share/plan { TeamSize }
 import ./account { joined }
 import ./choices
@@ -72,10 +72,15 @@ pub fn Classroom.write_down(self, answers: Str) {
   }
 }
 
-pub fn Classroom.friends_seen_by(self, student: TestClient) -> Friends? {
+pub fn Classroom.answer_seen_by(self, student: TestClient) -> Answer {
   :choosing(ballot) =
     student.send(Server.my_projects.one(@project_id)).standing else panic("choosing has closed")
-  ballot.friends
+  ballot.answer
+}
+
+pub fn Classroom.friends_seen_by(self, student: TestClient) -> Friends {
+  :named(friends) = @answer_seen_by(student) else panic("they see no answer of their own")
+  friends
 }
 
 pub fn Classroom.board(self) -> Board { @teacher.send(Server.teams.board(@project_id)) }

@@ -30,7 +30,7 @@ export mutation join(user: User, edit db: State, code: Text) {
   claim if succeeds {
     every place: (Text, Text) {
       if (old db).students.row(place) is some(was) and was.link == :code(join_codes.tidied(code)) {
-        db.students.row(place) == Student { ..was, link: :account(user.id) }
+        db.students.row(place) == Student { ..was, link: :account(user.id), sees_only_own: true }
       } else {
         identical(db.students.row(place), (old db).students.row(place))
       }
@@ -40,5 +40,5 @@ export mutation join(user: User, edit db: State, code: Text) {
   claim identical(db, State { ..old db, students: db.students })
 
   (key, student) = access.student_to_claim(db, user, join_codes.tidied(code))
-  db.students.put(key, Student { ..student, link: :account(user.id) })
+  db.students.put(key, Student { ..student, link: :account(user.id), sees_only_own: true })
 }

@@ -3,7 +3,7 @@
 import calls { Edit, ExportCall, Seen }
 import random
 import server/scenarios { TestClient }
-import ../share/friends { Friends }
+import ../share/friends { Answer, Friends }
 import ../share/swaps { Swap }
 import ./account { joined }
 import ./choices
@@ -38,6 +38,7 @@ data ModelProject {
   stage: Stage = :choosing,
   teams: Map<Int, Int> = Map(),
   answers: Map<Int, List<Int>> = Map(),
+  is_written_down: Map<Int, Bool> = Map(),  // Whether the teacher gave each student's last answer.
 }
 
 data World {
@@ -108,7 +109,9 @@ fn World.take_step(edit self, step: Step, edit rng: random.Rng) {
       var named: List<Int> = [0, 1, 2, 3, 4]
       rng.shuffle(edit named)
       named.truncate(rng.below(4))
-      change = Edit.of(@friends(project.answers.get(student) else []), @friends(named))
+      starts_empty = step is :answer and project.is_written_down.get(student) == true
+      shown: List<Int> = if starts_empty { [] } else { project.answers.get(student) else [] }
+      change = Edit.of(@friends(shown), @friends(named))
       may = project.stage is :choosing
         and @class_list.has(student)
         and named.all(friend => friend != student and @class_list.has(friend))
@@ -122,7 +125,10 @@ fn World.take_step(edit self, step: Step, edit rng: random.Rng) {
         )
       }
 
-      if is_saved { @projects[number].answers[student] = named }
+      if is_saved {
+        @projects[number].answers[student] = named
+        @projects[number].is_written_down[student] = step is :write_down
+      }
     }
     :place => {
       has_room = project.teams.count((other, theirs) => other != who and theirs == team) < 3
@@ -241,13 +247,16 @@ fn World.compare(self) {
 }
 
 fn World.standing(self, project: ModelProject, me: Int) -> Standing {
-  named = project.answers.get(me)
+  answer: Answer = match project.answers.get(me) {
+    none => :missing
+    some(_) if project.is_written_down[me] => :written_down
+    some(named) => :named(@friends(named))
+  }
+
   match project.stage {
-    :choosing => :choosing(my_projects.Ballot {
-      classmates: @classmates(me, _ => true),
-      friends: named.map(it => @friends(it)),
-    })
-    :closed => :waiting(@classmates(me, other => named?.has(other) == true))
+    :choosing => :choosing(my_projects.Ballot { classmates: @classmates(me, _ => true), answer })
+    :closed =>
+      :waiting(answer, @classmates(me, other => answer is :named(ids) and ids.has(@ids[other])))
     :published if not project.teams.has(me) => :added_late
     :published => :teamed(@classmates(me, other => project.teams.get(other) == project.teams[me]))
   }

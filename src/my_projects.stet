@@ -1,17 +1,16 @@
 // All that a student is told about a project.
 import server/backend { User }
-import ../share/friends { Friends }
+import ../share/friends { Answer }
 import ./access { has_joined_as }
 import ./state { Project, State }
 
 pub data Classmate { key id: Text, name: Text }
 
-// `friends` is none until the student has answered.
-pub data Ballot { classmates: List<Classmate>, friends: Friends? }
+pub data Ballot { classmates: List<Classmate>, answer: Answer }
 
 pub type Standing =
   | choosing(Ballot)
-  | waiting(friends: List<Classmate>)
+  | waiting(answer: Answer, friends: List<Classmate>)
   | teamed(teammates: List<Classmate>)
   | added_late  // They came after the teams were published.
 
@@ -43,11 +42,11 @@ pub fn find(db: State, user: User, id: Str) -> MyProject? {
 
   (project, me) = try access.joined_project(db, user, id)
   classmates = classmates_of(db, project.class_id, me)
-  friends = access.own_friends(db, user, id)
-  MyProject { id, title: project.title, standing: standing_in(project, me, classmates, friends) }
+  answer = access.own_answer(db, user, id)
+  MyProject { id, title: project.title, standing: standing_in(project, me, classmates, answer) }
 }
 
-fn standing_in(project: Project, me: Str, classmates: [Classmate], friends: Friends?) -> Standing {
+fn standing_in(project: Project, me: Str, classmates: [Classmate], answer: Answer) -> Standing {
   claim (result is :teamed(_) | :added_late) == (project.stage is :published)
   claim if project.stage is :published and project.plan.placed.get(me) is some(mine) {
     result is :teamed(teammates) and every other: Classmate {
@@ -56,8 +55,8 @@ fn standing_in(project: Project, me: Str, classmates: [Classmate], friends: Frie
   }
 
   match project.stage {
-    :choosing => :choosing(Ballot { classmates, friends })
-    :closed => :waiting(classmates.filter(other => friends?.has(other.id) == true))
+    :choosing => :choosing(Ballot { classmates, answer })
+    :closed => :waiting(answer, classmates.filter(other => answer.ticked().has(other.id)))
     :published => match project.plan.team_of(me) {
       some(team) => :teamed(classmates.filter(other => project.plan.team_of(other.id) == team))
       none => :added_late

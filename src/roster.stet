@@ -37,22 +37,23 @@ export query emails(teacher: Staff, class_id: Text) -> Map<Text, Text> {
 
 // `names` has one on each line. Either all of them are added, or none.
 export mutation add(_: Staff, class_id: Text, names: Text) -> After<Newcomers, ()> {
-  students = read_names(names).map(name => Student { name, link: :code(join_codes.new_code()) })
+  students = read_names(names).map(name => (copy name, join_codes.new_code()))
   After(Newcomers { class_id, students })
 }
 
-data Newcomers { class_id: Text, students: List<Student> }
+// Each student is a name and a code.
+data Newcomers { class_id: Text, students: List<(Name, Text)> }
 
 Newcomers is backend.Change {
   fn save(self, teacher: Staff, edit db: State, edit tx: Tx) {
     _ = access.taught_class(db, teacher, @class_id)
     if db.students.count_under(@class_id) + @students.size > max_students { fail too_many() }
-    for done, student in @students {
+    for done, (name, code) in @students {
       invariant db.students.count_in(:under(@class_id))
         == (old db).students.count_in(:under(@class_id)) + done
 
-      check_name_is_free(db.roster(@class_id), student.name, field: "names")
-      db.students.insert((@class_id, tx.new_id()), student)
+      check_name_is_free(db.roster(@class_id), name, field: "names")
+      db.students.insert((@class_id, tx.new_id()), Student { name, link: :code(code) })
     }
   }
 }

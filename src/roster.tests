@@ -83,7 +83,7 @@ test "a new code shuts out the account that used the old one, and hides what it 
 
     second = joined("real-ann")
     second.send(Server.enrollment.join(room.code("Ann")))
-    expect room.friends_seen_by(second) is none
+    expect room.answer_seen_by(second) is :missing
   })
 }
 
@@ -98,7 +98,8 @@ test "an unused code can be replaced, unless the student has just joined with it
     late_call = Server.roster.give_new_code(room.class_id, Seen.of(room.entry("Ann")))
     ann = room.student("Ann")
     expect room.teacher.send(late_call) fails e and e.code == "changed_elsewhere"
-    expect room.friends_seen_by(ann) == room.ids("Bo")
+    expect room.answer_seen_by(ann) is :written_down
+    expect room.board().choices[room.id("Ann")] == room.ids("Bo")
   })
 }
 

@@ -5,7 +5,21 @@ import ./state { Choice, Project, State, Student }
 pub fn is_joining(user_id: Str, was: Student?, now: Student?) -> Bool {
   was is some(student)
     and student.link is :code(_)
-    and now == Student { ..student, link: :account(user_id) }
+    and now == Student { ..student, link: :account(user_id), sees_only_own: true }
+}
+
+// An account sees only its own answers, unless it already saw them all.
+pub fn sees_no_more(was: Student?, now: Student?) -> Bool {
+  student = now else return true
+  student.link is :code(_)
+    or student.sees_only_own
+    or (was?.link == student.link and was?.sees_only_own == false)
+}
+
+pub fn has_joined(db: State, key: (Text, Text)) -> Bool {
+  (project_id, student_id) = key
+  project = db.projects.get(project_id) else return false
+  db.students.get((project.class_id, student_id))?.link is some(:account(_))
 }
 
 pub fn leaves_its_account(was: Student?, now: Student?) -> Bool {

@@ -1,5 +1,5 @@
-// Proofs that a student learns nothing of anyone else's choices, and nothing of the teams but who
-// their published teammates are. Nothing calls them.
+// Proofs that a student learns nothing of anyone else's choices or of those written down for them,
+// and nothing of the teams but who their published teammates are. Nothing calls them.
 part proofs/secrets
 
 import calls { Edit }
@@ -62,7 +62,27 @@ pub fn a_code_reveals_no_answer(
   // allow(lost-edit): This state is only compared.
   _ = choices.save_for(teacher, edit otherwise, project_id, student_id, other)
   enrollment.join(user, edit otherwise, code)
+  prove look_alike(db, otherwise, user.id)
   is_told_the_same(db, otherwise, user, asked)
+}
+
+// That lasts, whatever happens to the class or the project, until the student gives their own.
+pub fn written_down_choices_make_no_difference(
+  edit db: State,
+  user: User,
+  asked: Arguments,
+  project_id: Text,
+  student_id: Text,
+  answer: Private<Choice>,
+) -> ProofOnly<Bool> fails nothing {
+  claim result
+
+  before = copy db
+  db.choices.put((project_id, student_id), answer)
+  spec are_both_written_down = access.is_written_down(before, project_id, student_id)
+    and access.is_written_down(db, project_id, student_id)
+  is_same = is_told_the_same(before, db, user, asked)
+  proof_only(if are_both_written_down { is_same })
 }
 
 // Until a project is published, it makes no difference where anyone has been placed.

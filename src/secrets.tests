@@ -53,6 +53,8 @@ test "the account that uses Ann's code can't tell whom the teacher wrote down, o
     )
 
     finder.send(joining)
+    guess = Edit.of(room.ids("Ben"), room.ids("Dee"))
+    _ = finder.post_call(Server.choices.save_mine(room.project_id, guess))
     match later {
       :nothing => {}
       :closing => room.teacher.send(Server.teams.set_choosing(room.project_id, false))

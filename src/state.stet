@@ -25,7 +25,14 @@ pub ClassIndexes is store.Indexes<Text, Class> {
 // A student has a code until they use it, which ties their account to their name on the class list.
 pub type Link = code(Text) | account(Text)
 
-pub data Student { name: Name, link: Link }
+pub data Student {
+  name: Name,
+  link: Link,
+
+  // Joining sets this. An account that lacks it joined before answers recorded who gave them, so
+  // all of its student's answers count as its own.
+  sees_only_own: Bool = false,
+}
 
 pub fn Student.code(self) -> Text? {
   if @link is :code(code) { code } else { none }
@@ -60,7 +67,8 @@ pub ProjectIndexes is store.Indexes<Text, Project> {
   fn add_keys(edit self, _id: Text, project: Project) { @class.add(project.class_id) }
 }
 
-pub data Choice { friends: Friends }
+// `is_own` says that the student gave the answer, and not the teacher.
+pub data Choice { friends: Friends, is_own: Bool = false }
 
 pub type State {
   // By user id. Show these to others, and not email addresses.
@@ -184,6 +192,19 @@ pub State is saved_state.Stored {
     kept_answers_stay_private =
       tx.keeps_rule("an account's answers never pass to another", answers_stay_private)
     proved require kept_answers_stay_private
+
+    codes_reveal_nothing = students.all_changes(
+      before.students,
+      (_, was, now) => rules.sees_no_more(was, now),
+    )
+      and choices.all_changes(before.choices, (key, _, now) => {
+        stored = now else return true
+        stored.read(private_rows.read_as(key.1))?.is_own == rules.has_joined(after, key)
+      })
+
+    kept_codes_reveal_nothing =
+      tx.keeps_rule("a written-down answer never counts as a student's own", codes_reveal_nothing)
+    proved require kept_codes_reveal_nothing
 
     only_own_projects = projects.all_changes(before.projects, (_, was, now) => {
       rules.is_own_project(before, after, tx.user_id, was, now)

@@ -1,11 +1,12 @@
 // These tests break each rule on purpose. The mutations never do, so nothing else would notice if
 // a rule were weakened or removed.
 
-// Tess teaches the class "8b". Ann and Bo have joined it, as "s-ann" and "s-bo", and Cy hasn't.
+// Tess teaches the class "8b". Ann and Bo have joined it, as "s-ann" and "s-bo", and Cy hasn't. Bo
+// joined before written-down answers were hidden.
 fn sample_state() -> State {
   var sample = State {}
   sample.classes.insert("8b", Class { teacher_id: "tess", name: "8B" })
-  sample.students.insert(("8b", "s-ann"), Student { name: "Ann", link: :account("ann") })
+  put_student(edit sample, "s-ann", "Ann", :account("ann"))
   sample.students.insert(("8b", "s-bo"), Student { name: "Bo", link: :account("bo") })
   sample.students.insert(("8b", "s-cy"), Student { name: "Cy", link: :code("CY") })
   sample.projects.insert("choosing", project_at(:choosing))
@@ -22,7 +23,8 @@ fn project_at(stage: Stage) -> Project {
 }
 
 fn answer(edit db: State, student: Str, friend: Str, project: Str = "choosing") {
-  db.choices.put((project, student), Private(student, Choice { friends: Friends([Text(friend)]) }))
+  choice = Choice { friends: Friends([Text(friend)]), is_own: student != "s-cy" }
+  db.choices.put((project, student), Private(student, choice))
 }
 
 // Returns whether the rules let `user_id` make this edit. Tess and Omar are teachers.
@@ -77,6 +79,25 @@ test "an account's answers never pass to another" {
   })
 }
 
+test "a written-down answer never counts as a student's own" {
+  (user_id, student, is_own) = each(("tess", "s-cy", true), ("ann", "s-ann", false))
+  mislabeled = Private(student, Choice { friends: [], is_own })
+  expect not is_allowed(user_id, db => db.choices.put(("choosing", student), mislabeled))
+}
+
+test "an account sees written-down answers only if it already did" {
+  expect not is_allowed(each("cy", "tess"), db => show_all(edit db, "Cy"))
+  expect not is_allowed("tess", db => show_all(edit db, "Ann"))
+  expect is_allowed("tess", db => {
+    _ = db.students.update(("8b", "s-bo"), bo => { bo.name = "Bob" })
+  })
+}
+
+fn show_all(edit db: State, name: Name) {
+  user_id = name.lower_ascii()
+  db.students.put(("8b", "s-{user_id}"), Student { name, link: :account(user_id) })
+}
+
 test "a class has up to 100 students" {
   added = each(97, 98)
   is_saved = is_allowed("tess", db => {
@@ -89,7 +110,7 @@ test "a class has up to 100 students" {
 }
 
 fn put_student(edit db: State, id: Str, name: Name, link: Link) {
-  db.students.put(("8b", id), Student { name, link })
+  db.students.put(("8b", id), Student { name, link, sees_only_own: link is :account(_) })
 }
 
 test "only its teacher changes a project, and it stays in its class" {

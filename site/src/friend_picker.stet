@@ -9,7 +9,7 @@ import ../../src/my_projects { Ballot }
 import ./layout { Face }
 
 pub view FriendPicker(project_id: Text, ballot: Ballot) {
-  var draft = Draft.of(copy (ballot.friends else Friends([])))
+  var draft = Draft.of(ballot.answer.ticked())
   live picked = @draft.map(part => part.text())
 
   // A classmate who leaves has no box left to untick.
@@ -36,6 +36,11 @@ pub view FriendPicker(project_id: Text, ballot: Ballot) {
       <h2>"Who would you like to work with?"</h2>
       <p>"Pick up to three. Your teacher will try to put you with at least one of them."</p>
     </hgroup>
+    if ballot.answer is :written_down {
+      <p class="alert">
+        "Your teacher has written down an answer for you. If you save your own, it replaces that one."
+      </p>
+    }
     <p class="private">
       <Icon name={icons.lock}/>"Only you and your teacher can see who you pick."
     </p>

@@ -1,5 +1,6 @@
 // One project, as a student sees it.
 import icons { Icon }
+import ../../share/friends { Answer }
 import ../../src/my_projects { Classmate }
 import ./friend_picker { FriendPicker }
 import ./layout { Face, Heading, Shell }
@@ -11,7 +12,7 @@ view MyProjectScreen(id: Text) at "/my/{id}" in Shell {
     <Heading title={@project.title} parent="Your projects" parent_address="/"/>
     match @project.standing {
       :choosing(ballot) => <FriendPicker project_id={id} ballot={ballot}/>
-      :waiting(friends) => <Waiting friends={friends}/>
+      :waiting(answer, friends) => <Waiting answer={answer} friends={friends}/>
       :teamed(teammates) => <MyTeam teammates={teammates}/>
       :added_late => <p class="empty">
         "These teams were made before you came. Ask your teacher to add you to one."
@@ -20,11 +21,13 @@ view MyProjectScreen(id: Text) at "/my/{id}" in Shell {
   </div>
 }
 
-view Waiting(friends: List<Classmate>) {
+view Waiting(answer: Answer, friends: List<Classmate>) {
   <div class="card stack outcome">
     <Icon name={icons.hourglass} class="emblem"/>
     <h2>"Your teacher is making the teams"</h2>
-    if friends.is_empty() {
+    if answer is :written_down {
+      <p class="muted">"Choosing has closed. Your teacher has written down an answer for you."</p>
+    } else if friends.is_empty() {
       <p class="muted">"Choosing has closed. You didn't name anyone."</p>
     } else {
       <p class="muted">"Choosing has closed. You named:"</p>

@@ -34,17 +34,26 @@ pub view JoinedClassSection(joined: JoinedClass) {
 // This doesn't show who was named, since a neighbor may be looking at the screen.
 view ProjectCard(project: MyProject) {
   match project.standing {
-    :choosing(ballot) if ballot.friends is none => <Card
+    :choosing(ballot) if ballot.answer is :missing => <Card
       project={project}
       link="Name your friends"
       is_urgent={true}
     >
       "Who would you like to work with?"
     </Card>
+    :choosing(ballot) if ballot.answer is :written_down => <Card
+      project={project}
+      link="Give your own answer"
+    >
+      "Your teacher has written down an answer for you."
+    </Card>
     :choosing(_) => <Card project={project} link="Change your answer">
       "You've answered. The teams aren't ready yet."
     </Card>
-    :waiting(_) => <Card project={project} link="See your answer">
+    :waiting(:written_down, _) => <Card project={project} link="See more">
+      "Your teacher has written down an answer for you, and is making the teams."
+    </Card>
+    :waiting(_, _) => <Card project={project} link="See your answer">
       "Your teacher is making the teams."
     </Card>
     :teamed(_) => <Card project={project} link="See your team" is_urgent={true}>

@@ -12,6 +12,7 @@ spec fn look_alike(a: State, b: State, user_id: Str) -> Bool {
           and project.stage != :published
           and a.students.row((project.class_id, key.1))?.link == :account(user_id) {
         identical(a.choices.row(key), b.choices.row(key))
+          or (access.is_written_down(a, key.0, key.1) and access.is_written_down(b, key.0, key.1))
       }
     }
 }
@@ -34,7 +35,7 @@ proof fn same_place(a: State, b: State, user: User, id: Str) {
   require look_alike(a, b, user.id)
   claim access.joined_project(a, user, id)?.1 == access.joined_project(b, user, id)?.1
   claim a.projects.row(id)?.stage == :published
-    or identical(access.own_friends(a, user, id), access.own_friends(b, user, id))
+    or identical(access.own_answer(a, user, id), access.own_answer(b, user, id))
 }
 
 proof fn same_project(a: State, b: State, user: User, id: Str) {
