@@ -106,6 +106,12 @@ pub fn own_answer(db: State, user: User, project_id: Str) -> Answer {
     }
   }
 
+  claim every id: Text {
+    if has_joined_as(db, user.id, project_id, id) and result is :named([]) {
+      chose_nobody(db, project_id, id)
+    }
+  }
+
   project = db.projects.get(project_id) else return :missing
   me = own_student_id(db, user, project.class_id) else return :missing
   stored = db.choices.get((project_id, me)) else return :missing
@@ -126,6 +132,8 @@ pub fn students_friends(db: State, teacher: Staff, project_id: Str, student_id: 
   claim if teaches(db, teacher.id, project_id) {
     result == saved_friends(db, project_id, student_id)
   }
+
+  claim if result?.size == 0 { chose_nobody(db, project_id, student_id) }
 
   project = try db.projects.get(project_id)
   if not db.is_taught_by(project.class_id, teacher.id) { return none }
@@ -183,19 +191,26 @@ pub spec fn has_joined_as(db: State, user_id: Str, project_id: Str, student_id: 
     and db.students.row((project.class_id, student_id))?.link == :account(user_id)
 }
 
+spec fn saved_choice(db: State, project_id: Str, student_id: Str) -> Choice? {
+  (try db.choices.row((project_id, student_id))).read(private_rows.read_as(student_id))
+}
+
+// Only such a student may be called happy with anyone.
+spec fn chose_nobody(db: State, project_id: Str, student_id: Str) -> Bool {
+  saved_choice(db, project_id, student_id)?.friends.size == 0
+}
+
 // The student has an answer that they didn't give, and didn't join before those were hidden.
 pub spec fn is_written_down(db: State, project_id: Str, student_id: Str) -> Bool {
   db.projects.row(project_id) is some(project)
     and db.students.row((project.class_id, student_id))?.sees_only_own == true
-    and db.choices.row((project_id, student_id)) is some(stored)
-    and stored.read(private_rows.read_as(student_id))?.is_own == false
+    and saved_choice(db, project_id, student_id)?.is_own == false
 }
 
 // The friends in a student's saved answer who are still in the class.
 pub spec fn saved_friends(db: State, project_id: Str, student_id: Str) -> [Text]? {
   class_id = (try db.projects.row(project_id)).class_id
-  stored = try db.choices.row((project_id, student_id))
-  choice = try stored.read(private_rows.read_as(student_id))
+  choice = try saved_choice(db, project_id, student_id)
   choice.friends.filter(friend => db.students.row((class_id, friend)) is not none)
 }
 

@@ -7,6 +7,7 @@ import ../share/friends { Answer, Friends }
 import ../share/swaps { Swap }
 import ./account { joined }
 import ./choices
+import ./classes
 import ./classroom { Classroom }
 import ./enrollment
 import ./main { play }
@@ -205,7 +206,11 @@ fn World.remove(edit self, room: Classroom, who: Int) {
     _ = project.teams.swap_remove(who)
     _ = project.answers.swap_remove(who)
     for student in project.answers.keys() {
-      project.answers[student].retain(friend => friend != who)
+      if project.answers[student] == [who] {
+        _ = project.answers.swap_remove(student)
+      } else {
+        project.answers[student].retain(friend => friend != who)
+      }
     }
   }
 }
@@ -235,6 +240,9 @@ fn World.compare(self) {
     expect board.choices.size == project.answers.size
     expect project.answers.all((it, named) => board.choices.get(@ids[it]) == @friends(named))
   }
+
+  listed = @rooms[0].teacher.send(Server.classes.one(@rooms[0].class_id)).projects
+  expect listed.map(it => it.answered) == @projects.reversed().map(it => Int(it.answers.size))
 
   for account, user in @accounts {
     shown = user.send(Server.enrollment.my_classes()).flat_map(class => copy class.projects)
