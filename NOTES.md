@@ -4,7 +4,6 @@
 The brief doesn't settle these. Each says what the app does until the owner decides otherwise.
 
 - **Should a written-down answer outlast a new code?** It doesn't, once an account has joined. So after shutting out someone who used the wrong slip, the teacher has to write the answer down again.
-- **What of a student whose named friends have all left the class?** They count as having named nobody. The teacher reads "Happy with anyone", and the student isn't asked again. They could count as not having answered instead.
 - **Should removing a student from published teams warn that it takes someone's last friend?** It doesn't. The teacher finds out only by unpublishing.
 - **May any teacher disable or enable any student's account?** Yes, even one in another teacher's class, or one that an admin disabled. That could be left to admins.
 
@@ -27,6 +26,7 @@ The brief doesn't settle these. Each says what the app does until the owner deci
 - Once I've joined, nobody else can name friends for me.
 - Nobody names friends once choosing has closed.
 - My answer is erased only if its project is deleted, I'm removed, or my account is taken out of the class.
+- I'm called "Happy with anyone" only if my answer named nobody. If my named friends have all left the class, the teacher reads that, and I count as not having answered, and am not stranded.
 - What I named never passes to another account that takes my place.
 
 ### Teams
@@ -58,7 +58,8 @@ The brief doesn't settle these. Each says what the app does until the owner deci
 - If the teams are unpublished from another screen, one that was showing them hides the board until the teacher asks for it there, or reloads it.
 - A student who is added after publishing has no team until the teacher unpublishes and places them.
 - Giving a new code to a student who has joined takes their account out of the class, and erases their choices.
-- Removing a student erases their choices, and drops them from everyone else's.
+- Removing a student erases their choices, and drops them from everyone else's. Someone whose own answer then has no friend left is told so until publishing, and is asked again while choosing is open. If it was written down, they're told nothing new.
+- The board's count of "named nobody" includes those who count as not having answered.
 - If a class doesn't divide evenly, some teams are made smaller. An odd class in pairs gets one team of three instead, so nobody is alone.
 - A class has one teacher, and can't be handed over. If they're made a student, nobody can manage it until they're a teacher again.
 - Calls aren't limited per account.

@@ -5,11 +5,11 @@ pub const max_friends = 3
 pub type Friends = List<Text>
   where it.size <= max_friends and are_different(it), "Name up to three different classmates."
 
-// All that a student may know of their answer. One that the teacher wrote down has no place for
-// whom it names.
-pub type Answer = missing | named(Friends) | written_down
+// A student's answer, as it reads now. Their account gets `written_down` for one that the teacher
+// gave, which has no place for whom it names.
+pub type Answer = missing | named(Friends) | friends_left | written_down
 
-// What the student's form starts with.
+// What a form starts with.
 pub fn Answer.ticked(self) -> Friends {
   if self is :named(friends) { friends } else { Friends([]) }
 }

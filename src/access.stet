@@ -86,7 +86,8 @@ pub fn student_to_claim(db: State, user: User, code: Str) -> ((Text, Text), Stud
 fn bad_code(message: Str) -> calls.CallError { calls.invalid(message, field: "code") }
 
 // ## Choices
-// Only `own_answer` and `students_friends` can show what a student has named (see main.stet).
+// Only `own_answer` and `students_answer` can show what a student has named (see main.stet). An
+// answer is also `:missing` to a caller who may not know of it.
 
 pub fn own_answer(db: State, user: User, project_id: Str) -> Answer {
   claim before private_rows.read_as(owner) {
@@ -98,10 +99,8 @@ pub fn own_answer(db: State, user: User, project_id: Str) -> Answer {
     if has_joined_as(db, user.id, project_id, id) {
       if is_written_down(db, project_id, id) {
         result is :written_down
-      } else if saved_friends(db, project_id, id) is some(saved) {
-        result is :named(friends) and friends == saved
       } else {
-        result is :missing
+        is_saved_answer(db, project_id, id, result)
       }
     }
   }
@@ -119,26 +118,26 @@ pub fn own_answer(db: State, user: User, project_id: Str) -> Answer {
   may_see = choice.is_own or db.students.get((project.class_id, me))?.sees_only_own == false
   if not may_see { return :written_down }
 
-  :named(still_in_class(db, project.class_id, choice))
+  without_leavers(db, project.class_id, choice)
 }
 
-// Returns none if the student hasn't answered, or if the teacher may not know.
-pub fn students_friends(db: State, teacher: Staff, project_id: Str, student_id: Str) -> Friends? {
-  claim if result is not none {
+pub fn students_answer(db: State, teacher: Staff, project_id: Str, student_id: Str) -> Answer {
+  claim if result is not :missing {
     db.projects.get(project_id) is some(asked)
       and db.classes.get(asked.class_id)?.teacher_id == teacher.id
   }
 
   claim if teaches(db, teacher.id, project_id) {
-    result == saved_friends(db, project_id, student_id)
+    is_saved_answer(db, project_id, student_id, result)
   }
 
-  claim if result?.size == 0 { chose_nobody(db, project_id, student_id) }
+  claim if result is :named([]) { chose_nobody(db, project_id, student_id) }
 
-  project = try db.projects.get(project_id)
-  if not db.is_taught_by(project.class_id, teacher.id) { return none }
-  stored = try db.choices.get((project_id, student_id))
-  still_in_class(db, project.class_id, try stored.read(private_rows.read_as(student_id)))
+  class_id = db.projects.read(project_id, project => copy project.class_id) else return :missing
+  if not db.is_taught_by(class_id, teacher.id) { return :missing }
+  stored = db.choices.get((project_id, student_id)) else return :missing
+  choice = stored.read(private_rows.read_as(student_id)) else return :missing
+  without_leavers(db, class_id, choice)
 }
 
 pub fn project_choices(db: State, teacher: Staff, project_id: Str) -> Choices {
@@ -162,15 +161,18 @@ pub fn project_choices(db: State, teacher: Staff, project_id: Str) -> Choices {
       }
     }
 
-    choices[student_id] = students_friends(db, teacher, project_id, student_id) else continue
+    :named(friends) = students_answer(db, teacher, project_id, student_id) else continue
+    choices[student_id] = friends
   }
 
   choices
 }
 
 // A friend who leaves is dropped here, so that nobody has to edit another student's answer.
-fn still_in_class(db: State, class_id: Str, choice: Choice) -> Friends {
-  Friends(choice.friends.filter(friend => db.students.has((class_id, friend))))
+fn without_leavers(db: State, class_id: Str, choice: Choice) -> Answer {
+  staying = choice.friends.filter(friend => db.students.has((class_id, friend)))
+  if staying.is_empty() and not choice.friends.is_empty() { return :friends_left }
+  :named(Friends(staying))
 }
 
 // ## What the claims mean
@@ -200,6 +202,12 @@ spec fn chose_nobody(db: State, project_id: Str, student_id: Str) -> Bool {
   saved_choice(db, project_id, student_id)?.friends.size == 0
 }
 
+pub spec fn have_friends_left(db: State, project_id: Str, student_id: Str) -> Bool {
+  saved_choice(db, project_id, student_id) is some(choice)
+    and choice.friends.size > 0
+    and every friend in choice.friends { not is_in_class(db, project_id, friend) }
+}
+
 // The student has an answer that they didn't give, and didn't join before those were hidden.
 pub spec fn is_written_down(db: State, project_id: Str, student_id: Str) -> Bool {
   db.projects.row(project_id) is some(project)
@@ -207,14 +215,26 @@ pub spec fn is_written_down(db: State, project_id: Str, student_id: Str) -> Bool
     and saved_choice(db, project_id, student_id)?.is_own == false
 }
 
-// The friends in a student's saved answer who are still in the class.
+// The friends in a student's saved answer who are still in the class. If they've all left, it no
+// longer counts as an answer.
 pub spec fn saved_friends(db: State, project_id: Str, student_id: Str) -> [Text]? {
   class_id = (try db.projects.row(project_id)).class_id
   choice = try saved_choice(db, project_id, student_id)
+  if have_friends_left(db, project_id, student_id) { return none }
   choice.friends.filter(friend => db.students.row((class_id, friend)) is not none)
 }
 
-// `choices` has the answer of everyone in the class who has given one, and nothing else.
+spec fn is_saved_answer(db: State, project_id: Str, student_id: Str, answer: Answer) -> Bool {
+  if saved_friends(db, project_id, student_id) is some(saved) {
+    answer is :named(friends) and friends == saved
+  } else if have_friends_left(db, project_id, student_id) {
+    answer is :friends_left
+  } else {
+    answer is :missing
+  }
+}
+
+// `choices` has the answer of everyone in the class who has one, and nothing else.
 pub spec fn are_saved_choices(db: State, project_id: Str, choices: Choices) -> Bool {
   every student_id: Text {
     if is_in_class(db, project_id, student_id) {

@@ -50,7 +50,7 @@ export mutation save_for(
   }
 
   check_choosing_is_open(project)
-  friends = change.over(access.students_friends(db, teacher, project_id, student_id) else [])
+  friends = change.over(access.students_answer(db, teacher, project_id, student_id).ticked())
   save(edit db, project_id, project, student_id, Choice { friends, is_own: false })
   friends
 }
@@ -67,6 +67,7 @@ fn save(edit db: State, project_id: Str, project: Project, student_id: Str, choi
   }
 
   db.choices.put((project_id, student_id), Private(student_id, choice))
+  prove choice.friends.size == 0 or db.students.has((project.class_id, choice.friends[0]))
 }
 
 // That answer is saved, and no other row of any table changes.

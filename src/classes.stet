@@ -23,7 +23,7 @@ export query one(teacher: Staff, db: State, id: Text) -> ClassSummary {
     name: access.taught_class(db, teacher, id).name,
     student_count: db.students.count_under(id),
     projects: db.projects_of(id)
-      .map(((project_id, project)) => ProjectSummary(db, project_id, project)),
+      .map(((project_id, project)) => ProjectSummary(db, teacher, project_id, project)),
   }
 }
 

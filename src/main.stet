@@ -23,7 +23,7 @@ import ./state { database }
 // No other code can look inside a saved choice.
 claim never uses private_rows.read_as except [
   access.own_answer,
-  access.students_friends,
+  access.students_answer,
   state.State.rules,
 ]
 

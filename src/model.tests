@@ -39,6 +39,7 @@ data ModelProject {
   stage: Stage = :choosing,
   teams: Map<Int, Int> = Map(),
   answers: Map<Int, List<Int>> = Map(),
+  friends_left: Set<Int> = Set(),
   is_written_down: Map<Int, Bool> = Map(),  // Whether the teacher gave each student's last answer.
 }
 
@@ -129,6 +130,7 @@ fn World.take_step(edit self, step: Step, edit rng: random.Rng) {
       if is_saved {
         @projects[number].answers[student] = named
         @projects[number].is_written_down[student] = step is :write_down
+        _ = @projects[number].friends_left.swap_remove(student)
       }
     }
     :place => {
@@ -195,7 +197,7 @@ fn World.give_new_code(edit self, room: Classroom, who: Int) {
   @codes[who] = room.code(names[who])
   if not @student_of.values().has(who) { return }
   @student_of.retain((_, student) => student != who)
-  for edit project in @projects { _ = project.answers.swap_remove(who) }
+  for edit project in @projects { project.erase_answer(who) }
 }
 
 fn World.remove(edit self, room: Classroom, who: Int) {
@@ -204,10 +206,11 @@ fn World.remove(edit self, room: Classroom, who: Int) {
   @student_of.retain((_, student) => student != who)
   for edit project in @projects {
     _ = project.teams.swap_remove(who)
-    _ = project.answers.swap_remove(who)
+    project.erase_answer(who)
     for student in project.answers.keys() {
       if project.answers[student] == [who] {
         _ = project.answers.swap_remove(student)
+        project.friends_left.add(student)
       } else {
         project.answers[student].retain(friend => friend != who)
       }
@@ -221,6 +224,12 @@ fn World.add(edit self, room: Classroom, who: Int) {
   @codes[who] = room.code(names[who])
   @class_list.push(who)
   @class_list.sort()
+}
+
+fn ModelProject.erase_answer(edit self, who: Int) {
+  _ = @answers.swap_remove(who)
+  _ = @friends_left.swap_remove(who)
+  _ = @is_written_down.swap_remove(who)
 }
 
 fn ModelProject.with_a_friend(self) -> List<Int> {
@@ -237,6 +246,8 @@ fn World.compare(self) {
       == @class_list.map(it => (copy @ids[it], @student_of.values().has(it)))
     expect board.plan.placed
       == Map.of(project.teams.keys(), it => (copy @ids[it], project.teams[it]))
+    expect board.friends_left
+      == @class_list.filter(it => project.friends_left.has(it)).map(it => copy @ids[it])
     expect board.choices.size == project.answers.size
     expect project.answers.all((it, named) => board.choices.get(@ids[it]) == @friends(named))
   }
@@ -256,8 +267,8 @@ fn World.compare(self) {
 
 fn World.standing(self, project: ModelProject, me: Int) -> Standing {
   answer: Answer = match project.answers.get(me) {
-    none => :missing
-    some(_) if project.is_written_down[me] => :written_down
+    _ if project.is_written_down.get(me) == true => :written_down
+    none => if project.friends_left.has(me) { :friends_left } else { :missing }
     some(named) => :named(@friends(named))
   }
 

@@ -7,12 +7,15 @@ import ./state { Project, Stage, State, Name }
 
 pub data ProjectSummary { key id: Text, title: Name, stage: Stage, answered: Int, placed: Int }
 
-pub fn ProjectSummary.new(db: State, id: Str, project: Project) -> ProjectSummary {
+pub fn ProjectSummary.new(db: State, teacher: Staff, id: Str, project: Project) -> ProjectSummary {
   ProjectSummary {
     id,
     title: project.title,
     stage: project.stage,
-    answered: db.choices.count_under(id),
+    answered: db.choices.all()
+      .under(id)
+      .keys()
+      .count(key => access.students_answer(db, teacher, id, key.1) is :named(_)),
     placed: project.plan.placed.size,
   }
 }
@@ -41,7 +44,7 @@ export mutation rename(teacher: Staff, edit db: State, id: Text, change: Edit<Na
 
 export mutation delete(teacher: Staff, edit db: State, seen: Seen<ProjectSummary>) {
   id = seen.value.id
-  seen.check_unchanged(ProjectSummary(db, id, access.taught_project(db, teacher, id)))
+  seen.check_unchanged(ProjectSummary(db, teacher, id, access.taught_project(db, teacher, id)))
   erase(edit db, id)
 }
 

@@ -3,7 +3,7 @@ import calls { Seen }
 import server/backend { Staff }
 import ../share/plan { Plan }
 import ../share/swaps { Choices, Swap }
-import ./access { are_saved_choices, is_in_class, saved_friends, teaches }
+import ./access { are_saved_choices, have_friends_left, is_in_class, saved_friends, teaches }
 import ./state { Project, Stage, State, Name }
 
 pub data Member { key id: Text, name: Text, has_joined: Bool }
@@ -17,6 +17,7 @@ pub data Board {
   stage: Stage,
   students: List<Member>,
   choices: Choices,
+  friends_left: List<Text>,  // Those who aren't in `choices` because their friends have all left.
   plan: Plan,
 }
 
@@ -24,6 +25,13 @@ export query board(teacher: Staff, db: State, id: Text) -> Board {
   claim succeeds == teaches(db, teacher.id, id)
   claim if succeeds { db.projects.row(id)?.plan == result.plan }
   claim if succeeds { are_saved_choices(db, id, result.choices) }
+  claim if succeeds {
+    every student_id: Text {
+      result.friends_left.has(student_id)
+        == (is_in_class(db, id, student_id) and have_friends_left(db, id, student_id))
+    }
+  }
+
   claim if succeeds {
     every student_id: Text {
       is_in_class(db, id, student_id) == any member in result.students { member.id == student_id }
@@ -39,7 +47,13 @@ export query board(teacher: Staff, db: State, id: Text) -> Board {
 
   class_name = access.taught_class(db, teacher, class_id).name
   choices = access.project_choices(db, teacher, id)
-  Board { id, title, class_id, class_name, stage, students, choices, plan }
+  friends_left = students
+    .map(student => copy student.id)
+    .filter(
+      student_id => not choices.has(student_id)
+        and access.students_answer(db, teacher, id, student_id) is :friends_left
+    )
+  Board { id, title, class_id, class_name, stage, students, choices, friends_left, plan }
 }
 
 // With no `team`, the student goes back among those who are still to be placed.

@@ -38,6 +38,8 @@ pub fn find(board: Board, id: Str) -> Member? {
   board.students.first_where(student => student.id == id)
 }
 
+pub const friends_left_label = "Their friends have left the class"
+
 pub fn team_name(team: Int) -> Text { "Team {team + 1}" }
 
 // Gives "Ann", "Ann and Bo" or "Ann, Bo and Cy".

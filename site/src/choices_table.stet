@@ -9,20 +9,21 @@ import widgets/dialog
 import ../../share/friends { Friends, max_friends }
 import ../../src/choices
 import ../../src/teams { Board, Member }
-import ./board_facts { find, friends_of, names }
+import ./board_facts { find, friends_left_label, friends_of, names }
 import ./layout { DialogButtons, Person }
 
 data Row { student: Member, answer: Text, times_named: Int }
 
 Row is fields.Fields
 
-fn row_for(board: Board, student: Member) -> Row {
-  answer = match board.choices.get(student.id) {
-    none => Text("No answer yet")
-    some([]) => Text("Happy with anyone")
-    some(_) => names(friends_of(board, student.id))
-  }
+fn answer_of(board: Board, student: Str) -> Text {
+  if board.friends_left.has(student) { return friends_left_label }
+  friends = board.choices.get(student) else return "No answer yet"
+  if friends.is_empty() { "Happy with anyone" } else { names(friends_of(board, student)) }
+}
 
+fn row_for(board: Board, student: Member) -> Row {
+  answer = answer_of(board, student.id)
   Row { student, answer, times_named: board.choices.count((_, named) => named.has(student.id)) }
 }
 
@@ -101,6 +102,7 @@ view AnswerDialog(board: Board, student: Member, on.close) {
       }
     >
       <h2>"{student.name}'s choices"</h2>
+      if board.friends_left.has(student.id) { <p class="muted">"{friends_left_label}."</p> }
       <label for="friends">"Up to three classmates"</label>
       <div role="group" aria-label="Choices" form-part={edit @draft}>
         <combobox.MultiSelect

@@ -40,6 +40,8 @@ pub view FriendPicker(project_id: Text, ballot: Ballot) {
       <p class="alert">
         "Your teacher has written down an answer for you. If you save your own, it replaces that one."
       </p>
+    } else if ballot.answer is :friends_left {
+      <p class="alert">"The friends you named have left the class. Please choose again."</p>
     }
     <p class="private">
       <Icon name={icons.lock}/>"Only you and your teacher can see who you pick."

@@ -27,6 +27,8 @@ view Waiting(answer: Answer, friends: List<Classmate>) {
     <h2>"Your teacher is making the teams"</h2>
     if answer is :written_down {
       <p class="muted">"Choosing has closed. Your teacher has written down an answer for you."</p>
+    } else if answer is :friends_left {
+      <p class="muted">"Choosing has closed. The friends you named have left the class."</p>
     } else if friends.is_empty() {
       <p class="muted">"Choosing has closed. You didn't name anyone."</p>
     } else {

@@ -3,7 +3,7 @@ import icons { Icon }
 import widgets/menus
 import ../../share/swaps { Swap }
 import ../../src/teams { Board, Member }
-import ./board_facts { friends_of, members, team_name }
+import ./board_facts { friends_left_label, friends_of, members, team_name }
 import ./layout { Face }
 import ./undoable
 
@@ -52,7 +52,9 @@ pub view Wishes(board: Board, student: Member) {
   live friends = friends_of(board, student.id)
 
   <p class="wishes">
-    if not board.choices.has(student.id) {
+    if board.friends_left.has(student.id) {
+      "{friends_left_label}"
+    } else if not board.choices.has(student.id) {
       "Hasn't answered"
     } else if @friends.is_empty() {
       "Named nobody"

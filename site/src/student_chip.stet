@@ -1,7 +1,7 @@
 // A student on the board.
 import icons { Icon }
 import ../../src/teams { Board, Member }
-import ./board_facts { has_named, standing }
+import ./board_facts { friends_left_label, has_named, standing }
 
 // The friends that `current` has named stand out.
 pub view StudentChip(board: Board, student: Member, current: Member?, on.pick) {
@@ -22,7 +22,13 @@ pub view StudentChip(board: Board, student: Member, current: Member?, on.pick) {
       :stranded => <span role="img" aria-label="needs a friend" class="warning">
         <Icon name={icons.frown}/>
       </span>
-      :named_nobody => <span role="img" aria-label="named nobody" class="muted">
+      :named_nobody => <span
+        role="img"
+        aria-label={
+          if board.friends_left.has(student.id) { friends_left_label } else { "named nobody" }
+        }
+        class="muted"
+      >
         <Icon name={icons.minus}/>
       </span>
       :unplaced => {}

@@ -41,6 +41,13 @@ view ProjectCard(project: MyProject) {
     >
       "Who would you like to work with?"
     </Card>
+    :choosing(ballot) if ballot.answer is :friends_left => <Card
+      project={project}
+      link="Name your friends again"
+      is_urgent={true}
+    >
+      "The friends you named have left the class."
+    </Card>
     :choosing(ballot) if ballot.answer is :written_down => <Card
       project={project}
       link="Give your own answer"
