@@ -244,3 +244,11 @@ pub spec fn are_saved_choices(db: State, project_id: Str, choices: Choices) -> B
     }
   }
 }
+
+pub spec fn has_saved_friend(db: State, id: Str, student: Str) -> Bool {
+  is_in_class(db, id, student)
+    and db.projects.row(id) is some(project)
+    and project.plan.placed.get(student) is some(team)
+    and saved_friends(db, id, student) is some(friends)
+    and any friend in friends { project.plan.placed.get(friend) == team }
+}

@@ -133,5 +133,5 @@ fn come_and_go(room: Classroom, name: Name, friend: Str) {
   room.arrange(name)
   teacher.send(Server.roster.give_new_code(class_id, Seen.of(room.entry(name))))
   _ = teacher.send(Server.roster.rename(class_id, room.id(name), Edit.of(name, new_name)))
-  teacher.send(Server.roster.remove(class_id, Seen.of(room.entry(new_name))))
+  room.remove(new_name)
 }

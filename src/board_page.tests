@@ -218,7 +218,7 @@ test "an answer can still be written down after a friend in it has left the clas
     room.write_down("Ann: Bo Di")
     tab = open_board(room)
     for step in ["Choices (1 of 6 answered)", "Answer for Ann"] { tab.click(step) }
-    room.teacher.send(Server.roster.remove(room.class_id, Seen.of(room.entry("Di"))))
+    room.remove("Di")
     wait(3s)
     tab.type("Up to three classmates", "f")
     tab.click(test_tabs.role(:option, "Flo"))
@@ -239,7 +239,7 @@ test "a classmate who leaves is dropped from an answer that's being written down
 
     tab.type("Up to three classmates", "Ed")
     expect tab.count(test_tabs.role(:option, "Ed")) == 0
-    room.teacher.send(Server.roster.remove(room.class_id, Seen.of(room.entry("Cy"))))
+    room.remove("Cy")
     wait(3s)
     tab.press("escape")
     tab.click("Save choices")

@@ -50,7 +50,9 @@ pub fn Classroom.student(self, name: Str) -> TestClient {
 }
 
 pub fn Classroom.remove(self, name: Str) {
-  @teacher.send(Server.roster.remove(@class_id, Seen.of(@entry(name))))
+  @teacher.send(
+    Server.roster.remove(@class_id, Seen.of(@entry(name)), Seen.of(List<roster.Loss>()))
+  )
 }
 
 // Takes names with spaces between them.

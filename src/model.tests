@@ -201,7 +201,7 @@ fn World.give_new_code(edit self, room: Classroom, who: Int) {
 }
 
 fn World.remove(edit self, room: Classroom, who: Int) {
-  room.teacher.send(Server.roster.remove(room.class_id, Seen.of(room.entry(names[who]))))
+  room.remove(names[who])
   @class_list.retain(student => student != who)
   @student_of.retain((_, student) => student != who)
   for edit project in @projects {

@@ -110,7 +110,7 @@ test "a classmate who leaves while they're picked doesn't use up a choice" with 
     ann = room.student("Ann")
     tab = ann.open_tab("/my/{room.project_id}")
     for name in ["Bo", "Cy", "Di"] { tab.click(name) }
-    room.teacher.send(Server.roster.remove(room.class_id, calls.Seen.of(room.entry("Bo"))))
+    room.remove("Bo")
     expect becomes_true(5s, () => tab.is_visible("2 of 3 picked"))
     wait(1s)
     tab.click("Save my choices")
@@ -125,7 +125,7 @@ test "a friend who leaves before the student has touched anything causes no conf
     ann = room.student("Ann")
     _ = ann.send(room.naming("Bo Di"))
     tab = ann.open_tab("/my/{room.project_id}")
-    room.teacher.send(Server.roster.remove(room.class_id, calls.Seen.of(room.entry("Di"))))
+    room.remove("Di")
     wait(3s)
     for step in ["Flo", "Save my choices"] { tab.click(step) }
     expect room.friends_seen_by(ann) == room.ids("Bo Flo")

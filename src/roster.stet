@@ -4,7 +4,7 @@ import calls { Edit, Seen }
 import unicode
 import server/backend { After, Staff, Tx }
 import ../share/plan { max_students }
-import ./access
+import ./access { has_saved_friend, is_in_class }
 import ./join_codes
 import ./state { database, Project, State, Student, Name }
 
@@ -91,7 +91,29 @@ NewCode is backend.Change {
   }
 }
 
-export mutation remove(teacher: Staff, edit db: State, class_id: Text, seen: Seen<Entry>) {
+// A published project, and those whom a removal would leave with no named friend in their team.
+pub data Loss { key project_id: Text, title: Text, student_ids: List<Text> }
+
+export mutation remove(
+  teacher: Staff,
+  edit db: State,
+  class_id: Text,
+  seen: Seen<Entry>,
+  warned: Seen<List<Loss>>,
+) {
+  // The teacher has confirmed exactly who loses their last friend, going by the saved rows.
+  claim if succeeds {
+    every project_id: Text {
+      every student: Text {
+        lists(warned.value, project_id, student)
+          == (db.projects.row(project_id)?.stage == :published
+            and is_in_class(db, project_id, student)
+            and has_saved_friend(old db, project_id, student)
+            and not has_saved_friend(db, project_id, student))
+      }
+    }
+  }
+
   id = seen.value.id
   seen.check_unchanged(Entry(id, access.taught_student(db, teacher, class_id, id)))
   db.students.remove((class_id, id))
@@ -133,6 +155,12 @@ fn leave_teams(edit db: State, class_id: Str, id: Str) {
     }
 
     _ = db.projects.update(project_id, project => { project.plan = project.plan.moved(id, none) })
+  }
+}
+
+spec fn lists(losses: [Loss], project_id: Str, student: Str) -> Bool {
+  any loss in losses {
+    loss.project_id == project_id and loss.student_ids.has(student)
   }
 }
 

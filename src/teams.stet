@@ -3,7 +3,9 @@ import calls { Seen }
 import server/backend { Staff }
 import ../share/plan { Plan }
 import ../share/swaps { Choices, Swap }
-import ./access { are_saved_choices, have_friends_left, is_in_class, saved_friends, teaches }
+import ./access {
+  are_saved_choices, has_saved_friend, have_friends_left, is_in_class, saved_friends, teaches,
+}
 import ./state { Project, Stage, State, Name }
 
 pub data Member { key id: Text, name: Text, has_joined: Bool }
@@ -217,12 +219,4 @@ spec fn saves_only(before: State, after: State, id: Str, project: Project) -> Bo
   after.projects.row(id) == project
     and after.projects.differs_only_at(before.projects, id)
     and identical(after, State { ..before, projects: after.projects })
-}
-
-spec fn has_saved_friend(db: State, id: Str, student: Str) -> Bool {
-  is_in_class(db, id, student)
-    and db.projects.row(id) is some(project)
-    and project.plan.placed.get(student) is some(team)
-    and saved_friends(db, id, student) is some(friends)
-    and any friend in friends { project.plan.placed.get(friend) == team }
 }

@@ -3,7 +3,7 @@ import calls { Seen }
 import icons { Icon }
 import widgets/dialog
 import widgets/menus
-import ../../src/roster { Entry }
+import ../../src/roster { Entry, Loss }
 import ./rename_dialog { RenameDialog }
 
 pub view StudentMenu(class_id: Text, student: Entry) {
@@ -55,6 +55,6 @@ action remove(class_id: Text, student: Entry) {
     is_destructive: true,
   ) {
     // allow(unchecked-edit): It's the value that the teacher was asked about.
-    await Server.roster.remove(class_id, Seen.of(student))
+    await Server.roster.remove(class_id, Seen.of(student), Seen.of(List<Loss>()))
   }
 }
