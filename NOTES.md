@@ -4,7 +4,6 @@
 The brief doesn't settle these. Each says what the app does until the owner decides otherwise.
 
 - **Should a written-down answer outlast a new code?** It doesn't, once an account has joined. So after shutting out someone who used the wrong slip, the teacher has to write the answer down again.
-- **Should removing a student from published teams warn that it takes someone's last friend?** It doesn't. The teacher finds out only by unpublishing.
 - **May any teacher disable or enable any student's account?** Yes, even one in another teacher's class, or one that an admin disabled. That could be left to admins.
 
 ## Rules that always hold
@@ -39,6 +38,7 @@ The brief doesn't settle these. Each says what the app does until the owner deci
 - Teams are published only when everyone has one. The teacher may publish while someone is stranded, after a warning that names them.
 - Students learn nothing of the teams until they're published, and then only who their own teammates are.
 - Published teams don't change, except that a student who leaves the class leaves their team.
+- A removal takes someone's last friend from a published team only after the teacher has confirmed exactly who loses one. If that list has changed, nobody is removed, and the teacher is asked again. No name from it stays on the screen afterwards.
 
 ### Joining and leaving
 - A student's code works once, and one account is at most one student in a class.

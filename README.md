@@ -23,6 +23,7 @@ No proof rules out a panic, or says how long a call takes. They all trust Stet's
 - "Place the rest" comes to an end, keeps the sizes, overfills no team, moves nobody who is placed, and leaves nobody out while a team has room. How few it strands is only tested. It runs in the page, and the server takes its plan like any that the teacher made by hand.
 - Placing, rearranging, closing, publishing and unpublishing each save just that change, to that project. A whole new plan, such as an undo, is refused unless the saved teams are those that the page says it saw.
 - Publishing saves the plan that the teacher confirmed, and only if they confirmed exactly who in the class is stranded. That the dialog shows those names is only tested.
+- A student is removed only if the teacher confirmed exactly who would lose the last named friend in their team, in each published project. That the dialog shows those names, and then clears them, is only tested.
 
 **Proved about what a student learns**
 - These make no difference to what a student is sent: anyone else's choices; whom the teacher wrote down for them, or how many, unless they joined before that was hidden; where anyone is placed before publishing; and, after publishing, their own choices and everything about the teams but who is in theirs. That covers the replies and refusals of the four calls that a student has about classes: their home screen, a project, saving an answer and joining.

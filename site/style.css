@@ -11,6 +11,7 @@
 
 main section { border-top: 1px solid var(--border) }
 .alert { max-width: none }
+dialog.confirm p { white-space: pre-line; overflow-wrap: anywhere }
 
 main.flow:has(.project-header) { --gap: 1rem; max-width: 96rem; padding-top: 1.25rem }
 .shell:has(.project-header) > header { padding-inline: max(min(3vw, 2.5rem), 50vw - 45.5rem) }

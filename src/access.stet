@@ -220,8 +220,9 @@ pub spec fn is_written_down(db: State, project_id: Str, student_id: Str) -> Bool
 pub spec fn saved_friends(db: State, project_id: Str, student_id: Str) -> [Text]? {
   class_id = (try db.projects.row(project_id)).class_id
   choice = try saved_choice(db, project_id, student_id)
-  if have_friends_left(db, project_id, student_id) { return none }
-  choice.friends.filter(friend => db.students.row((class_id, friend)) is not none)
+  friends = choice.friends.filter(friend => db.students.row((class_id, friend)) is not none)
+  if friends.size == 0 and not chose_nobody(db, project_id, student_id) { return none }
+  friends
 }
 
 spec fn is_saved_answer(db: State, project_id: Str, student_id: Str, answer: Answer) -> Bool {
@@ -245,7 +246,20 @@ pub spec fn are_saved_choices(db: State, project_id: Str, choices: Choices) -> B
   }
 }
 
+// The student named that friend, and they're both in the class, and in the same team.
+pub spec fn is_with_friend(db: State, id: Str, student: Str, friend: Str) -> Bool {
+  is_in_class(db, id, student)
+    and is_in_class(db, id, friend)
+    and saved_choice(db, id, student) is some(choice)
+    and choice.friends.has(friend)
+    and db.projects.row(id) is some(project)
+    and project.plan.placed.get(student) is some(team)
+    and project.plan.placed.get(friend) == team
+}
+
 pub spec fn has_saved_friend(db: State, id: Str, student: Str) -> Bool {
+  claim result == any friend: Text { is_with_friend(db, id, student, friend) }
+
   is_in_class(db, id, student)
     and db.projects.row(id) is some(project)
     and project.plan.placed.get(student) is some(team)

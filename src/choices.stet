@@ -67,7 +67,6 @@ fn save(edit db: State, project_id: Str, project: Project, student_id: Str, choi
   }
 
   db.choices.put((project_id, student_id), Private(student_id, choice))
-  prove choice.friends.size == 0 or db.students.has((project.class_id, choice.friends[0]))
 }
 
 // That answer is saved, and no other row of any table changes.

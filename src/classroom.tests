@@ -49,11 +49,16 @@ pub fn Classroom.student(self, name: Str) -> TestClient {
   student
 }
 
-pub fn Classroom.remove(self, name: Str) {
-  @teacher.send(
-    Server.roster.remove(@class_id, Seen.of(@entry(name)), Seen.of(List<roster.Loss>()))
-  )
+pub fn Classroom.losses_without(self, name: Str) -> List<roster.Loss> {
+  @teacher.send(Server.roster.removal_warning(@class_id, @id(name))).losses
 }
+
+// A removal that confirms the warning as it is now.
+pub fn Classroom.removing(self, name: Str) -> ExportCall<()> {
+  Server.roster.remove(@class_id, Seen.of(@entry(name)), Seen.of(@losses_without(name)))
+}
+
+pub fn Classroom.remove(self, name: Str) { @teacher.send(@removing(name)) }
 
 // Takes names with spaces between them.
 pub fn Classroom.ids(self, names: Str) -> Friends {

@@ -201,6 +201,15 @@ fn World.give_new_code(edit self, room: Classroom, who: Int) {
 }
 
 fn World.remove(edit self, room: Classroom, who: Int) {
+  losses = [0, 1].filter_map(number => @loss(number, who))
+  expect room.losses_without(names[who]) == losses
+  if not losses.is_empty() {
+    entry = Seen.of(room.entry(names[who]))
+    partly_warned =
+      Server.roster.remove(room.class_id, entry, Seen.of(losses[1..].map(it => copy it)))
+    _ = goes_through(room.teacher, partly_warned, false)
+  }
+
   room.remove(names[who])
   @class_list.retain(student => student != who)
   @student_of.retain((_, student) => student != who)
@@ -215,6 +224,23 @@ fn World.remove(edit self, room: Classroom, who: Int) {
         project.answers[student].retain(friend => friend != who)
       }
     }
+  }
+}
+
+// Those whose only named friend in their published team is the leaver.
+fn World.loss(self, number: Int, leaver: Int) -> roster.Loss? {
+  (project, board) = (@projects[number], @rooms[number].board())
+  losing = @class_list.filter(student => {
+    team = project.teams.get(student) else return false
+    named = project.answers.get(student) else return false
+    named.filter(friend => project.teams.get(friend) == team) == [leaver]
+  })
+
+  if project.stage != :published or losing.is_empty() { return none }
+  roster.Loss {
+    project_id: board.id,
+    title: board.title,
+    student_ids: losing.map(it => copy @ids[it]),
   }
 }
 

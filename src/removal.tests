@@ -1,9 +1,13 @@
 // The warning before a removal that takes someone's last friend from a published team.
+import tasks
 import test_tabs { BrowserTab, css }
-import server/scenarios
+import server/scenarios { wait }
 import ./classroom { Classroom, volcanoes }
 import ./main { play }
+import ./people { invited }
 import ./projects
+import ./roster
+import ./teams
 
 with scenarios
 
@@ -30,14 +34,139 @@ fn ask_to_remove(room: Classroom, name: Str) -> BrowserTab {
   tab
 }
 
+fn warnings(tab: BrowserTab) -> List<Text> {
+  tab.texts(css("dialog p"))[0].split_text("•").list()[1..].map(line => Text(line.trim()))
+}
+
+fn expect_nothing_left_over(tab: BrowserTab) {
+  shown = tab.screen()
+  tab.reload()
+  expect shown == tab.screen()
+}
+
 test "removing Ben warns of Ann in Volcanoes, and canceling changes nothing" with test_tabs {
   play(() => {
     (room, _) = paired_twice()
     room.publish(stranded: "Cy")
     (before, tab) = (room.board(), ask_to_remove(room, "Ben"))
-    expect tab.has_text(css("dialog"), usual_question)
-    expect tab.has_text(css("dialog"), "Volcanoes: Ann")
+    expect tab.has_text(css("dialog"), usual_question) and warnings(tab) == ["Volcanoes: Ann"]
     tab.click("Cancel")
     expect room.board() == before
+    expect_nothing_left_over(tab)
+  })
+}
+
+test "removing Ann warns of Ben, and removing Dee asks only the usual question" with test_tabs {
+  play(() => {
+    (room, _) = paired_twice()
+    room.publish(stranded: "Cy")
+    expect warnings(ask_to_remove(room, "Ann")) == ["Volcanoes: Ben"]
+    expect ask_to_remove(room, "Dee").texts(css("dialog p")) == [usual_question]
+  })
+}
+
+test "each published project is listed, without those who'd keep a friend" with test_tabs {
+  play(() => {
+    room = Classroom()
+    project_id = room.teacher.send(Server.projects.create(room.class_id, "Maps", 3))
+    maps = Classroom { ..room, project_id }
+    _ = room.student("Cy").send(room.naming("Bo"))
+    room.write_down("Ann: Bo Di")
+    maps.write_down("Ann: Bo Di, Di: Bo")
+    room.arrange("Ann Bo Cy | Di Ed Flo")
+    maps.arrange("Ann Bo Di | Cy Ed Flo")
+    room.publish()
+    maps.publish()
+    expect warnings(ask_to_remove(room, "Bo")) == ["Bridges: Ann and Cy", "Maps: Di"]
+  })
+}
+
+test "if the teams are published meanwhile, Ben stays until the new warning is confirmed"
+    with test_tabs {
+  play(() => {
+    (room, _) = paired_twice()
+    tab = ask_to_remove(room, "Ben")
+    expect tab.texts(css("dialog p")) == [usual_question]
+    room.publish(stranded: "Cy")
+    wait(3s)
+    tab.click("Remove")
+    wait(1s)
+    expect room.teams() == "Ann Ben | Cy Dee" and warnings(tab) == ["Volcanoes: Ann"]
+
+    tab.click("Remove")
+    expect room.teams() == "Ann | Cy Dee"
+    expect_nothing_left_over(tab)
+  })
+}
+
+test "a double click doesn't confirm a warning that the first click brought" with test_tabs {
+  play(() => {
+    (room, _) = paired_twice()
+    tab = ask_to_remove(room, "Ben")
+    room.publish(stranded: "Cy")
+    tab.click("Remove")
+    wait(200ms)
+    expect not tab.is_visible("Remove")
+  })
+}
+
+test "a warning that has emptied is asked about again too" with test_tabs {
+  play(() => {
+    (room, _) = paired_twice()
+    room.publish(stranded: "Cy")
+    tab = ask_to_remove(room, "Ben")
+    room.teacher.send(Server.teams.unpublish(room.project_id))
+    tab.click("Remove")
+    wait(1s)
+    expect room.teams() == "Ann Ben | Cy Dee" and warnings(tab).is_empty()
+    expect tab.has_text(css("dialog"), "Nobody was removed")
+  })
+}
+
+test "a student who joins while the teacher is being asked isn't removed" with test_tabs {
+  play(() => {
+    room = volcanoes()
+    tab = ask_to_remove(room, "Ben")
+    _ = room.student("Ben")
+    wait(3s)
+    tab.click("Remove")
+    expect room.board().students.size == 4 and not tab.is_visible("Remove Ben?")
+  })
+}
+
+test "a warning that comes late doesn't follow the teacher to the published screen" with test_tabs {
+  play(() => {
+    (room, _) = paired_twice()
+    room.publish(stranded: "Cy")
+    tab = room.teacher.open_tab("/classes/{room.class_id}")
+    tab.click("Change Ben")
+    tab.set_network(:late_request(5s), only: "removal_warning")
+    tab.click("Remove from class")
+    tab.click("Volcanoes")
+    wait(10s)
+    expect tab.is_visible("Unpublish") and tab.count(css("dialog")) == 0
+    expect tab.screen().split_text("Ann").list().size == 2  // She's named once, in her team.
+  })
+}
+
+test "of two removals at once, the second can't take Ann's last friend unannounced" {
+  play(() => {
+    room = Classroom("Ann\nBo\nCy")
+    room.write_down("Ann: Bo Cy")
+    room.arrange("Ann Bo Cy")
+    room.publish()
+    removals = ["Bo", "Cy"].map(name => room.removing(name))
+    _ = simulate(only: [], () => tasks.map_index(2, i => room.teacher.post_call(removals[i])))
+    expect room.teams() is "Ann Bo" | "Ann Cy"
+  })
+}
+
+test "nobody but the class's teacher can ask for a warning" {
+  play(() => {
+    (room, _) = paired_twice()
+    room.publish(stranded: "Cy")
+    asking = Server.roster.removal_warning(room.class_id, room.id("Ben"))
+    expect room.student("Ann").send(asking) fails e and e.kind is :forbidden
+    expect invited("omar", :teacher).0.send(asking) fails e and e.kind is :not_found
   })
 }

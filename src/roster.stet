@@ -4,7 +4,8 @@ import calls { Edit, Seen }
 import unicode
 import server/backend { After, Staff, Tx }
 import ../share/plan { max_students }
-import ./access { has_saved_friend, is_in_class }
+import ../share/swaps
+import ./access { has_saved_friend, is_in_class, is_with_friend }
 import ./join_codes
 import ./state { database, Project, State, Student, Name }
 
@@ -94,6 +95,15 @@ NewCode is backend.Change {
 // A published project, and those whom a removal would leave with no named friend in their team.
 pub data Loss { key project_id: Text, title: Text, student_ids: List<Text> }
 
+// `names` is the whole class by id, since the page's list may be out of date.
+pub data Warning { losses: List<Loss>, names: Map<Text, Text> }
+
+export query removal_warning(teacher: Staff, db: State, class_id: Text, id: Text) -> Warning {
+  _ = access.taught_student(db, teacher, class_id, id)
+  names = Map.of(list(teacher, db, class_id), entry => (copy entry.id, Text(entry.name)))
+  Warning { losses: losses_without(db, teacher, class_id, id), names }
+}
+
 export mutation remove(
   teacher: Staff,
   edit db: State,
@@ -106,19 +116,85 @@ export mutation remove(
     every project_id: Text {
       every student: Text {
         lists(warned.value, project_id, student)
-          == (db.projects.row(project_id)?.stage == :published
-            and is_in_class(db, project_id, student)
-            and has_saved_friend(old db, project_id, student)
-            and not has_saved_friend(db, project_id, student))
+          == loses_last_friend(old db, db, project_id, student)
       }
     }
   }
 
   id = seen.value.id
   seen.check_unchanged(Entry(id, access.taught_student(db, teacher, class_id, id)))
+  warned.check_unchanged(
+    losses_without(db, teacher, class_id, id),
+    message: "The published teams have changed, so nobody was removed.",
+  )
   db.students.remove((class_id, id))
   erase_answers(edit db, class_id, id)
   leave_teams(edit db, class_id, id)
+  prove every project_id: Text {
+    every student: Text {
+      every friend: Text {
+        is_with_friend(db, project_id, student, friend)
+          == (is_with_friend(old db, project_id, student, friend)
+            and is_in_class(db, project_id, student)
+            and is_in_class(db, project_id, friend))
+      }
+    }
+  }
+}
+
+fn losses_without(db: State, teacher: Staff, class_id: Str, leaver: Str) -> List<Loss> {
+  claim if db.is_taught_by(class_id, teacher.id) {
+    every project_id: Text {
+      every student: Text {
+        lists(result, project_id, student)
+          == (db.projects.row(project_id)?.class_id == class_id
+            and relies_on(db, project_id, student, leaver))
+      }
+    }
+  }
+
+  db.project_ids(class_id).filter_map(project_id => loss_in(db, teacher, project_id, leaver))
+}
+
+fn loss_in(db: State, teacher: Staff, project_id: Str, leaver: Str) -> Loss? {
+  claim if result is some(loss) { loss.project_id == project_id }
+  claim if access.teaches(db, teacher.id, project_id) {
+    every student: Text {
+      (result?.student_ids.has(student) == true) == relies_on(db, project_id, student, leaver)
+    }
+  }
+
+  project = try db.projects.get(project_id)
+  if project.stage is not :published { return none }
+
+  choices = access.project_choices(db, teacher, project_id)
+  after = project.plan.moved(leaver, none)
+  prove if access.teaches(db, teacher.id, project_id) {
+    every student: Text {
+      every friend: Text {
+        is_with_friend(db, project_id, student, friend)
+          == (choices.get(student) is some(named)
+            and named.has(friend)
+            and project.plan.placed.get(student) is some(team)
+            and project.plan.placed.get(friend) == team)
+      }
+    }
+  }
+
+  student_ids = choices.keys().filter(student => {
+    student != leaver
+      and swaps.has_friend(project.plan, choices, student)
+      and not swaps.has_friend(after, choices, student)
+  })
+
+  prove if access.teaches(db, teacher.id, project_id) {
+    every student: Text {
+      student_ids.has(student) == relies_on(db, project_id, student, leaver)
+    }
+  }
+
+  if student_ids.is_empty() { return none }
+  Loss { project_id, title: project.title, student_ids }
 }
 
 fn erase_answers(edit db: State, class_id: Str, id: Str) {
@@ -162,6 +238,23 @@ spec fn lists(losses: [Loss], project_id: Str, student: Str) -> Bool {
   any loss in losses {
     loss.project_id == project_id and loss.student_ids.has(student)
   }
+}
+
+spec fn loses_last_friend(before: State, after: State, project_id: Str, student: Str) -> Bool {
+  after.projects.row(project_id)?.stage == :published
+    and is_in_class(after, project_id, student)
+    and has_saved_friend(before, project_id, student)
+    and not has_saved_friend(after, project_id, student)
+}
+
+// The leaver is the only friend that the student has in their published team.
+spec fn relies_on(db: State, project_id: Str, student: Str, leaver: Str) -> Bool {
+  db.projects.row(project_id)?.stage == :published
+    and student != leaver
+    and is_with_friend(db, project_id, student, leaver)
+    and every other: Text {
+      other == leaver or not is_with_friend(db, project_id, student, other)
+    }
 }
 
 // The project is as it was, except that the student has no team.

@@ -42,9 +42,11 @@ pub const friends_left_label = "Their friends have left the class"
 
 pub fn team_name(team: Int) -> Text { "Team {team + 1}" }
 
+pub fn names(students: [Member]) -> Text { listed(students.map(student => copy student.name)) }
+
 // Gives "Ann", "Ann and Bo" or "Ann, Bo and Cy".
-pub fn names(students: [Member]) -> Text {
-  last = students.last() else return ""
-  others = students[..students.size - 1].map(student => copy student.name)
-  if others.is_empty() { last.name } else { "{others.join(", ")} and {last.name}" }
+pub fn listed(items: [Text]) -> Text {
+  last = items.last() else return ""
+  others = items[..items.size - 1]
+  if others.is_empty() { last } else { "{others.join(", ")} and {last}" }
 }

@@ -3,7 +3,8 @@ import calls { Seen }
 import icons { Icon }
 import widgets/dialog
 import widgets/menus
-import ../../src/roster { Entry, Loss }
+import ../../src/roster { Entry, Warning }
+import ./board_facts { listed }
 import ./rename_dialog { RenameDialog }
 
 pub view StudentMenu(class_id: Text, student: Entry) {
@@ -44,17 +45,48 @@ action give_new_code(class_id: Text, student: Entry) {
   }
 }
 
+// If the warning has changed by the time the teacher confirms, they're asked again with the new
+// one.
 action remove(class_id: Text, student: Entry) {
   overlap if running
 
-  detail = "They'll leave their teams, even published ones, and their choices will be erased."
-  if await dialog.confirm(
+  var warning = await Server.roster.removal_warning(class_id, student.id), is_again = false
+  while await dialog.confirm(
     "Remove {student.name}?",
-    detail: detail,
+    detail: removal_detail(warning, is_again),
     accept: "Remove",
     is_destructive: true,
   ) {
-    // allow(unchecked-edit): It's the value that the teacher was asked about.
-    await Server.roster.remove(class_id, Seen.of(student), Seen.of(List<Loss>()))
+    confirmed = copy warning.losses
+
+    // allow(unchecked-edit): They're the values that the teacher was asked about.
+    await Server.roster.remove(class_id, Seen.of(student), Seen.of(confirmed)) catch refusal {
+      if refusal.code != "changed_elsewhere" { fail refusal }
+      warning = await Server.roster.removal_warning(class_id, student.id)
+      if warning.losses == confirmed { fail refusal }
+      await sleep(500ms)  // Otherwise a double click could confirm the new warning unread.
+      is_again = true
+      continue
+    }
+
+    return
   }
+}
+
+fn removal_detail(warning: Warning, is_again: Bool) -> Text {
+  var detail = ""
+  if is_again {
+    detail.add("Nobody was removed, since the list of who would lose a friend has changed.\n\n")
+  }
+
+  detail.add("They'll leave their teams, even published ones, and their choices will be erased.")
+  if not warning.losses.is_empty() {
+    detail.add("\n\nThese students will lose the last named friend in their published team:")
+  }
+
+  for loss in warning.losses {
+    detail.add("\n• {loss.title}: {listed(loss.student_ids.map(id => copy warning.names[id]))}")
+  }
+
+  detail
 }
