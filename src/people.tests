@@ -1,6 +1,7 @@
 import test_tabs { open_tab }
 import server/scenarios { TestClient, anonymous, checkpoint }
 import ./account { mailed_code, signed_in }
+import ./classroom { volcanoes }
 import ./main { play }
 import ./people
 import ./reset
@@ -59,5 +60,52 @@ test "an admin can disable another, even the first, but not themselves" with sce
     ann.send(Server.people.set_disabled(id_of(ann, "admin"), true))
     expect first.send(Server.people.list()) fails e and e.kind is :signed_out
     expect ann.send(Server.people.set_disabled(ann_id, true)) fails e and e.kind is :forbidden
+  })
+}
+
+test "a teacher can't enable or disable a student, even her own, but an admin can"
+    with scenarios, test_tabs {
+  play(() => {
+    (room, admin) = (volcanoes(), signed_in("admin"))
+    for name in ["Ann", "Ben"] { _ = room.student(name) }
+    (ann_id, ben_id) = (id_of(admin, "ann"), id_of(admin, "ben"))
+    admin.send(Server.people.set_disabled(ann_id, true))
+    for call in [
+      Server.people.set_disabled(ann_id, false),
+      Server.people.set_disabled(ben_id, true),
+    ] {
+      expect room.teacher.send(call) fails e and e.kind is :forbidden
+    }
+
+    desk = room.teacher.open_tab("/people")
+    expect desk.is_visible("ann@example.com") and desk.is_visible("Invite someone")
+    for name in ["ann", "ben"] { expect not desk.is_visible("Change {name}@example.com") }
+
+    signing_in = Server.account.sign_in("ann@example.com", "a-password")
+    expect anonymous().send(signing_in) fails e and e.kind is :forbidden
+    office = admin.open_tab("/people")
+    for step in ["Change ann@example.com", "Enable"] { office.click(step) }
+    anonymous().send(signing_in)
+  })
+}
+
+test "a teacher can withdraw an invitation, but not to free a disabled address"
+    with scenarios, test_tabs {
+  play(() => {
+    ((tess, _), admin) = (invited("tess", :teacher), signed_in("admin"))
+    tess.send(Server.people.invite("Cy", "cy@example.com", :student))
+    tess.send(Server.people.invite("Dee", "dee@example.com", :student))
+    cy_id = id_of(admin, "cy")
+    admin.send(Server.people.set_disabled(cy_id, true))
+    expect tess.post_call(Server.people.invite("Cy", "cy@example.com", :student)).status() == 409
+    expect tess.send(Server.people.withdraw(cy_id)) fails e and e.kind is :forbidden
+
+    desk = tess.open_tab("/people")
+    expect not desk.is_visible("Change cy@example.com")
+    desk.click("Change dee@example.com")
+    expect not desk.is_visible("Disable")
+    desk.click("Withdraw the invitation")
+    admin.send(Server.people.withdraw(cy_id))
+    expect tess.send(Server.people.list()).size == 2
   })
 }
