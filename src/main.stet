@@ -10,6 +10,7 @@ import server/compression
 import server/config
 import server/earlier_pages
 import server/http
+import server/members
 import server/private_rows
 import server/saved_state
 import ./access
@@ -31,6 +32,11 @@ claim never uses private_rows.read_as except [
 // with.
 claim never uses private_rows.Private.read_for_index
 claim never uses private_rows.Private.new except [choices.save, sample.SampleClass.save]
+
+// Only these can disable an account or undo that, and their claims say that it takes an admin.
+claim never uses members.disable except [people.set_disabled]
+claim never uses members.enable except [people.set_disabled]
+claim never uses members.withdraw_invitation except [people.withdraw]
 
 // Only the sample class, whose rows are fixed, is let off the proofs of the store's rules.
 claim never uses saved_state.Tx.skip_proof except [sample.SampleClass.save]
