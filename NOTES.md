@@ -4,7 +4,6 @@
 The brief doesn't settle these. Each says what the app does until the owner decides otherwise.
 
 - **Should a written-down answer outlast a new code?** It doesn't, once an account has joined. So after shutting out someone who used the wrong slip, the teacher has to write the answer down again.
-- **May any teacher disable or enable any student's account?** Yes, even one in another teacher's class, or one that an admin disabled. That could be left to admins.
 
 ## Rules that always hold
 
@@ -13,6 +12,7 @@ The brief doesn't settle these. Each says what the app does until the owner deci
 - A **teacher** starts classes. In their own classes, and no others, they keep the class list, start projects, see the choices, and make and publish the teams.
 - An **admin** is a teacher who also gives out roles. That shows them nothing of another teacher's class.
 - A teacher is whoever an admin makes one.
+- Only an admin disables or enables an account.
 - Anyone else can't even tell that a class exists.
 
 ### Choices
@@ -62,4 +62,5 @@ The brief doesn't settle these. Each says what the app does until the owner deci
 - The board's count of "named nobody" includes those who count as not having answered.
 - If a class doesn't divide evenly, some teams are made smaller. An odd class in pairs gets one team of three instead, so nobody is alone.
 - A class has one teacher, and can't be handed over. If they're made a student, nobody can manage it until they're a teacher again.
+- A teacher can invite a student, and withdraw the invitation unless an admin has disabled it.
 - Calls aren't limited per account.

@@ -8,7 +8,7 @@ A teacher pastes in a class list and hands each student a code to join with. For
 
 Open http://127.0.0.1:8081, sign in with those details, and press **Try a sample class**. To see a student's side, create an account in a private window (the mailed code is printed in the terminal), and enter a code from the class's page. This needs Node 22.15 or later.
 
-Everyone who signs up is a student. The admin can teach, and makes others teachers or admins on the People screen. Teachers can see the list of accounts, and can invite or disable students. Admins can demote or disable each other.
+Everyone who signs up is a student. The admin can teach, and makes others teachers or admins on the People screen. Teachers can see the list of accounts, and can invite students. Only admins disable or enable an account, and they can demote or disable each other.
 
 ## What's proved and what's tested
 NOTES.md has the rules. `stet prove --thorough` and `stet test --thorough --scripts` check them.
@@ -31,6 +31,8 @@ No proof rules out a panic, or says how long a call takes. They all trust Stet's
 - Joining gives an account just the place whose unused code it typed, and changes nothing else. How a typed code is tidied, and that a right one is accepted, are only tested.
 - A project is shown to exactly those who have joined its class. It has teammates only once it's published, and they're then exactly the others in the student's team. That the home screen lists every project is only tested.
 
+**Proved about accounts:** only an admin can disable or enable one, or withdraw an invitation that's disabled. That an admin's call works is only tested.
+
 **Proved of every mutation, and checked on every write too**
 - Choices are up to three different classmates, and never oneself.
 - An answer is saved as a student's own exactly if they've joined, and every account that joins is marked to see only its own.
@@ -44,7 +46,7 @@ The sample class skips those proofs, since its rows are fixed. Rows that an olde
 
 **Checked on every write, and tested, but not proved:** who may change a class, its list, a project or a choice; that nobody answers once choosing has closed; and that an account is at most one student in a class.
 
-**Only tested:** the screens, including that the published one shows no choices; accounts and roles; making codes; that classmates' names differ; how a class is split into even sizes; and what happens with stale screens, races, lost replies and restarts. src/model.tests takes a class through random steps, and compares the server with a plain model of the rules.
+**Only tested:** the screens, including that the published one shows no choices; the rest of accounts and roles; making codes; that classmates' names differ; how a class is split into even sizes; and what happens with stale screens, races, lost replies and restarts. src/model.tests takes a class through random steps, and compares the server with a plain model of the rules.
 
 Whoever has the server's files can read the choices, and a deleted one can stay in its log, in a backup, or for a day among the replies that it keeps for retries. A student may also guess something from the teams themselves.
 
