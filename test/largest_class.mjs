@@ -1,6 +1,6 @@
 #!/usr/bin/env node
 // Takes a class of 100, with the longest names, from its class list to published teams on the built
-// server. The teams then have to outlast a kill.
+// server. The teams then have to outlast a kill, and a student is removed from them.
 import assert from "node:assert/strict";
 import { spawn } from "node:child_process";
 import { once } from "node:events";
@@ -62,6 +62,13 @@ try {
   const board = await call("teams/board", { id });
   assert.equal(board.stage, "published");
   assert.deepEqual(board.plan, plan);
+
+  // The third in each team has only the fourth.
+  const seen = (await call("roster/list", { class_id }))[3];
+  const { losses } = await call("roster/removal_warning", { class_id, id: seen.id });
+  assert.deepEqual(losses, [{ project_id: id, title: "Bridges", student_ids: [students[2]] }]);
+  await call("roster/remove", { class_id, seen, warned: losses });
+  assert.equal((await call("teams/board", { id })).students.length, 99);
 } finally {
   await kill();
 }
