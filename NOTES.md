@@ -4,6 +4,7 @@
 The brief doesn't settle these. Each says what the app does until the owner decides otherwise.
 
 - **Should a written-down answer outlast a new code?** It doesn't, once an account has joined. So after shutting out someone who used the wrong slip, the teacher has to write the answer down again.
+- **May the teacher change a written-down answer after its student has joined?** No. So if its friends then leave, the app tells only the teacher, who has to ask the student to answer.
 
 ## Rules that always hold
 

@@ -17,7 +17,7 @@ No proof rules out a panic, or says how long a call takes. They all trust Stet's
 
 **Proved about the teams**
 - A student is stranded exactly if they're placed, named someone who is still in the class, and have none of those in their team. The board sorts students by that, and is sent the whole class, the saved plan and all of the class's saved choices. Drawing them is only tested.
-- An answer reads as empty only if it named nobody. The board is told exactly whose friends have all left, and they aren't among those who have answered. Such a student's own answer reads the same way to them. The wording on the screens is only tested.
+- An answer reads as empty only if it named nobody. The board is told exactly whose friends have all left, and they aren't among those who have answered. Such a student's own answer reads the same way to them. The wording on the screens, and the count of answers in the list of projects, are only tested.
 - Every swap that's found keeps each team's size and head count, gives the stranded student a friend that they named, and takes nobody's last one. Every such swap is found. That the page lists and describes them correctly is only tested.
 - When the server accepts a suggested swap, the student gains a friend and nobody loses their last, going by the saved rows. Those two students trade teams, and nothing else changes in any class, project or choice. A safe swap from the class's teacher is accepted, unless the teams are published.
 - "Place the rest" comes to an end, keeps the sizes, overfills no team, moves nobody who is placed, and leaves nobody out while a team has room. How few it strands is only tested. It runs in the page, and the server takes its plan like any that the teacher made by hand.
