@@ -44,7 +44,21 @@ test "the teacher places students one at a time, and sees who has a friend" with
     expect tab.texts(css(".tray .name")) == ["Flo"]
     expect tab.texts(css(".team .end")) == ["3 of 3", "2 of 3"]
     expect tab.texts(css(".student.stranded .name")) == ["Cy", "Bo", "Ed"]
-    expect tab.texts(css(".progress dd")) == ["5 of 6", "1", "3", "1"]
+    expect tab.texts(css(".progress dd")) == ["5 of 6", "1", "3", "0", "1"]
+  })
+}
+
+test "those who named nobody are counted separately from those who count as not having answered"
+    with test_tabs {
+  play(() => {
+    room = Classroom()
+    room.write_down("Ann:, Bo: Flo")
+    room.remove("Flo")
+    room.arrange("Ann Bo | Cy")
+    tab = open_board(room)
+    expect tab.texts(css(".progress dt"))[3..] == ["named nobody", "not answered"]
+    expect tab.texts(css(".progress dd")) == ["3 of 5", "0", "0", "1", "2"]
+    expect tab.count(css(".student [aria-label='named nobody']")) == 1
   })
 }
 
@@ -80,7 +94,7 @@ test "the board follows an answer that comes while it's open" with test_tabs {
     room.arrange("Ann Bo | Cy")
     tab = open_board(room)
     _ = room.student("Ann").send(room.naming("Cy"))
-    expect becomes_true(5s, () => tab.texts(css(".progress dd")) == ["3 of 6", "0", "1", "2"])
+    expect becomes_true(5s, () => tab.texts(css(".progress dd")) == ["3 of 6", "0", "1", "0", "2"])
   })
 }
 

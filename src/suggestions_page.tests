@@ -107,7 +107,7 @@ test "the largest class is drawn with everyone stranded, and can be mixed afresh
     expect tab.count(css("button", text: "Show all 197 swaps")) == 100
     tab.click("Start over")
     tab.click("Place the rest")
-    expect tab.texts(css(".progress dd")) == ["100 of 100", "100", "0", "0"]
+    expect tab.texts(css(".progress dd")) == ["100 of 100", "100", "0", "0", "0"]
   })
 }
 

@@ -2,14 +2,19 @@
 import ../../share/swaps
 import ../../src/teams { Board, Member }
 
-pub type Standing = unplaced | with_friend | stranded | named_nobody
+pub type Standing = unplaced | with_friend | stranded | named_nobody | unanswered
 
 pub fn standing(board: Board, student: Str) -> Standing {
   claim (result is :unplaced) == not board.plan.placed.has(student)
   claim (result is :with_friend) == swaps.is_beside_a_choice(board.plan, board.choices, student)
   claim (result is :stranded) == swaps.has_none_of_their_choices(board.plan, board.choices, student)
+  claim (result is :named_nobody)
+    == (board.plan.placed.has(student) and board.choices.get(student)?.size == 0)
+  claim (result is :unanswered)
+    == (board.plan.placed.has(student) and not board.choices.has(student))
 
   if board.plan.team_of(student) is none { return :unplaced }
+  if not board.choices.has(student) { return :unanswered }
   if swaps.has_friend(board.plan, board.choices, student) { return :with_friend }
   if swaps.is_stranded(board.plan, board.choices, student) { :stranded } else { :named_nobody }
 }

@@ -56,5 +56,6 @@ view Progress(board: Board) {
     <div><dt>"with a friend"</dt><dd>"{who_is(board, :with_friend).size}"</dd></div>
     <div><dt>"without one"</dt><dd class.warning={@stranded > 0}>"{@stranded}"</dd></div>
     <div><dt>"named nobody"</dt><dd>"{who_is(board, :named_nobody).size}"</dd></div>
+    <div><dt>"not answered"</dt><dd>"{who_is(board, :unanswered).size}"</dd></div>
   </dl>
 }

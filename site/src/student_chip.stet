@@ -22,10 +22,13 @@ pub view StudentChip(board: Board, student: Member, current: Member?, on.pick) {
       :stranded => <span role="img" aria-label="needs a friend" class="warning">
         <Icon name={icons.frown}/>
       </span>
-      :named_nobody => <span
+      :named_nobody => <span role="img" aria-label="named nobody" class="muted">
+        <Icon name={icons.minus}/>
+      </span>
+      :unanswered => <span
         role="img"
         aria-label={
-          if board.friends_left.has(student.id) { friends_left_label } else { "named nobody" }
+          if board.friends_left.has(student.id) { friends_left_label } else { "hasn't answered" }
         }
         class="muted"
       >
