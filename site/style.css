@@ -35,6 +35,11 @@ fieldset[name=code] { display: contents }
 .join-code { font-family: ui-monospace, monospace; letter-spacing: 0.06em; white-space: nowrap }
 h1, h2, h3, .name { overflow-wrap: anywhere }
 
+/* At this width, the look moves the nav to a bar along the bottom, which is 3.5rem high. */
+@media (max-width: 48rem) {
+  :root:has(.shell > header nav) .toasts { --toasts-inset: auto 1rem calc(4.25rem + env(safe-area-inset-bottom)) auto }
+}
+
 @media print {
   .screen-only, .back, .shell > header { display: none }
 }

@@ -132,6 +132,19 @@ test "starting over can be undone, but not at the cost of later work" with test_
   })
 }
 
+test "the message with Undo sits clear of a phone's bottom bar" with test_tabs {
+  play(() => {
+    room = Classroom()
+    room.arrange("Ann |")
+    tab = open_board(room)
+    tab.click("Start over")
+    for width in [320, 390, 768, 769] {
+      tab.resize(width, 800)
+      expect not tab.bounding_box(css(".toast")).overlaps(tab.bounding_box(css(".shell nav")))
+    }
+  })
+}
+
 test "the rest are placed around the teacher's own work" with test_tabs {
   play(() => {
     room = Classroom()
