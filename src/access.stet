@@ -3,6 +3,7 @@
 import calls
 import server/backend { Staff, User }
 import server/private_rows
+import ../share/apart { Pairs }
 import ../share/friends { Answer, Friends }
 import ../share/swaps { Choices }
 import ./state { Choice, Class, Project, State, Student }
@@ -30,6 +31,15 @@ pub fn taught_project(db: State, teacher: Staff, id: Str) -> Project {
   project = db.projects.get(id) else fail no_such_project()
   if not db.is_taught_by(project.class_id, teacher.id) { fail no_such_project() }
   project
+}
+
+// Only this can show a class's pairs (see main.stet).
+pub fn taught_pairs(db: State, teacher: Staff, class_id: Str) -> Pairs {
+  claim succeeds == db.is_taught_by(class_id, teacher.id)
+  claim if succeeds { result == db.pairs_of(class_id) }
+
+  _ = taught_class(db, teacher, class_id)
+  db.pairs_of(class_id)
 }
 
 pub fn no_such_project() -> calls.CallError {

@@ -11,6 +11,7 @@ import ./people { invited }
 import ./state { Name }
 import ./classes
 import ./roster
+import ./pairs
 import ./projects
 import ./teams
 
@@ -25,6 +26,7 @@ test "each route for accounts keeps users apart" with scenarios {
     // The next test has these.
     :untested("/_calls/choices/* /_calls/classes/* /_calls/enrollment/* /_calls/my_projects/*"),
     :untested("/_calls/projects/* /_calls/roster/* /_calls/sample/* /_calls/teams/*"),
+    :untested("/_calls/pairs/*"),
   ])
 }
 
@@ -96,6 +98,9 @@ fn set_up_class(name: Str) -> Customer {
   student = room.student(ann)
   _ = student.send(room.naming(bo))
 
+  room.keep_apart("{ann} {cy}, {ann} {bo}")
+  room.allow_together(ann, bo)
+
   finished = Classroom { teacher, class_id, project_id: teacher.send(creating) }
   finished.write_down("{bo}: {cy} {di}")
   finished.arrange("{ann} {bo} | {cy} {di}")
@@ -124,11 +129,12 @@ fn set_up_class(name: Str) -> Customer {
   Customer { people: [teacher, copy student], refused: [(student, only_for_teachers)] }
 }
 
-// A late student gets an answer, a team, a new code and a new name, and then leaves.
+// A late student gets an answer, a pair, a team, a new code and a new name, and then leaves.
 fn come_and_go(room: Classroom, name: Name, friend: Str) {
   (teacher, class_id, new_name) = (room.teacher, room.class_id, Name("{name}die"))
   teacher.send(Server.roster.add(class_id, name))
   room.write_down("{name}: {friend}, {friend}: {name}")
+  room.keep_apart("{name} {friend}")
   room.arrange(name)
   teacher.send(Server.roster.give_new_code(class_id, Seen.of(room.entry(name))))
   _ = teacher.send(Server.roster.rename(class_id, room.id(name), Edit.of(name, new_name)))

@@ -45,6 +45,7 @@ export mutation delete(teacher: Staff, edit db: State, seen: Seen<ClassSummary>)
   seen.check_unchanged(one(teacher, db, id))
   erase_projects(edit db, id)
   _ = db.students.remove_range(:under(id))
+  db.pairs.remove(id)
   db.classes.remove(id)
 }
 

@@ -8,6 +8,7 @@ import ./choices
 import ./classes
 import ./enrollment
 import ./my_projects
+import ./pairs
 import ./people { invited }
 import ./projects
 import ./roster { Entry }
@@ -32,6 +33,8 @@ pub fn Classroom.new(
 pub fn volcanoes() -> Classroom {
   Classroom("Ann\nBen\nCy\nDee", title: "Volcanoes", team_size: 2)
 }
+
+pub fn six_in_threes() -> Classroom { Classroom("Ann\nBen\nCy\nDee\nEve\nFlo", title: "Volcanoes") }
 
 pub fn Classroom.entry(self, name: Str) -> Entry {
   everyone = @teacher.send(Server.roster.list(@class_id))
@@ -88,6 +91,26 @@ pub fn Classroom.answer_seen_by(self, student: TestClient) -> Answer {
 pub fn Classroom.friends_seen_by(self, student: TestClient) -> Friends {
   :named(friends) = @answer_seen_by(student) else panic("they see no answer of their own")
   friends
+}
+
+// Adds pairs, which are written as "Ann Bo, Ann Cy".
+pub fn Classroom.keep_apart(self, written: Str) {
+  for names in written.split(',') {
+    ids = names.words().list().map(name => @id(name))
+    _ = @teacher.send(Server.pairs.add(@class_id, ids[0], ids[1]))
+  }
+}
+
+pub fn Classroom.allow_together(self, one: Str, other: Str) {
+  @teacher.send(Server.pairs.remove(@class_id, @id(one), @id(other)))
+}
+
+// The saved pairs, written in the same way.
+pub fn Classroom.pairs(self) -> Text {
+  everyone = @teacher.send(Server.roster.list(@class_id))
+  @teacher.send(Server.pairs.list(@class_id))
+    .map(pair => everyone.filter(it => pair.has(it.id)).map(it => copy it.name).join(" "))
+    .join(", ")
 }
 
 pub fn Classroom.board(self) -> Board { @teacher.send(Server.teams.board(@project_id)) }

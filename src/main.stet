@@ -15,23 +15,26 @@ import server/private_rows
 import server/saved_state
 import ./access
 import ./choices
+import ./pairs
 import ./people
 import ./routes
 import ./sample
 import ./secrets
 import ./state { database }
 
-// No other code can look inside a saved choice.
+// No other code can look inside a saved choice, or a class's pairs.
 claim never uses private_rows.read_as except [
   access.own_answer,
   access.students_answer,
+  access.taught_pairs,
   state.State.rules,
+  state.State.invariants,
 ]
 
 // Nor can it copy one into an index, which any code could search, or make a guess to compare it
 // with.
 claim never uses private_rows.Private.read_for_index
-claim never uses private_rows.Private.new except [choices.save, sample.SampleClass.save]
+claim never uses private_rows.Private.new except [choices.save, pairs.save, sample.SampleClass.save]
 
 // Only these can disable an account or undo that, and their claims say that it takes an admin.
 claim never uses members.disable except [people.set_disabled]

@@ -7,6 +7,7 @@ import ../share/plan { max_students }
 import ../share/swaps
 import ./access { has_saved_friend, is_in_class, is_with_friend }
 import ./join_codes
+import ./pairs
 import ./state { database, Project, State, Student, Name }
 
 // `code` is none once the student has joined.
@@ -127,6 +128,7 @@ export mutation remove(
     losses_without(db, teacher, class_id, id),
     message: "The published teams have changed, so nobody was removed.",
   )
+  pairs.erase_student(edit db, teacher, class_id, id)
   db.students.remove((class_id, id))
   erase_answers(edit db, class_id, id)
   leave_teams(edit db, class_id, id)

@@ -7,6 +7,7 @@ import ./choices
 import ./classes
 import ./enrollment
 import ./my_projects
+import ./pairs
 import ./people
 import ./projects
 import ./reset
@@ -29,6 +30,7 @@ pub fn add(edit router: backend.Router) {
   classes.add_routes(edit router)
   enrollment.add_routes(edit router)
   my_projects.add_routes(edit router)
+  pairs.add_routes(edit router)
   people.add_routes(edit router)
   projects.add_routes(edit router)
   reset.add_routes(edit router)

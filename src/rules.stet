@@ -78,6 +78,12 @@ pub fn names_classmates(db: State, key: (Text, Text), choice: Choice) -> Bool {
   choice.friends.all(friend => friend != student_id and db.students.has((project.class_id, friend)))
 }
 
+pub fn pairs_classmates(db: State, class_id: Str) -> Bool {
+  db.pairs_of(class_id).all(pair => {
+    db.students.has((class_id, pair.first)) and db.students.has((class_id, pair.second))
+  })
+}
+
 // While teams are published, all that can happen to them is that someone leaves the class.
 pub fn keeps_published_teams(db: State, was: Project?, now: Project?) -> Bool {
   (some(before), some(after)) = (was, now) else return true

@@ -5,6 +5,7 @@ import server/members
 import server/private_rows { Private }
 import server/saved_state
 import server/store
+import ../share/apart { Pairs }
 import ../share/friends { Friends }
 import ../share/plan { max_students, Plan }
 import ./roles { Role }
@@ -81,6 +82,9 @@ pub type State {
 
   // By project and student. The student owns the row.
   pub choices: store.Table<(Text, Text), Private<Choice>> = store.Table(),
+
+  // The pairs to keep apart, by class. The class owns the row, and has none if it has no pairs.
+  pub pairs: store.Table<Text, Private<Pairs>> = store.Table(),
 }
 
 pub State is store.Tables
@@ -115,6 +119,18 @@ pub fn State.project_ids(self, class_id: Str) -> List<Text> {
   claim result.all_distinct(id => id)
 
   @projects.all_with_key(it => it.class, class_id).keys()
+}
+
+// Only the rules and `access.taught_pairs` may call this (see main.stet).
+pub fn State.pairs_of(self, class_id: Str) -> Pairs {
+  claim if @pairs.row(class_id)?.read(private_rows.read_as(class_id)) is some(saved) {
+    result == saved
+  } else {
+    result.is_empty()
+  }
+
+  stored = @pairs.get(class_id) else return Pairs([])
+  stored.read(private_rows.read_as(class_id)) else Pairs([])
 }
 
 // The rules and the mutations both call these three, so only their claims would notice a slip.
@@ -160,7 +176,7 @@ pub State is saved_state.Stored {
   // nothing is saved. state.tests breaks each one on purpose. A `keeps_rule` is also proved of
   // every mutation.
   fn rules(before: State, after: State, edit tx: saved_state.Tx) {
-    State { names, classes, students, projects, choices } = after
+    State { names, classes, students, projects, choices, pairs } = after
 
     only_own_name = names.all_changes(before.names, (member_id, _, _) => member_id == tx.user_id)
     kept_only_own_name = tx.keeps_rule(
@@ -257,6 +273,12 @@ pub State is saved_state.Stored {
     kept_published_stay = tx.keeps_rule("published teams don't change", published_stay)
     proved require kept_published_stay
 
+    only_own_pairs = pairs.all_changes(before.pairs, (class_id, _, _) => {
+      before.is_taught_by(class_id, tx.user_id)
+    })
+
+    tx.guard_rule("only its teacher changes a class's pairs", only_own_pairs)
+
     // The invariants guard this too, but they only look at the rows that changed.
     if not tx.skips_proof {
       proved require if before.is_valid() { after.is_valid() }
@@ -265,7 +287,7 @@ pub State is saved_state.Stored {
 
   // A new release also tests these on the rows that it starts with.
   fn invariants(before: State, after: State, edit checks: saved_state.Checks) {
-    State { classes, students, projects, choices, .. } = after
+    State { classes, students, projects, choices, pairs, .. } = after
     teams_fit =
       projects.all_new_values(before.projects, project => project.plan, plan => plan.fits())
     checks.guard_rule("no team has more students than its size", teams_fit)
@@ -300,6 +322,12 @@ pub State is saved_state.Stored {
 
     checks.guard_rule("every student, project and answer belongs to a class", nothing_is_loose)
 
+    pairs_are_classmates = pairs.all_changes(before.pairs, (class_id, _, now) => {
+      now is none or (now?.owner == class_id and rules.pairs_classmates(after, class_id))
+    })
+
+    checks.guard_rule("a pair is two students of its class", pairs_are_classmates)
+
     // A reference can also be broken from its other end, by removing the row that it refers to.
     classes_go_whole = classes.all_changes(before.classes, (id, _, now) => {
       now is not none or (students.count_under(id) == 0 and after.project_ids(id).is_empty())
@@ -324,6 +352,17 @@ pub State is saved_state.Stored {
     kept_students_go_whole =
       checks.keeps_rule("a removed student leaves their teams, and no choices", students_go_whole)
     proved require kept_students_go_whole
+
+    pairs_go_too = classes.all_changes(before.classes, (id, _, now) => {
+      now is not none or not pairs.has(id)
+    })
+      and students.all_changes(before.students, (key, _, now) => {
+        now is not none or after.pairs_of(key.0).all(pair => not pair.has(key.1))
+      })
+
+    kept_pairs_go_too =
+      checks.keeps_rule("a pair is erased with either student, or with the class", pairs_go_too)
+    proved require kept_pairs_go_too
   }
 }
 

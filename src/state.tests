@@ -1,6 +1,8 @@
 // These tests break each rule on purpose. The mutations never do, so nothing else would notice if
 // a rule were weakened or removed.
 
+import ../share/apart { pair_of }
+
 // Tess teaches the class "8b". Ann and Bo have joined it, as "s-ann" and "s-bo", and Cy hasn't. Bo
 // joined before written-down answers were hidden.
 fn sample_state() -> State {
@@ -28,12 +30,15 @@ fn answer(edit db: State, student: Str, friend: Str, project: Str = "choosing") 
 }
 
 // Returns whether the rules let `user_id` make this edit. Tess and Omar are teachers.
-fn is_allowed(user_id: Str, make_edit: fn(edit State)) -> Bool {
-  first_broken_rule(user_id, make_edit) is none
+fn is_allowed(user_id: Str, make_edit: fn(edit State), before: State = sample_state()) -> Bool {
+  first_broken_rule(user_id, make_edit, before: before) is none
 }
 
-fn first_broken_rule(user_id: Str, make_edit: fn(edit State)) -> Text? {
-  before = sample_state()
+fn first_broken_rule(
+  user_id: Str,
+  make_edit: fn(edit State),
+  before: State = sample_state(),
+) -> Text? {
   role = if user_id is "tess" | "omar" { Role.teacher } else { Role.student }
   var after = copy before, tx = saved_state.fake_tx(user_id, Moment.epoch(), role.rank())
   make_edit(edit after)
@@ -222,4 +227,48 @@ test "a student can't be added to a class as it's deleted" {
   })
 
   expect broken?.contains("belongs to a class") == true
+}
+
+fn keep_apart(edit db: State, one: Str, other: Str, owner: Str = "8b") {
+  db.pairs.put("8b", Private(owner, Pairs([pair_of(one, other) else panic("they're the same")])))
+}
+
+// Di is added to the sample, with no team and no answer, and is kept apart from Ann.
+fn with_a_pair() -> State {
+  var sample = sample_state()
+  put_student(edit sample, "s-di", "Di", :code("DI"))
+  keep_apart(edit sample, "s-ann", "s-di")
+  sample
+}
+
+test "only its teacher changes a class's pairs" {
+  user_id = each("tess", "omar", "ann")
+  expect is_allowed(user_id, db => keep_apart(edit db, "s-ann", "s-bo")) == (user_id == "tess")
+  expect is_allowed(user_id, db => db.pairs.remove("8b"), before: with_a_pair())
+    == (user_id == "tess")
+}
+
+test "a pair is two students of its class" {
+  expect not is_allowed(
+    "tess",
+    db => keep_apart(edit db, "s-ann", each("a-stranger", "z-stranger")),
+  )
+  expect not is_allowed("tess", db => keep_apart(edit db, "s-ann", "s-bo", owner: "9a"))
+}
+
+test "a pair is erased with either student, or with the class" {
+  is_erased = each(false, true)
+  without_di = is_allowed("tess", db => {
+    db.students.remove(("8b", "s-di"))
+    if is_erased { db.pairs.remove("8b") }
+  }, before: with_a_pair())
+
+  var emptied = State { pairs: with_a_pair().pairs }
+  emptied.classes.insert("8b", Class { teacher_id: "tess", name: "8B" })
+  without_class = is_allowed("tess", db => {
+    db.classes.remove("8b")
+    if is_erased { db.pairs.remove("8b") }
+  }, before: emptied)
+
+  expect without_di == is_erased and without_class == is_erased
 }
