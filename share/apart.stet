@@ -1,7 +1,11 @@
 // The pairs of students that a teacher keeps apart.
 import json { Json }
+import ./plan { Plan }
 
 pub const max_pairs = 200
+
+// A refusal that names a pair has this code, so that the page can keep it from the class.
+pub const refusal_code = "kept_apart"
 
 // Two different students, by id. The order is fixed, so there's just one way to write each pair.
 pub data Pair { first: Text, second: Text } where first < second
@@ -23,4 +27,42 @@ pub fn Pair.has(self, student: Str) -> Bool {
   claim result == (@first == student or @second == student)
 
   @first == student or @second == student
+}
+
+pub fn Pair.shares_a_team(self, plan: Plan) -> Bool {
+  claim result == are_together(plan, self)
+
+  plan.team_of(@first) is some(team) and plan.team_of(@second) == team
+}
+
+// The pairs that share a team.
+pub fn clashes(plan: Plan, pairs: [Pair]) -> List<Pair> {
+  claim every pair: Pair { result.has(pair) == (pairs.has(pair) and are_together(plan, pair)) }
+  claim result.is_empty() == every pair in pairs { not are_together(plan, pair) }
+
+  pairs.filter(pair => pair.shares_a_team(plan))
+}
+
+pub fn brought_together(before: Plan, after: Plan, pairs: [Pair]) -> List<Pair> {
+  claim every pair: Pair {
+    result.has(pair)
+      == (pairs.has(pair) and are_together(after, pair) and not are_together(before, pair))
+  }
+
+  claim result.is_empty() == keeps_apart(before, after, pairs)
+
+  pairs.filter(pair => pair.shares_a_team(after) and not pair.shares_a_team(before))
+}
+
+// ## What the claims mean
+
+pub spec fn are_together(plan: Plan, pair: Pair) -> Bool {
+  plan.placed.has(pair.first) and plan.placed.get(pair.first) == plan.placed.get(pair.second)
+}
+
+// Any pair that shares a team afterward already shared one.
+pub spec fn keeps_apart(before: Plan, after: Plan, pairs: [Pair]) -> Bool {
+  every pair in pairs {
+    if are_together(after, pair) { are_together(before, pair) }
+  }
 }

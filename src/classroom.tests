@@ -36,6 +36,11 @@ pub fn volcanoes() -> Classroom {
 
 pub fn six_in_threes() -> Classroom { Classroom("Ann\nBen\nCy\nDee\nEve\nFlo", title: "Volcanoes") }
 
+// The same class, with a new project that has teams of three.
+pub fn Classroom.another_project(self, title: Name) -> Classroom {
+  Classroom { ..self, project_id: @teacher.send(Server.projects.create(@class_id, title, 3)) }
+}
+
 pub fn Classroom.entry(self, name: Str) -> Entry {
   everyone = @teacher.send(Server.roster.list(@class_id))
   everyone.first_where(entry => entry.name == name) else panic("not on the class list")

@@ -2,7 +2,7 @@
 import calls
 import server/backend { Staff }
 import server/private_rows { Private }
-import ../share/apart { max_pairs, Pair, pair_of, Pairs }
+import ../share/apart { are_together, max_pairs, Pair, pair_of, Pairs }
 import ./access
 import ./state { State }
 
@@ -13,7 +13,16 @@ export query list(teacher: Staff, db: State, class_id: Text) -> Pairs {
   access.taught_pairs(db, teacher, class_id)
 }
 
-export mutation add(teacher: Staff, edit db: State, class_id: Text, one: Text, other: Text) {
+// A project in which the two already share a team.
+pub data Clash { key project_id: Text, title: Text, is_published: Bool }
+
+export mutation add(
+  teacher: Staff,
+  edit db: State,
+  class_id: Text,
+  one: Text,
+  other: Text,
+) -> List<Clash> {
   spec was = (old db).pairs_of(class_id)
   claim succeeds
     == ((old db).is_taught_by(class_id, teacher.id)
@@ -30,6 +39,10 @@ export mutation add(teacher: Staff, edit db: State, class_id: Text, one: Text, o
     }
   }
 
+  claim if succeeds and pair_of(one, other) is some(added) {
+    every clash: Clash { result.has(clash) == is_clash(db, class_id, added, clash) }
+  }
+
   saved = access.taught_pairs(db, teacher, class_id)
   _ = access.taught_student(db, teacher, class_id, one)
   _ = access.taught_student(db, teacher, class_id, other)
@@ -39,6 +52,14 @@ export mutation add(teacher: Staff, edit db: State, class_id: Text, one: Text, o
       else fail calls.invalid("A class can have up to {max_pairs} pairs to keep apart.")
     save(edit db, class_id, longer)
   }
+
+  db.project_ids(class_id).reversed().filter_map(id => clash_in(db, id, pair))
+}
+
+fn clash_in(db: State, project_id: Str, pair: Pair) -> Clash? {
+  project = try db.projects.get(project_id)
+  if not pair.shares_a_team(project.plan) { return none }
+  Clash { project_id, title: project.title, is_published: project.stage is :published }
 }
 
 export mutation remove(teacher: Staff, edit db: State, class_id: Text, one: Text, other: Text) {
@@ -75,6 +96,14 @@ fn save(edit db: State, class_id: Str, pairs: Pairs) {
 }
 
 // ## What the claims mean
+
+spec fn is_clash(db: State, class_id: Str, pair: Pair, clash: Clash) -> Bool {
+  db.projects.row(clash.project_id) is some(project)
+    and project.class_id == class_id
+    and are_together(project.plan, pair)
+    and clash.title == project.title
+    and clash.is_published == (project.stage is :published)
+}
 
 spec fn saves_only(before: State, after: State, class_id: Str, pairs: [Pair]) -> Bool {
   after.pairs_of(class_id) == pairs and changes_only_pairs(before, after, class_id)

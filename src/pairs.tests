@@ -2,12 +2,14 @@
 import calls { Edit, Seen }
 import tasks
 import server/scenarios
+import ../share/swaps { Swap }
 import ./account { signed_in }
 import ./classroom { Classroom, six_in_threes }
 import ./main { play }
 import ./people { invited }
 import ./roster { numbered_names }
 import ./classes
+import ./teams
 
 with scenarios
 
@@ -102,5 +104,125 @@ test "a class has up to 200 pairs, even if the last ones are sent at once" {
 
     _ = teacher.send(Server.pairs.add(class_id, ids[1], ids[0]))
     expect teacher.send(Server.pairs.list(class_id)).size == 200
+  })
+}
+
+// ## Making teams
+
+pub const naming_ann_and_ben = "That would put together students who are kept apart: Ann and Ben."
+
+fn swap_of(room: Classroom, names: Str) -> Swap {
+  ids = room.ids(names)
+  Swap { mover: ids[0], partner: ids[1] }
+}
+
+fn swapping_by_hand(room: Classroom, names: Str) -> calls.ExportCall<()> {
+  plan = room.board().plan
+  Server.teams.rearrange(room.project_id, Seen.of(plan), swaps.swapped(plan, swap_of(room, names)))
+}
+
+test "each call that would bring a pair together is refused, naming the two" {
+  play(() => {
+    room = six_in_threes()
+    room.keep_apart("Ann Ben")
+    room.write_down("Ben: Ann")
+    room.arrange("Ann Cy | Ben Dee")
+    for call in [
+      Server.teams.place(room.project_id, room.id("Ben"), 0),
+      Server.teams.make_swap(room.project_id, room.id("Ben"), swap_of(room, "Ben Cy")),
+      swapping_by_hand(room, "Ben Cy"),
+    ] {
+      expect refusal_of(room.teacher, call).message == naming_ann_and_ben
+    }
+
+    expect room.teams() == "Ann Cy | Ben Dee"
+    room.teacher.send(swapping_by_hand(room, "Ann Ben"))
+    expect room.teams() == "Ben Cy | Ann Dee"
+
+    room.keep_apart("Cy Dee")
+    expect room.teacher.send(swapping_by_hand(room, "Ann Cy")) fails e
+      and e.message.ends_with(": Ann and Ben; Cy and Dee.")
+  })
+}
+
+test "a pair applies to a project that's started later, until it's removed" {
+  play(() => {
+    room = six_in_threes()
+    room.keep_apart("Ann Ben")
+    maps = room.another_project("Maps")
+    expect maps.arrange("Ann Ben") fails e and e.message == naming_ann_and_ben
+    room.allow_together("Ann", "Ben")
+    maps.arrange("Ann Ben")
+    expect maps.teams() == "Ann Ben | "
+  })
+}
+
+test "a pair that already shares a team moves nobody, and stops only publishing" {
+  play(() => {
+    room = six_in_threes()
+    (teacher, maps, rivers) =
+      (room.teacher, room.another_project("Maps"), room.another_project("Rivers"))
+    for it in [room, maps] { it.arrange("Ann Ben Cy | Dee Eve Flo") }
+    rivers.arrange("Ann | Ben")
+    maps.publish()
+    published = maps.board()
+
+    told = teacher.send(Server.pairs.add(room.class_id, room.id("Ann"), room.id("Ben")))
+    expect told.map(it => (copy it.title, it.is_published))
+      == [("Maps", true), ("Volcanoes", false)]
+    expect room.teams() == "Ann Ben Cy | Dee Eve Flo"
+    naming_them = "Before you publish, part the students who are kept apart: Ann and Ben."
+    expect room.publish() fails e and e.message == naming_them
+
+    for names in ["Cy Dee", "Ben Eve"] { teacher.send(swapping_by_hand(room, names)) }
+    expect teacher.send(swapping_by_hand(room, "Ben Eve")) fails e
+      and e.message == naming_ann_and_ben
+    room.publish()
+    expect room.teams() == "Ann Dee Eve | Ben Cy Flo"
+
+    maps.publish()
+    expect maps.board() == published
+    teacher.send(Server.teams.unpublish(maps.project_id))
+    expect maps.publish() fails e and e.message == naming_them
+  })
+}
+
+test "a pair that shares a team can move to another, but can't meet again once parted" {
+  play(() => {
+    room = six_in_threes()
+    room.arrange("Ann Ben |")
+    room.keep_apart("Ann Ben")
+    plan = room.board().plan
+    moved = plan.moved(room.id("Ann"), 1).moved(room.id("Ben"), 1)
+    room.teacher.send(Server.teams.rearrange(room.project_id, Seen.of(plan), moved))
+    room.arrange("Ann |")
+    expect room.arrange("| Ann") fails e and e.message == naming_ann_and_ben
+  })
+}
+
+test "when both of a pair are sent to one team at once, just one gets there" {
+  play(() => {
+    room = six_in_threes()
+    room.keep_apart("Ann Ben")
+    placings = room.ids("Ann Ben").map(id => Server.teams.place(room.project_id, id, 0))
+    replies = simulate(only: [], () => tasks.map_index(2, i => room.teacher.post_call(placings[i])))
+    expect replies.map(reply => reply.status() / 100).sorted() == [2, 4]
+    expect room.board().plan.placed.size == 1
+  })
+}
+
+test "if a pair is added as its team is published, the teacher is told which came first" {
+  play(() => {
+    room = six_in_threes()
+    room.arrange("Ann Ben Cy | Dee Eve Flo")
+    adding = Server.pairs.add(room.class_id, room.id("Ann"), room.id("Ben"))
+    outcome = teams.Outcome { plan: room.board().plan, stranded: [] }
+    publishing = Server.teams.publish(room.project_id, Seen.of(outcome))
+    says_published = simulate(only: [], () => tasks.map_index(2, i => {
+      if i == 0 { return room.teacher.send(adding)[0].is_published }
+      room.teacher.post_call(publishing).status() / 100 == 2
+    }))
+
+    expect says_published.all(it => it == (room.board().stage is :published))
   })
 }

@@ -1,5 +1,7 @@
 // How each kind of row may change. `State.rules` applies these to every row that a change touches.
 // `was` is none for a row that's being added, and `now` for one that's being removed.
+import ../share/apart
+import ../share/plan { Plan }
 import ./state { Choice, Project, State, Student }
 
 pub fn is_joining(user_id: Str, was: Student?, now: Student?) -> Bool {
@@ -82,6 +84,18 @@ pub fn pairs_classmates(db: State, class_id: Str) -> Bool {
   db.pairs_of(class_id).all(pair => {
     db.students.has((class_id, pair.first)) and db.students.has((class_id, pair.second))
   })
+}
+
+pub fn brings_no_pair_together(db: State, was: Project?, now: Project?) -> Bool {
+  project = now else return true
+  apart.brought_together(was?.plan else Plan {}, project.plan, db.pairs_of(project.class_id)).is_empty()
+}
+
+pub fn publishes_no_clash(db: State, was: Project?, now: Project?) -> Bool {
+  project = now else return true
+  if project.stage != :published or was?.stage == :published { return true }
+
+  apart.clashes(project.plan, db.pairs_of(project.class_id)).is_empty()
 }
 
 // While teams are published, all that can happen to them is that someone leaves the class.

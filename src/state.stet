@@ -279,6 +279,21 @@ pub State is saved_state.Stored {
 
     tx.guard_rule("only its teacher changes a class's pairs", only_own_pairs)
 
+    pairs_stay_apart = projects.all_changes(before.projects, (_, was, now) => {
+      rules.brings_no_pair_together(after, was, now)
+    })
+
+    kept_pairs_stay_apart = tx.keeps_rule("no change brings a pair together", pairs_stay_apart)
+    proved require kept_pairs_stay_apart
+
+    published_apart = projects.all_changes(before.projects, (_, was, now) => {
+      rules.publishes_no_clash(after, was, now)
+    })
+
+    kept_published_apart =
+      tx.keeps_rule("no teams become published while a pair shares one", published_apart)
+    proved require kept_published_apart
+
     // The invariants guard this too, but they only look at the rows that changed.
     if not tx.skips_proof {
       proved require if before.is_valid() { after.is_valid() }

@@ -272,3 +272,27 @@ test "a pair is erased with either student, or with the class" {
 
   expect without_di == is_erased and without_class == is_erased
 }
+
+// Ann and Bo share a team in each project, and Cy is in the other.
+fn keeping_ann_from(other: Str) -> State {
+  var sample = sample_state()
+  keep_apart(edit sample, "s-ann", other)
+  sample
+}
+
+test "no change brings a pair together" {
+  (id, other) = (each("closed", "new"), each("s-bo", "s-cy"))
+  is_saved = is_allowed(
+    "tess",
+    db => move(edit db, id, "s-ann", 1, :closed),
+    before: keeping_ann_from(other),
+  )
+  expect is_saved == (other == "s-bo")
+}
+
+test "no teams become published while a pair shares one" {
+  (id, other) = (each("closed", "published"), each("s-bo", "s-cy"))
+  renamed = Project { ..project_at(:published), title: "Maps" }
+  is_saved = is_allowed("tess", db => db.projects.put(id, renamed), before: keeping_ann_from(other))
+  expect is_saved == (other == "s-cy" or id == "published")
+}

@@ -1,6 +1,7 @@
 // Making a project's teams, and publishing them.
 import calls { Seen }
 import server/backend { Staff }
+import ../share/apart { are_together, keeps_apart, Pair }
 import ../share/plan { Plan }
 import ../share/swaps { Choices, Swap }
 import ./access {
@@ -67,11 +68,12 @@ export mutation place(teacher: Staff, edit db: State, id: Text, student_id: Text
     })
   }
 
-  var project = unpublished(db, teacher, id)
+  project = unpublished(db, teacher, id)
   _ = access.taught_student(db, teacher, project.class_id, student_id)
-  project.plan = project.plan.moved(student_id, team)
-  if not project.plan.fits() { fail calls.invalid("That team has no free place.") }
-  db.projects.put(id, project)
+  plan = project.plan.moved(student_id, team)
+  check_pairs_stay_apart(db, teacher, project, plan)
+  if not plan.fits() { fail calls.invalid("That team has no free place.") }
+  db.projects.put(id, Project { ..project, plan })
 }
 
 // Makes a swap that was suggested for `stranded`. The teams or the choices may have changed since,
@@ -96,18 +98,25 @@ export mutation make_swap(teacher: Staff, edit db: State, id: Text, stranded: Te
       and before.stage != :published
       and before.plan.fits()
       and (old db).places_only_its_class(before)
+      and keeps_apart(
+        before.plan,
+        swaps.swapped(before.plan, swap),
+        (old db).pairs_of(before.class_id),
+      )
       and swaps.is_fix(before.plan, access.project_choices(old db, teacher, id), stranded, swap) {
     succeeds
   }
 
   project = unpublished(db, teacher, id)
+  plan = swaps.swapped(project.plan, swap)
+  check_pairs_stay_apart(db, teacher, project, plan)
   if not swaps.is_fix(project.plan, access.project_choices(db, teacher, id), stranded, swap) {
     fail calls.invalid(
       "That swap no longer works, since the teams or someone's choices have changed."
     )
   }
 
-  save_plan(edit db, id, project, swaps.swapped(project.plan, swap))
+  save_plan(edit db, id, project, plan)
 }
 
 // Replaces the whole plan, as when the teacher changes the sizes or undoes a step.
@@ -123,6 +132,7 @@ export mutation rearrange(teacher: Staff, edit db: State, id: Text, seen: Seen<P
     project.plan,
     message: "The teams have changed since then, so nothing was done.",
   )
+  check_pairs_stay_apart(db, teacher, project, plan)
   save_plan(edit db, id, project, plan)
 }
 
@@ -148,6 +158,7 @@ export mutation publish(teacher: Staff, edit db: State, id: Text, seen: Seen<Out
   }
 
   project = access.taught_project(db, teacher, id)
+  if project.stage is not :published { check_no_clash(db, teacher, project) }
   (everyone, choices) =
     (db.roster(project.class_id).keys(), access.project_choices(db, teacher, id))
   if not db.is_everyone_placed(project) {
@@ -197,6 +208,40 @@ fn unpublished(db: State, teacher: Staff, id: Str) -> Project {
   }
 
   project
+}
+
+fn check_pairs_stay_apart(db: State, teacher: Staff, project: Project, plan: Plan) {
+  claim succeeds
+    == (db.is_taught_by(project.class_id, teacher.id)
+      and keeps_apart(project.plan, plan, db.pairs_of(project.class_id)))
+
+  pairs = access.taught_pairs(db, teacher, project.class_id)
+  brought = apart.brought_together(project.plan, plan, pairs)
+  if not brought.is_empty() {
+    fail refusal_naming(db, project, brought, "That would put together students who are kept apart")
+  }
+}
+
+fn check_no_clash(db: State, teacher: Staff, project: Project) {
+  claim succeeds
+    == (db.is_taught_by(project.class_id, teacher.id)
+      and every pair in db.pairs_of(project.class_id) { not are_together(project.plan, pair) })
+
+  clashes = apart.clashes(project.plan, access.taught_pairs(db, teacher, project.class_id))
+  if not clashes.is_empty() {
+    fail refusal_naming(
+      db,
+      project,
+      clashes,
+      "Before you publish, part the students who are kept apart",
+    )
+  }
+}
+
+fn refusal_naming(db: State, project: Project, pairs: [Pair], reason: Str) -> calls.CallError {
+  roster = db.roster(project.class_id)
+  names = pairs.map(pair => Text("{roster[pair.first].name} and {roster[pair.second].name}"))
+  calls.invalid("{reason}: {names.join("; ")}.").with_code(apart.refusal_code)
 }
 
 fn save_plan(edit db: State, id: Str, project: Project, plan: Plan) {
