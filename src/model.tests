@@ -4,6 +4,7 @@ import calls { Edit, ExportCall, Seen }
 import random
 import server/scenarios { TestClient }
 import ../share/friends { Answer, Friends }
+import ../share/plan { Plan }
 import ../share/swaps { Swap }
 import ./account { joined }
 import ./choices
@@ -12,6 +13,7 @@ import ./classroom { Classroom }
 import ./enrollment
 import ./main { play }
 import ./my_projects { Classmate, Standing }
+import ./pairs
 import ./projects
 import ./roster
 import ./state { Stage }
@@ -27,6 +29,9 @@ type Step =
   | place
   | take_out
   | swap
+  | swap_by_hand
+  | keep_apart
+  | allow_together
   | open
   | close
   | publish
@@ -50,6 +55,7 @@ data World {
   codes: List<Text>,  // The last that each student was given, even if it's been used.
   class_list: List<Int> = [0, 1, 2, 3, 4],
   student_of: Map<Int, Int> = Map(),  // by account
+  pairs: List<List<Int>> = [],        // Each is sorted.
   projects: List<ModelProject> = [ModelProject {}, ModelProject {}],
 }
 
@@ -63,7 +69,7 @@ test "the server agrees with a plain model of a class" (seed: u32) with scenario
       for _ in 0..20 { world.take_step(step, edit rng) }
     }
 
-    for _ in 0..40 {
+    for _ in 0..50 {
       world.take_step(Step.all[rng.below(Step.all.size)], edit rng)
       world.compare()
     }
@@ -135,7 +141,9 @@ fn World.take_step(edit self, step: Step, edit rng: random.Rng) {
     }
     :place => {
       has_room = project.teams.count((other, theirs) => other != who and theirs == team) < 3
-      may = is_hidden and is_listed and has_room
+      var after = copy project
+      after.teams[who] = team
+      may = is_hidden and is_listed and has_room and not @brings_together(project, after)
       if goes_through(teacher, Server.teams.place(id, @ids[who], team), may) {
         @projects[number].teams[who] = team
       }
@@ -148,19 +156,36 @@ fn World.take_step(edit self, step: Step, edit rng: random.Rng) {
 
     // Few swaps are safe, so this tries them until one is.
     :swap => for partner in 0..5 {
-      var after = copy project
-      if project.teams.has(who) and project.teams.has(partner) {
-        after.teams[who] = project.teams[partner]
-        after.teams[partner] = project.teams[who]
-      }
-
+      after = project.swapped(who, partner)
       (had, have) = (project.with_a_friend(), after.with_a_friend())
-      may = is_hidden and have.has(who) and not had.has(who) and had.all(other => have.has(other))
+      may = is_hidden
+        and have.has(who)
+        and not had.has(who)
+        and had.all(other => have.has(other))
+        and not @brings_together(project, after)
       swap = Swap { mover: @ids[who], partner: @ids[partner] }
       if goes_through(teacher, Server.teams.make_swap(id, @ids[who], swap), may) {
         @projects[number] = after
         break
       }
+    }
+    :swap_by_hand => {
+      (after, plan) = (project.swapped(who, rng.below(5)), room.board().plan)
+      placed = Map.of(after.teams.keys(), it => (copy @ids[it], after.teams[it]))
+      swapping = Server.teams.rearrange(id, Seen.of(plan), Plan { ..plan, placed })
+      if goes_through(teacher, swapping, is_hidden and not @brings_together(project, after)) {
+        @projects[number] = after
+      }
+    }
+    :keep_apart => @keep_apart(room, who, rng.below(5))
+    :allow_together => {
+      pair: List<Int> = if @pairs.is_empty() {
+        [0, who]
+      } else {
+        @pairs.remove(rng.below(@pairs.size))
+      }
+
+      teacher.send(Server.pairs.remove(room.class_id, @ids[pair[team]], @ids[pair[1 - team]]))
     }
     :open | :close => {
       if goes_through(teacher, Server.teams.set_choosing(id, step is :open), is_hidden) {
@@ -175,6 +200,7 @@ fn World.take_step(edit self, step: Step, edit rng: random.Rng) {
       seen =
         Seen.of(Outcome { plan: room.board().plan, stranded: stranded.map(it => copy @ids[it]) })
       may = @class_list.all(student => project.teams.has(student))
+        and not (is_hidden and @pairs.any(pair => project.has_together(pair)))
       if goes_through(teacher, Server.teams.publish(id, seen), may) {
         @projects[number].stage = :published
       }
@@ -190,6 +216,21 @@ fn World.take_step(edit self, step: Step, edit rng: random.Rng) {
       scenarios.start([])
     }
   }
+}
+
+fn World.keep_apart(edit self, room: Classroom, who: Int, other: Int) {
+  (adding, pair) = (Server.pairs.add(room.class_id, @ids[who], @ids[other]), [who, other].sorted())
+  may = who != other and pair.all(student => @class_list.has(student))
+  if not goes_through(room.teacher, adding, may) { return }
+
+  if not @pairs.has(pair) { @pairs.push(pair) }
+  shared = [1, 0].filter(number => @projects[number].has_together(pair))
+  expect room.teacher.send(adding).map(it => (copy it.project_id, it.is_published))
+    == shared.map(it => (copy @rooms[it].project_id, @projects[it].stage is :published))
+}
+
+fn World.brings_together(self, before: ModelProject, after: ModelProject) -> Bool {
+  @pairs.any(pair => after.has_together(pair) and not before.has_together(pair))
 }
 
 fn World.give_new_code(edit self, room: Classroom, who: Int) {
@@ -212,6 +253,7 @@ fn World.remove(edit self, room: Classroom, who: Int) {
 
   room.remove(names[who])
   @class_list.retain(student => student != who)
+  @pairs.retain(pair => not pair.has(who))
   @student_of.retain((_, student) => student != who)
   for edit project in @projects {
     _ = project.teams.swap_remove(who)
@@ -258,6 +300,20 @@ fn ModelProject.erase_answer(edit self, who: Int) {
   _ = @is_written_down.swap_remove(who)
 }
 
+fn ModelProject.swapped(self, who: Int, partner: Int) -> ModelProject {
+  var after = copy self
+  if @teams.has(who) and @teams.has(partner) {
+    after.teams[who] = @teams[partner]
+    after.teams[partner] = @teams[who]
+  }
+
+  after
+}
+
+fn ModelProject.has_together(self, pair: [Int]) -> Bool {
+  [0, 1].any(team => pair.all(student => @teams.get(student) == team))
+}
+
 fn ModelProject.with_a_friend(self) -> List<Int> {
   @teams.keys().filter(student => {
     @answers.get(student)?.any(friend => @teams.get(friend) == @teams[student]) == true
@@ -277,6 +333,9 @@ fn World.compare(self) {
     expect board.choices.size == project.answers.size
     expect project.answers.all((it, named) => board.choices.get(@ids[it]) == @friends(named))
   }
+
+  expect @rooms[0].pairs()
+    == @pairs.map(pair => pair.map(it => copy names[it]).join(" ")).join(", ")
 
   listed = @rooms[0].teacher.send(Server.classes.one(@rooms[0].class_id)).projects
   expect listed.map(it => it.answered) == @projects.reversed().map(it => Int(it.answers.size))
