@@ -1,10 +1,12 @@
 // Proofs that a student learns nothing of anyone else's choices or of those written down for them,
-// and nothing of the teams but who their published teammates are. Nothing calls them.
+// nothing of the pairs to keep apart, and nothing of the teams but who their published teammates
+// are. Nothing calls them.
 part proofs/secrets
 
 import calls { Edit }
 import server/backend { Staff, User }
 import server/private_rows { Private }
+import ../share/apart { Pairs }
 import ../share/friends { Friends }
 import ../share/plan { Plan }
 import ./access
@@ -83,6 +85,25 @@ pub fn written_down_choices_make_no_difference(
     and access.is_written_down(db, project_id, student_id)
   is_same = is_told_the_same(before, db, user, asked)
   proof_only(if are_both_written_down { is_same })
+}
+
+// Whatever pairs a class has, or none, the user is told the same.
+pub fn pairs_make_no_difference(
+  edit db: State,
+  user: User,
+  asked: Arguments,
+  class_id: Text,
+  pairs: Private<Pairs>?,
+) -> ProofOnly<Bool> fails nothing {
+  claim result
+
+  before = copy db
+  match pairs {
+    some(list) => db.pairs.put(class_id, list)
+    none => db.pairs.remove(class_id)
+  }
+
+  is_told_the_same(before, db, user, asked)
 }
 
 // Until a project is published, it makes no difference where anyone has been placed.

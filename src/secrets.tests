@@ -5,10 +5,13 @@ import server/scenarios { anonymous }
 import server/two_worlds
 import ../share/swaps
 import ./account { joined, signed_in }
-import ./classroom { Classroom, volcanoes }
+import ./classroom { Classroom, six_in_threes, volcanoes }
 import ./main { play }
+import ./people { invited }
 import ./choices
 import ./enrollment
+import ./my_projects
+import ./pairs
 import ./teams
 
 with scenarios
@@ -60,6 +63,28 @@ test "the account that uses Ann's code can't tell whom the teacher wrote down, o
       :closing => room.teacher.send(Server.teams.set_choosing(room.project_id, false))
       :ben_leaves => room.remove("Ben")
     }
+  })
+}
+
+test "nobody but the teacher can tell that Ann is kept apart from the friend she names" {
+  set_time_limit(5m)
+  is_published = each(false, true)
+  two_worlds.run(play, worlds => {
+    room = six_in_threes()
+    ann = room.student("Ann")
+    adding = Server.pairs.add(room.class_id, room.id("Ann"), room.id("Dee"))
+    _ = worlds.secretly(
+      owner: room.teacher,
+      outsiders: [copy ann, invited("omar", :teacher).0, signed_in("admin")],
+      () => room.teacher.post_call(adding),
+    )
+
+    :choosing(ballot) =
+      ann.send(Server.my_projects.one(room.project_id)).standing else panic("it's open")
+    expect ballot.classmates.size == 5
+    _ = ann.send(room.naming("Dee"))
+    room.arrange("Ann Ben Cy | Dee Eve Flo")
+    if is_published { room.publish(stranded: "Ann") }
   })
 }
 

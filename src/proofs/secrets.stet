@@ -3,7 +3,7 @@ part of secrets
 
 // The two states agree on all that the user may know.
 spec fn look_alike(a: State, b: State, user_id: Str) -> Bool {
-  identical(b, State { ..a, projects: b.projects, choices: b.choices })
+  identical(b, State { ..a, projects: b.projects, choices: b.choices, pairs: b.pairs })
     and (every id: Text {
       projects_look_alike(a, user_id, a.projects.row(id), b.projects.row(id))
     })
