@@ -7,6 +7,7 @@ import ../../src/roster
 import ./class_list { ClassList }
 import ./layout { Heading, Shell }
 import ./manage_menu { ManageMenu }
+import ./pair_list { PairSection }
 import ./project_list { ProjectSection }
 
 view ClassScreen(id: Text) at "/classes/{id}" in Shell {
@@ -23,6 +24,7 @@ view ClassScreen(id: Text) at "/classes/{id}" in Shell {
     />
   </header>
   <ProjectSection class_id={id} listed={@class.projects} has_students={not @students.is_empty()}/>
+  if @students.size > 1 { <PairSection class_id={id} students={@students}/> }
   <ClassList class_id={id} students={@students}/>
 }
 
