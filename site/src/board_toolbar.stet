@@ -14,7 +14,7 @@ pub view BoardToolbar(board: Board) {
   fn place_the_rest() {
     everyone = board.students.map(student => copy student.id)
     mixed = mixing.place_the_rest(board.plan, board.choices, everyone, u32(Random.below(1 << 32)))
-    await undoable.rearrange(board, mixed, :placed(mixed.placed.size - board.plan.placed.size))
+    undoable.rearrange(board, mixed, :placed(mixed.placed.size - board.plan.placed.size))
   }
 
   <div class="row toolbar">
@@ -26,13 +26,13 @@ pub view BoardToolbar(board: Board) {
       <button
         class="ghost"
         disabled={board.plan.placed.is_empty()}
-        on.click={await undoable.rearrange(board, Plan { sizes: board.plan.sizes }, :emptied)}
+        on.click={undoable.rearrange(board, Plan { sizes: board.plan.sizes }, :emptied)}
       >
         <Icon name={icons.rotate_ccw} class="wide-only"/>"Start over"
       </button>
       <button
         disabled={board.plan.placed.size == board.students.size or @missing > 0}
-        on.click={await place_the_rest()}
+        on.click={place_the_rest()}
       >
         <Icon name={icons.shuffle} class="wide-only"/>"Place the rest"
       </button>

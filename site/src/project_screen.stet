@@ -8,6 +8,7 @@ import ../../src/teams { Board }
 import ./choices_table { ChoicesTable }
 import ./layout { Heading, Shell }
 import ./manage_menu { ManageMenu }
+import ./pair_refusals { PairRefusal }
 import ./publishing { PublishedTeams, StageButtons }
 import ./team_board { TeamBoard }
 
@@ -87,6 +88,7 @@ view ProjectScreen(id: Text, edit show: Part = :teams) at "/projects/{id}" in Sh
         :choices => <ChoicesTable board={@board}/>
       }
     </tabs.Panel>
+    <PairRefusal project_id={id}/>
   }
 }
 

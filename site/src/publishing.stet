@@ -5,6 +5,7 @@ import widgets/dialog
 import ../../src/teams { Board, Outcome }
 import ./board_facts { members, names, team_name, who_is }
 import ./layout { Person }
+import ./pair_refusals
 
 pub view StageButtons(board: Board, on.unpublish) {
   live is_open =
@@ -58,8 +59,16 @@ fn publish(board: Board) {
   detail.add("Each student will see only who their own teammates are.")
 
   if await dialog.confirm("Publish these teams?", detail: detail, accept: "Publish") {
-    // allow(unchecked-edit): It's the outcome that the teacher was asked about.
-    await Server.teams.publish(board.id, Seen.of(outcome))
+    send_publish(board.id, outcome)
+  }
+}
+
+action send_publish(project_id: Text, outcome: Outcome) {
+  skip if running
+
+  // allow(unchecked-edit): It's the outcome that the teacher was asked about.
+  await Server.teams.publish(project_id, Seen.of(outcome)) catch refusal {
+    pair_refusals.tell(project_id, refusal)
   }
 }
 

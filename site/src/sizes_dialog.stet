@@ -20,7 +20,7 @@ pub view SizesDialog(board: Board, on.close) {
 
   fn save(change: Edit<List<TeamSize>>) {
     plan = board.plan.resized(change.over(board.plan.sizes))
-    await undoable.rearrange(board, plan, :resized)
+    await undoable.save(board, plan, :resized)
   }
 
   <dialog.Dialog aria-label="Set the team sizes" on.close={on.close()}>

@@ -29,11 +29,9 @@ pub view Spotlight(board: Board, student: Member?, on.take_out: Text, on.done) {
 
 // The teacher may have reasons that the app doesn't know, so this offers any swap, safe or not.
 view SwapMenu(board: Board, student: Member) {
-  action swap_with(partner: Member) {
-    skip if running
-
+  fn swap_with(partner: Member) {
     plan = swaps.swapped(board.plan, Swap { mover: student.id, partner: partner.id })
-    await undoable.rearrange(board, plan, :swapped)
+    undoable.rearrange(board, plan, :swapped)
   }
 
   <menus.Menu class="small">

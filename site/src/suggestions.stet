@@ -56,7 +56,7 @@ view StrandedCard(board: Board, student: Member) {
 view SwapButton(board: Board, student: Member, suggestion: Suggestion) {
   <button
     class="plain swap"
-    on.click={await undoable.make_swap(board, student.id, suggestion.swap)}
+    on.click={undoable.make_swap(board, student.id, suggestion.swap)}
   >
     <Icon name={icons.arrow_left_right}/>
     <span>

@@ -5,6 +5,7 @@ import widgets/toasts
 import ../../src/teams { Board, Member }
 import ./board_facts { find, friends_of, has_named, members, names, standing, team_name, who_is }
 import ./board_toolbar { BoardToolbar }
+import ./pair_refusals
 import ./spotlight { Spotlight }
 import ./student_chip { StudentChip }
 import ./suggestions { StrandedList }
@@ -32,7 +33,7 @@ pub view TeamBoard(board: Board) {
       return toasts.show("{team_name(target)} is full. Take someone out of it first.")
     }
 
-    Server.teams.place(board.id, student, team)
+    save_placing(board.id, student, team)
     @selected = none
   }
 
@@ -93,6 +94,15 @@ pub view TeamBoard(board: Board) {
     </div>
     <StrandedList board={board}/>
   </div>
+}
+
+// Queuing makes every press count, and other students' placings needn't wait to show.
+action save_placing(project_id: Text, student: Text, team: Int?) {
+  queue if running for student
+
+  await Server.teams.place(project_id, student, team) catch refusal {
+    pair_refusals.tell(project_id, refusal)
+  }
 }
 
 // Says what placing the student here would do for them, and for those who are here already.
