@@ -54,7 +54,35 @@ pub fn brought_together(before: Plan, after: Plan, pairs: [Pair]) -> List<Pair> 
   pairs.filter(pair => pair.shares_a_team(after) and not pair.shares_a_team(before))
 }
 
+// Everyone whom the student is kept apart from.
+pub fn rivals_of(pairs: [Pair], student: Str) -> List<Text> {
+  claim every other: Text { result.has(other) == are_kept_apart(pairs, student, other) }
+
+  pairs.filter(pair => pair.has(student))
+    .map(pair => if pair.first == student { copy pair.second } else { copy pair.first })
+}
+
+// The teams that hold one of the student's rivals. One that holds several is repeated.
+pub fn rivals_teams(plan: Plan, pairs: [Pair], student: Str) -> List<Int> {
+  claim every team: Int { result.has(team) == holds_a_rival(plan, pairs, student, team) }
+
+  rivals_of(pairs, student).filter_map(rival => plan.team_of(rival))
+}
+
 // ## What the claims mean
+
+pub spec fn are_kept_apart(pairs: [Pair], one: Str, other: Str) -> Bool {
+  any pair in pairs {
+    (pair.first == one and pair.second == other) or (pair.first == other and pair.second == one)
+  }
+}
+
+pub spec fn holds_a_rival(plan: Plan, pairs: [Pair], student: Str, team: Int) -> Bool {
+  any pair in pairs {
+    (pair.first == student and plan.placed.get(pair.second) == team)
+      or (pair.second == student and plan.placed.get(pair.first) == team)
+  }
+}
 
 pub spec fn are_together(plan: Plan, pair: Pair) -> Bool {
   plan.placed.has(pair.first) and plan.placed.get(pair.first) == plan.placed.get(pair.second)

@@ -330,6 +330,7 @@ fn World.compare(self) {
       == Map.of(project.teams.keys(), it => (copy @ids[it], project.teams[it]))
     expect board.friends_left
       == @class_list.filter(it => project.friends_left.has(it)).map(it => copy @ids[it])
+    expect board.pairs.size == if project.stage is :published { 0 } else { @pairs.size }
     expect board.choices.size == project.answers.size
     expect project.answers.all((it, named) => board.choices.get(@ids[it]) == @friends(named))
   }

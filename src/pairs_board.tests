@@ -20,12 +20,12 @@ fn swap_by_hand(tab: BrowserTab, name: Str, partner: Str) {
   for step in [chip(name), "Swap with", test_tabs.role(:menuitem, partner)] { tab.click(step) }
 }
 
-// This screen hears of no changes from elsewhere.
-fn stale_board(room: Classroom) -> BrowserTab {
-  tab = open_board(room)
-  tab.set_network(:lost_request(1000), only: "/_calls/live")
-  tab.reload()
-  tab
+// The screen hears nothing during these steps, and its own calls go out afterward.
+fn while_stale(tab: BrowserTab, steps: fn()) {
+  tab.set_network(:offline)
+  steps()
+  tab.set_network(:ok)
+  wait(10s)
 }
 
 test "a placing, a drag and a swap that would bring a pair together are refused" with test_tabs {
@@ -65,15 +65,19 @@ test "a stale screen is judged by the saved list" with test_tabs {
     room = six_in_threes()
     room.write_down("Ann: Dee")
     room.arrange("Ann Ben Cy | Dee Eve Flo")
-    tab = stale_board(room)
-    room.keep_apart("Ben Eve")
-    wait(3s)
-    tab.click(css(".swap b", text: "Swap Ann and Eve"))
+    tab = open_board(room)
+    while_stale(tab, () => {
+      room.keep_apart("Ben Eve")
+      tab.click(css(".swap b", text: "Swap Ann and Eve"))
+    })
+
     expect refusal_on(tab).ends_with(": Ben and Eve.")
 
-    room.keep_apart("Ann Ben")
-    wait(3s)
-    for step in ["Publish teams", "Publish"] { tab.click(step) }
+    while_stale(tab, () => {
+      room.keep_apart("Ann Ben")
+      for step in ["Publish teams", "Publish"] { tab.click(step) }
+    })
+
     expect refusal_on(tab)
       == "Before you publish, part the students who are kept apart: Ann and Ben."
     expect room.board().stage is :choosing and room.teams() == "Ann Ben Cy | Dee Eve Flo"
@@ -91,5 +95,79 @@ test "an undo that's refused away from the board names the two only back on it" 
     expect not tab.screen().contains("Ann and Ben") and room.teams() == " | "
     tab.click("Volcanoes")
     expect refusal_on(tab) == naming_ann_and_ben
+  })
+}
+
+test "picking a student shows whom they're kept apart from, and the teams that rules out"
+    with test_tabs {
+  play(() => {
+    room = six_in_threes()
+    room.keep_apart("Ann Ben, Ben Flo")
+    room.write_down("Ben: Cy")
+    room.arrange("Ann Cy | Ben Dee")
+    tab = open_board(room)
+    expect tab.count(css(".rivals, .ruled-out")) == 0
+    tab.click(chip("Ben"))
+    expect tab.texts(css(".rivals span"))
+      == ["Ann · Team 1", "Flo · not placed", "That rules out Team 1."]
+    expect tab.texts(css(".place")) == ["Ruled out"]
+
+    tab.click(chip("Flo"))
+    expect tab.texts(css(".rivals span")) == ["Ben · Team 2", "That rules out Team 2."]
+    expect tab.texts(css(".place")) == ["Place here", "Ruled out"]
+  })
+}
+
+test "a move isn't refused for a pair that has been removed on another screen" with test_tabs {
+  play(() => {
+    room = six_in_threes()
+    room.keep_apart("Ann Ben")
+    room.arrange("Ann |")
+    tab = open_board(room)
+    while_stale(tab, () => {
+      room.allow_together("Ann", "Ben")
+      tab.click("Place Ben in Team 1")
+      expect tab.is_visible("That rules out Team 1.") and shown_teams(tab) == "Ann | "
+    })
+
+    expect shown_teams(tab) == "Ann Ben | "
+  })
+}
+
+test "a clash is marked and listed until the teacher parts the two, which can't be undone"
+    with test_tabs {
+  play(() => {
+    room = six_in_threes()
+    room.arrange("Ann Ben Cy | Dee Eve Flo")
+    room.keep_apart("Ann Ben, Ann Flo")
+    tab = open_board(room)
+    swap_by_hand(tab, "Cy", "Dee, Team 2")
+    expect tab.texts(css(".clashes li")) == ["Ann and Ben, in Team 1"]
+    expect tab.texts(css(".clashing .name")) == ["Ann", "Ben"] and tab.is_disabled("Publish teams")
+
+    swap_by_hand(tab, "Ben", "Eve, Team 2")
+    expect tab.count(css(".clashes, .clashing")) == 0
+    tab.click("Undo")
+    expect refusal_on(tab) == naming_ann_and_ben
+    for step in ["Publish teams", "Publish"] { tab.click(step) }
+    expect room.board().stage is :published and shown_teams(tab) == "Ann Dee Eve | Ben Cy Flo"
+  })
+}
+
+test "the published screen is the same with pairs, and shows a clash only once it's unpublished"
+    with test_tabs {
+  play(() => {
+    room = six_in_threes()
+    room.arrange("Ann Ben Cy | Dee Eve Flo")
+    room.publish()
+    tab = open_board(room)
+    without_pairs = tab.screen()
+    room.keep_apart("Ann Ben, Ann Dee")
+    tab.reload()
+    expect tab.screen() == without_pairs
+
+    for step in ["Unpublish", "Unpublish teams"] { tab.click(step) }
+    expect tab.texts(css(".clashes li")) == ["Ann and Ben, in Team 1"]
+    expect tab.is_disabled("Publish teams")
   })
 }

@@ -71,7 +71,16 @@ test "a screen that's left on the teams shows no more, whatever happens elsewher
   })
 }
 
-type Work = suggested_swap | own_swap | sizes | mixing | picking | answering | confirming
+type Work =
+  | suggested_swap
+  | own_swap
+  | sizes
+  | mixing
+  | picking
+  | answering
+  | confirming
+  | refused_swap
+  | refused_placing
 
 fn clicks_for(work: Work) -> List<Text> {
   match work {
@@ -82,13 +91,17 @@ fn clicks_for(work: Work) -> List<Text> {
     :picking => [chip("Aisha")]
     :answering => ["Choices (2 of 4 answered)", "Answer for Aisha"]
     :confirming => ["Publish teams"]
+    :refused_swap => [chip("Aisha"), "Swap with", test_tabs.role(:menuitem, "Kenji, Team 2")]
+    :refused_placing => clicks_for(:sizes) + [chip("Hugo"), "Place Hugo in Team 1"]
   }
 }
 
 test "nothing about a student is left over from the teacher's last piece of work" with test_tabs {
+  set_time_limit(2m)
   work = Work.all[each(0..Work.all.size)]
   play(() => {
     room = aisha_stranded()
+    if work is :refused_swap | :refused_placing { room.keep_apart("Aisha Hugo") }
     tab = open_board(room)
     for target in clicks_for(work) { tab.click(target) }
 

@@ -22,12 +22,21 @@ pub data Board {
   choices: Choices,
   friends_left: List<Text>,  // Those who aren't in `choices` because their friends have all left.
   plan: Plan,
+  pairs: List<Pair>,  // The class may see published teams, so they come with none.
 }
 
 export query board(teacher: Staff, db: State, id: Text) -> Board {
   claim succeeds == teaches(db, teacher.id, id)
   claim if succeeds { db.projects.row(id)?.plan == result.plan }
   claim if succeeds { are_saved_choices(db, id, result.choices) }
+  claim if succeeds and db.projects.row(id) is some(saved) {
+    if saved.stage is :published {
+      result.pairs.is_empty()
+    } else {
+      result.pairs == db.pairs_of(saved.class_id)
+    }
+  }
+
   claim if succeeds {
     every student_id: Text {
       result.friends_left.has(student_id)
@@ -56,7 +65,8 @@ export query board(teacher: Staff, db: State, id: Text) -> Board {
       student_id => not choices.has(student_id)
         and access.students_answer(db, teacher, id, student_id) is :friends_left
     )
-  Board { id, title, class_id, class_name, stage, students, choices, friends_left, plan }
+  pairs: List<Pair> = if stage is :published { [] } else { access.taught_pairs(db, teacher, class_id) }
+  Board { id, title, class_id, class_name, stage, students, choices, friends_left, plan, pairs }
 }
 
 // With no `team`, the student goes back among those who are still to be placed.

@@ -1,4 +1,5 @@
 // What the teacher's screens work out from a Board.
+import ../../share/apart
 import ../../share/swaps
 import ../../src/teams { Board, Member }
 
@@ -37,6 +38,29 @@ pub fn has_named(board: Board, student: Str, friend: Str) -> Bool {
 
 pub fn friends_of(board: Board, student: Str) -> List<Member> {
   board.students.filter(other => has_named(board, student, other.id))
+}
+
+pub fn rivals_of(board: Board, student: Str) -> List<Member> {
+  rivals = apart.rivals_of(board.pairs, student)
+  board.students.filter(other => rivals.has(other.id))
+}
+
+// The teams that the student can't be moved to, whether or not they have room.
+pub fn ruled_out(board: Board, student: Str) -> List<Int> {
+  claim every team: Int {
+    result.has(team)
+      == (0 <= team < board.plan.sizes.size
+        and board.plan.placed.get(student) != team
+        and apart.holds_a_rival(board.plan, board.pairs, student, team))
+  }
+
+  taken = apart.rivals_teams(board.plan, board.pairs, student)
+  List.filled_by(board.plan.sizes.size, team => Int(team))
+    .filter(team => taken.has(team) and board.plan.team_of(student) != team)
+}
+
+pub fn is_in_a_clash(board: Board, student: Str) -> Bool {
+  board.pairs.any(pair => pair.has(student) and pair.shares_a_team(board.plan))
 }
 
 pub fn find(board: Board, id: Str) -> Member? {

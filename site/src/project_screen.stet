@@ -3,11 +3,13 @@ import calls { Seen }
 import router
 import widgets/dialog
 import widgets/tabs
+import ../../share/apart
 import ../../src/projects { ProjectSummary }
 import ../../src/teams { Board }
 import ./choices_table { ChoicesTable }
 import ./layout { Heading, Shell }
 import ./manage_menu { ManageMenu }
+import ./pair_alerts { ClashList }
 import ./pair_refusals { PairRefusal }
 import ./publishing { PublishedTeams, StageButtons }
 import ./team_board { TeamBoard }
@@ -17,12 +19,14 @@ type Part = teams | choices
 view ProjectScreen(id: Text, edit show: Part = :teams) at "/projects/{id}" in Shell {
   live saved = await Server.teams.board(id)
 
-  // A move shows at once, and goes back by itself if the server refuses it.
+  // A move shows at once, and goes back by itself if the server refuses it. One that brings a
+  // pair together waits for the server, so that no clash flashes by.
   live board = {
     var shown = copy @saved
     for call in Server.teams.place.pending {
       if call.args.id == id {
-        shown.plan = shown.plan.moved(call.args.student_id, call.args.team)
+        moved = shown.plan.moved(call.args.student_id, call.args.team)
+        if apart.brought_together(shown.plan, moved, shown.pairs).is_empty() { shown.plan = moved }
       }
     }
 
@@ -68,6 +72,7 @@ view ProjectScreen(id: Text, edit show: Part = :teams) at "/projects/{id}" in Sh
   } else if @board.students.is_empty() {
     <p class="empty"><a href="/classes/{@board.class_id}">"Add students to the class first."</a></p>
   } else {
+    <ClashList board={@board}/>
     <tabs.Tabs
       id="project"
       aria-label="Project"

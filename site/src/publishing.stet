@@ -2,6 +2,7 @@
 import calls { Seen }
 import icons { Icon }
 import widgets/dialog
+import ../../share/apart
 import ../../src/teams { Board, Outcome }
 import ./board_facts { members, names, team_name, who_is }
 import ./layout { Person }
@@ -10,6 +11,9 @@ import ./pair_refusals
 pub view StageButtons(board: Board, on.unpublish) {
   live is_open =
     Server.teams.set_choosing.pending_for(board.id)?.is_open else (board.stage is :choosing)
+  live can_publish = not board.students.is_empty()
+    and board.plan.placed.size >= board.students.size
+    and apart.clashes(board.plan, board.pairs).is_empty()
 
   fn unpublish() {
     detail = "Students won't see their teammates until you publish again, and this screen will show their choices."
@@ -34,7 +38,7 @@ pub view StageButtons(board: Board, on.unpublish) {
     </label>
     <button
       class="primary"
-      disabled={board.students.is_empty() or board.plan.placed.size < board.students.size}
+      disabled={not @can_publish}
       on.click={await publish(board)}
     >
       <Icon name={icons.send} class="wide-only"/>"Publish teams"

@@ -12,5 +12,6 @@
 
 .spotlight > :global(.avatar) { width: 2.75rem; height: 2.75rem; font-size: 1rem }
 .about { flex: 1 1 12rem; min-width: 0 }
-.wishes { display: flex; flex-wrap: wrap; align-items: center; gap: 0.3rem; color: var(--muted-foreground); font-size: 0.875rem }
-.wishes .badge { white-space: normal }
+.wishes, .rivals { display: flex; flex-wrap: wrap; align-items: center; gap: 0.3rem; color: var(--muted-foreground); font-size: 0.875rem }
+.wishes .badge, .rivals .badge { white-space: normal }
+.rivals { max-height: 6rem; margin-top: 0.3rem; overflow-y: auto }

@@ -3,7 +3,7 @@ import icons { Icon }
 import widgets/menus
 import ../../share/swaps { Swap }
 import ../../src/teams { Board, Member }
-import ./board_facts { friends_left_label, friends_of, members, team_name }
+import ./board_facts { friends_left_label, friends_of, listed, members, rivals_of, ruled_out, team_name }
 import ./layout { Face }
 import ./undoable
 
@@ -14,6 +14,7 @@ pub view Spotlight(board: Board, student: Member?, on.take_out: Text, on.done) {
       <div class="about" aria-live="polite">
         <h2>{current.name}</h2>
         <Wishes board={board} student={current}/>
+        <Rivals board={board} student={current}/>
       </div>
       if board.plan.placed.has(current.id) {
         <SwapMenu board={board} student={current}/>
@@ -60,10 +61,26 @@ pub view Wishes(board: Board, student: Member) {
       "Named"
     }
     for friend in @friends {
-      team = board.plan.team_of(friend.id)
-      <span class="badge" class.primary={team is not none}>
-        "{friend.name} · {team.map(team_name) else "not placed"}"
+      <span class="badge" class.primary={board.plan.placed.has(friend.id)}>
+        {whereabouts(board, friend)}
       </span>
     }
   </p>
+}
+
+view Rivals(board: Board, student: Member) {
+  live rivals = rivals_of(board, student.id)
+  live teams = ruled_out(board, student.id)
+
+  if not @rivals.is_empty() {
+    <p class="rivals">
+      "Kept apart from"
+      for rival in @rivals { <span class="badge danger">{whereabouts(board, rival)}</span> }
+      if not @teams.is_empty() { <span>"That rules out {listed(@teams.map(team_name))}."</span> }
+    </p>
+  }
+}
+
+fn whereabouts(board: Board, student: Member) -> Text {
+  "{student.name} · {board.plan.team_of(student.id).map(team_name) else "not placed"}"
 }

@@ -15,4 +15,5 @@
 [role=img] :global(svg) { width: 1.15rem; height: 1.15rem }
 .stranded { background: var(--stranded) }
 .wanted { background: var(--tint); color: var(--primary-text); font-weight: 600 }
+.clashing { box-shadow: inset 0 0 0 1px var(--destructive) }
 .student[aria-pressed=true] { box-shadow: inset 0 0 0 2px var(--primary); font-weight: 600 }

@@ -32,6 +32,7 @@ h2 { padding-inline: 0.25rem; font-size: 0.95rem }
 
 .place:hover, .place.good { border-color: var(--primary); color: var(--primary-text) }
 .place.good { border-style: solid; background: var(--tint) }
+.place.ruled-out { border-color: var(--destructive); color: var(--destructive); cursor: not-allowed }
 .hints { display: grid }
 
 @media (max-width: 40rem) {

@@ -3,7 +3,7 @@ import icons { Icon }
 import extra/sortable
 import widgets/toasts
 import ../../src/teams { Board, Member }
-import ./board_facts { find, friends_of, has_named, members, names, standing, team_name, who_is }
+import ./board_facts { find, friends_of, has_named, members, names, ruled_out, standing, team_name, who_is }
 import ./board_toolbar { BoardToolbar }
 import ./pair_refusals
 import ./spotlight { Spotlight }
@@ -17,6 +17,7 @@ pub view TeamBoard(board: Board) {
 
   // The student whom the teams' buttons would place.
   live current = find(board, @selected else "") else @unplaced.first()
+  live barred = ruled_out(board, @current?.id else "")
 
   // There's a list for each team, and then one of those who are still to be placed.
   live lists = List.filled_by(@team_count, team => members(board, team)) + [@unplaced]
@@ -84,6 +85,7 @@ pub view TeamBoard(board: Board) {
                   board={board}
                   student={student}
                   team={team}
+                  is_ruled_out={@barred.has(team)}
                   on.click={place(student.id, team)}
                 />
               }
@@ -105,23 +107,29 @@ action save_placing(project_id: Text, student: Text, team: Int?) {
   }
 }
 
-// Says what placing the student here would do for them, and for those who are here already.
-view PlaceButton(board: Board, student: Member, team: Int, ...button) {
+// Says what placing the student here would do for them, and for those who are here already. A
+// team that's ruled out keeps its button, since the server has the last word on that.
+view PlaceButton(board: Board, student: Member, team: Int, is_ruled_out: Bool, ...button) {
   live friends = friends_of(board, student.id).filter(it => board.plan.team_of(it.id) == team)
   live helped = members(board, team)
     .filter(it => standing(board, it.id) is :stranded and has_named(board, it.id, student.id))
 
   <button
     class="plain place"
-    class.good={not @friends.is_empty() or not @helped.is_empty()}
+    class.good={not is_ruled_out and (not @friends.is_empty() or not @helped.is_empty())}
+    class.ruled-out={is_ruled_out}
     aria-label="Place {student.name} in {team_name(team)}"
     aria-describedby="hints-{team}"
     ...
   >
-    <span class="person"><Icon name={icons.plus}/>"Place here"</span>
-    <span class="hints" id="hints-{team}">
-      if not @friends.is_empty() { <small>"With {names(@friends)}"</small> }
-      if not @helped.is_empty() { <small>"Helps {names(@helped)}"</small> }
-    </span>
+    if is_ruled_out {
+      <span class="person" id="hints-{team}"><Icon name={icons.ban}/>"Ruled out"</span>
+    } else {
+      <span class="person"><Icon name={icons.plus}/>"Place here"</span>
+      <span class="hints" id="hints-{team}">
+        if not @friends.is_empty() { <small>"With {names(@friends)}"</small> }
+        if not @helped.is_empty() { <small>"Helps {names(@helped)}"</small> }
+      </span>
+    }
   </button>
 }

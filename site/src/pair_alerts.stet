@@ -1,0 +1,22 @@
+// What the pairs mean for an unpublished board.
+import ../../share/apart
+import ../../src/teams { Board }
+import ./board_facts { names, team_name }
+
+pub view ClashList(board: Board) {
+  live clashes = apart.clashes(board.plan, board.pairs)
+
+  if not @clashes.is_empty() {
+    <div class="alert danger clashes">
+      <div>
+        <p>"These students are kept apart, but share a team. Part them before you publish."</p>
+        <ul>
+          for pair in @clashes key pair {
+            both = board.students.filter(student => pair.has(student.id))
+            <li>"{names(both)}, in {team_name(board.plan.placed[pair.first])}"</li>
+          }
+        </ul>
+      </div>
+    </div>
+  }
+}
