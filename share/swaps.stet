@@ -1,5 +1,6 @@
 // Who has none of their choices beside them, and the swaps that would mend that. The page suggests
 // swaps with these functions, and the server checks each one with them before making it.
+import ./apart { keeps_apart, Pair }
 import ./plan { Plan }
 
 // The friends that each student named, by id.
@@ -79,7 +80,34 @@ pub fn is_fix(plan: Plan, choices: Choices, student: Str, swap: Swap) -> Bool {
     })
 }
 
-// Every swap that would fix `student`.
+// Every swap that would fix `student`, and brings no pair together.
+pub fn suggested(plan: Plan, choices: Choices, pairs: [Pair], student: Str) -> List<Swap> {
+  claim every swap in result {
+    mends(plan, swapped(plan, swap), choices, student)
+      and keeps_apart(plan, swapped(plan, swap), pairs)
+  }
+
+  claim every swap: Swap {
+    if mends(plan, swapped(plan, swap), choices, student)
+        and keeps_apart(plan, swapped(plan, swap), pairs) {
+      result.has(swap) or result.has(swap.reversed())
+    }
+  }
+
+  fixes(plan, choices, student).filter(swap => respects_pairs(plan, pairs, swap))
+}
+
+pub fn respects_pairs(plan: Plan, pairs: [Pair], swap: Swap) -> Bool {
+  claim result == keeps_apart(plan, swapped(plan, swap), pairs)
+
+  pairs.all(pair => {
+    if not pair.has(swap.mover) and not pair.has(swap.partner) { return true }
+    team = team_after(plan, swap, pair.first) else return true
+    team_after(plan, swap, pair.second) != team or pair.shares_a_team(plan)
+  })
+}
+
+// Every swap that would fix `student`, if nobody were kept apart.
 pub fn fixes(plan: Plan, choices: Choices, student: Str) -> List<Swap> {
   claim every swap in result { mends(plan, swapped(plan, swap), choices, student) }
   claim every swap: Swap {

@@ -1,4 +1,5 @@
 import random
+import ./apart { pair_of }
 import ./plan { TeamSize }
 
 // Reads teams written as "ann bo | cy di".
@@ -17,6 +18,14 @@ pub fn choices_of(text: Str) -> Choices {
   Map.of(text.split(',').list(), line => {
     (student, friends) = line.cut(':')
     (Text(student.trim()), (friends else "").words().list().map(friend => Text(friend)))
+  })
+}
+
+// Reads pairs written as "ann bo, ann cy".
+pub fn pairs_of(text: Str) -> List<Pair> {
+  text.split(',').list().map(names => {
+    [one, other] = names.words().list() else panic("a pair is two names")
+    pair_of(one, other) else panic("the names are the same")
   })
 }
 
@@ -59,6 +68,20 @@ test "one swap can help several students" {
   expect helped_by(plan, choices, Swap { mover: "ann", partner: "di" }) == ["ann", "di"]
 }
 
+test "a pair rules out only the swaps that would bring it together" {
+  (plan, choices) = (plan_of("ann ben cy | dee eve flo"), choices_of("ann: dee"))
+  (pairs, left) = each(
+    ("ben eve", "ann/flo dee/cy"),
+    ("ben eve, cy flo", ""),
+    ("ann dee", ""),
+    ("ann eve", "ann/eve dee/ben dee/cy"),
+    ("ann ben, ben cy, eve flo", "ann/eve ann/flo dee/ben dee/cy"),
+  )
+
+  found = suggested(plan, choices, pairs_of(pairs), "ann")
+  expect found.map(swap => "{swap.mover}/{swap.partner}").join(" ") == left
+}
+
 // ## A slow model
 // It keeps each team as a list, really makes every possible swap, and looks at the outcome.
 
@@ -76,17 +99,39 @@ pub fn random_choices(edit rng: random.Rng) -> Choices {
   choices
 }
 
+// Up to twice as many pairs as there are students.
+pub fn random_pairs(edit rng: random.Rng, everyone: [Text]) -> List<Pair> {
+  var pairs = List<Pair>()
+  for _ in 0..rng.below(2 * everyone.size) {
+    pair =
+      pair_of(everyone[rng.below(everyone.size)], everyone[rng.below(everyone.size)]) else continue
+    if not pairs.has(pair) { pairs.push(pair) }
+  }
+
+  pairs
+}
+
+fn sharing(teams: [List<Text>], pairs: [Pair]) -> List<Pair> {
+  pairs.filter(pair => teams.any(team => team.has(pair.first) and team.has(pair.second)))
+}
+
 fn with_friends(teams: [List<Text>], choices: Choices) -> List<Text> {
   teams.flat_map(team => team.filter(student => choices[student].any(friend => team.has(friend))))
 }
 
-fn model_fixes(teams: [List<Text>], choices: Choices, student: Str) -> List<List<Text>> {
+fn model_fixes(
+  teams: [List<Text>],
+  choices: Choices,
+  pairs: [Pair],
+  student: Str,
+) -> List<List<Text>> {
   (everyone, before) = (teams.flat_map(team => copy team), with_friends(teams, choices))
   var found = List<List<Text>>()
   for a in everyone {
     for b in everyone {
       if a >= b { continue }
       traded = teams.map(team => team.map(id => if id == a { b } else if id == b { a } else { id }))
+      if sharing(traded, pairs).any(pair => not sharing(teams, pairs).has(pair)) { continue }
       after = with_friends(traded, choices)
       if after.has(student) and not before.has(student) and before.all(id => after.has(id)) {
         found.push([a, b])
@@ -108,8 +153,11 @@ test "the suggestions are those of the slow model, each once" (seed: u32) {
     teams[team].push(student)
   }
 
-  for student, _ in choices {
-    suggested = fixes(plan, choices, student).map(swap => [swap.mover, swap.partner].sorted())
-    expect suggested.sorted() == model_fixes(teams, choices, student)
+  for pairs in [List<Pair>(), random_pairs(edit rng, choices.keys())] {
+    for student, _ in choices {
+      found =
+        suggested(plan, choices, pairs, student).map(swap => [swap.mover, swap.partner].sorted())
+      expect found.sorted() == model_fixes(teams, choices, pairs, student)
+    }
   }
 }

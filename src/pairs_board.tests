@@ -72,6 +72,7 @@ test "a stale screen is judged by the saved list" with test_tabs {
     })
 
     expect refusal_on(tab).ends_with(": Ben and Eve.")
+    expect tab.texts(css(".swap b")) == ["Swap Ann and Flo", "Swap Dee and Cy"]
 
     while_stale(tab, () => {
       room.keep_apart("Ann Ben")
@@ -169,5 +170,49 @@ test "the published screen is the same with pairs, and shows a clash only once i
     for step in ["Unpublish", "Unpublish teams"] { tab.click(step) }
     expect tab.texts(css(".clashes li")) == ["Ann and Ben, in Team 1"]
     expect tab.is_disabled("Publish teams")
+  })
+}
+
+test "the teacher reads when it's pairs that leave a student with no swap" with test_tabs {
+  by_pairs = "Some swaps would work, but each would put together a pair that you keep apart."
+  (answers, pairs, reason) = each(
+    ("Ann: Dee", "Ben Eve, Cy Flo", by_pairs),
+    ("Ann: Dee Eve", "Ann Dee, Ben Eve, Cy Eve, Ann Flo", by_pairs),
+    (
+      "Ann: Dee, Ben: Ann, Eve: Flo",
+      "Ben Dee, Dee Ann",
+      "They're kept apart from everyone they named.",
+    ),
+    ("Ann: Dee, Ben: Ann", "Ben Dee", by_pairs),
+    (
+      "Ann: Dee, Ben: Ann, Eve: Dee",
+      "Ben Dee",
+      "No single swap would help without stranding someone else.",
+    ),
+  )
+
+  play(() => {
+    room = six_in_threes()
+    room.write_down(answers)
+    room.arrange("Ann Ben Cy | Dee Eve Flo")
+    room.keep_apart(pairs)
+    expect open_board(room).texts(css(".no-swap")) == [reason]
+  })
+}
+
+test "a student who is kept apart from her only friend is published with the usual warning"
+    with test_tabs {
+  play(() => {
+    room = six_in_threes()
+    room.keep_apart("Ann Dee")
+    _ = room.student("Ann").send(room.naming("Dee"))
+    room.arrange("Ann Ben Cy | Dee Eve Flo")
+    tab = open_board(room)
+    expect tab.texts(css(".case h3, .swap, .no-swap"))
+      == ["Ann", "They're kept apart from everyone they named."]
+    tab.click("Publish teams")
+    expect tab.has_text(css("dialog"), "Ann will have none of their choices.")
+    tab.click("Publish")
+    expect room.board().stage is :published
   })
 }

@@ -2,7 +2,7 @@
 import icons { Icon }
 import ../../share/swaps { Swap }
 import ../../src/teams { Board, Member }
-import ./board_facts { find, friends_of, names, team_name, who_is }
+import ./board_facts { find, friends_of, names, rivals_of, team_name, who_is }
 import ./layout { Face }
 import ./spotlight { Wishes }
 import ./undoable
@@ -71,7 +71,7 @@ view SwapButton(board: Board, student: Member, suggestion: Suggestion) {
 
 // Those that help the most students come first.
 fn suggestions_for(board: Board, student: Member) -> List<Suggestion> {
-  swaps.fixes(board.plan, board.choices, student.id)
+  swaps.suggested(board.plan, board.choices, board.pairs, student.id)
     .map(swap => describe(board, student, swap))
     .sorted_by(suggestion => (-suggestion.also_helped.size, suggestion.title[..]))
 }
@@ -96,7 +96,12 @@ fn describe(board: Board, student: Member, swap: Swap) -> Suggestion {
 }
 
 fn why_no_swap(board: Board, student: Member) -> Str {
-  if friends_of(board, student.id).any(friend => board.plan.placed.has(friend.id)) {
+  (friends, rivals) = (friends_of(board, student.id), rivals_of(board, student.id))
+  if friends.all(friend => rivals.has(friend)) {
+    "They're kept apart from everyone they named."
+  } else if not swaps.fixes(board.plan, board.choices, student.id).is_empty() {
+    "Some swaps would work, but each would put together a pair that you keep apart."
+  } else if friends.any(friend => board.plan.placed.has(friend.id)) {
     "No single swap would help without stranding someone else."
   } else {
     "None of them has been placed yet."
