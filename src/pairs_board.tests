@@ -216,3 +216,36 @@ test "a student who is kept apart from her only friend is published with the usu
     expect room.board().stage is :published
   })
 }
+
+test "the rest are placed apart, and the teacher is told who's left out" with test_tabs {
+  play(() => {
+    room = six_in_threes()
+    room.write_down("Ann: Ben")
+    room.keep_apart("Ann Ben, Ann Cy, Ann Dee")
+    tab = open_board(room)
+    tab.click("Place the rest")
+    expect room.teams() is "Ann Eve Flo | Ben Cy Dee" | "Ben Cy Dee | Ann Eve Flo"
+    expect tab.count(css(".shut-out")) == 0
+
+    room.keep_apart("Ann Eve")
+    for step in ["Start over", "Place the rest"] { tab.click(step) }
+    expect tab.is_visible("Placed 5 students.")
+    expect tab.is_visible(
+      "Left out: Ann. Every team with room has someone they're kept apart from."
+    )
+  })
+}
+
+test "nobody is moved to let in a student who is kept apart from each team" with test_tabs {
+  play(() => {
+    room = six_in_threes()
+    room.arrange("Ann | Ben")
+    room.keep_apart("Cy Ann, Cy Ben")
+    tab = open_board(room)
+    tab.click("Place the rest")
+    expect room.teams().starts_with("Ann") and room.teams().contains("| Ben")
+    expect tab.texts(css(".tray .name")) == ["Cy"] and tab.is_disabled("Publish teams")
+    expect tab.is_visible("Left out: Cy. Every team with room has someone they're kept apart from.")
+    expect room.publish() fails e and e.message == "Place every student before you publish."
+  })
+}

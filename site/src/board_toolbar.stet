@@ -4,6 +4,7 @@ import ../../share/mixing
 import ../../share/plan { Plan }
 import ../../src/teams { Board }
 import ./board_facts { who_is }
+import ./pair_alerts { ShutOutList }
 import ./sizes_dialog { SizesDialog }
 import ./undoable
 
@@ -13,7 +14,7 @@ pub view BoardToolbar(board: Board) {
 
   fn place_the_rest() {
     everyone = board.students.map(student => copy student.id)
-    mixed = mixing.place_the_rest(board.plan, board.choices, everyone, u32(Random.below(1 << 32)))
+    mixed = mixing.place_the_rest(board.plan, board.choices, board.pairs, everyone, u32(Random.below(1 << 32)))
     undoable.rearrange(board, mixed, :placed(mixed.placed.size - board.plan.placed.size))
   }
 
@@ -43,6 +44,7 @@ pub view BoardToolbar(board: Board) {
       "The teams are {@missing.with_noun("place", "places")} short. Change the team sizes to fit everyone in."
     </p>
   }
+  <ShutOutList board={board}/>
   if @is_sizing {
     <SizesDialog board={board} on.close={@is_sizing = false}/>
   }

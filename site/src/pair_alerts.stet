@@ -1,5 +1,6 @@
 // What the pairs mean for an unpublished board.
 import ../../share/apart
+import ../../share/mixing
 import ../../src/teams { Board }
 import ./board_facts { names, team_name }
 
@@ -18,5 +19,16 @@ pub view ClashList(board: Board) {
         </ul>
       </div>
     </div>
+  }
+}
+
+// Those whom "Place the rest" leaves out. It's read from the board, so it's never out of date.
+pub view ShutOutList(board: Board) {
+  live shut_out = board.students.filter(it => mixing.is_shut_out(board.plan, board.pairs, it.id))
+
+  if not @shut_out.is_empty() {
+    <p role="status" class="alert warning shut-out">
+      "Left out: {names(@shut_out)}. Every team with room has someone they're kept apart from."
+    </p>
   }
 }
