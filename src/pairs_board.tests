@@ -1,10 +1,14 @@
 // Pairs to keep apart, on the teacher's board.
+import calls { Edit }
 import test_tabs { BrowserTab, css }
 import server/scenarios { wait }
+import ../share/friends { Friends }
 import ./board_page { chip, open_board, shown_teams }
 import ./classroom { Classroom, six_in_threes }
 import ./main { play }
 import ./pairs { naming_ann_and_ben }
+import ./roster { numbered_names }
+import ./choices
 
 with scenarios
 
@@ -247,5 +251,27 @@ test "nobody is moved to let in a student who is kept apart from each team" with
     expect tab.texts(css(".tray .name")) == ["Cy"] and tab.is_disabled("Publish teams")
     expect tab.is_visible("Left out: Cy. Every team with room has someone they're kept apart from.")
     expect room.publish() fails e and e.message == "Place every student before you publish."
+  })
+}
+
+test "the rest are placed in the largest class, with the most pairs" with test_tabs {
+  set_time_limit(2m)
+  play(() => {
+    room = Classroom(numbered_names(100), team_size: 4)
+    ring = room.board().students.map(it => copy it.id)
+    for i, student in ring {
+      named = Edit.of(Friends([]), Friends([3, 4, 5].map(step => copy ring[(i + step) % 100])))
+      _ = room.teacher.send(Server.choices.save_for(room.project_id, student, named))
+      for step in [1, 2] {
+        _ = room.teacher.send(Server.pairs.add(room.class_id, student, ring[(i + step) % 100]))
+      }
+    }
+
+    open_board(room).click("Place the rest")
+    placed = room.board().plan.placed
+    expect placed.size == 100
+    for i, student in ring {
+      expect [1, 2].all(step => placed[student] != placed[ring[(i + step) % 100]])
+    }
   })
 }

@@ -1,6 +1,6 @@
 #!/usr/bin/env node
 // Takes a class of 100, with the longest names, from its class list to published teams on the built
-// server. The teams then have to outlast a kill, and a student is removed from them.
+// server. It's then given the most pairs. All that has to outlast a kill, and a student is removed.
 import assert from "node:assert/strict";
 import { spawn } from "node:child_process";
 import { once } from "node:events";
@@ -57,6 +57,26 @@ try {
   const stranded = students.filter((_, i) => i % 4 === 3);
   await call("teams/publish", { id, seen: { plan, stranded } });
 
+  // Each is kept apart from the next two.
+  for (const [i, one] of students.entries()) {
+    for (const step of [1, 2]) {
+      const clashes = await call("pairs/add", { class_id, one, other: students[(i + step) % 100] });
+      assert.deepEqual(clashes, (i % 4) + step < 4 ? [{ project_id: id, title: "Bridges", is_published: true }] : []);
+    }
+  }
+  await assert.rejects(call("pairs/add", { class_id, one: students[0], other: students[50] }), /up to 200 pairs/);
+
+  // The longest refusal names all 200.
+  const maps = await call("projects/create", { class_id, title: "Maps", team_size: 4 });
+  const empty = (await call("teams/board", { id: maps })).plan;
+  const one_team = { sizes: [100], placed: Object.fromEntries(students.map((student) => [student, 0])) };
+  await assert.rejects(
+    call("teams/rearrange", { id: maps, seen: empty, plan: one_team }),
+    (refusal) => refusal.message.split("; ").length === 200,
+  );
+  for (const [i, student_id] of students.entries()) await call("teams/place", { id: maps, student_id, team: i % 25 });
+  await call("teams/publish", { id: maps, seen: { plan: (await call("teams/board", { id: maps })).plan, stranded: [] } });
+
   await kill();
   await start();
   const board = await call("teams/board", { id });
@@ -69,6 +89,7 @@ try {
   assert.deepEqual(losses, [{ project_id: id, title: "Bridges", student_ids: [students[2]] }]);
   await call("roster/remove", { class_id, seen, warned: losses });
   assert.equal((await call("teams/board", { id })).students.length, 99);
+  assert.equal((await call("pairs/list", { class_id })).length, 196);
 } finally {
   await kill();
 }
