@@ -37,7 +37,10 @@ pub fn Pair.shares_a_team(self, plan: Plan) -> Bool {
 
 // The pairs that share a team.
 pub fn clashes(plan: Plan, pairs: [Pair]) -> List<Pair> {
-  claim every pair: Pair { result.has(pair) == (pairs.has(pair) and are_together(plan, pair)) }
+  claim every pair: Pair {
+    result.has(pair) == (pairs.has(pair) and are_together(plan, pair))
+  }
+
   claim result.is_empty() == every pair in pairs { not are_together(plan, pair) }
 
   pairs.filter(pair => pair.shares_a_team(plan))
@@ -58,13 +61,16 @@ pub fn brought_together(before: Plan, after: Plan, pairs: [Pair]) -> List<Pair> 
 pub fn rivals_of(pairs: [Pair], student: Str) -> List<Text> {
   claim every other: Text { result.has(other) == are_kept_apart(pairs, student, other) }
 
-  pairs.filter(pair => pair.has(student))
+  pairs
+    .filter(pair => pair.has(student))
     .map(pair => if pair.first == student { copy pair.second } else { copy pair.first })
 }
 
 // The teams that hold one of the student's rivals. One that holds several is repeated.
 pub fn rivals_teams(plan: Plan, pairs: [Pair], student: Str) -> List<Int> {
-  claim every team: Int { result.has(team) == holds_a_rival(plan, pairs, student, team) }
+  claim every team: Int {
+    result.has(team) == holds_a_rival(plan, pairs, student, team)
+  }
 
   rivals_of(pairs, student).filter_map(rival => plan.team_of(rival))
 }

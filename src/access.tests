@@ -11,7 +11,6 @@ import ./people { invited }
 import ./state { Name }
 import ./classes
 import ./roster
-import ./pairs
 import ./projects
 import ./teams
 

@@ -88,7 +88,8 @@ pub fn pairs_classmates(db: State, class_id: Str) -> Bool {
 
 pub fn brings_no_pair_together(db: State, was: Project?, now: Project?) -> Bool {
   project = now else return true
-  apart.brought_together(was?.plan else Plan {}, project.plan, db.pairs_of(project.class_id)).is_empty()
+  apart.brought_together(was?.plan else Plan {}, project.plan, db.pairs_of(project.class_id))
+    .is_empty()
 }
 
 pub fn publishes_no_clash(db: State, was: Project?, now: Project?) -> Bool {

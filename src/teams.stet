@@ -65,7 +65,12 @@ export query board(teacher: Staff, db: State, id: Text) -> Board {
       student_id => not choices.has(student_id)
         and access.students_answer(db, teacher, id, student_id) is :friends_left
     )
-  pairs: List<Pair> = if stage is :published { [] } else { access.taught_pairs(db, teacher, class_id) }
+  pairs: List<Pair> = if stage is :published {
+    []
+  } else {
+    access.taught_pairs(db, teacher, class_id)
+  }
+
   Board { id, title, class_id, class_name, stage, students, choices, friends_left, plan, pairs }
 }
 

@@ -55,7 +55,8 @@ pub fn ruled_out(board: Board, student: Str) -> List<Int> {
   }
 
   taken = apart.rivals_teams(board.plan, board.pairs, student)
-  List.filled_by(board.plan.sizes.size, team => Int(team))
+  List
+    .filled_by(board.plan.sizes.size, team => Int(team))
     .filter(team => taken.has(team) and board.plan.team_of(student) != team)
 }
 

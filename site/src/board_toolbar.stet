@@ -14,7 +14,13 @@ pub view BoardToolbar(board: Board) {
 
   fn place_the_rest() {
     everyone = board.students.map(student => copy student.id)
-    mixed = mixing.place_the_rest(board.plan, board.choices, board.pairs, everyone, u32(Random.below(1 << 32)))
+    mixed = mixing.place_the_rest(
+      board.plan,
+      board.choices,
+      board.pairs,
+      everyone,
+      u32(Random.below(1 << 32)),
+    )
     undoable.rearrange(board, mixed, :placed(mixed.placed.size - board.plan.placed.size))
   }
 

@@ -44,6 +44,7 @@ view PairList(class_id: Text, students: List<Entry>) {
   }
 
   <div class="stack">
+    // allow(unchecked-edit): The fields start empty, and only add a pair.
     <form
       class="new-pair"
       data-never-store=""
@@ -108,8 +109,8 @@ view AddedNotice(names: Str, clashes: List<Clash>) {
   </div>
 }
 
-// This draws its own dialog. If the screen changed during `dialog.confirm`, a notice would quote the
-// question on the next one.
+// This draws its own dialog. If the screen changed during `dialog.confirm`, a notice would quote
+// the question on the next one.
 view PairRow(class_id: Text, pair: Pair, names: Text) {
   var is_asking = false
 

@@ -36,11 +36,7 @@ pub view StageButtons(board: Board, on.unpublish) {
       />
       "Students can choose"
     </label>
-    <button
-      class="primary"
-      disabled={not @can_publish}
-      on.click={await publish(board)}
-    >
+    <button class="primary" disabled={not @can_publish} on.click={await publish(board)}>
       <Icon name={icons.send} class="wide-only"/>"Publish teams"
     </button>
   }

@@ -3,7 +3,9 @@ import icons { Icon }
 import widgets/menus
 import ../../share/swaps { Swap }
 import ../../src/teams { Board, Member }
-import ./board_facts { friends_left_label, friends_of, listed, members, rivals_of, ruled_out, team_name }
+import ./board_facts {
+  friends_left_label, friends_of, listed, members, rivals_of, ruled_out, team_name,
+}
 import ./layout { Face }
 import ./undoable
 
@@ -75,8 +77,12 @@ view Rivals(board: Board, student: Member) {
   if not @rivals.is_empty() {
     <p class="rivals">
       "Kept apart from"
-      for rival in @rivals { <span class="badge danger">{whereabouts(board, rival)}</span> }
-      if not @teams.is_empty() { <span>"That rules out {listed(@teams.map(team_name))}."</span> }
+      for rival in @rivals {
+        <span class="badge danger">{whereabouts(board, rival)}</span>
+      }
+      if not @teams.is_empty() {
+        <span>"That rules out {listed(@teams.map(team_name))}."</span>
+      }
     </p>
   }
 }

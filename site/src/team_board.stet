@@ -3,7 +3,9 @@ import icons { Icon }
 import extra/sortable
 import widgets/toasts
 import ../../src/teams { Board, Member }
-import ./board_facts { find, friends_of, has_named, members, names, ruled_out, standing, team_name, who_is }
+import ./board_facts {
+  find, friends_of, has_named, members, names, ruled_out, standing, team_name, who_is,
+}
 import ./board_toolbar { BoardToolbar }
 import ./pair_refusals
 import ./spotlight { Spotlight }
