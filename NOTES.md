@@ -65,6 +65,7 @@ There are none.
 - Adding a pair, even again, tells the teacher each project where the two share a team, and whether it's published. An unpublished board marks them and lists the clash. Other changes work meanwhile, including one that moves both to another team.
 - Picking a student shows whom they're kept apart from, and which teams other than their own that rules out.
 - A stranded student with no swap may be kept apart from everyone they named, or have safe swaps that pairs rule out. The teacher reads the first of those that's true.
+- Removing a pair asks first.
 - A refusal that names a pair shows only on its project's unpublished board. If Undo is refused on another screen, the names wait until that board is opened.
 - A double click on "Place here" is two placings.
 - An undo is refused if the teams have changed since.

@@ -2,7 +2,7 @@
 
 A web app that mixes a class into project teams, while trying to keep each student with someone they named.
 
-A teacher pastes in a class list and hands each student a code to join with. For each project, students privately name up to three classmates. The teacher sets the team sizes and places students one at a time, or lets the app place the rest. Anyone who has none of their choices is listed, with every single swap that would help them and strand nobody else. When the teams are published, each student sees only their teammates.
+A teacher pastes in a class list and hands each student a code to join with. For each project, students privately name up to three classmates. The teacher sets the team sizes and places students one at a time, or lets the app place the rest. Anyone who has none of their choices is listed, with every single swap that would help them and strand nobody else. The teacher can also keep a private list of pairs who mustn't share a team, and no move, swap or suggestion then brings one together. When the teams are published, each student sees only their teammates.
 
     ADMIN_EMAIL=you@example.com ADMIN_PASSWORD=a-long-password stet run --watch
 
@@ -17,17 +17,24 @@ No proof rules out a panic, or says how long a call takes. They all trust Stet's
 
 **Proved about the teams**
 - A student is stranded exactly if they're placed, named someone who is still in the class, and have none of those in their team. The board sorts students by that, and is sent the whole class, the saved plan and all of the class's saved choices. Drawing them is only tested.
-- An answer reads as empty only if it named nobody. The board is told exactly whose friends have all left, and they aren't among those who have answered. Such a student's own answer reads the same way to them. The wording on the screens, and the count of answers in the list of projects, are only tested.
-- Every swap that's found keeps each team's size and head count, gives the stranded student a friend that they named, and takes nobody's last one. Every such swap is found. That the page lists and describes them correctly is only tested.
-- When the server accepts a suggested swap, the student gains a friend and nobody loses their last, going by the saved rows. Those two students trade teams, and nothing else changes in any class, project or choice. A safe swap from the class's teacher is accepted, unless the teams are published.
-- "Place the rest" comes to an end, keeps the sizes, overfills no team, moves nobody who is placed, and leaves nobody out while a team has room. How few it strands is only tested. It runs in the page, and the server takes its plan like any that the teacher made by hand.
+- An answer reads as empty only if it named nobody, and the board sorts those students apart from those who haven't answered. The board is told exactly whose friends have all left, and they aren't among those who have answered. Such a student's own answer reads the same way to them. The wording on the screens, and the count of answers in the list of projects, are only tested.
+- Every swap that's found keeps each team's size and head count, gives the stranded student a friend that they named, takes nobody's last one, and brings no pair together. Every such swap is found. That the page lists and describes them correctly, and says why there are none, is only tested.
+- When the server accepts a suggested swap, the student gains a friend and nobody loses their last, going by the saved rows. Those two students trade teams, and nothing else changes in any class, project or choice. A safe swap from the class's teacher is accepted, unless the teams are published or it brings a pair together.
+- "Place the rest" comes to an end, keeps the sizes, overfills no team, moves nobody who is placed, and brings no pair together. It leaves a student out only if every team with room holds someone they're kept apart from. How many it places beyond that, how few it strands, and the message about who's left out are only tested. It runs in the page, and the server takes its plan like any that the teacher made by hand.
 - Placing, rearranging, closing, publishing and unpublishing each save just that change, to that project. A whole new plan, such as an undo, is refused unless the saved teams are those that the page says it saw.
 - Publishing saves the plan that the teacher confirmed, and only if they confirmed exactly who in the class is stranded. That the dialog shows those names is only tested.
 - A student is removed only if the teacher confirmed exactly who would lose the last named friend in their team, in each published project. That the dialog shows those names, and then clears them, is only tested.
 
+**Proved about the pairs**
+- Listing, adding and removing pairs work only for the class's teacher. Adding is accepted exactly if the two are different students of the class, and the pair is there already or there are fewer than 200. Adding and removing change just that pair, so nobody moves.
+- Adding returns exactly the projects where the two share a team, and whether each is published.
+- An unpublished board is sent the class's saved pairs, and a published one is sent none.
+- A team is ruled out for a picked student exactly if it isn't theirs, and holds someone they're kept apart from.
+- These are only tested: what the screens show, including that pairs stay off the class's page until they're asked for, and off the codes and the published screen; which names a refusal gives; and that a pair outlasts a rename or a new code.
+
 **Proved about what a student learns**
-- These make no difference to what a student is sent: anyone else's choices; whom the teacher wrote down for them, or how many, unless they joined before that was hidden; where anyone is placed before publishing; and, after publishing, their own choices and everything about the teams but who is in theirs. That covers the replies and refusals of the four calls that a student has about classes: their home screen, a project, saving an answer and joining.
-- Apart from the store's rules, only two functions can read a saved choice: one only for its student, and one only for the class's teacher. No code copies one into an index, and only the code that saves one can build a guess to compare it with. Any code can still tell whether a student has answered, or gave the same answer twice. That the other calls give nothing away, including another teacher's, is only tested.
+- These make no difference to what a student is sent: any class's pairs; anyone else's choices; whom the teacher wrote down for them, or how many, unless they joined before that was hidden; where anyone is placed before publishing; and, after publishing, their own choices and everything about the teams but who is in theirs. That covers the replies and refusals of the four calls that a student has about classes: their home screen, a project, saving an answer and joining.
+- Apart from the store's rules, only three functions can read saved choices or pairs. One gives a choice only to its student, one gives it only to the class's teacher, and one gives a class's pairs only to its teacher. No code copies either into an index, and only the code that saves them can build a guess to compare them with. Any code can still tell whether a student has answered, or gave the same answer twice, and whether a class has pairs. That the other calls give nothing away, including another teacher's, is only tested.
 - Joining gives an account just the place whose unused code it typed, and changes nothing else. How a typed code is tidied, and that a right one is accepted, are only tested.
 - A project is shown to exactly those who have joined its class. It has teammates only once it's published, and they're then exactly the others in the student's team. That the home screen lists every project is only tested.
 
@@ -38,24 +45,25 @@ No proof rules out a panic, or says how long a call takes. They all trust Stet's
 - An answer is saved as a student's own exactly if they've joined, and every account that joins is marked to see only its own.
 - No team is over its size, or has anyone from outside the class. A class has up to 100 students.
 - Published teams start out complete, and change only when someone leaves the class.
-- Deleting a class, a project or a student leaves none of their rows behind. A removed student's id stays in others' saved answers, and is dropped whenever those are read.
+- No change brings a pair together, going by the saved list, and no teams become published while a pair shares one.
+- Deleting a class, a project or a student leaves none of their rows or pairs behind. A removed student's id stays in others' saved answers, and is dropped whenever those are read.
 - When an account stops being a student, that student's answers are erased. No other answer is erased, unless its project or its student is deleted.
 - Only a teacher sets the name of someone else's account.
 
-The sample class skips those proofs, since its rows are fixed. Rows that an older release saved are checked at the start, and not proved. That a valid request is accepted is only tested, apart from a swap.
+The sample class skips those proofs, since its rows are fixed. Rows that an older release saved are checked at the start, and not proved. That a valid request is accepted is only tested, apart from a swap and the calls about pairs.
 
-**Checked on every write, and tested, but not proved:** who may change a class, its list, a project or a choice; that nobody answers once choosing has closed; and that an account is at most one student in a class.
+**Checked on every write, and tested, but not proved:** who may change a class, its list, its pairs, a project or a choice; that a pair's students are in its class; that nobody answers once choosing has closed; and that an account is at most one student in a class.
 
 **Only tested:** the screens, including that the published one shows no choices; the rest of accounts and roles; making codes; that classmates' names differ; how a class is split into even sizes; and what happens with stale screens, races, lost replies and restarts. src/model.tests takes a class through random steps, and compares the server with a plain model of the rules.
 
-Whoever has the server's files can read the choices, and a deleted one can stay in its log, in a backup, or for a day among the replies that it keeps for retries. A student may also guess something from the teams themselves.
+Whoever has the server's files can read the choices and the pairs, and a deleted one can stay in its log, in a backup, or for a day among the replies that it keeps for retries. A student may also guess something from the teams themselves.
 
 ## Reading the code
-- share/ has the logic that both sides use. Start with share/swaps.stet.
+- share/ has the logic that both sides use. Start with share/swaps.stet and share/apart.stet.
 - src/ is the server. src/state.stet has the data and its rules, src/access.stet says who may see what, and src/secrets.stet has the proofs about what a student learns.
 - site/ is the page, which starts in site/src/app.stet.
 
-The page uses Stet's look, data tables, sortable board, dialogs, menus, tabs, toasts and MultiSelect. A student picks friends from checkboxes and not a MultiSelect, so that they see the whole class and needn't spell a name. It has no tooltips, since the hints have to show on a tablet too.
+The page uses Stet's look, data tables, sortable board, dialogs, menus, tabs, toasts, MultiSelect and SearchableSelect. A student picks friends from checkboxes and not a MultiSelect, so that they see the whole class and needn't spell a name. It has no tooltips, since the hints have to show on a tablet too. The pairs are a plain list and not a data table, since each is one line of text. Nothing that names a pair uses a toast or `dialog.confirm`, whose words can outlast their screen.
 
 ## Putting it online
 Stet's pages are experimental. Calls aren't limited per account, and anyone with an email address can sign up, so one account can slow the server for others.
