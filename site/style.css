@@ -37,7 +37,7 @@ h1, h2, h3, .name { overflow-wrap: anywhere }
 
 /* At this width, the look moves the nav to a bar along the bottom, which is 3.5rem high. */
 @media (max-width: 48rem) {
-  :root:has(.shell > header nav) .toasts { --toasts-inset: auto 1rem calc(4.25rem + env(safe-area-inset-bottom)) auto }
+  .toasts { --toasts-inset: auto 1rem calc(4.25rem + env(safe-area-inset-bottom)) auto }
 }
 
 @media print {
