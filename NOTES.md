@@ -1,7 +1,7 @@
 # Notes
 
 ## Open questions
-There are none.
+- **What should happen if a project is started from teams in which a pair is together?** The ticket has students start in the teams that they had, but no change may bring a pair together. For now the project is created, and one of the two waits under "To place". Both could wait instead. Refusing would mean unpublishing and changing the earlier project first.
 
 ## Rules that always hold
 
@@ -38,6 +38,12 @@ There are none.
 - Published teams don't change, except that a student who leaves the class leaves their team.
 - A removal takes someone's last friend from a published team only after the teacher has confirmed exactly who loses one. If that list has changed, nobody is removed, and the teacher is asked again. No name from it stays on the screen afterwards.
 
+### Projects
+- Starting a project changes no other project, and later work on one leaves the others alone.
+- No answer passes from one project to another.
+- A project starts with choosing open, no answers and nothing published.
+- It can start from the teams of a project of its own class, and no other. One that's been deleted, or is another class's or teacher's, gets the same refusal, and nothing is created.
+
 ### Pairs to keep apart
 - A pair is two different students of one class, in either order, joined or not. A class has up to 200, and they apply to all of its projects.
 - Only the class's teacher can see or change its pairs. Anyone else is refused as for a class that doesn't exist.
@@ -45,6 +51,7 @@ There are none.
 - The class's page shows pairs only once the teacher asks. The published screen and the printed codes show nothing of them.
 - A change *brings a pair together* if they share a team after it, and didn't before. No change to the teams does that, going by the list as it's saved then. It's refused whole, naming the two.
 - No suggested swap brings a pair together, and nor does "Place the rest". That leaves a student out only if every team with room holds someone they're kept apart from.
+- No project starts with a pair in one team, even if they share one in the project that it starts from.
 - No teams become published while a pair shares one. The refusal names them.
 - Adding a pair moves nobody, and unpublishes nothing.
 - A pair outlasts a rename or a new code, and is erased with either student, or with the class.
@@ -58,7 +65,11 @@ There are none.
 - A student can name anyone on the class list, whether or not they have joined.
 - Only suggested swaps are promised to strand nobody. The teacher can still move or swap anyone by hand, unless that brings a pair together.
 - Until a student joins, the teacher can write down their choices for them. While choosing is open, the student can replace that answer whole with their own, which starts with nobody ticked.
-- A new project's teams are sized for the class as it is then. If that's empty, there are no teams, and the teacher sets the sizes again later.
+- A new project has empty teams, unless the teacher chooses one of the class's projects, published or not. The form lists those newest first, and offers no choice if there are none.
+- Empty teams are sized for the class as it is then. If that's empty, there are no teams, and the teacher sets the sizes again later.
+- A chosen project's teams are taken as they're saved when the new one is created, with their numbers and sizes, even the empty ones. Anyone who had no team there waits to be placed, and the sizes don't grow for them.
+- If a pair shared one of those teams, one of the two waits too, and the other stays if they can. Those who clash with the most teammates are the first to wait. The board shows why, as it does for anyone who is kept apart.
+- If the chosen project is deleted while the form is open, it stays chosen, and creating is refused.
 - Making a team smaller, or removing it, sends those who no longer fit back to be placed.
 - "Place the rest" moves nobody who is already placed. It tries first to place as many as it can, and then to strand as few. It may leave someone out or stranded even where a better arrangement exists.
 - The board names each unplaced student whom pairs shut out of every team with room, whether or not "Place the rest" has been pressed.
@@ -74,7 +85,7 @@ There are none.
 - A student who is added after publishing has no team until the teacher unpublishes and places them.
 - Giving a new code to a student who has joined takes their account out of the class, and erases their choices, even written-down ones.
 - Removing a student erases their choices, and drops them from everyone else's. Someone whose own answer then has no friend left is told so until publishing, and is asked again while choosing is open. If it was written down, they're told nothing new.
-- The board counts the placed students who named nobody separately from those who count as not having answered.
+- The board's "named nobody" and "not answered" are separate totals, and count the whole class, placed or not. Its other totals count only those who are placed.
 - On a phone, messages sit clear of the bottom bar.
 - If a class doesn't divide evenly, some teams are made smaller. An odd class in pairs gets one team of three instead, so nobody is alone.
 - A class has one teacher, and can't be handed over. If they're made a student, nobody can manage it until they're a teacher again.
