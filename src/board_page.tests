@@ -2,7 +2,7 @@
 import calls { Seen }
 import test_tabs { BrowserTab, css }
 import server/scenarios { becomes_true, wait }
-import ./classroom { Classroom }
+import ./classroom { Classroom, six_in_threes }
 import ./main { play }
 import ./classes
 import ./projects
@@ -44,7 +44,7 @@ test "the teacher places students one at a time, and sees who has a friend" with
     expect tab.texts(css(".tray .name")) == ["Flo"]
     expect tab.texts(css(".team .end")) == ["3 of 3", "2 of 3"]
     expect tab.texts(css(".student.stranded .name")) == ["Cy", "Bo", "Ed"]
-    expect tab.texts(css(".progress dd")) == ["5 of 6", "1", "3", "0", "1"]
+    expect tab.texts(css(".progress dd")) == ["5 of 6", "1", "3", "0", "2"]
   })
 }
 
@@ -57,8 +57,23 @@ test "those who named nobody are counted separately from those who count as not 
     room.arrange("Ann Bo | Cy")
     tab = open_board(room)
     expect tab.texts(css(".progress dt"))[3..] == ["named nobody", "not answered"]
-    expect tab.texts(css(".progress dd")) == ["3 of 5", "0", "0", "1", "2"]
+    expect tab.texts(css(".progress dd")) == ["3 of 5", "0", "0", "1", "4"]
     expect tab.count(css(".student [aria-label='named nobody']")) == 1
+  })
+}
+
+test "the totals for named nobody and not answered count the whole class, placed or not"
+    with test_tabs {
+  play(() => {
+    room = six_in_threes()
+    _ = room.student("Ann").send(room.naming("Ben"))
+    room.write_down("Ben:")
+    tab = open_board(room)
+    expect tab.is_visible("Choices (2 of 6 answered)")
+    expect tab.texts(css(".progress dd")) == ["0 of 6", "0", "0", "1", "4"]
+
+    room.arrange("Ann Ben Cy | Dee Eve Flo")
+    expect becomes_true(5s, () => tab.texts(css(".progress dd")) == ["6 of 6", "1", "0", "1", "4"])
   })
 }
 
@@ -94,7 +109,7 @@ test "the board follows an answer that comes while it's open" with test_tabs {
     room.arrange("Ann Bo | Cy")
     tab = open_board(room)
     _ = room.student("Ann").send(room.naming("Cy"))
-    expect becomes_true(5s, () => tab.texts(css(".progress dd")) == ["3 of 6", "0", "1", "0", "2"])
+    expect becomes_true(5s, () => tab.texts(css(".progress dd")) == ["3 of 6", "0", "1", "0", "5"])
   })
 }
 

@@ -28,6 +28,15 @@ pub fn who_is(board: Board, wanted: Standing) -> List<Member> {
   board.students.filter(student => standing(board, student.id) == wanted)
 }
 
+// Unlike a standing, these two don't depend on who is placed.
+pub fn count_named_nobody(board: Board) -> Int {
+  board.students.count(student => board.choices.get(student.id)?.is_empty() == true)
+}
+
+pub fn count_unanswered(board: Board) -> Int {
+  board.students.count(student => not board.choices.has(student.id))
+}
+
 pub fn members(board: Board, team: Int) -> List<Member> {
   board.students.filter(student => board.plan.team_of(student.id) == team)
 }

@@ -3,7 +3,7 @@ import icons { Icon }
 import ../../share/mixing
 import ../../share/plan { Plan }
 import ../../src/teams { Board }
-import ./board_facts { who_is }
+import ./board_facts { count_named_nobody, count_unanswered, who_is }
 import ./pair_alerts { ShutOutList }
 import ./sizes_dialog { SizesDialog }
 import ./undoable
@@ -63,7 +63,7 @@ view Progress(board: Board) {
     <div><dt>"placed"</dt><dd>"{board.plan.placed.size} of {board.students.size}"</dd></div>
     <div><dt>"with a friend"</dt><dd>"{who_is(board, :with_friend).size}"</dd></div>
     <div><dt>"without one"</dt><dd class.warning={@stranded > 0}>"{@stranded}"</dd></div>
-    <div><dt>"named nobody"</dt><dd>"{who_is(board, :named_nobody).size}"</dd></div>
-    <div><dt>"not answered"</dt><dd>"{who_is(board, :unanswered).size}"</dd></div>
+    <div><dt>"named nobody"</dt><dd>"{count_named_nobody(board)}"</dd></div>
+    <div><dt>"not answered"</dt><dd>"{count_unanswered(board)}"</dd></div>
   </dl>
 }
