@@ -75,7 +75,58 @@ pub fn rivals_teams(plan: Plan, pairs: [Pair], student: Str) -> List<Int> {
   rivals_of(pairs, student).filter_map(rival => plan.team_of(rival))
 }
 
+// The teams that a new project takes from an earlier one. It can't start with a pair together, so
+// where the earlier teams have one, someone is left to be placed.
+pub fn carried_over(earlier: Plan, pairs: [Pair]) -> Plan {
+  claim is_carried_over(earlier, result, pairs)
+  claim every pair in pairs { not are_together(result, pair) }
+  claim if earlier.fits() { result.fits() }
+
+  // Those with the most clashes come last, so that one student waits and not all of their rivals.
+  together = clashes(earlier, pairs)
+  students = earlier.placed.keys().sorted_by(student => together.count(pair => pair.has(student)))
+
+  var staying = Set<Text>()
+  for done, student in students {
+    invariant every pair in together { not (staying.has(pair.first) and staying.has(pair.second)) }
+    invariant every other in students[..done] {
+      staying.has(other) or any pair in together {
+        pair.has(other) and (staying.has(pair.first) or staying.has(pair.second))
+      }
+    }
+
+    if not rivals_of(together, student).any(rival => staying.has(rival)) { staying.add(student) }
+  }
+
+  var next = copy earlier
+  next.placed.retain((student, _) => staying.has(student))
+  prove every student: Text {
+    next.placed.get(student)
+      == if staying.has(student) { earlier.placed.get(student) } else { none }
+  }
+
+  prove every student, _ in earlier.placed { students.has(student) }
+  prove every student, _ in earlier.placed {
+    staying.has(student) or any pair in together {
+      pair.has(student) and (staying.has(pair.first) or staying.has(pair.second))
+    }
+  }
+
+  prove every pair in together { pairs.has(pair) and are_together(earlier, pair) }
+  next
+}
+
 // ## What the claims mean
+
+// The sizes are the same, and nobody has a team but the one that they had. Anyone who has lost
+// theirs is kept apart from someone who is still in it.
+pub spec fn is_carried_over(earlier: Plan, now: Plan, pairs: [Pair]) -> Bool {
+  now.sizes == earlier.sizes
+    and (every student, team in now.placed { earlier.placed.get(student) == team })
+    and every student, team in earlier.placed {
+      now.placed.has(student) or holds_a_rival(now, pairs, student, team)
+    }
+}
 
 pub spec fn are_kept_apart(pairs: [Pair], one: Str, other: Str) -> Bool {
   any pair in pairs {
