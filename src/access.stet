@@ -33,6 +33,13 @@ pub fn taught_project(db: State, teacher: Staff, id: Str) -> Project {
   project
 }
 
+// The refusal is the same whether the project is deleted, another class's or another teacher's.
+pub fn class_project(db: State, teacher: Staff, class_id: Str, id: Str) -> Project {
+  _ = taught_class(db, teacher, class_id)
+  if db.projects.get(id) is some(project) and project.class_id == class_id { return project }
+  fail calls.not_found("That project is gone, or isn't one of this class's.")
+}
+
 // Only this can show a class's pairs (see main.stet).
 pub fn taught_pairs(db: State, teacher: Staff, class_id: Str) -> Pairs {
   claim succeeds == db.is_taught_by(class_id, teacher.id)

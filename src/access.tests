@@ -118,7 +118,7 @@ fn set_up_class(name: Str) -> Customer {
   _ = teacher.send(Server.projects.rename(room.project_id, retitling))
   come_and_go(room, Name("{name}-ed"), bo)
 
-  _ = teacher.send(creating)
+  _ = finished.next_project(Name("Sequel {name}"))
   newest = copy teacher.send(Server.classes.one(class_id)).projects[0]
   teacher.send(Server.projects.delete(Seen.of(newest)))
 

@@ -41,6 +41,19 @@ pub fn Classroom.another_project(self, title: Name) -> Classroom {
   Classroom { ..self, project_id: @teacher.send(Server.projects.create(@class_id, title, 3)) }
 }
 
+// The same class, with a new project that starts from this one's teams.
+pub fn Classroom.next_project(self, title: Name) -> Classroom {
+  creating = Server.projects.create_from(@class_id, title, @project_id)
+  Classroom { ..self, project_id: @teacher.send(creating) }
+}
+
+// A deletion of the project as it is now.
+pub fn Classroom.deleting(self) -> ExportCall<()> {
+  listed = @teacher.send(Server.classes.one(@class_id)).projects
+  summary = listed.first_where(it => it.id == @project_id) else panic("already deleted")
+  Server.projects.delete(Seen.of(summary))
+}
+
 pub fn Classroom.entry(self, name: Str) -> Entry {
   everyone = @teacher.send(Server.roster.list(@class_id))
   everyone.first_where(entry => entry.name == name) else panic("not on the class list")
