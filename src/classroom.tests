@@ -43,7 +43,7 @@ pub fn Classroom.another_project(self, title: Name) -> Classroom {
 
 // The same class, with a new project that starts from this one's teams.
 pub fn Classroom.next_project(self, title: Name) -> Classroom {
-  creating = Server.projects.create_from(@class_id, title, @project_id)
+  creating = Server.projects.create_from(@class_id, @project_id, title)
   Classroom { ..self, project_id: @teacher.send(creating) }
 }
 

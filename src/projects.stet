@@ -42,8 +42,8 @@ export mutation create_from(
   edit db: State,
   edit tx: Tx,
   class_id: Text,
-  title: Name,
   earlier_id: Text,
+  title: Name,
 ) -> Text {
   claim succeeds
     == ((old db).is_taught_by(class_id, teacher.id)

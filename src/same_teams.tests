@@ -123,13 +123,13 @@ test "a project that's deleted, another class's or another teacher's is refused 
 
     before = room.teacher.send(Server.classes.list())
     for id in elsewhere + [copy deleted.project_id, "unknown"] {
-      expect room.teacher.send(Server.projects.create_from(room.class_id, "Maps", id)) fails e
+      expect room.teacher.send(Server.projects.create_from(room.class_id, id, "Maps")) fails e
         and e.kind is :not_found
         and e.message == "That project is gone, or isn't one of this class's."
     }
 
     for id in [copy room.project_id, "unknown"] {
-      expect omar.send(Server.projects.create_from(room.class_id, "Maps", id)) fails e
+      expect omar.send(Server.projects.create_from(room.class_id, id, "Maps")) fails e
         and e.message == "That class doesn't exist, or isn't yours."
     }
 
@@ -145,7 +145,7 @@ test "a project that's started during another change sees all of that change, or
     room = six_in_threes()
     room.arrange("Ann Ben Cy | Dee Eve Flo")
     (teacher, class_id) = (room.teacher, room.class_id)
-    creating = Server.projects.create_from(class_id, "Maps", room.project_id)
+    creating = Server.projects.create_from(class_id, room.project_id, "Maps")
     (deleting, removing) = (room.deleting(), room.removing("Ben"))
     pairing = Server.pairs.add(class_id, room.id("Ann"), room.id("Ben"))
 

@@ -25,7 +25,7 @@ pub view ProjectSection(class_id: Text, listed: List<ProjectSummary>, has_studen
     }
   </section>
   if @is_creating {
-    <NewProjectDialog class_id={class_id} on.close={@is_creating = false}/>
+    <NewProjectDialog class_id={class_id} listed={listed} on.close={@is_creating = false}/>
   }
 }
 
@@ -51,20 +51,54 @@ pub view StageBadge(stage: Stage) {
   }
 }
 
-view NewProjectDialog(class_id: Text, on.close) {
+view NewProjectDialog(class_id: Text, listed: List<ProjectSummary>, on.close) {
+  // The project whose teams to take. If it's deleted meanwhile it stays chosen, so that the teacher
+  // is refused, and isn't given empty teams instead.
+  var earlier: ProjectSummary? = none
+  live offered = if @earlier is some(chosen) and not listed.any(it => it.id == chosen.id) {
+    listed + [chosen]
+  } else {
+    listed
+  }
+
   <dialog.Dialog aria-label="Start a project" on.close={on.close()}>
     <form
       on.submit={
-        id = await Server.projects.create(class_id, form)
+        id = if @earlier is some(chosen) {
+          await Server.projects.create_from(class_id, chosen.id, form)
+        } else {
+          await Server.projects.create(class_id, form)
+        }
+
         router.push("/projects/{id}")
       }
     >
       <h2>"Start a project"</h2>
       <Field label="Project name" name="title" placeholder="Bridge building" required autofocus/>
-      <Field label="Students in a team" name="team_size" type="number" min="1" value="4" required/>
-      <p class="muted">
-        "If the class doesn't divide evenly, the teams are made as even as they can be. You can change the sizes later."
-      </p>
+      if not @offered.is_empty() {
+        <label>
+          "Start with"
+          <select
+            value={@earlier?.id else ""}
+            on.change={@earlier = @offered.first_where(it => it.id == value)}
+          >
+            <option value="">"Empty teams"</option>
+            for project in @offered {
+              <option value={project.id}>"The teams of {project.title}"</option>
+            }
+          </select>
+        </label>
+      }
+      if @earlier is none {
+        <Field label="Students in a team" name="team_size" type="number" min="1" value="4" required/>
+        <p class="muted">
+          "If the class doesn't divide evenly, the teams are made as even as they can be. You can change the sizes later."
+        </p>
+      } else {
+        <p class="muted">
+          "Students start in the teams that they have there, and name their friends afresh. If two who are kept apart share a team, one of them waits to be placed."
+        </p>
+      }
       <DialogButtons accept="Create project" on.cancel={on.close()}/>
     </form>
   </dialog.Dialog>
