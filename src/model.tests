@@ -36,6 +36,7 @@ type Step =
   | close
   | publish
   | unpublish
+  | next_project
   | new_code
   | leave_or_return
   | crash
@@ -209,6 +210,7 @@ fn World.take_step(edit self, step: Step, edit rng: random.Rng) {
       teacher.send(Server.teams.unpublish(id))
       if not is_hidden { @projects[number].stage = :closed }
     }
+    :next_project => @start_from(number, rng.below(2))
     :new_code => if is_listed { @give_new_code(room, who) }
     :leave_or_return => if is_listed { @remove(room, who) } else { @add(room, who) }
     :crash => {
@@ -216,6 +218,27 @@ fn World.take_step(edit self, step: Step, edit rng: random.Rng) {
       scenarios.start([])
     }
   }
+}
+
+// Starts a project from one of the two, and then deletes either, so that there are still two.
+fn World.start_from(edit self, number: Int, deleted: Int) {
+  room = @rooms[number].next_project("Next")
+  (had, plan) = (copy @projects[number].teams, room.board().plan)
+
+  // The rules leave open which of a pair waits, but nobody else may.
+  var started = ModelProject { teams: had }
+  started.teams.retain((who, _) => plan.placed.has(@ids[who]))
+  expect not @brings_together(ModelProject {}, started)
+  for who, team in had {
+    var with_them = copy started
+    with_them.teams[who] = team
+    expect started.teams.has(who) or @brings_together(started, with_them)
+  }
+
+  room.teacher.send(@rooms.remove(deleted).deleting())
+  _ = @projects.remove(deleted)
+  @rooms.push(room)
+  @projects.push(started)
 }
 
 fn World.keep_apart(edit self, room: Classroom, who: Int, other: Int) {
