@@ -69,6 +69,8 @@ fn start(edit db: State, edit tx: Tx, class_id: Str, title: Name, plan: Plan) ->
 }
 
 export mutation rename(teacher: Staff, edit db: State, id: Text, change: Edit<Name>) -> Name {
+  claim if succeeds { changes_only(old db, db, id) }
+
   project = access.taught_project(db, teacher, id)
   title = change.over(project.title)
   db.projects.put(id, Project { ..project, title })
@@ -76,6 +78,8 @@ export mutation rename(teacher: Staff, edit db: State, id: Text, change: Edit<Na
 }
 
 export mutation delete(teacher: Staff, edit db: State, seen: Seen<ProjectSummary>) {
+  claim if succeeds { changes_only(old db, db, seen.value.id) }
+
   id = seen.value.id
   seen.check_unchanged(ProjectSummary(db, teacher, id, access.taught_project(db, teacher, id)))
   erase(edit db, id)
@@ -98,4 +102,13 @@ spec fn only_starts(before: State, after: State, id: Str, class_id: Str, title: 
     and project.stage is :choosing
     and after.projects.differs_only_at(before.projects, id)
     and identical(after, State { ..before, projects: after.projects })
+}
+
+// Nothing changes but that project and its answers.
+spec fn changes_only(before: State, after: State, id: Str) -> Bool {
+  after.projects.differs_only_at(before.projects, id)
+    and identical(after, State { ..before, projects: after.projects, choices: after.choices })
+    and every key: (Text, Text) {
+      key.0 == id or identical(after.choices.row(key), before.choices.row(key))
+    }
 }
