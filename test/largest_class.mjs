@@ -1,6 +1,7 @@
 #!/usr/bin/env node
 // Takes a class of 100, with the longest names, from its class list to published teams on the built
-// server. It's then given the most pairs. All that has to outlast a kill, and a student is removed.
+// server. It's then given the most pairs, and projects that start from its teams. All that has to
+// outlast a kill, and a student is removed.
 import assert from "node:assert/strict";
 import { spawn } from "node:child_process";
 import { once } from "node:events";
@@ -77,11 +78,21 @@ try {
   for (const [i, student_id] of students.entries()) await call("teams/place", { id: maps, student_id, team: i % 25 });
   await call("teams/publish", { id: maps, seen: { plan: (await call("teams/board", { id: maps })).plan, stranded: [] } });
 
+  const from_maps = await call("projects/create_from", { class_id, earlier_id: maps, title: "Rivers" });
+  const from_bridges = await call("projects/create_from", { class_id, earlier_id: id, title: "Towers" });
+
   await kill();
   await start();
   const board = await call("teams/board", { id });
   assert.equal(board.stage, "published");
   assert.deepEqual(board.plan, plan);
+
+  // No pair shares a team in Maps. In Bridges, only the first and last of each team aren't a pair.
+  const plan_of = async (id) => (await call("teams/board", { id })).plan;
+  assert.deepEqual(await plan_of(from_maps), await plan_of(maps));
+  const staying = students.filter((_, i) => i % 4 === 0 || i % 4 === 3);
+  const placed = Object.fromEntries(staying.map((student) => [student, plan.placed[student]]));
+  assert.deepEqual(await plan_of(from_bridges), { sizes: plan.sizes, placed });
 
   // The third in each team has only the fourth.
   const seen = (await call("roster/list", { class_id }))[3];
