@@ -68,7 +68,7 @@
 - A new project has empty teams, unless the teacher chooses one of the class's projects, published or not. The form lists those newest first, and offers no choice if there are none.
 - Empty teams are sized for the class as it is then. If that's empty, there are no teams, and the teacher sets the sizes again later.
 - A chosen project's teams are taken as they're saved when the new one is created, with their numbers and sizes, even the empty ones. Anyone who had no team there waits to be placed, and the sizes don't grow for them.
-- If a pair shared one of those teams, one of the two waits too, and the other stays if they can. Those who clash with the most teammates are the first to wait. The board shows why, as it does for anyone who is kept apart.
+- If a pair shared one of those teams, one of the two waits too. A student waits for that reason only if someone they're kept apart from stays in the team, and those with the fewest clashes stay first. Picking them on the board shows why.
 - If the chosen project is deleted while the form is open, it stays chosen, and creating is refused.
 - Making a team smaller, or removing it, sends those who no longer fit back to be placed.
 - "Place the rest" moves nobody who is already placed. It tries first to place as many as it can, and then to strand as few. It may leave someone out or stranded even where a better arrangement exists.

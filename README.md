@@ -2,7 +2,7 @@
 
 A web app that mixes a class into project teams, while trying to keep each student with someone they named.
 
-A teacher pastes in a class list and hands each student a code to join with. For each project, students privately name up to three classmates. The teacher sets the team sizes and places students one at a time, or lets the app place the rest. Anyone who has none of their choices is listed, with every single swap that would help them and strand nobody else. The teacher can also keep a private list of pairs who mustn't share a team, and no move, swap or suggestion then brings one together. When the teams are published, each student sees only their teammates.
+A teacher pastes in a class list and hands each student a code to join with. For each project, students privately name up to three classmates. The teacher sets the team sizes and places students one at a time, or lets the app place the rest. A project can also start with the teams of an earlier one. Anyone who has none of their choices is listed, with every single swap that would help them and strand nobody else. The teacher can also keep a private list of pairs who mustn't share a team, and no move, swap or suggestion then brings one together. When the teams are published, each student sees only their teammates.
 
     ADMIN_EMAIL=you@example.com ADMIN_PASSWORD=a-long-password stet run --watch
 
@@ -17,13 +17,20 @@ No proof rules out a panic, or says how long a call takes. They all trust Stet's
 
 **Proved about the teams**
 - A student is stranded exactly if they're placed, named someone who is still in the class, and have none of those in their team. The board sorts students by that, and is sent the whole class, the saved plan and all of the class's saved choices. Drawing them is only tested.
-- An answer reads as empty only if it named nobody, and the board sorts those students apart from those who haven't answered. The board is told exactly whose friends have all left, and they aren't among those who have answered. Such a student's own answer reads the same way to them. The wording on the screens, and the count of answers in the list of projects, are only tested.
+- An answer reads as empty only if it named nobody, and the board sorts those students apart from those who haven't answered. The board is told exactly whose friends have all left, and they aren't among those who have answered. Such a student's own answer reads the same way to them. The wording on the screens, the board's totals for those two groups, and the count of answers in the list of projects, are only tested.
 - Every swap that's found keeps each team's size and head count, gives the stranded student a friend that they named, takes nobody's last one, and brings no pair together. Every such swap is found. That the page lists and describes them correctly, and says why there are none, is only tested.
 - When the server accepts a suggested swap, the student gains a friend and nobody loses their last, going by the saved rows. Those two students trade teams, and nothing else changes in any class, project or choice. A safe swap from the class's teacher is accepted, unless the teams are published or it brings a pair together.
 - "Place the rest" comes to an end, keeps the sizes, overfills no team, moves nobody who is placed, and brings no pair together. It leaves a student out only if every team with room holds someone they're kept apart from. How many it places beyond that, how few it strands, and the message about who's left out are only tested. It runs in the page, and the server takes its plan like any that the teacher made by hand.
 - Placing, rearranging, closing, publishing and unpublishing each save just that change, to that project. A whole new plan, such as an undo, is refused unless the saved teams are those that the page says it saw.
 - Publishing saves the plan that the teacher confirmed, and only if they confirmed exactly who in the class is stranded. That the dialog shows those names is only tested.
 - A student is removed only if the teacher confirmed exactly who would lose the last named friend in their team, in each published project. That the dialog shows those names, and then clears them, is only tested.
+
+**Proved about starting a project**
+- Starting one adds just that project, with choosing open. It changes no other project, and saves no answer.
+- Starting from an earlier project is accepted exactly if the caller teaches the class, and that project is in it.
+- The new project has the earlier one's saved sizes, and no pair shares a team. Nobody has a team but the one that they had, and they lose that only if someone they're kept apart from is still in it.
+- Renaming or deleting a project changes no other project, or its answers. Nor does answering, or any of the work on its teams above.
+- These are only tested: the form; that the refusals all read the same; and which of a pair waits.
 
 **Proved about the pairs**
 - Listing, adding and removing pairs work only for the class's teacher. Adding is accepted exactly if the two are different students of the class, and the pair is there already or there are fewer than 200. Adding and removing change just that pair, so nobody moves.
@@ -50,7 +57,7 @@ No proof rules out a panic, or says how long a call takes. They all trust Stet's
 - When an account stops being a student, that student's answers are erased. No other answer is erased, unless its project or its student is deleted.
 - Only a teacher sets the name of someone else's account.
 
-The sample class skips those proofs, since its rows are fixed. Rows that an older release saved are checked at the start, and not proved. That a valid request is accepted is only tested, apart from a swap and the calls about pairs.
+The sample class skips those proofs, since its rows are fixed. Rows that an older release saved are checked at the start, and not proved. That a valid request is accepted is only tested, apart from a swap, starting from an earlier project and the calls about pairs.
 
 **Checked on every write, and tested, but not proved:** who may change a class, its list, its pairs, a project or a choice; that a pair's students are in its class; that nobody answers once choosing has closed; and that an account is at most one student in a class.
 
@@ -63,7 +70,7 @@ Whoever has the server's files can read the choices and the pairs, and a deleted
 - src/ is the server. src/state.stet has the data and its rules, src/access.stet says who may see what, and src/secrets.stet has the proofs about what a student learns.
 - site/ is the page, which starts in site/src/app.stet.
 
-The page uses Stet's look, data tables, sortable board, dialogs, menus, tabs, toasts, MultiSelect and SearchableSelect. A student picks friends from checkboxes and not a MultiSelect, so that they see the whole class and needn't spell a name. It has no tooltips, since the hints have to show on a tablet too. The pairs are a plain list and not a data table, since each is one line of text. Nothing that names a pair uses a toast or `dialog.confirm`, whose words can outlast their screen.
+The page uses Stet's look, data tables, sortable board, dialogs, menus, tabs, toasts, MultiSelect and SearchableSelect. A student picks friends from checkboxes and not a MultiSelect, so that they see the whole class and needn't spell a name. The project to start from is a plain select and not a SearchableSelect, since a class has few, and their order matters. It has no tooltips, since the hints have to show on a tablet too. The pairs are a plain list and not a data table, since each is one line of text. Nothing that names a pair uses a toast or `dialog.confirm`, whose words can outlast their screen.
 
 ## Putting it online
 Stet's pages are experimental. Calls aren't limited per account, and anyone with an email address can sign up, so one account can slow the server for others.

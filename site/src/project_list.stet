@@ -90,7 +90,14 @@ view NewProjectDialog(class_id: Text, listed: List<ProjectSummary>, on.close) {
         </label>
       }
       if @earlier is none {
-        <Field label="Students in a team" name="team_size" type="number" min="1" value="4" required/>
+        <Field
+          label="Students in a team"
+          name="team_size"
+          type="number"
+          min="1"
+          value="4"
+          required
+        />
         <p class="muted">
           "If the class doesn't divide evenly, the teams are made as even as they can be. You can change the sizes later."
         </p>
