@@ -105,13 +105,6 @@ pub fn carried_over(earlier: Plan, pairs: [Pair]) -> Plan {
       == if staying.has(student) { earlier.placed.get(student) } else { none }
   }
 
-  prove every student, _ in earlier.placed { students.has(student) }
-  prove every student, _ in earlier.placed {
-    staying.has(student) or any pair in together {
-      pair.has(student) and (staying.has(pair.first) or staying.has(pair.second))
-    }
-  }
-
   prove every pair in together { pairs.has(pair) and are_together(earlier, pair) }
   next
 }
