@@ -13,23 +13,23 @@ Everyone who signs up is a student. The admin can teach, and makes others teache
 ## What's proved and what's tested
 NOTES.md has the rules. `stet prove --thorough` and `stet test --thorough --scripts` check them.
 
-No proof rules out a panic, or says how long a call takes. They all trust Stet's store, and its sign-in to say who is calling.
+No proof rules out a panic, or says how long a call takes. They all trust Stet's store, and its sign-in to say who is calling. The proofs about saving cover what the server does with a call, and not which call a button sends. A call that's proved to be accepted still has to pass the checks on every write (below), and that's only tested.
 
 **Proved about the teams**
-- A student is stranded exactly if they're placed, named someone who is still in the class, and have none of those in their team. The board sorts students by that, and is sent the whole class, the saved plan and all of the class's saved choices. Drawing them is only tested.
-- An answer reads as empty only if it named nobody, and the board sorts those students apart from those who haven't answered. The board is told exactly whose friends have all left, and they aren't among those who have answered. Such a student's own answer reads the same way to them. The wording on the screens, the board's totals for those two groups, and the count of answers in the list of projects, are only tested.
+- A student is stranded exactly if they're placed, named someone who is still in the class, and have none of those in their team. The board sorts students by that, and is sent the whole class, the saved teams and all of the class's saved choices. Drawing them is only tested.
+- The board tells apart those who named nobody, those who haven't answered, and those whose friends have all left, who count as not having answered. Its wording and totals, and the count of answers in the list of projects, are only tested.
 - Every swap that's found keeps each team's size and head count, gives the stranded student a friend that they named, takes nobody's last one, and brings no pair together. Every such swap is found. That the page lists and describes them correctly, and says why there are none, is only tested.
 - When the server accepts a suggested swap, the student gains a friend and nobody loses their last, going by the saved rows. Those two students trade teams, and nothing else changes in any class, project or choice. A safe swap from the class's teacher is accepted, unless the teams are published or it brings a pair together.
-- "Place the rest" comes to an end, keeps the sizes, overfills no team, moves nobody who is placed, and brings no pair together. It leaves a student out only if every team with room holds someone they're kept apart from. How many it places beyond that, how few it strands, and the message about who's left out are only tested. It runs in the page, and the server takes its plan like any that the teacher made by hand.
-- Placing, rearranging, closing, publishing and unpublishing each save just that change, to that project. A whole new plan, such as an undo, is refused unless the saved teams are those that the page says it saw.
-- Publishing saves the plan that the teacher confirmed, and only if they confirmed exactly who in the class is stranded. That the dialog shows those names is only tested.
+- "Place the rest" comes to an end, keeps the sizes, overfills no team, moves nobody who is placed, and brings no pair together. It leaves a student out only if every team with room holds someone they're kept apart from. How many it places beyond that, how few it strands, and the message about who's left out are only tested. It runs in the page, and the server takes its teams like any that the teacher made by hand.
+- Placing, rearranging, closing, publishing and unpublishing each save just that change, to that project. A change to all the teams at once, such as an undo, is refused unless the saved teams are those that the page says it saw.
+- Publishing saves the teams that the teacher confirmed, and only if they confirmed each student who is stranded. That the dialog shows those names is only tested.
 - A student is removed only if the teacher confirmed exactly who would lose the last named friend in their team, in each published project. That the dialog shows those names, and then clears them, is only tested.
 
 **Proved about starting a project**
 - Starting one adds just that project, with choosing open. It changes no other project, and saves no answer.
 - Starting from an earlier project is accepted exactly if the caller teaches the class, and that project is in it.
 - The new project has the earlier one's saved sizes, and no pair shares a team. Nobody has a team but the one that they had, and they lose that only if someone they're kept apart from is still in it.
-- Renaming or deleting a project changes no other project, or its answers. Nor does answering, or any of the work on its teams above.
+- Renaming or deleting a project changes no other project, or its answers. Nor does answering, placing, swapping, rearranging or publishing. That the page changes only the project on the screen isn't proved, and Undo doesn't keep to it (see REVIEWS.md).
 - These are only tested: the form; that the refusals all read the same; and which of a pair waits.
 
 **Proved about the pairs**
@@ -40,21 +40,25 @@ No proof rules out a panic, or says how long a call takes. They all trust Stet's
 - These are only tested: what the screens show, including that pairs stay off the class's page until they're asked for, and off the codes and the published screen; which names a refusal gives; and that a pair outlasts a rename or a new code.
 
 **Proved about what a student learns**
-- These make no difference to what a student is sent: any class's pairs; anyone else's choices; whom the teacher wrote down for them, or how many, unless they joined before that was hidden; where anyone is placed before publishing; and, after publishing, their own choices and everything about the teams but who is in theirs. That covers the replies and refusals of the four calls that a student has about classes: their home screen, a project, saving an answer and joining.
-- Apart from the store's rules, only three functions can read saved choices or pairs. One gives a choice only to its student, one gives it only to the class's teacher, and one gives a class's pairs only to its teacher. No code copies either into an index, and only the code that saves them can build a guess to compare them with. Any code can still tell whether a student has answered, or gave the same answer twice, and whether a class has pairs. That the other calls give nothing away, including another teacher's, is only tested.
+- A student has four calls about classes: their home screen, a project, saving an answer and joining. Their replies and refusals don't depend on:
+  - any class's pairs, or anyone else's choices
+  - whom the teacher wrote down for them, or how many, unless they joined under an early release that showed this
+  - before publishing, where anyone is placed
+  - after publishing, their own choices, or anything about the teams but who is in theirs.
+- Apart from the store's rules, only three functions can read saved choices or pairs. One gives a choice only to its student, one gives it only to the class's teacher, and one gives a class's pairs only to its teacher. Any code can still tell whether a student has answered, or gave the same answer twice, and whether a class has pairs. That no call saves a copy where others could read it, and that the other calls give nothing away, even to another teacher, is only tested.
 - Joining gives an account just the place whose unused code it typed, and changes nothing else. How a typed code is tidied, and that a right one is accepted, are only tested.
-- A project is shown to exactly those who have joined its class. It has teammates only once it's published, and they're then exactly the others in the student's team. That the home screen lists every project is only tested.
+- A project is shown to exactly those who have joined its class. It has teammates only once it's published, and they're then exactly the others in the student's team. That the home screen lists every project, and that a student is shown their own answer correctly, are only tested.
 
-**Proved about accounts:** only an admin can disable or enable one, or withdraw an invitation that's disabled. That an admin's call works is only tested.
+**Proved about accounts:** only an admin can disable or enable one, or withdraw an invitation that's disabled. That only an admin can make someone an admin, and that an admin's call works, are only tested.
 
-**Proved of every mutation, and checked on every write too**
+**Proved of every change to the saved data, and checked on every write too**
 - Choices are up to three different classmates, and never oneself.
-- An answer is saved as a student's own exactly if they've joined, and every account that joins is marked to see only its own.
+- An answer counts as a student's own exactly if they had joined when it was saved. Any other counts as written down, and is marked as hidden from whoever joins.
 - No team is over its size, or has anyone from outside the class. A class has up to 100 students.
 - Published teams start out complete, and change only when someone leaves the class.
 - No change brings a pair together, going by the saved list, and no teams become published while a pair shares one.
 - Deleting a class, a project or a student leaves none of their rows or pairs behind. A removed student's id stays in others' saved answers, and is dropped whenever those are read.
-- When an account stops being a student, that student's answers are erased. No other answer is erased, unless its project or its student is deleted.
+- When an account is taken out of a class, as by a new code, that student's answers are erased. No other answer is erased, unless its project or its student is deleted.
 - Only a teacher sets the name of someone else's account.
 
 The sample class skips those proofs, since its rows are fixed. Rows that an older release saved are checked at the start, and not proved. That a valid request is accepted is only tested, apart from a swap, starting from an earlier project and the calls about pairs.
