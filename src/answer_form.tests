@@ -1,0 +1,52 @@
+// The form on which the teacher writes down a student's choices.
+import test_tabs { BrowserTab, css, role }
+import server/scenarios
+import ./board_page { answers_read }
+import ./classroom { Classroom, six_in_threes }
+import ./main { play }
+
+with scenarios
+
+const field = "Up to three classmates"
+const advice = "Choose a classmate from the list, or clear what you've typed."
+
+fn open_form(room: Classroom, name: Str) -> BrowserTab {
+  tab = room.teacher.open_tab("/projects/{room.project_id}?show=choices")
+  tab.click("Answer for {name}")
+  tab
+}
+
+test "a name that's typed and not picked stops the form, until it's picked" with test_tabs {
+  (typed, presses_enter) = each(("Dee", false), ("Dea", true), ("Dee, Eve", true))
+  play(() => {
+    room = six_in_threes()
+    room.arrange("Ann Ben Cy | Dee Eve Flo")
+    tab = open_form(room, "Ann")
+    tab.type(field, typed)
+    if presses_enter { tab.press("enter") } else { tab.click("Save choices") }
+    expect answers_read(room)[0] == "No answer yet"
+    expect tab.has_text(css("dialog"), advice) and tab.value(field) == typed
+
+    tab.type(field, "De")
+    for step in [role(:option, "Dee"), "Save choices"] { tab.click(step) }
+    expect tab.texts(css(".answer"))[0] == "Dee"
+    tab.click("Teams")
+    expect tab.texts(css(".student.stranded .name")) == ["Ann"]
+  })
+}
+
+test "a stopped form keeps what's picked, and saves once the text is cleared" with test_tabs {
+  play(() => {
+    room = six_in_threes()
+    tab = open_form(room, "Ann")
+    tab.type(field, "Eve")
+    tab.press("enter")
+    tab.type(field, "Flo")
+    tab.click("Save choices")
+    expect room.board().choices.is_empty() and tab.is_visible("Remove: Eve")
+
+    tab.type(field, "")
+    for step in ["Save choices", "Answer for Ben", "Save choices"] { tab.click(step) }
+    expect tab.texts(css(".answer"))[..2] == ["Eve", "Happy with anyone"]
+  })
+}
