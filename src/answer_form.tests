@@ -1,4 +1,5 @@
 // The form on which the teacher writes down a student's choices.
+import random
 import test_tabs { BrowserTab, css, role }
 import server/scenarios
 import ./board_page { answers_read }
@@ -48,5 +49,52 @@ test "a stopped form keeps what's picked, and saves once the text is cleared" wi
     tab.type(field, "")
     for step in ["Save choices", "Answer for Ben", "Save choices"] { tab.click(step) }
     expect tab.texts(css(".answer"))[..2] == ["Eve", "Happy with anyone"]
+  })
+}
+
+type Step = enter_text | pick | remove | press_enter | press_down | leave_field | save
+
+const entries: List<Text> = ["Ben", "Cy", "dee", "Fl", "e", "Ann", "Dea", "Dee, Eve", " ", ""]
+
+test "however the form is filled in, it saves all that it shows or nothing" (seed: u32)
+    with test_tabs {
+  set_time_limit(2m)
+  play(() => {
+    var rng = random.new(seed)
+    room = six_in_threes()
+    tab = open_form(room, "Ann")
+    for _ in 0..16 {
+      (text, saved_before) = (tab.value(field), room.board().choices)
+      picked = room.board().students.filter(it => tab.is_visible("Remove: {it.name}"))
+      step = Step.all[rng.below(Step.all.size)]
+      match step {
+        :enter_text => tab.type(field, entries[rng.below(entries.size)])
+        :pick => if picked.size < 3 and not tab.is_visible("Remove: Eve") {
+          tab.type(field, "Ev")
+          tab.click(role(:option, "Eve"))
+        }
+        :remove => if picked.first() is some(first) {
+          tab.press_in("Remove: {first.name}", "enter")
+        }
+        :press_enter => tab.press_in(field, "enter")
+        :press_down => tab.press_in(field, "down")
+        :leave_field => tab.press_in(field, "tab")
+        :save => tab.press_in("Save choices", "enter")
+      }
+
+      if tab.is_visible(css("dialog")) {
+        expect room.board().choices == saved_before
+        if step is :save {
+          expect not text.is_blank() and tab.has_text(css("dialog"), advice)
+          expect tab.value(field) == text and picked.all(it => tab.is_visible("Remove: {it.name}"))
+        }
+      } else {
+        expect text.is_blank()
+        expect room.board().choices[room.id("Ann")].sorted()
+          == picked.map(it => copy it.id).sorted()
+        scenarios.wait(1s)
+        tab.click("Answer for Ann")
+      }
+    }
   })
 }
