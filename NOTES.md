@@ -20,6 +20,7 @@
 - While the teams are published, my own choices are hidden from me too.
 - The screen of published teams shows nothing of anyone's choices, so the class may see it.
 - I name at most three. They're all different, all in my class, and none of them is me.
+- Saving a student's choices never silently drops a name that the teacher has entered. While the field holds text that isn't picked, even a whole name, nothing is saved, and the form keeps what's picked and says to choose from the list.
 - Once I've joined, nobody else can name friends for me, or change an answer that was written down.
 - Nobody names friends once choosing has closed.
 - My answer is erased only if its project is deleted, I'm removed, or my account is taken out of the class.

@@ -52,13 +52,13 @@ test "a stopped form keeps what's picked, and saves once the text is cleared" wi
   })
 }
 
-type Step = enter_text | pick | remove | press_enter | press_down | leave_field | save
+type Step = enter_text | pick | remove | press_enter | press_down | click_field | leave_field | save
 
 const entries: List<Text> = ["Ben", "Cy", "dee", "Fl", "e", "Ann", "Dea", "Dee, Eve", " ", ""]
 
-test "however the form is filled in, it saves all that it shows or nothing" (seed: u32)
-    with test_tabs {
+test "however the form is filled in, it saves all that it shows or nothing" with test_tabs {
   set_time_limit(2m)
+  seed = u32(each(0..16))
   play(() => {
     var rng = random.new(seed)
     room = six_in_threes()
@@ -78,6 +78,7 @@ test "however the form is filled in, it saves all that it shows or nothing" (see
         }
         :press_enter => tab.press_in(field, "enter")
         :press_down => tab.press_in(field, "down")
+        :click_field => tab.click(field)
         :leave_field => tab.press_in(field, "tab")
         :save => tab.press_in("Save choices", "enter")
       }

@@ -283,6 +283,7 @@ test "a classmate who leaves is dropped from an answer that's being written down
     expect tab.count(test_tabs.role(:option, "Ed")) == 0
     room.remove("Cy")
     wait(3s)
+    tab.type("Up to three classmates", "")
     tab.press("escape")
     tab.click("Save choices")
     expect room.board().choices[room.id("Ann")] == room.ids("Bo Di")

@@ -1,4 +1,5 @@
 // Everyone's answers, for the teacher.
+import calls
 import editing { Draft }
 import fields
 import icons { Icon }
@@ -97,6 +98,11 @@ view AnswerDialog(board: Board, student: Member, on.close) {
       key={student.id}
       data-never-store=""
       on.submit={
+        // The draft has only those who are picked, so saving it would drop a name that's typed.
+        if not @search.is_blank() {
+          fail calls.invalid("Choose a classmate from the list, or clear what you've typed.")
+        }
+
         await Server.choices.save_for(board.id, student.id, form)
         await on.close()
       }
