@@ -19,6 +19,7 @@
 - The one exception is an account that joined before written-down answers were hidden. All of its student's answers count as its own.
 - While the teams are published, my own choices are hidden from me too.
 - The screen of published teams shows nothing of anyone's choices, so the class may see it.
+- Nothing that a teacher does puts my choices on a screen that was showing my team. If the teams are unpublished, it says that they're being changed, even once choosing reopens. It shows nothing of my answer, even whether there is one, until I ask for it there or open the project afresh. If they're published again, it shows my team.
 - I name at most three. They're all different, all in my class, and none of them is me.
 - Saving a student's choices never silently drops a name that the teacher has entered. While the field holds text that isn't picked, even a whole name, nothing is saved, and the form keeps what's picked and says to choose from the list.
 - Once I've joined, nobody else can name friends for me, or change an answer that was written down.
@@ -82,7 +83,8 @@
 - A double click on "Place here" is two placings.
 - An undo is refused if the teams have changed since.
 - Publishing closes the choosing. Unpublishing hides the teams again, and leaves it closed.
-- If the teams are unpublished from another screen, one that was showing them hides the board until the teacher asks for it there, or reloads it.
+- If the teams are unpublished from another screen, one that was showing them hides the board until the teacher asks for it there, or opens the project afresh.
+- A link or a reload opens a project afresh, for a student or a teacher. The browser's Back and Forward don't, since they first show the screen as it was left.
 - A student who is added after publishing has no team until the teacher unpublishes and places them.
 - Giving a new code to a student who has joined takes their account out of the class, and erases their choices, even written-down ones.
 - Removing a student erases their choices, and drops them from everyone else's. Someone whose own answer then has no friend left is told so until publishing, and is asked again while choosing is open. If it was written down, they're told nothing new.

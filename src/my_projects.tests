@@ -73,7 +73,10 @@ test "a student's screen follows the project, and ends with just their teammates
     expect not room.ids("Bo Di Ed").any(id => reply.contains(id))
 
     room.teacher.send(Server.teams.unpublish(room.project_id))
-    expect becomes_true(5s, () => tab.is_visible("Your teacher is making the teams"))
+    expect becomes_true(5s, () => tab.is_visible("The teams are being changed"))
+    for step in ["Your projects", "See your answer for Bridges"] { tab.click(step) }
+    expect tab.is_visible("Your teacher is making the teams")
+    expect tab.texts(css(".portraits .name")) == ["Bo", "Flo"]
   })
 }
 

@@ -4,6 +4,7 @@ import server/scenarios { wait }
 import ./board_page { open_board, shown_teams }
 import ./classroom { Classroom }
 import ./main { play }
+import ./teams
 
 with scenarios
 
@@ -59,6 +60,23 @@ test "unpublishing from a laptop doesn't put the choices on the classroom's scre
     expect laptop.texts(css(".case .badge")) == ["Di · Team 2"]
     expect projector.texts(css(".case .badge")).is_empty()
     projector.click("Show the board, with everyone's choices")
+    expect projector.texts(css(".case .badge")) == ["Di · Team 2"]
+  })
+}
+
+test "going back to the published teams doesn't show the choices, but a link does" with test_tabs {
+  play(() => {
+    room = Classroom()
+    room.write_down("Ann: Di")
+    room.arrange("Ann Bo Cy | Di Ed Flo")
+    room.publish(stranded: "Ann")
+    projector = open_board(room)
+    projector.click("8B")
+    room.teacher.send(Server.teams.unpublish(room.project_id))
+    projector.back()
+    wait(1s)
+    expect projector.is_visible("These teams are no longer published.")
+    for step in ["8B", "Bridges"] { projector.click(step) }
     expect projector.texts(css(".case .badge")) == ["Di · Team 2"]
   })
 }

@@ -4,20 +4,36 @@ import ../../share/friends { Answer }
 import ../../src/my_projects { Classmate }
 import ./friend_picker { FriendPicker }
 import ./layout { Face, Heading, Shell }
+import ./onlookers
 
 view MyProjectScreen(id: Text) at "/my/{id}" in Shell {
   live project = await Server.my_projects.one(id)
+  live cover = onlookers.cover(id, @project.standing is :teamed(_))
 
   <div class="student-page stack">
     <Heading title={@project.title} parent="Your projects" parent_address="/"/>
-    match @project.standing {
-      :choosing(ballot) => <FriendPicker project_id={id} ballot={ballot}/>
-      :waiting(answer, friends) => <Waiting answer={answer} friends={friends}/>
-      :teamed(teammates) => <MyTeam teammates={teammates}/>
-      :added_late => <p class="empty">
-        "These teams were made before you came. Ask your teacher to add you to one."
-      </p>
+    if @cover.is_on {
+      <BeingChanged on.ask={@cover.lift()}/>
+    } else {
+      match @project.standing {
+        :choosing(ballot) => <FriendPicker project_id={id} ballot={ballot}/>
+        :waiting(answer, friends) => <Waiting answer={answer} friends={friends}/>
+        :teamed(teammates) => <MyTeam teammates={teammates}/>
+        :added_late => <p class="empty">
+          "These teams were made before you came. Ask your teacher to add you to one."
+        </p>
+      }
     }
+  </div>
+}
+
+// This is given nothing of the answer, so it can't even show whether there is one.
+view BeingChanged(on.ask) {
+  <div class="card stack outcome">
+    <Icon name={icons.hourglass} class="emblem"/>
+    <h2>"The teams are being changed"</h2>
+    <p class="muted">"Your team will be here once it's ready."</p>
+    <button on.click={on.ask()}>"See your answer"</button>
   </div>
 }
 

@@ -9,6 +9,7 @@ import ../../src/teams { Board }
 import ./choices_table { ChoicesTable }
 import ./layout { Heading, Shell }
 import ./manage_menu { ManageMenu }
+import ./onlookers
 import ./pair_alerts { ClashList }
 import ./pair_refusals { PairRefusal }
 import ./publishing { PublishedTeams, StageButtons }
@@ -33,16 +34,7 @@ view ProjectScreen(id: Text, edit show: Part = :teams) at "/projects/{id}" in Sh
     shown
   }
 
-  // The class may be looking at a screen that has shown the published teams. So it doesn't go back
-  // to the board, which has their choices, until the teacher asks for that on this very screen.
-  var may_be_on_show = @saved.stage is :published
-  live is_covered = @may_be_on_show and @saved.stage is not :published
-
-  task notice_publishing {
-    run while @saved.stage is :published and not @may_be_on_show
-
-    @may_be_on_show = true
-  }
+  live cover = onlookers.cover(id, @saved.stage is :published)
 
   <header class="project-header">
     <Heading
@@ -51,8 +43,8 @@ view ProjectScreen(id: Text, edit show: Part = :teams) at "/projects/{id}" in Sh
       parent_address="/classes/{@board.class_id}"
     />
     <div class="row screen-only">
-      if not @is_covered {
-        <StageButtons board={@board} on.unpublish={@may_be_on_show = false}/>
+      if not @cover.is_on {
+        <StageButtons board={@board} on.unpublish={@cover.lift()}/>
       }
       <ManageMenu
         id={id}
@@ -64,10 +56,10 @@ view ProjectScreen(id: Text, edit show: Part = :teams) at "/projects/{id}" in Sh
   </header>
   if @board.stage is :published {
     <PublishedTeams board={@board}/>
-  } else if @is_covered {
+  } else if @cover.is_on {
     <div class="empty">
       <p>"These teams are no longer published."</p>
-      <button on.click={@may_be_on_show = false}>"Show the board, with everyone's choices"</button>
+      <button on.click={@cover.lift()}>"Show the board, with everyone's choices"</button>
     </div>
   } else if @board.students.is_empty() {
     <p class="empty"><a href="/classes/{@board.class_id}">"Add students to the class first."</a></p>
