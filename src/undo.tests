@@ -27,3 +27,51 @@ test "an Undo goes when the teacher leaves its project, and doesn't come back" w
     expect room.board().plan == placed
   })
 }
+
+// Each change that offers an Undo.
+type Change = suggested_swap | own_swap | sizes | emptying | filling
+
+// Ann is stranded, and Flo is still to be placed.
+fn nearly_done() -> Classroom {
+  room = six_in_threes()
+  room.write_down("Ann: Dee")
+  room.arrange("Ann Cy Ben | Dee Eve")
+  room
+}
+
+fn Change.make(self, tab: BrowserTab) {
+  clicks: List<Text> = match self {
+    :suggested_swap => [css(".swap b", text: "Swap Ann and Eve")]
+    :own_swap => [chip("Cy"), "Swap with", test_tabs.role(:menuitem, "Dee, Team 2")]
+    :sizes => ["Team sizes", "Make Team 1 smaller", "Save sizes"]
+    :emptying => ["Start over"]
+    :filling => ["Place the rest"]
+  }
+
+  for target in clicks { tab.click(target) }
+}
+
+type Trip = stay | leave | leave_and_return
+
+test "any change can be undone just until its project is left, however late it's saved"
+    with test_tabs {
+  (change, trip) = (Change.all[each(0..Change.all.size)], Trip.all[each(0..Trip.all.size)])
+  is_late = each(false, true)
+  play(() => {
+    room = nearly_done()
+    before = room.board().plan
+    tab = room.teacher.open_tab("/classes/{room.class_id}")
+    tab.click("Volcanoes")
+    if is_late { tab.set_network(:late_request(1s)) }
+    change.make(tab)
+    if trip is not :stay { tab.back() }
+    if trip is :leave_and_return { tab.forward() }
+    wait(3s)
+    expect room.board().plan != before and tab.is_visible("Undo") == (trip is :stay)
+
+    if trip is :stay {
+      for step in ["Choices (1 of 6 answered)", "Undo"] { tab.click(step) }
+      expect room.board().plan == before
+    }
+  })
+}
