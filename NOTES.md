@@ -42,6 +42,7 @@
 
 ### Projects
 - Starting a project changes no other project, and later work on one leaves the others alone.
+- Undo changes only the project on the screen. It's offered only until the teacher leaves that screen, even if they come back, and not at all for a change that's saved after they've left.
 - No answer passes from one project to another.
 - A project starts with choosing open, no answers and nothing published.
 - It can start from the teams of a project of its own class, and no other. One that's been deleted, or is another class's or teacher's, gets the same refusal, and nothing is created.
@@ -79,7 +80,7 @@
 - Picking a student shows whom they're kept apart from, and which teams other than their own that rules out.
 - A stranded student with no swap may be kept apart from everyone they named, or have safe swaps that pairs rule out. The teacher reads the first of those that's true.
 - Removing a pair asks first.
-- A refusal that names a pair shows only on its project's unpublished board. If Undo is refused on another screen, the names wait until that board is opened.
+- A refusal that names a pair shows only on its project's unpublished board. If it comes after the teacher has left, the names wait until that board is opened.
 - A double click on "Place here" is two placings.
 - An undo is refused if the teams have changed since.
 - Publishing closes the choosing. Unpublishing hides the teams again, and leaves it closed.

@@ -93,9 +93,12 @@ test "an undo that's refused away from the board names the two only back on it" 
   play(() => {
     room = six_in_threes()
     room.arrange("Ann Ben |")
-    room.keep_apart("Ann Ben")
     tab = open_board(room)
-    for step in ["Start over", "8B", "Undo"] { tab.click(step) }
+    tab.click("Start over")
+    room.keep_apart("Ann Ben")
+    tab.set_network(:late_request(1s))
+    for step in ["Undo", "8B"] { tab.click(step) }
+    wait(3s)
     expect tab.is_visible("That change wasn't made. Open its project to see why.")
     expect not tab.screen().contains("Ann and Ben") and room.teams() == " | "
     tab.click("Volcanoes")

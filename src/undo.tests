@@ -28,6 +28,28 @@ test "an Undo goes when the teacher leaves its project, and doesn't come back" w
   })
 }
 
+test "an Undo goes when its project is deleted on another screen" with test_tabs {
+  play(() => {
+    room = six_in_threes()
+    tab = open_board(room)
+    tab.click("Place the rest")
+    room.teacher.send(room.deleting())
+    wait(3s)
+    expect not tab.is_visible("Undo")
+  })
+}
+
+test "reloading while an Undo is offered doesn't warn of an unsaved change" with test_tabs {
+  play(() => {
+    tab = open_board(six_in_threes())
+    tab.click("Place the rest")
+    wait(3s)
+    tab.reload()
+    expect tab.browser_messages().is_empty()
+      and not tab.screen().contains("may not have been saved")
+  })
+}
+
 // Each change that offers an Undo.
 type Change = suggested_swap | own_swap | sizes | emptying | filling
 

@@ -14,6 +14,7 @@ import ./pair_alerts { ClashList }
 import ./pair_refusals { PairRefusal }
 import ./publishing { PublishedTeams, StageButtons }
 import ./team_board { TeamBoard }
+import ./undoable { UndoOffer }
 
 type Part = teams | choices
 
@@ -87,6 +88,7 @@ view ProjectScreen(id: Text, edit show: Part = :teams) at "/projects/{id}" in Sh
     </tabs.Panel>
     <PairRefusal project_id={id}/>
   }
+  <UndoOffer project_id={id}/>
 }
 
 action delete(board: Board) {

@@ -1,5 +1,6 @@
 // Changes that move several students at once, which the teacher can take back.
 import calls { Seen }
+import router
 import widgets/toasts
 import ../../share/plan { Plan }
 import ../../share/swaps { Swap }
@@ -18,6 +19,21 @@ fn News.text(self) -> Text {
   }
 }
 
+// `number` tells an offer from one just like it, which it replaces.
+data Offer { number: Int, project_id: Text, before: Plan, after: Plan, news: News }
+
+var offer: Offer? = none
+
+// A change notes this before it's sent, since it may be saved only after the teacher has left.
+var visit = 0
+
+task end_visit {
+  restart on router.segments()
+
+  @visit += 1
+  @offer = none
+}
+
 pub action rearrange(board: Board, plan: Plan, news: News) {
   skip if running for news
 
@@ -26,29 +42,50 @@ pub action rearrange(board: Board, plan: Plan, news: News) {
 
 // For a form that waits for its change, which mustn't be one that could bring a pair together.
 pub fn save(board: Board, plan: Plan, news: News) {
+  sent_in = @visit
+
   // allow(unchecked-edit): The teacher watches the board change, and can undo this.
   await Server.teams.rearrange(board.id, Seen.of(board.plan), plan)
-  offer_undo(board, plan, news)
+  announce(sent_in, board, plan, news)
 }
 
 pub action make_swap(board: Board, stranded: Text, swap: Swap) {
   skip if running for swap
 
+  sent_in = @visit
   await Server.teams.make_swap(board.id, stranded, swap) catch refusal {
     return pair_refusals.tell(board.id, refusal)
   }
 
-  offer_undo(board, swaps.swapped(board.plan, swap), :swapped)
+  announce(sent_in, board, swaps.swapped(board.plan, swap), :swapped)
+}
+
+fn announce(sent_in: Int, board: Board, after: Plan, news: News) {
+  if sent_in != @visit { return }
+  number = (@offer?.number else 0) + 1
+  @offer = Offer { number, project_id: board.id, before: board.plan, after, news }
+}
+
+// A project's screen draws this, so the toast goes when that screen does.
+pub view UndoOffer(project_id: Text) {
+  task show {
+    restart on @offer
+
+    if @offer is some(offer) and offer.project_id == project_id {
+      if await toasts.show_with_button(offer.news.text(), "Undo") { undo(offer) }
+      @offer = none
+    }
+  }
 }
 
 // The server refuses an undo if the teams have changed again, so it can't lose later work.
-action offer_undo(before: Board, after: Plan, news: News) {
-  restart if running
+action undo(offered: Offer) {
+  overlap if running
 
-  if await toasts.show_with_button(news.text(), "Undo") {
-    // allow(unchecked-edit): It's the plan that the change made, and no refresh alters it.
-    await Server.teams.rearrange(before.id, Seen.of(after), before.plan) catch refusal {
-      pair_refusals.tell(before.id, refusal)
-    }
+  Offer { project_id, before, after, .. } = offered
+
+  // allow(unchecked-edit): It's the plan that the change made, and no refresh alters it.
+  await Server.teams.rearrange(project_id, Seen.of(after), before) catch refusal {
+    pair_refusals.tell(project_id, refusal)
   }
 }
