@@ -1,4 +1,4 @@
-// When Undo is offered.
+// When Undo is offered, and when "Start over" asks first.
 import test_tabs { BrowserTab, css }
 import server/scenarios { wait }
 import ./board_page { chip, open_board }
@@ -47,6 +47,46 @@ test "reloading while an Undo is offered doesn't warn of an unsaved change" with
     tab.reload()
     expect tab.browser_messages().is_empty()
       and not tab.screen().contains("may not have been saved")
+  })
+}
+
+const warning = "can't be undone"
+
+test "starting over asks first while a pair shares a team, and offers no Undo" with test_tabs {
+  play(() => {
+    room = six_in_threes()
+    room.arrange("Ann Ben Cy | Dee Eve Flo")
+    room.keep_apart("Ann Ben")
+    tab = open_board(room)
+    tab.click("Start over")
+    expect tab.has_text(css("dialog"), warning)
+    expect room.board().students.all(it => not tab.has_text(css("dialog"), it.name))
+    tab.click("Cancel")
+    expect room.teams() == "Ann Ben Cy | Dee Eve Flo"
+
+    for step in ["Start over", "Empty the teams"] { tab.click(step) }
+    expect room.teams() == " | " and not tab.is_visible("Undo")
+  })
+}
+
+test "a swap that parts a pair offers no Undo, and a pair that's added later refuses one"
+    with test_tabs {
+  play(() => {
+    room = six_in_threes()
+    room.arrange("Ann Ben Cy | Dee Eve Flo")
+    room.write_down("Ann: Dee")
+    room.keep_apart("Ann Ben")
+    tab = open_board(room)
+    tab.click(css(".swap b", text: "Swap Ann and Eve"))
+    expect room.teams() == "Ben Cy Eve | Ann Dee Flo"
+    expect tab.is_visible("The swap is made.") and not tab.is_visible("Undo")
+
+    tab.click("Start over")
+    expect tab.count(css("dialog")) == 0
+    room.keep_apart("Cy Eve")
+    wait(2s)
+    tab.click("Undo")
+    expect tab.has_text(css(".refusal"), ": Cy and Eve.") and room.teams() == " | "
   })
 }
 
