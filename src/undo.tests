@@ -1,9 +1,12 @@
 // When Undo is offered, and when "Start over" asks first.
+import calls { Seen }
 import test_tabs { BrowserTab, css }
 import server/scenarios { wait }
+import ../share/apart
 import ./board_page { chip, open_board }
 import ./classroom { Classroom, six_in_threes }
 import ./main { play }
+import ./teams
 
 with scenarios
 
@@ -134,6 +137,44 @@ test "any change can be undone just until its project is left, however late it's
     if trip is :stay {
       for step in ["Choices (1 of 6 answered)", "Undo"] { tab.click(step) }
       expect room.board().plan == before
+    }
+  })
+}
+
+// If `is_unheard`, the pair is added just before the change, and the screen doesn't know of it yet.
+test "any change offers Undo exactly if it would work, and starting over otherwise asks"
+    with test_tabs {
+  change = Change.all[each(0..Change.all.size)]
+  (other, is_unheard) = (each("Ben", "Flo"), each(false, true))
+  play(() => {
+    room = nearly_done()
+    before = room.board().plan
+    if not is_unheard { room.keep_apart("Ann {other}") }
+    tab = open_board(room)
+    if is_unheard {
+      tab.set_network(:offline)
+      room.keep_apart("Ann {other}")
+    }
+
+    change.make(tab)
+    tab.set_network(:ok)
+    wait(3s)
+    was_asked = tab.count(css("dialog"), showing: warning) > 0
+    if was_asked {
+      expect room.board().plan == before
+      tab.click("Empty the teams")
+    }
+
+    after = room.board().plan
+    is_offered = tab.is_visible("Undo")
+    expect after != before and tab.count(css(".toast")) == 1
+    expect was_asked == (change is :emptying and not is_offered)
+    if is_offered {
+      tab.click("Undo")
+      expect room.board().plan == before
+    } else {
+      undoing = Server.teams.rearrange(room.project_id, Seen.of(after), before)
+      expect room.teacher.send(undoing) fails e and e.code == apart.refusal_code
     }
   })
 }
