@@ -53,6 +53,8 @@
 - Nothing that a student is sent depends on the pairs, so they can still name anyone.
 - The class's page shows pairs only once the teacher asks. The published screen and the printed codes show nothing of them.
 - A change *brings a pair together* if they share a team after it, and didn't before. No change to the teams does that, going by the list as it's saved then. It's refused whole, naming the two.
+- No change offers an Undo that the pairs rule out as it's saved. One that a later pair rules out is refused.
+- "Start over" never loses the teams without either asking first or offering an Undo, unless the teacher leaves before it's saved. It asks exactly while a pair shares a team, says that it can't be undone, and names nobody.
 - No suggested swap brings a pair together, and nor does "Place the rest". That leaves a student out only if every team with room holds someone they're kept apart from.
 - No project starts with a pair in one team, even if they share one in the project that it starts from.
 - No teams become published while a pair shares one. The refusal names them.

@@ -7,6 +7,9 @@ pub const max_pairs = 200
 // A refusal that names a pair has this code, so that the page can keep it from the class.
 pub const refusal_code = "kept_apart"
 
+// A change that had to be undoable is refused with this one, if it would part a pair.
+pub const no_undo_code = "no_undo"
+
 // Two different students, by id. The order is fixed, so there's just one way to write each pair.
 pub data Pair { first: Text, second: Text } where first < second
 

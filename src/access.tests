@@ -104,9 +104,9 @@ fn set_up_class(name: Str) -> Customer {
   finished.write_down("{bo}: {cy} {di}")
   finished.arrange("{ann} {bo} | {cy} {di}")
   plan = finished.board().plan
-  teacher.send(Server.teams.rearrange(finished.project_id, Seen.of(plan), plan.resized([2, 3])))
+  _ = teacher.send(Server.teams.rearrange(finished.project_id, Seen.of(plan), plan.resized([2, 3])))
   swap = Swap { mover: finished.id(cy), partner: finished.id(ann) }
-  teacher.send(Server.teams.make_swap(finished.project_id, finished.id(bo), swap))
+  _ = teacher.send(Server.teams.make_swap(finished.project_id, finished.id(bo), swap))
   finished.publish()
   teacher.send(Server.teams.unpublish(finished.project_id))
   finished.publish()

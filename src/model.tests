@@ -83,7 +83,7 @@ fn World.new() -> World {
   rooms: List<Classroom> = [copy room, Classroom { ..room, project_id }]
   for it in rooms {
     plan = it.board().plan
-    it.teacher.send(Server.teams.rearrange(it.project_id, Seen.of(plan), plan.resized([3, 3])))
+    _ = it.teacher.send(Server.teams.rearrange(it.project_id, Seen.of(plan), plan.resized([3, 3])))
   }
 
   World {

@@ -116,7 +116,7 @@ fn swap_of(room: Classroom, names: Str) -> Swap {
   Swap { mover: ids[0], partner: ids[1] }
 }
 
-fn swapping_by_hand(room: Classroom, names: Str) -> calls.ExportCall<()> {
+fn swapping_by_hand(room: Classroom, names: Str) -> calls.ExportCall<Bool> {
   plan = room.board().plan
   Server.teams.rearrange(room.project_id, Seen.of(plan), swaps.swapped(plan, swap_of(room, names)))
 }
@@ -127,8 +127,9 @@ test "each call that would bring a pair together is refused, naming the two" {
     room.keep_apart("Ann Ben")
     room.write_down("Ben: Ann")
     room.arrange("Ann Cy | Ben Dee")
+    placing = Server.teams.place(room.project_id, room.id("Ben"), 0)
+    expect refusal_of(room.teacher, placing).message == naming_ann_and_ben
     for call in [
-      Server.teams.place(room.project_id, room.id("Ben"), 0),
       Server.teams.make_swap(room.project_id, room.id("Ben"), swap_of(room, "Ben Cy")),
       swapping_by_hand(room, "Ben Cy"),
     ] {
@@ -136,7 +137,7 @@ test "each call that would bring a pair together is refused, naming the two" {
     }
 
     expect room.teams() == "Ann Cy | Ben Dee"
-    room.teacher.send(swapping_by_hand(room, "Ann Ben"))
+    _ = room.teacher.send(swapping_by_hand(room, "Ann Ben"))
     expect room.teams() == "Ben Cy | Ann Dee"
 
     room.keep_apart("Cy Dee")
@@ -174,7 +175,7 @@ test "a pair that already shares a team moves nobody, and stops only publishing"
     naming_them = "Before you publish, part the students who are kept apart: Ann and Ben."
     expect room.publish() fails e and e.message == naming_them
 
-    for names in ["Cy Dee", "Ben Eve"] { teacher.send(swapping_by_hand(room, names)) }
+    for names in ["Cy Dee", "Ben Eve"] { _ = teacher.send(swapping_by_hand(room, names)) }
     expect teacher.send(swapping_by_hand(room, "Ben Eve")) fails e
       and e.message == naming_ann_and_ben
     room.publish()
@@ -194,7 +195,7 @@ test "a pair that shares a team can move to another, but can't meet again once p
     room.keep_apart("Ann Ben")
     plan = room.board().plan
     moved = plan.moved(room.id("Ann"), 1).moved(room.id("Ben"), 1)
-    room.teacher.send(Server.teams.rearrange(room.project_id, Seen.of(plan), moved))
+    _ = room.teacher.send(Server.teams.rearrange(room.project_id, Seen.of(plan), moved))
     room.arrange("Ann |")
     expect room.arrange("| Ann") fails e and e.message == naming_ann_and_ben
   })

@@ -155,8 +155,7 @@ test "a clash is marked and listed until the teacher parts the two, which can't 
 
     swap_by_hand(tab, "Ben", "Eve, Team 2")
     expect tab.count(css(".clashes, .clashing")) == 0
-    tab.click("Undo")
-    expect refusal_on(tab) == naming_ann_and_ben
+    expect tab.is_visible("The swap is made.") and not tab.is_visible("Undo")
     for step in ["Publish teams", "Publish"] { tab.click(step) }
     expect room.board().stage is :published and shown_teams(tab) == "Ann Dee Eve | Ben Cy Flo"
   })
@@ -235,7 +234,7 @@ test "the rest are placed apart, and the teacher is told who's left out" with te
     expect tab.count(css(".shut-out")) == 0
 
     room.keep_apart("Ann Eve")
-    for step in ["Start over", "Place the rest"] { tab.click(step) }
+    for step in ["Start over", "Empty the teams", "Place the rest"] { tab.click(step) }
     expect tab.is_visible("Placed 5 students.")
     expect tab.is_visible(
       "Left out: Ann. Every team with room has someone they're kept apart from."

@@ -79,6 +79,7 @@ type Work =
   | picking
   | answering
   | confirming
+  | starting_over
   | refused_swap
   | refused_placing
 
@@ -91,6 +92,7 @@ fn clicks_for(work: Work) -> List<Text> {
     :picking => [chip("Aisha")]
     :answering => ["Choices (2 of 4 answered)", "Answer for Aisha"]
     :confirming => ["Publish teams"]
+    :starting_over => ["Start over"]
     :refused_swap => [chip("Aisha"), "Swap with", test_tabs.role(:menuitem, "Kenji, Team 2")]
     :refused_placing => clicks_for(:sizes) + [chip("Hugo"), "Place Hugo in Team 1"]
   }
@@ -102,13 +104,16 @@ test "nothing about a student is left over from the teacher's last piece of work
   play(() => {
     room = aisha_stranded()
     if work is :refused_swap | :refused_placing { room.keep_apart("Aisha Hugo") }
+    if work is :starting_over { room.keep_apart("Aisha Diego") }
     tab = open_board(room)
     for target in clicks_for(work) { tab.click(target) }
+    if work is :starting_over { room.allow_together("Aisha", "Diego") }
 
     board = room.board()
     stranded = board.students.filter(it => swaps.is_stranded(board.plan, board.choices, it.id))
     room.publish(stranded: stranded.map(it => copy it.name).join(" "))
     wait(3s)
     expect_only_teams(tab, room)
+    expect not tab.screen().contains("kept apart")
   })
 }

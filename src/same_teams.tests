@@ -78,7 +78,7 @@ test "work on the earlier project leaves the new one alone" {
     teacher.send(Server.teams.unpublish(id))
     teacher.send(Server.teams.set_choosing(id, true))
     volcanoes.write_down("Ben: Flo")
-    teacher.send(Server.teams.rearrange(id, Seen.of(before.plan), before.plan.resized([2, 4])))
+    _ = teacher.send(Server.teams.rearrange(id, Seen.of(before.plan), before.plan.resized([2, 4])))
     _ = teacher.send(Server.projects.rename(id, Edit.of("Volcanoes", "Lava")))
     expect maps.board() == before
   })

@@ -51,7 +51,7 @@ test "the teams are taken as they're saved when the project is created, even the
   play(() => {
     room = six_in_threes()
     plan = room.board().plan
-    room.teacher.send(
+    _ = room.teacher.send(
       Server.teams.rearrange(room.project_id, Seen.of(plan), plan.resized([2, 1, 3]))
     )
     room.arrange("Ann | | Ben")

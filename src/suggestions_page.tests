@@ -100,7 +100,7 @@ test "the largest class is drawn with everyone stranded, and can be mixed afresh
       _ = room.teacher.send(Server.choices.save_for(id, student.id, Edit.of(Friends([]), friends)))
     }
 
-    room.teacher.send(Server.teams.rearrange(id, Seen.of(board.plan), plan))
+    _ = room.teacher.send(Server.teams.rearrange(id, Seen.of(board.plan), plan))
     tab = open_board(room)
 
     // A student can trade with any of 50, or have any of three friends trade with any of 49.

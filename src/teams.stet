@@ -92,8 +92,15 @@ export mutation place(teacher: Staff, edit db: State, id: Text, student_id: Text
 }
 
 // Makes a swap that was suggested for `stranded`. The teams or the choices may have changed since,
-// so it's judged again.
-export mutation make_swap(teacher: Staff, edit db: State, id: Text, stranded: Text, swap: Swap) {
+// so it's judged again. Returns whether the pairs allow an undo.
+export mutation make_swap(
+  teacher: Staff,
+  edit db: State,
+  id: Text,
+  stranded: Text,
+  swap: Swap,
+) -> Bool {
+  claim if succeeds { result == pairs_allow_undo(old db, db, id) }
   claim if succeeds {
     (old db).projects.row(id) is some(before)
       and saves_only(old db, db, id, Project { ..before, plan: swaps.swapped(before.plan, swap) })
@@ -131,11 +138,23 @@ export mutation make_swap(teacher: Staff, edit db: State, id: Text, stranded: Te
     )
   }
 
+  is_undoable = can_be_undone(db, teacher, project, plan)
   save_plan(edit db, id, project, plan)
+  is_undoable
 }
 
-// Replaces the whole plan, as when the teacher changes the sizes or undoes a step.
-export mutation rearrange(teacher: Staff, edit db: State, id: Text, seen: Seen<Plan>, plan: Plan) {
+// Replaces the whole plan, as when the teacher changes the sizes or undoes a step. Returns whether
+// the pairs allow an undo, which the page can't be sure of, since its list may be out of date.
+export mutation rearrange(
+  teacher: Staff,
+  edit db: State,
+  id: Text,
+  seen: Seen<Plan>,
+  plan: Plan,
+  needs_undo: Bool = false,
+) -> Bool {
+  claim if succeeds { result == pairs_allow_undo(old db, db, id) }
+  claim if succeeds and needs_undo { result }
   claim if succeeds {
     (old db).projects.row(id) is some(before)
       and seen.value == before.plan
@@ -148,7 +167,14 @@ export mutation rearrange(teacher: Staff, edit db: State, id: Text, seen: Seen<P
     message: "The teams have changed since then, so nothing was done.",
   )
   check_pairs_stay_apart(db, teacher, project, plan)
+  is_undoable = can_be_undone(db, teacher, project, plan)
+  if needs_undo and not is_undoable {
+    fail calls.invalid("That change couldn't be undone, so it wasn't made.")
+      .with_code(apart.no_undo_code)
+  }
+
   save_plan(edit db, id, project, plan)
+  is_undoable
 }
 
 // What the teacher is agreeing to when they publish. `stranded` is in the order of the class list.
@@ -237,6 +263,11 @@ fn check_pairs_stay_apart(db: State, teacher: Staff, project: Project, plan: Pla
   }
 }
 
+fn can_be_undone(db: State, teacher: Staff, project: Project, plan: Plan) -> Bool {
+  pairs = access.taught_pairs(db, teacher, project.class_id)
+  apart.brought_together(plan, project.plan, pairs).is_empty()
+}
+
 fn check_no_clash(db: State, teacher: Staff, project: Project) {
   claim succeeds
     == (db.is_taught_by(project.class_id, teacher.id)
@@ -273,6 +304,13 @@ fn save_plan(edit db: State, id: Str, project: Project, plan: Plan) {
 }
 
 // ## What the claims mean
+
+// Going back to the teams as they were would bring no pair together.
+spec fn pairs_allow_undo(before: State, after: State, id: Str) -> Bool {
+  before.projects.row(id) is some(was)
+    and after.projects.row(id) is some(now)
+    and keeps_apart(now.plan, was.plan, after.pairs_of(now.class_id))
+}
 
 // That project is saved, and no other row of any table changes.
 spec fn saves_only(before: State, after: State, id: Str, project: Project) -> Bool {

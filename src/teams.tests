@@ -29,7 +29,7 @@ test "nobody is placed in a team that's full or missing" {
   })
 }
 
-fn swap_for_ann(room: Classroom, partner: Str) -> calls.ExportCall<()> {
+fn swap_for_ann(room: Classroom, partner: Str) -> calls.ExportCall<Bool> {
   swap = Swap { mover: room.id("Ann"), partner: room.id(partner) }
   Server.teams.make_swap(room.project_id, room.id("Ann"), swap)
 }
@@ -70,7 +70,7 @@ test "a swap that's sent twice doesn't swap back, even if the server crashes or 
     (same_call, swapping) =
       (room.teacher.with_header("idempotency-key", "k"), swap_for_ann(room, "Ed"))
     _ = simulate(() => same_call.post_call(swapping))
-    same_call.send(swapping)
+    _ = same_call.send(swapping)
     expect room.teacher.send(swapping) fails e and e.message.contains("no longer works")
     expect room.teams() == "Bo Cy Ed | Ann Di Flo"
   })
@@ -113,14 +113,13 @@ test "published teams, and the choices behind them, stay as they are until they'
     (ann, id) = (room.student("Ann"), room.project_id)
     room.arrange("Ann Bo Cy | Di Ed Flo")
     room.publish()
-    changes = [
-      Server.teams.place(id, room.id("Ann"), none),
-      Server.teams.rearrange(id, Seen.of(room.board().plan), Plan {}),
-      Server.teams.set_choosing(id, true),
-      swap_for_ann(room, "Ed"),
-    ]
+    emptying = Server.teams.rearrange(id, Seen.of(room.board().plan), Plan {})
+    for change in [emptying, swap_for_ann(room, "Ed")] {
+      expect room.teacher.send(change) fails e and e.message.contains("Unpublish them")
+    }
 
-    for change in changes {
+    taking_out = Server.teams.place(id, room.id("Ann"), none)
+    for change in [taking_out, Server.teams.set_choosing(id, true)] {
       expect room.teacher.send(change) fails e and e.message.contains("Unpublish them")
     }
 
@@ -128,7 +127,7 @@ test "published teams, and the choices behind them, stay as they are until they'
       and e.message == "Choosing has closed for this project."
 
     room.teacher.send(Server.teams.unpublish(id))
-    room.teacher.send(changes[0])
+    room.teacher.send(taking_out)
     expect room.teams() == "Bo Cy | Di Ed Flo"
   })
 }

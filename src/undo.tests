@@ -72,6 +72,35 @@ test "starting over asks first while a pair shares a team, and offers no Undo" w
   })
 }
 
+test "a late question about starting over isn't asked on another screen" with test_tabs {
+  play(() => {
+    room = six_in_threes()
+    room.arrange("Ann Ben |")
+    tab = open_board(room)
+    tab.set_network(:offline)
+    room.keep_apart("Ann Ben")
+    for step in ["Start over", "8B"] { tab.click(step) }
+    tab.set_network(:ok)
+    wait(3s)
+    expect tab.count(css("dialog")) == 0 and not tab.screen().contains("kept apart")
+    expect room.teams() == "Ann Ben | "
+  })
+}
+
+test "agreeing to start over doesn't lose work that's done elsewhere meanwhile" with test_tabs {
+  play(() => {
+    room = six_in_threes()
+    room.arrange("Ann Ben |")
+    room.keep_apart("Ann Ben")
+    tab = open_board(room)
+    tab.click("Start over")
+    room.arrange("| Flo")
+    wait(3s)
+    tab.click("Empty the teams")
+    expect room.teams() == "Ann Ben | Flo" and tab.screen().contains("The teams have changed")
+  })
+}
+
 test "a swap that parts a pair offers no Undo, and a pair that's added later refuses one"
     with test_tabs {
   play(() => {

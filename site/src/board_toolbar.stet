@@ -1,5 +1,7 @@
 // How the teams are coming along, and the buttons that change all of them at once.
 import icons { Icon }
+import widgets/dialog
+import ../../share/apart
 import ../../share/mixing
 import ../../share/plan { Plan }
 import ../../src/teams { Board }
@@ -33,7 +35,7 @@ pub view BoardToolbar(board: Board) {
       <button
         class="ghost"
         disabled={board.plan.placed.is_empty()}
-        on.click={undoable.rearrange(board, Plan { sizes: board.plan.sizes }, :emptied)}
+        on.click={await start_over(board)}
       >
         <Icon name={icons.rotate_ccw} class="wide-only"/>"Start over"
       </button>
@@ -53,6 +55,32 @@ pub view BoardToolbar(board: Board) {
   <ShutOutList board={board}/>
   if @is_sizing {
     <SizesDialog board={board} on.close={@is_sizing = false}/>
+  }
+}
+
+fn start_over(board: Board) {
+  emptied = Plan { sizes: board.plan.sizes }
+
+  // The server may know of a pair that this screen hasn't heard of yet.
+  if apart.clashes(board.plan, board.pairs).is_empty() {
+    await undoable.save(board, emptied, :emptied, needs_undo: true) catch refusal {
+      if refusal.code != apart.no_undo_code { fail refusal }
+      await ask_to_empty(board, emptied)
+    }
+  } else {
+    await ask_to_empty(board, emptied)
+  }
+}
+
+fn ask_to_empty(board: Board, emptied: Plan) {
+  detail = "This can't be undone, since some students who are kept apart share a team."
+  if await dialog.confirm(
+    "Start over?",
+    detail: detail,
+    accept: "Empty the teams",
+    is_destructive: true,
+  ) {
+    await undoable.save(board, emptied, :emptied)
   }
 }
 

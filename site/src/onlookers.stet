@@ -9,6 +9,7 @@ var left_on_show = Set<Text>()
 pub helper cover(project_id: Text, shows_teams: Bool) {
   var may_be_on_show =
     shows_teams or (router.arrival is :back_forward and @left_on_show.has(project_id))
+
   pub live is_on = @may_be_on_show and not shows_teams
 
   pub fn lift() { @may_be_on_show = false }

@@ -41,27 +41,33 @@ pub action rearrange(board: Board, plan: Plan, news: News) {
 }
 
 // For a form that waits for its change, which mustn't be one that could bring a pair together.
-pub fn save(board: Board, plan: Plan, news: News) {
+pub fn save(board: Board, plan: Plan, news: News, needs_undo: Bool = false) {
   sent_in = @visit
 
-  // allow(unchecked-edit): The teacher watches the board change, and can undo this.
-  await Server.teams.rearrange(board.id, Seen.of(board.plan), plan)
-  announce(sent_in, board, plan, news)
+  // allow(unchecked-edit): The teacher watches the board change, or was asked about it.
+  is_undoable =
+    await Server.teams.rearrange(board.id, Seen.of(board.plan), plan, needs_undo: needs_undo)
+  announce(sent_in, board, plan, news, is_undoable)
 }
 
 pub action make_swap(board: Board, stranded: Text, swap: Swap) {
   skip if running for swap
 
   sent_in = @visit
-  await Server.teams.make_swap(board.id, stranded, swap) catch refusal {
+  is_undoable = await Server.teams.make_swap(board.id, stranded, swap) catch refusal {
     return pair_refusals.tell(board.id, refusal)
   }
 
-  announce(sent_in, board, swaps.swapped(board.plan, swap), :swapped)
+  announce(sent_in, board, swaps.swapped(board.plan, swap), :swapped, is_undoable)
 }
 
-fn announce(sent_in: Int, board: Board, after: Plan, news: News) {
+fn announce(sent_in: Int, board: Board, after: Plan, news: News, is_undoable: Bool) {
   if sent_in != @visit { return }
+  if not is_undoable {
+    @offer = none
+    return toasts.show(news.text())
+  }
+
   number = (@offer?.number else 0) + 1
   @offer = Offer { number, project_id: board.id, before: board.plan, after, news }
 }
@@ -85,7 +91,7 @@ action undo(offered: Offer) {
   Offer { project_id, before, after, .. } = offered
 
   // allow(unchecked-edit): It's the plan that the change made, and no refresh alters it.
-  await Server.teams.rearrange(project_id, Seen.of(after), before) catch refusal {
-    pair_refusals.tell(project_id, refusal)
+  _ = await Server.teams.rearrange(project_id, Seen.of(after), before) catch refusal {
+    return pair_refusals.tell(project_id, refusal)
   }
 }
