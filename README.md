@@ -10,6 +10,8 @@ Open http://127.0.0.1:8081, sign in with those details, and press **Try a sample
 
 Everyone who signs up is a student. The admin can teach, and makes others teachers or admins on the People screen. Teachers can see the list of accounts, and can invite students. Only admins disable or enable an account, and they can demote or disable each other.
 
+Students and pairs are listed in order of name, ignoring accents and capitals: Álvaro, Ann, Émile, Omar, Ömer, Zoe. That one rule is used for every language, so a Swedish Ö comes with O, and not after Z. Names that differ only by an accent, such as Rene and René, are two students, and always come in the same order.
+
 ## What's proved and what's tested
 NOTES.md has the rules. `stet prove --thorough` and `stet test --thorough --scripts` check them.
 

@@ -1,12 +1,12 @@
 // What the server saves, and the rules that it follows. Rows are held in memory, and each change is
 // synced to a log on disk before the reply is sent.
-import unicode
 import server/members
 import server/private_rows { Private }
 import server/saved_state
 import server/store
 import ../share/apart { Pairs }
 import ../share/friends { Friends }
+import ../share/name_order
 import ../share/plan { max_students, Plan }
 import ./roles { Role }
 import ./rules
@@ -99,7 +99,7 @@ pub fn State.roster(self, class_id: Str) -> Map<Text, Student> {
     @students.row((class_id, id)) is none or any row in rows { row.0.1 == id }
   }
 
-  sorted = rows.sorted_by(row => unicode.name_key(row.1.name))
+  sorted = rows.sorted_by(row => name_order.key(row.1.name))
   prove every row in sorted { row.0.0 == class_id and @students.row(row.0) == row.1 }
   prove every id: Text {
     @students.row((class_id, id)) is none or any row in sorted { row.0.1 == id }

@@ -8,12 +8,13 @@ import extra/data_table
 import widgets/combobox { Option }
 import widgets/dialog
 import ../../share/friends { Friends, max_friends }
+import ../../share/name_order
 import ../../src/choices
 import ../../src/teams { Board, Member }
 import ./board_facts { find, friends_left_label, friends_of, names }
 import ./layout { DialogButtons, Person }
 
-data Row { student: Member, answer: Text, times_named: Int }
+data Row { student: Member, rank: Text, answer: Text, times_named: Int }
 
 Row is fields.Fields
 
@@ -23,16 +24,22 @@ fn answer_of(board: Board, student: Str) -> Text {
   if friends.is_empty() { "Happy with anyone" } else { names(friends_of(board, student)) }
 }
 
-fn row_for(board: Board, student: Member) -> Row {
+fn row_for(board: Board, rank: Str, student: Member) -> Row {
   answer = answer_of(board, student.id)
-  Row { student, answer, times_named: board.choices.count((_, named) => named.has(student.id)) }
+  Row {
+    student,
+    rank,
+    answer,
+    times_named: board.choices.count((_, named) => named.has(student.id)),
+  }
 }
 
 pub view ChoicesTable(board: Board) {
   var answering_for: Member? = none
-  live rows = board.students.map(student => row_for(board, student))
+  live rows =
+    name_order.ranked(board.students).map(((rank, student)) => row_for(board, rank, student))
   live columns = [
-    data_table.column("student.name", "Student"),
+    data_table.column("rank", "Student"),
     data_table.column("answer", "Would like to work with", cell_class: "wrap"),
     data_table.column("times_named", "Times named"),
     data_table.actions_column("Actions"),
@@ -45,7 +52,7 @@ pub view ChoicesTable(board: Board) {
   <data_table.Table table={@table} label="Answers">
     view cell(row, field) {
       match field {
-        "student.name" => <Person name={row.student.name}/>
+        "rank" => <Person name={row.student.name}/>
         "answer" => <span class="answer" class.muted={not board.choices.has(row.student.id)}>
           {row.answer}
         </span>

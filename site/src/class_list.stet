@@ -3,11 +3,12 @@ import fields
 import icons { Icon }
 import extra/data_table
 import widgets/dialog
+import ../../share/name_order
 import ../../src/roster { Entry }
 import ./layout { DialogButtons, Person }
 import ./student_menu { StudentMenu }
 
-data Row { entry: Entry, status: Text }
+data Row { entry: Entry, rank: Text, status: Text }
 
 Row is fields.Fields
 
@@ -45,13 +46,14 @@ pub view ClassList(class_id: Text, students: List<Entry>) {
 
 view StudentTable(class_id: Text, students: List<Entry>) {
   live emails = Server.roster.emails(class_id)
-  live rows = students.map(entry => Row {
+  live rows = name_order.ranked(students).map(((rank, entry)) => Row {
     entry,
+    rank,
     status: if entry.code is none { @emails?.get(entry.id) else "Joined" } else { "Not yet" },
   })
 
   live columns = [
-    data_table.column("entry.name", "Name"),
+    data_table.column("rank", "Name"),
     data_table.column("status", "Joined as"),
     data_table.column("entry.code", "Code", sortable: false),
     data_table.actions_column("Actions"),
@@ -61,7 +63,7 @@ view StudentTable(class_id: Text, students: List<Entry>) {
   <data_table.Table table={@table} label="Students">
     view cell(row, field) {
       match field {
-        "entry.name" => <Person name={row.entry.name}/>
+        "rank" => <Person name={row.entry.name}/>
         "status" => <span class="status" class.success={row.entry.code is none}>{row.status}</span>
         "entry.code" => <span class="join-code">{row.entry.code else "–"}</span>
         else => <StudentMenu class_id={class_id} student={row.entry}/>

@@ -63,7 +63,7 @@ view PairList(class_id: Text, students: List<Entry>) {
       }
       if pairs.is_empty() { <p class="empty">"Nobody is kept apart."</p> }
       <ul class="list pairs">
-        for pair in pairs.sorted_by(it => names_in(it, students)) key pair {
+        for pair in pairs.sorted_by(it => positions_of(it, students)) key pair {
           <PairRow class_id={class_id} pair={pair} names={names_in(pair, students)}/>
         }
       </ul>
@@ -128,6 +128,11 @@ view PairRow(class_id: Text, pair: Pair, names: Text) {
       </dialog.Dialog>
     }
   </li>
+}
+
+// The class list is in order of name.
+fn positions_of(pair: Pair, students: [Entry]) -> List<Int> {
+  [pair.first, pair.second].filter_map(id => students.find_where(it => it.id == id)).sorted()
 }
 
 fn names_in(pair: Pair, students: [Entry]) -> Text {

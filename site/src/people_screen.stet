@@ -4,12 +4,13 @@ import icons { Icon }
 import extra/data_table { DataTable }
 import widgets/dialog
 import widgets/menus
+import ../../share/name_order
 import ../../src/account
 import ../../src/people
 import ../../src/roles { Role }
 import ./layout { DialogButtons, Field, Person, Shell }
 
-data Row { person: people.Person, status: Text }
+data Row { person: people.Person, rank: Text, status: Text }
 
 Row is fields.Fields
 
@@ -21,15 +22,17 @@ view PeopleScreen() at "/people" in Shell {
   live everyone = await Server.people.list()
   live is_admin = await Server.account.is_admin()
   var is_inviting = false
-  live rows = @everyone.map(person => Row { person, status: status_of(person) })
+  live in_order = @everyone.sorted_by(person => name_order.key(person.name))
+  live rows = name_order.ranked(@in_order)
+    .map(((rank, person)) => Row { person, rank, status: status_of(person) })
   live columns = [
-    data_table.column("person.name", "Name"),
+    data_table.column("rank", "Name", searchable: false, also_shows: ["person.name"]),
     data_table.column("person.email", "Email"),
     data_table.column("person.role", "Role", filter: true),
     data_table.column("status", "Status"),
     data_table.actions_column("Actions"),
   ]
-  live table = data_table.table(@rows, row => row.person.id, @columns, default_sort: "person.name")
+  live table = data_table.table(@rows, row => row.person.id, @columns, default_sort: "rank")
 
   <title>"People"</title>
   <header>
@@ -44,7 +47,7 @@ view PeopleScreen() at "/people" in Shell {
   <DataTable table={@table} label="Accounts">
     view cell(row, field) {
       match field {
-        "person.name" => <Person name={row.person.name}/>
+        "rank" => <Person name={row.person.name}/>
         "actions" => if row.person.may_change {
           <AccountMenu person={row.person} is_admin={@is_admin}/>
         }

@@ -2,14 +2,21 @@
 import icons { Icon }
 import ../../share/swaps { Swap }
 import ../../src/teams { Board, Member }
-import ./board_facts { find, friends_of, names, rivals_of, team_name, who_is }
+import ./board_facts { friends_of, names, rivals_of, team_name, who_is }
 import ./layout { Face }
 import ./spotlight { Wishes }
 import ./undoable
 
 const shown_at_first = 2
 
-data Suggestion { swap: Swap, title: Text, effect: Text, also_helped: List<Member> }
+// `positions` are those of the two on the class list, which is in order of name.
+data Suggestion {
+  swap: Swap,
+  positions: List<Int>,
+  title: Text,
+  effect: Text,
+  also_helped: List<Member>,
+}
 
 pub view StrandedList(board: Board) {
   live stranded = who_is(board, :stranded)
@@ -70,7 +77,7 @@ view SwapButton(board: Board, student: Member, suggestion: Suggestion) {
 fn suggestions_for(board: Board, student: Member) -> List<Suggestion> {
   swaps.suggested(board.plan, board.choices, board.pairs, student.id)
     .map(swap => describe(board, student, swap))
-    .sorted_by(suggestion => (-suggestion.also_helped.size, suggestion.title[..]))
+    .sorted_by(suggestion => (-suggestion.also_helped.size, suggestion.positions))
 }
 
 fn describe(board: Board, student: Member, swap: Swap) -> Suggestion {
@@ -84,9 +91,12 @@ fn describe(board: Board, student: Member, swap: Swap) -> Suggestion {
     "{names(friends)} joins {student.name}"
   }
 
+  positions =
+    [swap.mover, swap.partner].filter_map(id => board.students.find_where(it => it.id == id))
   Suggestion {
     swap,
-    title: "Swap {names([swap.mover, swap.partner].filter_map(id => find(board, id)))}",
+    positions,
+    title: "Swap {names(positions.map(at => copy board.students[at]))}",
     effect,
     also_helped: board.students.filter(other => other.id != student.id and helped.has(other.id)),
   }

@@ -1,0 +1,15 @@
+// The one order of names, for every screen and every language.
+import text_search
+import unicode
+
+// Capitals make no difference, and accents do only between names that are otherwise the same.
+pub fn key(name: Str) -> (Text, Text) {
+  accented = unicode.fold_simple(unicode.trim(name))
+  (text_search.fold(accented), accented)
+}
+
+// A data table would sort names by the browser's rules, so its column of names sorts by a rank.
+// That's text, since a column of numbers is drawn as one.
+pub fn ranked<T: Copy + Owned>(in_order: [T]) -> List<(Text, T)> {
+  List.filled_by(in_order.size, position => (position.zero_pad(9), copy in_order[position]))
+}
