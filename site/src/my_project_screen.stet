@@ -33,7 +33,7 @@ view BeingChanged(on.ask) {
     <Icon name={icons.hourglass} class="emblem"/>
     <h2>"The teams are being changed"</h2>
     <p class="muted">"Your team will be here once it's ready."</p>
-    <button on.click={on.ask()}>"See your answer"</button>
+    <div><button on.click={on.ask()}>"See your answer"</button></div>
   </div>
 }
 
