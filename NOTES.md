@@ -1,7 +1,7 @@
 # Notes
 
 ## Open questions
-- **What should happen if a project is started from teams in which a pair is together?** The ticket has students start in the teams that they had, but no change may bring a pair together. For now the project is created, and one of the two waits under "To place". Both could wait instead. Refusing would mean unpublishing and changing the earlier project first.
+None.
 
 ## Rules that always hold
 
@@ -52,7 +52,7 @@
 - Only the class's teacher can see or change its pairs. Anyone else is refused as for a class that doesn't exist.
 - Nothing that a student is sent depends on the pairs, so they can still name anyone.
 - The class's page shows pairs only once the teacher asks. The published screen and the printed codes show nothing of them.
-- A change *brings a pair together* if they share a team after it, and didn't before. No change to the teams does that, going by the list as it's saved then. It's refused whole, naming the two.
+- A change *brings a pair together* if they share a team after it, and didn't before. No change to the teams does that, going by the list as it's saved then. It's refused whole, naming the two, though right-to-left names can be drawn in the wrong order (see README.md).
 - No change offers an Undo that the pairs rule out as it's saved. One that a later pair rules out is refused.
 - "Start over" never loses the teams without either asking first or offering an Undo, unless the teacher leaves before it's saved. It asks exactly while a pair shares a team, says that it can't be undone, and names nobody.
 - No suggested swap brings a pair together, and nor does "Place the rest". That leaves a student out only if every team with room holds someone they're kept apart from.
@@ -66,14 +66,14 @@
 - Deleting a class, a project or a student leaves none of their choices or teams in the app.
 
 ## Other rules that a user would notice
-- A class has up to 100 students, and no two of them have the same name. Capitals, extra spaces and invisible characters don't make a name different, but a look-alike letter from another alphabet does.
+- A class has up to 100 students, and no two of them have the same name. Capitals, extra spaces and invisible characters don't make a name different, except for the Turkish capitals of i and ı. An accent does, and so does a look-alike letter from another alphabet.
 - A student can name anyone on the class list, whether or not they have joined.
 - Only suggested swaps are promised to strand nobody. The teacher can still move or swap anyone by hand, unless that brings a pair together.
 - Until a student joins, the teacher can write down their choices for them. While choosing is open, the student can replace that answer whole with their own, which starts with nobody ticked.
 - A new project has empty teams, unless the teacher chooses one of the class's projects, published or not. The form lists those newest first, and offers no choice if there are none.
 - Empty teams are sized for the class as it is then. If that's empty, there are no teams, and the teacher sets the sizes again later.
 - A chosen project's teams are taken as they're saved when the new one is created, with their numbers and sizes, even the empty ones. Anyone who had no team there waits to be placed, and the sizes don't grow for them.
-- If a pair shared one of those teams, one of the two waits too. A student waits for that reason only if someone they're kept apart from stays in the team, and those with the fewest clashes stay first. Picking them on the board shows why.
+- If a pair shared one of those teams, the project is still created, and just one of the two waits. A student waits for that reason only if someone they're kept apart from stays in the team, and those with the fewest clashes stay first. Picking them on the board shows why.
 - If the chosen project is deleted while the form is open, it stays chosen, and creating is refused.
 - Making a team smaller, or removing it, sends those who no longer fit back to be placed.
 - "Place the rest" moves nobody who is already placed. It tries first to place as many as it can, and then to strand as few. It may leave someone out or stranded even where a better arrangement exists.
@@ -94,6 +94,6 @@
 - The board's "named nobody" and "not answered" are separate totals, and count the whole class, placed or not. Its other totals count only those who are placed.
 - On a phone, messages sit clear of the bottom bar.
 - If a class doesn't divide evenly, some teams are made smaller. An odd class in pairs gets one team of three instead, so nobody is alone.
-- A class has one teacher, and can't be handed over. If they're made a student, nobody can manage it until they're a teacher again.
+- A class has one teacher, and can't be handed over. If they're made a student or disabled, nobody can manage it until that's reversed.
 - A teacher can invite a student, and withdraw the invitation unless an admin has disabled it.
 - Calls aren't limited per account.

@@ -12,6 +12,19 @@ Everyone who signs up is a student. The admin can teach, and makes others teache
 
 Students and pairs are listed in order of name, ignoring accents and capitals: Álvaro, Ann, Émile, Omar, Ömer, Zoe. That one rule is used for every language, so a Swedish Ö comes with O, and not after Z. Names that differ only by an accent, such as Rene and René, are two students, and always come in the same order.
 
+## Known limits
+REVIEWS.md has an example of each.
+- Renaming a student to nothing but invisible characters is accepted, and leaves them with no name to see.
+- A Turkish name in capitals can count as another name, so a class can have both Işık and IŞIK.
+- So can a name with a look-alike letter from another alphabet, such as Ann with a Cyrillic А.
+- With names that are written right to left, a refusal that lists several pairs can show them crossed over.
+- "Place the rest" can strand a student even though their friend's team has room.
+- A student with no swap can be said to have none "without stranding someone else" when there's nobody to strand, and a plain move would do.
+- A written-down answer can't be taken back. Emptying it gives "Happy with anyone", and never "No answer yet".
+- Giving a new code to a student who has joined also erases what the teacher wrote down for them, and the dialog doesn't say so.
+- On a phone, a very long name under "Needs a friend" runs off the screen.
+- A class outlives its disabled teacher. Its students can still answer, and not even an admin can delete it.
+
 ## What's proved and what's tested
 NOTES.md has the rules. `stet prove --thorough` and `stet test --thorough --scripts` check them.
 
@@ -20,10 +33,11 @@ No proof rules out a panic, or says how long a call takes. They all trust Stet's
 **Proved about the teams**
 - A student is stranded exactly if they're placed, named someone who is still in the class, and have none of those in their team. The board sorts students by that, and is sent the whole class, the saved teams and all of the class's saved choices. Drawing them is only tested.
 - The board tells apart those who named nobody, those who haven't answered, and those whose friends have all left, who count as not having answered. Its wording and totals, and the count of answers in the list of projects, are only tested.
-- Every swap that's found keeps each team's size and head count, gives the stranded student a friend that they named, takes nobody's last one, and brings no pair together. Every such swap is found. That the page lists and describes them correctly, and says why there are none, is only tested.
+- Every swap that's found keeps each team's size and head count, gives the stranded student a friend that they named, takes nobody's last one, and brings no pair together. Every such swap is found. That the page lists and describes them correctly, and says why there are none, is only tested, and one reason can mislead (see above).
 - When the server accepts a suggested swap, the student gains a friend and nobody loses their last, going by the saved rows. Those two students trade teams, and nothing else changes in any class, project or choice. A safe swap from the class's teacher is accepted, unless the teams are published or it brings a pair together.
 - "Place the rest" comes to an end, keeps the sizes, overfills no team, moves nobody who is placed, and brings no pair together. It leaves a student out only if every team with room holds someone they're kept apart from. How many it places beyond that, how few it strands, and the message about who's left out are only tested. It runs in the page, and the server takes its teams like any that the teacher made by hand.
 - Placing, rearranging, closing, publishing and unpublishing each save just that change, to that project. A change to all the teams at once, such as an undo, is refused unless the saved teams are those that the page says it saw.
+- When the server saves a suggested swap, or a change to all the teams at once, it says that this can be undone exactly if going back would bring no saved pair together. If the page says that a change has to be undoable, it's saved only if it is. That the page offers Undo by that answer, and that "Start over" otherwise asks first, are only tested.
 - Publishing saves the teams that the teacher confirmed, and only if they confirmed each student who is stranded. That the dialog shows those names is only tested.
 - A student is removed only if the teacher confirmed exactly who would lose the last named friend in their team, in each published project. That the dialog shows those names, and then clears them, is only tested.
 
@@ -31,7 +45,7 @@ No proof rules out a panic, or says how long a call takes. They all trust Stet's
 - Starting one adds just that project, with choosing open. It changes no other project, and saves no answer.
 - Starting from an earlier project is accepted exactly if the caller teaches the class, and that project is in it.
 - The new project has the earlier one's saved sizes, and no pair shares a team. Nobody has a team but the one that they had, and they lose that only if someone they're kept apart from is still in it.
-- Renaming or deleting a project changes no other project, or its answers. Nor does answering, placing, swapping, rearranging or publishing. That the page changes only the project on the screen isn't proved, and Undo doesn't keep to it (see REVIEWS.md).
+- Renaming or deleting a project changes no other project, or its answers. Nor does answering, placing, swapping, rearranging or publishing. That the page, Undo included, changes only the project on the screen is only tested.
 - These are only tested: the form; that the refusals all read the same; and which of a pair waits.
 
 **Proved about the pairs**
@@ -67,7 +81,7 @@ The sample class skips those proofs, since its rows are fixed. Rows that an olde
 
 **Checked on every write, and tested, but not proved:** who may change a class, its list, its pairs, a project or a choice; that a pair's students are in its class; that nobody answers once choosing has closed; and that an account is at most one student in a class.
 
-**Only tested:** the screens, including that the published one shows no choices; the rest of accounts and roles; making codes; that classmates' names differ; how a class is split into even sizes; and what happens with stale screens, races, lost replies and restarts. src/model.tests takes a class through random steps, and compares the server with a plain model of the rules.
+**Only tested:** the screens, including that the published one shows no choices, that one which has shown a team shows none unasked, and that a typed name is never dropped; the order of names; the rest of accounts and roles; making codes; that classmates' names differ, within the limits above; how a class is split into even sizes; and what happens with stale screens, races, lost replies and restarts. src/model.tests takes a class through random steps, and compares the server with a plain model of the rules.
 
 Whoever has the server's files can read the choices and the pairs, and a deleted one can stay in its log, in a backup, or for a day among the replies that it keeps for retries. A student may also guess something from the teams themselves.
 
