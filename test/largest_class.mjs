@@ -1,7 +1,7 @@
 #!/usr/bin/env node
 // Takes a class of 100, with the longest names, from its class list to published teams on the built
 // server. It's then given the most pairs, and projects that start from its teams. All that has to
-// outlast a kill, and a student is removed.
+// outlast a kill. Then a student is removed, and two projects start over.
 import assert from "node:assert/strict";
 import { spawn } from "node:child_process";
 import { once } from "node:events";
@@ -101,6 +101,16 @@ try {
   await call("roster/remove", { class_id, seen, warned: losses });
   assert.equal((await call("teams/board", { id })).students.length, 99);
   assert.equal((await call("pairs/list", { class_id })).length, 196);
+
+  // Pairs share teams in Bridges, so only Rivers can start over with an undo.
+  const start_over = async (id, needs_undo) => {
+    const seen = await plan_of(id);
+    return call("teams/rearrange", { id, seen, plan: { sizes: seen.sizes, placed: {} }, needs_undo });
+  };
+  assert.equal(await start_over(from_maps, true), true);
+  await call("teams/unpublish", { id });
+  await assert.rejects(start_over(id, true), /couldn't be undone/);
+  assert.equal(await start_over(id, false), false);
 } finally {
   await kill();
 }
