@@ -10,20 +10,19 @@ Open http://127.0.0.1:8081, sign in with those details, and press **Try a sample
 
 Everyone who signs up is a student. The admin can teach, and makes others teachers or admins on the People screen. Teachers can see the list of accounts, and can invite students. Only admins disable or enable an account, and they can demote or disable each other.
 
-Students and pairs are listed in order of name, ignoring accents and capitals: Álvaro, Ann, Émile, Omar, Ömer, Zoe. That one rule is used for every language, so a Swedish Ö comes with O, and not after Z. Names that differ only by an accent, such as Rene and René, are two students, and always come in the same order.
+Students and pairs are listed in order of name, ignoring accents and capitals: Álvaro, Ann, Émile, Omar, Ömer, Zoe. That one rule is used for every language, so a Swedish Ö comes with O, and not after Z. Names that differ only by an accent, such as Rene and René, are two students, and always come in the same order. Digits are compared one at a time, so "Student 10" comes before "Student 2".
 
 ## Known limits
-REVIEWS.md has an example of each.
-- Renaming a student to nothing but invisible characters is accepted, and leaves them with no name to see.
-- A Turkish name in capitals can count as another name, so a class can have both Işık and IŞIK.
-- So can a name with a look-alike letter from another alphabet, such as Ann with a Cyrillic А.
-- With names that are written right to left, a refusal that lists several pairs can show them crossed over.
-- "Place the rest" can strand a student even though their friend's team has room.
-- A student with no swap can be said to have none "without stranding someone else" when there's nobody to strand, and a plain move would do.
-- A written-down answer can't be taken back. Emptying it gives "Happy with anyone", and never "No answer yet".
-- Giving a new code to a student who has joined also erases what the teacher wrote down for them, and the dialog doesn't say so.
-- On a phone, a very long name under "Needs a friend" runs off the screen.
-- A class outlives its disabled teacher. Its students can still answer, and not even an admin can delete it.
+- A student can be renamed to nothing but invisible characters, such as a left-to-right mark. Their classmates then see a tick box with no name.
+- The check that two students don't share a name doesn't know the Turkish capitals of i and ı, so a class can have both Işık and IŞIK.
+- That check also misses look-alike letters from another alphabet, so a class can have a second Ann whose A is Cyrillic.
+- If names are written right to left, a refusal that lists several pairs can be drawn in the wrong order, so that each name seems to be paired with someone else. The refusal itself is right.
+- "Place the rest" can strand a student even though their friend's team has room. If only Flo is waiting, and she named Ann, she may go to a smaller team than Ann's. The teacher can then move her by hand.
+- The board can say that no swap would help "without stranding someone else" when there's nobody to strand. If Ann and her friend Ben are each alone in a team, it says that, though moving either one would do.
+- If the teacher writes down an answer for the wrong student, it can't be taken back. Emptying it gives "Happy with anyone", and never "No answer yet".
+- Giving a new code to a student who has joined also erases any answer that the teacher wrote down for them. The dialog only says that the account's choices will be erased.
+- On a phone, a very long name under "Needs a friend" runs off the screen, and the page scrolls sideways.
+- If a teacher's account is disabled, their classes stay. The students can still answer, but nobody can make their teams, and not even an admin can delete the class.
 
 ## What's proved and what's tested
 NOTES.md has the rules. `stet prove --thorough` and `stet test --thorough --scripts` check them.
