@@ -3,7 +3,7 @@ import random
 import test_tabs { BrowserTab, css, role }
 import server/scenarios
 import ./board_page { answers_read }
-import ./classroom { Classroom, six_in_threes }
+import ./classroom { Classroom }
 import ./main { play }
 
 with scenarios
@@ -20,7 +20,7 @@ fn open_form(room: Classroom, name: Str) -> BrowserTab {
 test "a name that's typed and not picked stops the form, until it's picked" with test_tabs {
   (typed, presses_enter) = each(("Dee", false), ("Dea", true), ("Dee, Eve", true))
   play(() => {
-    room = six_in_threes()
+    room = Classroom()
     room.arrange("Ann Ben Cy | Dee Eve Flo")
     tab = open_form(room, "Ann")
     tab.type(field, typed)
@@ -38,7 +38,7 @@ test "a name that's typed and not picked stops the form, until it's picked" with
 
 test "a stopped form keeps what's picked, and saves once the text is cleared" with test_tabs {
   play(() => {
-    room = six_in_threes()
+    room = Classroom()
     tab = open_form(room, "Ann")
     tab.type(field, "Eve")
     tab.press("enter")
@@ -61,7 +61,7 @@ test "however the form is filled in, it saves all that it shows or nothing" with
   seed = u32(each(0..16))
   play(() => {
     var rng = random.new(seed)
-    room = six_in_threes()
+    room = Classroom()
     tab = open_form(room, "Ann")
     for _ in 0..16 {
       (text, saved_before) = (tab.value(field), room.board().choices)

@@ -2,7 +2,7 @@
 import calls { Seen }
 import test_tabs { BrowserTab, css }
 import server/scenarios { becomes_true, wait }
-import ./classroom { Classroom, six_in_threes }
+import ./classroom { Classroom }
 import ./main { play }
 import ./classes
 import ./projects
@@ -14,7 +14,7 @@ pub fn open_board(room: Classroom) -> BrowserTab {
   room.teacher.open_tab("/projects/{room.project_id}")
 }
 
-// The first two teams on the screen, written as "Ann Bo | Cy".
+// The first two teams on the screen, written as "Ann Ben | Cy".
 pub fn shown_teams(tab: BrowserTab) -> Text {
   [1, 2].map(number => tab.texts(css(".team:nth-child({number}) .name")).join(" ")).join(" | ")
 }
@@ -29,21 +29,21 @@ pub fn chip(name: Str) -> Text { css(".student", text: name) }
 test "the teacher places students one at a time, and sees who has a friend" with test_tabs {
   play(() => {
     room = Classroom()
-    room.write_down("Ann: Cy, Bo: Flo, Cy: Bo, Ed: Ann")
+    room.write_down("Ann: Cy, Ben: Flo, Cy: Ben, Eve: Ann")
     tab = open_board(room)
     tab.click("Place Ann in Team 1")
-    tab.click("Place Bo in Team 2")
-    expect tab.texts(css(".spotlight .badge")) == ["Bo · Team 2"]
-    expect tab.texts(css(".hints small")) == ["Helps Ann", "With Bo"]
+    tab.click("Place Ben in Team 2")
+    expect tab.texts(css(".spotlight .badge")) == ["Ben · Team 2"]
+    expect tab.texts(css(".hints small")) == ["Helps Ann", "With Ben"]
 
-    for step in ["Cy in Team 1", "Di in Team 1"] { tab.click("Place {step}") }
-    expect not tab.is_visible("Place Ed in Team 1")
-    tab.click("Place Ed in Team 2")
+    for step in ["Cy in Team 1", "Dee in Team 1"] { tab.click("Place {step}") }
+    expect not tab.is_visible("Place Eve in Team 1")
+    tab.click("Place Eve in Team 2")
 
-    expect shown_teams(tab) == "Ann Cy Di | Bo Ed" and room.teams() == "Ann Cy Di | Bo Ed"
+    expect shown_teams(tab) == "Ann Cy Dee | Ben Eve" and room.teams() == "Ann Cy Dee | Ben Eve"
     expect tab.texts(css(".tray .name")) == ["Flo"]
     expect tab.texts(css(".team .end")) == ["3 of 3", "2 of 3"]
-    expect tab.texts(css(".student.stranded .name")) == ["Cy", "Bo", "Ed"]
+    expect tab.texts(css(".student.stranded .name")) == ["Cy", "Ben", "Eve"]
     expect tab.texts(css(".progress dd")) == ["5 of 6", "1", "3", "0", "2"]
   })
 }
@@ -52,9 +52,9 @@ test "those who named nobody are counted separately from those who count as not 
     with test_tabs {
   play(() => {
     room = Classroom()
-    room.write_down("Ann:, Bo: Flo")
+    room.write_down("Ann:, Ben: Flo")
     room.remove("Flo")
-    room.arrange("Ann Bo | Cy")
+    room.arrange("Ann Ben | Cy")
     tab = open_board(room)
     expect tab.texts(css(".progress dt"))[3..] == ["named nobody", "not answered"]
     expect tab.texts(css(".progress dd")) == ["3 of 5", "0", "0", "1", "4"]
@@ -65,7 +65,7 @@ test "those who named nobody are counted separately from those who count as not 
 test "the totals for named nobody and not answered count the whole class, placed or not"
     with test_tabs {
   play(() => {
-    room = six_in_threes()
+    room = Classroom()
     _ = room.student("Ann").send(room.naming("Ben"))
     room.write_down("Ben:")
     tab = open_board(room)
@@ -80,15 +80,15 @@ test "the totals for named nobody and not answered count the whole class, placed
 test "a student can be moved by a button or by dragging, and taken out" with test_tabs {
   play(() => {
     room = Classroom()
-    room.arrange("Ann Bo | Cy")
+    room.arrange("Ann Ben | Cy")
     tab = open_board(room)
     tab.click(chip("Ann"))
     tab.click("Place Ann in Team 2")
-    tab.drag(chip("Flo"), chip("Bo"))
+    tab.drag(chip("Flo"), chip("Ben"))
     wait(1s)
     tab.click(chip("Cy"))
     tab.click("Take out")
-    expect room.teams() == "Bo Flo | Ann"
+    expect room.teams() == "Ben Flo | Ann"
   })
 }
 
@@ -106,7 +106,7 @@ test "a move shows at once, and goes back if it can't be saved" with test_tabs {
 test "the board follows an answer that comes while it's open" with test_tabs {
   play(() => {
     room = Classroom()
-    room.arrange("Ann Bo | Cy")
+    room.arrange("Ann Ben | Cy")
     tab = open_board(room)
     _ = room.student("Ann").send(room.naming("Cy"))
     expect becomes_true(5s, () => tab.texts(css(".progress dd")) == ["3 of 6", "0", "1", "0", "5"])
@@ -116,7 +116,7 @@ test "the board follows an answer that comes while it's open" with test_tabs {
 test "the teacher changes the sizes, and is warned of who'd be left out" with test_tabs {
   play(() => {
     room = Classroom()
-    room.arrange("Ann Bo Cy | Di")
+    room.arrange("Ann Ben Cy | Dee")
     tab = open_board(room)
     tab.click("Team sizes")
     tab.click("Teams of 2")
@@ -125,7 +125,7 @@ test "the teacher changes the sizes, and is warned of who'd be left out" with te
     tab.click("Remove the last")
     expect tab.is_visible("5 places for 6 students. You'll have to place 1 of them again.")
     tab.click("Save sizes")
-    expect room.teams() == "Ann Bo | Di" and tab.texts(css(".team .end")) == ["2 of 2", "1 of 3"]
+    expect room.teams() == "Ann Ben | Dee" and tab.texts(css(".team .end")) == ["2 of 2", "1 of 3"]
     expect tab.screen().contains("The teams are 1 place short.")
   })
 }
@@ -133,12 +133,12 @@ test "the teacher changes the sizes, and is warned of who'd be left out" with te
 test "starting over can be undone, but not at the cost of later work" with test_tabs {
   play(() => {
     room = Classroom()
-    room.arrange("Ann Bo | Cy")
+    room.arrange("Ann Ben | Cy")
     tab = open_board(room)
     tab.click("Start over")
     expect room.teams() == " | "
     tab.click("Undo")
-    expect room.teams() == "Ann Bo | Cy"
+    expect room.teams() == "Ann Ben | Cy"
 
     tab.click("Start over")
     room.arrange("| Flo")
@@ -163,28 +163,28 @@ test "the message with Undo sits clear of a phone's bottom bar" with test_tabs {
 test "the rest are placed around the teacher's own work" with test_tabs {
   play(() => {
     room = Classroom()
-    room.write_down("Ann: Flo, Cy: Bo, Di: Ann, Ed: Bo")
-    room.arrange("Ann | Bo")
+    room.write_down("Ann: Flo, Cy: Ben, Dee: Ann, Eve: Ben")
+    room.arrange("Ann | Ben")
     tab = open_board(room)
     tab.click("Place the rest")
-    expect room.teams() == "Ann Di Flo | Bo Cy Ed" and tab.is_visible("Placed 4 students.")
+    expect room.teams() == "Ann Dee Flo | Ben Cy Eve" and tab.is_visible("Placed 4 students.")
   })
 }
 
 test "the teacher reads the answers, and writes one down for a student who hasn't joined"
     with test_tabs {
   play(() => {
-    room = Classroom("Ann\nBo\nCy\nDi")
-    _ = room.student("Ann").send(room.naming("Di Bo"))
-    room.write_down("Bo:")
+    room = Classroom("Ann\nBen\nCy\nDee")
+    _ = room.student("Ann").send(room.naming("Dee Ben"))
+    room.write_down("Ben:")
     tab = open_board(room)
     tab.click("Choices (2 of 4 answered)")
     expect not tab.is_visible("Answer for Ann")
     tab.click("Answer for Cy")
     tab.type("Up to three classmates", "d")
-    tab.click(test_tabs.role(:option, "Di"))
+    tab.click(test_tabs.role(:option, "Dee"))
     tab.click("Save choices")
-    expect tab.texts(css(".answer")) == ["Bo and Di", "Happy with anyone", "Di", "No answer yet"]
+    expect tab.texts(css(".answer")) == ["Ben and Dee", "Happy with anyone", "Dee", "No answer yet"]
     expect tab.texts(css(".times-named")) == ["0", "1", "0", "2"]
   })
 }
@@ -192,20 +192,20 @@ test "the teacher reads the answers, and writes one down for a student who hasn'
 test "a student is only said to help those who have no friend yet" with test_tabs {
   play(() => {
     room = Classroom()
-    room.write_down("Ann: Bo Cy, Bo: Cy")
-    room.arrange("Ann Bo |")
-    expect open_board(room).texts(css(".hints small")) == ["Helps Bo"]
+    room.write_down("Ann: Ben Cy, Ben: Cy")
+    room.arrange("Ann Ben |")
+    expect open_board(room).texts(css(".hints small")) == ["Helps Ben"]
   })
 }
 
 test "a drag to a full team moves nobody, and says what to do" with test_tabs {
   play(() => {
     room = Classroom()
-    room.arrange("Ann Bo Cy |")
+    room.arrange("Ann Ben Cy |")
     tab = open_board(room)
-    tab.drag(chip("Flo"), chip("Bo"))
+    tab.drag(chip("Flo"), chip("Ben"))
     wait(1s)
-    expect tab.screen().contains("Team 1 is full.") and shown_teams(tab) == "Ann Bo Cy | "
+    expect tab.screen().contains("Team 1 is full.") and shown_teams(tab) == "Ann Ben Cy | "
   })
 }
 
@@ -257,15 +257,15 @@ test "a project that was started before the class list can be given teams" with 
 test "an answer can still be written down after a friend in it has left the class" with test_tabs {
   play(() => {
     room = Classroom()
-    room.write_down("Ann: Bo Di")
+    room.write_down("Ann: Ben Dee")
     tab = open_board(room)
     for step in ["Choices (1 of 6 answered)", "Answer for Ann"] { tab.click(step) }
-    room.remove("Di")
+    room.remove("Dee")
     wait(3s)
     tab.type("Up to three classmates", "f")
     tab.click(test_tabs.role(:option, "Flo"))
     tab.click("Save choices")
-    expect room.board().choices[room.id("Ann")] == room.ids("Bo Flo")
+    expect room.board().choices[room.id("Ann")] == room.ids("Ben Flo")
   })
 }
 
@@ -274,22 +274,22 @@ test "a classmate who leaves is dropped from an answer that's being written down
     room = Classroom()
     tab = open_board(room)
     for step in ["Choices (0 of 6 answered)", "Answer for Ann"] { tab.click(step) }
-    for name in ["Bo", "Cy", "Di"] {
+    for name in ["Ben", "Cy", "Dee"] {
       tab.type("Up to three classmates", name)
       tab.click(test_tabs.role(:option, name))
     }
 
-    tab.type("Up to three classmates", "Ed")
-    expect tab.count(test_tabs.role(:option, "Ed")) == 0
+    tab.type("Up to three classmates", "Eve")
+    expect tab.count(test_tabs.role(:option, "Eve")) == 0
     room.remove("Cy")
     wait(3s)
     tab.type("Up to three classmates", "")
     tab.press("escape")
     tab.click("Save choices")
-    expect room.board().choices[room.id("Ann")] == room.ids("Bo Di")
+    expect room.board().choices[room.id("Ann")] == room.ids("Ben Dee")
 
     // Naming nobody is an answer, though the form hasn't changed.
-    for step in ["Answer for Bo", "Save choices"] { tab.click(step) }
-    expect room.board().choices.get(room.id("Bo")) == room.ids("")
+    for step in ["Answer for Ben", "Save choices"] { tab.click(step) }
+    expect room.board().choices.get(room.id("Ben")) == room.ids("")
   })
 }

@@ -16,15 +16,15 @@ test "the server refuses too many friends, a repeat, oneself and someone from an
     room.teacher.send(Server.roster.add(other_class, "Zed"))
     zed = copy room.teacher.send(Server.roster.list(other_class))[0].id
 
-    expect ann.send(room.naming("Bo Ann")) fails e and e.message == "Nobody can name themselves."
+    expect ann.send(room.naming("Ben Ann")) fails e and e.message == "Nobody can name themselves."
     expect ann.send(
       Server.choices.save_mine(room.project_id, Edit.of(Friends([]), Friends([zed])))
     ) fails e and e.message.contains("isn't in the class")
 
     // A Friends can't hold these, so they're written into a valid call's JSON.
-    valid = room.naming("Bo Cy Di")
-    for forged in [room.id("Bo"), "{room.id("Di")}\",\"{room.id("Ed")}"] {
-      call = calls.ExportCall { ..valid, body: valid.body.replace(room.id("Di"), forged) }
+    valid = room.naming("Ben Cy Dee")
+    for forged in [room.id("Ben"), "{room.id("Dee")}\",\"{room.id("Eve")}"] {
+      call = calls.ExportCall { ..valid, body: valid.body.replace(room.id("Dee"), forged) }
       expect ann.send(call) fails e and e.kind is :invalid
     }
 
@@ -36,17 +36,17 @@ test "someone outside the class can't see a project or answer it" {
   play(() => {
     (room, stranger) = (Classroom(), joined("mal"))
     expect stranger.send(Server.my_projects.one(room.project_id)) fails e and e.kind is :not_found
-    expect stranger.send(room.naming("Bo")) fails e and e.kind is :not_found
+    expect stranger.send(room.naming("Ben")) fails e and e.kind is :not_found
   })
 }
 
 test "the teacher can answer for a student, but only until they join" {
   play(() => {
     room = Classroom()
-    room.write_down("Ann: Bo Cy")
+    room.write_down("Ann: Ben Cy")
     expect room.answer_seen_by(room.student("Ann")) is :written_down
-    expect room.board().choices[room.id("Ann")] == room.ids("Bo Cy")
-    expect room.write_down("Ann: Di") fails e
+    expect room.board().choices[room.id("Ann")] == room.ids("Ben Cy")
+    expect room.write_down("Ann: Dee") fails e
       and e.message == "Ann has joined, so only they can change their choices."
   })
 }
@@ -55,20 +55,20 @@ test "an answer from a screen that's out of date doesn't replace a newer one" {
   play(() => {
     room = Classroom()
     ann = room.student("Ann")
-    _ = ann.send(room.naming("Bo"))
+    _ = ann.send(room.naming("Ben"))
     expect ann.send(room.naming("Cy")) fails e and e.code == "changed_elsewhere"
-    expect room.friends_seen_by(ann) == room.ids("Bo")
+    expect room.friends_seen_by(ann) == room.ids("Ben")
   })
 }
 
 test "once the teams are published, a refusal doesn't tell whether a guess at the answer was right" {
   play(() => {
-    room = Classroom("Ann\nBo\nCy")
+    room = Classroom("Ann\nBen\nCy")
     ann = room.student("Ann")
-    _ = ann.send(room.naming("Bo"))
-    room.arrange("Ann Bo Cy")
+    _ = ann.send(room.naming("Ben"))
+    room.arrange("Ann Ben Cy")
     room.publish()
-    for guess in ["Bo", "Cy"] {
+    for guess in ["Ben", "Cy"] {
       change = Edit.of(room.ids(guess), room.ids(""))
       expect ann.send(Server.choices.save_mine(room.project_id, change)) fails e
         and e.message == "Choosing has closed for this project."
@@ -79,8 +79,8 @@ test "once the teams are published, a refusal doesn't tell whether a guess at th
 test "answers that are sent together are all kept, through a restart" {
   play(() => {
     room = Classroom()
-    students = ["Ann", "Bo", "Cy"].map(name => room.student(name))
-    answers = ["Bo", "Cy Di", ""]
+    students = ["Ann", "Ben", "Cy"].map(name => room.student(name))
+    answers = ["Ben", "Cy Dee", ""]
     sending = answers.map(names => room.naming(names))
     _ = simulate(only: [], () => tasks.map_index(3, i => students[i].post_call(sending[i])))
     scenarios.kill()

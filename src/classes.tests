@@ -32,7 +32,7 @@ test "a class is renamed, and then deleted with all that's in it" with scenarios
   play(() => {
     room = Classroom()
     ann = room.student("Ann")
-    _ = ann.send(room.naming("Bo"))
+    _ = ann.send(room.naming("Ben"))
     tab = room.teacher.open_tab("/classes/{room.class_id}")
     for step in ["Change 8B", "Rename"] { tab.click(step) }
     tab.type("New name", "9B")

@@ -17,24 +17,34 @@ import ./teams { Board, Outcome }
 
 pub data Classroom { teacher: TestClient, class_id: Text, project_id: Text }
 
-// Tess teaches it, and nobody has joined yet. It has one project.
+// Tess teaches it, and nobody has joined yet. It has one project, whose teams are empty.
 pub fn Classroom.new(
-  names: Str = "Ann\nBo\nCy\nDi\nEd\nFlo",
-  title: Name = "Bridges",
+  names: Str = "Ann\nBen\nCy\nDee\nEve\nFlo",
   team_size: TeamSize = 3,
 ) -> Classroom {
   (teacher, _) = invited("tess", :teacher)
   class_id = teacher.send(Server.classes.create("8B"))
   teacher.send(Server.roster.add(class_id, names))
-  project_id = teacher.send(Server.projects.create(class_id, title, team_size))
+  project_id = teacher.send(Server.projects.create(class_id, "Volcanoes", team_size))
   Classroom { teacher, class_id, project_id }
 }
 
-pub fn volcanoes() -> Classroom {
-  Classroom("Ann\nBen\nCy\nDee", title: "Volcanoes", team_size: 2)
+pub fn four_in_twos() -> Classroom { Classroom("Ann\nBen\nCy\nDee", team_size: 2) }
+
+// The usual six, published in order. Also returns Ann, who has named Ben.
+pub fn published_with_ann() -> (Classroom, TestClient) {
+  room = Classroom()
+  ann = room.student("Ann")
+  _ = ann.send(room.naming("Ben"))
+  room.arrange("Ann Ben Cy | Dee Eve Flo")
+  room.publish()
+  (room, ann)
 }
 
-pub fn six_in_threes() -> Classroom { Classroom("Ann\nBen\nCy\nDee\nEve\nFlo", title: "Volcanoes") }
+// A class list of any length.
+pub fn numbered_names(count: Int) -> Text {
+  List.filled_by(count, number => Text("Student {number.zero_pad(2)}")).join("\n")
+}
 
 // The same class, with a new project that has teams of three.
 pub fn Classroom.another_project(self, title: Name) -> Classroom {
@@ -91,7 +101,7 @@ pub fn Classroom.naming(self, names: Str) -> ExportCall<Friends> {
   Server.choices.save_mine(@project_id, Edit.of(@ids(""), @ids(names)))
 }
 
-// Has the teacher enter first answers, which are written as "Ann: Bo Cy, Bo: Ann".
+// Has the teacher enter first answers, which are written as "Ann: Ben Cy, Ben: Ann".
 pub fn Classroom.write_down(self, answers: Str) {
   for answer in answers.split(',') {
     (name, named) = answer.cut(':')
@@ -111,7 +121,7 @@ pub fn Classroom.friends_seen_by(self, student: TestClient) -> Friends {
   friends
 }
 
-// Adds pairs, which are written as "Ann Bo, Ann Cy".
+// Adds pairs, which are written as "Ann Ben, Ann Cy".
 pub fn Classroom.keep_apart(self, written: Str) {
   for names in written.split(',') {
     ids = names.words().list().map(name => @id(name))
@@ -133,7 +143,7 @@ pub fn Classroom.pairs(self) -> Text {
 
 pub fn Classroom.board(self) -> Board { @teacher.send(Server.teams.board(@project_id)) }
 
-// Places students in teams, which are written as "Ann Bo | Cy".
+// Places students in teams, which are written as "Ann Ben | Cy".
 pub fn Classroom.arrange(self, lineup: Str) {
   for team, names in lineup.split('|').list() {
     for name in names.words() {

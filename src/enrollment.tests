@@ -22,13 +22,13 @@ test "a student joins by their code, however they type it, and the teacher sees 
     expect desk.is_visible("1 of 6 joined")
     expect desk.texts(css("td .status"))[..2] == ["ann@example.com", "Not yet"]
     desk.click("Print codes")
-    expect desk.texts(css(".slips .name")) == ["Bo", "Cy", "Di", "Ed", "Flo"]
+    expect desk.texts(css(".slips .name")) == ["Ben", "Cy", "Dee", "Eve", "Flo"]
   })
 }
 
 test "when three people try one code at once, just one of them joins" {
   play(() => {
-    (code, rivals) = (Classroom().code("Ann"), ["ann", "bo", "cy"].map(name => joined(name)))
+    (code, rivals) = (Classroom().code("Ann"), ["ann", "ben", "cy"].map(name => joined(name)))
     simulate(only: [], () => {
       _ = tasks.map_index(rivals.size, i => rivals[i].post_call(Server.enrollment.join(code)))
     })
@@ -40,10 +40,10 @@ test "when three people try one code at once, just one of them joins" {
 test "a student can't take a classmate's place too, and their teacher can't take any" {
   play(() => {
     room = Classroom()
-    (ann, joining) = (room.student("Ann"), Server.enrollment.join(room.code("Bo")))
+    (ann, joining) = (room.student("Ann"), Server.enrollment.join(room.code("Ben")))
     expect ann.send(joining) fails e and e.message.contains("You're already in that class")
     expect room.teacher.send(joining) fails e and e.message.contains("You teach that class")
-    expect room.entry("Bo").code is not none
+    expect room.entry("Ben").code is not none
   })
 }
 

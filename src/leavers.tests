@@ -2,7 +2,7 @@
 import test_tabs { css }
 import server/scenarios { wait }
 import ./board_page { answers_read, chip, open_board }
-import ./classroom { volcanoes }
+import ./classroom { four_in_twos }
 import ./main { play }
 import ./teams
 
@@ -11,7 +11,7 @@ with scenarios
 test "the teacher reads that Ann's friends have left, and she counts as not having answered"
     with test_tabs {
   play(() => {
-    room = volcanoes()
+    room = four_in_twos()
     _ = room.student("Ann").send(room.naming("Ben"))
     _ = room.student("Cy").send(room.naming("Ben Dee"))
     room.write_down("Dee:")
@@ -31,7 +31,7 @@ test "the teacher reads that Ann's friends have left, and she counts as not havi
 
 test "Ann is asked again, and Cy, who still has a friend, isn't" with test_tabs {
   play(() => {
-    room = volcanoes()
+    room = four_in_twos()
     (ann, cy) = (room.student("Ann"), room.student("Cy"))
     _ = ann.send(room.naming("Ben"))
     _ = cy.send(room.naming("Ben Dee"))
@@ -51,7 +51,7 @@ test "Ann is asked again, and Cy, who still has a friend, isn't" with test_tabs 
 
 test "placed alone, she isn't stranded, and the board says why" with test_tabs {
   play(() => {
-    room = volcanoes()
+    room = four_in_twos()
     room.write_down("Ann: Ben, Cy: Dee, Dee:")
     room.remove("Ben")
     room.arrange("Ann | Cy Dee")
@@ -74,7 +74,7 @@ test "placed alone, she isn't stranded, and the board says why" with test_tabs {
 test "once choosing has closed, she's told that they've left, but isn't asked again"
     with test_tabs {
   play(() => {
-    room = volcanoes()
+    room = four_in_twos()
     ann = room.student("Ann")
     _ = ann.send(room.naming("Ben Cy"))
     room.teacher.send(Server.teams.set_choosing(room.project_id, false))
@@ -88,7 +88,7 @@ test "once choosing has closed, she's told that they've left, but isn't asked ag
 test "if her last friend leaves while her form is open, she can still choose nobody"
     with test_tabs {
   play(() => {
-    room = volcanoes()
+    room = four_in_twos()
     ann = room.student("Ann")
     _ = ann.send(room.naming("Ben"))
     tab = ann.open_tab("/my/{room.project_id}")
@@ -101,7 +101,7 @@ test "if her last friend leaves while her form is open, she can still choose nob
 
 test "if the teacher wrote her answer down, she's told nothing new" with test_tabs {
   play(() => {
-    room = volcanoes()
+    room = four_in_twos()
     room.write_down("Ann: Ben")
     ann = room.student("Ann")
     room.remove("Ben")

@@ -20,7 +20,7 @@ import ./state { Stage }
 import ./teams { Outcome }
 
 // Students, accounts and projects go by their numbers. Each project has two teams of three.
-const names: List<Text> = ["Ann", "Bo", "Cy", "Di", "Ed"]
+const names: List<Text> = ["Ann", "Ben", "Cy", "Dee", "Eve"]
 
 type Step =
   | join

@@ -14,20 +14,20 @@ test "a student picks three classmates, can't pick a fourth, and later changes o
     room = Classroom()
     cy = room.student("Cy")
     tab = cy.open_tab("/")
-    tab.click("Name your friends for Bridges")
-    expect tab.texts(css(".tile .name")) == ["Ann", "Bo", "Di", "Ed", "Flo"]
-    for name in ["Ann", "Di", "Flo"] { tab.click(name) }
-    expect tab.is_visible("3 of 3 picked") and tab.is_disabled("Bo")
+    tab.click("Name your friends for Volcanoes")
+    expect tab.texts(css(".tile .name")) == ["Ann", "Ben", "Dee", "Eve", "Flo"]
+    for name in ["Ann", "Dee", "Flo"] { tab.click(name) }
+    expect tab.is_visible("3 of 3 picked") and tab.is_disabled("Ben")
     tab.click("Save my choices")
-    expect room.friends_seen_by(cy) == room.ids("Ann Di Flo")
+    expect room.friends_seen_by(cy) == room.ids("Ann Dee Flo")
 
     // A neighbor who glances at the home page learns nothing.
     expect tab.address() == "/" and not tab.has_text(css("main"), "Flo")
-    tab.click("Change your answer for Bridges")
+    tab.click("Change your answer for Volcanoes")
     tab.click("Flo")
-    tab.click("Ed")
+    tab.click("Eve")
     tab.click("Save my choices")
-    expect room.friends_seen_by(cy) == room.ids("Ann Di Ed")
+    expect room.friends_seen_by(cy) == room.ids("Ann Dee Eve")
   })
 }
 
@@ -45,12 +45,12 @@ test "an answer is saved, and the student is told so, whatever the network does"
     room = Classroom()
     ann = room.student("Ann")
     tab = ann.open_tab("/my/{room.project_id}")
-    tab.click("Bo")
+    tab.click("Ben")
     tab.set_network(each(:lost_request(1), :lost_reply(1), :repeat(5s)))
     tab.click("Save my choices")
     wait(45s)
-    expect room.friends_seen_by(ann) == room.ids("Bo")
-    expect tab.is_visible("Change your answer for Bridges")
+    expect room.friends_seen_by(ann) == room.ids("Ben")
+    expect tab.is_visible("Change your answer for Volcanoes")
   })
 }
 
@@ -58,25 +58,25 @@ test "a student's screen follows the project, and ends with just their teammates
   play(() => {
     room = Classroom()
     ann = room.student("Ann")
-    _ = ann.send(room.naming("Bo Flo"))
+    _ = ann.send(room.naming("Ben Flo"))
     tab = ann.open_tab("/my/{room.project_id}")
-    room.arrange("Bo Di Ed | Flo Ann Cy")
+    room.arrange("Ben Dee Eve | Flo Ann Cy")
     room.teacher.send(Server.teams.set_choosing(room.project_id, false))
     expect becomes_true(5s, () => tab.is_visible("Choosing has closed. You named:"))
-    expect tab.texts(css(".portraits .name")) == ["Bo", "Flo"]
+    expect tab.texts(css(".portraits .name")) == ["Ben", "Flo"]
 
     room.publish()
     expect becomes_true(5s, () => tab.is_visible("You're working with"))
     expect tab.texts(css(".portraits .name")) == ["Cy", "Flo"]
 
     reply = ann.post_call(Server.enrollment.my_classes())
-    expect not room.ids("Bo Di Ed").any(id => reply.contains(id))
+    expect not room.ids("Ben Dee Eve").any(id => reply.contains(id))
 
     room.teacher.send(Server.teams.unpublish(room.project_id))
     expect becomes_true(5s, () => tab.is_visible("The teams are being changed"))
-    for step in ["Your projects", "See your answer for Bridges"] { tab.click(step) }
+    for step in ["Your projects", "See your answer for Volcanoes"] { tab.click(step) }
     expect tab.is_visible("Your teacher is making the teams")
-    expect tab.texts(css(".portraits .name")) == ["Bo", "Flo"]
+    expect tab.texts(css(".portraits .name")) == ["Ben", "Flo"]
   })
 }
 
@@ -84,7 +84,7 @@ test "a student whose answer arrives after choosing has closed is told so" with 
   play(() => {
     room = Classroom()
     tab = room.student("Ann").open_tab("/my/{room.project_id}")
-    tab.click("Bo")
+    tab.click("Ben")
     tab.set_network(:late_request(2s))
     tab.click("Save my choices")
     room.teacher.send(Server.teams.set_choosing(room.project_id, false))
@@ -96,7 +96,7 @@ test "a student whose answer arrives after choosing has closed is told so" with 
 test "a student who comes after the teams are published is told to ask for one" with test_tabs {
   play(() => {
     room = Classroom()
-    room.arrange("Ann Bo Cy | Di Ed Flo")
+    room.arrange("Ann Ben Cy | Dee Eve Flo")
     room.publish()
     room.teacher.send(Server.roster.add(room.class_id, "Gus\nHal"))
     tab = room.student("Gus").open_tab("/my/{room.project_id}")
@@ -112,12 +112,12 @@ test "a classmate who leaves while they're picked doesn't use up a choice" with 
     room = Classroom()
     ann = room.student("Ann")
     tab = ann.open_tab("/my/{room.project_id}")
-    for name in ["Bo", "Cy", "Di"] { tab.click(name) }
-    room.remove("Bo")
+    for name in ["Ben", "Cy", "Dee"] { tab.click(name) }
+    room.remove("Ben")
     expect becomes_true(5s, () => tab.is_visible("2 of 3 picked"))
     wait(1s)
     tab.click("Save my choices")
-    expect room.friends_seen_by(ann) == room.ids("Cy Di")
+    expect room.friends_seen_by(ann) == room.ids("Cy Dee")
   })
 }
 
@@ -126,11 +126,11 @@ test "a friend who leaves before the student has touched anything causes no conf
   play(() => {
     room = Classroom()
     ann = room.student("Ann")
-    _ = ann.send(room.naming("Bo Di"))
+    _ = ann.send(room.naming("Ben Dee"))
     tab = ann.open_tab("/my/{room.project_id}")
-    room.remove("Di")
+    room.remove("Dee")
     wait(3s)
     for step in ["Flo", "Save my choices"] { tab.click(step) }
-    expect room.friends_seen_by(ann) == room.ids("Bo Flo")
+    expect room.friends_seen_by(ann) == room.ids("Ben Flo")
   })
 }

@@ -4,18 +4,18 @@ import tasks
 import server/scenarios
 import ../share/swaps { Swap }
 import ./account { signed_in }
-import ./classroom { Classroom, six_in_threes }
+import ./classroom { Classroom, numbered_names }
 import ./main { play }
 import ./people { invited }
-import ./roster { numbered_names }
 import ./classes
 import ./teams
+import ./roster
 
 with scenarios
 
 test "a pair is two different students of the class, in either order" {
   play(() => {
-    room = six_in_threes()
+    room = Classroom()
     room.keep_apart("Ann Ben, Ben Ann")
     expect room.pairs() == "Ann Ben"
     expect room.keep_apart("Ann Ann") fails e and e.message == "Choose two different students."
@@ -37,7 +37,7 @@ test "a pair is two different students of the class, in either order" {
 test "a pair outlasts a rename, a new code and a restart, and goes with either student" {
   (leaver, left) = each(("Benji", "Ann Cy, Dee Eve"), ("Ann", "Dee Eve"))
   play(() => {
-    room = six_in_threes()
+    room = Classroom()
     (teacher, class_id) = (room.teacher, room.class_id)
     _ = room.student("Ben")
     room.keep_apart("Ann Ben, Ann Cy, Dee Eve")
@@ -59,7 +59,7 @@ test "a pair outlasts a rename, a new code and a restart, and goes with either s
 
 test "a student, another teacher and an admin are refused as for a class that doesn't exist" {
   play(() => {
-    room = six_in_threes()
+    room = Classroom()
     room.keep_apart("Ann Dee")
     ann = room.id("Ann")
     for outsider in [room.student("Ann"), invited("omar", :teacher).0, signed_in("admin")] {
@@ -123,7 +123,7 @@ fn swapping_by_hand(room: Classroom, names: Str) -> calls.ExportCall<Bool> {
 
 test "each call that would bring a pair together is refused, naming the two" {
   play(() => {
-    room = six_in_threes()
+    room = Classroom()
     room.keep_apart("Ann Ben")
     room.write_down("Ben: Ann")
     room.arrange("Ann Cy | Ben Dee")
@@ -148,7 +148,7 @@ test "each call that would bring a pair together is refused, naming the two" {
 
 test "a pair applies to a project that's started later, until it's removed" {
   play(() => {
-    room = six_in_threes()
+    room = Classroom()
     room.keep_apart("Ann Ben")
     maps = room.another_project("Maps")
     expect maps.arrange("Ann Ben") fails e and e.message == naming_ann_and_ben
@@ -160,7 +160,7 @@ test "a pair applies to a project that's started later, until it's removed" {
 
 test "a pair that already shares a team moves nobody, and stops only publishing" {
   play(() => {
-    room = six_in_threes()
+    room = Classroom()
     (teacher, maps, rivers) =
       (room.teacher, room.another_project("Maps"), room.another_project("Rivers"))
     for it in [room, maps] { it.arrange("Ann Ben Cy | Dee Eve Flo") }
@@ -190,7 +190,7 @@ test "a pair that already shares a team moves nobody, and stops only publishing"
 
 test "a pair that shares a team can move to another, but can't meet again once parted" {
   play(() => {
-    room = six_in_threes()
+    room = Classroom()
     room.arrange("Ann Ben |")
     room.keep_apart("Ann Ben")
     plan = room.board().plan
@@ -203,7 +203,7 @@ test "a pair that shares a team can move to another, but can't meet again once p
 
 test "when both of a pair are sent to one team at once, just one gets there" {
   play(() => {
-    room = six_in_threes()
+    room = Classroom()
     room.keep_apart("Ann Ben")
     placings = room.ids("Ann Ben").map(id => Server.teams.place(room.project_id, id, 0))
     replies = simulate(only: [], () => tasks.map_index(2, i => room.teacher.post_call(placings[i])))
@@ -214,7 +214,7 @@ test "when both of a pair are sent to one team at once, just one gets there" {
 
 test "if a pair is added as its team is published, the teacher is told which came first" {
   play(() => {
-    room = six_in_threes()
+    room = Classroom()
     room.arrange("Ann Ben Cy | Dee Eve Flo")
     adding = Server.pairs.add(room.class_id, room.id("Ann"), room.id("Ben"))
     outcome = teams.Outcome { plan: room.board().plan, stranded: [] }

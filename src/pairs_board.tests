@@ -4,10 +4,9 @@ import test_tabs { BrowserTab, css }
 import server/scenarios { wait }
 import ../share/friends { Friends }
 import ./board_page { chip, open_board, shown_teams }
-import ./classroom { Classroom, six_in_threes }
+import ./classroom { Classroom, numbered_names }
 import ./main { play }
 import ./pairs { naming_ann_and_ben }
-import ./roster { numbered_names }
 import ./choices
 
 with scenarios
@@ -34,7 +33,7 @@ fn while_stale(tab: BrowserTab, steps: fn()) {
 
 test "a placing, a drag and a swap that would bring a pair together are refused" with test_tabs {
   play(() => {
-    room = six_in_threes()
+    room = Classroom()
     room.keep_apart("Ann Ben")
     room.arrange("Ann Cy | Ben Dee")
     tab = open_board(room)
@@ -54,7 +53,7 @@ test "a placing, a drag and a swap that would bring a pair together are refused"
 
 test "a double click is still two placings, which both show at once" with test_tabs {
   play(() => {
-    room = six_in_threes()
+    room = Classroom()
     tab = open_board(room)
     tab.set_network(:late_request(2s))
     tab.double_click("Place Ann in Team 1")
@@ -66,7 +65,7 @@ test "a double click is still two placings, which both show at once" with test_t
 
 test "a stale screen is judged by the saved list" with test_tabs {
   play(() => {
-    room = six_in_threes()
+    room = Classroom()
     room.write_down("Ann: Dee")
     room.arrange("Ann Ben Cy | Dee Eve Flo")
     tab = open_board(room)
@@ -91,7 +90,7 @@ test "a stale screen is judged by the saved list" with test_tabs {
 
 test "an undo that's refused away from the board names the two only back on it" with test_tabs {
   play(() => {
-    room = six_in_threes()
+    room = Classroom()
     room.arrange("Ann Ben |")
     tab = open_board(room)
     tab.click("Start over")
@@ -109,7 +108,7 @@ test "an undo that's refused away from the board names the two only back on it" 
 test "picking a student shows whom they're kept apart from, and the teams that rules out"
     with test_tabs {
   play(() => {
-    room = six_in_threes()
+    room = Classroom()
     room.keep_apart("Ann Ben, Ben Flo")
     room.write_down("Ben: Cy")
     room.arrange("Ann Cy | Ben Dee")
@@ -128,7 +127,7 @@ test "picking a student shows whom they're kept apart from, and the teams that r
 
 test "a move isn't refused for a pair that has been removed on another screen" with test_tabs {
   play(() => {
-    room = six_in_threes()
+    room = Classroom()
     room.keep_apart("Ann Ben")
     room.arrange("Ann |")
     tab = open_board(room)
@@ -145,7 +144,7 @@ test "a move isn't refused for a pair that has been removed on another screen" w
 test "a clash is marked and listed until the teacher parts the two, which can't be undone"
     with test_tabs {
   play(() => {
-    room = six_in_threes()
+    room = Classroom()
     room.arrange("Ann Ben Cy | Dee Eve Flo")
     room.keep_apart("Ann Ben, Ann Flo")
     tab = open_board(room)
@@ -164,7 +163,7 @@ test "a clash is marked and listed until the teacher parts the two, which can't 
 test "the published screen is the same with pairs, and shows a clash only once it's unpublished"
     with test_tabs {
   play(() => {
-    room = six_in_threes()
+    room = Classroom()
     room.arrange("Ann Ben Cy | Dee Eve Flo")
     room.publish()
     tab = open_board(room)
@@ -198,7 +197,7 @@ test "the teacher reads when it's pairs that leave a student with no swap" with 
   )
 
   play(() => {
-    room = six_in_threes()
+    room = Classroom()
     room.write_down(answers)
     room.arrange("Ann Ben Cy | Dee Eve Flo")
     room.keep_apart(pairs)
@@ -209,7 +208,7 @@ test "the teacher reads when it's pairs that leave a student with no swap" with 
 test "a student who is kept apart from her only friend is published with the usual warning"
     with test_tabs {
   play(() => {
-    room = six_in_threes()
+    room = Classroom()
     room.keep_apart("Ann Dee")
     _ = room.student("Ann").send(room.naming("Dee"))
     room.arrange("Ann Ben Cy | Dee Eve Flo")
@@ -225,7 +224,7 @@ test "a student who is kept apart from her only friend is published with the usu
 
 test "the rest are placed apart, and the teacher is told who's left out" with test_tabs {
   play(() => {
-    room = six_in_threes()
+    room = Classroom()
     room.write_down("Ann: Ben")
     room.keep_apart("Ann Ben, Ann Cy, Ann Dee")
     tab = open_board(room)
@@ -244,7 +243,7 @@ test "the rest are placed apart, and the teacher is told who's left out" with te
 
 test "nobody is moved to let in a student who is kept apart from each team" with test_tabs {
   play(() => {
-    room = six_in_threes()
+    room = Classroom()
     room.arrange("Ann | Ben")
     room.keep_apart("Cy Ann, Cy Ben")
     tab = open_board(room)

@@ -1,7 +1,7 @@
 // The pairs on a class's page.
 import test_tabs { BrowserTab, css }
 import server/scenarios { wait }
-import ./classroom { Classroom, six_in_threes }
+import ./classroom { Classroom }
 import ./main { play }
 
 with scenarios
@@ -26,7 +26,7 @@ fn add_pair(tab: BrowserTab, one: Str, other: Str) {
 
 test "the teacher adds and removes pairs" with test_tabs {
   play(() => {
-    room = six_in_threes()
+    room = Classroom()
     tab = open_pairs(room)
     expect tab.is_visible("Nobody is kept apart.")
     for (one, other) in [("Eve", "Cy"), ("Ann", "Ben"), ("Ben", "Ann")] {
@@ -50,7 +50,7 @@ test "the teacher adds and removes pairs" with test_tabs {
 test "the teacher is told where a new pair shares a team, and whether it's published"
     with test_tabs {
   play(() => {
-    room = six_in_threes()
+    room = Classroom()
     maps = room.another_project("Maps")
     for it in [room, maps] { it.arrange("Ann Ben Cy | Dee Eve Flo") }
     maps.publish()
@@ -67,7 +67,7 @@ test "the teacher is told where a new pair shares a team, and whether it's publi
 test "the class's page shows pairs only while the teacher asks, and its codes never do"
     with test_tabs {
   play(() => {
-    room = six_in_threes()
+    room = Classroom()
     tab = room.teacher.open_tab("/classes/{room.class_id}")
     page = tab.screen()
     tab.click("Print codes")
@@ -96,7 +96,7 @@ test "the class's page shows pairs only while the teacher asks, and its codes ne
 test "a pair that's slow to save, or isn't saved, is named on no later screen" with test_tabs {
   (is_offline, next) = (each(false, true), each("Hide pairs", "Print codes"))
   play(() => {
-    room = six_in_threes()
+    room = Classroom()
     room.arrange("Ann Ben |")
     tab = open_pairs(room)
     choose(tab, "Ann", "Ben")
@@ -113,7 +113,7 @@ type Return = back | link | reload
 test "a pair that was typed and not added isn't quoted when the teacher comes back" with test_tabs {
   way = Return.all[each(0..Return.all.size)]
   play(() => {
-    tab = open_pairs(six_in_threes())
+    tab = open_pairs(Classroom())
     choose(tab, "Ann", "Ben")
     tab.click("Print codes")
     expect_nobody_singled_out(tab)

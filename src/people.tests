@@ -1,7 +1,7 @@
 import test_tabs { open_tab }
 import server/scenarios { TestClient, anonymous, checkpoint }
 import ./account { mailed_code, signed_in }
-import ./classroom { volcanoes }
+import ./classroom { four_in_twos }
 import ./main { play }
 import ./people
 import ./reset
@@ -66,7 +66,7 @@ test "an admin can disable another, even the first, but not themselves" with sce
 test "a teacher can't enable or disable a student, even her own, but an admin can"
     with scenarios, test_tabs {
   play(() => {
-    (room, admin) = (volcanoes(), signed_in("admin"))
+    (room, admin) = (four_in_twos(), signed_in("admin"))
     for name in ["Ann", "Ben"] { _ = room.student(name) }
     (ann_id, ben_id) = (id_of(admin, "ann"), id_of(admin, "ben"))
     admin.send(Server.people.set_disabled(ann_id, true))

@@ -9,18 +9,18 @@ with scenarios
 test "a teacher starts a project, and their home page lists the newest first" with test_tabs {
   play(() => {
     room = Classroom()
-    room.write_down("Ann: Bo Cy, Bo:")
-    room.arrange("Ann Bo | Cy")
+    room.write_down("Ann: Ben Cy, Ben:")
+    room.arrange("Ann Ben | Cy")
     tab = room.teacher.open_tab("/classes/{room.class_id}")
     tab.click("New project")
-    tab.type("Project name", "Volcanoes")
+    tab.type("Project name", "Rivers")
     tab.type("Students in a team", "101")
     tab.click("Create project")
     expect tab.is_visible("A team has from 1 to 100 students.")
     tab.type("Students in a team", "2")
     tab.click("Create project")
     tab.visit("/")
-    expect tab.texts(css(".projects a")) == ["Volcanoes", "Bridges"]
+    expect tab.texts(css(".projects a")) == ["Rivers", "Volcanoes"]
     expect tab.texts(css(".projects small")) == ["0 answered · 0 placed", "2 answered · 3 placed"]
     expect tab.is_visible("6 students")
   })
@@ -40,11 +40,11 @@ test "a project is renamed and deleted, and the class's other project keeps its 
     room = Classroom()
     project_id = room.teacher.send(Server.projects.create(room.class_id, "Maps", 2))
     other = Classroom { ..room, project_id }
-    room.write_down("Ann: Bo")
+    room.write_down("Ann: Ben")
     other.write_down("Ann: Cy")
 
     tab = room.teacher.open_tab("/projects/{room.project_id}")
-    for step in ["Change Bridges", "Rename"] { tab.click(step) }
+    for step in ["Change Volcanoes", "Rename"] { tab.click(step) }
     tab.type("New name", "Towers")
     for step in ["Save", "Change Towers", "Delete", "Delete project"] { tab.click(step) }
     expect tab.texts(css(".projects a")) == ["Maps"]

@@ -12,18 +12,18 @@ test "the teacher is told who is stranded, publishes, and gets a screen with no 
     with test_tabs {
   play(() => {
     room = Classroom()
-    room.write_down("Ann: Di, Bo: Cy, Ed: Ann, Flo: Bo")
-    room.arrange("Ann Bo Cy | Di Ed")
+    room.write_down("Ann: Dee, Ben: Cy, Eve: Ann, Flo: Ben")
+    room.arrange("Ann Ben Cy | Dee Eve")
     tab = open_board(room)
     expect tab.is_disabled("Publish teams")
     tab.click("Place Flo in Team 2")
     tab.click("Publish teams")
     expect tab.has_text(
       css("dialog"),
-      "Ann, Ed and Flo will have none of their choices. 2 students haven't answered.",
+      "Ann, Eve and Flo will have none of their choices. 2 students haven't answered.",
     )
     tab.click("Publish")
-    expect room.board().stage is :published and shown_teams(tab) == "Ann Bo Cy | Di Ed Flo"
+    expect room.board().stage is :published and shown_teams(tab) == "Ann Ben Cy | Dee Eve Flo"
     expect tab.count(css(".student, .case, .wishes")) == 0
 
     tab.click("Unpublish")
@@ -38,10 +38,10 @@ test "an answer that strands someone while the teacher is confirming stops the p
     with test_tabs {
   play(() => {
     room = Classroom()
-    room.arrange("Ann Bo Cy | Di Ed Flo")
+    room.arrange("Ann Ben Cy | Dee Eve Flo")
     (ann, tab) = (room.student("Ann"), open_board(room))
     tab.click("Publish teams")
-    _ = ann.send(room.naming("Di"))
+    _ = ann.send(room.naming("Dee"))
     wait(2s)
     tab.click("Publish")
     expect tab.screen().contains("Look them over") and room.board().stage is :choosing
@@ -51,24 +51,24 @@ test "an answer that strands someone while the teacher is confirming stops the p
 test "unpublishing from a laptop doesn't put the choices on the classroom's screen" with test_tabs {
   play(() => {
     room = Classroom()
-    room.write_down("Ann: Di")
-    room.arrange("Ann Bo Cy | Di Ed Flo")
+    room.write_down("Ann: Dee")
+    room.arrange("Ann Ben Cy | Dee Eve Flo")
     room.publish(stranded: "Ann")
     (projector, laptop) = (open_board(room), open_board(room))
     for step in ["Unpublish", "Unpublish teams"] { laptop.click(step) }
     wait(3s)
-    expect laptop.texts(css(".case .badge")) == ["Di · Team 2"]
+    expect laptop.texts(css(".case .badge")) == ["Dee · Team 2"]
     expect projector.texts(css(".case .badge")).is_empty()
     projector.click("Show the board, with everyone's choices")
-    expect projector.texts(css(".case .badge")) == ["Di · Team 2"]
+    expect projector.texts(css(".case .badge")) == ["Dee · Team 2"]
   })
 }
 
 test "going back to the published teams doesn't show the choices, but a link does" with test_tabs {
   play(() => {
     room = Classroom()
-    room.write_down("Ann: Di")
-    room.arrange("Ann Bo Cy | Di Ed Flo")
+    room.write_down("Ann: Dee")
+    room.arrange("Ann Ben Cy | Dee Eve Flo")
     room.publish(stranded: "Ann")
     projector = open_board(room)
     projector.click("8B")
@@ -76,20 +76,20 @@ test "going back to the published teams doesn't show the choices, but a link doe
     projector.back()
     wait(1s)
     expect projector.is_visible("These teams are no longer published.")
-    for step in ["8B", "Bridges"] { projector.click(step) }
-    expect projector.texts(css(".case .badge")) == ["Di · Team 2"]
+    for step in ["8B", "Volcanoes"] { projector.click(step) }
+    expect projector.texts(css(".case .badge")) == ["Dee · Team 2"]
   })
 }
 
 test "the news of a last swap doesn't tell the class whom a student named" with test_tabs {
   play(() => {
-    room = Classroom("Ann\nBo\nCy\nDi")
-    room.write_down("Ann: Di")
-    room.arrange("Ann Bo | Cy Di")
+    room = Classroom("Ann\nBen\nCy\nDee")
+    room.write_down("Ann: Dee")
+    room.arrange("Ann Ben | Cy Dee")
     tab = open_board(room)
     tab.click(css(".swap b", text: "Swap Ann and Cy"))
     for step in ["Publish teams", "Publish"] { tab.click(step) }
-    expect shown_teams(tab) == "Bo Cy | Ann Di"
+    expect shown_teams(tab) == "Ben Cy | Ann Dee"
     expect not tab.screen().contains("Ann now has a friend")
   })
 }

@@ -2,7 +2,7 @@
 import tasks
 import test_tabs { BrowserTab, css }
 import server/scenarios { wait }
-import ./classroom { Classroom, volcanoes }
+import ./classroom { Classroom, four_in_twos }
 import ./main { play }
 import ./people { invited }
 import ./projects
@@ -16,7 +16,7 @@ const usual_question =
 
 // Volcanoes and Maps, which have the same choices and teams. Neither is published.
 fn paired_twice() -> (Classroom, Classroom) {
-  room = volcanoes()
+  room = four_in_twos()
   project_id = room.teacher.send(Server.projects.create(room.class_id, "Maps", 2))
   maps = Classroom { ..room, project_id }
   for project in [copy room, copy maps] {
@@ -70,14 +70,14 @@ test "each published project is listed, without those who'd keep a friend" with 
     room = Classroom()
     project_id = room.teacher.send(Server.projects.create(room.class_id, "Maps", 3))
     maps = Classroom { ..room, project_id }
-    _ = room.student("Cy").send(room.naming("Bo"))
-    room.write_down("Ann: Bo Di")
-    maps.write_down("Ann: Bo Di, Di: Bo")
-    room.arrange("Ann Bo Cy | Di Ed Flo")
-    maps.arrange("Ann Bo Di | Cy Ed Flo")
+    _ = room.student("Cy").send(room.naming("Ben"))
+    room.write_down("Ann: Ben Dee")
+    maps.write_down("Ann: Ben Dee, Dee: Ben")
+    room.arrange("Ann Ben Cy | Dee Eve Flo")
+    maps.arrange("Ann Ben Dee | Cy Eve Flo")
     room.publish()
     maps.publish()
-    expect warnings(ask_to_remove(room, "Bo")) == ["Bridges: Ann and Cy", "Maps: Di"]
+    expect warnings(ask_to_remove(room, "Ben")) == ["Volcanoes: Ann and Cy", "Maps: Dee"]
   })
 }
 
@@ -125,7 +125,7 @@ test "a warning that has emptied is asked about again too" with test_tabs {
 
 test "a student who joins while the teacher is being asked isn't removed" with test_tabs {
   play(() => {
-    room = volcanoes()
+    room = four_in_twos()
     tab = ask_to_remove(room, "Ben")
     _ = room.student("Ben")
     wait(3s)
@@ -151,13 +151,13 @@ test "a warning that comes late doesn't follow the teacher to the published scre
 
 test "of two removals at once, the second can't take Ann's last friend unannounced" {
   play(() => {
-    room = Classroom("Ann\nBo\nCy")
-    room.write_down("Ann: Bo Cy")
-    room.arrange("Ann Bo Cy")
+    room = Classroom("Ann\nBen\nCy")
+    room.write_down("Ann: Ben Cy")
+    room.arrange("Ann Ben Cy")
     room.publish()
-    removals = ["Bo", "Cy"].map(name => room.removing(name))
+    removals = ["Ben", "Cy"].map(name => room.removing(name))
     _ = simulate(only: [], () => tasks.map_index(2, i => room.teacher.post_call(removals[i])))
-    expect room.teams() is "Ann Bo" | "Ann Cy"
+    expect room.teams() is "Ann Ben" | "Ann Cy"
   })
 }
 

@@ -2,7 +2,7 @@ import tasks
 import test_tabs { css }
 import server/scenarios
 import ./account { joined }
-import ./classroom { Classroom }
+import ./classroom { Classroom, numbered_names }
 import ./main { play }
 import ./people { invited }
 import ./classes
@@ -17,15 +17,15 @@ test "a pasted class list is tidied and sorted, and each student gets a slip wit
     id = tess.send(Server.classes.create("8B"))
     tab = tess.open_tab("/classes/{id}")
     tab.click("Add students")
-    tab.type("Names, one on each line", "Cy\tYoung\n\n  ann Lee \nBo")
+    tab.type("Names, one on each line", "Cy\tYoung\n\n  ann Lee \nBen")
     tab.click("Add to class")
-    expect tab.texts(css("td .name")) == ["ann Lee", "Bo", "Cy Young"]
+    expect tab.texts(css("td .name")) == ["ann Lee", "Ben", "Cy Young"]
     expect tab.is_visible("0 of 3 joined")
 
     codes = tess.send(Server.roster.list(id)).filter_map(entry => entry.code)
     expect Set.of(codes).size == 3 and tab.texts(css(".join-code")) == codes
     tab.click("Print codes")
-    expect tab.texts(css(".slips .name")) == ["ann Lee", "Bo", "Cy Young"]
+    expect tab.texts(css(".slips .name")) == ["ann Lee", "Ben", "Cy Young"]
     expect tab.texts(css(".slips .join-code")) == codes
   })
 }
@@ -36,10 +36,10 @@ test "a list with a mistake in it adds nobody, and says why" {
     id = tess.send(Server.classes.create("8B"))
     tess.send(Server.roster.add(id, "Zoë"))
     mistakes: List<(Text, Text)> = [
-      ("Bo\nZOË", "Two students would be called ZOË. Add an initial to one."),
-      ("Bo\nbo", "Two students would be called bo. Add an initial to one."),
+      ("Ben\nZOË", "Two students would be called ZOË. Add an initial to one."),
+      ("Ben\nben", "Two students would be called ben. Add an initial to one."),
       (" \n", "Enter at least one name."),
-      ("Bo\n{"x".repeat(101)}", "Put one name on each line, of up to 100 characters."),
+      ("Ben\n{"x".repeat(101)}", "Put one name on each line, of up to 100 characters."),
       (numbered_names(100), "A class can have up to 100 students."),
     ]
 
@@ -52,22 +52,18 @@ test "a list with a mistake in it adds nobody, and says why" {
   })
 }
 
-pub fn numbered_names(count: Int) -> Text {
-  List.filled_by(count, number => Text("Student {number.zero_pad(2)}")).join("\n")
-}
-
 test "a student is renamed, but not to a classmate's name" with test_tabs {
   play(() => {
-    room = Classroom("Ann\nBo")
+    room = Classroom("Ann\nBen")
     tab = room.teacher.open_tab("/classes/{room.class_id}")
     tab.click("Change Ann")
     tab.click("Rename")
-    tab.type("New name", "bo")
+    tab.type("New name", "ben")
     tab.click("Save")
-    expect tab.is_visible("Two students would be called bo. Add an initial to one.")
+    expect tab.is_visible("Two students would be called ben. Add an initial to one.")
     tab.type("New name", "ANN")
     tab.click("Save")
-    expect tab.texts(css("td .name")) == ["ANN", "Bo"]
+    expect tab.texts(css("td .name")) == ["ANN", "Ben"]
   })
 }
 
@@ -76,7 +72,7 @@ test "a new code shuts out the account that used the old one, and hides what it 
   play(() => {
     room = Classroom()
     first = room.student("Ann")
-    _ = first.send(room.naming("Bo"))
+    _ = first.send(room.naming("Ben"))
     tab = room.teacher.open_tab("/classes/{room.class_id}")
     for step in ["Change Ann", "Give a new code", "Replace code"] { tab.click(step) }
     expect room.friends_seen_by(first) fails e and e.kind is :not_found
@@ -90,7 +86,7 @@ test "a new code shuts out the account that used the old one, and hides what it 
 test "an unused code can be replaced, unless the student has just joined with it" {
   play(() => {
     room = Classroom()
-    room.write_down("Ann: Bo")
+    room.write_down("Ann: Ben")
     lost = room.code("Ann")
     room.teacher.send(Server.roster.give_new_code(room.class_id, Seen.of(room.entry("Ann"))))
     expect joined("mal").send(Server.enrollment.join(lost)) fails e and e.kind is :invalid
@@ -99,29 +95,29 @@ test "an unused code can be replaced, unless the student has just joined with it
     ann = room.student("Ann")
     expect room.teacher.send(late_call) fails e and e.code == "changed_elsewhere"
     expect room.answer_seen_by(ann) is :written_down
-    expect room.board().choices[room.id("Ann")] == room.ids("Bo")
+    expect room.board().choices[room.id("Ann")] == room.ids("Ben")
   })
 }
 
 test "a student who is removed leaves their published team, and everyone's choices" with test_tabs {
   play(() => {
     room = Classroom()
-    room.write_down("Ann: Bo Cy, Bo: Ann")
-    bo = room.student("Bo")
-    room.arrange("Ann Bo Cy | Di Ed Flo")
+    room.write_down("Ann: Ben Cy, Ben: Ann")
+    ben = room.student("Ben")
+    room.arrange("Ann Ben Cy | Dee Eve Flo")
     room.publish()
     tab = room.teacher.open_tab("/classes/{room.class_id}")
-    for step in ["Change Bo", "Remove from class", "Remove"] { tab.click(step) }
-    expect room.teams() == "Ann Cy | Di Ed Flo" and room.board().plan.placed.size == 5
+    for step in ["Change Ben", "Remove from class", "Remove"] { tab.click(step) }
+    expect room.teams() == "Ann Cy | Dee Eve Flo" and room.board().plan.placed.size == 5
     expect room.board().choices.size == 1 and room.board().choices[room.id("Ann")] == room.ids("Cy")
-    expect bo.send(Server.enrollment.my_classes()).is_empty()
+    expect ben.send(Server.enrollment.my_classes()).is_empty()
   })
 }
 
 test "a name that differs only in its spaces is still a classmate's" {
   play(() => {
-    room = Classroom("Ann\nBo Li")
-    lookalikes: List<Name> = ["Bo Li ", " Bo Li", "Bo  Li", "Bo\tLi", "Bo\u{a0}Li"]
+    room = Classroom("Ann\nBen Li")
+    lookalikes: List<Name> = ["Ben Li ", " Ben Li", "Ben  Li", "Ben\tLi", "Ben\u{a0}Li"]
     for name in lookalikes {
       renaming = Server.roster.rename(room.class_id, room.id("Ann"), Edit.of(Name("Ann"), name))
       expect room.teacher.send(renaming) fails e and e.message.starts_with("Two students would be")
@@ -135,8 +131,8 @@ test "an invisible mark that's pasted with the list makes no second Ann, and no 
     expect room.teacher.send(Server.roster.add(room.class_id, "\u{200e}Ann")) fails e
       and e.message.starts_with("Two students would be")
 
-    room.teacher.send(Server.roster.add(room.class_id, "Bo\n\u{200e}\nCy"))
-    expect room.board().students.map(it => copy it.name) == ["Ann", "Bo", "Cy"]
+    room.teacher.send(Server.roster.add(room.class_id, "Ben\n\u{200e}\nCy"))
+    expect room.board().students.map(it => copy it.name) == ["Ann", "Ben", "Cy"]
   })
 }
 
@@ -163,14 +159,14 @@ test "no invisible character makes a name different, wherever it is, or makes a 
       check_name_is_free(others, name)
     }
 
-    expect read_names("Ann\n{mark} {mark}\nBo") == ["Ann", "Bo"]
+    expect read_names("Ann\n{mark} {mark}\nBen") == ["Ann", "Ben"]
   }
 }
 
 test "lists that are sent at once can't repeat a name, or take a class past 100" {
   play(() => {
     room = Classroom(numbered_names(98))
-    adding = ["Ann", "ann", "Bo", "Cy"].map(name => Server.roster.add(room.class_id, name))
+    adding = ["Ann", "ann", "Ben", "Cy"].map(name => Server.roster.add(room.class_id, name))
     _ = simulate(only: [], () => tasks.map_index(4, i => room.teacher.post_call(adding[i])))
     names = room.teacher.send(Server.roster.list(room.class_id)).map(it => it.name.lower_ascii())
     expect names.size == 100 and Set.of(names).size == 100

@@ -4,7 +4,7 @@ import tasks
 import test_tabs { css }
 import server/scenarios { TestClient }
 import ./board_page { open_board, shown_teams }
-import ./classroom { Classroom, six_in_threes }
+import ./classroom { Classroom, published_with_ann }
 import ./main { play }
 import ./people { invited }
 import ./classes
@@ -15,20 +15,10 @@ import ./teams
 
 with scenarios
 
-// Also returns Ann, who has named Ben there.
-pub fn published_volcanoes() -> (Classroom, TestClient) {
-  volcanoes = six_in_threes()
-  ann = volcanoes.student("Ann")
-  _ = ann.send(volcanoes.naming("Ben"))
-  volcanoes.arrange("Ann Ben Cy | Dee Eve Flo")
-  volcanoes.publish()
-  (volcanoes, ann)
-}
-
 test "the new project has the same teams and no answers, and can be published at once"
     with test_tabs {
   play(() => {
-    (volcanoes, ann) = published_volcanoes()
+    (volcanoes, ann) = published_with_ann()
     before = volcanoes.board()
     maps = volcanoes.next_project("Maps")
     tab = open_board(maps)
@@ -46,7 +36,7 @@ test "the new project has the same teams and no answers, and can be published at
 test "students choose afresh, and work on the new project leaves the earlier one alone"
     with test_tabs {
   play(() => {
-    (volcanoes, ann) = published_volcanoes()
+    (volcanoes, ann) = published_with_ann()
     before = volcanoes.board()
     maps = volcanoes.next_project("Maps")
     ballot = ann.open_tab("/my/{maps.project_id}")
@@ -71,7 +61,7 @@ test "students choose afresh, and work on the new project leaves the earlier one
 
 test "work on the earlier project leaves the new one alone" {
   play(() => {
-    (volcanoes, _) = published_volcanoes()
+    (volcanoes, _) = published_with_ann()
     (teacher, id) = (volcanoes.teacher, volcanoes.project_id)
     maps = volcanoes.next_project("Maps")
     before = maps.board()
@@ -86,7 +76,7 @@ test "work on the earlier project leaves the new one alone" {
 
 test "students who were added since wait to be placed, and the sizes don't grow" with test_tabs {
   play(() => {
-    (volcanoes, _) = published_volcanoes()
+    (volcanoes, _) = published_with_ann()
     volcanoes.remove("Cy")
     volcanoes.teacher.send(Server.roster.add(volcanoes.class_id, "Gus\nHal"))
     tab = open_board(volcanoes.next_project("Maps"))
@@ -99,7 +89,7 @@ test "students who were added since wait to be placed, and the sizes don't grow"
 
 test "one of a pair that shared a team waits, and the board says why" with test_tabs {
   play(() => {
-    (volcanoes, _) = published_volcanoes()
+    (volcanoes, _) = published_with_ann()
     volcanoes.keep_apart("Ann Ben, Cy Dee")
     before = volcanoes.board()
     tab = open_board(volcanoes.next_project("Maps"))
@@ -114,7 +104,7 @@ test "one of a pair that shared a team waits, and the board says why" with test_
 
 test "a project that's deleted, another class's or another teacher's is refused like any unknown one" {
   play(() => {
-    (room, (omar, _)) = (six_in_threes(), invited("omar", :teacher))
+    (room, (omar, _)) = (Classroom(), invited("omar", :teacher))
     deleted = room.another_project("Old")
     room.teacher.send(deleted.deleting())
     elsewhere = [copy room.teacher, copy omar].map(teacher => {
@@ -142,7 +132,7 @@ type Meanwhile = deletion | new_pair | removal
 test "a project that's started during another change sees all of that change, or none of it" {
   meanwhile = each(Meanwhile.deletion, Meanwhile.new_pair, Meanwhile.removal)
   play(() => {
-    room = six_in_threes()
+    room = Classroom()
     room.arrange("Ann Ben Cy | Dee Eve Flo")
     (teacher, class_id) = (room.teacher, room.class_id)
     creating = Server.projects.create_from(class_id, room.project_id, "Maps")

@@ -3,9 +3,8 @@ import calls { Seen }
 import test_tabs { BrowserTab, css }
 import server/scenarios { wait }
 import ./board_page { shown_teams }
-import ./classroom { Classroom, six_in_threes }
+import ./classroom { Classroom, published_with_ann }
 import ./main { play }
-import ./same_teams { published_volcanoes }
 import ./classes
 import ./teams
 
@@ -31,7 +30,7 @@ fn titles(room: Classroom) -> List<Text> {
 test "choosing a project asks for no size, and makes one project whatever the network does"
     with test_tabs {
   play(() => {
-    (room, _) = published_volcanoes()
+    (room, _) = published_with_ann()
     tab = maps_from_volcanoes(room)
     expect not tab.is_visible("Students in a team")
     tab.set_network(each(:ok, :lost_request(1), :lost_reply(1)))
@@ -49,7 +48,7 @@ test "choosing a project asks for no size, and makes one project whatever the ne
 test "the teams are taken as they're saved when the project is created, even the empty ones"
     with test_tabs {
   play(() => {
-    room = six_in_threes()
+    room = Classroom()
     plan = room.board().plan
     _ = room.teacher.send(
       Server.teams.rearrange(room.project_id, Seen.of(plan), plan.resized([2, 1, 3]))
@@ -70,7 +69,7 @@ test "if the chosen project is deleted meanwhile, the teacher is told, and can c
     with test_tabs {
   (has_another, delay) = (each(false, true), each(0s, 3s))
   play(() => {
-    (room, _) = published_volcanoes()
+    (room, _) = published_with_ann()
     if has_another { _ = room.another_project("Rivers") }
     tab = maps_from_volcanoes(room)
     room.teacher.send(room.deleting())
@@ -90,7 +89,7 @@ test "if the chosen project is deleted meanwhile, the teacher is told, and can c
 test "the form begins on empty teams, and offers the class's projects with the newest first"
     with test_tabs {
   play(() => {
-    (room, _) = published_volcanoes()
+    (room, _) = published_with_ann()
     tab = open_form(room)
     tab.type("Project name", "Maps")
     tab.type("Students in a team", "2")
@@ -111,7 +110,7 @@ test "the form begins on empty teams, and offers the class's projects with the n
 
 test "a class with no projects isn't offered the choice" with test_tabs {
   play(() => {
-    room = six_in_threes()
+    room = Classroom()
     tab = open_form(Classroom { ..room, class_id: room.teacher.send(Server.classes.create("9A")) })
     expect tab.count(css("dialog select")) == 0 and tab.is_visible("Students in a team")
   })
@@ -119,7 +118,7 @@ test "a class with no projects isn't offered the choice" with test_tabs {
 
 test "the form is the same whether or not a pair shares one of the chosen teams" with test_tabs {
   play(() => {
-    (room, _) = published_volcanoes()
+    (room, _) = published_with_ann()
     without_pairs = maps_from_volcanoes(room).screen()
     room.keep_apart("Ann Ben")
     expect maps_from_volcanoes(room).screen() == without_pairs

@@ -5,7 +5,7 @@ import server/scenarios { anonymous }
 import server/two_worlds
 import ../share/swaps
 import ./account { joined, signed_in }
-import ./classroom { Classroom, six_in_threes, volcanoes }
+import ./classroom { Classroom, four_in_twos }
 import ./main { play }
 import ./people { invited }
 import ./choices
@@ -20,18 +20,18 @@ test "nobody but Ann and her teacher can tell whom she named, before or after pu
   set_time_limit(5m)
   is_published = each(false, true)
   two_worlds.run(play, worlds => {
-    room = Classroom("Ann\nBo\nCy")
-    (ann, bo) = (room.student("Ann"), room.student("Bo"))
-    (naming_bo, naming_cy) = (room.naming("Bo"), room.naming("Cy"))
+    room = Classroom("Ann\nBen\nCy")
+    (ann, ben) = (room.student("Ann"), room.student("Ben"))
+    (naming_ben, naming_cy) = (room.naming("Ben"), room.naming("Cy"))
     _ = worlds.secretly_either(
       owner: room.teacher,
-      outsiders: [bo, signed_in("admin"), anonymous()],
-      () => ann.post_call(naming_bo),
+      outsiders: [ben, signed_in("admin"), anonymous()],
+      () => ann.post_call(naming_ben),
       () => ann.post_call(naming_cy),
     )
 
-    _ = bo.send(room.naming("Ann"))
-    room.arrange("Ann Bo Cy")
+    _ = ben.send(room.naming("Ann"))
+    room.arrange("Ann Ben Cy")
     if is_published { room.publish() }
   })
 }
@@ -42,7 +42,7 @@ test "the account that uses Ann's code can't tell whom the teacher wrote down, o
   set_time_limit(5m)
   (instead, later) = each(("Cy Dee", Later.nothing), ("", Later.closing), ("Cy", Later.ben_leaves))
   two_worlds.run(play, worlds => {
-    room = volcanoes()
+    room = four_in_twos()
     writing = [room.ids("Ben"), room.ids(instead)].map(friends => {
       Server.choices.save_for(room.project_id, room.id("Ann"), Edit.of(room.ids(""), friends))
     })
@@ -70,7 +70,7 @@ test "nobody but the teacher can tell that Ann is kept apart from the friend she
   set_time_limit(5m)
   is_published = each(false, true)
   two_worlds.run(play, worlds => {
-    room = six_in_threes()
+    room = Classroom()
     ann = room.student("Ann")
     adding = Server.pairs.add(room.class_id, room.id("Ann"), room.id("Dee"))
     _ = worlds.secretly(
@@ -93,7 +93,7 @@ test "a student can't tell where they've been placed until the teams are publish
   two_worlds.run(play, worlds => {
     room = Classroom()
     ann = room.student("Ann")
-    room.arrange("Bo |")
+    room.arrange("Ben |")
     placing = Server.teams.place(room.project_id, room.id("Ann"), 0)
     _ = worlds.secretly(
       owner: room.teacher,
@@ -106,12 +106,12 @@ test "a student can't tell where they've been placed until the teams are publish
 test "once the teams are published, a student can't tell who is in the others" {
   set_time_limit(5m)
   two_worlds.run(play, worlds => {
-    room = Classroom("Ann\nBo\nCy\nDi\nEd\nFlo\nGus")
+    room = Classroom("Ann\nBen\nCy\nDee\nEve\nFlo\nGus")
     ann = room.student("Ann")
-    room.arrange("Ann Bo Cy | Di Ed | Flo Gus")
-    (plan, ed) = (room.board().plan, room.id("Ed"))
+    room.arrange("Ann Ben Cy | Dee Eve | Flo Gus")
+    (plan, eve) = (room.board().plan, room.id("Eve"))
     changes = room.ids("Flo Gus").map(partner => {
-      swapped = swaps.swapped(plan, swaps.Swap { mover: ed, partner })
+      swapped = swaps.swapped(plan, swaps.Swap { mover: eve, partner })
       Server.teams.rearrange(room.project_id, calls.Seen.of(plan), swapped)
     })
 

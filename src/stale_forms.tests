@@ -21,7 +21,7 @@ table Form       | save_button: Str {
 
 // Opens the form and makes an edit, which is different on the two screens.
 fn Form.begin(self, room: Classroom, ann: scenarios.TestClient, is_first: Bool) -> BrowserTab {
-  (name, friend, team) = if is_first { ("First", "Cy", 1) } else { ("Second", "Di", 2) }
+  (name, friend, team) = if is_first { ("First", "Cy", 1) } else { ("Second", "Dee", 2) }
   tab = match self {
     :own_name => room.teacher.open_tab("/account")
     :class_name | :student_name => room.teacher.open_tab("/classes/{room.class_id}")
@@ -32,11 +32,11 @@ fn Form.begin(self, room: Classroom, ann: scenarios.TestClient, is_first: Bool) 
   match self {
     :own_name => tab.type("Your name", name)
     :class_name => rename(tab, "8B", name)
-    :project_name => rename(tab, "Bridges", name)
-    :student_name => rename(tab, "Bo", name)
+    :project_name => rename(tab, "Volcanoes", name)
+    :student_name => rename(tab, "Ben", name)
     :own_answer => tab.click(friend)
     :written_answer => {
-      for step in ["Choices (0 of 6 answered)", "Answer for Bo"] { tab.click(step) }
+      for step in ["Choices (0 of 6 answered)", "Answer for Ben"] { tab.click(step) }
       tab.type("Up to three classmates", friend)
       tab.click(test_tabs.role(:option, friend))
     }

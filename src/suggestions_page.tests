@@ -5,19 +5,18 @@ import server/scenarios { wait }
 import ../share/friends { Friends }
 import ../share/plan { Plan }
 import ./board_page { chip, open_board, shown_teams }
-import ./classroom { Classroom }
+import ./classroom { Classroom, numbered_names }
 import ./main { play }
-import ./roster { numbered_names }
 import ./choices
 import ./teams
 
 with scenarios
 
-// Ann and Flo are stranded. Bo has only Cy, so neither of those two can be swapped.
+// Ann and Flo are stranded. Ben has only Cy, so neither of those two can be swapped.
 fn two_stranded() -> Classroom {
   room = Classroom()
-  room.write_down("Ann: Di, Bo: Cy, Flo: Bo")
-  room.arrange("Ann Bo Cy | Di Ed Flo")
+  room.write_down("Ann: Dee, Ben: Cy, Flo: Ben")
+  room.arrange("Ann Ben Cy | Dee Eve Flo")
   room
 }
 
@@ -25,12 +24,12 @@ test "each stranded student has just the safe swaps, with the most helpful first
   play(() => {
     tab = open_board(two_stranded())
     expect tab.texts(css(".case h3")) == ["Ann", "Flo"]
-    expect tab.texts(css(".swap b")) == ["Swap Ann and Flo", "Swap Ann and Ed", "Swap Flo and Ann"]
+    expect tab.texts(css(".swap b")) == ["Swap Ann and Flo", "Swap Ann and Eve", "Swap Flo and Ann"]
     expect tab.texts(css(".swap small")) == [
-      "Ann joins Di",
+      "Ann joins Dee",
       "Also helps Flo",
-      "Ann joins Di",
-      "Flo joins Bo",
+      "Ann joins Dee",
+      "Flo joins Ben",
       "Also helps Ann",
     ]
   })
@@ -43,31 +42,31 @@ test "a swap is made once even if its reply is lost, and can be undone" with tes
     tab.set_network(each(:ok, :lost_reply(1)))
     tab.click(css(".swap b", text: "Swap Ann and Flo"))
     wait(3s)
-    expect shown_teams(tab) == "Bo Cy Flo | Ann Di Ed"
+    expect shown_teams(tab) == "Ben Cy Flo | Ann Dee Eve"
     expect tab.is_visible("Everyone who's placed and named someone has a friend.")
     tab.click("Undo")
-    expect room.teams() == "Ann Bo Cy | Di Ed Flo"
+    expect room.teams() == "Ann Ben Cy | Dee Eve Flo"
   })
 }
 
 test "a long list of swaps opens in full" with test_tabs {
   play(() => {
     room = Classroom()
-    room.write_down("Ann: Di")
-    room.arrange("Ann Bo Cy | Di Ed Flo")
+    room.write_down("Ann: Dee")
+    room.arrange("Ann Ben Cy | Dee Eve Flo")
     tab = open_board(room)
     tab.click("Show all 4 swaps")
-    expect tab.texts(css(".swap small"))[3] == "Di joins Ann"
+    expect tab.texts(css(".swap small"))[3] == "Dee joins Ann"
     expect tab.texts(css(".swap b"))
-      == ["Swap Ann and Ed", "Swap Ann and Flo", "Swap Di and Bo", "Swap Di and Cy"]
+      == ["Swap Ann and Eve", "Swap Ann and Flo", "Swap Dee and Ben", "Swap Dee and Cy"]
   })
 }
 
 test "the teacher is told why a student has no swap" with test_tabs {
   play(() => {
     room = Classroom()
-    room.write_down("Ann: Cy, Cy: Di, Bo: Flo")
-    room.arrange("Ann Bo | Cy Di")
+    room.write_down("Ann: Cy, Cy: Dee, Ben: Flo")
+    room.arrange("Ann Ben | Cy Dee")
     expect open_board(room).texts(css(".no-swap")) == [
       "No single swap would help without stranding someone else.",
       "None of them has been placed yet.",
@@ -80,9 +79,9 @@ test "the teacher can make a swap of their own, and sees whom it strands" with t
     tab = open_board(two_stranded())
     tab.click(chip("Cy"))
     tab.click("Swap with")
-    tab.click(test_tabs.role(:menuitem, "Ed, Team 2"))
-    expect shown_teams(tab) == "Ann Bo Ed | Cy Di Flo"
-    expect tab.texts(css(".case h3")) == ["Ann", "Bo", "Flo"]
+    tab.click(test_tabs.role(:menuitem, "Eve, Team 2"))
+    expect shown_teams(tab) == "Ann Ben Eve | Cy Dee Flo"
+    expect tab.texts(css(".case h3")) == ["Ann", "Ben", "Flo"]
   })
 }
 
@@ -114,12 +113,12 @@ test "the largest class is drawn with everyone stranded, and can be mixed afresh
 test "a swap names only the friends that the student would end up with" with test_tabs {
   play(() => {
     room = Classroom()
-    room.write_down("Ann: Bo Cy Flo")
-    room.arrange("Bo Cy | Ann")
+    room.write_down("Ann: Ben Cy Flo")
+    room.arrange("Ben Cy | Ann")
     tab = open_board(room)
     expect tab.texts(css(".case .end")) == ["Team 2"]
-    expect tab.texts(css(".case .badge")) == ["Bo · Team 1", "Cy · Team 1", "Flo · not placed"]
+    expect tab.texts(css(".case .badge")) == ["Ben · Team 1", "Cy · Team 1", "Flo · not placed"]
     expect tab.texts(css(".swap b, .swap small"))
-      == ["Swap Ann and Bo", "Ann joins Cy", "Swap Ann and Cy", "Ann joins Bo"]
+      == ["Swap Ann and Ben", "Ann joins Cy", "Swap Ann and Cy", "Ann joins Ben"]
   })
 }

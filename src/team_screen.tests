@@ -2,7 +2,7 @@
 import random
 import test_tabs { BrowserTab, css }
 import server/scenarios { wait }
-import ./classroom { Classroom, six_in_threes }
+import ./classroom { Classroom }
 import ./main { play }
 import ./teams { Board }
 
@@ -14,7 +14,7 @@ fn shown(tab: BrowserTab) -> Text { tab.texts(css("main")).join("") }
 
 test "unpublishing shows a student's answer only once they ask for it" with test_tabs {
   play(() => {
-    room = six_in_threes()
+    room = Classroom()
     (id, ann, ben) = (room.project_id, room.student("Ann"), room.student("Ben"))
     _ = ann.send(room.naming("Dee Eve"))
     room.arrange("Ann Ben Cy | Dee Eve Flo")
@@ -53,7 +53,7 @@ test "a screen that's left on a team shows that team, or the same words as every
   seed = u32(each(0..24))
   play(() => {
     var rng = random.new(seed)
-    room = six_in_threes()
+    room = Classroom()
     (id, me) = (room.project_id, ["Ann", "Ben", "Cy", "Dee"][Int(seed) % 4])
     room.write_down("Cy: Flo")
     student = room.student(me)

@@ -9,8 +9,9 @@ with scenarios
 test "when three students are sent to a team's last place at once, just one gets it" {
   play(() => {
     room = Classroom()
-    room.arrange("Ann Bo |")
-    placings = ["Cy", "Di", "Ed"].map(name => Server.teams.place(room.project_id, room.id(name), 0))
+    room.arrange("Ann Ben |")
+    placings =
+      ["Cy", "Dee", "Eve"].map(name => Server.teams.place(room.project_id, room.id(name), 0))
     _ = simulate(only: [], () => tasks.map_index(3, i => room.teacher.post_call(placings[i])))
     expect room.board().plan.head_count(0) == 3
   })
@@ -19,13 +20,13 @@ test "when three students are sent to a team's last place at once, just one gets
 test "nobody is placed in a team that's full or missing" {
   play(() => {
     room = Classroom()
-    room.arrange("Ann Bo Cy | Di")
+    room.arrange("Ann Ben Cy | Dee")
     for team in [0, 2, -1] {
-      expect room.teacher.send(Server.teams.place(room.project_id, room.id("Di"), team)) fails e
+      expect room.teacher.send(Server.teams.place(room.project_id, room.id("Dee"), team)) fails e
         and e.message == "That team has no free place."
     }
 
-    expect room.teams() == "Ann Bo Cy | Di"
+    expect room.teams() == "Ann Ben Cy | Dee"
   })
 }
 
@@ -37,42 +38,42 @@ fn swap_for_ann(room: Classroom, partner: Str) -> calls.ExportCall<Bool> {
 test "a suggestion is refused once a late answer has made it unsafe" {
   play(() => {
     room = Classroom()
-    room.write_down("Ann: Di")
-    room.arrange("Ann Bo Cy | Di Ed Flo")
-    _ = room.student("Bo").send(room.naming("Ann"))
-    expect room.teacher.send(swap_for_ann(room, "Ed")) fails e
+    room.write_down("Ann: Dee")
+    room.arrange("Ann Ben Cy | Dee Eve Flo")
+    _ = room.student("Ben").send(room.naming("Ann"))
+    expect room.teacher.send(swap_for_ann(room, "Eve")) fails e
       and e.message.contains("no longer works")
-    expect room.teams() == "Ann Bo Cy | Di Ed Flo"
+    expect room.teams() == "Ann Ben Cy | Dee Eve Flo"
   })
 }
 
-// Bo named both Ann and Cy, so either may leave, but not both.
+// Ben named both Ann and Cy, so either may leave, but not both.
 test "of two swaps that are each safe alone, just one is made if they're sent at once" {
   play(() => {
     room = Classroom()
-    room.write_down("Ann: Di, Bo: Ann Cy, Cy: Di")
-    room.arrange("Ann Bo Cy | Di Ed Flo")
+    room.write_down("Ann: Dee, Ben: Ann Cy, Cy: Dee")
+    room.arrange("Ann Ben Cy | Dee Eve Flo")
     for_cy = Swap { mover: room.id("Cy"), partner: room.id("Flo") }
     swapping = [
-      swap_for_ann(room, "Ed"),
+      swap_for_ann(room, "Eve"),
       Server.teams.make_swap(room.project_id, room.id("Cy"), for_cy),
     ]
     _ = simulate(only: [], () => tasks.map_index(2, i => room.teacher.post_call(swapping[i])))
-    expect room.teams() is "Bo Cy Ed | Ann Di Flo" | "Ann Bo Flo | Cy Di Ed"
+    expect room.teams() is "Ben Cy Eve | Ann Dee Flo" | "Ann Ben Flo | Cy Dee Eve"
   })
 }
 
 test "a swap that's sent twice doesn't swap back, even if the server crashes or its disk fails" {
   play(() => {
     room = Classroom()
-    room.write_down("Ann: Di")
-    room.arrange("Ann Bo Cy | Di Ed Flo")
+    room.write_down("Ann: Dee")
+    room.arrange("Ann Ben Cy | Dee Eve Flo")
     (same_call, swapping) =
-      (room.teacher.with_header("idempotency-key", "k"), swap_for_ann(room, "Ed"))
+      (room.teacher.with_header("idempotency-key", "k"), swap_for_ann(room, "Eve"))
     _ = simulate(() => same_call.post_call(swapping))
     _ = same_call.send(swapping)
     expect room.teacher.send(swapping) fails e and e.message.contains("no longer works")
-    expect room.teams() == "Bo Cy Ed | Ann Di Flo"
+    expect room.teams() == "Ben Cy Eve | Ann Dee Flo"
   })
 }
 
@@ -80,7 +81,7 @@ test "a whole plan is refused if it's out of date, too full or has an outsider" 
   play(() => {
     room = Classroom()
     empty = room.board().plan
-    room.arrange("Ann Bo | Cy")
+    room.arrange("Ann Ben | Cy")
     current = room.board().plan
     mistakes = [
       (empty, empty, "The teams have changed since then, so nothing was done."),
@@ -98,10 +99,10 @@ test "a whole plan is refused if it's out of date, too full or has an outsider" 
 test "publishing is refused if someone is unplaced, or is stranded without the teacher's knowing" {
   play(() => {
     room = Classroom()
-    room.arrange("Ann Bo Cy | Di Ed")
+    room.arrange("Ann Ben Cy | Dee Eve")
     expect room.publish() fails e and e.message == "Place every student before you publish."
-    room.arrange("Ann Bo Cy | Di Ed Flo")
-    room.write_down("Ann: Di")
+    room.arrange("Ann Ben Cy | Dee Eve Flo")
+    room.write_down("Ann: Dee")
     expect room.publish() fails e and e.message.contains("have just changed")
     room.publish(stranded: "Ann")
   })
@@ -111,10 +112,10 @@ test "published teams, and the choices behind them, stay as they are until they'
   play(() => {
     room = Classroom()
     (ann, id) = (room.student("Ann"), room.project_id)
-    room.arrange("Ann Bo Cy | Di Ed Flo")
+    room.arrange("Ann Ben Cy | Dee Eve Flo")
     room.publish()
     emptying = Server.teams.rearrange(id, Seen.of(room.board().plan), Plan {})
-    for change in [emptying, swap_for_ann(room, "Ed")] {
+    for change in [emptying, swap_for_ann(room, "Eve")] {
       expect room.teacher.send(change) fails e and e.message.contains("Unpublish them")
     }
 
@@ -123,12 +124,12 @@ test "published teams, and the choices behind them, stay as they are until they'
       expect room.teacher.send(change) fails e and e.message.contains("Unpublish them")
     }
 
-    expect ann.send(room.naming("Bo")) fails e
+    expect ann.send(room.naming("Ben")) fails e
       and e.message == "Choosing has closed for this project."
 
     room.teacher.send(Server.teams.unpublish(id))
     room.teacher.send(taking_out)
-    expect room.teams() == "Bo Cy | Di Ed Flo"
+    expect room.teams() == "Ben Cy | Dee Eve Flo"
   })
 }
 

@@ -4,7 +4,7 @@ import test_tabs { BrowserTab, css }
 import server/scenarios { wait }
 import ../share/apart
 import ./board_page { chip, open_board }
-import ./classroom { Classroom, six_in_threes }
+import ./classroom { Classroom }
 import ./main { play }
 import ./teams
 
@@ -12,7 +12,7 @@ with scenarios
 
 test "an Undo goes when the teacher leaves its project, and doesn't come back" with test_tabs {
   play(() => {
-    room = six_in_threes()
+    room = Classroom()
     _ = room.another_project("Maps")
     tab = open_board(room)
     tab.click("Place the rest")
@@ -33,7 +33,7 @@ test "an Undo goes when the teacher leaves its project, and doesn't come back" w
 
 test "an Undo goes when its project is deleted on another screen" with test_tabs {
   play(() => {
-    room = six_in_threes()
+    room = Classroom()
     tab = open_board(room)
     tab.click("Place the rest")
     room.teacher.send(room.deleting())
@@ -44,7 +44,7 @@ test "an Undo goes when its project is deleted on another screen" with test_tabs
 
 test "reloading while an Undo is offered doesn't warn of an unsaved change" with test_tabs {
   play(() => {
-    tab = open_board(six_in_threes())
+    tab = open_board(Classroom())
     tab.click("Place the rest")
     wait(3s)
     tab.reload()
@@ -57,7 +57,7 @@ const warning = "can't be undone"
 
 test "starting over asks first while a pair shares a team, and offers no Undo" with test_tabs {
   play(() => {
-    room = six_in_threes()
+    room = Classroom()
     room.arrange("Ann Ben Cy | Dee Eve Flo")
     room.keep_apart("Ann Ben")
     tab = open_board(room)
@@ -74,7 +74,7 @@ test "starting over asks first while a pair shares a team, and offers no Undo" w
 
 test "a late question about starting over isn't asked on another screen" with test_tabs {
   play(() => {
-    room = six_in_threes()
+    room = Classroom()
     room.arrange("Ann Ben |")
     tab = open_board(room)
     tab.set_network(:offline)
@@ -89,7 +89,7 @@ test "a late question about starting over isn't asked on another screen" with te
 
 test "agreeing to start over doesn't lose work that's done elsewhere meanwhile" with test_tabs {
   play(() => {
-    room = six_in_threes()
+    room = Classroom()
     room.arrange("Ann Ben |")
     room.keep_apart("Ann Ben")
     tab = open_board(room)
@@ -104,7 +104,7 @@ test "agreeing to start over doesn't lose work that's done elsewhere meanwhile" 
 test "a swap that parts a pair offers no Undo, and a pair that's added later refuses one"
     with test_tabs {
   play(() => {
-    room = six_in_threes()
+    room = Classroom()
     room.arrange("Ann Ben Cy | Dee Eve Flo")
     room.write_down("Ann: Dee")
     room.keep_apart("Ann Ben")
@@ -127,7 +127,7 @@ type Change = suggested_swap | own_swap | sizes | emptying | filling
 
 // Ann is stranded, and Flo is still to be placed.
 fn nearly_done() -> Classroom {
-  room = six_in_threes()
+  room = Classroom()
   room.write_down("Ann: Dee")
   room.arrange("Ann Cy Ben | Dee Eve")
   room

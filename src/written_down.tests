@@ -8,7 +8,7 @@ import ../share/plan { Plan }
 import ./access
 import ./board_page { answers_read }
 import ./choices
-import ./classroom { volcanoes }
+import ./classroom { four_in_twos }
 import ./enrollment
 import ./main { play }
 import ./state { Choice, Class, Project, State, Student }
@@ -18,7 +18,7 @@ with scenarios
 
 test "whoever uses Ann's code finds nobody ticked, and the teacher still reads Ben" with test_tabs {
   play(() => {
-    room = volcanoes()
+    room = four_in_twos()
     room.write_down("Ann: Ben")
     tab = room.student("Ann").open_tab("/my/{room.project_id}")
     expect not tab.is_checked("Ben") and tab.is_visible("0 of 3 picked")
@@ -31,7 +31,7 @@ test "a student is told only that there's an answer, before and after choosing c
     with test_tabs {
   named = each("Ben", "Cy Dee", "")
   play(() => {
-    room = volcanoes()
+    room = four_in_twos()
     room.write_down("Ann: {named}")
     tab = room.student("Ann").open_tab("/")
     expect tab.is_visible("Your teacher has written down an answer for you.")
@@ -48,7 +48,7 @@ test "a student's own answer replaces the teacher's whole, with no conflict" wit
   set_time_limit(2m)
   (written, own) = (each("Ben", "Cy", "Cy Dee", ""), each("Cy", ""))
   play(() => {
-    room = volcanoes()
+    room = four_in_twos()
     room.write_down("Ann: {written}")
     ann = room.student("Ann")
     tab = ann.open_tab("/")
@@ -63,7 +63,7 @@ test "a student's own answer replaces the teacher's whole, with no conflict" wit
 
 test "a right guess at a written-down answer is refused like a wrong one" {
   play(() => {
-    room = volcanoes()
+    room = four_in_twos()
     room.write_down("Ann: Ben")
     ann = room.student("Ann")
     for guess in ["Ben", "Cy"] {
@@ -76,7 +76,7 @@ test "a right guess at a written-down answer is refused like a wrong one" {
 
 test "a written-down answer still counts for the teams, and stays hidden after publishing" {
   play(() => {
-    room = volcanoes()
+    room = four_in_twos()
     room.write_down("Ann: Ben")
     ann = room.student("Ann")
     room.arrange("Ann Cy | Ben Dee")
