@@ -4,7 +4,6 @@ import server/request_search
 import server/scenarios { anonymous }
 import server/two_worlds
 import ./account { joined, signed_in }
-import ../share/swaps { Swap }
 import ./classroom { Classroom }
 import ./main { play }
 import ./people { invited }
@@ -91,21 +90,20 @@ fn set_up_class(name: Str) -> Customer {
   (ann, bo, cy, di) = ("{name}-ann", "{name}-bo", "{name}-cy", "{name}-di")
   class_id = teacher.send(Server.classes.create(Name("Class {name}")))
   teacher.send(Server.roster.add(class_id, "{ann}\n{bo}\n{cy}\n{di}"))
-  creating = Server.projects.create(class_id, Name("Project {name}"), 2)
+  project_id = teacher.send(Server.projects.create(class_id, Name("Project {name}"), 2))
 
-  room = Classroom { teacher, class_id, project_id: teacher.send(creating) }
+  room = Classroom { teacher, class_id, project_id }
   student = room.student(ann)
   _ = student.send(room.naming(bo))
 
   room.keep_apart("{ann} {cy}, {ann} {bo}")
   room.allow_together(ann, bo)
 
-  finished = Classroom { teacher, class_id, project_id: teacher.send(creating) }
+  finished = room.another_project(Name("Project {name}"), team_size: 2)
   finished.write_down("{bo}: {cy} {di}")
   finished.arrange("{ann} {bo} | {cy} {di}")
-  plan = finished.board().plan
-  _ = teacher.send(Server.teams.rearrange(finished.project_id, Seen.of(plan), plan.resized([2, 3])))
-  swap = Swap { mover: finished.id(cy), partner: finished.id(ann) }
+  finished.resize([2, 3])
+  swap = finished.swap_of("{cy} {ann}")
   _ = teacher.send(Server.teams.make_swap(finished.project_id, finished.id(bo), swap))
   finished.publish()
   teacher.send(Server.teams.unpublish(finished.project_id))

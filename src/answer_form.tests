@@ -2,9 +2,9 @@
 import random
 import test_tabs { BrowserTab, css, role }
 import server/scenarios
-import ./board_page { answers_read }
 import ./classroom { Classroom }
 import ./main { play }
+import ./screens { answers_read, open_choices }
 
 with scenarios
 
@@ -12,7 +12,7 @@ const field = "Up to three classmates"
 const advice = "Choose a classmate from the list, or clear what you've typed."
 
 fn open_form(room: Classroom, name: Str) -> BrowserTab {
-  tab = room.teacher.open_tab("/projects/{room.project_id}?show=choices")
+  tab = open_choices(room)
   tab.click("Answer for {name}")
   tab
 }

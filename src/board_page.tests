@@ -7,24 +7,9 @@ import ./main { play }
 import ./classes
 import ./projects
 import ./roster
+import ./screens { change_sizes, chip, open_board, pick, shown_teams }
 
 with scenarios
-
-pub fn open_board(room: Classroom) -> BrowserTab {
-  room.teacher.open_tab("/projects/{room.project_id}")
-}
-
-// The first two teams on the screen, written as "Ann Ben | Cy".
-pub fn shown_teams(tab: BrowserTab) -> Text {
-  [1, 2].map(number => tab.texts(css(".team:nth-child({number}) .name")).join(" ")).join(" | ")
-}
-
-// Each student's answer, as the teacher's table has it.
-pub fn answers_read(room: Classroom) -> List<Text> {
-  room.teacher.open_tab("/projects/{room.project_id}?show=choices").texts(css(".answer"))
-}
-
-pub fn chip(name: Str) -> Text { css(".student", text: name) }
 
 test "the teacher places students one at a time, and sees who has a friend" with test_tabs {
   play(() => {
@@ -216,7 +201,7 @@ test "sizes from a dialog that was left open don't undo those saved on another s
     tab = open_board(room)
     for step in ["Team sizes", "Make Team 1 larger"] { tab.click(step) }
     other = open_board(room)
-    for step in ["Team sizes", "Add a team", "Save sizes"] { other.click(step) }
+    change_sizes(other, "Add a team")
     wait(3s)
     tab.click("Save sizes")
     expect room.board().plan.sizes == [3, 3, 3]
@@ -249,7 +234,7 @@ test "a project that was started before the class list can be given teams" with 
     early = Classroom { ..room, class_id, project_id }
     tab = open_board(early)
     expect tab.screen().contains("The teams are 2 places short.")
-    for step in ["Team sizes", "Add a team", "Save sizes"] { tab.click(step) }
+    change_sizes(tab, "Add a team")
     expect early.board().plan.sizes == [4]
   })
 }
@@ -274,10 +259,7 @@ test "a classmate who leaves is dropped from an answer that's being written down
     room = Classroom()
     tab = open_board(room)
     for step in ["Choices (0 of 6 answered)", "Answer for Ann"] { tab.click(step) }
-    for name in ["Ben", "Cy", "Dee"] {
-      tab.type("Up to three classmates", name)
-      tab.click(test_tabs.role(:option, name))
-    }
+    for name in ["Ben", "Cy", "Dee"] { pick(tab, "Up to three classmates", name) }
 
     tab.type("Up to three classmates", "Eve")
     expect tab.count(test_tabs.role(:option, "Eve")) == 0

@@ -5,6 +5,7 @@ import ./classroom { Classroom }
 import ./main { play }
 import ./people { invited }
 import ./enrollment
+import ./screens { open_class }
 import ./teams
 import ./sample
 
@@ -33,7 +34,7 @@ test "a class is renamed, and then deleted with all that's in it" with scenarios
     room = Classroom()
     ann = room.student("Ann")
     _ = ann.send(room.naming("Ben"))
-    tab = room.teacher.open_tab("/classes/{room.class_id}")
+    tab = open_class(room)
     for step in ["Change 8B", "Rename"] { tab.click(step) }
     tab.type("New name", "9B")
     for step in ["Save", "Change 9B", "Delete", "Delete class"] { tab.click(step) }

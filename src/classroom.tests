@@ -2,7 +2,8 @@
 import calls { Edit, ExportCall, Seen }
 import server/scenarios { TestClient }
 import ../share/friends { Answer, Friends }
-import ../share/plan { TeamSize }
+import ../share/plan { Plan, TeamSize }
+import ../share/swaps { Swap }
 import ./account { joined }
 import ./choices
 import ./classes
@@ -46,9 +47,10 @@ pub fn numbered_names(count: Int) -> Text {
   List.filled_by(count, number => Text("Student {number.zero_pad(2)}")).join("\n")
 }
 
-// The same class, with a new project that has teams of three.
-pub fn Classroom.another_project(self, title: Name) -> Classroom {
-  Classroom { ..self, project_id: @teacher.send(Server.projects.create(@class_id, title, 3)) }
+// The same class, with a new project whose teams are empty.
+pub fn Classroom.another_project(self, title: Name, team_size: TeamSize = 3) -> Classroom {
+  creating = Server.projects.create(@class_id, title, team_size)
+  Classroom { ..self, project_id: @teacher.send(creating) }
 }
 
 // The same class, with a new project that starts from this one's teams.
@@ -160,6 +162,31 @@ pub fn Classroom.teams(self) -> Text {
   })
 
   names.join(" | ")
+}
+
+// A change from the teams as they are now to `plan`.
+pub fn Classroom.rearranging(self, plan: Plan) -> ExportCall<Bool> {
+  Server.teams.rearrange(@project_id, Seen.of(@board().plan), plan)
+}
+
+pub fn Classroom.resize(self, sizes: [TeamSize]) {
+  _ = @teacher.send(@rearranging(@board().plan.resized(sizes)))
+}
+
+// Takes two names with a space between them.
+pub fn Classroom.swap_of(self, names: Str) -> Swap {
+  ids = @ids(names)
+  Swap { mover: ids[0], partner: ids[1] }
+}
+
+pub fn Classroom.swapping_by_hand(self, names: Str) -> ExportCall<Bool> {
+  @rearranging(swaps.swapped(@board().plan, @swap_of(names)))
+}
+
+// The swap that would be suggested for the first of the two.
+pub fn Classroom.swapping_as_suggested(self, names: Str) -> ExportCall<Bool> {
+  swap = @swap_of(names)
+  Server.teams.make_swap(@project_id, swap.mover, swap)
 }
 
 pub fn Classroom.publish(self, stranded: Str = "") {

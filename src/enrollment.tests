@@ -4,6 +4,7 @@ import server/scenarios
 import ./account { joined }
 import ./classroom { Classroom }
 import ./main { play }
+import ./screens { open_class }
 
 with scenarios
 
@@ -18,7 +19,7 @@ test "a student joins by their code, however they type it, and the teacher sees 
     tab.click("Join class")
     expect tab.is_visible("8B") and tab.is_visible("Taught by tess. You're on the list as Ann.")
 
-    desk = room.teacher.open_tab("/classes/{room.class_id}")
+    desk = open_class(room)
     expect desk.is_visible("1 of 6 joined")
     expect desk.texts(css("td .status"))[..2] == ["ann@example.com", "Not yet"]
     desk.click("Print codes")

@@ -1,9 +1,9 @@
 // A student whose named friends have all left the class.
 import test_tabs { css }
 import server/scenarios { wait }
-import ./board_page { answers_read, chip, open_board }
 import ./classroom { four_in_twos }
 import ./main { play }
+import ./screens { answers_read, chip, open_board, open_project_as }
 import ./teams
 
 with scenarios
@@ -91,7 +91,7 @@ test "if her last friend leaves while her form is open, she can still choose nob
     room = four_in_twos()
     ann = room.student("Ann")
     _ = ann.send(room.naming("Ben"))
-    tab = ann.open_tab("/my/{room.project_id}")
+    tab = open_project_as(room, ann)
     room.remove("Ben")
     wait(3s)
     tab.click("I'm happy with anyone")

@@ -14,7 +14,6 @@ import ./enrollment
 import ./main { play }
 import ./my_projects { Classmate, Standing }
 import ./pairs
-import ./projects
 import ./roster
 import ./state { Stage }
 import ./teams { Outcome }
@@ -79,12 +78,8 @@ test "the server agrees with a plain model of a class" (seed: u32) with scenario
 
 fn World.new() -> World {
   room = Classroom(names.join("\n"))
-  project_id = room.teacher.send(Server.projects.create(room.class_id, "Maps", 3))
-  rooms: List<Classroom> = [copy room, Classroom { ..room, project_id }]
-  for it in rooms {
-    plan = it.board().plan
-    _ = it.teacher.send(Server.teams.rearrange(it.project_id, Seen.of(plan), plan.resized([3, 3])))
-  }
+  rooms: List<Classroom> = [copy room, room.another_project("Maps")]
+  for it in rooms { it.resize([3, 3]) }
 
   World {
     rooms,
@@ -173,7 +168,7 @@ fn World.take_step(edit self, step: Step, edit rng: random.Rng) {
     :swap_by_hand => {
       (after, plan) = (project.swapped(who, rng.below(5)), room.board().plan)
       placed = Map.of(after.teams.keys(), it => (copy @ids[it], after.teams[it]))
-      swapping = Server.teams.rearrange(id, Seen.of(plan), Plan { ..plan, placed })
+      swapping = room.rearranging(Plan { ..plan, placed })
       if goes_through(teacher, swapping, is_hidden and not @brings_together(project, after)) {
         @projects[number] = after
       }

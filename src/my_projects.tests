@@ -3,6 +3,7 @@ import test_tabs { css }
 import server/scenarios { becomes_true, wait }
 import ./classroom { Classroom }
 import ./main { play }
+import ./screens { open_board, open_project_as }
 import ./teams
 import ./enrollment
 import ./roster
@@ -35,7 +36,7 @@ test "naming nobody counts as an answer" with test_tabs {
   play(() => {
     room = Classroom()
     ann = room.student("Ann")
-    ann.open_tab("/my/{room.project_id}").click("I'm happy with anyone")
+    open_project_as(room, ann).click("I'm happy with anyone")
     expect room.friends_seen_by(ann) == room.ids("")
   })
 }
@@ -44,7 +45,7 @@ test "an answer is saved, and the student is told so, whatever the network does"
   play(() => {
     room = Classroom()
     ann = room.student("Ann")
-    tab = ann.open_tab("/my/{room.project_id}")
+    tab = open_project_as(room, ann)
     tab.click("Ben")
     tab.set_network(each(:lost_request(1), :lost_reply(1), :repeat(5s)))
     tab.click("Save my choices")
@@ -59,7 +60,7 @@ test "a student's screen follows the project, and ends with just their teammates
     room = Classroom()
     ann = room.student("Ann")
     _ = ann.send(room.naming("Ben Flo"))
-    tab = ann.open_tab("/my/{room.project_id}")
+    tab = open_project_as(room, ann)
     room.arrange("Ben Dee Eve | Flo Ann Cy")
     room.teacher.send(Server.teams.set_choosing(room.project_id, false))
     expect becomes_true(5s, () => tab.is_visible("Choosing has closed. You named:"))
@@ -83,7 +84,7 @@ test "a student's screen follows the project, and ends with just their teammates
 test "a student whose answer arrives after choosing has closed is told so" with test_tabs {
   play(() => {
     room = Classroom()
-    tab = room.student("Ann").open_tab("/my/{room.project_id}")
+    tab = open_project_as(room, room.student("Ann"))
     tab.click("Ben")
     tab.set_network(:late_request(2s))
     tab.click("Save my choices")
@@ -99,10 +100,10 @@ test "a student who comes after the teams are published is told to ask for one" 
     room.arrange("Ann Ben Cy | Dee Eve Flo")
     room.publish()
     room.teacher.send(Server.roster.add(room.class_id, "Gus\nHal"))
-    tab = room.student("Gus").open_tab("/my/{room.project_id}")
+    tab = open_project_as(room, room.student("Gus"))
     expect tab.has_text(css("main"), "Ask your teacher") and not tab.has_text(css("main"), "Hal")
 
-    desk = room.teacher.open_tab("/projects/{room.project_id}")
+    desk = open_board(room)
     expect desk.is_visible("Not in a team: Gus and Hal. Unpublish to place them.")
   })
 }
@@ -111,7 +112,7 @@ test "a classmate who leaves while they're picked doesn't use up a choice" with 
   play(() => {
     room = Classroom()
     ann = room.student("Ann")
-    tab = ann.open_tab("/my/{room.project_id}")
+    tab = open_project_as(room, ann)
     for name in ["Ben", "Cy", "Dee"] { tab.click(name) }
     room.remove("Ben")
     expect becomes_true(5s, () => tab.is_visible("2 of 3 picked"))
@@ -127,7 +128,7 @@ test "a friend who leaves before the student has touched anything causes no conf
     room = Classroom()
     ann = room.student("Ann")
     _ = ann.send(room.naming("Ben Dee"))
-    tab = ann.open_tab("/my/{room.project_id}")
+    tab = open_project_as(room, ann)
     room.remove("Dee")
     wait(3s)
     for step in ["Flo", "Save my choices"] { tab.click(step) }

@@ -5,10 +5,10 @@ import test_tabs { css }
 import server/scenarios { wait }
 import ../share/friends { Friends }
 import ./account { signed_in }
-import ./board_page { open_board }
 import ./classroom { Classroom }
 import ./main { play }
 import ./roster
+import ./screens { open_board, open_class, open_project_as }
 import ./state { Name }
 import ./pairs
 import ./teams
@@ -22,7 +22,7 @@ test "accents and capitals don't put a name last" with test_tabs {
     room = Classroom("Zoe\nÉmile\nAnn\nÁlvaro\nÖmer\nOmar\nben\nÇelik")
     ordered = "Álvaro Ann ben Çelik Émile Omar Ömer Zoe"
     room.keep_apart("Omar Zoe, Émile Ömer")
-    tab = room.teacher.open_tab("/classes/{room.class_id}")
+    tab = open_class(room)
     expect tab.texts(css("td .name")).join(" ") == ordered
     tab.click("Show pairs")
     expect tab.texts(css(".pairs .name")) == ["Émile and Ömer", "Omar and Zoe"]
@@ -33,7 +33,7 @@ test "accents and capitals don't put a name last" with test_tabs {
     expect board.texts(css(".tray .name")).join(" ") == ordered
     board.click("Choices (0 of 8 answered)")
     expect board.texts(css("td .name")).join(" ") == ordered
-    form = room.student("Ann").open_tab("/my/{room.project_id}")
+    form = open_project_as(room, room.student("Ann"))
     expect form.texts(css(".tile .name")).join(" ") == ordered.replace("Ann ", "")
   })
 }

@@ -2,7 +2,6 @@
 import calls { Edit, Seen }
 import tasks
 import server/scenarios
-import ../share/swaps { Swap }
 import ./account { signed_in }
 import ./classroom { Classroom, numbered_names }
 import ./main { play }
@@ -111,16 +110,6 @@ test "a class has up to 200 pairs, even if the last ones are sent at once" {
 
 pub const naming_ann_and_ben = "That would put together students who are kept apart: Ann and Ben."
 
-fn swap_of(room: Classroom, names: Str) -> Swap {
-  ids = room.ids(names)
-  Swap { mover: ids[0], partner: ids[1] }
-}
-
-fn swapping_by_hand(room: Classroom, names: Str) -> calls.ExportCall<Bool> {
-  plan = room.board().plan
-  Server.teams.rearrange(room.project_id, Seen.of(plan), swaps.swapped(plan, swap_of(room, names)))
-}
-
 test "each call that would bring a pair together is refused, naming the two" {
   play(() => {
     room = Classroom()
@@ -130,18 +119,18 @@ test "each call that would bring a pair together is refused, naming the two" {
     placing = Server.teams.place(room.project_id, room.id("Ben"), 0)
     expect refusal_of(room.teacher, placing).message == naming_ann_and_ben
     for call in [
-      Server.teams.make_swap(room.project_id, room.id("Ben"), swap_of(room, "Ben Cy")),
-      swapping_by_hand(room, "Ben Cy"),
+      room.swapping_as_suggested("Ben Cy"),
+      room.swapping_by_hand("Ben Cy"),
     ] {
       expect refusal_of(room.teacher, call).message == naming_ann_and_ben
     }
 
     expect room.teams() == "Ann Cy | Ben Dee"
-    _ = room.teacher.send(swapping_by_hand(room, "Ann Ben"))
+    _ = room.teacher.send(room.swapping_by_hand("Ann Ben"))
     expect room.teams() == "Ben Cy | Ann Dee"
 
     room.keep_apart("Cy Dee")
-    expect room.teacher.send(swapping_by_hand(room, "Ann Cy")) fails e
+    expect room.teacher.send(room.swapping_by_hand("Ann Cy")) fails e
       and e.message.ends_with(": Ann and Ben; Cy and Dee.")
   })
 }
@@ -175,8 +164,8 @@ test "a pair that already shares a team moves nobody, and stops only publishing"
     naming_them = "Before you publish, part the students who are kept apart: Ann and Ben."
     expect room.publish() fails e and e.message == naming_them
 
-    for names in ["Cy Dee", "Ben Eve"] { _ = teacher.send(swapping_by_hand(room, names)) }
-    expect teacher.send(swapping_by_hand(room, "Ben Eve")) fails e
+    for names in ["Cy Dee", "Ben Eve"] { _ = teacher.send(room.swapping_by_hand(names)) }
+    expect teacher.send(room.swapping_by_hand("Ben Eve")) fails e
       and e.message == naming_ann_and_ben
     room.publish()
     expect room.teams() == "Ann Dee Eve | Ben Cy Flo"
@@ -193,9 +182,8 @@ test "a pair that shares a team can move to another, but can't meet again once p
     room = Classroom()
     room.arrange("Ann Ben |")
     room.keep_apart("Ann Ben")
-    plan = room.board().plan
-    moved = plan.moved(room.id("Ann"), 1).moved(room.id("Ben"), 1)
-    _ = room.teacher.send(Server.teams.rearrange(room.project_id, Seen.of(plan), moved))
+    moved = room.board().plan.moved(room.id("Ann"), 1).moved(room.id("Ben"), 1)
+    _ = room.teacher.send(room.rearranging(moved))
     room.arrange("Ann |")
     expect room.arrange("| Ann") fails e and e.message == naming_ann_and_ben
   })

@@ -3,11 +3,11 @@ import calls { Edit }
 import test_tabs { BrowserTab, css }
 import server/scenarios { wait }
 import ../share/friends { Friends }
-import ./board_page { chip, open_board, shown_teams }
 import ./classroom { Classroom, numbered_names }
 import ./main { play }
 import ./pairs { naming_ann_and_ben }
 import ./choices
+import ./screens { chip, open_board, shown_teams, swap_as_suggested, swap_by_hand }
 
 with scenarios
 
@@ -17,10 +17,6 @@ fn refusal_on(tab: BrowserTab) -> Text {
   tab.click("OK")
   expect not tab.screen().contains(message)
   message
-}
-
-fn swap_by_hand(tab: BrowserTab, name: Str, partner: Str) {
-  for step in [chip(name), "Swap with", test_tabs.role(:menuitem, partner)] { tab.click(step) }
 }
 
 // The screen hears nothing during these steps, and its own calls go out afterward.
@@ -71,7 +67,7 @@ test "a stale screen is judged by the saved list" with test_tabs {
     tab = open_board(room)
     while_stale(tab, () => {
       room.keep_apart("Ben Eve")
-      tab.click(css(".swap b", text: "Swap Ann and Eve"))
+      swap_as_suggested(tab, "Swap Ann and Eve")
     })
 
     expect refusal_on(tab).ends_with(": Ben and Eve.")

@@ -3,20 +3,19 @@ import test_tabs { BrowserTab, css }
 import server/scenarios { wait }
 import ./classroom { Classroom }
 import ./main { play }
+import ./screens { mentions, open_class, pick }
 
 with scenarios
 
 fn open_pairs(room: Classroom) -> BrowserTab {
-  tab = room.teacher.open_tab("/classes/{room.class_id}")
+  tab = open_class(room)
   tab.click("Show pairs")
   tab
 }
 
 fn choose(tab: BrowserTab, one: Str, other: Str) {
-  for (field, name) in [("Student", one), ("Keep apart from", other)] {
-    tab.type(field, name)
-    tab.click(test_tabs.role(:option, name))
-  }
+  pick(tab, "Student", one)
+  pick(tab, "Keep apart from", other)
 }
 
 fn add_pair(tab: BrowserTab, one: Str, other: Str) {
@@ -68,7 +67,7 @@ test "the class's page shows pairs only while the teacher asks, and its codes ne
     with test_tabs {
   play(() => {
     room = Classroom()
-    tab = room.teacher.open_tab("/classes/{room.class_id}")
+    tab = open_class(room)
     page = tab.screen()
     tab.click("Print codes")
     codes = tab.screen()
@@ -133,6 +132,5 @@ test "a pair that was typed and not added isn't quoted when the teacher comes ba
 
 // Ann and Ben are named as often as Dee is.
 fn expect_nobody_singled_out(tab: BrowserTab) {
-  mentions = ["Ann", "Ben", "Dee"].map(name => tab.screen().split_text(name).list().size)
-  expect mentions[0] == mentions[2] and mentions[1] == mentions[2]
+  for name in ["Ann", "Ben"] { expect mentions(tab, name) == mentions(tab, "Dee") }
 }

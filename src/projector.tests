@@ -3,9 +3,11 @@ import random
 import test_tabs { BrowserTab, css }
 import server/scenarios { wait }
 import ../share/swaps
-import ./board_page { chip, open_board, shown_teams }
 import ./classroom { Classroom }
 import ./main { play }
+import ./screens {
+  change_sizes, chip, mentions, open_board, shown_teams, swap_as_suggested, swap_by_hand,
+}
 import ./teams
 
 with scenarios
@@ -25,8 +27,7 @@ fn expect_only_teams(projector: BrowserTab, room: Classroom) {
   is_published = room.board().stage is :published
   if is_published { expect shown_teams(projector) == room.teams() }
   for name in names {
-    mentions = projector.screen().split_text(name).list().size - 1
-    expect mentions == if is_published { 1 } else { 0 }
+    expect mentions(projector, name) == if is_published { 1 } else { 0 }
   }
 }
 
@@ -83,18 +84,21 @@ type Work =
   | refused_swap
   | refused_placing
 
-fn clicks_for(work: Work) -> List<Text> {
-  match work {
-    :suggested_swap => [css(".swap b", text: "Swap Aisha and Kenji")]
-    :own_swap => [chip("Aisha"), "Swap with", test_tabs.role(:menuitem, "Hugo, Team 2")]
-    :sizes => ["Team sizes", "Make Team 1 larger", "Save sizes"]
-    :mixing => ["Start over", "Place the rest"]
-    :picking => [chip("Aisha")]
-    :answering => ["Choices (2 of 4 answered)", "Answer for Aisha"]
-    :confirming => ["Publish teams"]
-    :starting_over => ["Start over"]
-    :refused_swap => [chip("Aisha"), "Swap with", test_tabs.role(:menuitem, "Kenji, Team 2")]
-    :refused_placing => clicks_for(:sizes) + [chip("Hugo"), "Place Hugo in Team 1"]
+fn Work.make(self, tab: BrowserTab) {
+  match self {
+    :suggested_swap => swap_as_suggested(tab, "Swap Aisha and Kenji")
+    :own_swap => swap_by_hand(tab, "Aisha", "Hugo, Team 2")
+    :sizes => change_sizes(tab, "Make Team 1 larger")
+    :mixing => for step in ["Start over", "Place the rest"] { tab.click(step) }
+    :picking => tab.click(chip("Aisha"))
+    :answering => for step in ["Choices (2 of 4 answered)", "Answer for Aisha"] { tab.click(step) }
+    :confirming => tab.click("Publish teams")
+    :starting_over => tab.click("Start over")
+    :refused_swap => swap_by_hand(tab, "Aisha", "Kenji, Team 2")
+    :refused_placing => {
+      change_sizes(tab, "Make Team 1 larger")
+      for step in [chip("Hugo"), "Place Hugo in Team 1"] { tab.click(step) }
+    }
   }
 }
 
@@ -106,7 +110,7 @@ test "nothing about a student is left over from the teacher's last piece of work
     if work is :refused_swap | :refused_placing { room.keep_apart("Aisha Hugo") }
     if work is :starting_over { room.keep_apart("Aisha Diego") }
     tab = open_board(room)
-    for target in clicks_for(work) { tab.click(target) }
+    work.make(tab)
     if work is :starting_over { room.allow_together("Aisha", "Diego") }
 
     board = room.board()

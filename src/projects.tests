@@ -3,6 +3,7 @@ import server/scenarios
 import ./classroom { Classroom }
 import ./main { play }
 import ./people { invited }
+import ./screens { open_board, open_class }
 
 with scenarios
 
@@ -11,7 +12,7 @@ test "a teacher starts a project, and their home page lists the newest first" wi
     room = Classroom()
     room.write_down("Ann: Ben Cy, Ben:")
     room.arrange("Ann Ben | Cy")
-    tab = room.teacher.open_tab("/classes/{room.class_id}")
+    tab = open_class(room)
     tab.click("New project")
     tab.type("Project name", "Rivers")
     tab.type("Students in a team", "101")
@@ -38,12 +39,11 @@ test "a project is renamed and deleted, and the class's other project keeps its 
     with test_tabs {
   play(() => {
     room = Classroom()
-    project_id = room.teacher.send(Server.projects.create(room.class_id, "Maps", 2))
-    other = Classroom { ..room, project_id }
+    other = room.another_project("Maps", team_size: 2)
     room.write_down("Ann: Ben")
     other.write_down("Ann: Cy")
 
-    tab = room.teacher.open_tab("/projects/{room.project_id}")
+    tab = open_board(room)
     for step in ["Change Volcanoes", "Rename"] { tab.click(step) }
     tab.type("New name", "Towers")
     for step in ["Save", "Change Towers", "Delete", "Delete project"] { tab.click(step) }

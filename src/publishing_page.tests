@@ -1,9 +1,9 @@
 // Closing and publishing, through the page.
 import test_tabs { css }
 import server/scenarios { wait }
-import ./board_page { open_board, shown_teams }
 import ./classroom { Classroom }
 import ./main { play }
+import ./screens { open_board, shown_teams, swap_as_suggested }
 import ./teams
 
 with scenarios
@@ -87,7 +87,7 @@ test "the news of a last swap doesn't tell the class whom a student named" with 
     room.write_down("Ann: Dee")
     room.arrange("Ann Ben | Cy Dee")
     tab = open_board(room)
-    tab.click(css(".swap b", text: "Swap Ann and Cy"))
+    swap_as_suggested(tab, "Swap Ann and Cy")
     for step in ["Publish teams", "Publish"] { tab.click(step) }
     expect shown_teams(tab) == "Ben Cy | Ann Dee"
     expect not tab.screen().contains("Ann now has a friend")

@@ -5,8 +5,8 @@ import server/scenarios { wait }
 import ./classroom { Classroom, four_in_twos }
 import ./main { play }
 import ./people { invited }
-import ./projects
 import ./roster
+import ./screens { mentions, open_class }
 import ./teams
 
 with scenarios
@@ -17,8 +17,7 @@ const usual_question =
 // Volcanoes and Maps, which have the same choices and teams. Neither is published.
 fn paired_twice() -> (Classroom, Classroom) {
   room = four_in_twos()
-  project_id = room.teacher.send(Server.projects.create(room.class_id, "Maps", 2))
-  maps = Classroom { ..room, project_id }
+  maps = room.another_project("Maps", team_size: 2)
   for project in [copy room, copy maps] {
     project.write_down("Ann: Ben Cy, Ben: Ann, Cy: Ben")
     project.arrange("Ann Ben | Cy Dee")
@@ -28,7 +27,7 @@ fn paired_twice() -> (Classroom, Classroom) {
 }
 
 fn ask_to_remove(room: Classroom, name: Str) -> BrowserTab {
-  tab = room.teacher.open_tab("/classes/{room.class_id}")
+  tab = open_class(room)
   tab.click("Change {name}")
   tab.click("Remove from class")
   tab
@@ -68,8 +67,7 @@ test "removing Ann warns of Ben, and removing Dee asks only the usual question" 
 test "each published project is listed, without those who'd keep a friend" with test_tabs {
   play(() => {
     room = Classroom()
-    project_id = room.teacher.send(Server.projects.create(room.class_id, "Maps", 3))
-    maps = Classroom { ..room, project_id }
+    maps = room.another_project("Maps")
     _ = room.student("Cy").send(room.naming("Ben"))
     room.write_down("Ann: Ben Dee")
     maps.write_down("Ann: Ben Dee, Dee: Ben")
@@ -138,14 +136,14 @@ test "a warning that comes late doesn't follow the teacher to the published scre
   play(() => {
     (room, _) = paired_twice()
     room.publish(stranded: "Cy")
-    tab = room.teacher.open_tab("/classes/{room.class_id}")
+    tab = open_class(room)
     tab.click("Change Ben")
     tab.set_network(:late_request(5s), only: "removal_warning")
     tab.click("Remove from class")
     tab.click("Volcanoes")
     wait(10s)
     expect tab.is_visible("Unpublish") and tab.count(css("dialog")) == 0
-    expect tab.screen().split_text("Ann").list().size == 2  // She's named once, in her team.
+    expect mentions(tab, "Ann") == 1  // She's named once, in her team.
   })
 }
 

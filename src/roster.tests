@@ -7,6 +7,7 @@ import ./main { play }
 import ./people { invited }
 import ./classes
 import ./enrollment
+import ./screens { open_class }
 
 with scenarios
 
@@ -55,7 +56,7 @@ test "a list with a mistake in it adds nobody, and says why" {
 test "a student is renamed, but not to a classmate's name" with test_tabs {
   play(() => {
     room = Classroom("Ann\nBen")
-    tab = room.teacher.open_tab("/classes/{room.class_id}")
+    tab = open_class(room)
     tab.click("Change Ann")
     tab.click("Rename")
     tab.type("New name", "ben")
@@ -73,7 +74,7 @@ test "a new code shuts out the account that used the old one, and hides what it 
     room = Classroom()
     first = room.student("Ann")
     _ = first.send(room.naming("Ben"))
-    tab = room.teacher.open_tab("/classes/{room.class_id}")
+    tab = open_class(room)
     for step in ["Change Ann", "Give a new code", "Replace code"] { tab.click(step) }
     expect room.friends_seen_by(first) fails e and e.kind is :not_found
 
@@ -106,7 +107,7 @@ test "a student who is removed leaves their published team, and everyone's choic
     ben = room.student("Ben")
     room.arrange("Ann Ben Cy | Dee Eve Flo")
     room.publish()
-    tab = room.teacher.open_tab("/classes/{room.class_id}")
+    tab = open_class(room)
     for step in ["Change Ben", "Remove from class", "Remove"] { tab.click(step) }
     expect room.teams() == "Ann Cy | Dee Eve Flo" and room.board().plan.placed.size == 5
     expect room.board().choices.size == 1 and room.board().choices[room.id("Ann")] == room.ids("Cy")

@@ -3,7 +3,6 @@ import calls { Edit, Seen }
 import tasks
 import test_tabs { css }
 import server/scenarios { TestClient }
-import ./board_page { open_board, shown_teams }
 import ./classroom { Classroom, published_with_ann }
 import ./main { play }
 import ./people { invited }
@@ -11,6 +10,7 @@ import ./classes
 import ./pairs
 import ./projects
 import ./roster
+import ./screens { open_board, open_project_as, shown_teams, swap_as_suggested }
 import ./teams
 
 with scenarios
@@ -29,7 +29,7 @@ test "the new project has the same teams and no answers, and can be published at
     expect volcanoes.board() == before
 
     maps.publish()
-    expect ann.open_tab("/my/{maps.project_id}").texts(css(".portraits .name")) == ["Ben", "Cy"]
+    expect open_project_as(maps, ann).texts(css(".portraits .name")) == ["Ben", "Cy"]
   })
 }
 
@@ -39,7 +39,7 @@ test "students choose afresh, and work on the new project leaves the earlier one
     (volcanoes, ann) = published_with_ann()
     before = volcanoes.board()
     maps = volcanoes.next_project("Maps")
-    ballot = ann.open_tab("/my/{maps.project_id}")
+    ballot = open_project_as(maps, ann)
     expect ballot.is_visible("0 of 3 picked") and ballot.count(css(".portraits")) == 0
     for step in ["Dee", "Save my choices"] { ballot.click(step) }
 
@@ -48,7 +48,7 @@ test "students choose afresh, and work on the new project leaves the earlier one
     tab.click("Show all 4 swaps")
     expect tab.texts(css(".swap b"))
       == ["Swap Ann and Eve", "Swap Ann and Flo", "Swap Dee and Ben", "Swap Dee and Cy"]
-    tab.click(css(".swap b", text: "Swap Ann and Eve"))
+    swap_as_suggested(tab, "Swap Ann and Eve")
     expect maps.teams() == "Ben Cy Eve | Ann Dee Flo" and volcanoes.board() == before
 
     as_left = maps.board()
@@ -68,7 +68,7 @@ test "work on the earlier project leaves the new one alone" {
     teacher.send(Server.teams.unpublish(id))
     teacher.send(Server.teams.set_choosing(id, true))
     volcanoes.write_down("Ben: Flo")
-    _ = teacher.send(Server.teams.rearrange(id, Seen.of(before.plan), before.plan.resized([2, 4])))
+    volcanoes.resize([2, 4])
     _ = teacher.send(Server.projects.rename(id, Edit.of("Volcanoes", "Lava")))
     expect maps.board() == before
   })

@@ -2,16 +2,15 @@
 import calls { Seen }
 import test_tabs { BrowserTab, css }
 import server/scenarios { wait }
-import ./board_page { shown_teams }
 import ./classroom { Classroom, published_with_ann }
 import ./main { play }
 import ./classes
-import ./teams
+import ./screens { open_class, shown_teams }
 
 with scenarios
 
 fn open_form(room: Classroom) -> BrowserTab {
-  tab = room.teacher.open_tab("/classes/{room.class_id}")
+  tab = open_class(room)
   tab.click("New project")
   tab
 }
@@ -49,10 +48,7 @@ test "the teams are taken as they're saved when the project is created, even the
     with test_tabs {
   play(() => {
     room = Classroom()
-    plan = room.board().plan
-    _ = room.teacher.send(
-      Server.teams.rearrange(room.project_id, Seen.of(plan), plan.resized([2, 1, 3]))
-    )
+    room.resize([2, 1, 3])
     room.arrange("Ann | | Ben")
     tab = maps_from_volcanoes(room)
     room.arrange("| | Cy")

@@ -3,7 +3,6 @@
 import calls { Edit }
 import server/scenarios { anonymous }
 import server/two_worlds
-import ../share/swaps
 import ./account { joined, signed_in }
 import ./classroom { Classroom, four_in_twos }
 import ./main { play }
@@ -109,12 +108,7 @@ test "once the teams are published, a student can't tell who is in the others" {
     room = Classroom("Ann\nBen\nCy\nDee\nEve\nFlo\nGus")
     ann = room.student("Ann")
     room.arrange("Ann Ben Cy | Dee Eve | Flo Gus")
-    (plan, eve) = (room.board().plan, room.id("Eve"))
-    changes = room.ids("Flo Gus").map(partner => {
-      swapped = swaps.swapped(plan, swaps.Swap { mover: eve, partner })
-      Server.teams.rearrange(room.project_id, calls.Seen.of(plan), swapped)
-    })
-
+    changes = ["Eve Flo", "Eve Gus"].map(names => room.swapping_by_hand(names))
     _ = worlds.secretly_either(
       owner: room.teacher,
       outsiders: [ann],

@@ -2,9 +2,9 @@
 import test_tabs { BrowserTab }
 import server/scenarios { wait }
 import ./account
-import ./board_page { open_board }
 import ./classroom { Classroom }
 import ./main { play }
+import ./screens { open_board, open_class, open_project_as, pick }
 import ./teams
 
 with scenarios
@@ -24,9 +24,9 @@ fn Form.begin(self, room: Classroom, ann: scenarios.TestClient, is_first: Bool) 
   (name, friend, team) = if is_first { ("First", "Cy", 1) } else { ("Second", "Dee", 2) }
   tab = match self {
     :own_name => room.teacher.open_tab("/account")
-    :class_name | :student_name => room.teacher.open_tab("/classes/{room.class_id}")
+    :class_name | :student_name => open_class(room)
     :project_name | :written_answer | :sizes => open_board(room)
-    :own_answer => ann.open_tab("/my/{room.project_id}")
+    :own_answer => open_project_as(room, ann)
   }
 
   match self {
@@ -37,8 +37,7 @@ fn Form.begin(self, room: Classroom, ann: scenarios.TestClient, is_first: Bool) 
     :own_answer => tab.click(friend)
     :written_answer => {
       for step in ["Choices (0 of 6 answered)", "Answer for Ben"] { tab.click(step) }
-      tab.type("Up to three classmates", friend)
-      tab.click(test_tabs.role(:option, friend))
+      pick(tab, "Up to three classmates", friend)
     }
     :sizes => {
       tab.click("Team sizes")

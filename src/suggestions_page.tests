@@ -4,11 +4,10 @@ import test_tabs { css }
 import server/scenarios { wait }
 import ../share/friends { Friends }
 import ../share/plan { Plan }
-import ./board_page { chip, open_board, shown_teams }
 import ./classroom { Classroom, numbered_names }
 import ./main { play }
 import ./choices
-import ./teams
+import ./screens { open_board, shown_teams, swap_as_suggested, swap_by_hand }
 
 with scenarios
 
@@ -40,7 +39,7 @@ test "a swap is made once even if its reply is lost, and can be undone" with tes
     room = two_stranded()
     tab = open_board(room)
     tab.set_network(each(:ok, :lost_reply(1)))
-    tab.click(css(".swap b", text: "Swap Ann and Flo"))
+    swap_as_suggested(tab, "Swap Ann and Flo")
     wait(3s)
     expect shown_teams(tab) == "Ben Cy Flo | Ann Dee Eve"
     expect tab.is_visible("Everyone who's placed and named someone has a friend.")
@@ -77,9 +76,7 @@ test "the teacher is told why a student has no swap" with test_tabs {
 test "the teacher can make a swap of their own, and sees whom it strands" with test_tabs {
   play(() => {
     tab = open_board(two_stranded())
-    tab.click(chip("Cy"))
-    tab.click("Swap with")
-    tab.click(test_tabs.role(:menuitem, "Eve, Team 2"))
+    swap_by_hand(tab, "Cy", "Eve, Team 2")
     expect shown_teams(tab) == "Ann Ben Eve | Cy Dee Flo"
     expect tab.texts(css(".case h3")) == ["Ann", "Ben", "Flo"]
   })
@@ -99,7 +96,7 @@ test "the largest class is drawn with everyone stranded, and can be mixed afresh
       _ = room.teacher.send(Server.choices.save_for(id, student.id, Edit.of(Friends([]), friends)))
     }
 
-    _ = room.teacher.send(Server.teams.rearrange(id, Seen.of(board.plan), plan))
+    _ = room.teacher.send(room.rearranging(plan))
     tab = open_board(room)
 
     // A student can trade with any of 50, or have any of three friends trade with any of 49.

@@ -4,6 +4,7 @@ import test_tabs { BrowserTab, css }
 import server/scenarios { wait }
 import ./classroom { Classroom }
 import ./main { play }
+import ./screens { open_project_as }
 import ./teams { Board }
 
 with scenarios
@@ -19,7 +20,7 @@ test "unpublishing shows a student's answer only once they ask for it" with test
     _ = ann.send(room.naming("Dee Eve"))
     room.arrange("Ann Ben Cy | Dee Eve Flo")
     room.publish(stranded: "Ann")
-    (anns, bens) = (ann.open_tab("/my/{id}"), ben.open_tab("/my/{id}"))
+    (anns, bens) = (open_project_as(room, ann), open_project_as(room, ben))
     for change in [Server.teams.unpublish(id), Server.teams.set_choosing(id, true)] {
       room.teacher.send(change)
       wait(3s)
@@ -64,7 +65,7 @@ test "a screen that's left on a team shows that team, or the same words as every
     room.arrange("Ann Cy Flo | Ben Dee Eve")
 
     // The screen comes to the team either by itself or by being opened.
-    tab = student.open_tab("/my/{id}")
+    tab = open_project_as(room, student)
     room.publish()
     wait(3s)
     if rng.below(2) == 0 { tab.reload() }

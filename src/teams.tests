@@ -30,18 +30,13 @@ test "nobody is placed in a team that's full or missing" {
   })
 }
 
-fn swap_for_ann(room: Classroom, partner: Str) -> calls.ExportCall<Bool> {
-  swap = Swap { mover: room.id("Ann"), partner: room.id(partner) }
-  Server.teams.make_swap(room.project_id, room.id("Ann"), swap)
-}
-
 test "a suggestion is refused once a late answer has made it unsafe" {
   play(() => {
     room = Classroom()
     room.write_down("Ann: Dee")
     room.arrange("Ann Ben Cy | Dee Eve Flo")
     _ = room.student("Ben").send(room.naming("Ann"))
-    expect room.teacher.send(swap_for_ann(room, "Eve")) fails e
+    expect room.teacher.send(room.swapping_as_suggested("Ann Eve")) fails e
       and e.message.contains("no longer works")
     expect room.teams() == "Ann Ben Cy | Dee Eve Flo"
   })
@@ -53,11 +48,7 @@ test "of two swaps that are each safe alone, just one is made if they're sent at
     room = Classroom()
     room.write_down("Ann: Dee, Ben: Ann Cy, Cy: Dee")
     room.arrange("Ann Ben Cy | Dee Eve Flo")
-    for_cy = Swap { mover: room.id("Cy"), partner: room.id("Flo") }
-    swapping = [
-      swap_for_ann(room, "Eve"),
-      Server.teams.make_swap(room.project_id, room.id("Cy"), for_cy),
-    ]
+    swapping = ["Ann Eve", "Cy Flo"].map(names => room.swapping_as_suggested(names))
     _ = simulate(only: [], () => tasks.map_index(2, i => room.teacher.post_call(swapping[i])))
     expect room.teams() is "Ben Cy Eve | Ann Dee Flo" | "Ann Ben Flo | Cy Dee Eve"
   })
@@ -69,7 +60,7 @@ test "a swap that's sent twice doesn't swap back, even if the server crashes or 
     room.write_down("Ann: Dee")
     room.arrange("Ann Ben Cy | Dee Eve Flo")
     (same_call, swapping) =
-      (room.teacher.with_header("idempotency-key", "k"), swap_for_ann(room, "Eve"))
+      (room.teacher.with_header("idempotency-key", "k"), room.swapping_as_suggested("Ann Eve"))
     _ = simulate(() => same_call.post_call(swapping))
     _ = same_call.send(swapping)
     expect room.teacher.send(swapping) fails e and e.message.contains("no longer works")
@@ -114,8 +105,8 @@ test "published teams, and the choices behind them, stay as they are until they'
     (ann, id) = (room.student("Ann"), room.project_id)
     room.arrange("Ann Ben Cy | Dee Eve Flo")
     room.publish()
-    emptying = Server.teams.rearrange(id, Seen.of(room.board().plan), Plan {})
-    for change in [emptying, swap_for_ann(room, "Eve")] {
+    emptying = room.rearranging(Plan {})
+    for change in [emptying, room.swapping_as_suggested("Ann Eve")] {
       expect room.teacher.send(change) fails e and e.message.contains("Unpublish them")
     }
 

@@ -3,9 +3,9 @@ import calls { Seen }
 import test_tabs { BrowserTab, css }
 import server/scenarios { wait }
 import ../share/apart
-import ./board_page { chip, open_board }
 import ./classroom { Classroom }
 import ./main { play }
+import ./screens { change_sizes, open_board, open_class, swap_as_suggested, swap_by_hand }
 import ./teams
 
 with scenarios
@@ -109,7 +109,7 @@ test "a swap that parts a pair offers no Undo, and a pair that's added later ref
     room.write_down("Ann: Dee")
     room.keep_apart("Ann Ben")
     tab = open_board(room)
-    tab.click(css(".swap b", text: "Swap Ann and Eve"))
+    swap_as_suggested(tab, "Swap Ann and Eve")
     expect room.teams() == "Ben Cy Eve | Ann Dee Flo"
     expect tab.is_visible("The swap is made.") and not tab.is_visible("Undo")
 
@@ -134,15 +134,13 @@ fn nearly_done() -> Classroom {
 }
 
 fn Change.make(self, tab: BrowserTab) {
-  clicks: List<Text> = match self {
-    :suggested_swap => [css(".swap b", text: "Swap Ann and Eve")]
-    :own_swap => [chip("Cy"), "Swap with", test_tabs.role(:menuitem, "Dee, Team 2")]
-    :sizes => ["Team sizes", "Make Team 1 smaller", "Save sizes"]
-    :emptying => ["Start over"]
-    :filling => ["Place the rest"]
+  match self {
+    :suggested_swap => swap_as_suggested(tab, "Swap Ann and Eve")
+    :own_swap => swap_by_hand(tab, "Cy", "Dee, Team 2")
+    :sizes => change_sizes(tab, "Make Team 1 smaller")
+    :emptying => tab.click("Start over")
+    :filling => tab.click("Place the rest")
   }
-
-  for target in clicks { tab.click(target) }
 }
 
 type Trip = stay | leave | leave_and_return
@@ -154,7 +152,7 @@ test "any change can be undone just until its project is left, however late it's
   play(() => {
     room = nearly_done()
     before = room.board().plan
-    tab = room.teacher.open_tab("/classes/{room.class_id}")
+    tab = open_class(room)
     tab.click("Volcanoes")
     if is_late { tab.set_network(:late_request(1s)) }
     change.make(tab)

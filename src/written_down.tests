@@ -6,11 +6,11 @@ import server/private_rows { Private }
 import server/scenarios
 import ../share/plan { Plan }
 import ./access
-import ./board_page { answers_read }
 import ./choices
 import ./classroom { four_in_twos }
 import ./enrollment
 import ./main { play }
+import ./screens { answers_read, open_project_as }
 import ./state { Choice, Class, Project, State, Student }
 import ./teams
 
@@ -20,7 +20,7 @@ test "whoever uses Ann's code finds nobody ticked, and the teacher still reads B
   play(() => {
     room = four_in_twos()
     room.write_down("Ann: Ben")
-    tab = room.student("Ann").open_tab("/my/{room.project_id}")
+    tab = open_project_as(room, room.student("Ann"))
     expect not tab.is_checked("Ben") and tab.is_visible("0 of 3 picked")
     expect tab.screen().contains("Your teacher has written down an answer for you.")
     expect answers_read(room)[0] == "Ben"
