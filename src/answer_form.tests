@@ -1,10 +1,10 @@
-// The form on which the teacher writes down a student's choices.
+// The teacher's table of choices, and the form on which they write down a student's.
 import random
 import test_tabs { BrowserTab, css, role }
-import server/scenarios
+import server/scenarios { wait }
 import ./classroom { Classroom }
 import ./main { play }
-import ./screens { answers_read, open_choices }
+import ./screens { answers_read, open_board, open_choices, pick }
 
 with scenarios
 
@@ -15,6 +15,24 @@ fn open_form(room: Classroom, name: Str) -> BrowserTab {
   tab = open_choices(room)
   tab.click("Answer for {name}")
   tab
+}
+
+test "the teacher reads the answers, and writes one down for a student who hasn't joined"
+    with test_tabs {
+  play(() => {
+    room = Classroom("Ann\nBen\nCy\nDee")
+    _ = room.student("Ann").send(room.naming("Dee Ben"))
+    room.write_down("Ben:")
+    tab = open_board(room)
+    tab.click("Choices (2 of 4 answered)")
+    expect not tab.is_visible("Answer for Ann")
+    tab.click("Answer for Cy")
+    tab.type(field, "d")
+    tab.click(role(:option, "Dee"))
+    tab.click("Save choices")
+    expect tab.texts(css(".answer")) == ["Ben and Dee", "Happy with anyone", "Dee", "No answer yet"]
+    expect tab.texts(css(".times-named")) == ["0", "1", "0", "2"]
+  })
 }
 
 test "a name that's typed and not picked stops the form, until it's picked" with test_tabs {
@@ -49,6 +67,43 @@ test "a stopped form keeps what's picked, and saves once the text is cleared" wi
     tab.type(field, "")
     for step in ["Save choices", "Answer for Ben", "Save choices"] { tab.click(step) }
     expect tab.texts(css(".answer"))[..2] == ["Eve", "Happy with anyone"]
+  })
+}
+
+test "an answer can still be written down after a friend in it has left the class" with test_tabs {
+  play(() => {
+    room = Classroom()
+    room.write_down("Ann: Ben Dee")
+    tab = open_board(room)
+    for step in ["Choices (1 of 6 answered)", "Answer for Ann"] { tab.click(step) }
+    room.remove("Dee")
+    wait(3s)
+    tab.type(field, "f")
+    tab.click(role(:option, "Flo"))
+    tab.click("Save choices")
+    expect room.board().choices[room.id("Ann")] == room.ids("Ben Flo")
+  })
+}
+
+test "a classmate who leaves is dropped from an answer that's being written down" with test_tabs {
+  play(() => {
+    room = Classroom()
+    tab = open_board(room)
+    for step in ["Choices (0 of 6 answered)", "Answer for Ann"] { tab.click(step) }
+    for name in ["Ben", "Cy", "Dee"] { pick(tab, field, name) }
+
+    tab.type(field, "Eve")
+    expect tab.count(role(:option, "Eve")) == 0
+    room.remove("Cy")
+    wait(3s)
+    tab.type(field, "")
+    tab.press("escape")
+    tab.click("Save choices")
+    expect room.board().choices[room.id("Ann")] == room.ids("Ben Dee")
+
+    // Naming nobody is an answer, though the form hasn't changed.
+    for step in ["Answer for Ben", "Save choices"] { tab.click(step) }
+    expect room.board().choices.get(room.id("Ben")) == room.ids("")
   })
 }
 
@@ -93,7 +148,7 @@ test "however the form is filled in, it saves all that it shows or nothing" with
         expect text.is_blank()
         expect room.board().choices[room.id("Ann")].sorted()
           == picked.map(it => copy it.id).sorted()
-        scenarios.wait(1s)
+        wait(1s)
         tab.click("Answer for Ann")
       }
     }

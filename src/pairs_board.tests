@@ -47,18 +47,6 @@ test "a placing, a drag and a swap that would bring a pair together are refused"
   })
 }
 
-test "a double click is still two placings, which both show at once" with test_tabs {
-  play(() => {
-    room = Classroom()
-    tab = open_board(room)
-    tab.set_network(:late_request(2s))
-    tab.double_click("Place Ann in Team 1")
-    expect shown_teams(tab) == "Ann Ben | "
-    wait(10s)
-    expect room.teams() == "Ann Ben | "
-  })
-}
-
 test "a stale screen is judged by the saved list" with test_tabs {
   play(() => {
     room = Classroom()

@@ -1,6 +1,6 @@
 // The teacher may leave the published teams on a screen that the whole class can see.
 import random
-import test_tabs { BrowserTab, css }
+import test_tabs { BrowserTab }
 import server/scenarios { wait }
 import ../share/swaps
 import ./classroom { Classroom }

@@ -1,4 +1,4 @@
-// The warning before a removal that takes someone's last friend from a published team.
+// Removing a student, and the warning if that takes someone's last friend from a published team.
 import tasks
 import test_tabs { BrowserTab, css }
 import server/scenarios { wait }
@@ -8,6 +8,7 @@ import ./people { invited }
 import ./roster
 import ./screens { mentions, open_class }
 import ./teams
+import ./enrollment
 
 with scenarios
 
@@ -41,6 +42,21 @@ fn expect_nothing_left_over(tab: BrowserTab) {
   shown = tab.screen()
   tab.reload()
   expect shown == tab.screen()
+}
+
+test "a student who is removed leaves their published team, and everyone's choices" with test_tabs {
+  play(() => {
+    room = Classroom()
+    room.write_down("Ann: Ben Cy, Ben: Ann")
+    ben = room.student("Ben")
+    room.arrange("Ann Ben Cy | Dee Eve Flo")
+    room.publish()
+    tab = open_class(room)
+    for step in ["Change Ben", "Remove from class", "Remove"] { tab.click(step) }
+    expect room.teams() == "Ann Cy | Dee Eve Flo" and room.board().plan.placed.size == 5
+    expect room.board().choices.size == 1 and room.board().choices[room.id("Ann")] == room.ids("Cy")
+    expect ben.send(Server.enrollment.my_classes()).is_empty()
+  })
 }
 
 test "removing Ben warns of Ann in Volcanoes, and canceling changes nothing" with test_tabs {

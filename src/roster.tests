@@ -100,21 +100,6 @@ test "an unused code can be replaced, unless the student has just joined with it
   })
 }
 
-test "a student who is removed leaves their published team, and everyone's choices" with test_tabs {
-  play(() => {
-    room = Classroom()
-    room.write_down("Ann: Ben Cy, Ben: Ann")
-    ben = room.student("Ben")
-    room.arrange("Ann Ben Cy | Dee Eve Flo")
-    room.publish()
-    tab = open_class(room)
-    for step in ["Change Ben", "Remove from class", "Remove"] { tab.click(step) }
-    expect room.teams() == "Ann Cy | Dee Eve Flo" and room.board().plan.placed.size == 5
-    expect room.board().choices.size == 1 and room.board().choices[room.id("Ann")] == room.ids("Cy")
-    expect ben.send(Server.enrollment.my_classes()).is_empty()
-  })
-}
-
 test "a name that differs only in its spaces is still a classmate's" {
   play(() => {
     room = Classroom("Ann\nBen Li")

@@ -1,8 +1,8 @@
 // Starting a project with the teams of an earlier one.
-import calls { Edit, Seen }
+import calls { Edit }
 import tasks
 import test_tabs { css }
-import server/scenarios { TestClient }
+import server/scenarios
 import ./classroom { Classroom, published_with_ann }
 import ./main { play }
 import ./people { invited }

@@ -1,5 +1,4 @@
 // The choice of teams in "Start a project".
-import calls { Seen }
 import test_tabs { BrowserTab, css }
 import server/scenarios { wait }
 import ./classroom { Classroom, published_with_ann }

@@ -1,5 +1,5 @@
 // The suggested swaps, through the page.
-import calls { Edit, Seen }
+import calls { Edit }
 import test_tabs { css }
 import server/scenarios { wait }
 import ../share/friends { Friends }

@@ -53,6 +53,36 @@ test "reloading while an Undo is offered doesn't warn of an unsaved change" with
   })
 }
 
+test "the message with Undo sits clear of a phone's bottom bar" with test_tabs {
+  play(() => {
+    room = Classroom()
+    room.arrange("Ann |")
+    tab = open_board(room)
+    tab.click("Start over")
+    for width in [320, 390, 768, 769] {
+      tab.resize(width, 800)
+      expect not tab.bounding_box(css(".toast")).overlaps(tab.bounding_box(css(".shell nav")))
+    }
+  })
+}
+
+test "starting over can be undone, but not at the cost of later work" with test_tabs {
+  play(() => {
+    room = Classroom()
+    room.arrange("Ann Ben | Cy")
+    tab = open_board(room)
+    tab.click("Start over")
+    expect room.teams() == " | "
+    tab.click("Undo")
+    expect room.teams() == "Ann Ben | Cy"
+
+    tab.click("Start over")
+    room.arrange("| Flo")
+    tab.click("Undo")
+    expect room.teams() == " | Flo" and tab.screen().contains("The teams have changed since then")
+  })
+}
+
 const warning = "can't be undone"
 
 test "starting over asks first while a pair shares a team, and offers no Undo" with test_tabs {
