@@ -3,7 +3,7 @@ import test_tabs { css }
 import server/scenarios { wait }
 import ./classroom { Classroom }
 import ./main { play }
-import ./screens { open_board, shown_teams, swap_as_suggested }
+import ./screens { mentions, open_board, shown_teams, swap_as_suggested }
 import ./teams
 
 with scenarios
@@ -90,6 +90,9 @@ test "the news of a last swap doesn't tell the class whom a student named" with 
     swap_as_suggested(tab, "Swap Ann and Cy")
     for step in ["Publish teams", "Publish"] { tab.click(step) }
     expect shown_teams(tab) == "Ben Cy | Ann Dee"
-    expect not tab.screen().contains("Ann now has a friend")
+
+    // The news is still showing, but each student is named only in their team.
+    expect tab.texts(css(".toast")) == ["The swap is made. Undo ×"]
+    expect ["Ann", "Ben", "Cy", "Dee"].all(name => mentions(tab, name) == 1)
   })
 }
