@@ -35,6 +35,19 @@ test "the teacher reads the answers, and writes one down for a student who hasn'
   })
 }
 
+test "the table sorts by times named, with ties in order of name" with test_tabs {
+  play(() => {
+    room = Classroom()
+    room.arrange("Ann Ben Cy | Dee Eve Flo")
+    room.write_down("Ann: Dee Eve, Flo: Cy, Ben:")
+    tab = open_choices(room)
+    for rows in ["Ann Ben Flo Cy Dee Eve", "Cy Dee Eve Ann Ben Flo"] {
+      tab.click(css("th button", text: "Times named"))
+      expect tab.texts(css("td .name")).join(" ") == rows
+    }
+  })
+}
+
 test "a name that's typed and not picked stops the form, until it's picked" with test_tabs {
   (typed, presses_enter) = each(("Dee", false), ("Dea", true), ("Dee, Eve", true))
   play(() => {
@@ -67,6 +80,19 @@ test "a stopped form keeps what's picked, and saves once the text is cleared" wi
     tab.type(field, "")
     for step in ["Save choices", "Answer for Ben", "Save choices"] { tab.click(step) }
     expect tab.texts(css(".answer"))[..2] == ["Eve", "Happy with anyone"]
+  })
+}
+
+test "a fourth name can't be picked, and stops the form too" with test_tabs {
+  play(() => {
+    room = Classroom()
+    room.arrange("Ann Ben Cy | Dee Eve Flo")
+    room.write_down("Ann: Dee Eve Flo")
+    tab = open_form(room, "Ann")
+    tab.type(field, "Ben")
+    expect tab.has_text(css("dialog"), "That's three. Remove one to pick another.")
+    tab.click("Save choices")
+    expect tab.has_text(css("dialog"), advice) and answers_read(room)[0] == "Dee, Eve and Flo"
   })
 }
 

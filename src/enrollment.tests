@@ -27,6 +27,25 @@ test "a student joins by their code, however they type it, and the teacher sees 
   })
 }
 
+test "a class's page offers codes while someone needs one, and pairs while it has two students"
+    with test_tabs {
+  play(() => {
+    room = Classroom("Ann\nBen")
+    tab = open_class(room)
+    expect tab.is_visible("Print codes") and tab.is_visible("Show pairs")
+
+    for name in ["Ann", "Ben"] { _ = room.student(name) }
+    scenarios.wait(3s)
+    expect tab.is_visible("2 of 2 joined") and not tab.is_visible("Print codes")
+    expect tab.is_visible("Show pairs")
+
+    for step in ["Change Ben", "Remove from class", "Remove"] { tab.click(step) }
+    expect tab.is_visible("1 of 1 joined") and not tab.is_visible("Show pairs")
+    tab.visit("/classes/{room.class_id}/codes")
+    expect tab.is_visible("Nobody is waiting for a code.")
+  })
+}
+
 test "when three people try one code at once, just one of them joins" {
   play(() => {
     (code, rivals) = (Classroom().code("Ann"), ["ann", "ben", "cy"].map(name => joined(name)))

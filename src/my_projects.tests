@@ -81,6 +81,20 @@ test "a student's screen follows the project, and ends with just their teammates
   })
 }
 
+test "once choosing has closed, naming nobody and not answering read the same" with test_tabs {
+  play(() => {
+    room = Classroom()
+    room.arrange("Ann Ben Cy | Dee Eve Flo")
+    (ann, ben) = (room.student("Ann"), room.student("Ben"))
+    _ = ann.send(room.naming(""))
+    room.teacher.send(Server.teams.set_choosing(room.project_id, false))
+    for student in [ann, ben] {
+      expect open_project_as(room, student)
+        .is_visible("Choosing has closed. You didn't name anyone.")
+    }
+  })
+}
+
 test "a student whose answer arrives after choosing has closed is told so" with test_tabs {
   play(() => {
     room = Classroom()

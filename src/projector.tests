@@ -5,7 +5,9 @@ import server/scenarios { wait }
 import ../share/swaps
 import ./classroom { Classroom }
 import ./main { play }
-import ./screens { change_sizes, chip, mentions, open_board, shown_teams, swap_as_suggested, swap_by_hand }
+import ./screens {
+  change_sizes, chip, mentions, open_board, shown_teams, swap_as_suggested, swap_by_hand,
+}
 import ./teams
 
 with scenarios

@@ -3,7 +3,7 @@ import test_tabs { css }
 import server/scenarios { wait }
 import ./classroom { Classroom }
 import ./main { play }
-import ./screens { mentions, open_board, shown_teams, swap_as_suggested }
+import ./screens { change_sizes, mentions, open_board, shown_teams, swap_as_suggested }
 import ./teams
 
 with scenarios
@@ -31,6 +31,18 @@ test "the teacher is told who is stranded, publishes, and gets a screen with no 
     expect not tab.is_checked("Students can choose")
     tab.click("Students can choose")
     expect room.board().stage is :choosing
+  })
+}
+
+test "the published screen leaves out an empty team" with test_tabs {
+  play(() => {
+    room = Classroom()
+    room.arrange("Ann Ben Cy | Dee Eve Flo")
+    tab = open_board(room)
+    change_sizes(tab, "Add a team")
+    for step in ["Publish teams", "Publish"] { tab.click(step) }
+    expect room.board().plan.sizes.size == 3
+    expect tab.texts(css(".final-teams h2")) == ["Team 1", "Team 2"]
   })
 }
 

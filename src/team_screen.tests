@@ -36,6 +36,21 @@ test "unpublishing shows a student's answer only once they ask for it" with test
   })
 }
 
+test "a student's team follows each removal, until they're on their own" with test_tabs {
+  play(() => {
+    room = Classroom("Ann\nBen\nCy")
+    room.arrange("Ann Ben Cy")
+    room.publish()
+    tab = open_project_as(room, room.student("Ann"))
+    room.remove("Ben")
+    wait(3s)
+    expect tab.texts(css(".portraits .name")) == ["Cy"]
+    room.remove("Cy")
+    wait(3s)
+    expect tab.is_visible("You're working on your own this time")
+  })
+}
+
 type Event =
   | publish
   | unpublish

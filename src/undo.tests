@@ -53,6 +53,33 @@ test "reloading while an Undo is offered doesn't warn of an unsaved change" with
   })
 }
 
+test "a newer change replaces the Undo of an older one" with test_tabs {
+  play(() => {
+    room = Classroom()
+    room.arrange("Ann Ben Cy | Dee Eve Flo")
+    tab = open_board(room)
+    change_sizes(tab, "Teams of 2")
+    expect tab.is_visible("The sizes are saved.") and room.teams() == "Ann Ben | Dee Eve | "
+
+    swap_by_hand(tab, "Ann", "Dee, Team 2")
+    expect room.teams() == "Ben Dee | Ann Eve | "
+    expect tab.texts(css(".toast")) == ["The swap is made. Undo ×"]
+    tab.click("Undo")
+    expect room.teams() == "Ann Ben | Dee Eve | " and room.board().plan.sizes == [2, 2, 2]
+    expect not tab.is_visible("Undo")
+  })
+}
+
+test "an Undo that's still showing can't change published teams" with test_tabs {
+  play(() => {
+    room = Classroom()
+    tab = open_board(room)
+    for step in ["Place the rest", "Publish teams", "Publish", "Undo"] { tab.click(step) }
+    expect tab.screen().contains("These teams are published. Unpublish them to make a change.")
+    expect room.board().stage is :published and room.board().plan.placed.size == 6
+  })
+}
+
 test "the message with Undo sits clear of a phone's bottom bar" with test_tabs {
   play(() => {
     room = Classroom()
