@@ -73,7 +73,7 @@ pub fn is_shut_out(plan: Plan, pairs: [Pair], student: Str) -> Bool {
   not plan.placed.has(student)
     and pairs.any(pair => pair.has(student))
     and team_for(plan, pairs, student) is none
-    and team_for(plan, [], student) is not none
+    and plan.has_a_free_place()
 }
 
 // The smallest team that has room, and none of the student's rivals.
@@ -98,7 +98,7 @@ fn one_try(plan: Plan, choices: Choices, pairs: [Pair], rest: [Text]) -> Plan {
   for student in rest {
     invariant is_reworked(plan, next, pairs, rest)
 
-    if not next.placed.has(student) and team_for(next, [], student) is not none {
+    if not next.placed.has(student) and next.has_a_free_place() {
       next = squeezed_in(next, pairs, rest, student)
     }
   }

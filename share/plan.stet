@@ -21,6 +21,16 @@ pub fn Plan.has_room(self, team: Int) -> Bool {
   0 <= team < @sizes.size and @head_count(team) < @sizes[team]
 }
 
+pub fn Plan.has_a_free_place(self) -> Bool {
+  claim result == any team: Int { @has_room(team) }
+
+  for team in 0..@sizes.size {
+    if @has_room(team) { return true }
+  }
+
+  false
+}
+
 // Whether everyone is in a team that exists, and no team is over its size.
 pub fn Plan.fits(self) -> Bool {
   // The code and the store's rules both call this, so it has a claim of its own.
