@@ -13,3 +13,8 @@ pub fn key(name: Str) -> (Text, Text) {
 pub fn ranked<T: Copy + Owned>(in_order: [T]) -> List<(Text, T)> {
   List.filled_by(in_order.size, position => (position.zero_pad(9), copy in_order[position]))
 }
+
+// Where those students are on a class list. That's in order of name, so sorting by these is too.
+pub fn positions<T>(ids: [Text], class_list: [T], id_of: fn(T) -> Str) -> List<Int> {
+  ids.filter_map(id => class_list.find_where(student => id_of(student) == id))
+}

@@ -5,6 +5,7 @@ import ./account
 import ./classroom { Classroom }
 import ./main { play }
 import ./screens { open_board, open_class, open_project_as, pick }
+import ./state { Name }
 import ./teams
 
 with scenarios
@@ -55,7 +56,7 @@ fn rename(tab: BrowserTab, from: Str, to: Str) {
 }
 
 // All that these forms can change.
-fn saved(room: Classroom) -> (teams.Board, account.Name) {
+fn saved(room: Classroom) -> (teams.Board, Name) {
   (room.board(), room.teacher.send(Server.account.my_name()))
 }
 

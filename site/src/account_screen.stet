@@ -2,6 +2,7 @@
 import editing { Draft }
 import widgets/toasts
 import ../../src/account
+import ../../src/state { Name }
 import ./layout { Field, Shell }
 
 view AccountScreen() at "/account" in Shell {
@@ -41,7 +42,7 @@ view AccountScreen() at "/account" in Shell {
   </form>
 }
 
-view NameForm(name: account.Name) {
+view NameForm(name: Name) {
   var draft = Draft.of(name)
 
   <form

@@ -2,6 +2,7 @@
 import ../../share/apart
 import ../../share/swaps
 import ../../src/teams { Board, Member }
+import ./wording { listed }
 
 pub type Standing = unplaced | with_friend | stranded | named_nobody | unanswered
 
@@ -82,10 +83,3 @@ pub const friends_left_label = "Their friends have left the class"
 pub fn team_name(team: Int) -> Text { "Team {team + 1}" }
 
 pub fn names(students: [Member]) -> Text { listed(students.map(student => copy student.name)) }
-
-// Gives "Ann", "Ann and Bo" or "Ann, Bo and Cy".
-pub fn listed(items: [Text]) -> Text {
-  last = items.last() else return ""
-  others = items[..items.size - 1]
-  if others.is_empty() { last } else { "{others.join(", ")} and {last}" }
-}

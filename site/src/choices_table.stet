@@ -13,6 +13,7 @@ import ../../src/choices
 import ../../src/teams { Board, Member }
 import ./board_facts { find, friends_left_label, friends_of, names }
 import ./layout { DialogButtons, Person }
+import ./leavers { DropLeavers }
 
 data Row { student: Member, rank: Text, answer: Text, times_named: Int }
 
@@ -90,15 +91,7 @@ view AnswerDialog(board: Board, student: Member, on.close) {
     not @is_full and other.id != student.id and text_search.contains(other.name, @search)
   })
 
-  // A classmate who leaves has no chip left to remove.
-  task drop_leavers {
-    restart on board.students
-
-    // The draft has to follow the saved answer first, or this would count as a conflicting edit.
-    await next_draw()
-    @draft.retain(part => find(board, part.text()) is not none)
-  }
-
+  <DropLeavers draft={edit @draft} class_ids={board.students.map(it => copy it.id)}/>
   <dialog.Dialog aria-label="{student.name}'s choices" on.close={on.close()}>
     <form
       edits={edit @draft}

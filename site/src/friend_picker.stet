@@ -3,23 +3,17 @@ import editing { Draft }
 import icons { Icon }
 import router
 import widgets/toasts
-import ../../share/friends { Friends, max_friends }
+import ../../share/friends { max_friends }
 import ../../src/choices
 import ../../src/my_projects { Ballot }
 import ./layout { Face }
+import ./leavers { DropLeavers }
 
 pub view FriendPicker(project_id: Text, ballot: Ballot) {
   var draft = Draft.of(ballot.answer.ticked())
   live picked = @draft.map(part => part.text())
 
-  // A classmate who leaves has no box left to untick.
-  task drop_leavers {
-    restart on ballot.classmates
-
-    // The draft has to follow the saved answer first, or this would count as a conflicting edit.
-    await next_draw()
-    @draft.retain(part => ballot.classmates.any(classmate => classmate.id == part.text()))
-  }
+  <DropLeavers draft={edit @draft} class_ids={ballot.classmates.map(it => copy it.id)}/>
 
   // School computers are shared, so an unfinished answer isn't kept on the device.
   <form

@@ -4,10 +4,11 @@ import text_search
 import widgets/combobox { Option }
 import widgets/dialog
 import ../../share/apart { Pair, pair_of }
+import ../../share/name_order
 import ../../src/pairs { Clash }
 import ../../src/roster { Entry }
-import ./board_facts { listed }
 import ./layout { DialogButtons }
+import ./wording { listed }
 
 // Students may be looking at this screen, so no pair is fetched until the teacher asks.
 pub view PairSection(class_id: Text, students: List<Entry>) {
@@ -63,7 +64,7 @@ view PairList(class_id: Text, students: List<Entry>) {
       }
       if pairs.is_empty() { <p class="empty">"Nobody is kept apart."</p> }
       <ul class="list pairs">
-        for pair in pairs.sorted_by(it => positions_of(it, students)) key pair {
+        for pair in in_name_order(pairs, students) key pair {
           <PairRow class_id={class_id} pair={pair} names={names_in(pair, students)}/>
         }
       </ul>
@@ -130,9 +131,10 @@ view PairRow(class_id: Text, pair: Pair, names: Text) {
   </li>
 }
 
-// The class list is in order of name.
-fn positions_of(pair: Pair, students: [Entry]) -> List<Int> {
-  [pair.first, pair.second].filter_map(id => students.find_where(it => it.id == id)).sorted()
+fn in_name_order(pairs: [Pair], students: [Entry]) -> List<Pair> {
+  pairs.sorted_by(pair => {
+    name_order.positions([pair.first, pair.second], students, it => it.id).sorted()
+  })
 }
 
 fn names_in(pair: Pair, students: [Entry]) -> Text {

@@ -3,11 +3,10 @@ import icons { Icon }
 import widgets/menus
 import ../../share/swaps { Swap }
 import ../../src/teams { Board, Member }
-import ./board_facts {
-  friends_left_label, friends_of, listed, members, rivals_of, ruled_out, team_name,
-}
+import ./board_facts { friends_left_label, friends_of, members, rivals_of, ruled_out, team_name }
 import ./layout { Face }
 import ./undoable
+import ./wording { listed }
 
 pub view Spotlight(board: Board, student: Member?, on.take_out: Text, on.done) {
   <div class="row spotlight">

@@ -4,8 +4,8 @@ import icons { Icon }
 import widgets/dialog
 import widgets/menus
 import ../../src/roster { Entry, Warning }
-import ./board_facts { listed }
 import ./rename_dialog { RenameDialog }
+import ./wording { listed }
 
 pub view StudentMenu(class_id: Text, student: Entry) {
   var is_renaming = false

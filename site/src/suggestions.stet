@@ -1,5 +1,6 @@
 // The students who have none of their choices beside them, each with the swaps that would help.
 import icons { Icon }
+import ../../share/name_order
 import ../../share/swaps { Swap }
 import ../../src/teams { Board, Member }
 import ./board_facts { friends_of, names, rivals_of, team_name, who_is }
@@ -91,8 +92,7 @@ fn describe(board: Board, student: Member, swap: Swap) -> Suggestion {
     "{names(friends)} joins {student.name}"
   }
 
-  positions =
-    [swap.mover, swap.partner].filter_map(id => board.students.find_where(it => it.id == id))
+  positions = name_order.positions([swap.mover, swap.partner], board.students, it => it.id)
   Suggestion {
     swap,
     positions,
