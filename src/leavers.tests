@@ -1,9 +1,9 @@
 // A student whose named friends have all left the class.
 import test_tabs { css }
 import server/scenarios { wait }
-import ./classroom { four_in_twos }
+import ./classroom { Classroom, four_in_twos }
 import ./main { play }
-import ./screens { answers_read, chip, open_board, open_project_as }
+import ./screens { answers_read, chip, open_board, open_choices, open_project_as }
 import ./teams
 
 with scenarios
@@ -68,6 +68,31 @@ test "placed alone, she isn't stranded, and the board says why" with test_tabs {
     )
     for step in ["Cancel", "Choices (2 of 3 answered)", "Answer for Ann"] { tab.click(step) }
     expect tab.is_visible("Their friends have left the class.")
+  })
+}
+
+test "each of the teacher's screens has its own words for each kind of answer" with test_tabs {
+  play(() => {
+    room = Classroom()
+    room.write_down("Ann: Flo, Ben:, Cy: Ann")
+    room.remove("Flo")
+    room.arrange("Ann Ben Cy | Dee")
+    left = "Their friends have left the class"
+    expect answers_read(room)[..4] == [left, "Happy with anyone", "Ann", "No answer yet"]
+    expect open_choices(room).texts(css(".answer.muted"))
+      == [left, "No answer yet", "No answer yet"]
+
+    tab = open_board(room)
+    for (name, wishes, mark) in [
+      ("Ann", left, left),
+      ("Ben", "Named nobody", "named nobody"),
+      ("Cy", "Named Ann · Team 1", "has a friend"),
+      ("Dee", "Hasn't answered", "hasn't answered"),
+    ] {
+      tab.click(chip(name))
+      expect tab.texts(css(".wishes")) == [wishes]
+      expect tab.attribute(css(".student[aria-pressed=true] [role=img]"), "aria-label") == mark
+    }
   })
 }
 

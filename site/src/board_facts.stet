@@ -1,39 +1,64 @@
 // What the teacher's screens work out from a Board.
 import ../../share/apart
+import ../../share/friends { Answer, Friends }
 import ../../share/swaps
 import ../../src/teams { Board, Member }
 import ./wording { listed }
 
-pub type Standing = unplaced | with_friend | stranded | named_nobody | unanswered
+// A board is sent its answers in two parts, `choices` and `friends_left`. The screens ask this, and
+// each has its own words for the cases.
+pub fn answer_of(board: Board, student: Str) -> Answer {
+  claim if board.choices.get(student) is some(saved) {
+    result is :named(friends) and friends == saved
+  } else if board.friends_left.has(student) {
+    result is :friends_left
+  } else {
+    result is :missing
+  }
 
-pub fn standing(board: Board, student: Str) -> Standing {
+  if board.choices.get(student) is some(friends) { return :named(Friends(friends)) }
+  if board.friends_left.has(student) { :friends_left } else { :missing }
+}
+
+// How a student is doing in the teams as they are. All but the first are for those who are placed.
+pub type Situation = unplaced | with_friend | stranded | named_nobody | friends_left | unanswered
+
+pub fn situation(board: Board, student: Str) -> Situation {
   claim (result is :unplaced) == not board.plan.placed.has(student)
   claim (result is :with_friend) == swaps.is_beside_a_choice(board.plan, board.choices, student)
   claim (result is :stranded) == swaps.has_none_of_their_choices(board.plan, board.choices, student)
   claim (result is :named_nobody)
     == (board.plan.placed.has(student) and board.choices.get(student)?.size == 0)
-  claim (result is :unanswered)
+  claim (result is :friends_left | :unanswered)
     == (board.plan.placed.has(student) and not board.choices.has(student))
-
-  if board.plan.team_of(student) is none { return :unplaced }
-  if not board.choices.has(student) { return :unanswered }
-  if swaps.has_friend(board.plan, board.choices, student) { return :with_friend }
-  if swaps.is_stranded(board.plan, board.choices, student) { :stranded } else { :named_nobody }
-}
-
-pub fn who_is(board: Board, wanted: Standing) -> List<Member> {
-  claim every student: Member {
-    result.has(student) == (board.students.has(student) and standing(board, student.id) == wanted)
+  claim if result is :friends_left | :unanswered {
+    (result is :friends_left) == board.friends_left.has(student)
   }
 
-  board.students.filter(student => standing(board, student.id) == wanted)
+  if board.plan.team_of(student) is none { return :unplaced }
+  if swaps.has_friend(board.plan, board.choices, student) { return :with_friend }
+  if swaps.is_stranded(board.plan, board.choices, student) { return :stranded }
+  match answer_of(board, student) {
+    :named(_) => :named_nobody
+    :friends_left => :friends_left
+    else => :unanswered
+  }
 }
 
-// Unlike a standing, these two don't depend on who is placed.
+pub fn who_is(board: Board, wanted: Situation) -> List<Member> {
+  claim every student: Member {
+    result.has(student) == (board.students.has(student) and situation(board, student.id) == wanted)
+  }
+
+  board.students.filter(student => situation(board, student.id) == wanted)
+}
+
+// Unlike a situation, these two don't depend on who is placed.
 pub fn count_named_nobody(board: Board) -> Int {
   board.students.count(student => board.choices.get(student.id)?.is_empty() == true)
 }
 
+// This includes those whose friends have all left.
 pub fn count_unanswered(board: Board) -> Int {
   board.students.count(student => not board.choices.has(student.id))
 }

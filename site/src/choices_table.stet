@@ -11,7 +11,7 @@ import ../../share/friends { Friends, max_friends }
 import ../../share/name_order
 import ../../src/choices
 import ../../src/teams { Board, Member }
-import ./board_facts { find, friends_left_label, friends_of, names }
+import ./board_facts { answer_of, find, friends_left_label, friends_of, names }
 import ./layout { DialogButtons, Person }
 import ./leavers { DropLeavers }
 
@@ -19,18 +19,20 @@ data Row { student: Member, rank: Text, answer: Text, times_named: Int }
 
 Row is fields.Fields
 
-fn answer_of(board: Board, student: Str) -> Text {
-  if board.friends_left.has(student) { return friends_left_label }
-  friends = board.choices.get(student) else return "No answer yet"
-  if friends.is_empty() { "Happy with anyone" } else { names(friends_of(board, student)) }
+fn answer_text(board: Board, student: Str) -> Text {
+  match answer_of(board, student) {
+    :named([]) => "Happy with anyone"
+    :named(_) => names(friends_of(board, student))
+    :friends_left => friends_left_label
+    else => "No answer yet"
+  }
 }
 
 fn row_for(board: Board, rank: Str, student: Member) -> Row {
-  answer = answer_of(board, student.id)
   Row {
     student,
     rank,
-    answer,
+    answer: answer_text(board, student.id),
     times_named: board.choices.count((_, named) => named.has(student.id)),
   }
 }
@@ -54,7 +56,10 @@ pub view ChoicesTable(board: Board) {
     view cell(row, field) {
       match field {
         "rank" => <Person name={row.student.name}/>
-        "answer" => <span class="answer" class.muted={not board.choices.has(row.student.id)}>
+        "answer" => <span
+          class="answer"
+          class.muted={answer_of(board, row.student.id) is not :named(_)}
+        >
           {row.answer}
         </span>
         "times_named" => <span class="times-named">"{row.times_named}"</span>
@@ -83,7 +88,7 @@ pub view ChoicesTable(board: Board) {
 fn option_for(student: Member) -> Option { Option { value: student.id, label: student.name } }
 
 view AnswerDialog(board: Board, student: Member, on.close) {
-  var draft = Draft.of(Friends(copy board.choices.get(student.id) else []))
+  var draft = Draft.of(answer_of(board, student.id).ticked())
   var search = ""
   live chosen = @draft.filter_map(part => find(board, part.text())).map(option_for)
   live is_full = @chosen.size >= max_friends
@@ -108,7 +113,9 @@ view AnswerDialog(board: Board, student: Member, on.close) {
       }
     >
       <h2>"{student.name}'s choices"</h2>
-      if board.friends_left.has(student.id) { <p class="muted">"{friends_left_label}."</p> }
+      if answer_of(board, student.id) is :friends_left {
+        <p class="muted">"{friends_left_label}."</p>
+      }
       <label for="friends">"Up to three classmates"</label>
       <div role="group" aria-label="Choices" form-part={edit @draft}>
         <combobox.MultiSelect

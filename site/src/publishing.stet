@@ -4,7 +4,7 @@ import icons { Icon }
 import widgets/dialog
 import ../../share/apart
 import ../../src/teams { Board, Outcome }
-import ./board_facts { members, names, team_name, who_is }
+import ./board_facts { count_unanswered, members, names, team_name, who_is }
 import ./layout { Person }
 import ./pair_refusals
 
@@ -45,7 +45,7 @@ pub view StageButtons(board: Board, on.unpublish) {
 fn publish(board: Board) {
   stranded = who_is(board, :stranded)
   outcome = Outcome { plan: board.plan, stranded: stranded.map(student => copy student.id) }
-  unanswered = board.students.size - board.choices.size
+  unanswered = count_unanswered(board)
 
   var detail = ""
   if not stranded.is_empty() {

@@ -3,7 +3,9 @@ import icons { Icon }
 import widgets/menus
 import ../../share/swaps { Swap }
 import ../../src/teams { Board, Member }
-import ./board_facts { friends_left_label, friends_of, members, rivals_of, ruled_out, team_name }
+import ./board_facts {
+  answer_of, friends_left_label, friends_of, members, rivals_of, ruled_out, team_name,
+}
 import ./layout { Face }
 import ./undoable
 import ./wording { listed }
@@ -49,19 +51,14 @@ view SwapMenu(board: Board, student: Member) {
 }
 
 pub view Wishes(board: Board, student: Member) {
-  live friends = friends_of(board, student.id)
-
   <p class="wishes">
-    if board.friends_left.has(student.id) {
-      "{friends_left_label}"
-    } else if not board.choices.has(student.id) {
-      "Hasn't answered"
-    } else if @friends.is_empty() {
-      "Named nobody"
-    } else {
-      "Named"
+    match answer_of(board, student.id) {
+      :named([]) => "Named nobody"
+      :named(_) => "Named"
+      :friends_left => "{friends_left_label}"
+      else => "Hasn't answered"
     }
-    for friend in @friends {
+    for friend in friends_of(board, student.id) {
       <span class="badge" class.primary={board.plan.placed.has(friend.id)}>
         {whereabouts(board, friend)}
       </span>

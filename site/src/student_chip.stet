@@ -1,11 +1,11 @@
 // A student on the board.
 import icons { Icon }
 import ../../src/teams { Board, Member }
-import ./board_facts { friends_left_label, has_named, is_in_a_clash, standing }
+import ./board_facts { friends_left_label, has_named, is_in_a_clash, situation }
 
 // The friends that `current` has named stand out.
 pub view StudentChip(board: Board, student: Member, current: Member?, on.pick) {
-  live state = standing(board, student.id)
+  live state = situation(board, student.id)
   live clashes = is_in_a_clash(board, student.id)
 
   <button
@@ -29,19 +29,15 @@ pub view StudentChip(board: Board, student: Member, current: Member?, on.pick) {
       :stranded => <span role="img" aria-label="needs a friend" class="warning">
         <Icon name={icons.frown}/>
       </span>
-      :named_nobody => <span role="img" aria-label="named nobody" class="muted">
-        <Icon name={icons.minus}/>
-      </span>
-      :unanswered => <span
-        role="img"
-        aria-label={
-          if board.friends_left.has(student.id) { friends_left_label } else { "hasn't answered" }
-        }
-        class="muted"
-      >
-        <Icon name={icons.minus}/>
-      </span>
+      :named_nobody => <Dash label="named nobody"/>
+      :friends_left => <Dash label={friends_left_label}/>
+      :unanswered => <Dash label="hasn't answered"/>
       :unplaced => {}
     }
   </button>
+}
+
+// Takes the place of a face, for a student who has no friend to be with.
+view Dash(label: Str) {
+  <span role="img" aria-label={label} class="muted"><Icon name={icons.minus}/></span>
 }

@@ -4,7 +4,7 @@ import extra/sortable
 import widgets/toasts
 import ../../src/teams { Board, Member }
 import ./board_facts {
-  find, friends_of, has_named, members, names, ruled_out, standing, team_name, who_is,
+  find, friends_of, has_named, members, names, ruled_out, situation, team_name, who_is,
 }
 import ./board_toolbar { BoardToolbar }
 import ./pair_refusals
@@ -114,7 +114,7 @@ action save_placing(project_id: Text, student: Text, team: Int?) {
 view PlaceButton(board: Board, student: Member, team: Int, is_ruled_out: Bool, ...button) {
   live friends = friends_of(board, student.id).filter(it => board.plan.team_of(it.id) == team)
   live helped = members(board, team)
-    .filter(it => standing(board, it.id) is :stranded and has_named(board, it.id, student.id))
+    .filter(it => situation(board, it.id) is :stranded and has_named(board, it.id, student.id))
 
   <button
     class="plain place"
