@@ -135,6 +135,25 @@ test "each call that would bring a pair together is refused, naming the two" {
   })
 }
 
+test "a change with several faults is refused for a pair first, and then for having no undo" {
+  play(() => {
+    room = Classroom()
+    room.arrange("Ann Cy Dee | Ben Eve Flo")
+    room.keep_apart("Ann Ben, Cy Dee")
+    (teacher, plan) = (room.teacher, room.board().plan)
+
+    // Nobody is stranded, so this swap helps nobody either.
+    expect refusal_of(teacher, room.swapping_as_suggested("Ben Cy")).message == naming_ann_and_ben
+
+    // Each of these overfills a team too.
+    for (name, code) in [("Ann", apart.refusal_code), ("Cy", apart.no_undo_code)] {
+      overfull = plan.moved(room.id(name), 1)
+      call = Server.teams.rearrange(room.project_id, Seen.of(plan), overfull, needs_undo: true)
+      expect refusal_of(teacher, call).code == code
+    }
+  })
+}
+
 test "a pair applies to a project that's started later, until it's removed" {
   play(() => {
     room = Classroom()

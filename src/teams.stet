@@ -130,16 +130,16 @@ export mutation make_swap(
   }
 
   project = unpublished(db, teacher, id)
-  plan = swaps.swapped(project.plan, swap)
-  check_pairs_stay_apart(db, teacher, project, plan)
-  if not swaps.is_fix(project.plan, access.project_choices(db, teacher, id), stranded, swap) {
+  is_safe = swaps.is_fix(project.plan, access.project_choices(db, teacher, id), stranded, swap)
+  is_undoable = replace_plan(edit db, teacher, id, project, swaps.swapped(project.plan, swap))
+
+  // This comes last so that a refusal for a pair comes first. Failing still saves nothing.
+  if not is_safe {
     fail calls.invalid(
       "That swap no longer works, since the teams or someone's choices have changed."
     )
   }
 
-  is_undoable = can_be_undone(db, teacher, project, plan)
-  save_plan(edit db, id, project, plan)
   is_undoable
 }
 
@@ -166,15 +166,7 @@ export mutation rearrange(
     project.plan,
     message: "The teams have changed since then, so nothing was done.",
   )
-  check_pairs_stay_apart(db, teacher, project, plan)
-  is_undoable = can_be_undone(db, teacher, project, plan)
-  if needs_undo and not is_undoable {
-    fail calls.invalid("That change couldn't be undone, so it wasn't made.")
-      .with_code(apart.no_undo_code)
-  }
-
-  save_plan(edit db, id, project, plan)
-  is_undoable
+  replace_plan(edit db, teacher, id, project, plan, needs_undo: needs_undo)
 }
 
 // What the teacher is agreeing to when they publish. `stranded` is in the order of the class list.
@@ -251,6 +243,36 @@ fn unpublished(db: State, teacher: Staff, id: Str) -> Project {
   project
 }
 
+// Checks and saves a change that moves several students. Returns whether the pairs allow an undo.
+fn replace_plan(
+  edit db: State,
+  teacher: Staff,
+  id: Str,
+  project: Project,
+  plan: Plan,
+  needs_undo: Bool = false,
+) -> Bool {
+  check_pairs_stay_apart(db, teacher, project, plan)
+  pairs = access.taught_pairs(db, teacher, project.class_id)
+  is_undoable = apart.brought_together(plan, project.plan, pairs).is_empty()
+  if needs_undo and not is_undoable {
+    fail calls.invalid("That change couldn't be undone, so it wasn't made.")
+      .with_code(apart.no_undo_code)
+  }
+
+  changed = Project { ..project, plan }
+  if not db.places_only_its_class(changed) {
+    fail calls.invalid("One of those students isn't in the class.")
+  }
+
+  if not plan.fits() {
+    fail calls.invalid("Those students don't fit in those teams.")
+  }
+
+  db.projects.put(id, changed)
+  is_undoable
+}
+
 fn check_pairs_stay_apart(db: State, teacher: Staff, project: Project, plan: Plan) {
   claim succeeds
     == (db.is_taught_by(project.class_id, teacher.id)
@@ -261,11 +283,6 @@ fn check_pairs_stay_apart(db: State, teacher: Staff, project: Project, plan: Pla
   if not brought.is_empty() {
     fail refusal_naming(db, project, brought, "That would put together students who are kept apart")
   }
-}
-
-fn can_be_undone(db: State, teacher: Staff, project: Project, plan: Plan) -> Bool {
-  pairs = access.taught_pairs(db, teacher, project.class_id)
-  apart.brought_together(plan, project.plan, pairs).is_empty()
 }
 
 fn check_no_clash(db: State, teacher: Staff, project: Project) {
@@ -288,19 +305,6 @@ fn refusal_naming(db: State, project: Project, pairs: [Pair], reason: Str) -> ca
   roster = db.roster(project.class_id)
   names = pairs.map(pair => Text("{roster[pair.first].name} and {roster[pair.second].name}"))
   calls.invalid("{reason}: {names.join("; ")}.").with_code(apart.refusal_code)
-}
-
-fn save_plan(edit db: State, id: Str, project: Project, plan: Plan) {
-  changed = Project { ..project, plan }
-  if not db.places_only_its_class(changed) {
-    fail calls.invalid("One of those students isn't in the class.")
-  }
-
-  if not plan.fits() {
-    fail calls.invalid("Those students don't fit in those teams.")
-  }
-
-  db.projects.put(id, changed)
 }
 
 // ## What the claims mean
