@@ -1,9 +1,6 @@
 // How the teams are coming along, and the buttons that change all of them at once.
 import icons { Icon }
-import widgets/dialog
-import ../../share/apart
 import ../../share/mixing
-import ../../share/plan { Plan }
 import ../../src/teams { Board }
 import ./board_facts { count_named_nobody, count_unanswered, who_is }
 import ./pair_alerts { ShutOutList }
@@ -23,7 +20,7 @@ pub view BoardToolbar(board: Board) {
       everyone,
       u32(Random.below(1 << 32)),
     )
-    undoable.rearrange(board, mixed, :placed(mixed.placed.size - board.plan.placed.size))
+    undoable.place_the_rest(board, mixed, mixed.placed.size - board.plan.placed.size)
   }
 
   <div class="row toolbar">
@@ -35,7 +32,7 @@ pub view BoardToolbar(board: Board) {
       <button
         class="ghost"
         disabled={board.plan.placed.is_empty()}
-        on.click={await start_over(board)}
+        on.click={await undoable.start_over(board)}
       >
         <Icon name={icons.rotate_ccw} class="wide-only"/>"Start over"
       </button>
@@ -55,32 +52,6 @@ pub view BoardToolbar(board: Board) {
   <ShutOutList board={board}/>
   if @is_sizing {
     <SizesDialog board={board} on.close={@is_sizing = false}/>
-  }
-}
-
-fn start_over(board: Board) {
-  emptied = Plan { sizes: board.plan.sizes }
-
-  // The server may know of a pair that this screen hasn't heard of yet.
-  if apart.clashes(board.plan, board.pairs).is_empty() {
-    await undoable.save(board, emptied, :emptied, needs_undo: true) catch refusal {
-      if refusal.code != apart.no_undo_code { fail refusal }
-      await ask_to_empty(board, emptied)
-    }
-  } else {
-    await ask_to_empty(board, emptied)
-  }
-}
-
-fn ask_to_empty(board: Board, emptied: Plan) {
-  detail = "This can't be undone, since some students who are kept apart share a team."
-  if await dialog.confirm(
-    "Start over?",
-    detail: detail,
-    accept: "Empty the teams",
-    is_destructive: true,
-  ) {
-    await undoable.save(board, emptied, :emptied)
   }
 }
 

@@ -19,8 +19,7 @@ pub view SizesDialog(board: Board, on.close) {
   live class_size = board.students.size
 
   fn save(change: Edit<List<TeamSize>>) {
-    plan = board.plan.resized(change.over(board.plan.sizes))
-    await undoable.save(board, plan, :resized)
+    await undoable.resize(board, change.over(board.plan.sizes))
   }
 
   <dialog.Dialog aria-label="Set the team sizes" on.close={on.close()}>

@@ -34,8 +34,7 @@ pub view Spotlight(board: Board, student: Member?, on.take_out: Text, on.done) {
 // The teacher may have reasons that the app doesn't know, so this offers any swap, safe or not.
 view SwapMenu(board: Board, student: Member) {
   fn swap_with(partner: Member) {
-    plan = swaps.swapped(board.plan, Swap { mover: student.id, partner: partner.id })
-    undoable.rearrange(board, plan, :swapped)
+    undoable.swap_by_hand(board, Swap { mover: student.id, partner: partner.id })
   }
 
   <menus.Menu class="small">

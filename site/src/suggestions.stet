@@ -62,7 +62,10 @@ view StrandedCard(board: Board, student: Member) {
 }
 
 view SwapButton(board: Board, student: Member, suggestion: Suggestion) {
-  <button class="plain swap" on.click={undoable.make_swap(board, student.id, suggestion.swap)}>
+  <button
+    class="plain swap"
+    on.click={undoable.swap_as_suggested(board, student.id, suggestion.swap)}
+  >
     <Icon name={icons.arrow_left_right}/>
     <span>
       <b>{suggestion.title}</b>
