@@ -2,7 +2,9 @@
 import text_search
 import unicode
 
-// Capitals make no difference, and accents do only between names that are otherwise the same.
+// Capitals make no difference, and accents do only between names that are otherwise the same, so
+// that Émile is found under E. This only sorts. Whether two names count as the same is another
+// question, which `comparable` in src/student_names.stet answers by how they look.
 pub fn key(name: Str) -> (Text, Text) {
   accented = unicode.fold_simple(unicode.trim(name))
   (text_search.fold(accented), accented)

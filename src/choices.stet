@@ -69,6 +69,20 @@ fn save(edit db: State, project_id: Str, project: Project, student_id: Str, choi
   db.choices.put((project_id, student_id), Private(student_id, choice))
 }
 
+// Erases a student's answers to all of the class's projects.
+pub fn erase_student(edit db: State, class_id: Str, id: Str) {
+  claim identical(db, State { ..old db, choices: db.choices })
+  claim every key: (Text, Text) {
+    if key.1 == id and db.projects.row(key.0)?.class_id == class_id {
+      db.choices.row(key) is none
+    } else {
+      identical(db.choices.row(key), (old db).choices.row(key))
+    }
+  }
+
+  for project_id in db.project_ids(class_id) { db.choices.remove((project_id, id)) }
+}
+
 // That answer is saved, and no other row of any table changes.
 spec fn saves_only(
   before: State,
