@@ -22,8 +22,7 @@ export query one(teacher: Staff, db: State, id: Text) -> ClassSummary {
     id,
     name: access.taught_class(db, teacher, id).name,
     student_count: db.students.count_under(id),
-    projects: db.projects_of(id)
-      .map(((project_id, project)) => ProjectSummary(db, teacher, project_id, project)),
+    projects: db.project_ids_newest_first(id).map(it => ProjectSummary(db, teacher, it)),
   }
 }
 

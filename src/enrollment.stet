@@ -21,7 +21,7 @@ pub fn joined_class(db: State, user: User, id: Str, my_name: Str) -> JoinedClass
   class = try db.classes.get(id)
   teacher = db.names.get(class.teacher_id) else ""
   projects =
-    db.project_ids(id).reversed().filter_map(project_id => my_projects.find(db, user, project_id))
+    db.project_ids_newest_first(id).filter_map(project_id => my_projects.find(db, user, project_id))
   JoinedClass { id, name: class.name, teacher, my_name, projects }
 }
 

@@ -53,7 +53,9 @@ export mutation add(
     save(edit db, class_id, longer)
   }
 
-  db.project_ids(class_id).reversed().filter_map(id => clash_in(db, id, pair))
+  ids = db.project_ids_newest_first(class_id)
+  prove every id: Text { ids.has(id) == (db.projects.row(id)?.class_id == class_id) }
+  ids.filter_map(id => clash_in(db, id, pair))
 }
 
 fn clash_in(db: State, project_id: Str, pair: Pair) -> Clash? {

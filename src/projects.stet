@@ -8,7 +8,8 @@ import ./state { Project, Stage, State, Name }
 
 pub data ProjectSummary { key id: Text, title: Name, stage: Stage, answered: Int, placed: Int }
 
-pub fn ProjectSummary.new(db: State, teacher: Staff, id: Str, project: Project) -> ProjectSummary {
+pub fn ProjectSummary.new(db: State, teacher: Staff, id: Str) -> ProjectSummary {
+  project = access.taught_project(db, teacher, id)
   ProjectSummary {
     id,
     title: project.title,
@@ -81,7 +82,7 @@ export mutation delete(teacher: Staff, edit db: State, seen: Seen<ProjectSummary
   claim if succeeds { changes_only(old db, db, seen.value.id) }
 
   id = seen.value.id
-  seen.check_unchanged(ProjectSummary(db, teacher, id, access.taught_project(db, teacher, id)))
+  seen.check_unchanged(ProjectSummary(db, teacher, id))
   erase(edit db, id)
 }
 

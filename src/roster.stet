@@ -54,6 +54,10 @@ Newcomers is backend.Change {
     for done, (name, code) in @students {
       invariant db.students.count_in(:under(@class_id))
         == (old db).students.count_in(:under(@class_id)) + done
+      invariant every key: (Text, Text) {
+        identical(db.students.row(key), (old db).students.row(key))
+          or (key.0 == @class_id and (old db).students.row(key) is none)
+      }
 
       check_name_is_free(db.roster(@class_id), name, field: "names")
       db.students.insert((@class_id, tx.new_id()), Student { name, link: :code(code) })

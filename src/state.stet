@@ -7,9 +7,14 @@ import server/store
 import ../share/apart { Pairs }
 import ../share/friends { Friends }
 import ../share/name_order
-import ../share/plan { max_students, Plan }
+import ../share/plan { Plan }
 import ./roles { Role }
-import ./rules
+import ./rules/account_rules
+import ./rules/answer_rules
+import ./rules/class_rules
+import ./rules/pair_rules
+import ./rules/project_rules
+import ./rules/student_rules
 
 // A form shows the message that follows each `where`.
 pub type Name = Text
@@ -108,17 +113,18 @@ pub fn State.roster(self, class_id: Str) -> Map<Text, Student> {
   Map.of(sorted, ((key, student)) => (key.1, student))
 }
 
-// A class's projects with their ids, newest first.
-pub fn State.projects_of(self, class_id: Str) -> List<(Text, Project)> {
-  @projects.all_with_key(it => it.class, class_id).to_list().reversed()
-}
-
+// The oldest comes first, since `tx.new_id` gives ids that sort in the order they were made.
 pub fn State.project_ids(self, class_id: Str) -> List<Text> {
   claim every id: Text { result.has(id) == (@projects.row(id)?.class_id == class_id) }
   claim every i in 1..result.size { result[i - 1] < result[i] }
   claim result.all_distinct(id => id)
 
   @projects.all_with_key(it => it.class, class_id).keys()
+}
+
+// The order in which every screen lists a class's projects.
+pub fn State.project_ids_newest_first(self, class_id: Str) -> List<Text> {
+  @project_ids(class_id).reversed()
 }
 
 // Only the rules and `access.taught_pairs` may call this (see main.stet).
@@ -173,126 +179,20 @@ pub State is saved_state.Stored {
   staff_role = Role.teacher.rank()  // The lowest rank for an export that takes `Staff`.
 
   // This runs after every change, whichever mutation, job or sign-up made it. If a rule is broken,
-  // nothing is saved. state.tests breaks each one on purpose. A `keeps_rule` is also proved of
-  // every mutation.
+  // nothing is saved. A `keeps_rule` is also proved of every mutation.
+  //
+  // Each table's rules are in a file of rules/, and state.tests breaks each one on purpose. There,
+  // `was` is none for a row that's being added, and `now` for one that's being removed.
   fn rules(before: State, after: State, edit tx: saved_state.Tx) {
-    State { names, classes, students, projects, choices, pairs } = after
+    // A new table won't compile until it's listed here, so give it rules too.
+    State { names: _, classes: _, students: _, projects: _, choices: _, pairs: _ } = after
 
-    only_own_name = names.all_changes(before.names, (member_id, _, _) => member_id == tx.user_id)
-    kept_only_own_name = tx.keeps_rule(
-      "only a teacher can set someone else's name",
-      only_own_name or tx.role >= Role.teacher.rank(),
-    )
-    proved require kept_only_own_name
-
-    only_own_classes = classes.all_old_rows(before.classes, class => class.teacher_id == tx.user_id)
-      and classes.all_new_values(
-        before.classes,
-        class => class.teacher_id,
-        id => id == tx.user_id and tx.role >= Role.teacher.rank(),
-      )
-    tx.guard_rule("only a teacher has a class, and only they can change it", only_own_classes)
-
-    only_own_lists = students.all_changes(before.students, (key, was, now) => {
-      rules.is_joining(tx.user_id, was, now)
-        or before.is_taught_by(key.0, tx.user_id)
-        or after.is_taught_by(key.0, tx.user_id)
-    })
-
-    tx.guard_rule("only its teacher changes a class list, apart from joining it", only_own_lists)
-
-    answers_stay_private = students.all_changes(before.students, (key, was, now) => {
-      not rules.leaves_its_account(was, now) or rules.has_no_answers(after, key)
-    })
-
-    kept_answers_stay_private =
-      tx.keeps_rule("an account's answers never pass to another", answers_stay_private)
-    proved require kept_answers_stay_private
-
-    codes_reveal_nothing = students.all_changes(
-      before.students,
-      (_, was, now) => rules.sees_no_more(was, now),
-    )
-      and choices.all_changes(before.choices, (key, _, now) => {
-        stored = now else return true
-        stored.read(private_rows.read_as(key.1))?.is_own == rules.has_joined(after, key)
-      })
-
-    kept_codes_reveal_nothing =
-      tx.keeps_rule("a written-down answer never counts as a student's own", codes_reveal_nothing)
-    proved require kept_codes_reveal_nothing
-
-    only_own_projects = projects.all_changes(before.projects, (_, was, now) => {
-      rules.is_own_project(before, after, tx.user_id, was, now)
-    })
-
-    tx.guard_rule("only its teacher changes a project", only_own_projects)
-
-    only_own_choices = choices.all_changes(before.choices, (key, _, now) => {
-      if now is none {
-        rules.may_erase_choice(before, tx.user_id, key)
-      } else {
-        rules.may_answer(after, tx.user_id, key)
-      }
-    })
-
-    tx.guard_rule("a student names their own friends, while choosing is open", only_own_choices)
-
-    answers_last = choices.all_changes(before.choices, (key, _, now) => {
-      now is not none or rules.has_cause_to_erase(before, after, key)
-    })
-
-    kept_answers_last = tx.keeps_rule(
-      "an answer is erased only with its project, its student or their account",
-      answers_last,
-    )
-    proved require kept_answers_last
-
-    only_classmates = choices.all_changes(before.choices, (key, _, now) => {
-      stored = now else return true
-      stored.read(private_rows.read_as(key.1)) is some(choice)
-        and rules.names_classmates(after, key, choice)
-    })
-
-    kept_only_classmates = tx.keeps_rule("a student names only their classmates", only_classmates)
-    proved require kept_only_classmates
-
-    published_whole = projects.all_changes(before.projects, (_, was, now) => {
-      project = now else return true
-      project.stage != :published or was?.stage == :published or before.is_everyone_placed(project)
-    })
-
-    kept_published_whole =
-      tx.keeps_rule("teams are published only when everyone has one", published_whole)
-    proved require kept_published_whole
-
-    published_stay = projects.all_changes(before.projects, (_, was, now) => {
-      rules.keeps_published_teams(after, was, now)
-    })
-
-    kept_published_stay = tx.keeps_rule("published teams don't change", published_stay)
-    proved require kept_published_stay
-
-    only_own_pairs = pairs.all_changes(before.pairs, (class_id, _, _) => {
-      before.is_taught_by(class_id, tx.user_id)
-    })
-
-    tx.guard_rule("only its teacher changes a class's pairs", only_own_pairs)
-
-    pairs_stay_apart = projects.all_changes(before.projects, (_, was, now) => {
-      rules.brings_no_pair_together(after, was, now)
-    })
-
-    kept_pairs_stay_apart = tx.keeps_rule("no change brings a pair together", pairs_stay_apart)
-    proved require kept_pairs_stay_apart
-
-    published_apart = projects.all_changes(before.projects, (_, was, now) => {
-      rules.publishes_no_clash(after, was, now)
-    })
-
-    kept_published_apart =
-      tx.keeps_rule("no teams become published while a pair shares one", published_apart)
-    proved require kept_published_apart
+    account_rules.rules(before, after, edit tx)
+    class_rules.rules(before, after, edit tx)
+    student_rules.rules(before, after, edit tx)
+    project_rules.rules(before, after, edit tx)
+    answer_rules.rules(before, after, edit tx)
+    pair_rules.rules(before, after, edit tx)
 
     // The invariants guard this too, but they only look at the rows that changed.
     if not tx.skips_proof {
@@ -300,84 +200,20 @@ pub State is saved_state.Stored {
     }
   }
 
-  // A new release also tests these on the rows that it starts with.
+  // These run after every change too, and a new release tests them on the rows that it starts with.
   fn invariants(before: State, after: State, edit checks: saved_state.Checks) {
-    State { classes, students, projects, choices, pairs, .. } = after
-    teams_fit =
-      projects.all_new_values(before.projects, project => project.plan, plan => plan.fits())
-    checks.guard_rule("no team has more students than its size", teams_fit)
+    class_rules.invariants(before, after, edit checks)
+    student_rules.invariants(before, after, edit checks)
+    project_rules.invariants(before, after, edit checks)
+    pair_rules.invariants(before, after, edit checks)
 
-    only_its_class = projects.all_changes(before.projects, (_, _, now) => {
-      after.places_only_its_class(now else return true)
-    })
-
-    checks.guard_rule("only students of the class are in its teams", only_its_class)
-
-    classes_fit = students.all_changes(before.students, (key, was, _) => {
-      was is not none or students.count_under(key.0) <= max_students
-    })
-
-    kept_classes_fit = checks.keeps_rule("a class has up to 100 students", classes_fit)
-    proved require kept_classes_fit
-
-    // The other rules see to this after a change, so it's here for a start.
-    nothing_is_loose = students.all_changes(
-      before.students,
-      (key, _, now) => now is none or classes.has(key.0),
+    // This one is stated here, since the others' `proved require` lines only pass on to the
+    // mutations through a function that has such a line itself.
+    kept_classes_go_whole = checks.keeps_rule(
+      "a deleted class leaves no students or projects",
+      class_rules.classes_go_whole(before, after),
     )
-      and projects.all_new_values(
-        before.projects,
-        project => project.class_id,
-        id => classes.has(id),
-      )
-      and choices.all_changes(before.choices, (key, _, now) => {
-        now is none
-          or (projects.get(key.0) is some(project) and students.has((project.class_id, key.1)))
-      })
-
-    checks.guard_rule("every student, project and answer belongs to a class", nothing_is_loose)
-
-    pairs_are_classmates = pairs.all_changes(before.pairs, (class_id, _, now) => {
-      now is none or (now?.owner == class_id and rules.pairs_classmates(after, class_id))
-    })
-
-    checks.guard_rule("a pair is two students of its class", pairs_are_classmates)
-
-    // A reference can also be broken from its other end, by removing the row that it refers to.
-    classes_go_whole = classes.all_changes(before.classes, (id, _, now) => {
-      now is not none or (students.count_under(id) == 0 and after.project_ids(id).is_empty())
-    })
-
-    kept_classes_go_whole =
-      checks.keeps_rule("a deleted class leaves no students or projects", classes_go_whole)
     proved require kept_classes_go_whole
-
-    projects_go_whole = projects.all_changes(before.projects, (id, _, now) => {
-      now is not none or choices.count_under(id) == 0
-    })
-
-    kept_projects_go_whole =
-      checks.keeps_rule("a deleted project leaves no choices", projects_go_whole)
-    proved require kept_projects_go_whole
-
-    students_go_whole = students.all_changes(before.students, (key, _, now) => {
-      now is not none or rules.has_left_no_trace(after, key)
-    })
-
-    kept_students_go_whole =
-      checks.keeps_rule("a removed student leaves their teams, and no choices", students_go_whole)
-    proved require kept_students_go_whole
-
-    pairs_go_too = classes.all_changes(before.classes, (id, _, now) => {
-      now is not none or not pairs.has(id)
-    })
-      and students.all_changes(before.students, (key, _, now) => {
-        now is not none or after.pairs_of(key.0).all(pair => not pair.has(key.1))
-      })
-
-    kept_pairs_go_too =
-      checks.keeps_rule("a pair is erased with either student, or with the class", pairs_go_too)
-    proved require kept_pairs_go_too
   }
 }
 

@@ -62,7 +62,7 @@ proof fn same_class(a: State, b: State, user: User, class_id: Str, name: Str) {
   claim identical(joined_class(a, user, class_id, name), joined_class(b, user, class_id, name))
 
   same_project_ids(a, b, user, class_id)
-  ids = a.project_ids(class_id).reversed()
+  ids = a.project_ids_newest_first(class_id)
   prove every id in ids {
     identical(my_projects.find(a, user, id), my_projects.find(b, user, id))
   } by {
