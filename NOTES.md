@@ -43,7 +43,7 @@ None.
 ### Pairs to keep apart
 - A pair is two different students of one class, in either order, joined or not. A class has up to 200, and they apply to all of its projects.
 - Only the class's teacher can see or change its pairs. Anyone else is refused as for a class that doesn't exist. Nothing that a student is sent depends on them, so a student can name anyone.
-- A change *brings a pair together* if they share a team after it, and didn't before. No change does that, going by the list as it's saved then, and no project starts with a pair in one team. A change or a publishing that a pair rules out is refused whole, naming the two.
+- A change *brings a pair together* if they share a team after it, and didn't before. No change does that, going by the list as it's saved then, and no project starts with a pair in one team. A change or a publishing that a pair rules out is refused whole, naming the two, though right-to-left names can be drawn in the wrong order.
 - Adding a pair moves nobody, and unpublishes nothing.
 - A pair outlasts a rename or a new code, and is erased with either student, or with the class.
 
@@ -56,7 +56,7 @@ None.
 ## Other rules that a user would notice
 
 ### Classes
-- A class has up to 100 students, and no two of them have the same name. Capitals, extra spaces and invisible characters don't make a name different.
+- A class has up to 100 students, and no two of them have the same name. Capitals, extra spaces and invisible characters don't make a name different, apart from the Turkish capitals that README.md lists as a limit.
 - A student can name anyone on the class list, whether or not they have joined.
 - Until a student joins, the teacher can write down their choices, which count for the teams like any others. While choosing is open, the student can replace that answer whole with their own, which starts with nobody ticked.
 - A removed student is dropped from everyone else's choices. Someone whose own answer then has no friend left is told so until publishing, and is asked again while choosing is open. If it was written down, they're told nothing new.
